@@ -1,0 +1,179 @@
+// The names of results, such as "Theorem 2.3", and how running text refers to them.
+
+// Kinds of one family make the same sort of assertion, so a lemma may become a proposition with no
+// harm to those who cite it. A theorem that becomes a conjecture has changed.
+pub table Kind | title: Str     | plural: Str     | short: Str | family: Str {
+  theorem      | "Theorem"      | "Theorems"      | "Thm"      | "theorem"
+  lemma        | "Lemma"        | "Lemmas"        | "Lem"      | "theorem"
+  proposition  | "Proposition"  | "Propositions"  | "Prop"     | "theorem"
+  corollary    | "Corollary"    | "Corollaries"   | "Cor"      | "theorem"
+  assertion    | "Claim"        | "Claims"        | ""         | "theorem"
+  conjecture   | "Conjecture"   | "Conjectures"   | "Conj"     | "conjecture"
+  question     | "Question"     | "Questions"     | ""         | "question"
+  definition   | "Definition"   | "Definitions"   | "Def"      | "definition"
+  construction | "Construction" | "Constructions" | ""         | "definition"
+  notation     | "Notation"     | "Notations"     | ""         | "definition"
+  assumption   | "Assumption"   | "Assumptions"   | ""         | "assumption"
+  hypothesis   | "Hypothesis"   | "Hypotheses"    | "Hyp"      | "assumption"
+  convention   | "Convention"   | "Conventions"   | ""         | "assumption"
+  setup        | "Setup"        | "Setups"        | ""         | "assumption"
+  remark       | "Remark"       | "Remarks"       | "Rem"      | "remark"
+  example      | "Example"      | "Examples"      | "Ex"       | "example"
+}
+
+pub data Name { kind: Kind, number: Text }
+
+pub fn Name.title(self) -> Text { "{@kind.title} {@number}" }
+
+// A range of bytes in some text.
+pub data Span { start: Size, end: Size }
+
+pub fn Span.of(self, text: Str) -> Str { text[@start..@end] }
+
+// One way to write a kind, such as "Thms".
+pub data Spelling { kind: Kind, is_short: Bool, is_plural: Bool }
+
+// A kind and the numbers that follow it, such as "Lemmas 2.1(a) and 2.3".
+pub data Mention {
+  spelling: Spelling,
+  word: Span,  // This includes an abbreviation's period.
+  numbers: List<Span>,
+  end: Size,
+}
+
+pub fn Mention.names(self, text: Str) -> List<Name> {
+  @numbers.map(number => Name { kind: @spelling.kind, number: number.of(text) })
+}
+
+pub const letters = ascii_set_where(c => c is 'a'..='z' | 'A'..='Z')
+pub const digits = ascii_set("0123456789")
+const alphanumerics = ascii_set_where(c => c is 'a'..='z' | 'A'..='Z' | '0'..='9')
+const roman_digits = ascii_set("IVX")
+const spellings: Map<Text, Spelling> = all_spellings()
+
+fn all_spellings() -> Map<Text, Spelling> {
+  var found = Map<Text, Spelling>()
+  for kind in Kind.all {
+    found[kind.title.lower_ascii()] = Spelling { kind, is_short: false, is_plural: false }
+    found[kind.plural.lower_ascii()] = Spelling { kind, is_short: false, is_plural: true }
+    if not kind.short.is_empty() {
+      found[kind.short.lower_ascii()] = Spelling { kind, is_short: true, is_plural: false }
+      found["{kind.short.lower_ascii()}s"] = Spelling { kind, is_short: true, is_plural: true }
+    }
+  }
+
+  for (word, kind) in [("th", Kind.theorem), ("defn", Kind.definition), ("rmk", Kind.remark)] {
+    found[word] = Spelling { kind, is_short: true, is_plural: false }
+  }
+
+  found
+}
+
+pub fn has_at(text: Str, at: Size, part: Str) -> Bool { text.bytes[at..].starts_with(part) }
+
+// Returns the end of the spaces at `at`, including LaTeX's ties and thin spaces.
+pub fn skip_spaces(text: Str, at: Size) -> Size {
+  var end = at
+  loop {
+    space = [" ", "\n", "\r", "\t", "~", `\ `, `\,`, "\u{a0}"].first_where(
+      each => has_at(text, end, each)
+    ) else return end
+    end += space.size
+  }
+}
+
+// Returns the end of one level of a number: "12", "12b", "A", "A1" or "IV".
+fn level_end(text: Str, at: Size) -> Size? {
+  end = text.bytes.skip(at, alphanumerics)
+  first = try text.bytes[at..end].first()
+  is_level = if first.is_digit() {
+    end - text.bytes.skip(at, digits) <= 1
+  } else {
+    first is 'A'..='Z'
+      and (text.bytes.skip(at + 1, digits) == end or text.bytes.skip(at, roman_digits) == end)
+  }
+
+  if is_level { end } else { none }
+}
+
+// Returns the end of the number at `at`, such as "2.3", "A.1" or "4'".
+pub fn number_end(text: Str, at: Size) -> Size? {
+  var end = try level_end(text, at)
+  while has_at(text, end, ".") and level_end(text, end + 1) is some(next) { end = next }
+
+  // An apostrophe or a closing quote isn't a prime.
+  is_prime = has_at(text, end, "'")
+    and not (text.get(end + 1) is some(next) and (next.is_letter() or next == '\''))
+  if is_prime { end + 1 } else { end }
+}
+
+// Returns the end of any parts that follow a number, such as "(ii)" or " (a)(2)".
+fn skip_parts(text: Str, at: Size) -> Size {
+  var end = at
+  loop {
+    open = skip_spaces(text, end)
+    if not has_at(text, open, "(") { return end }
+    close = text.bytes.skip(open + 1, alphanumerics)
+    part = text[open + 1..close]
+    is_part = part.size == 1 or (part.size > 1 and part.trim_chars(part_digits).is_empty())
+    if not is_part or not has_at(text, close, ")") { return end }
+    end = close + 1
+  }
+}
+
+const part_digits = ascii_set("ivx0123456789")
+
+// What can stand between two numbers of a list. The longer of two that begin alike comes first.
+table Joint | text: Str | is_last: Bool {
+  comma_and | ", and"   | true
+  comma     | ","       | false
+  word_and  | "and"     | true
+  word_or   | "or"      | true
+  ampersand | `\&`      | true
+  word_to   | "to"      | true
+  dashes    | "--"      | true
+  dash      | "-"       | true
+  en_dash   | "–"       | true
+}
+
+// Reads the mention that begins at `at`. Only a plural takes a list, and all of its numbers have
+// to look alike, so that the 3 in "by Lemma 2.1, 3 divides n" isn't taken for a reference.
+pub fn mention_at(text: Str, at: Size) -> Mention? {
+  var word_end = text.bytes.skip(at, letters)
+  spelling = try spellings.get(text[at..word_end].lower_ascii())
+  if spelling.is_short and has_at(text, word_end, ".") { word_end += 1 }
+
+  start = skip_spaces(text, word_end)
+  first = Span { start, end: try number_end(text, start) }
+  var numbers: List<Span> = [first], end = skip_parts(text, first.end)
+  while spelling.is_plural {
+    joint_start = skip_spaces(text, end)
+    joint = Joint.all.first_where(each => has_at(text, joint_start, each.text)) else break
+    next_start = skip_spaces(text, joint_start + joint.text.size)
+    next = Span { start: next_start, end: number_end(text, next_start) else break }
+    if next.of(text).has('.') != first.of(text).has('.') { break }
+
+    numbers.push(next)
+    end = skip_parts(text, next.end)
+    if joint.is_last { break }
+  }
+
+  Mention { spelling, word: Span { start: at, end: word_end }, numbers, end }
+}
+
+// Finds every mention in a text, in order.
+pub fn mentions_in(text: Str) -> List<Mention> {
+  var found = List<Mention>(), at: Size = 0
+  while at < text.size {
+    if not text[at].is_letter() {
+      at += 1
+    } else if mention_at(text, at) is some(mention) {
+      at = mention.end
+      found.push(mention)
+    } else {
+      at = text.bytes.skip(at, letters)
+    }
+  }
+
+  found
+}
