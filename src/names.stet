@@ -136,14 +136,19 @@ table Joint | text: Str | is_last: Bool {
   en_dash   | "–"       | true
 }
 
+// Reads the word for a kind that begins at `at`.
+pub fn kind_word_at(text: Str, at: Size) -> (Spelling, Span)? {
+  end = text.bytes.skip(at, letters)
+  spelling = try spellings.get(text[at..end].lower_ascii())
+  has_period = spelling.is_short and has_at(text, end, ".")
+  (spelling, Span { start: at, end: if has_period { end + 1 } else { end } })
+}
+
 // Reads the mention that begins at `at`. Only a plural takes a list, and all of its numbers have
 // to look alike, so that the 3 in "by Lemma 2.1, 3 divides n" isn't taken for a reference.
 pub fn mention_at(text: Str, at: Size) -> Mention? {
-  var word_end = text.bytes.skip(at, letters)
-  spelling = try spellings.get(text[at..word_end].lower_ascii())
-  if spelling.is_short and has_at(text, word_end, ".") { word_end += 1 }
-
-  start = skip_spaces(text, word_end)
+  (spelling, word) = try kind_word_at(text, at)
+  start = skip_spaces(text, word.end)
   first = Span { start, end: try number_end(text, start) }
   var numbers: List<Span> = [first], end = skip_parts(text, first.end)
   while spelling.is_plural {
@@ -158,7 +163,7 @@ pub fn mention_at(text: Str, at: Size) -> Mention? {
     if joint.is_last { break }
   }
 
-  Mention { spelling, word: Span { start: at, end: word_end }, numbers, end }
+  Mention { spelling, word, numbers, end }
 }
 
 // Finds every mention in a text, in order.
