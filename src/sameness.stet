@@ -1,0 +1,58 @@
+// Decides whether a statement is unchanged. No citation is updated without this.
+import ./tokens { Role, Token }
+
+pub fn is_renamable(role: Role) -> Bool { role is :symbol | :reference }
+
+// The rule, in the spec's words. Two places hold the same symbol in one statement exactly when they
+// do in the other, which makes the renaming one-to-one. References are held to that too, so that
+// "(1.1) implies (1.2)" can't turn into "(3.1) implies (3.1)".
+pub spec fn is_unchanged(before: [Token], after: [Token]) -> Bool {
+  before.size == after.size
+    and (every i in 0..before.size {
+      before[i].role == after[i].role
+        and (before[i].role is :symbol | :reference or before[i].text == after[i].text)
+    })
+    and (every i in 0..before.size {
+      every j in 0..i {
+        if before[i].role is :symbol | :reference and before[j].role is :symbol | :reference {
+          (before[i].text == before[j].text) == (after[i].text == after[j].text)
+        }
+      }
+    })
+}
+
+pub fn is_same(before: [Token], after: [Token]) -> Bool {
+  tested claim result == is_unchanged(before, after)
+
+  if before.size != after.size { return false }
+
+  // Where each symbol or reference is first used.
+  var first_before = Map<Text, Size>(), first_after = Map<Text, Size>()
+  for at, token in before {
+    other = after[at]
+    if token.role != other.role { return false }
+    if is_renamable(token.role) {
+      if first_before.get_or_insert(token.text, at) != first_after.get_or_insert(other.text, at) {
+        return false
+      }
+    } else if token.text != other.text {
+      return false
+    }
+  }
+
+  true
+}
+
+// Returns each symbol that has a new name in an unchanged statement, with that name.
+pub fn renamed_symbols(before: [Token], after: [Token]) -> Map<Text, Text> {
+  require before.size == after.size
+
+  var renamed = Map<Text, Text>()
+  for at, token in before {
+    if token.role == :symbol and token.text != after[at].text {
+      renamed[token.text] = after[at].text
+    }
+  }
+
+  renamed
+}

@@ -1,0 +1,73 @@
+import ./names { Span }
+import ./notation
+
+fn same(before: Str, after: Str) -> Bool { is_same(notation.read(before), notation.read(after)) }
+
+test "spacing, reference numbers and the names of symbols may change" {
+  expect same("Let $X$ be  smooth,\n$n>0$.", `Let~\(X\) be smooth, $$n > 0.$$`)
+  expect same("As in Lemma 2.1 and (2.4)", "As in Proposition 4.7 and (4.1)")
+  expect same(`$f_i: X \to Y$`, `$\varphi_{\alpha}: Y \to X$`)
+  expect same("", "")
+}
+
+test "a renaming has to be one-to-one, and the same throughout" {
+  expect not same(`$X \to Y$`, `$X \to X$`)
+  expect not same(`$X \to X$`, `$X \to Y$`)
+  expect not same(`$X \subset Y$, and $X$ is smooth`, `$X \subset Y$, and $Y$ is smooth`)
+  expect not same("(1.1) implies (1.2)", "(3.1) implies (3.1)")
+  expect not same(
+    `$a \tag{1.1}$ $b \tag{1.2}$ (1.1) holds`,
+    `$a \tag{3.1}$ $b \tag{3.2}$ (3.2) holds`,
+  )
+}
+
+test "nothing else may change" {
+  (before, after) = each(
+    ("a smooth curve", "a smooth projective curve"),
+    ("a curve", "A curve"),
+    ("$n > 2$", "$n > 3$"),
+    ("$n > 2$", `$n \geq 2$`),
+    ("$n > 2$", "$n > m$"),
+    (`$x^{n+1}$`, "$x^n+1$"),
+    ("(1) implies (2)", "(2) implies (1)"),
+    (`over $\mathbb{Q}$`, `over $\mathbb{C}$`),
+    (`over $\Q$`, `over $\C$`),
+    ("$GL_n$", "$SL_n$"),
+    ("$K_X$ is ample", "$T_X$ is ample"),
+    ("by Theorem 2", "by Conjecture 2"),
+    ("50% of curves", "50% of surfaces"),
+  )
+  expect not same(before, after) and not same(after, before)
+}
+
+test "the renaming is listed" {
+  renamed = renamed_symbols(notation.read("$X, Y, n$ (1.1)"), notation.read("$Y, Z, n$ (2.1)"))
+  expect renamed == Map.of_pairs([("X", "Y"), ("Y", "Z")])
+}
+
+// Counts in base 3: x and y are symbols, and z is a symbol or a word.
+fn small_statement(code: Int, z_role: Role) -> List<Token> {
+  List.filled_by(4, place => {
+    text = ["x", "y", "z"][code / Int(3).pow(place) % 3]
+    Token {
+      role: if text == "z" { z_role } else { :symbol },
+      text,
+      span: Span { start: 0, end: 0 },
+    }
+  })
+}
+
+test "agrees with trying every renaming, on all small statements" {
+  z_role = each(Role.symbol, Role.word)
+  renamings =
+    ["xyz", "yxz", "xzy", "yzx", "zxy", "zyx"].first_items(if z_role == :word { 2 } else { 6 })
+  for first in 0..81 {
+    for second in 0..81 {
+      before = small_statement(first, z_role)
+      after = small_statement(second, z_role)
+      expect is_same(before, after) == renamings.any(renaming => {
+        before.map(token => renaming[token.text[0] - 'x']) == after.map(token => token.text[0])
+      })
+    }
+  }
+}
