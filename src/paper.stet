@@ -1,0 +1,151 @@
+// Reads one version of the paper. A line that begins with ## is a mark: "## Theorem 2.3" begins a
+// statement, "## Proof" or "## Proof of Theorem 2.3" a proof, and "## End" text that's ignored.
+import scan
+import ./names { Name }
+import ./notation
+import ./tokens { Token }
+
+pub data Result {
+  name: Name,
+  text: Text = "",  // The statement as it's written, which its tokens' spans point into.
+  statement: List<Token> = [],
+  proof: List<Token> = [],
+}
+
+pub type Paper {
+  pub readonly results: List<Result>,
+  positions: Map<Text, Size>,  // Of the results, by the text of a reference to them.
+}
+
+pub data Mistake { line: Int, message: Text }
+
+type Mark = statement(Name) | proof(Name?) | end
+
+// A mark and the text from there to the next one.
+type Block { mark: Mark, line: Int, text: Text }
+
+pub fn read(text: Str) -> Paper {
+  blocks = split_at_marks(text)
+  var paper = Paper { results: [], positions: Map() }
+  for block in blocks {
+    if block.mark is :statement(name) { paper.add_result(name, block) }
+  }
+
+  if paper.results.is_empty() {
+    fail Mistake {
+      line: 1,
+      message: `no result is marked: put a line such as "## Theorem 2.3" before each`,
+    }
+  }
+
+  // A proof may come before its statement, so the proofs are read last.
+  var latest: Name? = none
+  for block in blocks {
+    match block.mark {
+      :statement(name) => latest = name
+      :proof(named) => paper.add_proof(named else latest, block)
+      :end => {}
+    }
+  }
+
+  paper
+}
+
+fn split_at_marks(text: Str) -> List<Block> {
+  var blocks = List<Block>()
+  for index, line in text.trim_prefix("\u{feff}").lines() {
+    if line.trim().strip_prefix("##") is some(heading) {
+      (mark, rest) = read_mark(heading.trim()) else fail Mistake {
+        line: index + 1,
+        message: `expected "## Theorem 2.3" or another result, "## Proof", "## Proof of Theorem 2.3" or "## End"`,
+      }
+
+      blocks.push(Block { mark, line: index + 1, text: rest })
+    } else if edit blocks.last() is some(block) {
+      block.text.add("\n{line}")
+    }
+  }
+
+  blocks
+}
+
+// Returns the mark and the rest of its line. That counts as part of a statement, since a title such
+// as "(assuming GRH)" can hold an assumption.
+fn read_mark(heading: Str) -> (Mark, Str)? {
+  lower = heading.lower_ascii()
+  if lower.trim_suffix(".") == "end" { return (:end, "") }
+  if lower.trim_suffix(".") == "proof" { return (:proof(none), "") }
+  if lower.starts_with("proof.") { return (:proof(none), heading["proof.".size..]) }
+
+  is_proof = lower.starts_with("proof of ")
+  mention = try names.mention_at(heading, if is_proof { "proof of ".size } else { 0 })
+  [name] = mention.names(heading) else return none
+  rest = heading[mention.numbers[0].end..].trim_prefix(".")
+  (if is_proof { :proof(name) } else { :statement(name) }, rest)
+}
+
+fn Block.mistake(self, take message: Text) -> Mistake { Mistake { line: @line, message } }
+
+fn Block.tokens(self) -> List<Token> {
+  notation.read(@text) catch e {
+    fail Mistake {
+      line: @line + scan.position(@text, e.offset).line - 1,
+      message: "a formula or a brace is opened here and never closed",
+    }
+  }
+}
+
+fn Paper.add_result(edit self, name: Name, block: Block) {
+  var statement = block.tokens(), targets: List<Text> = [name.title()], text = copy block.text
+
+  // A label at the start is another name for the result, and no part of what it says.
+  start = if statement.first() is some(first) and first.span.of(text).starts_with(`\label`) {
+    label = statement.remove(0)
+    targets.push(label.text)
+    label.span.end
+  } else {
+    0
+  }
+
+  if statement.is_empty() { fail block.mistake("{name.title()} has no statement") }
+  for target in targets {
+    if @positions.has(target) { fail block.mistake("{target} names two results") }
+    @positions[target] = @results.size
+  }
+
+  text = " ".repeat(start) + text[start..]
+  @results.push(Result { name, text, statement })
+}
+
+fn Paper.add_proof(edit self, proved: Name?, block: Block) {
+  name = proved else fail block.mistake("no statement comes before this proof")
+  position = @find(name) else fail block.mistake("there is no {name.title()} to prove")
+  @results[position].proof.append(block.tokens())
+}
+
+pub fn Paper.find(self, name: Name) -> Size? { @positions.get(name.title()) }
+
+// Returns the position of the result that a token refers to, if it's a reference to a marked one.
+pub fn Paper.target(self, token: Token) -> Size? {
+  if token.role == :reference { @positions.get(token.text) } else { none }
+}
+
+// Returns the results that some text refers to, in order, with those inside a range such as
+// "Lemmas 2.1--2.4".
+pub fn Paper.targets(self, text: [Token]) -> List<Size> {
+  var found = List<Size>()
+  for at, token in text {
+    first = @target(token) else continue
+    found.push(first)
+
+    after = text[at + 1..]
+    dashes = after.find_where(each => each.text is not "-" | "–" | "to") else continue
+    if dashes > 0 and @target(after[dashes]) is some(last) {
+      for between in first + 1..last {
+        if @results[between].name.kind == @results[first].name.kind { found.push(between) }
+      }
+    }
+  }
+
+  found
+}
