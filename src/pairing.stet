@@ -1,0 +1,153 @@
+// Pairs the draft's results with the published ones, by their wording, their formulas and the
+// results that they use. A result's own name and number aren't among what's scored, and a tie is
+// never broken by order, since that would be its number in disguise.
+import ./likeness { Bag, Share, share }
+import ./paper { Paper }
+import ./sameness
+import ./tokens { Token }
+
+// All that the pairing knows about a result.
+pub data Profile { tokens: List<Token>, statement: Bag, proof: Bag, uses: Set<Size> }
+
+pub fn profiles(draft: Paper, published: Paper) -> (List<Profile>, List<Profile>) {
+  statements = likeness.weigh(
+    draft.results.map(each => each.statement),
+    published.results.map(each => each.statement),
+  )
+  proofs =
+    likeness.weigh(draft.results.map(each => each.proof), published.results.map(each => each.proof))
+  (profiles_of(draft, statements.0, proofs.0), profiles_of(published, statements.1, proofs.1))
+}
+
+fn profiles_of(paper: Paper, statements: [Bag], proofs: [Bag]) -> List<Profile> {
+  List.filled_by(paper.results.size, at => {
+    entry = paper.results[at]
+    var uses = Set.of(paper.targets(entry.statement) + paper.targets(entry.proof))
+    uses.swap_remove(at)
+    Profile { tokens: entry.statement, statement: statements[at], proof: proofs[at], uses }
+  })
+}
+
+// The positions of a draft result and a published one that may be the same result.
+pub data Link { draft: Size, published: Size, score: Int }
+
+// `doubts` are the plausible links between results that were left with no pair.
+pub data Pairing { pairs: List<Link>, doubts: List<Link> }
+
+// A score is a weighted mean of shares, plus a bonus for an unchanged statement.
+const statement_weight = 60
+const proof_weight = 15
+const uses_weight = 25
+const renamed_bonus = 30
+const verbatim_bonus = 130
+
+const min_statement_likeness = 250
+const min_score = 400
+const min_lead = 25  // Over every rival, on both sides.
+const max_passes = 6
+
+// What the texts of two results say about them, which is the same in every pass.
+type Evidence { draft: Size, published: Size, statement: Share, proof: Share?, bonus: Int }
+
+// Which results two proofs use can only be compared once those are paired. So the first pass goes
+// by the texts alone, and each later one starts again with what the one before it found.
+pub fn pair(draft: [Profile], published: [Profile]) -> Pairing {
+  var evidence = List<Evidence>()
+  for ours in 0..draft.size {
+    for theirs in 0..published.size {
+      if weigh_texts(draft, published, ours, theirs) is some(found) { evidence.push(found) }
+    }
+  }
+
+  var pairing = Pairing { pairs: [], doubts: [] }
+  for _ in 0..max_passes {
+    partners = Map.of(pairing.pairs, link => (link.draft, link.published))
+    paired = Set.of(partners.values())
+    links = evidence.map(each => {
+      uses = shared_uses(draft[each.draft].uses, published[each.published].uses, partners, paired)
+      Link { draft: each.draft, published: each.published, score: each.score(uses) }
+    })
+
+    pairing = choose(links.filter(link => link.score >= min_score))
+    if Map.of(pairing.pairs, link => (link.draft, link.published)) == partners { break }
+  }
+
+  pairing
+}
+
+fn weigh_texts(draft: [Profile], published: [Profile], ours: Size, theirs: Size) -> Evidence? {
+  before = draft[ours]
+  after = published[theirs]
+  is_same = sameness.is_same(before.tokens, after.tokens)
+  statement: Share = if is_same { 1000 } else { before.statement.likeness(after.statement) }
+  if statement < min_statement_likeness { return none }
+
+  has_proof = before.proof.weight + after.proof.weight > 0
+  proof: Share? = if has_proof { before.proof.likeness(after.proof) } else { none }
+  bonus = if not is_same {
+    0
+  } else if sameness.renamed_symbols(before.tokens, after.tokens).is_empty() {
+    verbatim_bonus
+  } else {
+    renamed_bonus
+  }
+
+  Evidence { draft: ours, published: theirs, statement, proof, bonus }
+}
+
+// Compares the results that two proofs use. One that has no pair says nothing either way.
+fn shared_uses(
+  ours: Set<Size>,
+  theirs: Set<Size>,
+  partners: Map<Size, Size>,
+  paired: Set<Size>,
+) -> Share? {
+  total = ours.count(used => partners.has(used)) + theirs.count(used => paired.has(used))
+  shared = ours.count(used => partners.get(used) is some(partner) and theirs.has(partner))
+  if total == 0 { none } else { share(2 * shared, total) }
+}
+
+fn Evidence.score(self, uses: Share?) -> Int {
+  var total = statement_weight * @statement, weight = statement_weight
+  for (part, part_weight) in [(@proof, proof_weight), (uses, uses_weight)] {
+    if part is some(value) {
+      total += part_weight * value
+      weight += part_weight
+    }
+  }
+
+  total / weight + @bonus
+}
+
+// The two highest scores among a result's links.
+type Leaders { first: Int = 0, second: Int = 0 }
+
+fn Leaders.add(edit self, score: Int) {
+  @second = max(@second, min(@first, score))
+  @first = max(@first, score)
+}
+
+fn Leaders.is_led_by(self, score: Int) -> Bool { score >= @second + min_lead }
+
+// Takes the links that clearly lead on both sides. That removes their rivals, so others may lead.
+fn choose(take links: List<Link>) -> Pairing {
+  var pairs = List<Link>()
+  loop {
+    var ours = Map<Size, Leaders>(), theirs = Map<Size, Leaders>()
+    for link in links {
+      ours.get_or_insert(link.draft, Leaders {}).add(link.score)
+      theirs.get_or_insert(link.published, Leaders {}).add(link.score)
+    }
+
+    winners = links.filter(link => {
+      ours[link.draft].is_led_by(link.score) and theirs[link.published].is_led_by(link.score)
+    })
+
+    if winners.is_empty() { return Pairing { pairs, doubts: links } }
+
+    taken_ours = Set.of(winners.map(link => link.draft))
+    taken_theirs = Set.of(winners.map(link => link.published))
+    links.retain(link => not taken_ours.has(link.draft) and not taken_theirs.has(link.published))
+    pairs.append(winners)
+  }
+}
