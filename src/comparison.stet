@@ -1,0 +1,100 @@
+// Works out what became of each of the draft's results.
+import ./pairing
+import ./paper { Paper, Result }
+import ./sameness
+
+// The numbers are positions in the published paper.
+pub type Outcome =
+  | unchanged(Size)
+  | altered(Size)
+  | undermined(Size)     // It reads the same, but a result that it refers to has changed.
+  | unclear(List<Size>)  // It could be any of these.
+  | removed
+
+pub fn Outcome.successors(self) -> List<Size> {
+  match self {
+    :unchanged(at) | :altered(at) | :undermined(at) => [at]
+    :unclear(all) => all
+    :removed => []
+  }
+}
+
+pub type Comparison {
+  pub readonly draft: Paper,
+  pub readonly published: Paper,
+  pub readonly outcomes: List<Outcome>,  // One for each of the draft's results.
+}
+
+pub fn compare(take draft: Paper, take published: Paper) -> Comparison {
+  proposed = propose(draft, published)
+  var outcomes = List.filled_by(draft.results.size, at => {
+    confirm(draft.results[at], published.results, proposed[at])
+  })
+
+  undermine(draft, published, edit outcomes)
+  Comparison { draft, published, outcomes }
+}
+
+fn says_the_same(before: Result, after: Result) -> Bool {
+  before.name.kind.family == after.name.kind.family
+    and sameness.is_same(before.statement, after.statement)
+}
+
+// The pairing is a matter of judgment, so it only proposes that a result is unchanged.
+fn confirm(before: Result, published: [Result], proposed: Outcome) -> Outcome {
+  if proposed is :unchanged(at) and not says_the_same(before, published[at]) { return :altered(at) }
+
+  proposed
+}
+
+fn propose(draft: Paper, published: Paper) -> List<Outcome> {
+  (ours, theirs) = pairing.profiles(draft, published)
+  found = pairing.pair(ours, theirs)
+  partners = Map.of(found.pairs, link => (link.draft, link.published))
+  List.filled_by(ours.size, at => {
+    if partners.get(at) is some(partner) { return Outcome.unchanged(partner) }
+    unpaired(draft.results[at], published.results, found.doubts.filter(link => link.draft == at))
+  })
+}
+
+// A result that the draft states twice isn't removed, though only one of the two can have a pair.
+fn unpaired(before: Result, published: [Result], doubts: [pairing.Link]) -> Outcome {
+  var candidates = doubts.map(link => link.published)
+  for at, after in published {
+    if sameness.is_same(before.statement, after.statement)
+        and sameness.renamed_symbols(before.statement, after.statement).is_empty() {
+      candidates.push_unique(at)
+    }
+  }
+
+  if candidates.is_empty() { :removed } else { :unclear(candidates.sorted()) }
+}
+
+// "Under the assumptions of Lemma 2.1" only means what it did if it now refers to the same lemma,
+// and that lemma is unchanged too.
+fn undermine(draft: Paper, published: Paper, edit outcomes: List<Outcome>) {
+  loop {
+    var is_settled = true
+    for at in 0..outcomes.size {
+      if outcomes[at] is :unchanged(partner)
+          and not references_hold(draft, published, outcomes, at, partner) {
+        outcomes[at] = :undermined(partner)
+        is_settled = false
+      }
+    }
+
+    if is_settled { return }
+  }
+}
+
+fn references_hold(
+  draft: Paper,
+  published: Paper,
+  outcomes: [Outcome],
+  at: Size,
+  partner: Size,
+) -> Bool {
+  ours = draft.targets(draft.results[at].statement)
+  theirs = published.targets(published.results[partner].statement)
+  ours.map(target => outcomes[target]) == theirs.map(target => Outcome.unchanged(target))
+}

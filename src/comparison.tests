@@ -1,0 +1,55 @@
+fn outcomes(draft: Str, published: Str) -> List<Outcome> {
+  compare(paper.read(draft), paper.read(published)).outcomes
+}
+
+const conic = "Every smooth conic with a point is rational."
+const blowup = "Blowups along closed subschemes are proper."
+
+test "a result is unchanged, altered or removed" {
+  expect outcomes(
+    "## Lemma 1 {conic}\n## Lemma 2 {blowup}\n## Lemma 3 Tori are affine.",
+    "## Theorem 1 Blowups along closed subschemes are projective.\n## Theorem 3 {conic}",
+  ) == [:unchanged(1), :altered(0), :removed]
+}
+
+test "a theorem that becomes a conjecture is altered" {
+  expect outcomes("## Theorem 1 {conic}", "## Conjecture 1 {conic}") == [:altered(0)]
+}
+
+test "a tie is left unclear" {
+  expect outcomes("## Lemma 1 {conic}", "## Lemma 1 {conic}\n## Lemma 2 {conic}")
+    == [:unclear([0, 1])]
+}
+
+test "a result that the draft states twice isn't called removed" {
+  proved = "## Theorem 4 {conic}\n## Proof. Project from the point."
+  expect outcomes("## Theorem A {conic}\n{proved}", proved) == [:unclear([0]), :unchanged(0)]
+}
+
+fn chain(first: Str, second: Str, referred: Int) -> Text {
+  """
+    ## Lemma 1 In the situation of Lemma 2, the fibres are connected.
+    ## Lemma 2 Under the assumptions of Lemma {referred}, the map is flat.
+    ## Lemma 3 {first}
+    ## Lemma 4 {second}
+    """
+}
+
+test "a statement may follow a result to its new number" {
+  expect outcomes(chain(conic, blowup, 3), chain(blowup, conic, 4))
+    == [:unchanged(0), :unchanged(1), :unchanged(3), :unchanged(2)]
+}
+
+test "a changed assumption reaches every statement that takes it over" {
+  expect outcomes(chain(conic, blowup, 3), chain(conic.replace("smooth", "reduced"), blowup, 3))
+    == [:undermined(0), :undermined(1), :altered(2), :unchanged(3)]
+}
+
+test "a reference that keeps its number but now means another result is a change" {
+  expect outcomes(chain(conic, blowup, 3), chain(blowup, conic, 3))
+    == [:undermined(0), :undermined(1), :unchanged(3), :unchanged(2)]
+}
+
+test "a reference that no longer leads to a marked result is a change" {
+  expect outcomes(chain(conic, blowup, 3), chain(conic, blowup, 9))[1] == :undermined(1)
+}
