@@ -1,20 +1,23 @@
 // Works out what became of each of the draft's results.
 import ./pairing
 import ./paper { Paper, Result }
+import ./pieces
 import ./sameness
 
 // The numbers are positions in the published paper.
 pub type Outcome =
   | unchanged(Size)
   | altered(Size)
-  | undermined(Size)     // It reads the same, but a result that it refers to has changed.
+  | undermined(Size)  // It reads the same, but a result that it refers to has changed.
+  | split(List<Size>)
+  | merged(Size)
   | unclear(List<Size>)  // It could be any of these.
   | removed
 
 pub fn Outcome.successors(self) -> List<Size> {
   match self {
-    :unchanged(at) | :altered(at) | :undermined(at) => [at]
-    :unclear(all) => all
+    :unchanged(at) | :altered(at) | :undermined(at) | :merged(at) => [at]
+    :split(all) | :unclear(all) => all
     :removed => []
   }
 }
@@ -51,10 +54,27 @@ fn propose(draft: Paper, published: Paper) -> List<Outcome> {
   (ours, theirs) = pairing.profiles(draft, published)
   found = pairing.pair(ours, theirs)
   partners = Map.of(found.pairs, link => (link.draft, link.published))
-  List.filled_by(ours.size, at => {
+  origins = Map.of(found.pairs, link => (link.published, link.draft))
+  var outcomes = List.filled_by(ours.size, at => {
     if partners.get(at) is some(partner) { return Outcome.unchanged(partner) }
     unpaired(draft.results[at], published.results, found.doubts.filter(link => link.draft == at))
   })
+
+  for at, whole in ours {
+    if pieces.of(whole, theirs, partners.get(at), piece => not origins.has(piece)) is some(parts) {
+      outcomes[at] = :split(parts)
+    }
+  }
+
+  // A merge is a split seen from the other side.
+  for at, whole in theirs {
+    origin = origins.get(at)
+    if outcomes.any(outcome => outcome is :split(parts) and parts.has(at)) { continue }
+    parts = pieces.of(whole, ours, origin, piece => outcomes[piece] is :removed | :unclear(_))
+    for part in parts else [] { outcomes[part] = :merged(at) }
+  }
+
+  outcomes
 }
 
 // A result that the draft states twice isn't removed, though only one of the two can have a pair.

@@ -53,3 +53,33 @@ test "a reference that keeps its number but now means another result is a change
 test "a reference that no longer leads to a marked result is a change" {
   expect outcomes(chain(conic, blowup, 3), chain(conic, blowup, 9))[1] == :undermined(1)
 }
+
+const setting = "Let $X$ be a smooth projective toric surface."
+const whole = "## Theorem 1 {setting} Then $X$ is rational, and its nef cone is polyhedral."
+const halves = """
+  ## Lemma 1 {setting} Then its nef cone is polyhedral.
+  ## Lemma 2 Tori are affine.
+  ## Lemma 3 {setting} Then $X$ is rational.
+  """
+
+test "a result is split, or two are merged" {
+  expect outcomes(whole, halves) == [:split([0, 2])]
+  expect outcomes(halves, whole) == [:merged(0), :removed, :merged(0)]
+}
+
+test "a result is split into equal pieces, of which none is its pair" {
+  expect outcomes(
+    "## Theorem 1 {setting} Then $X$ is rational, rigid and Fano.",
+    ["rational", "rigid", "Fano"]
+      .map(word => "## Lemma {word.size} {setting} Then $X$ is {word}.")
+      .join("\n"),
+  ) == [:split([0, 1, 2])]
+}
+
+test "a result that's still there whole isn't split" {
+  expect outcomes(whole, "{halves}\n{whole}") == [:unchanged(3)]
+}
+
+test "a result that lost a part is altered, and a new one in the same setting isn't a piece of it" {
+  expect outcomes(whole, halves.replace("rational", "simply connected")) == [:altered(0)]
+}

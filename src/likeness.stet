@@ -40,6 +40,15 @@ pub fn Bag.shared_weight(self, other: Bag) -> Int {
   total
 }
 
+pub fn Bag.without(self, other: Bag) -> Bag {
+  var rest = List<Feature>()
+  @compare(other, (feature, is_shared) => {
+    if not is_shared { rest.push(feature) }
+  })
+
+  bag_of(rest)
+}
+
 pub fn Bag.likeness(self, other: Bag) -> Share {
   share(2 * @shared_weight(other), @weight + other.weight)
 }
