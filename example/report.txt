@@ -1,0 +1,36 @@
+Numbering
+=========
+Draft            Published                 Statement
+Definition 1.1   Definition 1.1            unchanged, with X as S, L as A
+Lemma 1.2        Lemma 1.3                 unchanged, with X as S
+Lemma 1.3        Proposition 1.2           unchanged, with f as \varphi, X as S, Y as T
+Lemma 1.4        -                         REMOVED, or rewritten past recognition
+Proposition 2.1  Theorem 3.1               ALTERED, ASSUMPTIONS CHANGED
+Corollary 2.2    Corollary 3.2             ALTERED through a result that it refers to, ASSUMPTIONS MAY HAVE CHANGED
+Theorem 2.3      Theorem 4.1, Theorem 4.2  SPLIT
+Theorem 2.4      Theorem 2.1               ALTERED
+Corollary 2.5    Corollary 4.3             unchanged
+-                Example 1.4               new
+
+Changed statements
+==================
+Lemma 1.4: REMOVED, or rewritten past recognition
+  draft: Every pencil of rational curves has at most finitely many reducible members.
+
+Proposition 2.1 → Theorem 3.1: ALTERED, ASSUMPTIONS CHANGED
+  draft: Let $X$ be a normal projective surface, and let $D$ be nef and big. Then $H^i(X, K_X + D) = 0$ for all $i > 0$.
+  published Theorem 3.1: Let $S$ be a normal projective surface «of characteristic zero», and let $D$ be nef and big. Then $H^i(S,K_S+D)=0$ for all $i>0$.
+
+Corollary 2.2 → Corollary 3.2: ALTERED through a result that it refers to, ASSUMPTIONS MAY HAVE CHANGED
+  draft: Under the assumptions of Proposition 2.1, the adjoint system has dimension $\chi(\mathcal{O}_X) + D \cdot (D + K_X)/2 - 1$.
+  published Corollary 3.2: Under the assumptions of Theorem 3.1, the adjoint system has dimension \[ \chi(\mathcal{O}_S)+D\cdot(D+K_S)/2-1. \]
+  the draft refers to Proposition 2.1 → Theorem 3.1: ALTERED, ASSUMPTIONS CHANGED
+
+Theorem 2.3 → Theorem 4.1, Theorem 4.2: SPLIT
+  draft: Let $(X, L)$ be a polarized surface. Then«: (i)» the system $|K_X + 3L|$ has no base points«; (ii) the» divisor $K_X + 4L$ is very ample, and its image is projectively normal.
+  published Theorem 4.1: Let $(S,A)$ be a polarized surface. Then the system $|K_S+3A|$ has no base points.
+  published Theorem 4.2: Let $(S,A)$ be a polarized surface. Then the divisor $K_S+4A$ is very ample, and its image is projectively normal.
+
+Theorem 2.4 → Theorem 2.1: ALTERED
+  draft: If $(X, L)$ is a polarized surface with $L^2 \geq 5$, then the Seshadri constant of $L$ at a very general point is at least $«1»$.
+  published Theorem 2.1: If $(S,A)$ is a polarized surface with $A^2\geq 5$, then the Seshadri constant of $A$ at a very general point is at least $«2»$.

@@ -1,0 +1,128 @@
+// Writes the part of the report that's about the paper: the numbering table, and what changed.
+import printf
+import unicode
+import ./changes
+import ./comparison { Comparison }
+import ./paper { Paper, Result }
+import ./sameness
+
+pub fn heading(title: Str) -> Text { "{title}\n{"=".repeat(title.size)}\n" }
+
+pub fn table_of(compared: Comparison) -> Text {
+  var rows: List<List<Text>> = [["Draft", "Published", "Statement"]]
+  for at, entry in compared.draft.results {
+    rows.push([entry.name.title(), new_names(compared, at) else "-", status(compared, at)])
+  }
+
+  known = Set.of(compared.outcomes.flat_map(outcome => outcome.successors()))
+  for at, entry in compared.published.results {
+    if not known.has(at) { rows.push(["-", entry.name.title(), "new"]) }
+  }
+
+  heading("Numbering") + unicode.format_table(rows, [:left, :left, :left])
+}
+
+// Says in one line what became of the draft's result at `at`.
+pub fn fate(compared: Comparison, at: Size) -> Text {
+  name = compared.draft.results[at].name.title()
+  now = new_names(compared, at) else return "{name}: {status(compared, at)}"
+  "{name} → {now}: {status(compared, at)}"
+}
+
+fn successors(compared: Comparison, at: Size) -> List<Result> {
+  compared.outcomes[at].successors().map(place => compared.published.results[place])
+}
+
+fn new_names(compared: Comparison, at: Size) -> Text? {
+  titles = successors(compared, at).map(entry => entry.name.title())
+  if titles.is_empty() { return none }
+  titles.join(if compared.outcomes[at] is :unclear(_) { " or " } else { ", " })
+}
+
+fn status(compared: Comparison, at: Size) -> Text {
+  before = compared.draft.results[at]
+  match compared.outcomes[at] {
+    :unchanged(partner) => {
+      "unchanged{renaming(before, compared.published.results[partner])}"
+        + unmarked_references(compared.draft, before)
+    }
+    :altered(_) => "ALTERED{warning(before, successors(compared, at))}"
+    :undermined(_) => "ALTERED through a result that it refers to, ASSUMPTIONS MAY HAVE CHANGED"
+    :split(_) => "SPLIT{warning(before, successors(compared, at))}"
+    :merged(_) => "MERGED with another{warning(before, successors(compared, at))}"
+    :unclear(_) => "UNCLEAR, no pair stands out"
+    :removed => "REMOVED, or rewritten past recognition"
+  }
+}
+
+fn warning(before: Result, after: [Result]) -> Text {
+  is_changed = before.name.kind.family == "assumption"
+    or changes.touches_assumptions(before.statement, after.map(entry => entry.statement))
+  var text = if is_changed { ", ASSUMPTIONS CHANGED" } else { "" }
+  if after.first_where(entry => entry.name.kind.family != before.name.kind.family) is some(other) {
+    text.add(
+      ", {before.name.kind.title.upper_ascii()} BECAME {other.name.kind.title.upper_ascii()}"
+    )
+  }
+
+  text
+}
+
+// The reader has to see this, since her own text may use the draft's symbols.
+fn renaming(before: Result, after: Result) -> Text {
+  renamed = sameness.renamed_symbols(before.statement, after.statement)
+  if renamed.is_empty() { return "" }
+  ", with {renamed.map((name, new_name) => "{name} as {new_name}").join(", ")}"
+}
+
+// Names what a statement refers to outside itself that isn't marked, and so wasn't compared.
+fn unmarked_references(draft: Paper, entry: Result) -> Text {
+  var outside = Set<Text>(), own = Set<Text>()
+  for token in entry.statement {
+    if token.role != :reference or draft.target(token) is not none { continue }
+    written = token.span.of(entry.text)
+    if written.starts_with(`\tag`) or written.starts_with(`\label`) {
+      own.add(token.text)
+    } else {
+      outside.add(token.text)
+    }
+  }
+
+  outside.remove_all(own)
+  if outside.is_empty() { "" } else { "; not compared: {one_line(outside.keys().join(", "))}" }
+}
+
+pub fn one_line(text: Str) -> Text { printf.replace_control_chars(text.words().list().join(" ")) }
+
+// Shows every statement that isn't unchanged, whether or not it's cited.
+pub fn changed_statements(compared: Comparison) -> Text {
+  var shown = List<Text>()
+  for at, outcome in compared.outcomes {
+    if outcome is not :unchanged(_) { shown.push("{fate(compared, at)}\n{details(compared, at)}") }
+  }
+
+  heading("Changed statements") + if shown.is_empty() { "None.\n" } else { shown.join("\n") }
+}
+
+fn details(compared: Comparison, at: Size) -> Text {
+  before = compared.draft.results[at]
+  after = successors(compared, at)
+  found = after.map(entry => changes.between(before.statement, entry.statement))
+  is_lost = List.filled_by(before.statement.size, place => {
+    not found.is_empty() and found.all(change => change.removed[place])
+  })
+
+  var text = "  draft: {one_line(changes.marked(before.text, before.statement, is_lost))}\n"
+  for index, entry in after {
+    marked = changes.marked(entry.text, entry.statement, found[index].added)
+    text.add("  published {entry.name.title()}: {one_line(marked)}\n")
+  }
+
+  if compared.outcomes[at] is :undermined(_) {
+    for target in compared.draft.targets(before.statement) {
+      text.add("  the draft refers to {fate(compared, target)}\n")
+    }
+  }
+
+  text
+}
