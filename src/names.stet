@@ -38,6 +38,7 @@ pub data Mention {
   spelling: Spelling,
   word: Span,  // This includes an abbreviation's period.
   numbers: List<Span>,
+  is_range: Bool,  // It takes in results whose numbers aren't written, as "Lemmas 2--4" does.
   end: Size,
 }
 
@@ -124,16 +125,16 @@ fn skip_parts(text: Str, at: Size) -> Size {
 const part_digits = ascii_set("ivx0123456789")
 
 // What can stand between two numbers of a list. The longer of two that begin alike comes first.
-table Joint | text: Str | is_last: Bool {
-  comma_and | ", and"   | true
-  comma     | ","       | false
-  word_and  | "and"     | true
-  word_or   | "or"      | true
-  ampersand | `\&`      | true
-  word_to   | "to"      | true
-  dashes    | "--"      | true
-  dash      | "-"       | true
-  en_dash   | "–"       | true
+table Joint | text: Str | is_last: Bool | is_range: Bool {
+  comma_and | ", and"   | true          | false
+  comma     | ","       | false         | false
+  word_and  | "and"     | true          | false
+  word_or   | "or"      | true          | false
+  ampersand | `\&`      | true          | false
+  word_to   | "to"      | true          | true
+  dashes    | "--"      | true          | true
+  dash      | "-"       | true          | true
+  en_dash   | "–"       | true          | true
 }
 
 // Reads the word for a kind that begins at `at`.
@@ -150,7 +151,7 @@ pub fn mention_at(text: Str, at: Size) -> Mention? {
   (spelling, word) = try kind_word_at(text, at)
   start = skip_spaces(text, word.end)
   first = Span { start, end: try number_end(text, start) }
-  var numbers: List<Span> = [first], end = skip_parts(text, first.end)
+  var numbers: List<Span> = [first], end = skip_parts(text, first.end), is_range = false
   while spelling.is_plural {
     joint_start = skip_spaces(text, end)
     joint = Joint.all.first_where(each => has_at(text, joint_start, each.text)) else break
@@ -160,15 +161,16 @@ pub fn mention_at(text: Str, at: Size) -> Mention? {
 
     numbers.push(next)
     end = skip_parts(text, next.end)
+    is_range = joint.is_range
     if joint.is_last { break }
   }
 
-  Mention { spelling, word, numbers, end }
+  Mention { spelling, word, numbers, is_range, end }
 }
 
-// Finds every mention in a text, in order.
-pub fn mentions_in(text: Str) -> List<Mention> {
-  var found = List<Mention>(), at: Size = 0
+// Finds every mention in a text that begins at `from` or later, in order.
+pub fn mentions_in(text: Str, from: Size = 0) -> List<Mention> {
+  var found = List<Mention>(), at = from
   while at < text.size {
     if not text[at].is_letter() {
       at += 1

@@ -1,0 +1,77 @@
+// Shows each citation's results and its obstacle.
+fn found(text: Str) -> List<Text> {
+  find(text, "AB").map(citation => {
+    titles = citation.results.map(name => name.title()).join(", ")
+    if citation.obstacle is some(obstacle) { "{titles} ({obstacle.name})" } else { titles }
+  })
+}
+
+test "the usual forms are read" {
+  text = each(
+    `\cite[Theorem~2.3]{AB}`,
+    `\citep*[see, e.g.,][Thm.\ 2.3(ii)]{ AB }`,
+    `\begin{theorem}[{\Textcite [{cf.~theorem 2.3}] {AB}}]`,
+    "é\\cite[Theorem\n  2.3]\{AB}",
+    `100\% % \cite[Theorem 2.3]{AB}`,
+  )
+  expect found(text) == ["Theorem 2.3"]
+  expect found(`\cite[Lemmas 1 and 2; Cor.~3]{AB}`) == ["Lemma 1, Lemma 2, Corollary 3"]
+}
+
+test "other works, the bibliography and plain text aren't citations" {
+  expect found(`\cite[Lemma 1]{ABC} \cite{CAB,ab} \bibitem[X]{AB} the line AB, say`).is_empty()
+}
+
+test "a citation of the whole paper has no results" {
+  expect found(`\cite[Lemma 1]{C} and \cite{C,AB} and \cite[Lemma 2]{D}`) == [""]
+  expect found("Lemma 1\n\n\\cite\{AB}\n\nLemma 2") == [""]
+}
+
+test "what can't be rewritten safely is still found" {
+  (text, shown) = each(
+    (`\cite[Lemma 1]{C,AB}`, "Lemma 1 (several_keys)"),
+    ("\\cite[Lemma 1]\{C, % Also:\n  AB}", "Lemma 1 (several_keys)"),
+    (`\cite[Lemmas 1--3]{AB}`, "Lemma 1, Lemma 3 (range)"),
+    (`\cite[Lemma 1--3]{AB}`, "Lemma 1 (other_text)"),
+    (`\cite[Lemma 1, 2]{AB}`, "Lemma 1 (other_text)"),
+    (`\cite[Lemma 1, p.~5]{AB}`, "Lemma 1 (other_text)"),
+    (`\cite[proof of][Lemma 1]{AB}`, "Lemma 1 (other_text)"),
+    (`\cite[\S 2]{AB}`, " (other_text)"),
+    (`Lemma 1 of \cite{AB}`, "Lemma 1 (outside_note)"),
+    (`\cite{AB}*{Lemma 1}`, "Lemma 1 (outside_note)"),
+    (`\myref{Lemma 1}{AB}`, "Lemma 1 (unknown_command)"),
+    (`\cites[Lemma 1]{C}[Lemma 2]{AB}`, "Lemma 2 (unknown_command)"),
+  )
+  expect found(text) == [shown]
+}
+
+test "a citation has its place and its bare numbers" {
+  [_, second] = find("\\cite\{AB}\né \\cite[(2.3), p.~5]\{AB}", "AB") else panic("there are two")
+  expect (second.line, second.column) == (2, 22)
+  expect second.bare_numbers == ["2.3", "5"]
+}
+
+const scraps: List<Text> = [
+  `{AB}`,
+  `\cite`,
+  "[",
+  "]",
+  `{`,
+  `}`,
+  "Lemma 1",
+  "Lemmas",
+  " ",
+  "\n",
+  "%",
+  "é",
+  `\`,
+  "2.",
+  "(",
+  "see",
+]
+
+test "whatever surrounds it, each use of the key is found once" (picks: List<u8>) {
+  text = picks.map(pick => scraps[pick % scraps.size]).join("")
+  keys = find(text, "AB").map(citation => citation.key.start)
+  expect keys.size == text.count("AB") and Set.of(keys).size == keys.size
+}
