@@ -1,14 +1,37 @@
 import cli
 import io
 import system
-import ./comparison
+import ./comparison { Comparison }
 import ./numbering
 import ./paper { Paper }
+import ./report
+import ./review { Chapter }
 
-// Pairs the results in a draft paper with those in its published version.
-data Options { draft: cli.File, published: cli.File }
+// Pairs the results in a draft paper with those in its published version, and updates a thesis's
+// citations of them.
+data Options {
+  draft: cli.File,
+  published: cli.File,
+  thesis: List<cli.File>,
+  key: BibKey?,      // the key by which the thesis cites the draft
+  new_key: BibKey?,  // give the updated citations this key
+} where thesis.is_empty() == (key is none), "give both the thesis's files and --key, or neither"
 
-Options is cli.Cli { draft as "DRAFT", published as "PUBLISHED" }
+Options is cli.Cli {
+  draft as "DRAFT",
+  published as "PUBLISHED",
+  thesis as "THESIS",
+  key as "--key KEY",
+  new_key as "--new-key KEY"
+}
+
+type BibKey = Text where is_key(it), "expected one bibliography key"
+
+const not_in_keys = ascii_set(" \t\r\n,%\{}\\")
+
+fn is_key(text: Str) -> Bool {
+  not text.is_empty() and text.bytes.find_in(not_in_keys) is none
+}
 
 data Failure { message: Text }
 
@@ -21,17 +44,45 @@ fn read_paper(file: cli.File) -> Paper {
   paper.read(text) catch e { fail Failure { message: "{file}:{e.line}: {e.message}" } }
 }
 
-fn run(options: Options) {
+fn read_thesis(files: [cli.File], key: Str, compared: Comparison) -> List<Chapter> {
+  var chapters = List<Chapter>()
+  for at, file in files {
+    chapters.push(review.chapter("{file}", read_text(file), key, compared))
+    is_repeated = files[..at].any(earlier => io.is_same_file(earlier.path(), file.path())) catch e {
+      fail Failure { message: "{e.unquoted()}" }
+    }
+
+    if is_repeated { fail Failure { message: "{file}: this file is given twice" } }
+  }
+
+  if chapters.all(chapter => chapter.items.is_empty()) {
+    fail Failure { message: "the thesis has no citation with the key {key}" }
+  }
+
+  chapters
+}
+
+// Returns whether any citation needs the author's attention.
+fn run(options: Options) -> Bool {
   compared = comparison.compare(read_paper(options.draft), read_paper(options.published))
-  report = "{numbering.table_of(compared)}\n{numbering.changed_statements(compared)}"
-  io.write_stdout(report) catch e { fail Failure { message: "the report is incomplete: {e}" } }
+  var text = "{numbering.table_of(compared)}\n{numbering.changed_statements(compared)}"
+  var needs_attention = false
+  if options.key is some(key) {
+    chapters = read_thesis(options.thesis, key, compared)
+    text.add(report.of_citations(chapters, compared, options.new_key else key))
+    needs_attention =
+      chapters.any(chapter => chapter.items.any(item => report.needs_attention(item)))
+  }
+
+  io.write_stdout(text) catch e { fail Failure { message: "the report is incomplete: {e}" } }
+  needs_attention
 }
 
 fn main() -> u8 {
   options = cli.read<Options>("renumber") catch e { return cli.report(e) }
-  run(options) catch e {
+  needs_attention = run(options) catch e {
     return io.report(2, "renumber: {system.unquoted_line(e.message)}")
   }
 
-  0
+  if needs_attention { 1 } else { 0 }
 }

@@ -3,21 +3,51 @@ import server/scenarios { CommandResult, run_command }
 
 const draft: [u8] = embed "../example/draft.txt"
 const published: [u8] = embed "../example/published.txt"
-const report: [u8] = embed "../example/report.txt"
+const thesis: [u8] = embed "../example/thesis.tex"
+const expected_report: [u8] = embed "../example/report.txt"
 
 fn with_tool(scene: fn()) {
   files: [(Str, [u8])] = [
     ("draft.txt", draft),
     ("published.txt", published),
+    ("thesis.tex", thesis),
+    ("parts/fine.tex", `\cite[Lemma 1.2]{AB-draft}`),
     ("bad.txt", "## Lemma 1\nLet $x be."),
     ("binary", [0xff]),
   ]
   scenarios.run(main, autostart: false, files: files, scene)
 }
 
+const papers = "draft.txt published.txt"
+const keys = "--key AB-draft --new-key AB"
+
 test "the example's report" with scenarios {
   with_tool(() => {
-    expect run_command("draft.txt published.txt") == CommandResult { stdout: report.utf8_lossy() }
+    expect run_command("{papers} thesis.tex {keys}")
+      == CommandResult { exit_code: 1, stdout: expected_report.utf8_lossy() }
+  })
+}
+
+test "with no thesis, the report is about the paper alone" with scenarios {
+  with_tool(() => {
+    expect run_command(papers)
+      == CommandResult { stdout: expected_report.utf8_lossy().cut_text("\nCitations of").0 }
+  })
+}
+
+test "the exit code is 0 if no citation needs attention" with scenarios {
+  with_tool(() => {
+    expect run_command("{papers} parts/fine.tex {keys}").exit_code == 0
+  })
+}
+
+test "a wrong command line is refused" with scenarios {
+  arguments = each("", "thesis.tex", "--key AB-draft", "thesis.tex --key a,b", "thesis.tex --key=")
+  with_tool(() => {
+    ran = run_command(
+      "draft.txt {if arguments.is_empty() { "" } else { "published.txt" }} {arguments}"
+    )
+    expect ran.exit_code == 2 and ran.stdout == ""
   })
 }
 
@@ -26,6 +56,8 @@ test "input that can't be read is named" with scenarios {
     ("none published.txt", "none: no such file or folder"),
     ("draft.txt bad.txt", "bad.txt:2: a formula or a brace is opened here and never closed"),
     ("draft.txt binary", "binary: it isn't UTF-8 text"),
+    ("{papers} thesis.tex --key AB", "the thesis has no citation with the key AB"),
+    ("{papers} thesis.tex ./thesis.tex {keys}", "./thesis.tex: this file is given twice"),
   )
   with_tool(() => {
     expect run_command(arguments) == CommandResult { exit_code: 2, stderr: "renumber: {message}\n" }
