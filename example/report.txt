@@ -70,3 +70,5 @@ thesis.tex:4:26: \cite[Lem.~1.3]{AB-draft}
 Citations of the paper as a whole (1)
 =====================================
 thesis.tex:2:36: \cite{AB-draft}
+
+The updated thesis is in updated.

@@ -2,6 +2,7 @@ import cli
 import io
 import system
 import ./comparison { Comparison }
+import ./copies
 import ./numbering
 import ./paper { Paper }
 import ./report
@@ -15,14 +16,18 @@ data Options {
   thesis: List<cli.File>,
   key: BibKey?,      // the key by which the thesis cites the draft
   new_key: BibKey?,  // give the updated citations this key
-} where thesis.is_empty() == (key is none), "give both the thesis's files and --key, or neither"
+  out: cli.File?,    // write the updated thesis into this folder
+}
+  where thesis.is_empty() == (key is none), "give both the thesis's files and --key, or neither",
+    key is not none or (out is none and new_key is none), "--out and --new-key need a thesis"
 
 Options is cli.Cli {
   draft as "DRAFT",
   published as "PUBLISHED",
   thesis as "THESIS",
   key as "--key KEY",
-  new_key as "--new-key KEY"
+  new_key as "--new-key KEY",
+  out as "--out DIR"
 }
 
 type BibKey = Text where is_key(it), "expected one bibliography key"
@@ -62,6 +67,24 @@ fn read_thesis(files: [cli.File], key: Str, compared: Comparison) -> List<Chapte
   chapters
 }
 
+fn write_copies(out: cli.File, chapters: [Chapter], key: Str) {
+  files = chapters.map(chapter => {
+    copies.File { name: copies.name_for(chapter.name), text: chapter.rewritten(key) }
+  })
+
+  copies.write(out.path(), files) catch e {
+    fail Failure {
+      message: match e {
+        copies.Refusal(:same_name(name)) => "two files would both be copied to {out}/{name}"
+        copies.Refusal(:exists(name)) =>
+          "{out}/{name} exists, and won't be replaced: choose another --out"
+        copies.Refusal(:bad_name(name)) => "--out can't hold a file named {name}"
+        io.Error(cause) => "the updated thesis is incomplete: {cause.unquoted()}"
+      },
+    }
+  }
+}
+
 // Returns whether any citation needs the author's attention.
 fn run(options: Options) -> Bool {
   compared = comparison.compare(read_paper(options.draft), read_paper(options.published))
@@ -69,7 +92,15 @@ fn run(options: Options) -> Bool {
   var needs_attention = false
   if options.key is some(key) {
     chapters = read_thesis(options.thesis, key, compared)
-    text.add(report.of_citations(chapters, compared, options.new_key else key))
+    new_key = options.new_key else key
+    text.add(report.of_citations(chapters, compared, new_key))
+    if options.out is some(out) {
+      write_copies(out, chapters, new_key)
+      text.add("\nThe updated thesis is in {out}.\n")
+    } else {
+      text.add("\nThis is a preview. To write the updated thesis, give --out DIR.\n")
+    }
+
     needs_attention =
       chapters.any(chapter => chapter.items.any(item => report.needs_attention(item)))
   }

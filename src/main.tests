@@ -1,5 +1,7 @@
 // These tests run the real main on a simulated machine.
-import server/scenarios { CommandResult, run_command }
+import server/scenarios {
+  CommandResult, check_all_or_nothing, check_concurrent, read_file, run_command, write_file,
+}
 
 const draft: [u8] = embed "../example/draft.txt"
 const published: [u8] = embed "../example/published.txt"
@@ -23,8 +25,14 @@ const keys = "--key AB-draft --new-key AB"
 
 test "the example's report" with scenarios {
   with_tool(() => {
-    expect run_command("{papers} thesis.tex {keys}")
+    expect run_command("{papers} thesis.tex {keys} --out updated")
       == CommandResult { exit_code: 1, stdout: expected_report.utf8_lossy() }
+    expect read_file("thesis.tex") == thesis.utf8_lossy()
+    expect read_file("updated/thesis.tex")
+      == thesis.utf8_lossy()
+        .replace(`[Definition~1.1]{AB-draft}`, `[Definition~1.1]{AB}`)
+        .replace(`[Lemma~1.2]{AB-draft}`, `[Lemma~1.3]{AB}`)
+        .replace(`[Lem.~1.3]{AB-draft}`, `[Prop.~1.2]{AB}`)
   })
 }
 
@@ -42,7 +50,14 @@ test "the exit code is 0 if no citation needs attention" with scenarios {
 }
 
 test "a wrong command line is refused" with scenarios {
-  arguments = each("", "thesis.tex", "--key AB-draft", "thesis.tex --key a,b", "thesis.tex --key=")
+  arguments = each(
+    "",
+    "--out new",
+    "thesis.tex",
+    "--key AB-draft",
+    "thesis.tex --key a,b",
+    "thesis.tex --key=",
+  )
   with_tool(() => {
     ran = run_command(
       "draft.txt {if arguments.is_empty() { "" } else { "published.txt" }} {arguments}"
@@ -62,4 +77,50 @@ test "input that can't be read is named" with scenarios {
   with_tool(() => {
     expect run_command(arguments) == CommandResult { exit_code: 2, stderr: "renumber: {message}\n" }
   })
+}
+
+test "without --out, the report says that it's a preview" with scenarios {
+  with_tool(() => {
+    expect run_command("{papers} thesis.tex {keys}").stdout.contains("a preview")
+  })
+}
+
+test "a copy keeps its folder, and its key unless there's a new one" with scenarios {
+  with_tool(() => {
+    for _ in 0..2 {
+      expect run_command("{papers} parts/fine.tex --key AB-draft --out new").exit_code == 0
+      expect read_file("new/parts/fine.tex") == `\cite[Lemma 1.3]{AB-draft}`
+    }
+  })
+}
+
+test "neither the thesis nor a corrected copy is overwritten" with scenarios {
+  out = each(".", "new")
+  with_tool(() => {
+    write_file("new/thesis.tex", "corrected by hand")
+    expect run_command("{papers} parts/fine.tex thesis.tex {keys} --out {out}").exit_code == 2
+    expect read_file("thesis.tex") == thesis.utf8_lossy()
+    expect read_file("new/thesis.tex") == "corrected by hand"
+    expect read_file("new/parts/fine.tex") is none
+  })
+}
+
+test "two files can't have one copy" with scenarios {
+  with_tool(() => {
+    write_file("fine.tex", "")
+    expect run_command("{papers} fine.tex parts/../parts/fine.tex {keys} --out new")
+      == CommandResult {
+        exit_code: 2,
+        stderr: "renumber: two files would both be copied to new/fine.tex\n",
+      }
+  })
+}
+
+test "whatever fails, a copy is whole or missing" with scenarios {
+  with_tool(() => check_all_or_nothing("{papers} parts/fine.tex {keys} --out new"))
+}
+
+test "of two runs that write different copies at once, one is refused" with scenarios {
+  command = "{papers} parts/fine.tex --key AB-draft --out new"
+  with_tool(() => check_concurrent(command, "{command} --new-key AB"))
 }
