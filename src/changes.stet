@@ -60,7 +60,7 @@ type Clause = assumption | subject | conclusion
 
 const assumption_words = word_set(
   "let fix given consider suppose supposing assume assuming if provided providing when whenever "
-    + "where once long unless except under over satisfying characteristic"
+    + "where here once long unless except under over satisfying characteristic"
 )
 
 const subject_words = word_set("for every each any all")

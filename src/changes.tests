@@ -30,6 +30,7 @@ test "an assumption that's added, dropped or changed gives a warning" {
     ("Then $X$ is nice.", "Then $X$ is nice, provided that $p>2$."),
     ("Then $X$ is nice.", "Then $X$ is nice in characteristic zero."),
     ("We have $a_i=0$ for all $i>0$.", "We have $a_i=0$ for all $i>1$."),
+    ("Then $X$ is nice. Here $X$ is flat.", "Then $X$ is nice. Here $X$ is smooth."),
     ("$X$ is nice.", "(GRH) $X$ is nice."),
     ("$X$ is nice.", "$X$ is nice. Here we assume that $X$ is smooth."),
     (

@@ -30,6 +30,7 @@ pub fn read(text: Str) -> List<Token> {
   var standard = letters_of_bare_names(found)
   for index, token in found {
     if token.role == :symbol and is_standard(text, found, index) { standard.add(token.text) }
+    if is_stray_variable(found, index) { standard.add(token.text) }
   }
 
   for edit token in found {
@@ -52,6 +53,20 @@ fn is_standard(text: Str, found: [Token], index: Size) -> Bool {
     and command.text.starts_with(`\`)
     and not known_commands.has(command.text)
     and text[command.span.end..symbol.span.start].trim() == `{`
+}
+
+// These are more often "a", "i.e." or "e.g." than a variable.
+const english_letters = word_set("a A e g i")
+
+// A variable that's typed outside a formula is read as a word, so a renaming would miss it.
+fn is_stray_variable(found: [Token], index: Size) -> Bool {
+  word = found[index]
+  is_item_label =
+    word.text == word.text.lower_ascii() and found.get(index + 1) is some(next) and next.text == ")"
+  word.role == :word
+    and word.text.char_count() == 1
+    and not english_letters.has(word.text)
+    and not is_item_label
 }
 
 fn letters_of_bare_names(found: [Token]) -> Set<Text> {

@@ -7,6 +7,7 @@ test "spacing, reference numbers and the names of symbols may change" {
   expect same("Let $X$ be  smooth,\n$n>0$.", `Let~\(X\) be smooth, $$n > 0.$$`)
   expect same("As in Lemma 2.1 and (2.4)", "As in Proposition 4.7 and (4.1)")
   expect same(`$f_i: X \to Y$`, `$\varphi_{\alpha}: Y \to X$`)
+  expect same("(b) a point $b$, i.e. $a_i$", "(b) a point $c$, i.e. $x_j$")
   expect same("", "")
 }
 
@@ -34,6 +35,7 @@ test "nothing else may change" {
     (`over $\Q$`, `over $\C$`),
     ("$GL_n$", "$SL_n$"),
     ("$K_X$ is ample", "$T_X$ is ample"),
+    (`X is smooth in $X \to Y$`, `X is smooth in $Y \to X$`),
     ("by Theorem 2", "by Conjecture 2"),
     ("50% of curves", "50% of surfaces"),
   )

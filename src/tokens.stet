@@ -13,7 +13,8 @@ pub data Token { role: Role, text: Text, span: Span }
 pub data Unclosed { offset: Size }
 
 const spacing_commands = word_set(
-  `\, \; \: \! \/ \- \quad \qquad \enspace \thinspace \noindent \par \smallskip \medskip \bigskip`
+  `\, \; \: \! \/ \- \quad \qquad \enspace \thinspace \noindent \par \smallskip \medskip \bigskip `
+    + `\hfill \newline \linebreak \allowbreak`
 )
 
 const formula_environments = word_set("equation align gather multline eqnarray displaymath")
@@ -161,6 +162,10 @@ fn Lexer.read_command(edit self) {
   has_brace = has_at(@text, brace, `{`)
   if spacing_commands.has(command) or command.trim() == `\` {
     @at = end
+  } else if command == `\\` and not @is_in_formula() {
+    @at = end  // In a formula, this ends a row of a matrix.
+  } else if command is `\hspace` | `\vspace` and @argument(end) is some((_, close)) {
+    @at = close
   } else if command is `\(` | `\[` {
     @open(end, if command == `\(` { `\)` } else { `\]` }, true)
   } else if command is `\begin` | `\end` and @argument(end) is some((name, close)) {

@@ -26,6 +26,7 @@ test "spacing leaves no trace" {
     `$x^n+1$`,
     `$$ x^{n}\,+\ 1 $$`,
     `\[x ^ n \quad + {1}\]`,
+    `$x^n\hspace{1em}$\\ \newline $+1$`,
     `\(x^n\)~$+$$1$`,
     `\begin{equation*} x^n+1 \end{equation*}`,
     "% A comment\n$x^n%\r\n+\u{a0}1$",
