@@ -27,6 +27,26 @@ pub type Comparison {
   pub readonly published: Paper,
   pub readonly outcomes: List<Outcome>,  // One for each of the draft's results.
 }
+  claim is_sound(@draft.results, @published.results, @outcomes)
+  claim every at, outcome in @outcomes {
+    if outcome is :unchanged(partner) {
+      references_hold(@draft, @published, @outcomes, at, partner)
+    }
+  }
+
+pub spec fn is_unchanged(before: Result, after: Result) -> Bool {
+  before.name.kind.family == after.name.kind.family
+    and sameness.is_unchanged(before.statement, after.statement)
+}
+
+// A result is only called unchanged if it is.
+pub spec fn is_sound(draft: [Result], published: [Result], outcomes: [Outcome]) -> Bool {
+  outcomes.size == draft.size and every at, outcome in outcomes {
+    if outcome is :unchanged(partner) {
+      partner < published.size and is_unchanged(draft[at], published[partner])
+    }
+  }
+}
 
 pub fn compare(take draft: Paper, take published: Paper) -> Comparison {
   proposed = propose(draft, published)
@@ -39,6 +59,8 @@ pub fn compare(take draft: Paper, take published: Paper) -> Comparison {
 }
 
 fn says_the_same(before: Result, after: Result) -> Bool {
+  claim result == is_unchanged(before, after)
+
   before.name.kind.family == after.name.kind.family
     and sameness.is_same(before.statement, after.statement)
 }
@@ -93,9 +115,26 @@ fn unpaired(before: Result, published: [Result], doubts: [pairing.Link]) -> Outc
 // "Under the assumptions of Lemma 2.1" only means what it did if it now refers to the same lemma,
 // and that lemma is unchanged too.
 fn undermine(draft: Paper, published: Paper, edit outcomes: List<Outcome>) {
+  proved require is_sound(draft.results, published.results, outcomes)
+  claim is_sound(draft.results, published.results, outcomes)
+  claim every at, outcome in outcomes {
+    if outcome is :unchanged(partner) { references_hold(draft, published, outcomes, at, partner) }
+  }
+
   loop {
+    invariant is_sound(draft.results, published.results, outcomes)
+
     var is_settled = true
     for at in 0..outcomes.size {
+      invariant is_sound(draft.results, published.results, outcomes)
+      invariant if is_settled {
+        every done in 0..at {
+          if outcomes[done] is :unchanged(partner) {
+            references_hold(draft, published, outcomes, done, partner)
+          }
+        }
+      }
+
       if outcomes[at] is :unchanged(partner)
           and not references_hold(draft, published, outcomes, at, partner) {
         outcomes[at] = :undermined(partner)

@@ -123,7 +123,12 @@ fn Paper.add_proof(edit self, proved: Name?, block: Block) {
   @results[position].proof.append(block.tokens())
 }
 
-pub fn Paper.find(self, name: Name) -> Size? { @positions.get(name.title()) }
+pub fn Paper.find(self, name: Name) -> Size? {
+  claim if result is some(at) { at < @results.size and @results[at].name == name }
+  claim (result is none) == every entry in @results { entry.name != name }
+
+  @results.find_where(entry => entry.name == name)
+}
 
 // Returns the position of the result that a token refers to, if it's a reference to a marked one.
 pub fn Paper.target(self, token: Token) -> Size? {

@@ -25,10 +25,21 @@ type Place = heading(Section) | citation(Int)
 
 // Lays out the report, given each citation's section.
 fn layout(sections: [Section]) -> List<Place> {
+  claim every index in 0..sections.size { result.count(place => place == :citation(index)) == 1 }
+
   var places = List<Place>()
-  for section in Section.all {
+  for done, section in Section.all {
+    invariant every i in 0..sections.size {
+      places.count(place => place == :citation(i)) == if Int(sections[i]) < done { 1 } else { 0 }
+    }
+
     places.push(:heading(section))
     for index, each in sections {
+      invariant every i in 0..sections.size {
+        places.count(place => place == :citation(i))
+          == if Int(sections[i]) < done or (sections[i] == section and i < index) { 1 } else { 0 }
+      }
+
       if each == section { places.push(:citation(index)) }
     }
   }

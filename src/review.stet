@@ -9,10 +9,48 @@ pub type Verdict =
   | by_hand  // It can't be read safely, or it names a result that the draft doesn't have.
   | whole_paper
 
+spec fn may_replace(cited: Name, replacement: Name, compared: Comparison) -> Bool {
+  compared.draft.find(cited) is some(at)
+    and compared.draft.results[at].name == cited
+    and compared.outcomes[at] is :unchanged(partner)
+    and compared.published.results[partner].name == replacement
+    and comparison.is_unchanged(compared.draft.results[at], compared.published.results[partner])
+}
+
 // A citation is updated whole or not at all, so that it never mixes the two numberings.
 pub fn judge(citation: Citation, compared: Comparison) -> Verdict {
+  // An updated citation points only to statements that are the same as those it pointed to.
+  claim if result is :updated(names) {
+    names.size == citation.results.size
+      and every i in 0..names.size { may_replace(citation.results[i], names[i], compared) }
+  }
+
+  // It's updated whenever it can be read and all of its results are unchanged.
+  claim (result is :updated(_))
+    == (citation.obstacle is none and citation.results.size > 0 and every name in citation.results {
+      compared.draft.find(name) is some(at) and compared.outcomes[at] is :unchanged(_)
+    })
+
+  // And one changed result is enough to put it on the list of those that changed.
+  claim (result is :changed) == any name in citation.results {
+    compared.draft.find(name) is some(at) and compared.outcomes[at] is not :unchanged(_)
+  }
+
   var published = List<Name>()
-  for name in citation.results {
+  for index, name in citation.results {
+    invariant published.size <= index
+    invariant (published.size == index)
+      == every i in 0..index { compared.draft.find(citation.results[i]) is not none }
+    invariant every i in 0..index {
+      if compared.draft.find(citation.results[i]) is some(at) {
+        compared.outcomes[at] is :unchanged(_)
+      }
+    }
+
+    invariant if published.size == index {
+      every i in 0..index { may_replace(citation.results[i], published[i], compared) }
+    }
+
     at = compared.draft.find(name) else continue
     :unchanged(partner) = compared.outcomes[at] else return :changed
     published.push(compared.published.results[partner].name)

@@ -21,14 +21,34 @@ pub spec fn is_unchanged(before: [Token], after: [Token]) -> Bool {
     })
 }
 
+// The map has each symbol and reference of the first `count` tokens, with a place where it's used.
+spec fn holds_first_uses(first: Map<Text, Size>, statement: [Token], count: Int) -> Bool {
+  count <= statement.size
+    and (every i in 0..count {
+      if statement[i].role is :symbol | :reference { first.has(statement[i].text) }
+    })
+    and (every text, i in first {
+      i < count and statement[i].role is :symbol | :reference and statement[i].text == text
+    })
+}
+
 pub fn is_same(before: [Token], after: [Token]) -> Bool {
-  tested claim result == is_unchanged(before, after)
+  claim result == is_unchanged(before, after)
 
   if before.size != after.size { return false }
 
   // Where each symbol or reference is first used.
   var first_before = Map<Text, Size>(), first_after = Map<Text, Size>()
   for at, token in before {
+    invariant is_unchanged(before[..at], after[..at])
+    invariant holds_first_uses(first_before, before, at)
+      and holds_first_uses(first_after, after, at)
+    invariant every i in 0..at {
+      if before[i].role is :symbol | :reference {
+        first_before.get(before[i].text) == first_after.get(after[i].text)
+      }
+    }
+
     other = after[at]
     if token.role != other.role { return false }
     if is_renamable(token.role) {
