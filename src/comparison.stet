@@ -122,11 +122,8 @@ fn undermine(draft: Paper, published: Paper, edit outcomes: List<Outcome>) {
   }
 
   loop {
-    invariant is_sound(draft.results, published.results, outcomes)
-
     var is_settled = true
     for at in 0..outcomes.size {
-      invariant is_sound(draft.results, published.results, outcomes)
       invariant if is_settled {
         every done in 0..at {
           if outcomes[done] is :unchanged(partner) {

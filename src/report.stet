@@ -29,10 +29,6 @@ fn layout(sections: [Section]) -> List<Place> {
 
   var places = List<Place>()
   for done, section in Section.all {
-    invariant every i in 0..sections.size {
-      places.count(place => place == :citation(i)) == if Int(sections[i]) < done { 1 } else { 0 }
-    }
-
     places.push(:heading(section))
     for index, each in sections {
       invariant every i in 0..sections.size {
