@@ -17,3 +17,38 @@
 4. I'm warned wherever a statement's assumptions changed, even those it takes from another result.
 5. When the program can't tell which result is mine, it says so and doesn't guess.
 6. Nothing in my thesis changes but the updated citations, and my own files are never overwritten.
+
+## Other rules
+Statements
+- A symbol is a Latin or Greek letter in a formula, perhaps in a font such as `\mathcal`. `X'` is the
+  symbol `X` and a prime, so turning it into `Y` is a change.
+- These can't be renamed: a letter in `\mathbb`, `\mathbf` or `\mathrm`; a macro; `\mathcal{O}`;
+  standard notation such as `H^i`, `K_X`, `\pi_1` or `GL`; and a letter that the statement also uses
+  outside a formula. src/notation.stet has the lists.
+- Spacing includes line breaks, LaTeX's spacing commands, inline against displayed formulas, and
+  braces around one symbol. Punctuation, capitals, a title, and `\le` against `\leq` are changes.
+- In a paper, `%` begins a comment only at the start or the end of a line.
+- Reference numbers are those of results, sections, equations such as `(2.4)`, and other works. They
+  have to change one-to-one. A plain `(2)` isn't one, as it may be a part of the statement.
+- A reference to something that isn't marked doesn't hold a citation back. The report names it as
+  "not compared".
+- A lemma, proposition, theorem, corollary or claim may become any other of those, and the citation
+  follows. So may a definition, construction or notation, and an assumption, hypothesis, convention
+  or setup. Any other change of kind is an alteration.
+- A changed proof doesn't alter a result.
+
+Pairing
+- Two results are paired only if their statements are alike, and the pair clearly beats every rival
+  on both sides. Otherwise the result is "unclear", with its candidates, or "removed".
+- Results that were merged count as altered.
+
+Citations
+- Each use of the key is one citation, even in a comment, and its place is the key's line and
+  column. A `\bibitem` isn't one. A thesis with no use of the key is an error.
+- A citation of several results is updated whole or not at all.
+- A cited result has to match a draft result in both kind and number.
+- A citation of the paper as a whole is listed and left alone, even with `--new-key`.
+
+Files
+- A copy keeps its path below the working folder. A file from elsewhere keeps just its name.
+- If `--out` already has a different file by one of those names, nothing is written.
