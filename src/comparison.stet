@@ -150,7 +150,16 @@ fn references_hold(
   at: Size,
   partner: Size,
 ) -> Bool {
+  claim if result {
+    every target in draft.targets(draft.results[at].statement) { outcomes[target] is :unchanged(_) }
+  }
+
   ours = draft.targets(draft.results[at].statement)
   theirs = published.targets(published.results[partner].statement)
-  ours.map(target => outcomes[target]) == theirs.map(target => Outcome.unchanged(target))
+  if ours.size != theirs.size { return false }
+  for index, target in ours {
+    if outcomes[target] != :unchanged(theirs[index]) { return false }
+  }
+
+  true
 }

@@ -110,6 +110,8 @@ fn run(options: Options) -> Bool {
 }
 
 fn main() -> u8 {
+  claim never uses files except [files.read, copies.write]
+
   options = cli.read<Options>("renumber") catch e { return cli.report(e) }
   needs_attention = run(options) catch e {
     return io.report(2, "renumber: {system.unquoted_line(e.message)}")
