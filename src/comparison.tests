@@ -83,3 +83,12 @@ test "a result that's still there whole isn't split" {
 test "a result that lost a part is altered, and a new one in the same setting isn't a piece of it" {
   expect outcomes(whole, halves.replace("rational", "simply connected")) == [:altered(0)]
 }
+
+fn in_setup(map: Str, lemma: Str) -> Text {
+  "## Setup 1 Let ${map}$ be a finite morphism.\n## Lemma 2 In Setup 1, {lemma}."
+}
+
+test "a single letter that's corrected to another of the setup's is a change" {
+  expect outcomes(in_setup(`X \to Y`, "$X$ is klt"), in_setup(`X \to Y`, "$Y$ is klt"))
+    == [:unchanged(0), :undermined(1)]
+}

@@ -124,3 +124,182 @@ test "of two runs that write different copies at once, one is refused" with scen
   command = "{papers} parts/fine.tex --key AB-draft --out new"
   with_tool(() => check_concurrent(command, "{command} --new-key AB"))
 }
+
+// Runs the command on two papers, and on a thesis of one line if there's one.
+fn expect_report(before: Str, after: Str, printed: Str, citing: Str = "", exit_code: u8 = 0) {
+  with_tool(() => {
+    write_file("draft.txt", "{before}\n")
+    write_file("published.txt", "{after}\n")
+    write_file("thesis.tex", "{citing}\n")
+    options = if citing.is_empty() { "" } else { " thesis.tex --key old --new-key new" }
+    expect run_command("{papers}{options}") == CommandResult { exit_code, stdout: "{printed}\n" }
+  })
+}
+
+test "a lemma's converse isn't unchanged" with scenarios {
+  before = `
+    ## Setup 1.1
+    Let $f\colon X \to Y$ be a finite morphism of normal varieties.
+    ## Lemma 1.2
+    In Setup 1.1, if $X$ is klt, then $Y$ is klt.
+    `
+  after = `
+    ## Setup 1.1
+    Let $f\colon X \to Y$ be a finite morphism of normal varieties.
+    ## Lemma 1.3
+    In Setup 1.1, if $Y$ is klt, then $X$ is klt.
+    `
+  printed = `
+    Numbering
+    =========
+    Draft      Published  Statement
+    Setup 1.1  Setup 1.1  unchanged
+    Lemma 1.2  Lemma 1.3  ALTERED through a result that it refers to, ASSUMPTIONS MAY HAVE CHANGED
+
+    Changed statements
+    ==================
+    Lemma 1.2 → Lemma 1.3: ALTERED through a result that it refers to, ASSUMPTIONS MAY HAVE CHANGED
+      draft: In Setup 1.1, if $X$ is klt, then $Y$ is klt.
+      published Lemma 1.3: In Setup 1.1, if $Y$ is klt, then $X$ is klt.
+      the draft refers to Setup 1.1 → Setup 1.1: unchanged
+      unlike Setup 1.1, it has X as Y, Y as X
+
+    Citations of results that were split, altered or removed (1)
+    ============================================================
+    thesis.tex:1:22: \cite[Lemma~1.2]{old}
+      Lemma 1.2 → Lemma 1.3: ALTERED through a result that it refers to, ASSUMPTIONS MAY HAVE CHANGED
+
+    Citations to update by hand (0)
+    ===============================
+
+    Citations updated (0)
+    =====================
+
+    Citations of the paper as a whole (0)
+    =====================================
+
+    This is a preview. To write the updated thesis, give --out DIR.
+    `
+  expect_report(before, after, printed, citing: `See \cite[Lemma~1.2]{old}.`, exit_code: 1)
+}
+
+test "a lemma that keeps its letters while its setup swaps them isn't unchanged" with scenarios {
+  before = `
+    ## Setup 1.1
+    Let $f\colon X \to Y$ be a finite morphism of normal varieties.
+    ## Lemma 1.2
+    In Setup 1.1, the variety $X$ has rational singularities.
+    `
+  after = `
+    ## Setup 1.1
+    Let $f\colon Y \to X$ be a finite morphism of normal varieties.
+    ## Lemma 1.3
+    In Setup 1.1, the variety $X$ has rational singularities.
+    `
+  printed = `
+    Numbering
+    =========
+    Draft      Published  Statement
+    Setup 1.1  Setup 1.1  unchanged, with X as Y, Y as X
+    Lemma 1.2  Lemma 1.3  ALTERED through a result that it refers to, ASSUMPTIONS MAY HAVE CHANGED
+
+    Changed statements
+    ==================
+    Lemma 1.2 → Lemma 1.3: ALTERED through a result that it refers to, ASSUMPTIONS MAY HAVE CHANGED
+      draft: In Setup 1.1, the variety $X$ has rational singularities.
+      published Lemma 1.3: In Setup 1.1, the variety $X$ has rational singularities.
+      the draft refers to Setup 1.1 → Setup 1.1: unchanged, with X as Y, Y as X
+      unlike Setup 1.1, it has X as X
+    `
+  expect_report(before, after, printed)
+}
+
+test "a lemma may be renamed along with its setup" with scenarios {
+  before = `
+    ## Setup 1.1
+    Let $f\colon X \to Y$ be a finite morphism of normal varieties.
+    ## Lemma 1.2
+    In Setup 1.1, if $D$ is ample on $Y$, then $f^*D$ is ample on $X$.
+    `
+  after = `
+    ## Setup 1.1
+    Let $f\colon Y \to X$ be a finite morphism of normal varieties.
+    ## Lemma 1.3
+    In Setup 1.1, if $E$ is ample on $X$, then $f^*E$ is ample on $Y$.
+    `
+  printed = `
+    Numbering
+    =========
+    Draft      Published  Statement
+    Setup 1.1  Setup 1.1  unchanged, with X as Y, Y as X
+    Lemma 1.2  Lemma 1.3  unchanged, with D as E, Y as X, X as Y
+
+    Changed statements
+    ==================
+    None.
+
+    Citations of results that were split, altered or removed (0)
+    ============================================================
+
+    Citations to update by hand (0)
+    ===============================
+
+    Citations updated (1)
+    =====================
+    thesis.tex:1:22: \cite[Lemma~1.2]{old}
+      now \cite[Lemma~1.3]{new}
+      Lemma 1.2 → Lemma 1.3: unchanged, with D as E, Y as X, X as Y
+
+    Citations of the paper as a whole (0)
+    =====================================
+
+    This is a preview. To write the updated thesis, give --out DIR.
+    `
+  expect_report(before, after, printed, citing: `See \cite[Lemma~1.2]{old}.`)
+}
+
+test "a setup's letters count through other statements" with scenarios {
+  before = `
+    ## Setup 1.1
+    Let $f\colon X \to Y$ be a finite morphism of normal varieties.
+    ## Lemma 1.2
+    In Setup 1.1, the trace map splits.
+    ## Lemma 1.3
+    In the situation of Lemma 1.2, every curve $Z$ has a dominant preimage.
+    ## Corollary 1.4
+    With the notation of Lemma 1.3, the ramification locus is pure.
+    `
+  after = `
+    ## Setup 1.1
+    Let $f\colon X \to Y$ be a finite morphism of normal varieties.
+    ## Lemma 1.2
+    In Setup 1.1, the trace map splits.
+    ## Lemma 1.3
+    In the situation of Lemma 1.2, every curve $Y$ has a dominant preimage.
+    ## Corollary 1.4
+    With the notation of Lemma 1.3, the ramification locus is pure.
+    `
+  printed = `
+    Numbering
+    =========
+    Draft          Published      Statement
+    Setup 1.1      Setup 1.1      unchanged
+    Lemma 1.2      Lemma 1.2      unchanged
+    Lemma 1.3      Lemma 1.3      ALTERED through a result that it refers to, ASSUMPTIONS MAY HAVE CHANGED
+    Corollary 1.4  Corollary 1.4  ALTERED through a result that it refers to, ASSUMPTIONS MAY HAVE CHANGED
+
+    Changed statements
+    ==================
+    Lemma 1.3 → Lemma 1.3: ALTERED through a result that it refers to, ASSUMPTIONS MAY HAVE CHANGED
+      draft: In the situation of Lemma 1.2, every curve $Z$ has a dominant preimage.
+      published Lemma 1.3: In the situation of Lemma 1.2, every curve $Y$ has a dominant preimage.
+      the draft refers to Lemma 1.2 → Lemma 1.2: unchanged
+      unlike Setup 1.1, it has Z as Y
+
+    Corollary 1.4 → Corollary 1.4: ALTERED through a result that it refers to, ASSUMPTIONS MAY HAVE CHANGED
+      draft: With the notation of Lemma 1.3, the ramification locus is pure.
+      published Corollary 1.4: With the notation of Lemma 1.3, the ramification locus is pure.
+      the draft refers to Lemma 1.3 → Lemma 1.3: ALTERED through a result that it refers to, ASSUMPTIONS MAY HAVE CHANGED
+    `
+  expect_report(before, after, printed)
+}
