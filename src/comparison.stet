@@ -33,6 +33,29 @@ pub type Comparison {
       references_hold(@draft, @published, @outcomes, at, partner)
     }
   }
+  // An unchanged statement is renamed in agreement with all that it refers to, however indirectly.
+  claim every at, outcome in @outcomes {
+    every other, other_outcome in @outcomes {
+      if outcome is :unchanged(partner) and any steps: Int { leads_to(@draft, at, other, steps) } {
+        other_outcome is :unchanged(other_partner)
+          and sameness.renamings_agree(
+            @draft.results[at].statement,
+            @published.results[partner].statement,
+            @draft.results[other].statement,
+            @published.results[other_partner].statement,
+          )
+      }
+    }
+  }
+
+// Whether following that many references, from statement to statement, can lead to `to`.
+spec fn leads_to(draft: Paper, from: Int, to: Int, steps: Int) -> Bool {
+  if steps <= 0 { return from == to }
+  any last, entry in draft.results {
+    leads_to(draft, from, last, steps - 1)
+      and any target in draft.targets(entry.statement) { target == to }
+  }
+}
 
 pub spec fn is_unchanged(before: Result, after: Result) -> Bool {
   before.name.kind.family == after.name.kind.family

@@ -92,3 +92,52 @@ test "a single letter that's corrected to another of the setup's is a change" {
   expect outcomes(in_setup(`X \to Y`, "$X$ is klt"), in_setup(`X \to Y`, "$Y$ is klt"))
     == [:unchanged(0), :undermined(1)]
 }
+
+// One of four statements, with its letter in each version. It may refer to any two, itself
+// included.
+type Sketch { before: Letter, after: Letter, refers_to: [Place?; 2] }
+type Letter = x | y | z
+type Place = Int where 0 <= it < 4
+
+const wordings: List<Text> = [conic, blowup, "Tori are affine.", "Flips terminate eventually."]
+
+fn written(sketches: [Sketch], letter_of: fn(Sketch) -> Letter) -> Text {
+  var text = ""
+  for at, sketch in sketches {
+    text.add("\n## Lemma {at} {wordings[at]} ${letter_of(sketch)}$")
+    for place in sketch.refers_to {
+      if place is some(target) { text.add(" (Lemma {target})") }
+    }
+  }
+
+  text
+}
+
+// The statement at `from`, and all that it refers to, directly or not.
+fn background(sketches: [Sketch], from: Place) -> Set<Place> {
+  var found = Set.of([from])
+  for _ in sketches {
+    for at in found.keys() {
+      found.extend(sketches[at].refers_to.filter_map(place => place))
+    }
+  }
+
+  found
+}
+
+fn is_one_to_one(first: Sketch, second: Sketch) -> Bool {
+  Set.of([first.before, second.before]).size == Set.of([first.after, second.after]).size
+}
+
+test "a statement is unchanged exactly if all the renamings behind it agree" (
+  sketches: [Sketch; 4],
+) {
+  found = outcomes(written(sketches, each => each.before), written(sketches, each => each.after))
+  for at in 0..4 {
+    agrees = background(sketches, at).all(user => {
+      background(sketches, user).all(used => is_one_to_one(sketches[user], sketches[used]))
+    })
+
+    expect found[at] == if agrees { :unchanged(at) } else { :undermined(at) }
+  }
+}

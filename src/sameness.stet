@@ -21,6 +21,22 @@ pub spec fn is_unchanged(before: [Token], after: [Token]) -> Bool {
     })
 }
 
+// The renamings of two unchanged statements are one-to-one when they're taken together.
+pub spec fn renamings_agree(
+  before: [Token],
+  after: [Token],
+  other_before: [Token],
+  other_after: [Token],
+) -> Bool {
+  before.size == after.size and other_before.size == other_after.size and every i, ours in before {
+    every j, theirs in other_before {
+      if ours.role == :symbol and theirs.role == :symbol {
+        (ours.text == theirs.text) == (after[i].text == other_after[j].text)
+      }
+    }
+  }
+}
+
 // The map has each symbol and reference of the first `count` tokens, with a place where it's used.
 spec fn holds_first_uses(first: Map<Text, Size>, statement: [Token], count: Int) -> Bool {
   count <= statement.size
