@@ -17,6 +17,8 @@
 4. I'm warned wherever a statement's assumptions changed, even those it takes from another result.
 5. When the program can't tell which result is mine, it says so and doesn't guess.
 6. Nothing in my thesis changes but the updated citations, and my own files are never overwritten.
+7. My citation is updated only if its statement's symbols are renamed in agreement with every marked
+   result that it refers to, directly or through others.
 
 ## Other rules
 Statements

@@ -1,14 +1,15 @@
 // Works out what became of each of the draft's results.
+import ./chains { leads_to }
 import ./pairing
 import ./paper { Paper, Result }
 import ./pieces
-import ./sameness
+import ./sameness { Rename }
 
 // The numbers are positions in the published paper.
 pub type Outcome =
   | unchanged(Size)
   | altered(Size)
-  | undermined(Size)  // It reads the same, but a result that it refers to has changed.
+  | undermined(Size)  // It reads the same, but what it refers to changed, or was renamed otherwise.
   | split(List<Size>)
   | merged(Size)
   | unclear(List<Size>)  // It could be any of these.
@@ -25,7 +26,10 @@ pub fn Outcome.successors(self) -> List<Size> {
 pub type Comparison {
   pub readonly draft: Paper,
   pub readonly published: Paper,
-  pub readonly outcomes: List<Outcome>,  // One for each of the draft's results.
+  // These have an item for each of the draft's results.
+  pub readonly outcomes: List<Outcome>,
+  renamings: List<List<Rename>>,  // Empty unless the statement reads the same.
+  conflicts: List<List<Size>>,    // The results behind it whose renamings disagree with its own.
 }
   claim is_sound(@draft.results, @published.results, @outcomes)
   claim every at, outcome in @outcomes {
@@ -33,27 +37,28 @@ pub type Comparison {
       references_hold(@draft, @published, @outcomes, at, partner)
     }
   }
-  // An unchanged statement is renamed in agreement with all that it refers to, however indirectly.
-  claim every at, outcome in @outcomes {
-    every other, other_outcome in @outcomes {
-      if outcome is :unchanged(partner) and any steps: Int { leads_to(@draft, at, other, steps) } {
+  claim symbols_agree(@draft, @published, @outcomes, @draft.references())
+
+// An unchanged statement is renamed in agreement with all that it refers to, however indirectly.
+spec fn symbols_agree(
+  draft: Paper,
+  published: Paper,
+  outcomes: [Outcome],
+  references: [List<Size>],
+) -> Bool {
+  is_sound(draft.results, published.results, outcomes) and every at, outcome in outcomes {
+    every other, other_outcome in outcomes {
+      if outcome is :unchanged(partner)
+          and any steps: Int { leads_to(references, at, other, steps) } {
         other_outcome is :unchanged(other_partner)
           and sameness.renamings_agree(
-            @draft.results[at].statement,
-            @published.results[partner].statement,
-            @draft.results[other].statement,
-            @published.results[other_partner].statement,
+            draft.results[at].statement,
+            published.results[partner].statement,
+            draft.results[other].statement,
+            published.results[other_partner].statement,
           )
       }
     }
-  }
-
-// Whether following that many references, from statement to statement, can lead to `to`.
-spec fn leads_to(draft: Paper, from: Int, to: Int, steps: Int) -> Bool {
-  if steps <= 0 { return from == to }
-  any last, entry in draft.results {
-    leads_to(draft, from, last, steps - 1)
-      and any target in draft.targets(entry.statement) { target == to }
   }
 }
 
@@ -77,8 +82,72 @@ pub fn compare(take draft: Paper, take published: Paper) -> Comparison {
     confirm(draft.results[at], published.results, proposed[at])
   })
 
-  undermine(draft, published, edit outcomes)
-  Comparison { draft, published, outcomes }
+  renamings = List.filled_by(outcomes.size, at => {
+    :unchanged(partner) = outcomes[at] else return []
+    sameness.renaming(draft.results[at].statement, published.results[partner].statement)
+  })
+
+  references = draft.references()
+  conflicts = List.filled_by(outcomes.size, at => conflicts_of(references, renamings, at))
+  undermine(draft, published, conflicts, edit outcomes)
+  prove every at, outcome in outcomes {
+    if outcome is :unchanged(partner) {
+      sameness.has_every_symbol(
+        renamings[at],
+        draft.results[at].statement,
+        published.results[partner].statement,
+      )
+    }
+  }
+
+  prove every at in 0..outcomes.size {
+    every steps: Int {
+      if outcomes[at] is :unchanged(_) {
+        every other in 0..outcomes.size {
+          if leads_to(references, at, other, steps) { outcomes[other] is :unchanged(_) }
+        }
+      }
+    }
+  } by {
+    if outcomes[at] is :unchanged(_) {
+      chains.stays_inside(
+        references,
+        at,
+        steps,
+        to => not (0 <= to < outcomes.size) or outcomes[to] is :unchanged(_),
+      )
+    }
+  }
+
+  Comparison { draft, published, outcomes, renamings, conflicts }
+}
+
+// "In Setup 1.1, $X$ is klt" takes its X from the setup, so the two have to be renamed together.
+// The text can't tell whose letter it is, so this goes for every symbol and every result behind it.
+fn conflicts_of(references: [List<Size>], renamings: [List<Rename>], at: Size) -> List<Size> {
+  require at < references.size and references.size == renamings.size
+  claim every other, theirs in renamings {
+    if result.is_empty() and any steps: Int { leads_to(references, at, other, steps) } {
+      every rename in renamings[at] { not rename.disagrees_with(theirs) }
+    }
+  }
+
+  var conflicts = List<Size>()
+  for other, is_behind in chains.reached(references, at) {
+    if is_behind and renamings[at].any(rename => rename.disagrees_with(renamings[other])) {
+      conflicts.push(other)
+    }
+  }
+
+  conflicts
+}
+
+// Returns each unchanged result that the statement at `at` disagrees with, in the draft's order,
+// and the statement's symbols that disagree.
+pub fn Comparison.disagreements(self, at: Size) -> List<(Size, List<Rename>)> {
+  @conflicts[at].filter(other => @outcomes[other] is :unchanged(_)).map(other => {
+    (other, @renamings[at].filter(rename => rename.disagrees_with(@renamings[other])))
+  })
 }
 
 fn says_the_same(before: Result, after: Result) -> Bool {
@@ -136,12 +205,21 @@ fn unpaired(before: Result, published: [Result], doubts: [pairing.Link]) -> Outc
 }
 
 // "Under the assumptions of Lemma 2.1" only means what it did if it now refers to the same lemma,
-// and that lemma is unchanged too.
-fn undermine(draft: Paper, published: Paper, edit outcomes: List<Outcome>) {
+// and that lemma is unchanged too, and their symbols agree.
+fn undermine(
+  draft: Paper,
+  published: Paper,
+  conflicts: [List<Size>],
+  edit outcomes: List<Outcome>,
+) {
   proved require is_sound(draft.results, published.results, outcomes)
   claim is_sound(draft.results, published.results, outcomes)
   claim every at, outcome in outcomes {
     if outcome is :unchanged(partner) { references_hold(draft, published, outcomes, at, partner) }
+  }
+
+  claim every at, outcome in outcomes {
+    if outcome is :unchanged(_) { outcome == (old outcomes)[at] and conflicts[at].is_empty() }
   }
 
   loop {
@@ -150,13 +228,15 @@ fn undermine(draft: Paper, published: Paper, edit outcomes: List<Outcome>) {
       invariant if is_settled {
         every done in 0..at {
           if outcomes[done] is :unchanged(partner) {
-            references_hold(draft, published, outcomes, done, partner)
+            conflicts[done].is_empty()
+              and references_hold(draft, published, outcomes, done, partner)
           }
         }
       }
 
       if outcomes[at] is :unchanged(partner)
-          and not references_hold(draft, published, outcomes, at, partner) {
+          and not (conflicts[at].is_empty()
+            and references_hold(draft, published, outcomes, at, partner)) {
         outcomes[at] = :undermined(partner)
         is_settled = false
       }

@@ -122,6 +122,11 @@ fn details(compared: Comparison, at: Size) -> Text {
     for target in compared.draft.targets(before.statement) {
       text.add("  the draft refers to {fate(compared, target)}\n")
     }
+
+    for (other, renames) in compared.disagreements(at) {
+      symbols = renames.map(rename => "{rename.name} as {rename.new_name}").join(", ")
+      text.add("  unlike {compared.draft.results[other].name.title()}, it has {symbols}\n")
+    }
   }
 
   text

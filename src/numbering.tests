@@ -28,3 +28,18 @@ test "a tie lists its candidates" {
   )
   expect fate(both, 0) == "Lemma 1 → Lemma 1 or Lemma 2: UNCLEAR, no pair stands out"
 }
+
+test "each unchanged result that disagrees gets a line, in the draft's order" {
+  before = `
+    ## Setup 1 Let $f$ be a finite morphism onto $X$.
+    ## Lemma 2 In Setup 1, the trace of $Y$ splits.
+    ## Lemma 3 Every smooth conic $Y$ with a point is rational.
+    ## Lemma 4 With Lemmas 3 and 2, we have $Y + n < X + f + Y$.
+    `
+  after = before.replace("Y + n < X + f + Y", "Z + m < Y + g + Z")
+  expect changed_statements(compared(before, after.replace("smooth", "reduced"))).ends_with(
+    "  the draft refers to Lemma 2 → Lemma 2: unchanged\n"
+      + "  unlike Setup 1, it has X as Y, f as g\n"
+      + "  unlike Lemma 2, it has Y as Z, X as Y\n"
+  )
+}

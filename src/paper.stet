@@ -154,3 +154,8 @@ pub fn Paper.targets(self, text: [Token]) -> List<Size> {
 
   found
 }
+
+// Returns the results that each statement refers to.
+pub fn Paper.references(self) -> List<List<Size>> {
+  @results.map(entry => @targets(entry.statement))
+}

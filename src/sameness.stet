@@ -92,3 +92,36 @@ pub fn renamed_symbols(before: [Token], after: [Token]) -> Map<Text, Text> {
 
   renamed
 }
+
+// What a symbol is called in an unchanged statement's new version, which may be what it was.
+pub data Rename { name: Text, new_name: Text }
+
+pub spec fn has_every_symbol(renames: [Rename], before: [Token], after: [Token]) -> Bool {
+  before.size == after.size and every i, token in before {
+    if token.role == :symbol {
+      any rename in renames {
+        rename.name == token.text and rename.new_name == after[i].text
+      }
+    }
+  }
+}
+
+// Returns all of an unchanged statement's symbols, in order of first use.
+pub fn renaming(before: [Token], after: [Token]) -> List<Rename> {
+  require before.size == after.size
+  claim has_every_symbol(result, before, after)
+
+  var renames = List<Rename>()
+  for at, token in before {
+    if token.role == :symbol {
+      renames.push_unique(Rename { name: token.text, new_name: after[at].text })
+    }
+  }
+
+  renames
+}
+
+// Whether the other renaming gives this symbol a different name, or its name to a different symbol.
+pub fn Rename.disagrees_with(self, others: [Rename]) -> Bool {
+  others.any(other => (@name == other.name) != (@new_name == other.new_name))
+}
