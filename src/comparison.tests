@@ -141,3 +141,21 @@ test "a statement is unchanged exactly if all the renamings behind it agree" (
     expect found[at] == if agrees { :unchanged(at) } else { :undermined(at) }
   }
 }
+
+test "a letter that can't be renamed keeps its name, and has to agree too" {
+  lemma = each("$H^2 > 0$", "H is klt, and $H$ is flat", "H is klt")
+  expect outcomes(in_setup(`H \to Y`, lemma), in_setup(`Y \to H`, lemma))
+    == [:unchanged(0), :undermined(1)]
+  expect outcomes(in_setup(`H \to Y`, lemma), in_setup(`H \to Z`, lemma))
+    == [:unchanged(0), :unchanged(1)]
+
+  // Here it's the setup that can't rename it.
+  expect outcomes(in_setup(`H^2 \to Y`, "$H$ is klt"), in_setup(`H^2 \to Y`, "$D$ is klt"))
+    == [:unchanged(0), :undermined(1)]
+}
+
+test "an English word or an item's label isn't one of the setup's letters" {
+  lemma = "(b) a curve is klt. A surface's isn't"
+  expect outcomes(in_setup("a, b, A, s, t", lemma), in_setup("x, y, L, u, v", lemma))
+    == [:unchanged(0), :unchanged(1)]
+}
