@@ -8,6 +8,9 @@
   but it makes another theorem. So only variables can be renamed, and standard notation can't.
 - **Is an unchanged statement always updated?** The spec says "only when". "Under the assumptions of
   Lemma 2.1" can keep its words while Lemma 2.1 gains an assumption, so such a citation is held back.
+- **Is a letter that can't be renamed one of "the symbols that keep their names"?** The `H` of `H^2`
+  may be the setup's divisor, and so may an `H` outside a formula, so they count. The price is that
+  `K_X` holds a citation back if its setup renames a field `K`.
 
 ## Rules that must always hold
 1. My citation is updated only if the statement is unchanged, apart from spacing, reference numbers

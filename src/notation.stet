@@ -33,8 +33,13 @@ pub fn read(text: Str) -> List<Token> {
     if is_stray_variable(found, index) { standard.add(token.text) }
   }
 
-  for edit token in found {
-    if token.role == :symbol and standard.has(token.text) { token.role = :sign }
+  for index in 0..found.size {
+    if found[index].role == :symbol and standard.has(found[index].text) {
+      found[index].role = :sign
+      found[index].is_fixed_letter = true
+    } else if is_stray_variable(found, index) and not follows_apostrophe(found, index) {
+      found[index].is_fixed_letter = true
+    }
   }
 
   found
@@ -67,6 +72,13 @@ fn is_stray_variable(found: [Token], index: Size) -> Bool {
     and word.text.char_count() == 1
     and not english_letters.has(word.text)
     and not is_item_label
+}
+
+// As the s of "Zariski's" does.
+fn follows_apostrophe(found: [Token], index: Size) -> Bool {
+  found.get(index - 1) is some(mark)
+    and mark.text is "'" | "’"
+    and mark.span.end == found[index].span.start
 }
 
 fn letters_of_bare_names(found: [Token]) -> Set<Text> {

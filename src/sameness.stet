@@ -21,7 +21,8 @@ pub spec fn is_unchanged(before: [Token], after: [Token]) -> Bool {
     })
 }
 
-// The renamings of two unchanged statements are one-to-one when they're taken together.
+// The renamings of two unchanged statements are one-to-one when they're taken together, counting
+// the letters that keep their names.
 pub spec fn renamings_agree(
   before: [Token],
   after: [Token],
@@ -30,7 +31,8 @@ pub spec fn renamings_agree(
 ) -> Bool {
   before.size == after.size and other_before.size == other_after.size and every i, ours in before {
     every j, theirs in other_before {
-      if ours.role == :symbol and theirs.role == :symbol {
+      if (ours.role == :symbol or ours.is_fixed_letter)
+          and (theirs.role == :symbol or theirs.is_fixed_letter) {
         (ours.text == theirs.text) == (after[i].text == other_after[j].text)
       }
     }
@@ -98,7 +100,7 @@ pub data Rename { name: Text, new_name: Text }
 
 pub spec fn has_every_symbol(renames: [Rename], before: [Token], after: [Token]) -> Bool {
   before.size == after.size and every i, token in before {
-    if token.role == :symbol {
+    if token.role == :symbol or token.is_fixed_letter {
       any rename in renames {
         rename.name == token.text and rename.new_name == after[i].text
       }
@@ -106,14 +108,14 @@ pub spec fn has_every_symbol(renames: [Rename], before: [Token], after: [Token])
   }
 }
 
-// Returns all of an unchanged statement's symbols, in order of first use.
+// Returns all of an unchanged statement's symbols, even the fixed ones, in order of first use.
 pub fn renaming(before: [Token], after: [Token]) -> List<Rename> {
   require before.size == after.size
   claim has_every_symbol(result, before, after)
 
   var renames = List<Rename>()
   for at, token in before {
-    if token.role == :symbol {
+    if token.role == :symbol or token.is_fixed_letter {
       renames.push_unique(Rename { name: token.text, new_name: after[at].text })
     }
   }

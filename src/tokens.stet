@@ -7,7 +7,12 @@ import ./names { Span, has_at }
 pub type Role = word | sign | symbol | reference
 
 // A reference's text says what it points to: `Lemma 2.1`, `(2.4)`, `[12]` or `\ref{label}`.
-pub data Token { role: Role, text: Text, span: Span }
+pub data Token {
+  role: Role,
+  text: Text,
+  span: Span,
+  is_fixed_letter: Bool = false,  // It's a word or a sign, but may be another statement's symbol.
+}
 
 // A formula or a brace that is opened at `offset` and never closed.
 pub data Unclosed { offset: Size }
