@@ -43,3 +43,52 @@ test "each unchanged result that disagrees gets a line, in the draft's order" {
       + "  unlike Lemma 2, it has Y as Z, X as Y\n"
   )
 }
+
+const setting = "Let $X$ be a smooth projective toric surface."
+const first_half = "the Picard group is free of finite rank"
+const second_half = "its nef cone is spanned by invariant curves"
+
+type Revision = altered | split | merged
+
+// Returns two versions of a paper that begins with a revised Theorem 1. Its draft ends with
+// `before`, and the statements that it became end with the two `after`s, shared among them.
+fn revised(revision: Revision, before: Str, after: (Str, Str)) -> (Text, Text) {
+  both = "## Theorem 1 {setting} Then {first_half}, and {second_half}"
+  first = "## Theorem 1 {setting} Then {first_half}"
+  second = "\n## Theorem 2 {setting} Then {second_half}"
+  match revision {
+    :altered => ("{first}{before}.", "{first} today{after.0}{after.1}.")
+    :split => ("{both}{before}.", "{first}{after.0}.{second}{after.1}.")
+    :merged => ("{first}{before}.{second}.", "{both}{after.0}{after.1}.")
+  }
+}
+
+fn mention(is_made: Bool, number: Int) -> Text {
+  if is_made { " (Lemma {number})" } else { "" }
+}
+
+test "a revised result is warned of its references exactly if they aren't what they were" {
+  revision = each(Revision.all)
+  used_conics = each(false, true)
+  used_tori = each(false, true)
+  uses_conics = each(false, true)
+  uses_tori = each(false, true)
+  conics = each("Every smooth conic is rational.", "Every reduced conic is rational.", "Flips end.")
+
+  // The two lemmas change places.
+  (before, after) = revised(
+    revision,
+    mention(used_conics, 7) + mention(used_tori, 8),
+    (mention(uses_tori, 7), mention(uses_conics, 8)),
+  )
+  both = compared(
+    "{before}\n## Lemma 7 Every smooth conic is rational.\n## Lemma 8 Tori are affine.",
+    "{after}\n## Lemma 7 Tori are affine.\n## Lemma 8 {conics}",
+  )
+  is_in_doubt = (used_conics and not conics.contains("smooth"))
+    or (used_conics, used_tori) != (uses_conics, uses_tori)
+  expect status(both, 0).starts_with(revision.name.upper_ascii())
+  expect status(both, 0).ends_with(", ASSUMPTIONS MAY HAVE CHANGED") == is_in_doubt
+  expect details(both, 0).contains("the draft refers to Lemma 7") == (is_in_doubt and used_conics)
+  expect details(both, 0).contains("the draft refers to Lemma 8") == (is_in_doubt and used_tori)
+}
