@@ -142,6 +142,28 @@ fn conflicts_of(references: [List<Size>], renamings: [List<Rename>], at: Size) -
   conflicts
 }
 
+// Whether the statement at `at` may now take other assumptions from the results that it refers to.
+pub fn Comparison.has_doubtful_references(self, at: Size) -> Bool {
+  match @outcomes[at] {
+    :undermined(_) => true
+    :altered(_) | :split(_) | :merged(_) => not @keeps_references(at)
+    :unchanged(_) | :unclear(_) | :removed => false
+  }
+}
+
+// A rewritten statement may move or repeat a reference, or share them out among its pieces.
+fn Comparison.keeps_references(self, at: Size) -> Bool {
+  var pairs = Set<Size>()
+  for target in @draft.targets(@draft.results[at].statement) {
+    :unchanged(partner) = @outcomes[target] else return false
+    pairs.add(partner)
+  }
+
+  successors = @outcomes[at].successors()
+  pairs
+    == Set.of(successors.flat_map(place => @published.targets(@published.results[place].statement)))
+}
+
 // Returns each unchanged result that the statement at `at` disagrees with, in the draft's order,
 // and the statement's symbols that disagree.
 pub fn Comparison.disagreements(self, at: Size) -> List<(Size, List<Rename>)> {

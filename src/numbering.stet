@@ -46,19 +46,28 @@ fn status(compared: Comparison, at: Size) -> Text {
       "unchanged{renaming(before, compared.published.results[partner])}"
         + unmarked_references(compared.draft, before)
     }
-    :altered(_) => "ALTERED{warning(before, successors(compared, at))}"
+    :altered(_) => "ALTERED{warning(compared, at)}"
     :undermined(_) => "ALTERED through a result that it refers to, ASSUMPTIONS MAY HAVE CHANGED"
-    :split(_) => "SPLIT{warning(before, successors(compared, at))}"
-    :merged(_) => "MERGED with another{warning(before, successors(compared, at))}"
+    :split(_) => "SPLIT{warning(compared, at)}"
+    :merged(_) => "MERGED with another{warning(compared, at)}"
     :unclear(_) => "UNCLEAR, no pair stands out"
     :removed => "REMOVED, or rewritten past recognition"
   }
 }
 
-fn warning(before: Result, after: [Result]) -> Text {
+fn warning(compared: Comparison, at: Size) -> Text {
+  before = compared.draft.results[at]
+  after = successors(compared, at)
   is_changed = before.name.kind.family == "assumption"
     or changes.touches_assumptions(before.statement, after.map(entry => entry.statement))
-  var text = if is_changed { ", ASSUMPTIONS CHANGED" } else { "" }
+  var text = if is_changed {
+    ", ASSUMPTIONS CHANGED"
+  } else if compared.has_doubtful_references(at) {
+    ", ASSUMPTIONS MAY HAVE CHANGED"
+  } else {
+    ""
+  }
+
   if after.first_where(entry => entry.name.kind.family != before.name.kind.family) is some(other) {
     text.add(
       ", {before.name.kind.title.upper_ascii()} BECAME {other.name.kind.title.upper_ascii()}"
@@ -118,7 +127,7 @@ fn details(compared: Comparison, at: Size) -> Text {
     text.add("  published {entry.name.title()}: {one_line(marked)}\n")
   }
 
-  if compared.outcomes[at] is :undermined(_) {
+  if compared.has_doubtful_references(at) {
     for target in compared.draft.targets(before.statement) {
       text.add("  the draft refers to {fate(compared, target)}\n")
     }
