@@ -422,3 +422,50 @@ test "a result whose own assumptions changed has one warning, and its references
     `
   expect_report(before, after, printed)
 }
+
+test "an altered result with no warning says to check its assumptions" with scenarios {
+  before = `
+    ## Theorem 1.1
+    The pair has a minimal model.
+    ## Theorem 1.2
+    Every elliptic pencil has a relatively minimal model.
+    ## Proposition 2.1
+    Let $X$ be a normal surface. Then the Albanese map of $X$ is a fibration.
+    ## Corollary 2.2
+    In the situation of Proposition 2.1, the fibres are connected.
+    `
+  after = `
+    ## Theorem 1.1
+    The pair has a minimal model, conditional on the abundance conjecture.
+    ## Conjecture 1.2
+    Every elliptic pencil has a relatively minimal model.
+    ## Proposition 2.1
+    Let $X$ be a normal surface. Then the Albanese map of $X$ is a fibration.
+    ## Corollary 2.2
+    In the situation of Proposition 2.1, the fibres are irreducible.
+    `
+  printed = `
+    Numbering
+    =========
+    Draft            Published        Statement
+    Theorem 1.1      Theorem 1.1      ALTERED, check its assumptions
+    Theorem 1.2      Conjecture 1.2   ALTERED, THEOREM BECAME CONJECTURE
+    Proposition 2.1  Proposition 2.1  unchanged
+    Corollary 2.2    Corollary 2.2    ALTERED, check its assumptions
+
+    Changed statements
+    ==================
+    Theorem 1.1 → Theorem 1.1: ALTERED, check its assumptions
+      draft: The pair has a minimal model.
+      published Theorem 1.1: The pair has a minimal model«, conditional on the abundance conjecture».
+
+    Theorem 1.2 → Conjecture 1.2: ALTERED, THEOREM BECAME CONJECTURE
+      draft: Every elliptic pencil has a relatively minimal model.
+      published Conjecture 1.2: Every elliptic pencil has a relatively minimal model.
+
+    Corollary 2.2 → Corollary 2.2: ALTERED, check its assumptions
+      draft: In the situation of Proposition 2.1, the fibres are «connected».
+      published Corollary 2.2: In the situation of Proposition 2.1, the fibres are «irreducible».
+    `
+  expect_report(before, after, printed)
+}

@@ -92,3 +92,22 @@ test "a revised result is warned of its references exactly if they aren't what t
   expect details(both, 0).contains("the draft refers to Lemma 7") == (is_in_doubt and used_conics)
   expect details(both, 0).contains("the draft refers to Lemma 8") == (is_in_doubt and used_tori)
 }
+
+test "an assumption in unusual words isn't passed over" {
+  (before, after) = each(("", " in dimension three"), (" in case $p > 3$", " in case $p > 5$"))
+  both = compared(
+    "## Theorem 1 The pair has a minimal model{before}.",
+    "## Theorem 1 The pair has a minimal model{after}.",
+  )
+  expect status(both, 0) == "ALTERED, check its assumptions"
+}
+
+test "a converse isn't just a change of kind" {
+  setup = "## Setup 1 Let $X$ be a finite cover of $Y$."
+  both = compared(
+    "{setup}\n## Lemma 2 In Setup 1, if $X$ is klt, so is $Y$.",
+    "{setup}\n## Conjecture 2 In Setup 1, if $Y$ is klt, so is $X$.",
+  )
+  expect status(both, 1) == "ALTERED, ASSUMPTIONS MAY HAVE CHANGED, LEMMA BECAME CONJECTURE"
+  expect details(both, 1).ends_with("  unlike Setup 1, it has X as Y, Y as X\n")
+}
