@@ -111,3 +111,31 @@ test "a converse isn't just a change of kind" {
   expect status(both, 1) == "ALTERED, ASSUMPTIONS MAY HAVE CHANGED, LEMMA BECAME CONJECTURE"
   expect details(both, 1).ends_with("  unlike Setup 1, it has X as Y, Y as X\n")
 }
+
+// Some of these mark an assumption, and some don't.
+type Word = assuming | provided | modulo | generically | conjecturally | holds
+
+test "whatever is added or dropped, a changed result has just one word about its assumptions" (
+  revision: Revision,
+  word: Word,
+  place: u8,
+  is_dropped: Bool,
+  is_demoted: Bool,
+) {
+  (before, after) = revised(revision, "", ("", ""))
+  text = if is_dropped { before } else { after }
+  gaps =
+    List.filled_by(text.size, at => at).filter(at => text[at] == ' ' and text[at + 1] is 'a'..='z')
+  gap = gaps[place % gaps.size]
+  edited = "{text[..gap]} {word}{text[gap..]}"
+  kind = if is_demoted { "Conjecture" } else { "Theorem" }
+  both = compared(
+    if is_dropped { edited } else { before },
+    (if is_dropped { after } else { edited }).replace("Theorem", kind),
+  )
+  for at, outcome in both.outcomes {
+    if outcome is :altered(_) | :split(_) | :merged(_) {
+      expect status(both, at).lower_ascii().count("assumptions") == 1
+    }
+  }
+}
