@@ -11,6 +11,9 @@
 - **Is a letter that can't be renamed one of "the symbols that keep their names"?** The `H` of `H^2`
   may be the setup's divisor, and so may an `H` outside a formula, so they count. The price is that
   `K_X` holds a citation back if its setup renames a field `K`.
+- **What if a statement's kind changed, and its symbols disagree with its setup's?** Then more than
+  its kind changed. It gets "ASSUMPTIONS MAY HAVE CHANGED" and the "unlike" lines, and the report
+  still names the new kind.
 
 ## Rules that must always hold
 1. My citation is updated only if the statement is unchanged, apart from spacing, reference numbers
@@ -22,6 +25,8 @@
 6. Nothing in my thesis changes but the updated citations, and my own files are never overwritten.
 7. My citation is updated only if its statement's symbols are renamed in agreement with every marked
    result that it refers to, directly or through others.
+8. A statement that was altered, split or merged is never shown without a word about its assumptions,
+   unless only its kind changed.
 
 ## Other rules
 Statements

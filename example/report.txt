@@ -7,8 +7,8 @@ Lemma 1.3        Proposition 1.2           unchanged, with f as \varphi, X as S,
 Lemma 1.4        -                         REMOVED, or rewritten past recognition
 Proposition 2.1  Theorem 3.1               ALTERED, ASSUMPTIONS CHANGED
 Corollary 2.2    Corollary 3.2             ALTERED through a result that it refers to, ASSUMPTIONS MAY HAVE CHANGED
-Theorem 2.3      Theorem 4.1, Theorem 4.2  SPLIT
-Theorem 2.4      Theorem 2.1               ALTERED
+Theorem 2.3      Theorem 4.1, Theorem 4.2  SPLIT, check its assumptions
+Theorem 2.4      Theorem 2.1               ALTERED, check its assumptions
 Corollary 2.5    Corollary 4.3             unchanged
 -                Example 1.4               new
 
@@ -26,12 +26,12 @@ Corollary 2.2 → Corollary 3.2: ALTERED through a result that it refers to, ASS
   published Corollary 3.2: Under the assumptions of Theorem 3.1, the adjoint system has dimension \[ \chi(\mathcal{O}_S)+D\cdot(D+K_S)/2-1. \]
   the draft refers to Proposition 2.1 → Theorem 3.1: ALTERED, ASSUMPTIONS CHANGED
 
-Theorem 2.3 → Theorem 4.1, Theorem 4.2: SPLIT
+Theorem 2.3 → Theorem 4.1, Theorem 4.2: SPLIT, check its assumptions
   draft: Let $(X, L)$ be a polarized surface. Then«: (i)» the system $|K_X + 3L|$ has no base points«; (ii) the» divisor $K_X + 4L$ is very ample, and its image is projectively normal.
   published Theorem 4.1: Let $(S,A)$ be a polarized surface. Then the system $|K_S+3A|$ has no base points.
   published Theorem 4.2: Let $(S,A)$ be a polarized surface. Then the divisor $K_S+4A$ is very ample, and its image is projectively normal.
 
-Theorem 2.4 → Theorem 2.1: ALTERED
+Theorem 2.4 → Theorem 2.1: ALTERED, check its assumptions
   draft: If $(X, L)$ is a polarized surface with $L^2 \geq 5$, then the Seshadri constant of $L$ at a very general point is at least $«1»$.
   published Theorem 2.1: If $(S,A)$ is a polarized surface with $A^2\geq 5$, then the Seshadri constant of $A$ at a very general point is at least $«2»$.
 
@@ -44,10 +44,10 @@ thesis.tex:8:55: \cite[Proposition~2.1]{AB-draft}
 thesis.tex:9:22: \cite[Corollary~2.2]{AB-draft}
   Corollary 2.2 → Corollary 3.2: ALTERED through a result that it refers to, ASSUMPTIONS MAY HAVE CHANGED
 thesis.tex:9:77: \cite[Theorem~2.3(i)]{AB-draft}
-  Theorem 2.3 → Theorem 4.1, Theorem 4.2: SPLIT
+  Theorem 2.3 → Theorem 4.1, Theorem 4.2: SPLIT, check its assumptions
 thesis.tex:10:62: \cite[Lemma~1.2 and Theorem~2.4]{AB-draft}
   Lemma 1.2 → Lemma 1.3: unchanged, with X as S
-  Theorem 2.4 → Theorem 2.1: ALTERED
+  Theorem 2.4 → Theorem 2.1: ALTERED, check its assumptions
 
 Citations to update by hand (1)
 ===============================

@@ -83,8 +83,10 @@ pub fn compare(take draft: Paper, take published: Paper) -> Comparison {
   })
 
   renamings = List.filled_by(outcomes.size, at => {
-    :unchanged(partner) = outcomes[at] else return []
-    sameness.renaming(draft.results[at].statement, published.results[partner].statement)
+    :unchanged(partner) | :altered(partner) = outcomes[at] else return []
+    before = draft.results[at].statement
+    after = published.results[partner].statement
+    if sameness.is_same(before, after) { sameness.renaming(before, after) } else { [] }
   })
 
   references = draft.references()
@@ -146,7 +148,8 @@ fn conflicts_of(references: [List<Size>], renamings: [List<Rename>], at: Size) -
 pub fn Comparison.has_doubtful_references(self, at: Size) -> Bool {
   match @outcomes[at] {
     :undermined(_) => true
-    :altered(_) | :split(_) | :merged(_) => not @keeps_references(at)
+    :altered(_) | :split(_) | :merged(_) =>
+      not (@conflicts[at].is_empty() and @keeps_references(at))
     :unchanged(_) | :unclear(_) | :removed => false
   }
 }

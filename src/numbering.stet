@@ -58,16 +58,7 @@ fn status(compared: Comparison, at: Size) -> Text {
 fn warning(compared: Comparison, at: Size) -> Text {
   before = compared.draft.results[at]
   after = successors(compared, at)
-  is_changed = before.name.kind.family == "assumption"
-    or changes.touches_assumptions(before.statement, after.map(entry => entry.statement))
-  var text = if is_changed {
-    ", ASSUMPTIONS CHANGED"
-  } else if compared.has_doubtful_references(at) {
-    ", ASSUMPTIONS MAY HAVE CHANGED"
-  } else {
-    ""
-  }
-
+  var text = Text(about_assumptions(compared, at))
   if after.first_where(entry => entry.name.kind.family != before.name.kind.family) is some(other) {
     text.add(
       ", {before.name.kind.title.upper_ascii()} BECAME {other.name.kind.title.upper_ascii()}"
@@ -75,6 +66,32 @@ fn warning(compared: Comparison, at: Size) -> Text {
   }
 
   text
+}
+
+// No list of phrases finds every assumption, so finding none is no reason to say nothing.
+fn about_assumptions(compared: Comparison, at: Size) -> Str {
+  // It's only silent about a statement that's the same, so that what changed is its kind.
+  claim if result.is_empty() {
+    compared.outcomes[at] is :altered(partner)
+      and sameness.is_unchanged(
+        compared.draft.results[at].statement,
+        compared.published.results[partner].statement,
+      )
+  }
+
+  before = compared.draft.results[at]
+  after = successors(compared, at).map(entry => entry.statement)
+  if before.name.kind.family == "assumption"
+      or changes.touches_assumptions(before.statement, after) {
+    ", ASSUMPTIONS CHANGED"
+  } else if compared.has_doubtful_references(at) {
+    ", ASSUMPTIONS MAY HAVE CHANGED"
+  } else if compared.outcomes[at] is :altered(partner)
+      and sameness.is_same(before.statement, compared.published.results[partner].statement) {
+    ""
+  } else {
+    ", check its assumptions"
+  }
 }
 
 // The reader has to see this, since her own text may use the draft's symbols.
