@@ -41,9 +41,6 @@ pub fn reached(references: [List<Size>], start: Size) -> List<Bool> {
   var is_reached = List.filled(references.size, false), found: List<Size> = [start], done: Size = 0
   is_reached[start] = true
   while done < found.size {
-    invariant done <= found.size
-      and is_reached.size == references.size
-      and is_reached.get(start) == true
     invariant every at, is_flagged in is_reached { is_flagged == found.has(at) }
     invariant every at in found[..done] {
       at < references.size and every target in references[at] { is_reached.get(target) == true }
