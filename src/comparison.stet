@@ -83,30 +83,31 @@ pub fn compare(take draft: Paper, take published: Paper) -> Comparison {
   })
 
   renamings = List.filled_by(outcomes.size, at => {
-    :unchanged(partner) | :altered(partner) = outcomes[at] else return []
-    before = draft.results[at].statement
-    after = published.results[partner].statement
-    if sameness.is_same(before, after) { sameness.renaming(before, after) } else { [] }
+    renaming_of(draft.results[at], published.results, outcomes[at])
   })
 
   references = draft.references()
   conflicts = List.filled_by(outcomes.size, at => conflicts_of(references, renamings, at))
   undermine(draft, published, conflicts, edit outcomes)
-  prove every at, outcome in outcomes {
-    if outcome is :unchanged(partner) {
-      sameness.has_every_symbol(
-        renamings[at],
-        draft.results[at].statement,
-        published.results[partner].statement,
-      )
+  proof unchanged_throughout(references, outcomes)
+  Comparison { draft, published, outcomes, renamings, conflicts }
+}
+
+// If unchanged statements only refer to unchanged ones, then that's all that they lead to.
+proof fn unchanged_throughout(references: [List<Size>], outcomes: [Outcome]) {
+  require references.size == outcomes.size and every at, targets in references {
+    if outcomes[at] is :unchanged(_) {
+      every target in targets {
+        if target < outcomes.size { outcomes[target] is :unchanged(_) }
+      }
     }
   }
 
-  prove every at in 0..outcomes.size {
+  claim every at in 0..outcomes.size {
     every steps: Int {
-      if outcomes[at] is :unchanged(_) {
-        every other in 0..outcomes.size {
-          if leads_to(references, at, other, steps) { outcomes[other] is :unchanged(_) }
+      every other in 0..outcomes.size {
+        if outcomes[at] is :unchanged(_) and leads_to(references, at, other, steps) {
+          outcomes[other] is :unchanged(_)
         }
       }
     }
@@ -120,8 +121,17 @@ pub fn compare(take draft: Paper, take published: Paper) -> Comparison {
       )
     }
   }
+}
 
-  Comparison { draft, published, outcomes, renamings, conflicts }
+// A statement that's altered only in its kind has a renaming too.
+fn renaming_of(before: Result, published: [Result], outcome: Outcome) -> List<Rename> {
+  claim if outcome is :unchanged(at) and is_unchanged(before, published[at]) {
+    sameness.has_every_symbol(result, before.statement, published[at].statement)
+  }
+
+  :unchanged(at) | :altered(at) = outcome else return []
+  if not sameness.is_same(before.statement, published[at].statement) { return [] }
+  sameness.renaming(before.statement, published[at].statement)
 }
 
 // "In Setup 1.1, $X$ is klt" takes its X from the setup, so the two have to be renamed together.
