@@ -167,14 +167,13 @@ pub fn Comparison.has_doubtful_references(self, at: Size) -> Bool {
 // A rewritten statement may move or repeat a reference, or share them out among its pieces.
 fn Comparison.keeps_references(self, at: Size) -> Bool {
   var pairs = Set<Size>()
-  for target in @draft.targets(@draft.results[at].statement) {
+  for target in @draft.results[at].targets() {
     :unchanged(partner) = @outcomes[target] else return false
     pairs.add(partner)
   }
 
   successors = @outcomes[at].successors()
-  pairs
-    == Set.of(successors.flat_map(place => @published.targets(@published.results[place].statement)))
+  pairs == Set.of(successors.flat_map(place => @published.results[place].targets()))
 }
 
 // Returns each unchanged result that the statement at `at` disagrees with, in the draft's order,
@@ -289,14 +288,17 @@ fn references_hold(
   partner: Size,
 ) -> Bool {
   claim if result {
-    every target in draft.targets(draft.results[at].statement) { outcomes[target] is :unchanged(_) }
+    every target in draft.results[at].targets() { outcomes[target] is :unchanged(_) }
   }
 
-  ours = draft.targets(draft.results[at].statement)
-  theirs = published.targets(published.results[partner].statement)
+  ours = draft.results[at].referents.marked
+  theirs = published.results[partner].referents.marked
   if ours.size != theirs.size { return false }
-  for index, target in ours {
-    if outcomes[target] != :unchanged(theirs[index]) { return false }
+  for index, reference in ours {
+    if outcomes[reference.target] != :unchanged(theirs[index].target)
+        or reference.token != theirs[index].token {
+      return false
+    }
   }
 
   true

@@ -54,6 +54,13 @@ test "a reference that no longer leads to a marked result is a change" {
   expect outcomes(chain(conic, blowup, 3), chain(conic, blowup, 9))[1] == :undermined(1)
 }
 
+test "a marked reference that changes places with an unmarked one is a change" {
+  expect outcomes(
+    "## Lemma 1 {conic}\n## Lemma 2 Assume Lemma 1. Then Lemma 9 is sharp.",
+    "## Lemma 1 {conic}\n## Lemma 2 Assume Lemma 9. Then Lemma 1 is sharp.",
+  ) == [:unchanged(0), :undermined(1)]
+}
+
 const setting = "Let $X$ be a smooth projective toric surface."
 const whole = "## Theorem 1 {setting} Then $X$ is rational, and its nef cone is polyhedral."
 const halves = """

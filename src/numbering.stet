@@ -44,7 +44,7 @@ fn status(compared: Comparison, at: Size) -> Text {
   match compared.outcomes[at] {
     :unchanged(partner) => {
       "unchanged{renaming(before, compared.published.results[partner])}"
-        + unmarked_references(compared.draft, before)
+        + unmarked_references(before)
     }
     :altered(_) => "ALTERED{warning(compared, at)}"
     :undermined(_) => "ALTERED through a result that it refers to, ASSUMPTIONS MAY HAVE CHANGED"
@@ -102,20 +102,9 @@ fn renaming(before: Result, after: Result) -> Text {
 }
 
 // Names what a statement refers to outside itself that isn't marked, and so wasn't compared.
-fn unmarked_references(draft: Paper, entry: Result) -> Text {
-  var outside = Set<Text>(), own = Set<Text>()
-  for token in entry.statement {
-    if token.role != :reference or draft.target(token) is not none { continue }
-    written = token.span.of(entry.text)
-    if written.starts_with(`\tag`) or written.starts_with(`\label`) {
-      own.add(token.text)
-    } else {
-      outside.add(token.text)
-    }
-  }
-
-  outside.remove_all(own)
-  if outside.is_empty() { "" } else { "; not compared: {one_line(outside.keys().join(", "))}" }
+fn unmarked_references(entry: Result) -> Text {
+  unmarked = entry.referents.unmarked
+  if unmarked.is_empty() { "" } else { "; not compared: {one_line(unmarked.join(", "))}" }
 }
 
 pub fn one_line(text: Str) -> Text { printf.replace_control_chars(text.words().list().join(" ")) }
@@ -145,9 +134,7 @@ fn details(compared: Comparison, at: Size) -> Text {
   }
 
   if compared.has_doubtful_references(at) {
-    for target in compared.draft.targets(before.statement) {
-      text.add("  the draft refers to {fate(compared, target)}\n")
-    }
+    for target in before.targets() { text.add("  the draft refers to {fate(compared, target)}\n") }
 
     for (other, renames) in compared.disagreements(at) {
       symbols = renames.map(rename => "{rename.name} as {rename.new_name}").join(", ")

@@ -22,9 +22,12 @@ pub fn profiles(draft: Paper, published: Paper) -> (List<Profile>, List<Profile>
 fn profiles_of(paper: Paper, statements: [Bag], proofs: [Bag]) -> List<Profile> {
   List.filled_by(paper.results.size, at => {
     entry = paper.results[at]
-    var uses = Set.of(paper.targets(entry.statement) + paper.targets(entry.proof))
-    uses.swap_remove(at)
-    Profile { tokens: entry.statement, statement: statements[at], proof: proofs[at], uses }
+    Profile {
+      tokens: entry.statement,
+      statement: statements[at],
+      proof: proofs[at],
+      uses: entry.uses,
+    }
   })
 }
 

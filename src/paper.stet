@@ -1,6 +1,7 @@
 // Reads one version of the paper. A line that begins with ## is a mark: "## Theorem 2.3" begins a
 // statement, "## Proof" or "## Proof of Theorem 2.3" a proof, and "## End" text that's ignored.
 import scan
+import ./cross_references { Index, Referents }
 import ./names { Name }
 import ./notation
 import ./tokens { Token }
@@ -10,12 +11,13 @@ pub data Result {
   text: Text = "",  // The statement as it's written, which its tokens' spans point into.
   statement: List<Token> = [],
   proof: List<Token> = [],
+  referents: Referents = Referents {},  // What the statement refers to.
+  uses: Set<Size> = Set(),              // The other results that the statement or the proof names.
 }
 
-pub type Paper {
-  pub readonly results: List<Result>,
-  positions: Map<Text, Size>,  // Of the results, by the text of a reference to them.
-}
+pub fn Result.targets(self) -> List<Size> { @referents.marked.map(reference => reference.target) }
+
+pub type Paper { pub readonly results: List<Result> }
 
 pub data Mistake { line: Int, message: Text }
 
@@ -26,9 +28,9 @@ type Block { mark: Mark, line: Int, text: Text }
 
 pub fn read(text: Str) -> Paper {
   blocks = split_at_marks(text)
-  var paper = Paper { results: [], positions: Map() }
+  var paper = Paper { results: [] }, index = Index()
   for block in blocks {
-    if block.mark is :statement(name) { paper.add_result(name, block) }
+    if block.mark is :statement(name) { paper.add_result(name, block, edit index) }
   }
 
   if paper.results.is_empty() {
@@ -48,6 +50,7 @@ pub fn read(text: Str) -> Paper {
     }
   }
 
+  paper.follow_references(index)
   paper
 }
 
@@ -95,7 +98,7 @@ fn Block.tokens(self) -> List<Token> {
   }
 }
 
-fn Paper.add_result(edit self, name: Name, block: Block) {
+fn Paper.add_result(edit self, name: Name, block: Block, edit index: Index) {
   var statement = block.tokens(), targets: List<Text> = [name.title()], text = copy block.text
 
   // A label at the start is another name for the result, and no part of what it says.
@@ -109,10 +112,10 @@ fn Paper.add_result(edit self, name: Name, block: Block) {
 
   if statement.is_empty() { fail block.mistake("{name.title()} has no statement") }
   for target in targets {
-    if @positions.has(target) { fail block.mistake("{target} names two results") }
-    @positions[target] = @results.size
+    if index.has(target) { fail block.mistake("{target} names two results") }
   }
 
+  index.add(name.kind, targets)
   text = " ".repeat(start) + text[start..]
   @results.push(Result { name, text, statement })
 }
@@ -123,6 +126,15 @@ fn Paper.add_proof(edit self, proved: Name?, block: Block) {
   @results[position].proof.append(block.tokens())
 }
 
+fn Paper.follow_references(edit self, index: Index) {
+  for at, edit entry in @results {
+    entry.referents = index.referents(entry.text, entry.statement)
+    named = index.named_in(entry.statement) + index.named_in(entry.proof)
+    entry.uses = Set.of(named.map(reference => reference.target))
+    entry.uses.swap_remove(at)
+  }
+}
+
 pub fn Paper.find(self, name: Name) -> Size? {
   claim if result is some(at) { at < @results.size and @results[at].name == name }
   claim (result is none) == every entry in @results { entry.name != name }
@@ -130,32 +142,5 @@ pub fn Paper.find(self, name: Name) -> Size? {
   @results.find_where(entry => entry.name == name)
 }
 
-// Returns the position of the result that a token refers to, if it's a reference to a marked one.
-pub fn Paper.target(self, token: Token) -> Size? {
-  if token.role == :reference { @positions.get(token.text) } else { none }
-}
-
-// Returns the results that some text refers to, in order, with those inside a range such as
-// "Lemmas 2.1--2.4".
-pub fn Paper.targets(self, text: [Token]) -> List<Size> {
-  var found = List<Size>()
-  for at, token in text {
-    first = @target(token) else continue
-    found.push(first)
-
-    after = text[at + 1..]
-    dashes = after.find_where(each => each.text is not "-" | "–" | "to") else continue
-    if dashes > 0 and @target(after[dashes]) is some(last) {
-      for between in first + 1..last {
-        if @results[between].name.kind == @results[first].name.kind { found.push(between) }
-      }
-    }
-  }
-
-  found
-}
-
 // Returns the results that each statement refers to.
-pub fn Paper.references(self) -> List<List<Size>> {
-  @results.map(entry => @targets(entry.statement))
-}
+pub fn Paper.references(self) -> List<List<Size>> { @results.map(entry => entry.targets()) }

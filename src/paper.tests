@@ -43,7 +43,7 @@ test "references are followed by number, by label and through a range" {
     ].join("\n")
   )
   expect spelled(paper.results[0].statement) == "One ."
-  expect paper.targets(paper.results[4].statement) == [1, 0, 0, 1, 3]
+  expect paper.results[4].targets() == [1, 0, 0, 1, 3]
 }
 
 test "a mistake is reported with its line" {
