@@ -166,14 +166,19 @@ pub fn Comparison.has_doubtful_references(self, at: Size) -> Bool {
 
 // A rewritten statement may move or repeat a reference, or share them out among its pieces.
 fn Comparison.keeps_references(self, at: Size) -> Bool {
-  var pairs = Set<Size>()
-  for target in @draft.results[at].targets() {
-    :unchanged(partner) = @outcomes[target] else return false
-    pairs.add(partner)
+  var pairs = Set<(Size, Size?)>(), theirs = Set<(Size, Size?)>()
+  for reference in @draft.results[at].referents.marked {
+    :unchanged(partner) = @outcomes[reference.target] else return false
+    pairs.add((partner, reference.part))
   }
 
-  successors = @outcomes[at].successors()
-  pairs == Set.of(successors.flat_map(place => @published.results[place].targets()))
+  for place in @outcomes[at].successors() {
+    for reference in @published.results[place].referents.marked {
+      theirs.add((reference.target, reference.part))
+    }
+  }
+
+  pairs == theirs
 }
 
 // Returns each unchanged result that the statement at `at` disagrees with, in the draft's order,
@@ -296,7 +301,8 @@ fn references_hold(
   if ours.size != theirs.size { return false }
   for index, reference in ours {
     if outcomes[reference.target] != :unchanged(theirs[index].target)
-        or reference.token != theirs[index].token {
+        or reference.token != theirs[index].token
+        or reference.part != theirs[index].part {
       return false
     }
   }

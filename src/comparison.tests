@@ -166,3 +166,31 @@ test "an English word or an item's label isn't one of the setup's letters" {
   expect outcomes(in_setup("a, b, A, s, t", lemma), in_setup("x, y, L, u, v", lemma))
     == [:unchanged(0), :unchanged(1)]
 }
+
+// A setup with two equations, and a lemma that assumes something.
+fn with_equations(bound: Int, section: Int, assumed: Str) -> Text {
+  """
+    ## Setup {section}.1 Let $X$ be a surface with $c > {bound} \\tag\{{section}.4} \\label\{first}$
+    and $c < 9 \\tag\{{section}.5} \\label\{second}$.
+    ## Lemma {section}.2 Assume {assumed}. Then the fibres are connected.
+    """
+}
+
+test "an assumed equation has to be the same one, in a statement that's unchanged" {
+  (before, same, other) =
+    each(("(1.4)", "(2.4)", "(2.5)"), (`\eqref{first}`, `\eqref{first}`, `\eqref{second}`))
+  draft = with_equations(0, 1, before)
+  expect outcomes(draft, with_equations(0, 2, same)) == [:unchanged(0), :unchanged(1)]
+  expect outcomes(draft, with_equations(5, 2, same)) == [:altered(0), :undermined(1)]
+  expect outcomes(draft, with_equations(0, 2, other)) == [:unchanged(0), :undermined(1)]
+}
+
+test "an altered lemma is in doubt if it assumes another of its setup's equations" {
+  (assumed, is_in_doubt) = each(("(2.4)", false), ("(2.5)", true))
+  compared = compare(
+    paper.read(with_equations(0, 1, "(1.4)")),
+    paper.read(with_equations(0, 2, assumed).replace("connected", "irreducible")),
+  )
+  expect compared.outcomes == [:unchanged(0), :altered(1)]
+  expect compared.has_doubtful_references(1) == is_in_doubt
+}

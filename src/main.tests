@@ -469,3 +469,48 @@ test "an altered result with no warning says to check its assumptions" with scen
     `
   expect_report(before, after, printed)
 }
+
+test "a lemma that assumes a changed equation is held back" with scenarios {
+  before = `
+    ## Setup 1.1
+    Let $X$ be a surface with \[ c_1^2 > 0. \tag{1.4} \]
+    ## Lemma 1.2
+    Assume (1.4). Then the fibres are connected.
+    `
+  printed = `
+    Numbering
+    =========
+    Draft      Published  Statement
+    Setup 1.1  Setup 1.1  ALTERED, ASSUMPTIONS CHANGED
+    Lemma 1.2  Lemma 1.2  ALTERED through a result that it refers to, ASSUMPTIONS MAY HAVE CHANGED
+
+    Changed statements
+    ==================
+    Setup 1.1 → Setup 1.1: ALTERED, ASSUMPTIONS CHANGED
+      draft: Let $X$ be a surface with \[ c_1^2 > «0». \tag{1.4} \]
+      published Setup 1.1: Let $X$ be a surface with \[ c_1^2 > «5». \tag{1.4} \]
+
+    Lemma 1.2 → Lemma 1.2: ALTERED through a result that it refers to, ASSUMPTIONS MAY HAVE CHANGED
+      draft: Assume (1.4). Then the fibres are connected.
+      published Lemma 1.2: Assume (1.4). Then the fibres are connected.
+      the draft refers to Setup 1.1 → Setup 1.1: ALTERED, ASSUMPTIONS CHANGED
+
+    Citations of results that were split, altered or removed (1)
+    ============================================================
+    thesis.tex:1:22: \cite[Lemma~1.2]{old}
+      Lemma 1.2 → Lemma 1.2: ALTERED through a result that it refers to, ASSUMPTIONS MAY HAVE CHANGED
+
+    Citations to update by hand (0)
+    ===============================
+
+    Citations updated (0)
+    =====================
+
+    Citations of the paper as a whole (0)
+    =====================================
+
+    This is a preview. To write the updated thesis, give --out DIR.
+    `
+  after = before.replace("> 0", "> 5")
+  expect_report(before, after, printed, citing: `See \cite[Lemma~1.2]{old}.`, exit_code: 1)
+}

@@ -115,7 +115,7 @@ fn Paper.add_result(edit self, name: Name, block: Block, edit index: Index) {
     if index.has(target) { fail block.mistake("{target} names two results") }
   }
 
-  index.add(name.kind, targets)
+  index.add(name.kind, targets, text, statement)
   text = " ".repeat(start) + text[start..]
   @results.push(Result { name, text, statement })
 }
@@ -128,9 +128,8 @@ fn Paper.add_proof(edit self, proved: Name?, block: Block) {
 
 fn Paper.follow_references(edit self, index: Index) {
   for at, edit entry in @results {
-    entry.referents = index.referents(entry.text, entry.statement)
-    named = index.named_in(entry.statement) + index.named_in(entry.proof)
-    entry.uses = Set.of(named.map(reference => reference.target))
+    entry.referents = index.referents(at, entry.text, entry.statement)
+    entry.uses = Set.of(index.named_in(entry.statement) + index.named_in(entry.proof))
     entry.uses.swap_remove(at)
   }
 }
