@@ -1,13 +1,20 @@
 // Works out which of a paper's marked results a statement or a proof refers to.
-import ./names { Kind }
+import ./names { Kind, Name }
 import ./tokens { Token }
 
 // `token` is where the reference stands in its text, and `target` is a position in the paper. A
 // reference to one equation or item has a `part`, which is the token that labels it in the target.
 pub data Reference { token: Size, target: Size, part: Size? }
 
-// What a text refers to, in order. `unmarked` names what isn't marked, and so can't be compared.
-pub data Referents { marked: List<Reference> = [], unmarked: List<Text> = [] }
+// A number such as "(1.1)" that no equation has, and the result that it's taken to mean.
+pub data Guess { name: Text, target: Size }
+
+// What a statement refers to, in order.
+pub data Referents {
+  marked: List<Reference> = [],
+  guesses: List<Guess> = [],  // These are among the marked ones.
+  unmarked: List<Text> = [],  // These can't be compared.
+}
 
 // A result, or a part of its statement.
 type Place { target: Size, part: Size? = none }
@@ -20,6 +27,8 @@ pub type Index {
   kinds: List<Kind> = [],
   named: Map<Text, Size> = Map(),  // By a title, or by the label that a statement begins with.
   parts: Map<Text, List<Place>> = Map(),  // By a tag or a label, which several statements may use.
+  numbered: Map<Text, List<Place>> = Map(),  // By a result's or an item's number, in parentheses.
+  in_proofs: Set<Text> = Set(),  // The tags in proofs, which aren't compared.
 }
 
 pub fn Index.new() -> Index { Index {} }
@@ -27,14 +36,27 @@ pub fn Index.new() -> Index { Index {} }
 pub fn Index.has(self, name: Str) -> Bool { @named.has(name) }
 
 // Adds the paper's next result.
-pub fn Index.add(edit self, kind: Kind, names: [Text], text: Str, statement: [Token]) {
+pub fn Index.add(edit self, name: Name, titles: [Text], text: Str, statement: [Token]) {
   target = @kinds.size
-  @kinds.push(kind)
-  for name in names { @named[name] = target }
+  @kinds.push(name.kind)
+  for title in titles { @named[title] = target }
+  @numbered.get_or_insert("({name.number})", []).push(Place { target })
+
+  var items = Set<Text>()  // Such as the "(1.1.2)" of Setup 1.1, which is labeled at its first use.
   for part, token in statement {
     if is_anchor(text, token) {
       @parts.get_or_insert(token.text, []).push(Place { target, part })
+    } else if token.role == :reference
+        and token.text.starts_with("({name.number}.")
+        and items.add(token.text) {
+      @numbered.get_or_insert(token.text, []).push(Place { target, part })
     }
+  }
+}
+
+pub fn Index.add_proof(edit self, text: Str, proof: [Token]) {
+  for token in proof {
+    if is_anchor(text, token) { @in_proofs.add(token.text) }
   }
 }
 
@@ -58,7 +80,7 @@ pub fn Index.named_in(self, text: [Token]) -> List<Size> {
 
 // Follows the references in the statement of the result at `at`.
 pub fn Index.referents(self, at: Size, text: Str, statement: [Token]) -> Referents {
-  var pointers = List<Pointer>(), unmarked = Set<Text>()
+  var pointers = List<Pointer>(), guesses = List<Guess>(), unmarked = Set<Text>()
   for start, token in statement {
     if token.role != :reference or is_anchor(text, token) { continue }
     for name in @names_in(token) {
@@ -66,6 +88,9 @@ pub fn Index.referents(self, at: Size, text: Str, statement: [Token]) -> Referen
       if places.is_empty() { unmarked.add(name) }
       for place in places {
         pointers.push(Pointer { start, end: start + 1, place, is_named: @has(name) })
+        if not (@has(name) or @parts.has(name)) {
+          guesses.push_unique(Guess { name, target: place.target })
+        }
       }
     }
   }
@@ -73,7 +98,7 @@ pub fn Index.referents(self, at: Size, text: Str, statement: [Token]) -> Referen
   // Its own equations are compared along with the rest of it.
   var marked = @with_ranges(statement, pointers)
   marked.retain(reference => reference.target != at or reference.part is none)
-  Referents { marked, unmarked: unmarked.keys() }
+  Referents { marked, guesses, unmarked: unmarked.keys() }
 }
 
 // `\cref{a,b}` has two names, and "Equation 1.4" is another way to write "(1.4)".
@@ -87,9 +112,15 @@ fn Index.names_in(self, token: Token) -> List<Text> {
 // Returns all that a name can mean in the statement at `at`.
 fn Index.places(self, name: Str, at: Size) -> List<Place> {
   if @named.get(name) is some(target) { return [Place { target }] }
-  places = @parts.get(name) else return []
-  own = places.filter(place => place.target == at)
-  if own.is_empty() { places } else { own }
+  if @parts.get(name) is some(places) {
+    own = places.filter(place => place.target == at)
+    return if own.is_empty() { places } else { own }
+  }
+
+  // Some authors write "(1.1)" for Setup 1.1. In Setup 1.1 itself, it may be any equation.
+  if @in_proofs.has(name) { return [] }
+  places = @numbered.get(name) else return []
+  places.filter(place => place.target != at)
 }
 
 // Adds the results inside each range. "Lemmas 2.1--2.4" only takes in lemmas, but any result may

@@ -2,7 +2,9 @@ import ./paper
 
 const setups = `
   ## Setup 1.1 Let $x > 0 \tag{2.4}$ and $y > 0 \label{second}$.
-  ## Remark 1.2 Tori are affine.
+  ## Remark 1.2 Tori are (1.2.1) affine and (1.2.2) smooth.
+  ## Proof. We have $u > 0 \tag{1.3}$.
+  ## Example 2.4 Conics are rational.
   ## Setup 1.3 Let $z > 0 \tag{2.6}$ and $w > 0 \tag{2.7}$.
   ## Setup 1.4 Recall that $w > 0 \tag{2.7}$.
   `
@@ -21,7 +23,7 @@ test "an equation is followed to each statement that has its tag or its label" {
     (`Assume \eqref{second}.`, "1.1"),
     (`Assume \cref{third, second}.`, `1.1 \ref{third}`),
     ("Assume (2.7).", "1.3 1.4"),
-    ("Assume (2.4)--(2.6).", "1.1 1.2 1.3"),
+    ("Assume (2.4)--(2.6).", "1.1 1.2 2.4 1.3"),
     ("Assume (2.4) and (2.6).", "1.1 1.3"),
     ("Assume (2.5).", "(2.5)"),
   )
@@ -30,4 +32,17 @@ test "an equation is followed to each statement that has its tag or its label" {
 
 test "a statement's own tag comes before another's" {
   expect followed(`We have $t > 0 \tag{2.4}$, and (2.4) is sharp.`) == ""
+}
+
+test "a number that no equation has is followed to the result or the item that has it" {
+  (statement, shown) = each(
+    ("Take notation as in (1.1).", "1.1"),
+    ("Take notation as in (1.1)--(1.2).", "1.1 1.2"),
+    ("Assume (1.2.2).", "1.2"),
+    ("Assume (1.2.3).", "(1.2.3)"),
+    ("Assume (1.3).", "(1.3)"),  // This is an equation in a proof.
+    ("We have $t > 0$ (9.9).", "(9.9)"),
+    ("Both (9.9.1) and (9.9.2) hold.", "(9.9.1) (9.9.2)"),
+  )
+  expect followed(statement) == shown
 }

@@ -44,6 +44,7 @@ fn status(compared: Comparison, at: Size) -> Text {
   match compared.outcomes[at] {
     :unchanged(partner) => {
       "unchanged{renaming(before, compared.published.results[partner])}"
+        + guesses(compared.draft, before)
         + unmarked_references(before)
     }
     :altered(_) => "ALTERED{warning(compared, at)}"
@@ -99,6 +100,13 @@ fn renaming(before: Result, after: Result) -> Text {
   renamed = sameness.renamed_symbols(before.statement, after.statement)
   if renamed.is_empty() { return "" }
   ", with {renamed.map((name, new_name) => "{name} as {new_name}").join(", ")}"
+}
+
+// The number may be that of an equation with no tag instead, and that wasn't compared.
+fn guesses(draft: Paper, entry: Result) -> Text {
+  entry.referents.guesses
+    .map(guess => "; {guess.name} taken to mean {draft.results[guess.target].name.title()}")
+    .join("")
 }
 
 // Names what a statement refers to outside itself that isn't marked, and so wasn't compared.

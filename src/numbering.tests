@@ -139,3 +139,18 @@ test "whatever is added or dropped, a changed result has just one word about its
     }
   }
 }
+
+test "a result's number in parentheses is followed, and the report says so" {
+  before = `
+    ## Setup 1.1 Let $X$ be (1.1.1) a smooth and (1.1.2) a projective surface.
+    ## Lemma 1.2 With notation as in (1.1), the fibres are connected.
+    ## Lemma 1.3 Under (1.1.2), flips terminate.
+    `
+  renumbered = before.replace("1.1", "2.1")
+  expect status(compared(before, renumbered), 1) == "unchanged; (1.1) taken to mean Setup 1.1"
+  expect compared(before, renumbered).outcomes == [:unchanged(0), :unchanged(1), :unchanged(2)]
+  expect compared(before, renumbered.replace("smooth", "normal")).outcomes
+    == [:altered(0), :undermined(1), :undermined(2)]
+  expect compared(before, renumbered.replace("Under (2.1.2)", "Under (2.1.1)")).outcomes
+    == [:unchanged(0), :unchanged(1), :undermined(2)]
+}

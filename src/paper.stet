@@ -45,7 +45,7 @@ pub fn read(text: Str) -> Paper {
   for block in blocks {
     match block.mark {
       :statement(name) => latest = name
-      :proof(named) => paper.add_proof(named else latest, block)
+      :proof(named) => paper.add_proof(named else latest, block, edit index)
       :end => {}
     }
   }
@@ -115,15 +115,17 @@ fn Paper.add_result(edit self, name: Name, block: Block, edit index: Index) {
     if index.has(target) { fail block.mistake("{target} names two results") }
   }
 
-  index.add(name.kind, targets, text, statement)
+  index.add(name, targets, text, statement)
   text = " ".repeat(start) + text[start..]
   @results.push(Result { name, text, statement })
 }
 
-fn Paper.add_proof(edit self, proved: Name?, block: Block) {
+fn Paper.add_proof(edit self, proved: Name?, block: Block, edit index: Index) {
   name = proved else fail block.mistake("no statement comes before this proof")
   position = @find(name) else fail block.mistake("there is no {name.title()} to prove")
-  @results[position].proof.append(block.tokens())
+  found = block.tokens()
+  index.add_proof(block.text, found)
+  @results[position].proof.append(found)
 }
 
 fn Paper.follow_references(edit self, index: Index) {
