@@ -46,6 +46,8 @@ pub fn Index.add(edit self, name: Name, titles: [Text], text: Str, statement: [T
   for part, token in statement {
     if is_anchor(text, token) {
       @parts.get_or_insert(token.text, []).push(Place { target, part })
+    } else if plain_tag(statement, part) is some(tag) {
+      @parts.get_or_insert(tag, []).push(Place { target, part })
     } else if token.role == :reference
         and token.text.starts_with("({name.number}.")
         and items.add(token.text) {
@@ -66,6 +68,44 @@ fn is_anchor(text: Str, token: Token) -> Bool {
   token.role == :reference and (written.starts_with(`\tag`) or written.starts_with(`\label`))
 }
 
+// Returns the name that a tag such as `\tag{4}` or `\tag{$*$}` gives. These aren't reference
+// tokens, so they can't be renumbered, but they can be followed.
+fn plain_tag(statement: [Token], at: Size) -> Text? {
+  if statement[at].text != `\tag` { return none }
+  match statement[at + 1..] {
+    [star, open, ..] if star.text == "*" and open.text == `{` =>
+      spelled(statement[at + 3..], `}`)?.0
+    [open, ..] if open.text == `{` => spelled(statement[at + 2..], `}`)?.0
+    [only, ..] => Text(in_parentheses([only]))
+    [] => none
+  }
+}
+
+// Returns the name in the parentheses that open at `at`, such as "(4)", "(*)" or a formula's
+// "(1.4)", and where they end. This leaves out the argument of `\mathcal{O}(4)`.
+fn plain_name(text: Str, statement: [Token], at: Size) -> (Text, Size)? {
+  if statement[at].text != "(" { return none }
+  if statement.get(at - 1) is some(before)
+      and before.text is not "-" | "–" | "," | "/" | "(" | "[" | `{`
+      and text[before.span.end..statement[at].span.start].trim_chars(`}`).is_empty() {
+    return none
+  }
+
+  (name, size) = try spelled(statement[at + 1..], ")")
+  (name, at + size + 2)
+}
+
+// Returns the name that's spelled before the first `closer`, and how many tokens it takes.
+fn spelled(text: [Token], closer: Str) -> (Text, Size)? {
+  size = try text.find_where(token => token.text == closer)
+  (in_parentheses(text[..size]), size)
+}
+
+fn in_parentheses(text: [Token]) -> Text {
+  name = text.map(token => token.text).join("").replace(`\ast`, "*")
+  if name.starts_with("(") { name } else { "({name})" }
+}
+
 // Returns the results that some text refers to as a whole, by their titles or their labels.
 pub fn Index.named_in(self, text: [Token]) -> List<Size> {
   var pointers = List<Pointer>()
@@ -82,12 +122,12 @@ pub fn Index.named_in(self, text: [Token]) -> List<Size> {
 pub fn Index.referents(self, at: Size, text: Str, statement: [Token]) -> Referents {
   var pointers = List<Pointer>(), guesses = List<Guess>(), unmarked = Set<Text>()
   for start, token in statement {
-    if token.role != :reference or is_anchor(text, token) { continue }
-    for name in @names_in(token) {
+    (found, end) = @names_at(text, statement, start) else continue
+    for name in found {
       places = @places(name, at)
-      if places.is_empty() { unmarked.add(name) }
+      if places.is_empty() and token.role == :reference { unmarked.add(name) }
       for place in places {
-        pointers.push(Pointer { start, end: start + 1, place, is_named: @has(name) })
+        pointers.push(Pointer { start, end, place, is_named: @has(name) })
         if not (@has(name) or @parts.has(name)) {
           guesses.push_unique(Guess { name, target: place.target })
         }
@@ -99,6 +139,14 @@ pub fn Index.referents(self, at: Size, text: Str, statement: [Token]) -> Referen
   var marked = @with_ranges(statement, pointers)
   marked.retain(reference => reference.target != at or reference.part is none)
   Referents { marked, guesses, unmarked: unmarked.keys() }
+}
+
+// Returns the names in a reference that begins at `at`, and where it ends.
+fn Index.names_at(self, text: Str, statement: [Token], at: Size) -> (List<Text>, Size)? {
+  token = statement[at]
+  if token.role == :reference and not is_anchor(text, token) { return (@names_in(token), at + 1) }
+  (name, end) = try plain_name(text, statement, at)
+  ([name], end)
 }
 
 // `\cref{a,b}` has two names, and "Equation 1.4" is another way to write "(1.4)".
@@ -118,7 +166,7 @@ fn Index.places(self, name: Str, at: Size) -> List<Place> {
   }
 
   // Some authors write "(1.1)" for Setup 1.1. In Setup 1.1 itself, it may be any equation.
-  if @in_proofs.has(name) { return [] }
+  if @in_proofs.has(name) or not name.has('.') { return [] }
   places = @numbered.get(name) else return []
   places.filter(place => place.target != at)
 }

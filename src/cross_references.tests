@@ -46,3 +46,55 @@ test "a number that no equation has is followed to the result or the item that h
   )
   expect followed(statement) == shown
 }
+
+test "a tag of any other form is followed too" {
+  (tag, statement, is_followed) = each(
+    (`\tag{1.4}`, "Assume $(1.4)$.", true),
+    (`\tag*{(1.4)}`, "Assume (1.4).", true),
+    (`\tag{4}`, "Assume~(4).", true),
+    (`\tag{12}`, "(12) is sharp.", true),
+    (`\tag{*}`, `Assume $(\ast)$.`, true),
+    (`\tag{$\dagger$}`, `Assume ($\dagger$).`, true),
+    (`\tag{H1}`, "Assume (H1).", true),
+    (`\tag{4}`, `Both $f(4)$ and $\mathcal{O}_{X}(4)$ vanish.`, false),
+    (`\tag{4}`, "Assume (1), and (5).", false),
+  )
+  text = "## Setup 1 Let \\[ x > 0 {tag} \\]\n## Lemma 2 {statement}"
+  expect paper.read(text).results[1].targets() == if is_followed { [0] } else { [] }
+}
+
+const scraps: List<Text> = [
+  "\n## Lemma 1.1 ",
+  "\n## Setup 1.2 ",
+  "\n## Proof. ",
+  "(",
+  ")",
+  "1.1",
+  "(1.2)",
+  "(1.1.1)",
+  "$",
+  `{`,
+  `}`,
+  `\tag`,
+  `\tag{1.1}`,
+  `\label{a}`,
+  `\cref{a,}`,
+  "*",
+  "--",
+  " ",
+  "é",
+  "Lemma 1.1",
+]
+
+test "whatever is written, a reference leads from a token to a result of the paper" (
+  picks: List<u8>,
+) {
+  text = "## Setup 2.1 Let " + picks.map(pick => scraps[pick % scraps.size]).join("")
+  found = paper.read(text) catch _ { return }
+  for entry in found.results {
+    for reference in entry.referents.marked {
+      expect reference.token < entry.statement.size and reference.target < found.results.size
+      expect (reference.part else 0) < found.results[reference.target].statement.size
+    }
+  }
+}
