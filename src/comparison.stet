@@ -1,5 +1,6 @@
 // Works out what became of each of the draft's results.
 import ./chains { leads_to }
+import ./cross_references { Reference }
 import ./pairing
 import ./paper { Paper, Result }
 import ./pieces
@@ -34,10 +35,48 @@ pub type Comparison {
   claim is_sound(@draft.results, @published.results, @outcomes)
   claim every at, outcome in @outcomes {
     if outcome is :unchanged(partner) {
-      references_hold(@draft, @published, @outcomes, at, partner)
+      refers_to_pairs(@draft.results[at], @published.results[partner], @outcomes)
     }
   }
   claim symbols_agree(@draft, @published, @outcomes, @draft.references())
+
+// The new reference is to the same equation or item of the old one's pair, which is unchanged.
+pub spec fn follows(before: Reference, after: Reference, outcomes: [Outcome]) -> Bool {
+  before.target < outcomes.size
+    and outcomes[before.target] is :unchanged(pair)
+    and after.target == pair
+    and after.part == before.part
+}
+
+// The two statements have their references in the same places, and each follows its result.
+spec fn refers_to_pairs(before: Result, after: Result, outcomes: [Outcome]) -> Bool {
+  ours = before.referents.marked
+  theirs = after.referents.marked
+  ours.size == theirs.size and every i in 0..ours.size {
+    ours[i].token == theirs[i].token and follows(ours[i], theirs[i], outcomes)
+  }
+}
+
+// Taken together, the published statements at `places` refer to just the pairs of what the draft's
+// statement did, and all of those are unchanged.
+pub spec fn shares_out_references(
+  before: Result,
+  published: [Result],
+  places: [Size],
+  outcomes: [Outcome],
+) -> Bool {
+  (every ours in before.referents.marked {
+    any place in places {
+      place < published.size
+        and any theirs in published[place].referents.marked { follows(ours, theirs, outcomes) }
+    }
+  })
+    and every place in places {
+      place < published.size and every theirs in published[place].referents.marked {
+        any ours in before.referents.marked { follows(ours, theirs, outcomes) }
+      }
+    }
+}
 
 // An unchanged statement is renamed in agreement with all that it refers to, however indirectly.
 spec fn symbols_agree(
@@ -156,6 +195,16 @@ fn conflicts_of(references: [List<Size>], renamings: [List<Rename>], at: Size) -
 
 // Whether the statement at `at` may now take other assumptions from the results that it refers to.
 pub fn Comparison.has_doubtful_references(self, at: Size) -> Bool {
+  claim if @outcomes[at] is :undermined(_) { result }
+  claim if @outcomes[at] is :altered(_) | :split(_) | :merged(_) and not result {
+    shares_out_references(
+      @draft.results[at],
+      @published.results,
+      @outcomes[at].successors(),
+      @outcomes,
+    )
+  }
+
   match @outcomes[at] {
     :undermined(_) => true
     :altered(_) | :split(_) | :merged(_) =>
@@ -166,19 +215,52 @@ pub fn Comparison.has_doubtful_references(self, at: Size) -> Bool {
 
 // A rewritten statement may move or repeat a reference, or share them out among its pieces.
 fn Comparison.keeps_references(self, at: Size) -> Bool {
-  var pairs = Set<(Size, Size?)>(), theirs = Set<(Size, Size?)>()
-  for reference in @draft.results[at].referents.marked {
+  claim result == shares_out_references(
+    @draft.results[at],
+    @published.results,
+    @outcomes[at].successors(),
+    @outcomes,
+  )
+
+  ours = @draft.results[at].referents.marked
+  var pairs = List<(Size, Size?)>()
+  for done, reference in ours {
+    invariant pairs.size == done and every i in 0..done {
+      ours[i].target < @outcomes.size
+        and @outcomes[ours[i].target] == :unchanged(pairs[i].0)
+        and ours[i].part == pairs[i].1
+    }
+
     :unchanged(partner) = @outcomes[reference.target] else return false
-    pairs.add((partner, reference.part))
+    pairs.push((partner, reference.part))
   }
 
-  for place in @outcomes[at].successors() {
-    for reference in @published.results[place].referents.marked {
-      theirs.add((reference.target, reference.part))
+  theirs = references_in(@published.results, @outcomes[at].successors())
+  have_same_items(pairs, theirs)
+}
+
+// Returns the result and the part that each reference in some statements leads to.
+fn references_in(results: [Result], places: [Size]) -> List<(Size, Size?)> {
+  claim every place in places {
+    place < results.size
+      and every each in results[place].referents.marked { result.has((each.target, each.part)) }
+  }
+
+  claim every found in result {
+    any place in places {
+      place < results.size
+        and any each in results[place].referents.marked { found == (each.target, each.part) }
     }
   }
 
-  pairs == theirs
+  places.flat_map(place => results[place].referents.marked.map(each => (each.target, each.part)))
+}
+
+fn have_same_items(ours: [(Size, Size?)], theirs: [(Size, Size?)]) -> Bool {
+  claim result
+    == ((every each in ours { theirs.has(each) }) and every each in theirs { ours.has(each) })
+
+  Set.of(ours) == Set.of(theirs)
 }
 
 // Returns each unchanged result that the statement at `at` disagrees with, in the draft's order,
@@ -254,7 +336,9 @@ fn undermine(
   proved require is_sound(draft.results, published.results, outcomes)
   claim is_sound(draft.results, published.results, outcomes)
   claim every at, outcome in outcomes {
-    if outcome is :unchanged(partner) { references_hold(draft, published, outcomes, at, partner) }
+    if outcome is :unchanged(partner) {
+      refers_to_pairs(draft.results[at], published.results[partner], outcomes)
+    }
   }
 
   claim every at, outcome in outcomes {
@@ -268,7 +352,7 @@ fn undermine(
         every done in 0..at {
           if outcomes[done] is :unchanged(partner) {
             conflicts[done].is_empty()
-              and references_hold(draft, published, outcomes, done, partner)
+              and refers_to_pairs(draft.results[done], published.results[partner], outcomes)
           }
         }
       }
@@ -292,9 +376,7 @@ fn references_hold(
   at: Size,
   partner: Size,
 ) -> Bool {
-  claim if result {
-    every target in draft.results[at].targets() { outcomes[target] is :unchanged(_) }
-  }
+  claim result == refers_to_pairs(draft.results[at], published.results[partner], outcomes)
 
   ours = draft.results[at].referents.marked
   theirs = published.results[partner].referents.marked
