@@ -1,5 +1,6 @@
 // Works out what became of each of the draft's results.
 import ./chains { leads_to }
+import ./content { Content }
 import ./cross_references { Reference }
 import ./pairing
 import ./paper { Paper, Result }
@@ -116,7 +117,12 @@ pub spec fn is_sound(draft: [Result], published: [Result], outcomes: [Outcome]) 
 }
 
 pub fn compare(take draft: Paper, take published: Paper) -> Comparison {
-  proposed = propose(draft, published)
+  claim identical(result.draft, old draft) and identical(result.published, old published)
+  claim every at, outcome in result.outcomes {
+    has_same_pairs(outcome, propose(content.of(old draft), content.of(old published))[at])
+  }
+
+  proposed = propose(content.of(draft), content.of(published))
   var outcomes = List.filled_by(draft.results.size, at => {
     confirm(draft.results[at], published.results, proposed[at])
   })
@@ -130,6 +136,34 @@ pub fn compare(take draft: Paper, take published: Paper) -> Comparison {
   undermine(draft, published, conflicts, edit outcomes)
   proof unchanged_throughout(references, outcomes)
   Comparison { draft, published, outcomes, renamings, conflicts }
+}
+
+// The outcomes name the same published results, whatever they say about a pair's statements.
+spec fn has_same_pairs(first: Outcome, second: Outcome) -> Bool {
+  match first {
+    :unchanged(ours) | :altered(ours) | :undermined(ours) =>
+      second is :unchanged(theirs) | :altered(theirs) | :undermined(theirs) and ours == theirs
+    :split(_) | :merged(_) | :unclear(_) | :removed => first == second
+  }
+}
+
+// However either paper's results are numbered, each has the same pair, pieces or candidates.
+pub proof fn numbers_never_pair(
+  draft: Paper,
+  published: Paper,
+  other_draft: Paper,
+  other_published: Paper,
+) {
+  require content.is_renumbered(draft, other_draft),
+    content.is_renumbered(published, other_published)
+  claim if compare(draft, published) returns first
+      and compare(other_draft, other_published) returns second {
+    first.outcomes.size == second.outcomes.size
+      and every at, outcome in first.outcomes { has_same_pairs(outcome, second.outcomes[at]) }
+  }
+
+  content.ignores_numbers(draft, other_draft)
+  content.ignores_numbers(published, other_published)
 }
 
 // If unchanged statements only refer to unchanged ones, then that's all that they lead to.
@@ -285,14 +319,14 @@ fn confirm(before: Result, published: [Result], proposed: Outcome) -> Outcome {
   proposed
 }
 
-fn propose(draft: Paper, published: Paper) -> List<Outcome> {
+fn propose(draft: [Content], published: [Content]) -> List<Outcome> {
   (ours, theirs) = pairing.profiles(draft, published)
   found = pairing.pair(ours, theirs)
   partners = Map.of(found.pairs, link => (link.draft, link.published))
   origins = Map.of(found.pairs, link => (link.published, link.draft))
   var outcomes = List.filled_by(ours.size, at => {
     if partners.get(at) is some(partner) { return Outcome.unchanged(partner) }
-    unpaired(draft.results[at], published.results, found.doubts.filter(link => link.draft == at))
+    unpaired(draft[at], published, found.doubts.filter(link => link.draft == at))
   })
 
   for at, whole in ours {
@@ -313,7 +347,7 @@ fn propose(draft: Paper, published: Paper) -> List<Outcome> {
 }
 
 // A result that the draft states twice isn't removed, though only one of the two can have a pair.
-fn unpaired(before: Result, published: [Result], doubts: [pairing.Link]) -> Outcome {
+fn unpaired(before: Content, published: [Content], doubts: [pairing.Link]) -> Outcome {
   var candidates = doubts.map(link => link.published)
   for at, after in published {
     if sameness.is_same(before.statement, after.statement)
@@ -343,6 +377,11 @@ fn undermine(
 
   claim every at, outcome in outcomes {
     if outcome is :unchanged(_) { outcome == (old outcomes)[at] and conflicts[at].is_empty() }
+  }
+
+  claim every at, outcome in outcomes {
+    outcome == (old outcomes)[at]
+      or (outcome is :undermined(partner) and (old outcomes)[at] == :unchanged(partner))
   }
 
   loop {

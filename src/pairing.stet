@@ -1,32 +1,29 @@
 // Pairs the draft's results with the published ones, by their wording, their formulas and the
 // results that they use. A result's own name and number aren't among what's scored, and a tie is
 // never broken by order, since that would be its number in disguise.
+import ./content { Content }
 import ./likeness { Bag, Share, share }
-import ./paper { Paper }
 import ./sameness
 import ./tokens { Token }
 
 // All that the pairing knows about a result.
 pub data Profile { tokens: List<Token>, statement: Bag, proof: Bag, uses: Set<Size> }
 
-pub fn profiles(draft: Paper, published: Paper) -> (List<Profile>, List<Profile>) {
-  statements = likeness.weigh(
-    draft.results.map(each => each.statement),
-    published.results.map(each => each.statement),
-  )
-  proofs =
-    likeness.weigh(draft.results.map(each => each.proof), published.results.map(each => each.proof))
+pub fn profiles(draft: [Content], published: [Content]) -> (List<Profile>, List<Profile>) {
+  statements =
+    likeness.weigh(draft.map(each => each.statement), published.map(each => each.statement))
+  proofs = likeness.weigh(draft.map(each => each.proof), published.map(each => each.proof))
   (profiles_of(draft, statements.0, proofs.0), profiles_of(published, statements.1, proofs.1))
 }
 
-fn profiles_of(paper: Paper, statements: [Bag], proofs: [Bag]) -> List<Profile> {
-  List.filled_by(paper.results.size, at => {
-    entry = paper.results[at]
+fn profiles_of(results: [Content], statements: [Bag], proofs: [Bag]) -> List<Profile> {
+  List.filled_by(results.size, at => {
+    entry = results[at]
     Profile {
       tokens: entry.statement,
       statement: statements[at],
       proof: proofs[at],
-      uses: entry.uses,
+      uses: Set.of(entry.uses),
     }
   })
 }

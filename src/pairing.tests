@@ -5,7 +5,7 @@ import ./paper
 fn pairs_of(draft_text: Str, published_text: Str) -> Text {
   draft = paper.read(draft_text)
   published = paper.read(published_text)
-  (ours, theirs) = profiles(draft, published)
+  (ours, theirs) = profiles(content.of(draft), content.of(published))
   pair(ours, theirs).pairs
     .sorted_by(link => link.draft)
     .map(link => {
@@ -87,8 +87,10 @@ fn shuffled_pairs(draft: [Sketch], published: [Sketch], seed: u64) -> List<(Int,
   var their_order = List.filled_by(published.size, at => at)
   rng.shuffle(edit our_order)
   rng.shuffle(edit their_order)
-  (ours, theirs) =
-    profiles(paper.read(written(draft, our_order)), paper.read(written(published, their_order)))
+  (ours, theirs) = profiles(
+    content.of(paper.read(written(draft, our_order))),
+    content.of(paper.read(written(published, their_order))),
+  )
   pair(ours, theirs).pairs
     .map(link => (our_order[link.draft], their_order[link.published]))
     .sorted()

@@ -12,7 +12,7 @@ pub data Result {
   statement: List<Token> = [],
   proof: List<Token> = [],
   referents: Referents = Referents {},  // What the statement refers to.
-  uses: Set<Size> = Set(),              // The other results that the statement or the proof names.
+  uses: List<Size> = [],                // The other results that the statement or the proof names.
 }
 
 pub fn Result.targets(self) -> List<Size> { @referents.marked.map(reference => reference.target) }
@@ -131,8 +131,8 @@ fn Paper.add_proof(edit self, proved: Name?, block: Block, edit index: Index) {
 fn Paper.follow_references(edit self, index: Index) {
   for at, edit entry in @results {
     entry.referents = index.referents(at, entry.text, entry.statement)
-    entry.uses = Set.of(index.named_in(entry.statement) + index.named_in(entry.proof))
-    entry.uses.swap_remove(at)
+    entry.uses = index.named_in(entry.statement) + index.named_in(entry.proof)
+    entry.uses.retain(used => used != at)
   }
 }
 

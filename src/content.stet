@@ -1,0 +1,104 @@
+// What a result says, with no trace of its own number or of any other. The pairing gets only this.
+import ./names { Span }
+import ./paper { Paper, Result }
+import ./tokens { Token }
+
+pub data Content { statement: List<Token>, proof: List<Token>, uses: List<Size> }
+
+// The texts differ only in their spacing and in the numbers of their references, one-to-one.
+spec fn is_renumbered_text(before: [Token], after: [Token]) -> Bool {
+  before.size == after.size
+    and (every i in 0..before.size {
+      before[i].role == after[i].role
+        and (before[i].role == :reference or before[i].text == after[i].text)
+    })
+    and (every i in 0..before.size {
+      every j in 0..before.size {
+        if before[i].role == :reference and before[j].role == :reference {
+          (before[i].text == before[j].text) == (after[i].text == after[j].text)
+        }
+      }
+    })
+}
+
+// The papers have the same results, under any names, and their references lead to the same ones.
+pub spec fn is_renumbered(before: Paper, after: Paper) -> Bool {
+  before.results.size == after.results.size and every at, entry in before.results {
+    is_renumbered_text(entry.statement, after.results[at].statement)
+      and is_renumbered_text(entry.proof, after.results[at].proof)
+      and entry.uses == after.results[at].uses
+  }
+}
+
+pub fn of(paper: Paper) -> List<Content> {
+  List.filled_by(paper.results.size, at => {
+    entry = paper.results[at]
+    Content {
+      statement: without_numbers(entry.statement),
+      proof: without_numbers(entry.proof),
+      uses: entry.uses,
+    }
+  })
+}
+
+spec fn is_first_use(text: [Token], name: Text, at: Int) -> Bool {
+  0 <= at < text.size
+    and text[at].role == :reference
+    and text[at].text == name
+    and every i in 0..at { text[i].role != :reference or text[i].text != name }
+}
+
+spec fn stands_for(plain: Token, text: [Token], at: Int) -> Bool {
+  0 <= at < text.size
+    and plain.role == text[at].role
+    and plain.span.start == 0
+    and plain.span.end == 0
+    and not plain.is_fixed_letter
+    and if plain.role == :reference {
+      any first in 0..text.size {
+        is_first_use(text, text[at].text, first) and plain.text.bytes == signed_decimal(first)
+      }
+    } else {
+      plain.text == text[at].text
+    }
+}
+
+// Names each reference by the place of its first use. The spans go too, as they'd show how long a
+// number was.
+fn without_numbers(text: [Token]) -> List<Token> {
+  claim result.size == text.size and every at, plain in result { stands_for(plain, text, at) }
+
+  var found = List<Token>(), first_uses = Map<Text, Size>()
+  for at, token in text {
+    invariant found.size == at and every i, plain in found { stands_for(plain, text, i) }
+    invariant every name, first in first_uses { is_first_use(text, name, first) }
+    invariant every i in 0..at {
+      if text[i].role == :reference { first_uses.has(text[i].text) }
+    }
+
+    name = if token.role == :reference {
+      "{first_uses.get_or_insert(token.text, at)}"
+    } else {
+      token.text
+    }
+
+    found.push(Token { role: token.role, text: name, span: Span { start: 0, end: 0 } })
+  }
+
+  found
+}
+
+proof fn text_ignores_numbers(before: [Token], after: [Token]) {
+  require is_renumbered_text(before, after)
+  claim without_numbers(before) == without_numbers(after)
+}
+
+pub proof fn ignores_numbers(before: Paper, after: Paper) {
+  require is_renumbered(before, after)
+  claim of(before) == of(after)
+
+  prove every at, entry in before.results { of(before)[at] == of(after)[at] } by {
+    text_ignores_numbers(entry.statement, after.results[at].statement)
+    text_ignores_numbers(entry.proof, after.results[at].proof)
+  }
+}
