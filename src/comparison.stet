@@ -40,6 +40,13 @@ pub type Comparison {
     }
   }
   claim symbols_agree(@draft, @published, @outcomes, @draft.references())
+  // Something of a result has changed if it's called altered.
+  claim every at, outcome in @outcomes {
+    if outcome is :altered(partner) {
+      partner < @published.results.size
+        and not is_unchanged(@draft.results[at], @published.results[partner])
+    }
+  }
 
 // The new reference is to the same equation or item of the old one's pair, which is unchanged.
 pub spec fn follows(before: Reference, after: Reference, outcomes: [Outcome]) -> Bool {
@@ -320,6 +327,8 @@ fn confirm(before: Result, published: [Result], proposed: Outcome) -> Outcome {
 }
 
 fn propose(draft: [Content], published: [Content]) -> List<Outcome> {
+  claim every outcome in result { outcome is not :altered(_) | :undermined(_) }
+
   (ours, theirs) = pairing.profiles(draft, published)
   found = pairing.pair(ours, theirs)
   partners = Map.of(found.pairs, link => (link.draft, link.published))

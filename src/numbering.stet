@@ -6,9 +6,68 @@ import ./comparison { Comparison }
 import ./paper { Paper, Result }
 import ./sameness
 
+// The text has one of the three words about assumptions.
+spec fn mentions_assumptions(text: [u8]) -> Bool {
+  warns(text) or text.contains("check its assumptions")
+}
+
+spec fn warns(text: [u8]) -> Bool {
+  text.contains("ASSUMPTIONS CHANGED") or text.contains("ASSUMPTIONS MAY HAVE CHANGED")
+}
+
+spec fn only_changed_kind(compared: Comparison, at: Size) -> Bool {
+  at < compared.outcomes.size
+    and compared.outcomes[at] is :altered(partner)
+    and compared.draft.results[at].name.kind.family
+      != compared.published.results[partner].name.kind.family
+    and sameness.is_unchanged(
+      compared.draft.results[at].statement,
+      compared.published.results[partner].statement,
+    )
+}
+
+// The result may now take other assumptions from those that it refers to.
+spec fn has_other_references(compared: Comparison, at: Size) -> Bool {
+  at < compared.outcomes.size and match compared.outcomes[at] {
+    :undermined(_) => true
+    :altered(place) | :merged(place) => not comparison.shares_out_references(
+      compared.draft.results[at],
+      compared.published.results,
+      [place],
+      compared.outcomes,
+    )
+    :split(places) => not comparison.shares_out_references(
+      compared.draft.results[at],
+      compared.published.results,
+      places,
+      compared.outcomes,
+    )
+    :unchanged(_) | :unclear(_) | :removed => false
+  }
+}
+
+// Some text about the result at `at` says all that it has to about its assumptions.
+pub spec fn covers_assumptions(text: [u8], compared: Comparison, at: Size) -> Bool {
+  at < compared.outcomes.size
+    and (if has_other_references(compared, at) { warns(text) })
+    and if compared.outcomes[at] is :altered(_) | :split(_) | :merged(_) {
+      mentions_assumptions(text) or only_changed_kind(compared, at)
+    }
+}
+
 pub fn heading(title: Str) -> Text { "{title}\n{"=".repeat(title.size)}\n" }
 
 pub fn table_of(compared: Comparison) -> Text {
+  heading("Numbering") + unicode.format_table(rows_of(compared), [:left, :left, :left])
+}
+
+fn rows_of(compared: Comparison) -> List<List<Text>> {
+  claim result.size > compared.draft.results.size and every at, entry in compared.draft.results {
+    result[at + 1] is [name, _, cell]
+      and name == entry.name.title()
+      and covers_assumptions(cell, compared, at)
+  }
+
   var rows: List<List<Text>> = [["Draft", "Published", "Statement"]]
   for at, entry in compared.draft.results {
     rows.push([entry.name.title(), new_names(compared, at) else "-", status(compared, at)])
@@ -19,11 +78,13 @@ pub fn table_of(compared: Comparison) -> Text {
     if not known.has(at) { rows.push(["-", entry.name.title(), "new"]) }
   }
 
-  heading("Numbering") + unicode.format_table(rows, [:left, :left, :left])
+  rows
 }
 
 // Says in one line what became of the draft's result at `at`.
 pub fn fate(compared: Comparison, at: Size) -> Text {
+  claim covers_assumptions(result, compared, at)
+
   name = compared.draft.results[at].name.title()
   now = new_names(compared, at) else return "{name}: {status(compared, at)}"
   "{name} → {now}: {status(compared, at)}"
@@ -40,6 +101,8 @@ fn new_names(compared: Comparison, at: Size) -> Text? {
 }
 
 fn status(compared: Comparison, at: Size) -> Text {
+  claim covers_assumptions(result, compared, at)
+
   before = compared.draft.results[at]
   match compared.outcomes[at] {
     :unchanged(partner) => {
@@ -57,6 +120,8 @@ fn status(compared: Comparison, at: Size) -> Text {
 }
 
 fn warning(compared: Comparison, at: Size) -> Text {
+  claim if compared.outcomes[at] is not :undermined(_) { covers_assumptions(result, compared, at) }
+
   before = compared.draft.results[at]
   after = successors(compared, at)
   var text = Text(about_assumptions(compared, at))
@@ -71,6 +136,8 @@ fn warning(compared: Comparison, at: Size) -> Text {
 
 // No list of phrases finds every assumption, so finding none is no reason to say nothing.
 fn about_assumptions(compared: Comparison, at: Size) -> Str {
+  claim if compared.outcomes[at] is not :undermined(_) { covers_assumptions(result, compared, at) }
+
   // It's only silent about a statement that's the same, so that what changed is its kind.
   claim if result.is_empty() {
     compared.outcomes[at] is :altered(partner)
@@ -119,12 +186,23 @@ pub fn one_line(text: Str) -> Text { printf.replace_control_chars(text.words().l
 
 // Shows every statement that isn't unchanged, whether or not it's cited.
 pub fn changed_statements(compared: Comparison) -> Text {
-  var shown = List<Text>()
-  for at, outcome in compared.outcomes {
-    if outcome is not :unchanged(_) { shown.push("{fate(compared, at)}\n{details(compared, at)}") }
+  claim every at, outcome in compared.outcomes {
+    if outcome is not :unchanged(_) { result.contains(fate(compared, at)) }
   }
 
-  heading("Changed statements") + if shown.is_empty() { "None.\n" } else { shown.join("\n") }
+  var shown = ""
+  for at, outcome in compared.outcomes {
+    invariant every done in 0..at {
+      if compared.outcomes[done] is not :unchanged(_) { shown.contains(fate(compared, done)) }
+    }
+
+    if outcome is not :unchanged(_) {
+      if not shown.is_empty() { shown.add("\n") }
+      shown.add("{fate(compared, at)}\n{details(compared, at)}")
+    }
+  }
+
+  heading("Changed statements") + if shown.is_empty() { "None.\n" } else { shown }
 }
 
 fn details(compared: Comparison, at: Size) -> Text {
