@@ -20,23 +20,45 @@ table section_of(verdict: Verdict) -> Section {
 
 pub fn needs_attention(item: Item) -> Bool { item.verdict is :changed | :by_hand }
 
-// A place in the report, which holds a section's heading or the citation with some index.
-type Place = heading(Section) | citation(Int)
+// A place in the report, which holds a section's heading, or a chapter's citation by their indexes.
+type Place = heading(Section) | citation(Size, Size)
 
-// Lays out the report, given each citation's section.
-fn layout(sections: [Section]) -> List<Place> {
-  claim every index in 0..sections.size { result.count(place => place == :citation(index)) == 1 }
+spec fn is_citation(place: Place, chapter: Int, index: Int) -> Bool {
+  place is :citation(ours, at) and ours == chapter and at == index
+}
+
+// The places have one for each citation that comes before the one at these indexes, or is in an
+// earlier section, and none for any other.
+spec fn has_placed(places: [Place], chapters: [Chapter], until: (Int, Int, Int)) -> Bool {
+  every at, chapter in chapters {
+    every index, item in chapter.items {
+      is_earlier = (Int(section_of(item.verdict)), at, index) < until
+      places.count(place => is_citation(place, at, index)) == if is_earlier { 1 } else { 0 }
+    }
+  }
+}
+
+// Lays out the report.
+fn layout(chapters: [Chapter]) -> List<Place> {
+  claim every at, chapter in chapters {
+    every index in 0..chapter.items.size {
+      result.count(place => is_citation(place, at, index)) == 1
+    }
+  }
 
   var places = List<Place>()
   for done, section in Section.all {
-    places.push(:heading(section))
-    for index, each in sections {
-      invariant every i in 0..sections.size {
-        places.count(place => place == :citation(i))
-          == if Int(sections[i]) < done or (sections[i] == section and i < index) { 1 } else { 0 }
-      }
+    invariant has_placed(places, chapters, (done, 0, 0))
 
-      if each == section { places.push(:citation(index)) }
+    places.push(:heading(section))
+    for at, chapter in chapters {
+      invariant has_placed(places, chapters, (done, at, 0))
+
+      for index, item in chapter.items {
+        invariant has_placed(places, chapters, (done, at, index))
+
+        if section_of(item.verdict) == section { places.push(:citation(at, index)) }
+      }
     }
   }
 
@@ -45,44 +67,83 @@ fn layout(sections: [Section]) -> List<Place> {
 
 // `key` is what the updated citations cite.
 pub fn of_citations(chapters: [Chapter], compared: Comparison, key: Str) -> Text {
-  entries =
-    chapters.flat_map(chapter => chapter.items.map(item => entry(chapter, item, compared, key)))
-  sections = chapters.flat_map(chapter => chapter.items.map(item => section_of(item.verdict)))
-  layout(sections)
-    .map(place => match place {
-      :heading(section) =>
-        "\n" + heading("{section.title} ({sections.count(each => each == section)})")
-      :citation(index) => entries[index]
-    })
-    .join("")
+  // It's what each place prints, and nothing else.
+  claim result.bytes
+    == layout(chapters).flat_map(place => printed_at(place, chapters, compared, key).bytes)
+
+  var text = ""
+  for place in layout(chapters) { text.add(printed_at(place, chapters, compared, key)) }
+  text
+}
+
+fn printed_at(place: Place, chapters: [Chapter], compared: Comparison, key: Str) -> Text {
+  claim if place is :citation(at, index) {
+    result == entry(chapters[at], chapters[at].items[index], compared, key)
+  }
+
+  match place {
+    :heading(section) => {
+      count =
+        chapters.sum(chapter => chapter.items.count(item => section_of(item.verdict) == section))
+      "\n" + heading("{section.title} ({count})")
+    }
+    :citation(at, index) => entry(chapters[at], chapters[at].items[index], compared, key)
+  }
 }
 
 fn entry(chapter: Chapter, item: Item, compared: Comparison, key: Str) -> Text {
-  citation = item.citation
-  var lines: List<Text> = [citation.command.of(chapter.text)]
-  if item.verdict is :updated(_) { lines.push("now {item.rewritten(chapter.text, key)}") }
-  if citation.obstacle is some(obstacle) { lines.push("left as it is, since {obstacle.message}") }
-  lines.append(fates(citation, compared))
+  // It begins with this citation's place and its command, and says what became of its results.
+  claim result.starts_with(first_line(chapter, item.citation))
+  claim if item.verdict is :updated(_) {
+    result.starts_with(first_line(chapter, item.citation) + update_line(chapter, item, key))
+  }
 
+  claim every name in item.citation.results {
+    if compared.draft.find(name) is some(at) { result.contains(numbering.fate(compared, at)) }
+  }
+
+  citation = item.citation
+  var text = first_line(chapter, citation)
+  if item.verdict is :updated(_) { text.add(update_line(chapter, item, key)) }
+  if citation.obstacle is some(obstacle) { text.add("  left as it is, since {obstacle.message}\n") }
+  text + fates(citation, compared)
+}
+
+fn first_line(chapter: Chapter, citation: Citation) -> Text {
   place = one_line("{chapter.name}:{citation.line}:{citation.column}")
-  "{place}: {lines.map(line => one_line(line)).join("\n  ")}\n"
+  "{place}: {one_line(citation.command.of(chapter.text))}\n"
+}
+
+fn update_line(chapter: Chapter, item: Item, key: Str) -> Text {
+  "  now {one_line(item.rewritten(chapter.text, key))}\n"
 }
 
 // Says what became of each cited result. A number with no kind, or the wrong one, is only a hint.
-fn fates(citation: Citation, compared: Comparison) -> List<Text> {
-  var lines = List<Text>(), numbers = copy citation.bare_numbers
-  for name in citation.results {
+fn fates(citation: Citation, compared: Comparison) -> Text {
+  claim every name in citation.results {
+    if compared.draft.find(name) is some(at) { result.contains(numbering.fate(compared, at)) }
+  }
+
+  var text = "", numbers = copy citation.bare_numbers
+  for done, name in citation.results {
+    invariant every each in citation.results[..done] {
+      if compared.draft.find(each) is some(at) { text.contains(numbering.fate(compared, at)) }
+    }
+
     if compared.draft.find(name) is some(at) {
-      lines.push(numbering.fate(compared, at))
+      text.add("  {numbering.fate(compared, at)}\n")
     } else {
-      lines.push("{name.title()}: NOT MARKED in the draft")
+      text.add("  {name.title()}: NOT MARKED in the draft\n")
       numbers.push_unique(name.number)
     }
   }
 
+  var hints = ""
   for at, other in compared.draft.results {
-    if numbers.has(other.name.number) { lines.push("if it means {numbering.fate(compared, at)}") }
+    if numbers.has(other.name.number) {
+      hints.add("  if it means {numbering.fate(compared, at)}\n")
+    }
   }
 
-  lines
+  text + hints
 }

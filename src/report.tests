@@ -37,3 +37,30 @@ test "every citation appears exactly once, even if it's repeated on a line" (fil
   listed = report.lines().filter(line => line.starts_with("file"))
   expect listed.map(line => Text(line.cut_text(": ").0)).sorted() == places.sorted()
 }
+
+// Each is a citation's note, with the section that it belongs in and the rest of its entry.
+table Case | note: Str | section: Section | rest: Str {
+  whole    | ""        | :whole_paper     | ""
+  moved    | "Lemma 1" | :updated         | "  now \\cite[Lemma 2]\{AB}\n  Lemma 1 → Lemma 2: unchanged\n"
+  removed  | "Lemma 2" | :changed         | "  Lemma 2: REMOVED, or rewritten past recognition\n"
+  unknown  | "Lemma 3" | :by_hand         | "  Lemma 3: NOT MARKED in the draft\n"
+}
+
+test "each entry is under its own heading, which counts it" (files: [List<Case>; 2]) {
+  var expected = ""
+  for section in Section.all {
+    var entries = List<Text>()
+    for file, cases in files {
+      for line, case in cases {
+        if case.section != section { continue }
+        place = "file{file}:{line + 1}:{case.note.size + 9}"
+        entries.push("{place}: \\cite[{case.note}]\{AB}\n{case.rest}")
+      }
+    }
+
+    expected.add("\n" + heading("{section.title} ({entries.size})") + entries.join(""))
+  }
+
+  texts = files.map(cases => cases.map(case => "\\cite[{case.note}]\{AB}\n").join(""))
+  expect report_on(texts) == expected
+}
