@@ -26,42 +26,110 @@ pub data Citation {
 
 const spaces = ascii_set(" \t\r\n")
 
+// The key stands at `at`, between the braces or commas of a list of keys, or at the start of a line
+// or before a comment in one.
+spec fn is_use(text: [u8], key: [u8], at: Int) -> Bool {
+  appears_at(text, key, at) and opens_before(text, at) and closes_after(text, at + key.size)
+}
+
+spec fn opens_before(text: [u8], at: Int) -> Bool {
+  at <= text.size and any open in 0..at {
+    text[open] is '{' | ',' | '\n' and every i in open + 1..at { text[i] is ' ' | '\t' }
+  }
+}
+
+spec fn closes_after(text: [u8], at: Int) -> Bool {
+  at >= 0 and any close in at..text.size {
+    text[close] is '}' | ',' | '%' and every i in at..close { text[i].is_space() }
+  }
+}
+
+// How many square brackets are closed in the text without being opened in it.
+spec fn depth(text: [u8]) -> Int {
+  text.count(byte => byte == ']') - text.count(byte => byte == '[')
+}
+
+// From `start` up to `end` there's nothing but spaces, a star and what's in square brackets.
+spec fn only_notes(text: [u8], start: Int, end: Int) -> Bool {
+  0 <= start <= end <= text.size and every i in start..end {
+    text[i].is_space() or text[i] is '*' | ']' or depth(text[i + 1..end]) > 0
+  }
+}
+
+// The place is in the braces of a command with this name, which begins at `start`.
+spec fn is_argument(text: [u8], at: Int, name: [u8], start: Int) -> Bool {
+  0 <= start < at <= text.size
+    and text[start] == '\\'
+    and appears_at(text, name, start + 1)
+    and any open in 0..at {
+      text[open] == '{'
+        and only_notes(text, start + 1 + name.size, open)
+        and every i in open + 1..at { text[i] is not '{' | '}' }
+    }
+}
+
+spec fn is_in_bibitem(text: [u8], at: Int) -> Bool {
+  any start in 0..at { is_argument(text, at, "bibitem", start) }
+}
+
+// The citations are uses of the key, in order, and none is left out but for a `\bibitem`'s.
+pub spec fn are_all_uses(found: [Citation], text: [u8], key: [u8], until: Int) -> Bool {
+  (every citation in found {
+    citation.key.start < until
+      and citation.key.end == citation.key.start + key.size
+      and is_use(text, key, citation.key.start)
+  })
+    and (every i in 0..found.size {
+      every j in 0..i { found[j].key.start < found[i].key.start }
+    })
+    and every at in 0..until {
+      if is_use(text, key, at) and not is_in_bibitem(text, at) {
+        any citation in found { citation.key.start == at }
+      }
+    }
+}
+
 pub fn find(text: Str, key: Str) -> List<Citation> {
   require not key.is_empty()
+  claim are_all_uses(result, text, key, text.size)
 
   lines = scan.LineIndex.new(text)
   var found = List<Citation>(), at: Size = 0
   while text.bytes[at..].find_bytes(key) is some(offset) {
+    invariant at <= text.size and are_all_uses(found, text, key, at)
+
     span = Span { start: at + offset, end: at + offset + key.size }
-    at = span.end
-    command = command_around(text, span)
-    if not is_listed(text, span) or (command is some(known) and known.name == "bibitem") {
-      continue
+    at = span.start + 1
+    if is_listed(text, span) and citation_at(text, span, lines) is some(citation) {
+      found.push(citation)
     }
-
-    position = lines.position(span.start)
-    var citation = Citation {
-      key: span,
-      command: span,
-      line: position.line,
-      column: position.column,
-    }
-
-    if command is some(known) and known.name.lower_ascii().contains("cite") {
-      citation.read(text, known)
-    } else {
-      citation.obstacle = :unknown_command
-      citation.read_surroundings(text)
-    }
-
-    found.push(citation)
   }
 
   found
 }
 
+fn citation_at(text: Str, key: Span, lines: scan.LineIndex) -> Citation? {
+  claim if result is some(citation) { citation.key == key } else { is_in_bibitem(text, key.start) }
+
+  command = command_around(text, key)
+  if command is some(known) and known.name == "bibitem" { return none }
+
+  position = lines.position(key.start)
+  var citation = Citation { key, command: key, line: position.line, column: position.column }
+  if command is some(known) and known.name.lower_ascii().contains("cite") {
+    citation.read(text, known)
+  } else {
+    citation.obstacle = :unknown_command
+    citation.read_surroundings(text)
+  }
+
+  citation
+}
+
 // Whether this is a whole key in a list of keys, which may have comments at the ends of its lines.
 fn is_listed(text: Str, key: Span) -> Bool {
+  claim result == (opens_before(text, key.start) and closes_after(text, key.end))
+
   text[..key.start].trim_end_chars(blanks).bytes.last() is some('{' | ',' | '\n')
     and text[key.end..].trim_start().bytes.first() is some('}' | ',' | '%')
 }
@@ -72,15 +140,25 @@ const blanks = ascii_set(" \t")
 type Command { name: Str, notes: List<Span>, keys: Span, span: Span }
 
 fn command_around(text: Str, key: Span) -> Command? {
+  claim if result is some(command) {
+    is_argument(text, key.start, command.name, command.span.start)
+  }
+
   open = try text.bytes[..key.start].find_last_where(byte => byte is '{' | '}')
   close = key.end + try text.bytes[key.end..].find('}')
   if text[open] != '{' { return none }
 
   var before = text[..open].trim_end(), notes = List<Span>()
   while before.ends_with("]") {
+    invariant before.size <= open and before.bytes == text.bytes[..before.size]
+    invariant only_notes(text, before.size, open) and depth(text.bytes[before.size..open]) == 0
+
     start = try matching_bracket(before)
     notes.insert(0, Span { start: start + 1, end: before.size - 1 })
+    spec end = before.size
     before = text[..start].trim_end()
+    prove every i in start..=end { depth(text.bytes[i..end]) == depth(text.bytes[..end][i..]) }
+    proof one_more_note(text, before.size, start, end, open)
   }
 
   before = before.trim_suffix("*")
@@ -94,13 +172,41 @@ fn command_around(text: Str, key: Span) -> Command? {
   }
 }
 
+// There are spaces from `from`, a note from `start`, and only notes from `end` up to `open`.
+proof fn one_more_note(text: [u8], from: Int, start: Int, end: Int, open: Int) {
+  require 0 <= from <= start < end <= open <= text.size
+  require every i in from..start { text[i].is_space() }
+  require text[end - 1] == ']',
+    depth(text[start..end]) == 0,
+    every i in start + 1..end { depth(text[i..end]) > 0 }
+  require only_notes(text, end, open), depth(text[end..open]) == 0
+  claim only_notes(text, from, open) and depth(text[from..open]) == 0
+
+  prove every i in from..=end {
+    depth(text[i..open]) == depth(text[i..end]) + depth(text[end..open])
+  }
+
+  prove depth(text[from..start]) == 0
+  prove depth(text[from..end]) == depth(text[from..start]) + depth(text[start..end])
+}
+
 // Returns the offset of the [ that the text's last byte closes.
 fn matching_bracket(text: Str) -> Size? {
-  var depth = 0
+  proved require text.ends_with("]")
+  claim if result is some(start) {
+    start < text.size
+      and depth(text.bytes[start..]) == 0
+      and every i in start + 1..text.size { depth(text.bytes[i..]) > 0 }
+  }
+
+  var open = 0
   for at, byte in reverse text.bytes {
-    if byte == ']' { depth += 1 }
-    if byte == '[' { depth -= 1 }
-    if depth == 0 { return at }
+    invariant open == depth(text.bytes[at..])
+      and every i in at..text.size { depth(text.bytes[i..]) > 0 }
+
+    if byte == ']' { open += 1 }
+    if byte == '[' { open -= 1 }
+    if open == 0 { return at }
   }
 
   none

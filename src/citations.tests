@@ -75,3 +75,9 @@ test "whatever surrounds it, each use of the key is found once" (picks: List<u8>
   keys = find(text, "AB").map(citation => citation.key.start)
   expect keys.size == text.count("AB") and Set.of(keys).size == keys.size
 }
+
+test "a bibitem hides only its own key" {
+  expect found(`\bibitem[{A}(2020)]{AB} See \cite[Lemma 1]{AB}.`) == ["Lemma 1"]
+  expect found("\\bibitem[X]\{C}\n\n\\cite[Lemma 1]\{AB}") == ["Lemma 1"]
+  expect found("\\bibitem[see \\cite\{AB}]\{C}") == [""]
+}
