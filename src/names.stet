@@ -46,6 +46,8 @@ pub fn Mention.names(self, text: Str) -> List<Name> {
   @numbers.map(number => Name { kind: @spelling.kind, number: number.of(text) })
 }
 
+pub spec fn numbers_in(mentions: [Mention]) -> Int { mentions.sum(mention => mention.numbers.size) }
+
 pub const letters = ascii_set_where(c => c is 'a'..='z' | 'A'..='Z')
 pub const digits = ascii_set("0123456789")
 const alphanumerics = ascii_set_where(c => c is 'a'..='z' | 'A'..='Z' | '0'..='9')

@@ -1,7 +1,7 @@
 // Decides what's done about each citation, and rewrites those that are safe to update.
 import ./citations { Citation }
 import ./comparison { Comparison }
-import ./names { Mention, Name, Span }
+import ./names { Mention, Name, Span, numbers_in }
 
 pub type Verdict =
   | updated(List<Name>)  // The published name of each result that it cites.
@@ -72,31 +72,124 @@ pub fn chapter(take name: Text, take text: Text, key: Str, compared: Comparison)
 
 type Edit { span: Span, text: Text }
 
+// The text from `start` up to the end of the last edit, with each edit's span replaced.
+spec fn spliced(text: [u8], start: Int, edits: [Edit]) -> [u8] {
+  last = edits.last() else return []
+  earlier = edits[..edits.size - 1]
+  spliced(text, start, earlier)
+    + between(text, end_of(earlier, start), last.span.start)
+    + last.text.bytes
+}
+
+spec fn end_of(edits: [Edit], start: Int) -> Int {
+  if edits.last() is some(last) { last.span.end } else { start }
+}
+
+spec fn between(text: [u8], start: Int, end: Int) -> [u8] {
+  if 0 <= start <= end <= text.size { text[start..end] } else { [] }
+}
+
+// The edits are in order between `start` and `end`, and all else there is copied as it is.
+spec fn is_edited(edited: [u8], text: [u8], start: Int, end: Int, edits: [Edit]) -> Bool {
+  (every at, change in edits { end_of(edits[..at], start) <= change.span.start })
+    and end_of(edits, start) <= end
+    and edited == spliced(text, start, edits) + between(text, end_of(edits, start), end)
+}
+
 // Returns the whole file with its updated citations, which cite `key`.
 pub fn Chapter.rewritten(self, key: Str) -> Text {
-  edits = @items.flat_map(item => item.edits(@text, key))
-  apply(@text, Span { start: 0, end: @text.size }, edits)
+  claim is_edited(result, @text, 0, @text.size, @edits(key))
+  claim if every item in @items { item.verdict is not :updated(_) } { result == @text }
+
+  apply(@text, Span { start: 0, end: @text.size }, @edits(key))
+}
+
+fn Chapter.edits(self, key: Str) -> List<Edit> {
+  // Just the updated citations' commands are replaced, each by what the report shows for it.
+  spec updated = @items.filter(item => item.verdict is :updated(_))
+  claim result.size == updated.size and every at, item in updated {
+    result[at].span == item.citation.command and result[at].text == item.rewritten(@text, key)
+  }
+
+  @items.filter(item => item.verdict is :updated(_)).map(item => {
+    Edit { span: item.citation.command, text: item.rewritten(@text, key) }
+  })
 }
 
 // Returns one citation's command as it is in the rewritten file.
 pub fn Item.rewritten(self, text: Str, key: Str) -> Text {
+  claim is_edited(result, text, @citation.command.start, @citation.command.end, @edits(text, key))
+
   apply(text, @citation.command, @edits(text, key))
 }
 
 fn Item.edits(self, text: Str, key: Str) -> List<Edit> {
+  // There's an edit for each number, which writes the name chosen for it, and then one for the key.
+  claim if @verdict is :updated(published) {
+    result.size == numbers_in(@citation.mentions) + 1
+      and renumbers_all(result, @citation.mentions, text, published)
+      and result[result.size - 1].span == @citation.key
+      and result[result.size - 1].text == key
+  } else {
+    result.is_empty()
+  }
+
   :updated(published) = @verdict else return []
-  var edits = List<Edit>(), done = 0
-  for mention in @citation.mentions {
-    edits.append(renumber(mention, text, published[done..done + mention.numbers.size]))
-    done += mention.numbers.size
+  var edits = List<Edit>()
+  for at, mention in @citation.mentions {
+    invariant edits.size == numbers_in(@citation.mentions[..at])
+    invariant renumbers_all(edits, @citation.mentions[..at], text, published)
+
+    edits.append(renumber(mention, text, published[edits.size..edits.size + mention.numbers.size]))
   }
 
   edits + [Edit { span: @citation.key, text: key }]
 }
 
+spec fn renumbers_all(edits: [Edit], mentions: [Mention], text: [u8], published: [Name]) -> Bool {
+  every at, mention in mentions {
+    start = numbers_in(mentions[..at])
+    end = start + mention.numbers.size
+    0 <= start
+      and end <= edits.size
+      and end <= published.size
+      and renumbers(edits[start..end], mention, text, published[start..end])
+  }
+}
+
+// Either the mention's word is right for all the names, and just its numbers are replaced, or that
+// word goes and each name is written whole.
+spec fn renumbers(edits: [Edit], mention: Mention, text: [u8], published: [Name]) -> Bool {
+  edits.size == published.size
+    and published.size <= mention.numbers.size
+    and if every name in published { name.kind == mention.spelling.kind } {
+      every at, name in published {
+        edits[at].span == mention.numbers[at] and edits[at].text == name.number
+      }
+    } else {
+      every at, name in published {
+        number = mention.numbers[at]
+        edits[at].span.start == (if at == 0 { mention.word.start } else { number.start })
+          and edits[at].span.end == number.end
+          and (spells(edits[at].text, name, "~")
+            or (at == 0
+              and mention.word.end < number.start
+              and spells(edits[at].text, name, between(text, mention.word.end, number.start))))
+      }
+    }
+}
+
+spec fn spells(text: [u8], name: Name, gap: [u8]) -> Bool {
+  text == name.kind.title.bytes + gap + name.number.bytes
+    or (not name.kind.short.is_empty()
+      and text == name.kind.short.bytes + "." + gap + name.number.bytes)
+}
+
 // Where the kinds are the same, only the numbers change. Otherwise each number gets its own kind,
 // so "Lemmas 1 and 2" may become "Lemma~3 and Theorem~4".
 fn renumber(mention: Mention, text: Str, published: [Name]) -> List<Edit> {
+  claim renumbers(result, mention, text, published)
+
   is_same_kind = published.all(name => name.kind == mention.spelling.kind)
   var edits = List<Edit>()
   for at, name in published {
@@ -124,8 +217,14 @@ fn renumber(mention: Mention, text: Str, published: [Name]) -> List<Edit> {
 
 // Returns a part of the text, with edits that are inside that part and in order.
 fn apply(text: Str, part: Span, edits: [Edit]) -> Text {
+  claim is_edited(result, text, part.start, part.end, edits)
+
   var edited = "", done = part.start
-  for change in edits {
+  for at, change in edits {
+    invariant done == end_of(edits[..at], part.start)
+      and edited.bytes == spliced(text, part.start, edits[..at])
+    invariant every i in 0..at { end_of(edits[..i], part.start) <= edits[i].span.start }
+
     edited.add(text[done..change.span.start])
     edited.add(change.text)
     done = change.span.end
