@@ -163,26 +163,41 @@ spec fn renumbers(edits: [Edit], mention: Mention, text: [u8], published: [Name]
   edits.size == published.size
     and published.size <= mention.numbers.size
     and if every name in published { name.kind == mention.spelling.kind } {
-      every at, name in published {
-        edits[at].span == mention.numbers[at] and edits[at].text == name.number
+      every at, change in edits {
+        change.span == mention.numbers[at] and is_written(change, text, published[at].number)
       }
     } else {
-      every at, name in published {
-        number = mention.numbers[at]
-        edits[at].span.start == (if at == 0 { mention.word.start } else { number.start })
-          and edits[at].span.end == number.end
-          and (spells(edits[at].text, name, "~")
-            or (at == 0
-              and mention.word.end < number.start
-              and spells(edits[at].text, name, between(text, mention.word.end, number.start))))
-      }
+      every at, change in edits { writes_whole(change, mention, at, text, published[at]) }
     }
 }
 
-spec fn spells(text: [u8], name: Name, gap: [u8]) -> Bool {
-  text == name.kind.title.bytes + gap + name.number.bytes
+// The first name takes the place of the word too, and keeps the space after it.
+spec fn writes_whole(change: Edit, mention: Mention, at: Int, text: [u8], name: Name) -> Bool {
+  number = mention.numbers.get(at) else return false
+  has_gap = at == 0 and mention.word.end < number.start
+  change.span.start == (if at == 0 { mention.word.start } else { number.start })
+    and change.span.end == number.end
+    and spells(
+      change,
+      text,
+      name,
+      if has_gap { between(text, mention.word.end, number.start) } else { ['~'] },
+    )
+}
+
+spec fn spells(change: Edit, text: [u8], name: Name, gap: [u8]) -> Bool {
+  is_written(change, text, name.kind.title.bytes + gap + name.number.bytes)
     or (not name.kind.short.is_empty()
-      and text == name.kind.short.bytes + "." + gap + name.number.bytes)
+      and is_written(change, text, name.kind.short.bytes + "." + gap + name.number.bytes))
+}
+
+// The edit writes these words, after a tie if two letters would meet.
+spec fn is_written(change: Edit, text: [u8], words: [u8]) -> Bool {
+  letters_meet = text.get(change.span.start - 1) is some(before)
+    and before.is_letter()
+    and words.size > 0
+    and words[0].is_letter()
+  change.text.bytes == if letters_meet { ['~'] + words } else { words }
 }
 
 // Where the kinds are the same, only the numbers change. Otherwise each number gets its own kind,
@@ -193,9 +208,17 @@ fn renumber(mention: Mention, text: Str, published: [Name]) -> List<Edit> {
   is_same_kind = published.all(name => name.kind == mention.spelling.kind)
   var edits = List<Edit>()
   for at, name in published {
+    invariant edits.size == at and at <= mention.numbers.size and every i, change in edits {
+      if is_same_kind {
+        change.span == mention.numbers[i] and is_written(change, text, published[i].number)
+      } else {
+        writes_whole(change, mention, i, text, published[i])
+      }
+    }
+
     span = mention.numbers[at]
     if is_same_kind {
-      edits.push(Edit { span, text: name.number })
+      edits.push(replacement(text, span, name.number))
       continue
     }
 
@@ -203,16 +226,25 @@ fn renumber(mention: Mention, text: Str, published: [Name]) -> List<Edit> {
     word = if is_short { "{name.kind.short}." } else { Text(name.kind.title) }
     if at == 0 {
       gap = text[mention.word.end..span.start]
-      edits.push(Edit {
-        span: Span { start: mention.word.start, end: span.end },
-        text: "{word}{if gap.is_empty() { "~" } else { gap }}{name.number}",
-      })
+      whole = Span { start: mention.word.start, end: span.end }
+      edits.push(
+        replacement(text, whole, "{word}{if gap.is_empty() { "~" } else { gap }}{name.number}")
+      )
     } else {
-      edits.push(Edit { span, text: "{word}~{name.number}" })
+      edits.push(replacement(text, span, "{word}~{name.number}"))
     }
   }
 
   edits
+}
+
+// "Lemma1" mustn't turn into "LemmaA".
+fn replacement(text: Str, span: Span, words: Str) -> Edit {
+  claim result.span == span and is_written(result, text, words)
+
+  needs_tie =
+    [text.get(span.start - 1), words.get(0)].all(byte => byte is some(each) and each.is_letter())
+  Edit { span, text: if needs_tie { "~{words}" } else { words } }
 }
 
 // Returns a part of the text, with edits that are inside that part and in order.

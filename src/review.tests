@@ -57,3 +57,63 @@ test "nothing changes but the updated citations" (scraps: List<Scrap>) {
   expect reviewed(scraps.map(scrap => scrap.before).join("")).rewritten("New")
     == scraps.map(scrap => scrap.after).join("")
 }
+
+// Lemma 1 keeps its kind, and the others don't.
+fn rearranged() -> Comparison {
+  comparison.compare(
+    paper.read("## Lemma 1 Tori are affine.\n## Lemma 2 Flips end.\n## Lemma 3 Conics split."),
+    paper.read("## Lemma A Tori are affine.\n## Claim 1 Flips end.\n## Theorem 12 Conics split."),
+  )
+}
+
+test "a new name doesn't run into the word before it" {
+  (before, after) = each(("Lemma1", "Lemma~A"), ("Lemmas 1 and2", "Lemma A and~Claim~1"))
+  found = chapter("thesis.tex", "\\cite[{before}]\{AB}", "AB", rearranged())
+  expect found.rewritten("AB") == "\\cite[{after}]\{AB}"
+}
+
+table Word | text: Str | is_plural: Bool {
+  lemma    | "Lemma"   | false
+  short    | "lem."    | false
+  lemmas   | "Lemmas"  | true
+}
+
+type Number = Int where 1 <= it <= 3
+type Named { word: Word, gap: u8, numbers: [Number; 2], has_part: Bool }
+
+const gaps: List<Text> = ["", " ", "~", `\ `, "\n"]
+
+test "an updated citation reads back as the names that were chosen" (first: Named, more: Named?) {
+  note = (if more is some(second) { [first, second] } else { [first, first] }).map(named => {
+    "{named.word.text}{gaps[named.gap % gaps.size]}{named.numbers[0]}"
+      + (if named.has_part { "(ii)" } else { "" })
+      + (if named.word.is_plural { " and {named.numbers[1]}" } else { "" })
+  })
+
+  found = chapter("thesis.tex", "\\cite[{note.join("; ")}]\{AB}", "AB", rearranged())
+  [item] = found.items else panic("there's one citation")
+  [again] = citations.find(found.rewritten("New"), "New") else panic("it has the new key")
+  expect item.verdict == :updated(again.results) and again.obstacle is none
+}
+
+const loose_scraps: List<Text> = [
+  `\cite[Lemma 1]{AB}`,
+  `\cite[`,
+  "Lemma 2",
+  `]{AB}`,
+  `{AB}`,
+  "[",
+  "]",
+  `{`,
+  `}`,
+  " ",
+]
+
+test "however citations are nested, just the updated ones change" (picks: List<u8>) {
+  text = picks.map(pick => loose_scraps[pick % loose_scraps.size]).join("")
+  found = chapter("thesis.tex", text, "AB", rearranged())
+  edited = found.rewritten("New")
+  expect edited.count("New") == found.items.count(item => item.verdict is :updated(_))
+  expect edited.replace("New", "AB").replace("Lemma A", "Lemma 1").replace("Claim 1", "Lemma 2")
+    == text
+}
