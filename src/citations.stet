@@ -1,7 +1,7 @@
 // Finds the citations of one paper in a LaTeX file. The search is for the paper's key and not for
 // \cite, so a citation in a form that isn't understood is still found.
 import scan
-import ./names { Mention, Name, Span }
+import ./names { Mention, Name, Span, numbers_in }
 import ./tokens { word_set }
 
 // Why a citation can't be rewritten safely, whatever became of its results.
@@ -89,9 +89,23 @@ pub spec fn are_all_uses(found: [Citation], text: [u8], key: [u8], until: Int) -
     }
 }
 
+// Its results are what its mentions say in the text, one for each number and in the same order.
+pub spec fn is_as_written(citation: Citation, text: [u8]) -> Bool {
+  citation.results.size == numbers_in(citation.mentions)
+    and every at, mention in citation.mentions {
+      every index, span in mention.numbers {
+        citation.results.get(numbers_in(citation.mentions[..at]) + index) is some(name)
+          and name.kind == mention.spelling.kind
+          and span.start <= span.end <= text.size
+          and name.number.bytes == text[span.start..span.end]
+      }
+    }
+}
+
 pub fn find(text: Str, key: Str) -> List<Citation> {
   require not key.is_empty()
   claim are_all_uses(result, text, key, text.size)
+  claim every citation in result { is_as_written(citation, text) }
 
   lines = scan.LineIndex.new(text)
   var found = List<Citation>(), at: Size = 0
@@ -109,7 +123,11 @@ pub fn find(text: Str, key: Str) -> List<Citation> {
 }
 
 fn citation_at(text: Str, key: Span, lines: scan.LineIndex) -> Citation? {
-  claim if result is some(citation) { citation.key == key } else { is_in_bibitem(text, key.start) }
+  claim if result is some(citation) {
+    citation.key == key and is_as_written(citation, text)
+  } else {
+    is_in_bibitem(text, key.start)
+  }
 
   command = command_around(text, key)
   if command is some(known) and known.name == "bibitem" { return none }
@@ -213,6 +231,9 @@ fn matching_bracket(text: Str) -> Size? {
 }
 
 fn Citation.read(edit self, text: Str, command: Command) {
+  proved require is_as_written(self, text)
+  claim is_as_written(self, text)
+
   @command = command.span
   var rest = ""  // What the notes hold besides mentions.
   for note in command.notes {
@@ -251,6 +272,9 @@ fn bare_number(word: Str) -> Text? {
 }
 
 fn Citation.add(edit self, text: Str, mention: Mention) {
+  proved require is_as_written(self, text)
+  claim is_as_written(self, text)
+
   @results.append(mention.names(text))
   @mentions.push(mention)
 }
@@ -261,6 +285,9 @@ const reach = 60
 
 // Looks for mentions in the same paragraph, short of any other citation's note.
 fn Citation.read_surroundings(edit self, text: Str) {
+  proved require is_as_written(self, text)
+  claim is_as_written(self, text)
+
   start =
     text.bytes[..max(@command.start - reach, 0)].find_last_where(byte => byte.is_space()) else 0
   far = min(@command.end + reach, text.size)

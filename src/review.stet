@@ -62,11 +62,36 @@ pub fn judge(citation: Citation, compared: Comparison) -> Verdict {
 pub data Item { citation: Citation, verdict: Verdict }
 
 // One file of the thesis, with a verdict on each of its citations, in order.
-pub data Chapter { name: Text, text: Text, items: List<Item> }
+pub type Chapter {
+  pub readonly name: Text,
+  pub readonly text: Text,
+  pub readonly items: List<Item>,
+}
+
+// The chapter has each use of the key in its text, as it's written, with the verdict on it.
+pub spec fn is_reviewed(chapter: Chapter, key: Str, compared: Comparison) -> Bool {
+  citations.are_all_uses(
+    chapter.items.map(item => item.citation),
+    chapter.text,
+    key,
+    chapter.text.size,
+  )
+    and every item in chapter.items {
+      citations.is_as_written(item.citation, chapter.text)
+        and item.verdict == judge(item.citation, compared)
+    }
+}
 
 pub fn chapter(take name: Text, take text: Text, key: Str, compared: Comparison) -> Chapter {
-  items = citations.find(text, key)
-    .map(citation => { Item { citation, verdict: judge(citation, compared) } })
+  claim result.name == old name and result.text == old text and is_reviewed(result, key, compared)
+
+  found = citations.find(text, key)
+  items = List.filled_by(found.size, at => Item {
+    citation: found[at],
+    verdict: judge(found[at], compared),
+  })
+
+  prove identical(items.map(item => item.citation), found)
   Chapter { name, text, items }
 }
 
