@@ -20,6 +20,11 @@ pub fn name_for(path: Str) -> Text {
 // text is left alone, which lets a run that was cut short be repeated.
 pub fn write(folder: Path, copies: [File]) {
   claim never uses files except [files.read, io.make_folders, io.save_new, io.sync, io.sync_parent]
+  claim before io.save_new(saved_at, saved, _) {
+    any file in copies {
+      saved == file.text.bytes and folder.inside(file.name) == saved_at
+    }
+  }
 
   var names = Set<Text>(), missing = Set<Size>()
   for at, file in copies {

@@ -50,6 +50,13 @@ fn read_paper(file: cli.File) -> Paper {
 }
 
 fn read_thesis(files: [cli.File], key: Str, compared: Comparison) -> List<Chapter> {
+  claim if succeeds {
+    result.size == files.size and every at, chapter in result {
+      review.is_reviewed(chapter, key, compared)
+        and any read_text(file) returned text { file == files[at] and text == chapter.text }
+    }
+  }
+
   var chapters = List<Chapter>()
   for at, file in files {
     chapters.push(review.chapter("{file}", read_text(file), key, compared))
@@ -68,6 +75,11 @@ fn read_thesis(files: [cli.File], key: Str, compared: Comparison) -> List<Chapte
 }
 
 fn write_copies(out: cli.File, chapters: [Chapter], key: Str) {
+  claim before copies.write(_, written) {
+    written.size == chapters.size
+      and every at, file in written { file.text == chapters[at].rewritten(key) }
+  }
+
   files = chapters.map(chapter => {
     copies.File { name: copies.name_for(chapter.name), text: chapter.rewritten(key) }
   })
@@ -87,6 +99,31 @@ fn write_copies(out: cli.File, chapters: [Chapter], key: Str) {
 
 // Returns whether any citation needs the author's attention.
 fn run(options: Options) -> Bool {
+  claim if succeeds { io.write_stdout.calls.size == 1 }
+
+  // The copies and the report are made from the same chapters, which are the thesis as it was read.
+  claim before write_copies(_, written, given_key) {
+    options.key is some(key)
+      and given_key == (options.new_key else key)
+      and last read_thesis(files, sought, _) returned found
+      and files == options.thesis
+      and sought == key
+      and identical(written, found)
+  }
+
+  claim before io.write_stdout(printed) {
+    last comparison.compare(_, _) returned found
+      and printed.contains(numbering.table_of(found))
+      and printed.contains(numbering.changed_statements(found))
+      and if options.key is some(key) {
+        last read_thesis(files, sought, used) returned thesis
+          and files == options.thesis
+          and sought == key
+          and identical(used, found)
+          and printed.contains(report.of_citations(thesis, found, options.new_key else key))
+      }
+  }
+
   compared = comparison.compare(read_paper(options.draft), read_paper(options.published))
   var text = "{numbering.table_of(compared)}\n{numbering.changed_statements(compared)}"
   var needs_attention = false
