@@ -52,6 +52,10 @@ type Evidence { draft: Size, published: Size, statement: Share, proof: Share?, b
 // Which results two proofs use can only be compared once those are paired. So the first pass goes
 // by the texts alone, and each later one starts again with what the one before it found.
 pub fn pair(draft: [Profile], published: [Profile]) -> Pairing {
+  claim every first in result.pairs {
+    every second in result.pairs { not are_rivals(first, second) }
+  }
+
   var evidence = List<Evidence>()
   for ours in 0..draft.size {
     for theirs in 0..published.size {
@@ -129,20 +133,80 @@ fn Leaders.add(edit self, score: Int) {
 
 fn Leaders.is_led_by(self, score: Int) -> Bool { score >= @second + min_lead }
 
+// Two different links that want the same result.
+spec fn are_rivals(first: Link, second: Link) -> Bool {
+  (first.draft == second.draft) != (first.published == second.published)
+}
+
+// The leaders of each result on one side account for its first `count` links.
+spec fn has_leaders(
+  leaders: Map<Size, Leaders>,
+  links: [Link],
+  count: Int,
+  side: fn(Link) -> Size,
+) -> Bool {
+  count <= links.size and every i in 0..count {
+    leaders.get(side(links[i])) is some(best) and best.first >= links[i].score and every j in 0..i {
+      if side(links[j]) == side(links[i]) { best.second >= min(links[i].score, links[j].score) }
+    }
+  }
+}
+
+fn clear_leaders(links: [Link]) -> List<Link> {
+  claim every winner in result {
+    links.has(winner) and every rival in links {
+      if are_rivals(winner, rival) { winner.score >= rival.score + min_lead }
+    }
+  }
+
+  var ours = Map<Size, Leaders>(), theirs = Map<Size, Leaders>()
+  for at, link in links {
+    invariant has_leaders(ours, links, at, each => each.draft)
+    invariant has_leaders(theirs, links, at, each => each.published)
+
+    ours.get_or_insert(link.draft, Leaders {}).add(link.score)
+    theirs.get_or_insert(link.published, Leaders {}).add(link.score)
+  }
+
+  links.filter(link => {
+    ours[link.draft].is_led_by(link.score) and theirs[link.published].is_led_by(link.score)
+  })
+}
+
+// No result has two pairs, and a pair outscores each rival whose other result is still free.
+spec fn has_no_guess(pairs: [Link], links: [Link]) -> Bool {
+  every chosen in pairs {
+    (every other in pairs { not are_rivals(chosen, other) }) and every rival in links {
+      if are_rivals(chosen, rival) {
+        chosen.score > rival.score
+          or any other in pairs { are_rivals(other, rival) and other.draft != chosen.draft }
+      }
+    }
+  }
+}
+
 // Takes the links that clearly lead on both sides. That removes their rivals, so others may lead.
 fn choose(take links: List<Link>) -> Pairing {
+  claim has_no_guess(result.pairs, old links)
+  claim every chosen in result.pairs { (old links).has(chosen) }
+
   var pairs = List<Link>()
   loop {
-    var ours = Map<Size, Leaders>(), theirs = Map<Size, Leaders>()
-    for link in links {
-      ours.get_or_insert(link.draft, Leaders {}).add(link.score)
-      theirs.get_or_insert(link.published, Leaders {}).add(link.score)
+    invariant has_no_guess(pairs, old links)
+    invariant every link in pairs { (old links).has(link) }
+    invariant every link in links {
+      (old links).has(link) and every chosen in pairs {
+        chosen.draft != link.draft and chosen.published != link.published
+      }
     }
 
-    winners = links.filter(link => {
-      ours[link.draft].is_led_by(link.score) and theirs[link.published].is_led_by(link.score)
-    })
+    invariant every link in old links {
+      links.has(link) or any chosen in pairs {
+        chosen.draft == link.draft or chosen.published == link.published
+      }
+    }
 
+    winners = clear_leaders(links)
     if winners.is_empty() { return Pairing { pairs, doubts: links } }
 
     taken_ours = Set.of(winners.map(link => link.draft))
