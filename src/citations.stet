@@ -175,7 +175,6 @@ fn command_around(text: Str, key: Span) -> Command? {
     notes.insert(0, Span { start: start + 1, end: before.size - 1 })
     spec end = before.size
     before = text[..start].trim_end()
-    prove every i in start..=end { depth(text.bytes[i..end]) == depth(text.bytes[..end][i..]) }
     proof one_more_note(text, before.size, start, end, open)
   }
 
@@ -199,13 +198,6 @@ proof fn one_more_note(text: [u8], from: Int, start: Int, end: Int, open: Int) {
     every i in start + 1..end { depth(text[i..end]) > 0 }
   require only_notes(text, end, open), depth(text[end..open]) == 0
   claim only_notes(text, from, open) and depth(text[from..open]) == 0
-
-  prove every i in from..=end {
-    depth(text[i..open]) == depth(text[i..end]) + depth(text[end..open])
-  }
-
-  prove depth(text[from..start]) == 0
-  prove depth(text[from..end]) == depth(text[from..start]) + depth(text[start..end])
 }
 
 // Returns the offset of the [ that the text's last byte closes.

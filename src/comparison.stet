@@ -169,7 +169,10 @@ pub proof fn numbers_never_pair(
       and every at, outcome in first.outcomes { has_same_pairs(outcome, second.outcomes[at]) }
   }
 
+  // The pairing is given the same content both times.
   content.ignores_numbers(draft, other_draft)
+
+  // And so it is for the published paper.
   content.ignores_numbers(published, other_published)
 }
 

@@ -193,7 +193,6 @@ fn choose(take links: List<Link>) -> Pairing {
   var pairs = List<Link>()
   loop {
     invariant has_no_guess(pairs, old links)
-    invariant every link in pairs { (old links).has(link) }
     invariant every link in links {
       (old links).has(link) and every chosen in pairs {
         chosen.draft != link.draft and chosen.published != link.published

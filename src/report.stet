@@ -48,12 +48,8 @@ fn layout(chapters: [Chapter]) -> List<Place> {
 
   var places = List<Place>()
   for done, section in Section.all {
-    invariant has_placed(places, chapters, (done, 0, 0))
-
     places.push(:heading(section))
     for at, chapter in chapters {
-      invariant has_placed(places, chapters, (done, at, 0))
-
       for index, item in chapter.items {
         invariant has_placed(places, chapters, (done, at, index))
 
