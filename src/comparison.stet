@@ -6,6 +6,7 @@ import ./pairing
 import ./paper { Paper, Result }
 import ./pieces
 import ./sameness { Rename }
+import ./tokens { Token }
 
 // The numbers are positions in the published paper.
 pub type Outcome =
@@ -329,7 +330,7 @@ fn confirm(before: Result, published: [Result], proposed: Outcome) -> Outcome {
   proposed
 }
 
-fn propose(draft: [Content], published: [Content]) -> List<Outcome> {
+fn propose(draft: Content, published: Content) -> List<Outcome> {
   claim every outcome in result { outcome is not :altered(_) | :undermined(_) }
 
   (ours, theirs) = pairing.profiles(draft, published)
@@ -338,7 +339,11 @@ fn propose(draft: [Content], published: [Content]) -> List<Outcome> {
   origins = Map.of(found.pairs, link => (link.published, link.draft))
   var outcomes = List.filled_by(ours.size, at => {
     if partners.get(at) is some(partner) { return Outcome.unchanged(partner) }
-    unpaired(draft[at], published, found.doubts.filter(link => link.draft == at))
+    unpaired(
+      draft.statements[at],
+      published.statements,
+      found.doubts.filter(link => link.draft == at),
+    )
   })
 
   for at, whole in ours {
@@ -359,11 +364,10 @@ fn propose(draft: [Content], published: [Content]) -> List<Outcome> {
 }
 
 // A result that the draft states twice isn't removed, though only one of the two can have a pair.
-fn unpaired(before: Content, published: [Content], doubts: [pairing.Link]) -> Outcome {
+fn unpaired(before: [Token], published: [List<Token>], doubts: [pairing.Link]) -> Outcome {
   var candidates = doubts.map(link => link.published)
   for at, after in published {
-    if sameness.is_same(before.statement, after.statement)
-        and sameness.renamed_symbols(before.statement, after.statement).is_empty() {
+    if sameness.is_same(before, after) and sameness.renamed_symbols(before, after).is_empty() {
       candidates.push_unique(at)
     }
   }

@@ -1,9 +1,14 @@
-// What a result says, with no trace of its own number or of any other. The pairing gets only this.
+// What a paper's results say, with no trace of any number. The pairing gets only this.
 import ./names { Span }
-import ./paper { Paper, Result }
+import ./paper { Paper }
 import ./tokens { Token }
 
-pub data Content { statement: List<Token>, proof: List<Token>, uses: List<Size> }
+// Each list has an item for each result.
+pub data Content {
+  statements: List<List<Token>>,
+  proofs: List<List<Token>>,
+  uses: List<List<Size>>,
+}
 
 // The texts differ only in their spacing and in the numbers of their references, one-to-one.
 spec fn is_renumbered_text(before: [Token], after: [Token]) -> Bool {
@@ -30,15 +35,13 @@ pub spec fn is_renumbered(before: Paper, after: Paper) -> Bool {
   }
 }
 
-pub fn of(paper: Paper) -> List<Content> {
-  List.filled_by(paper.results.size, at => {
-    entry = paper.results[at]
-    Content {
-      statement: without_numbers(entry.statement),
-      proof: without_numbers(entry.proof),
-      uses: entry.uses,
-    }
-  })
+pub fn of(paper: Paper) -> Content {
+  results = paper.results
+  Content {
+    statements: List.filled_by(results.size, at => without_numbers(results[at].statement)),
+    proofs: List.filled_by(results.size, at => without_numbers(results[at].proof)),
+    uses: results.map(entry => entry.uses),
+  }
 }
 
 spec fn is_first_use(text: [Token], name: Text, at: Int) -> Bool {

@@ -9,22 +9,18 @@ import ./tokens { Token }
 // All that the pairing knows about a result.
 pub data Profile { tokens: List<Token>, statement: Bag, proof: Bag, uses: Set<Size> }
 
-pub fn profiles(draft: [Content], published: [Content]) -> (List<Profile>, List<Profile>) {
-  statements =
-    likeness.weigh(draft.map(each => each.statement), published.map(each => each.statement))
-  proofs = likeness.weigh(draft.map(each => each.proof), published.map(each => each.proof))
+pub fn profiles(draft: Content, published: Content) -> (List<Profile>, List<Profile>) {
+  statements = likeness.weigh(draft.statements, published.statements)
+  proofs = likeness.weigh(draft.proofs, published.proofs)
   (profiles_of(draft, statements.0, proofs.0), profiles_of(published, statements.1, proofs.1))
 }
 
-fn profiles_of(results: [Content], statements: [Bag], proofs: [Bag]) -> List<Profile> {
-  List.filled_by(results.size, at => {
-    entry = results[at]
-    Profile {
-      tokens: entry.statement,
-      statement: statements[at],
-      proof: proofs[at],
-      uses: Set.of(entry.uses),
-    }
+fn profiles_of(paper: Content, statements: [Bag], proofs: [Bag]) -> List<Profile> {
+  List.filled_by(statements.size, at => Profile {
+    tokens: paper.statements[at],
+    statement: statements[at],
+    proof: proofs[at],
+    uses: Set.of(paper.uses[at]),
   })
 }
 
