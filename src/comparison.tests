@@ -194,3 +194,49 @@ test "an altered lemma is in doubt if it assumes another of its setup's equation
   expect compared.outcomes == [:unchanged(0), :altered(1)]
   expect compared.has_doubtful_references(1) == is_in_doubt
 }
+
+// The ways to refer to a statement, or to its equation.
+type Style = title | tag | tag_in_formula | label | number | plain_tag
+type Dependent { is_changed: Bool, style: Style, refers_to: Place? }
+
+fn with_references(dependents: [Dependent], section: Int, is_revised: Bool) -> Text {
+  var text = ""
+  for at, dependent in dependents {
+    bound = if is_revised and dependent.is_changed { 5 } else { 0 }
+    text.add("\n## Lemma {section}.{at} {wordings[at]} $x > {bound} \\tag\{{section + 5}.{at}}$")
+    text.add(" $x < 9 \\label\{e{at}} \\tag\{{at}}$")
+    target = dependent.refers_to else continue
+    text.add(match dependent.style {
+      :title => " by Lemma {section}.{target}"
+      :tag => " by ({section + 5}.{target})"
+      :tag_in_formula => " by $({target})$"
+      :label => " by \\eqref\{e{target}}"
+      :number => " by ({section}.{target})"
+      :plain_tag => " by ({target})"
+    })
+  }
+
+  text
+}
+
+test "however it refers to them, a statement is unchanged exactly if all behind it are" (
+  dependents: [Dependent; 4],
+) {
+  found = outcomes(with_references(dependents, 1, false), with_references(dependents, 2, true))
+  for at, dependent in dependents {
+    var behind: Place = at, is_affected = false
+    for _ in dependents {
+      behind = dependents[behind].refers_to else break
+      is_affected = is_affected or dependents[behind].is_changed
+    }
+
+    expect found[at]
+      == if dependent.is_changed {
+        :altered(at)
+      } else if is_affected {
+        :undermined(at)
+      } else {
+        :unchanged(at)
+      }
+  }
+}
