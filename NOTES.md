@@ -14,6 +14,13 @@
 - **What if a statement's kind changed, and its symbols disagree with its setup's?** Then more than
   its kind changed. It gets "ASSUMPTIONS MAY HAVE CHANGED" and the "unlike" lines, and the report
   still names the new kind.
+- **What does "(1.1)" mean if no equation has that tag?** It may be Setup 1.1, or an equation that
+  isn't marked. It's taken for the result, and the report says so. The price is that an unmarked
+  equation may hold a citation back if an unrelated result has its number, in either version.
+- **Is "(2)" a statement's own part, or an equation?** If another marked statement has `\tag{2}`, it
+  counts as a reference to that, since a needless warning costs less than a missing one.
+- **Does rule 4 cover an equation in a proof?** A changed proof doesn't alter a result, so it doesn't.
+  A statement that assumes one is updated, and the report names the equation as "not compared".
 
 ## Rules that must always hold
 1. My citation is updated only if the statement is unchanged, apart from spacing, reference numbers
@@ -39,9 +46,13 @@ Statements
   braces around one symbol. Punctuation, capitals, a title, and `\le` against `\leq` are changes.
 - In a paper, `%` begins a comment only at the start or the end of a line.
 - Reference numbers are those of results, sections, equations such as `(2.4)`, and other works. They
-  have to change one-to-one. A plain `(2)` isn't one, as it may be a part of the statement.
-- A reference to something that isn't marked doesn't hold a citation back. The report names it as
-  "not compared".
+  have to change one-to-one. A plain `(2)` has to stay, as it may be a part of the statement, and so
+  does a number inside a formula.
+- A reference to something that isn't marked doesn't hold a citation back.
+- A reference to an equation is one to the whole statement that has it, so any change there holds
+  the citation back. So does referring to another equation of that statement.
+- A statement's own tag comes first. A tag that several others have refers to them all, and a range
+  of equations takes in every result between its ends.
 - A lemma, proposition, theorem, corollary or claim may become any other of those, and the citation
   follows. So may a definition, construction or notation, and an assumption, hypothesis, convention
   or setup. Any other change of kind is an alteration.
@@ -51,11 +62,14 @@ Pairing
 - Two results are paired only if their statements are alike, and the pair clearly beats every rival
   on both sides. Otherwise the result is "unclear", with its candidates, or "removed".
 - Results that were merged count as altered.
+- A proof "uses" the results that it names. The equations that it names don't affect the pairing.
 
 Citations
 - Each use of the key is one citation, even in a comment, and its place is the key's line and
   column. A `\bibitem` isn't one. A thesis with no use of the key is an error.
 - A citation of several results is updated whole or not at all.
+- A new name gets a `~` where it would run into the word before it, so `Lemma1` may become
+  `Lemma~A`.
 - A cited result has to match a draft result in both kind and number.
 - A citation of the paper as a whole is listed and left alone, even with `--new-key`.
 
