@@ -73,3 +73,13 @@ test "agrees with trying every renaming, on all small statements" {
     }
   }
 }
+
+test "the words in another work's note aren't reference numbers" {
+  (before, after) = each(
+    (`Assume \cite[Conjecture 3 for curves]{K}`, `Assume \cite[Conjecture 3 for surfaces]{K}`),
+    ("Assume [12, Theorem 3]", "Assume [12, Conjecture 3]"),
+    ("Assume [12, Conjecture 3(a)]", "Assume [12, Conjecture 3(b)]"),
+    (`$x > 0 \tag{if $p > 2$, resp. 3}$`, `$x > 0 \tag{if $p > 5$, resp. 3}$`),
+  )
+  expect not same(before, after)
+}
