@@ -83,3 +83,35 @@ test "the words in another work's note aren't reference numbers" {
   )
   expect not same(before, after)
 }
+
+// Each is a place in or beside a reference, which is marked by an @.
+const places_in_references: List<Text> = [
+  `\cite[@]{K}`,
+  `\cite[Conjecture 3 for @]{K}`,
+  `\cite[{Thm.~3.1, @}]{K}`,
+  `\cite[3.1, @]{K}`,
+  `\cite[Lemma 3]{K} @`,
+  "[12, Lemma 3, @]",
+  "Lemma 3 (@)",
+  "(1.4, @)",
+  `$x \tag{1.4, \text{@}}$`,
+  `$x \tag{\text{resp. @}}$`,
+]
+
+// No two of these mean the same.
+const wordings: List<Text> = ["curves", "surfaces", "$n > 2$", "$n > 3$", "rank 2", "rank 3", "(a)"]
+
+test "wherever it stands, nothing of a reference may change but its numbers" {
+  place = each(places_in_references)
+  for before in wordings {
+    for after in wordings {
+      expect same(place.replace("@", before), place.replace("@", after)) == (before == after)
+    }
+  }
+}
+
+test "the numbers of another work and its results may change, one-to-one" {
+  expect same(`by \cite[Thm.~3(a)]{K}`, "by [7, Proposition 4.1(a)]")
+  expect same(`by \cite[3.1]{K} and [12]`, `by \cite[4.2]{K13} and [7]`)
+  expect not same("[12, Lemma 3] or [12, Lemma 4]", "[7, Lemma 5] or [7, Lemma 5]")
+}
