@@ -47,7 +47,7 @@ Statements
 - In a paper, `%` begins a comment only at the start or the end of a line.
 - Reference numbers are those of results, sections, equations such as `(2.4)`, and other works. They
   have to change one-to-one. A plain `(2)` has to stay, as it may be a part of the statement, and so
-  does a number inside a formula.
+  does a number inside a formula. The rest of a note on another work has to stay too, even a page.
 - A reference to something that isn't marked doesn't hold a citation back.
 - A reference to an equation is one to the whole statement that has it, so any change there holds
   the citation back. So does referring to another equation of that statement.

@@ -260,7 +260,7 @@ const separators = ascii_set(" \t\r\n~,;&\{}()\\")
 const filler_words = word_set("see also and or cf e.g e g")
 
 fn bare_number(word: Str) -> Text? {
-  if word[0].is_digit() and names.number_end(word, 0) == word.size { Text(word) } else { none }
+  if word[0].is_digit() and names.is_number(word) { Text(word) } else { none }
 }
 
 fn Citation.add(edit self, text: Str, mention: Mention) {

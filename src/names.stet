@@ -110,6 +110,8 @@ pub fn number_end(text: Str, at: Size) -> Size? {
   if is_prime { end + 1 } else { end }
 }
 
+pub fn is_number(text: Str) -> Bool { number_end(text, 0) == text.size }
+
 // Returns the end of any parts that follow a number, such as "(ii)" or " (a)(2)".
 fn skip_parts(text: Str, at: Size) -> Size {
   var end = at

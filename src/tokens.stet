@@ -43,8 +43,9 @@ const greek_letters = word_set(
 
 pub fn word_set(words: Str) -> Set<Text> { Set.of(words.words().map(word => Text(word))) }
 
-// A formula or a pair of braces that is open. Those that don't group anything leave no token.
-type Group { start: Size, closer: Text, is_formula: Bool, is_silent: Bool }
+// A formula, a pair of braces or a note on another work that is open. Those that don't group
+// anything leave no token.
+type Group { start: Size, closer: Text, is_formula: Bool, is_silent: Bool, is_note: Bool = false }
 
 type Lexer {
   text: Str,
@@ -67,7 +68,11 @@ fn Lexer.sees(self, part: Str) -> Bool { has_at(@text, @at, part) }
 
 // Adds a token for the text up to `end`, and moves past it.
 fn Lexer.add(edit self, role: Role, take text: Text, end: Size) {
-  @tokens.push(Token { role, text, span: Span { start: @at, end } })
+  // A number in a note is the other work's, and is a part of the reference to that work.
+  if not (role == :reference and @groups.any(group => group.is_note)) {
+    @tokens.push(Token { role, text, span: Span { start: @at, end } })
+  }
+
   @at = end
 }
 
@@ -77,6 +82,23 @@ fn Lexer.add_as_written(edit self, role: Role, end: Size) { @add(role, @text[@at
 fn Lexer.open(edit self, inside: Size, take closer: Text, is_formula: Bool) {
   @groups.push(Group { start: @at, closer, is_formula, is_silent: true })
   @at = inside
+}
+
+// Adds a reference to another work, which goes up to `end`. Unless its note is just a number, that
+// is read like any text, since "for curves" can't be renumbered as "for surfaces".
+fn Lexer.add_work(edit self, note: Span, end: Size) {
+  words = note.of(@text).trim()
+  if words.is_empty() or names.is_number(words) { return @add_as_written(:reference, end) }
+
+  start = @at
+  @add(:reference, @text[start..end], note.start)
+  @groups.push(Group {
+    start,
+    closer: @text[note.end..end],
+    is_formula: false,
+    is_silent: true,
+    is_note: true,
+  })
 }
 
 fn Lexer.step(edit self) {
@@ -105,8 +127,10 @@ fn Lexer.step(edit self) {
     @read_word(@at + unicode.split_prefix_where(@text[@at..], c => unicode.is_letter(c)).0.size)
   } else if char == '§' {
     @read_word(@at + size)
-  } else if @bracketed_reference_end() is some(end) {
+  } else if @equation_number_end() is some(end) {
     @add_as_written(:reference, end)
+  } else if @bracketed_work() is some((note, end)) {
+    @add_work(note, end)
   } else {
     @add_as_written(:sign, @at + size)
   }
@@ -181,6 +205,8 @@ fn Lexer.read_command(edit self) {
     }
   } else if @command_reference(command, end) is some((target, close)) {
     @add(:reference, target, close)
+  } else if command == `\cite` and @cite_arguments(end) is some((note, close)) {
+    @add_work(note, close)
   } else if text_commands.has(command) and has_brace {
     @open(brace + 1, `}`, false)
   } else if variable_fonts.has(command) and @letter_argument(end) is some((letter, close)) {
@@ -200,40 +226,46 @@ fn Lexer.read_command(edit self) {
   }
 }
 
-// Returns what a command such as \ref, \tag or \cite points to, and where its arguments end.
+// Returns what a command such as \ref or \tag points to, and where its argument ends.
 fn Lexer.command_reference(self, command: Str, end: Size) -> (Text, Size)? {
   if reference_commands.has(command) {
     (label, close) = try @argument(end)
     ("\\ref\{{label}}", close)
   } else if command == `\tag` {
     (number, close) = try @argument(end)
-    if number.has('.') { ("({number})", close) } else { none }
-  } else if command == `\cite` {
-    note_size = if has_at(@text, end, "[") { (try @text.bytes[end..].find(']')) + 1 } else { 0 }
-    (_, close) = try @argument(end + note_size)
-    (Text(@text[@at..close]), close)
+    if names.is_number(number) and number.has('.') { ("({number})", close) } else { none }
   } else {
     none
   }
 }
 
-// Returns the end of "(2.4)", "[12]" or "[12, Theorem 3]". A plain "(2)" isn't taken for a
-// reference, since it's as likely to be one of the statement's own parts.
-fn Lexer.bracketed_reference_end(self) -> Size? {
-  if @sees("(") {
-    end = try names.number_end(@text, @at + 1)
-    return if has_at(@text, end, ")") and @text[@at..end].has('.') { end + 1 } else { none }
-  }
+// Returns the note in the "[Lemma 3]{key}" or "{key}" at `at`, and where the key's braces end.
+fn Lexer.cite_arguments(self, at: Size) -> (Span, Size)? {
+  if not has_at(@text, at, "[") { return (Span { start: at, end: at }, (try @argument(at)).1) }
+  note = Span { start: at + 1, end: at + try @text.bytes[at..].find(']') }
+  (note, (try @argument(note.end + 1)).1)
+}
 
+// Returns the end of "(2.4)". A plain "(2)" isn't taken for a reference, since it's as likely to be
+// one of the statement's own parts.
+fn Lexer.equation_number_end(self) -> Size? {
+  if not @sees("(") { return none }
+  end = try names.number_end(@text, @at + 1)
+  if has_at(@text, end, ")") and @text[@at..end].has('.') { end + 1 } else { none }
+}
+
+// Returns the note in "[12]" or "[12, Theorem 3]", and where the brackets end.
+fn Lexer.bracketed_work(self) -> (Span, Size)? {
   follows_space = @at == 0 or @text[@at - 1].is_space() or @text[@at - 1] == '~'
   if not (@sees("[") and follows_space) { return none }
-  var end = @text.bytes.skip(@at + 1, names.digits)
+  var start = @text.bytes.skip(@at + 1, names.digits), end = start
   if end == @at + 1 { return none }
   if has_at(@text, end, ",") {
-    end = (try names.mention_at(@text, names.skip_spaces(@text, end + 1))).end
+    start += 1
+    end = (try names.mention_at(@text, names.skip_spaces(@text, start))).end
   }
 
-  if has_at(@text, end, "]") { end + 1 } else { none }
+  if has_at(@text, end, "]") { (Span { start, end }, end + 1) } else { none }
 }
 
 // The word before a result's number becomes its kind's family, so that "Lemma 2.1" can be

@@ -46,7 +46,8 @@ test "references" {
   expect shown("Lemmas 2.1(a) and 2.3") == "theorem <Lemma 2.1> ( a ) and <Lemma 2.3>"
   expect shown(`Prop.~\ref{key}, \eqref{e}`) == `theorem <\ref{key}> , <\ref{e}>`
   expect shown(`(2.4) in Section 2 $x \tag{2.4}$`) == "<(2.4)> in Section <Section 2> ?x <(2.4)>"
-  expect shown(`[12, Lemma 3] \cite[Lemma 3]{H}`) == `<[12, Lemma 3]> <\cite[Lemma 3]{H}>`
+  expect shown(`[12, Lemma 3] \cite[Lemma 3(a)]{H}`)
+    == `<[12, Lemma 3]> theorem <\cite[Lemma 3(a)]{H}> theorem ( a )`
 }
 
 test "other numbers aren't references" {
