@@ -115,3 +115,16 @@ test "the numbers of another work and its results may change, one-to-one" {
   expect same(`by \cite[3.1]{K} and [12]`, `by \cite[4.2]{K13} and [7]`)
   expect not same("[12, Lemma 3] or [12, Lemma 4]", "[7, Lemma 5] or [7, Lemma 5]")
 }
+
+test "a word or a standard invariant in a formula isn't renamed into another" {
+  (before, after) = each(
+    ("$p_a(X) = 0$", "$p_g(X) = 0$"),
+    (`$\mathbb{G}_m$ acts`, `$\mathbb{G}_a$ acts`),
+    ("$c_2(X) > 0$", "$b_2(X) > 0$"),
+    (`$X_{reg}$ is affine`, `$X_{red}$ is affine`),
+    (`$H^1_{et}(X) = 0$`, `$H^1_{dR}(X) = 0$`),
+    ("$lct(X) > 1$", "$mld(X) > 1$"),
+    (`$X \hbox{ is flat}$`, `$X \hbox{ is open}$`),
+  )
+  expect not same(before, after) and not same(after, before)
+}
