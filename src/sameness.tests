@@ -128,3 +128,41 @@ test "a word or a standard invariant in a formula isn't renamed into another" {
   )
   expect not same(before, after) and not same(after, before)
 }
+
+// Each is a place for a word in a formula, which is marked by an @.
+const places_in_formulas: List<Text> = [
+  "@(X)",
+  `X_{@}`,
+  `X^{@}_n`,
+  `\overline{@}(X)`,
+  `X \hbox{ is @}`,
+  `X_{\textnormal{@}}`,
+  `\operatorname*{@} X`,
+  `\mymacro{@}`,
+]
+
+type Word { first: Onset, vowel: Vowel, last: Ending }
+type Onset = b | l | r
+type Vowel = a | e | o
+type Ending = d | g | t
+
+fn Word.spelled(self) -> Text { "{@first}{@vowel}{@last}" }
+
+test "whatever a word in a formula is, it has to stay" (before: Word, after: Word) {
+  for place in places_in_formulas {
+    // One of its letters may be a variable as well.
+    for rest in ["", " and $r > 0$"] {
+      expect same(
+        "${place.replace("@", before.spelled())}${rest}",
+        "${place.replace("@", after.spelled())}${rest}",
+      ) == (before == after)
+    }
+  }
+}
+
+test "letters that are multiplied or listed may still be renamed" {
+  expect same("$ax^2 + bx + mD$", "$pt^2 + qt + nE$")
+  expect same(`$a_{ij} = xyz$`, `$p_{kl} = uvw$`)
+  expect same(`$x^{ns} = snx$ for $n$ and $s$`, `$y^{mt} = tmy$ for $m$ and $t$`)
+  expect same("$c_1 < c_2$ and $p_i$", "$b_1 < b_2$ and $q_j$")
+}
