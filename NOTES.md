@@ -40,8 +40,10 @@ Statements
 - A symbol is a Latin or Greek letter in a formula, perhaps in a font such as `\mathcal`. `X'` is the
   symbol `X` and a prime, so turning it into `Y` is a change.
 - These can't be renamed: a letter in `\mathbb`, `\mathbf` or `\mathrm`; a macro; `\mathcal{O}`;
-  standard notation such as `H^i`, `K_X`, `\pi_1` or `GL`; and a letter that the statement also uses
-  outside a formula. src/notation.stet has the lists.
+  standard notation such as `H^i`, `K_X`, `\pi_1`, `p_g`, `c_2(X)` or `GL`; and a letter that the
+  statement also uses outside a formula. src/notation.stet has the lists.
+- Nor can a word in a formula, such as `lct` or the `red` of `X_{red}`. That's three letters in a row,
+  or a script of two, if two of them never stand alone. Lists such as `ij` and `xyz` aren't words.
 - Spacing includes line breaks, LaTeX's spacing commands, inline against displayed formulas, and
   braces around one symbol. Punctuation, capitals, a title, and `\le` against `\leq` are changes.
 - In a paper, `%` begins a comment only at the start or the end of a line.

@@ -14,6 +14,12 @@ const standard_pairs = word_set(
     + `Ω^ Ω_ ω_ π_ χ( κ( Γ( ζ(`
 )
 
+// A letter and a subscript that's a part of its name, as in the genera and the groups.
+const standard_subscripts = word_set(`p_a p_g G_a G_m`)
+
+// With a number and an argument, these are Betti numbers and Chern classes.
+const numbered_invariants = word_set("b c")
+
 const standard_symbols = word_set(`\mathcal{O} \mathscr{O} \cal{O}`)
 
 // An author's own macro, as in \bb{Q}, may be a font for these.
@@ -27,7 +33,8 @@ const known_commands = word_set(
 // were still a symbol elsewhere, half of its uses could be renamed.
 pub fn read(text: Str) -> List<Token> {
   var found = tokens.split(text)
-  var standard = letters_of_bare_names(found)
+  named = letters_of_bare_names(found)
+  var standard = named.union(letters_of_other_words(found, named))
   for index, token in found {
     if token.role == :symbol and is_standard(text, found, index) { standard.add(token.text) }
     if is_stray_variable(found, index) { standard.add(token.text) }
@@ -49,6 +56,19 @@ fn is_standard(text: Str, found: [Token], index: Size) -> Bool {
   symbol = found[index]
   if standard_symbols.has(symbol.text) { return true }
   if found.get(index + 1) is some(next) and standard_pairs.has("{symbol.text}{next.text}") {
+    return true
+  }
+
+  if found[..index] is [.., base, mark]
+      and standard_subscripts.has("{without_font(base.text)}{mark.text}{symbol.text}") {
+    return true
+  }
+
+  if numbered_invariants.has(symbol.text)
+      and found[index + 1..] is [mark, number, open, ..]
+      and mark.text == "_"
+      and number.text[0].is_digit()
+      and open.text == "(" {
     return true
   }
 
@@ -95,6 +115,50 @@ fn letters_of_bare_names(found: [Token]) -> Set<Text> {
   }
 
   letters
+}
+
+// Letters that stand together in one of these orders are variables, as in a_{ij} or xyz.
+const usual_lists = "abcd ijklmn pqr uvwxyz"
+
+// No list has every name, so this takes a run of letters for a word, like the lct of lct(X) or the
+// red of X_{red}, if two or more of them never stand alone and aren't in a name. Returns those.
+fn letters_of_other_words(found: [Token], named: Set<Text>) -> Set<Text> {
+  runs = letter_runs(found)
+  alone = Set.of(runs.filter(run => run.end - run.start == 1).map(run => found[run.start].text))
+  var letters = Set<Text>()
+  for run in runs {
+    spelled = found[run.start..run.end].map(token => token.text)
+    is_script = found[..run.start] is [.., mark, open]
+      and mark.text is "_" | "^"
+      and open.text == `{`
+      and found.get(run.end) is some(close)
+      and close.text == `}`
+    unknown = spelled.filter(letter => not alone.has(letter) and not named.has(letter))
+    if (spelled.size >= 3 or is_script)
+        and unknown.size >= 2
+        and not usual_lists.contains(spelled.join("")) {
+      letters.extend(unknown)
+    }
+  }
+
+  letters
+}
+
+// The tokens from `start` up to `end` are plain Latin symbols, and their neighbors aren't.
+type Run { start: Size, end: Size }
+
+fn letter_runs(found: [Token]) -> List<Run> {
+  var runs = List<Run>()
+  for at, token in found {
+    if token.role != :symbol or token.text.size != 1 { continue }
+    if edit runs.last() is some(run) and run.end == at {
+      run.end += 1
+    } else {
+      runs.push(Run { start: at, end: at + 1 })
+    }
+  }
+
+  runs
 }
 
 // Returns E for the \mathcal{E} of \mathcal{E}xt.

@@ -24,7 +24,7 @@ const spacing_commands = word_set(
 
 const formula_environments = word_set("equation align gather multline eqnarray displaymath")
 const reference_commands = word_set(`\ref \eqref \cref \Cref \autoref \label`)
-const text_commands = word_set(`\text \textrm \textup \mbox`)
+const text_commands = word_set(`\text \textrm \textup \textnormal \intertext \mbox \hbox`)
 const places = word_set("Section Subsection Chapter Appendix Figure Table Equation §")
 
 // What these fonts set is a name, like the Q of the rational numbers, and not a variable.
