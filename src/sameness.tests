@@ -166,3 +166,9 @@ test "letters that are multiplied or listed may still be renamed" {
   expect same(`$x^{ns} = snx$ for $n$ and $s$`, `$y^{mt} = tmy$ for $m$ and $t$`)
   expect same("$c_1 < c_2$ and $p_i$", "$b_1 < b_2$ and $q_j$")
 }
+
+test "a variable outside a formula isn't mistaken for English" {
+  expect not same(`If g is flat, so is $f \circ g$`, `If g is flat, so is $g \circ f$`)
+  expect not same("If A is big, so is $A + 2B$", "If A is big, so is $B + 2A$")
+  expect not same("We have $x < y$ (for large x)", "We have $y < x$ (for large x)")
+}
