@@ -172,3 +172,16 @@ test "a variable outside a formula isn't mistaken for English" {
   expect not same("If A is big, so is $A + 2B$", "If A is big, so is $B + 2A$")
   expect not same("We have $x < y$ (for large x)", "We have $y < x$ (for large x)")
 }
+
+test "whichever letter is used outside a formula, it can't change places with another" {
+  phrase = each("If @ is big,", "@ has rank two, and", "For large @,", "(Fix some @)", "Fix @.")
+  for letter in "abcdefghijklmnopqrstuvwxyzABCDEFGHIJKLMNOPQRSTUVWXYZ".chars {
+    start = phrase.replace("@", "{letter}")
+    expect not same("{start} ${letter} < \\tau$", "{start} $\\tau < {letter}$")
+  }
+}
+
+test "an article, an abbreviation or a label doesn't keep a letter from being renamed" {
+  start = "A curve, e.g. a conic, i.e. (i) a plane one, or b) a $G$-torsor, has"
+  expect same("{start} $A, a, b, e, g, i$", "{start} $B, u, v, w, h, j$")
+}
