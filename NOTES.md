@@ -41,7 +41,8 @@ Statements
   symbol `X` and a prime, so turning it into `Y` is a change.
 - These can't be renamed: a letter in `\mathbb`, `\mathbf` or `\mathrm`; a macro; `\mathcal{O}`;
   standard notation such as `H^i`, `K_X`, `\pi_1`, `p_g`, `c_2(X)` or `GL`; and a letter that the
-  statement also uses outside a formula. src/notation.stet has the lists.
+  statement also uses outside a formula, unless it reads as an article, a label, "i.e." or "e.g.".
+  src/notation.stet has the lists.
 - Nor can a word in a formula, such as `lct` or the `red` of `X_{red}`. That's three letters in a row,
   or a script of two, if two of them never stand alone. Lists such as `ij` and `xyz` aren't words.
 - Spacing includes line breaks, LaTeX's spacing commands, inline against displayed formulas, and

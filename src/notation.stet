@@ -80,18 +80,42 @@ fn is_standard(text: Str, found: [Token], index: Size) -> Bool {
     and text[command.span.end..symbol.span.start].trim() == `{`
 }
 
-// These are more often "a", "i.e." or "e.g." than a variable.
-const english_letters = word_set("a A e g i")
-
 // A variable that's typed outside a formula is read as a word, so a renaming would miss it.
 fn is_stray_variable(found: [Token], index: Size) -> Bool {
-  word = found[index]
-  is_item_label =
-    word.text == word.text.lower_ascii() and found.get(index + 1) is some(next) and next.text == ")"
-  word.role == :word
-    and word.text.char_count() == 1
-    and not english_letters.has(word.text)
-    and not is_item_label
+  found[index].role == :word
+    and found[index].text.char_count() == 1
+    and not is_english(found, index)
+}
+
+const never_after_articles = word_set("is are has have be and or , . ; : )")
+
+// Whether a word of one letter is an item's label, an article, or a half of "i.e." or "e.g.".
+fn is_english(found: [Token], index: Size) -> Bool {
+  letter = found[index].text
+  next = found.get(index + 1) else return false
+  follows_word = found.get(index - 1) is some(before) and before.role == :word
+  if next.text == ")" {
+    return letter == letter.lower_ascii() and not (follows_word and is_in_parentheses(found, index))
+  }
+
+  if letter == "a" or (letter == "A" and not follows_word) {
+    return not never_after_articles.has(next.text)
+  }
+
+  [found[index..].first_items(3), found[..index + 1].last_items(3)].any(part => {
+    part.map(token => token.text).join("") is "i.e" | "e.g"
+  })
+}
+
+fn is_in_parentheses(found: [Token], index: Size) -> Bool {
+  var closed = 0
+  for _, token in reverse found[..index] {
+    if token.text == "(" and closed == 0 { return true }
+    if token.text == "(" { closed -= 1 }
+    if token.text == ")" { closed += 1 }
+  }
+
+  false
 }
 
 // As the s of "Zariski's" does.
