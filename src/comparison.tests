@@ -240,3 +240,15 @@ test "however it refers to them, a statement is unchanged exactly if all behind 
       }
   }
 }
+
+test "a changed assumption holds a lemma back, even if it isn't named in the usual way" {
+  assumed = each("Assumption~$1.2$", "Assumption 1.1 and 1.2", "theorem 3", `\ref*{odd}`)
+  draft = `
+    ## Assumption 1.1 Tori are affine.
+    ## Assumption 1.2 \label{odd} The base field is perfect, and $p > 2$.
+    ## Theorem 3 Flips terminate if $p > 2$.
+    ## Lemma 4 Under @, the fibres are connected.
+    `.replace("@", assumed)
+  expect outcomes(draft, draft.replace("> 2", "> 5"))
+    == [:unchanged(0), :altered(1), :altered(2), :undermined(3)]
+}
