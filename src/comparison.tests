@@ -252,3 +252,66 @@ test "a changed assumption holds a lemma back, even if it isn't named in the usu
   expect outcomes(draft, draft.replace("> 2", "> 5"))
     == [:unchanged(0), :altered(1), :altered(2), :undermined(3)]
 }
+
+// The ways to write a list of assumptions, in which an @ stands for what's inside.
+const kind_words: List<Text> = ["Assumptions", "Assumption", "assumption", `\textbf{Assumption}`]
+const gaps: List<Text> = [" ", "~", `\;`, "\u{2009}", "%\n"]
+const wrappers: List<Text> = ["@", "$@$", `{@}`, `\textbf{@}`, "@(a)"]
+const list_joints: List<Text> = [", ", " and ", ", or ", ` \& `, " and also "]
+const range_joints: List<Text> = ["--", "---", "—", " to ", " through ", " to Assumption "]
+
+type Numbered = Int where 1 <= it <= 6
+type Listed { first: Numbered, last: Numbered, wrapper: u8, joint: u8, dash: u8 }
+type Listing = List<Listed> where 1 <= it.size <= 3
+
+fn one_of(choices: [Text], pick: u8) -> Text { choices[pick % choices.size] }
+
+test "however a list is written, a lemma is held back exactly if one of its assumptions changed" (
+  listing: Listing,
+  word: u8,
+  gap: u8,
+  has_sections: Bool,
+  changed: Numbered,
+) {
+  section = if has_sections { "2." } else { "" }
+  var assumed = one_of(kind_words, word) + one_of(gaps, gap), is_affected = false
+  for at, listed in listing {
+    wrapper = one_of(wrappers, listed.wrapper)
+    if at > 0 { assumed.add(one_of(list_joints, listed.joint)) }
+    assumed.add(wrapper.replace("@", "{section}{listed.first}"))
+    if listed.last > listed.first {
+      assumed.add(
+        one_of(range_joints, listed.dash) + wrapper.replace("@", "{section}{listed.last}")
+      )
+    }
+
+    is_affected = is_affected or listed.first <= changed <= max(listed.first, listed.last)
+  }
+
+  var draft = "## Lemma 9 Under {assumed}, the fibres are connected."
+  for at, wording in wordings + ["Curves lift.", "Pencils exist."] {
+    draft.add("\n## Assumption {section}{at + 1} {wording} $p > 1{at + 1}$")
+  }
+
+  expect outcomes(draft, draft.replace("> 1{changed}", "> 0"))[0]
+    == if is_affected { :undermined(0) } else { :unchanged(0) }
+}
+
+test "any command that refers to a label is followed" {
+  command = each(
+    `\ref*{b}`,
+    `\vref{b}`,
+    `\assref{a, b}`,
+    `\hyperref[b]{the second}`,
+    `\crefrange{a}{c}`,
+    `$\Assref{b}$`,
+  )
+  changed = each(1, 3)
+  var draft = "## Lemma 9 Under {command}, the fibres are connected."
+  for at, label in ["a", "b", "c", "d"] {
+    draft.add("\n## Assumption {at} \\label\{{label}} {wordings[at]} $p > 1{at}$")
+  }
+
+  expect outcomes(draft, draft.replace("> 1{changed}", "> 0"))[0]
+    == if changed == 1 { :undermined(0) } else { :unchanged(0) }
+}
