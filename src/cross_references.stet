@@ -1,12 +1,14 @@
 // Works out which of a paper's marked results a statement or a proof refers to.
 import ./names { Kind, Name }
-import ./tokens { Token }
+import ./numerals { Numeral }
+import ./tokens { Token, word_set }
 
 // `token` is where the reference stands in its text, and `target` is a position in the paper. A
 // reference to one equation or item has a `part`, which is the token that labels it in the target.
 pub data Reference { token: Size, target: Size, part: Size? }
 
-// A number such as "(1.1)" that no equation has, and the result that it's taken to mean.
+// A number such as a bare "1.1", or a "(1.1)" that no equation has, and the result that it's taken
+// to mean.
 pub data Guess { name: Text, target: Size }
 
 // What a statement refers to, in order.
@@ -20,7 +22,7 @@ pub data Referents {
 type Place { target: Size, part: Size? = none }
 
 // The tokens from `start` up to `end` refer to this place.
-type Pointer { start: Size, end: Size, place: Place, is_named: Bool }
+type Pointer { start: Size, end: Size, place: Place, is_named: Bool, ends_range: Bool = false }
 
 // All the ways to refer to a paper's results.
 pub type Index {
@@ -120,17 +122,33 @@ pub fn Index.named_in(self, text: [Token]) -> List<Size> {
 
 // Follows the references in the statement of the result at `at`.
 pub fn Index.referents(self, at: Size, text: Str, statement: [Token]) -> Referents {
-  var pointers = List<Pointer>(), guesses = List<Guess>(), unmarked = Set<Text>()
+  numerals_at = numerals_by_token(text, statement)
+  var pointers = List<Pointer>(), guesses = List<Guess>(), unmarked = Set<Text>(), done: Size = 0
   for start, token in statement {
-    (found, end) = @names_at(text, statement, start) else continue
-    for name in found {
-      places = @places(name, at)
-      if places.is_empty() and token.role == :reference { unmarked.add(name) }
-      for place in places {
-        pointers.push(Pointer { start, end, place, is_named: @has(name) })
-        if not (@has(name) or @parts.has(name)) {
-          guesses.push_unique(Guess { name, target: place.target })
+    numeral = numerals_at.get(start)
+    ends_range = numeral?.ends_range else false
+    if @names_at(text, statement, start) is some((found, end)) {
+      for name in found {
+        places = @places(name, at)
+        if places.is_empty() and token.role == :reference { unmarked.add(name) }
+        if name.has('.') or not places.is_empty() { done = end }
+        for place in places {
+          pointers.push(Pointer { start, end, place, is_named: @has(name), ends_range })
+          if not (@has(name) or @parts.has(name)) {
+            guesses.push_unique(Guess { name, target: place.target })
+          }
         }
+      }
+    } else if numeral is some(number) and token.role != :reference and start >= done {
+      for place in @places_of_numeral(number, text, statement, start) {
+        if place.target == at { continue }
+        is_named = number.kind == @kinds[place.target]
+        pointers.push(Pointer { start, end: start + 1, place, is_named, ends_range })
+        guesses.push_unique(Guess { name: number.span.of(text), target: place.target })
+      }
+    } else {
+      for place in @places_of_command(text, token, at) {
+        pointers.push(Pointer { start, end: start + 1, place, is_named: true })
       }
     }
   }
@@ -171,8 +189,67 @@ fn Index.places(self, name: Str, at: Size) -> List<Place> {
   places.filter(place => place.target != at)
 }
 
+// A numeral in a comment has no token, and is left out.
+fn numerals_by_token(text: Str, statement: [Token]) -> Map<Size, Numeral> {
+  var found = Map<Size, Numeral>()
+  for numeral in numerals.find(text) {
+    at = statement.partition_point(token => token.span.end <= numeral.span.start)
+    if statement.get(at) is some(token) and token.span.start <= numeral.span.start {
+      found[at] = numeral
+    }
+  }
+
+  found
+}
+
+const before_decimals = word_set(`= < > + ^ _ \le \leq \ge \geq \approx \cdot \times`)
+
+// Returns what a number may mean in a form such as "theorem $2$" or "Situation 1.4". With no kind,
+// it needs a period, and mustn't look like a quantity or the "[KM, 1.4]" of another work.
+fn Index.places_of_numeral(
+  self,
+  numeral: Numeral,
+  text: Str,
+  statement: [Token],
+  at: Size,
+) -> List<Place> {
+  number = numeral.span.of(text)
+  if numeral.kind is some(kind) and @named.get(Name { kind, number }.title()) is some(target) {
+    return [Place { target }]
+  }
+
+  before = statement.get(at - 1)?.text else ""
+  is_foreign = before is "," | "[" and names.has_at(text, numeral.span.end, "]")
+  if not number.has('.') or before_decimals.has(before) or is_foreign { return [] }
+  @numbered.get("({number})") else []
+}
+
+// Returns what a command such as `\ref*{a}`, `\hyperref[a]`, `\crefrange{a}{c}` or an author's own
+// `\lemref{a}` refers to, in the statement at `at`.
+fn Index.places_of_command(self, text: Str, token: Token, at: Size) -> List<Place> {
+  if token.role != :sign or not token.text.starts_with(`\`) or not token.text.contains("ref") {
+    return []
+  }
+
+  is_range = token.text.ends_with("range")
+  var rest = text[token.span.end..].trim_prefix("*"), places = List<Place>()
+  for _ in 0..if is_range { 2 } else { 1 } {
+    rest = rest.trim_start()
+    if rest.bytes.first() is not some('{' | '[') { break }
+    (labels, some(after)) = rest[1..].cut(if rest[0] == '{' { '}' } else { ']' }) else break
+    for label in labels.split(',') { places.append(@places("\\ref\{{label.trim()}}", at)) }
+    rest = after
+  }
+
+  if is_range and places is [first, .., last] {
+    for target in first.target + 1..last.target { places.push(Place { target }) }
+  }
+
+  places
+}
+
 // Adds the results inside each range. "Lemmas 2.1--2.4" only takes in lemmas, but any result may
-// hold one of "(2.1)--(2.4)".
+// hold one of "(2.1)--(2.4)", or be between a lemma and a theorem.
 fn Index.with_ranges(self, text: [Token], pointers: [Pointer]) -> List<Reference> {
   var found = List<Reference>()
   for at, first in pointers {
@@ -180,15 +257,17 @@ fn Index.with_ranges(self, text: [Token], pointers: [Pointer]) -> List<Reference
     found.push(Reference { token, target: first.place.target, part: first.place.part })
 
     last = pointers.get(at + 1) else continue
-    if last.start <= first.end or not text[first.end..last.start].all(is_dash) { continue }
+    if last.start <= first.end { continue }
+    if not (last.ends_range or text[first.end..last.start].all(is_dash)) { continue }
+
+    kind = @kinds[first.place.target]
+    takes_any = not first.is_named or @kinds[last.place.target] != kind
     for target in first.place.target + 1..last.place.target {
-      if not first.is_named or @kinds[target] == @kinds[first.place.target] {
-        found.push(Reference { token, target, part: none })
-      }
+      if takes_any or @kinds[target] == kind { found.push(Reference { token, target, part: none }) }
     }
   }
 
   found
 }
 
-fn is_dash(token: Token) -> Bool { token.text is "-" | "–" | "to" }
+fn is_dash(token: Token) -> Bool { token.text is "-" | "–" | "—" | "to" | "through" }

@@ -98,3 +98,16 @@ test "whatever is written, a reference leads from a token to a result of the pap
     }
   }
 }
+
+test "a number with no kind is followed, unless it's a quantity or another work's" {
+  (statement, shown) = each(
+    ("In Situation 1.1, and by 1.4, flips end.", "1.1 1.4"),
+    ("Assume 1.2.2.", "1.2"),
+    ("Assume Setup 1.1 to Example 2.4.", "1.1 1.2 2.4"),
+    ("Assume $(1.3)$.", ""),
+    ("Assume $x < 1.1$.\n% Not 1.2.", ""),
+    ("It's klt [KM, 1.1].", ""),
+    (`It's klt \cite[Setup 1.1(a)]{KM}.`, `\cite[Setup 1.1(a)]{KM}`),
+  )
+  expect followed(statement) == shown
+}

@@ -113,7 +113,7 @@ pub fn number_end(text: Str, at: Size) -> Size? {
 pub fn is_number(text: Str) -> Bool { number_end(text, 0) == text.size }
 
 // Returns the end of any parts that follow a number, such as "(ii)" or " (a)(2)".
-fn skip_parts(text: Str, at: Size) -> Size {
+pub fn skip_parts(text: Str, at: Size) -> Size {
   var end = at
   loop {
     open = skip_spaces(text, end)
