@@ -315,3 +315,9 @@ test "any command that refers to a label is followed" {
   expect outcomes(draft, draft.replace("> 1{changed}", "> 0"))[0]
     == if changed == 1 { :undermined(0) } else { :unchanged(0) }
 }
+
+test "a lemma that assumes a setup's labeled item is held back when that changes" {
+  draft = "## Setup 1.1 Assume that (H1) $X$ is klt, and (H2) $p > 2$.\n"
+    + "## Lemma 1.2 Under (H2), the fibres are connected."
+  expect outcomes(draft, draft.replace("> 2", "> 5")) == [:altered(0), :undermined(1)]
+}
