@@ -111,3 +111,16 @@ test "a number with no kind is followed, unless it's a quantity or another work'
   )
   expect followed(statement) == shown
 }
+
+test "an item of an assumption or a definition is followed by its label, however that's set" {
+  kind = each("Setup", "Definition", "Lemma")
+  (label, is_own_part) =
+    each(("H1", false), ("A", false), ("*", false), ("H$_1$", false), ("2", true), ("ii", true))
+  for item in ["(@)", `\item[(@)]`, `\textbf{(@)}`] {
+    for use in ["Assume (@).", `Assume~\textup{(@)}.`, "(@) is sharp."] {
+      text = "## {kind} 1 Let {item} $x > 0$.\n## Lemma 2 {use}".replace("@", label)
+      is_followed = kind != "Lemma" and not is_own_part
+      expect paper.read(text).results[1].targets() == if is_followed { [0] } else { [] }
+    }
+  }
+}
