@@ -44,7 +44,8 @@ pub fn Index.add(edit self, name: Name, titles: [Text], text: Str, statement: [T
   for title in titles { @named[title] = target }
   @numbered.get_or_insert("({name.number})", []).push(Place { target })
 
-  var items = Set<Text>()  // Such as the "(1.1.2)" of Setup 1.1, which is labeled at its first use.
+  // An item such as the "(1.1.2)" or the "(H2)" of Setup 1.1 is labeled at its first use.
+  var items = Set<Text>()
   for part, token in statement {
     if is_anchor(text, token) {
       @parts.get_or_insert(token.text, []).push(Place { target, part })
@@ -54,9 +55,26 @@ pub fn Index.add(edit self, name: Name, titles: [Text], text: Str, statement: [T
         and token.text.starts_with("({name.number}.")
         and items.add(token.text) {
       @numbered.get_or_insert(token.text, []).push(Place { target, part })
+    } else if name.kind.family is "assumption" | "definition"
+        and plain_name(text, statement, part) is some((label, _))
+        and is_condition(label, statement[part + 1])
+        and items.add(label) {
+      @numbered.get_or_insert(label, []).push(Place { target, part })
     }
   }
 }
+
+// Whether a name that begins with this token is like "(H1)", "(A)" or "(*)". Any statement may have
+// a "(2)", an "(ii)" or a `$\dim (X)$`.
+fn is_condition(name: Str, first: Token) -> Bool {
+  stem = name[1..].trim_end_chars(after_conditions)
+  if stem is "*" | "**" | `\dagger` { return true }
+  1 <= stem.size <= 2
+    and stem.bytes.all(byte => byte is 'A'..='Z')
+    and (first.role == :word or name.bytes.any(byte => byte.is_digit()))
+}
+
+const after_conditions = ascii_set("0123456789_')")
 
 pub fn Index.add_proof(edit self, text: Str, proof: [Token]) {
   for token in proof {
@@ -184,9 +202,11 @@ fn Index.places(self, name: Str, at: Size) -> List<Place> {
   }
 
   // Some authors write "(1.1)" for Setup 1.1. In Setup 1.1 itself, it may be any equation.
-  if @in_proofs.has(name) or not name.has('.') { return [] }
+  if @in_proofs.has(name) { return [] }
   places = @numbered.get(name) else return []
-  places.filter(place => place.target != at)
+
+  // A plain "(2)" is no result's number, but an "(A)" may be an item's label.
+  places.filter(place => place.target != at and (name.has('.') or place.part is not none))
 }
 
 // A numeral in a comment has no token, and is left out.

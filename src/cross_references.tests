@@ -124,3 +124,8 @@ test "an item of an assumption or a definition is followed by its label, however
     }
   }
 }
+
+test "a variable in parentheses isn't a label" {
+  text = "## Setup 1 Let $\\dim (X) = 2$.\n## Lemma 2 Then $\\Pic (X) = 0$."
+  expect paper.read(text).results[1].targets().is_empty()
+}
