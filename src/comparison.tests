@@ -321,3 +321,13 @@ test "a lemma that assumes a setup's labeled item is held back when that changes
     + "## Lemma 1.2 Under (H2), the fibres are connected."
   expect outcomes(draft, draft.replace("> 2", "> 5")) == [:altered(0), :undermined(1)]
 }
+
+test "a lemma is held back if its assumption moves from one of its setup's letters to another" {
+  draft = `
+    ## Setup 1.1 Let $f\colon X \to Y$ be a finite morphism.
+    ## Assumption 1.2 The variety $Y$ is smooth.
+    ## Lemma 1.3 In Setup 1.1 and under Assumption 1.2, the map $f$ is flat.
+    `
+  expect outcomes(draft, draft.replace("$Y$ is smooth", "$X$ is smooth"))
+    == [:unchanged(0), :unchanged(1), :undermined(2)]
+}
