@@ -41,6 +41,7 @@ pub type Comparison {
     }
   }
   claim symbols_agree(@draft, @published, @outcomes, @draft.references())
+  claim assumptions_agree(@draft, @published, @outcomes, @draft.references())
   // Something of a result has changed if it's called altered.
   claim every at, outcome in @outcomes {
     if outcome is :altered(partner) {
@@ -105,6 +106,35 @@ spec fn symbols_agree(
             draft.results[other].statement,
             published.results[other_partner].statement,
           )
+      }
+    }
+  }
+}
+
+// The standing assumptions behind an unchanged statement are renamed in agreement with each other.
+spec fn assumptions_agree(
+  draft: Paper,
+  published: Paper,
+  outcomes: [Outcome],
+  references: [List<Size>],
+) -> Bool {
+  is_sound(draft.results, published.results, outcomes) and every at, outcome in outcomes {
+    every first, first_outcome in outcomes {
+      every second, second_outcome in outcomes {
+        if outcome is :unchanged(_)
+            and draft.results[first].name.kind.family == "assumption"
+            and draft.results[second].name.kind.family == "assumption"
+            and (any steps: Int { leads_to(references, at, first, steps) })
+            and (any steps: Int { leads_to(references, at, second, steps) }) {
+          first_outcome is :unchanged(first_partner)
+            and second_outcome is :unchanged(second_partner)
+            and sameness.renamings_agree(
+              draft.results[first].statement,
+              published.results[first_partner].statement,
+              draft.results[second].statement,
+              published.results[second_partner].statement,
+            )
+        }
       }
     }
   }
