@@ -26,6 +26,9 @@ pub fn Outcome.successors(self) -> List<Size> {
   }
 }
 
+// Two standing assumptions behind one statement, whose renamings disagree with each other.
+type Clash { first: Size, second: Size }
+
 pub type Comparison {
   pub readonly draft: Paper,
   pub readonly published: Paper,
@@ -33,6 +36,7 @@ pub type Comparison {
   pub readonly outcomes: List<Outcome>,
   renamings: List<List<Rename>>,  // Empty unless the statement reads the same.
   conflicts: List<List<Size>>,    // The results behind it whose renamings disagree with its own.
+  clashes: List<List<Clash>>,
 }
   claim is_sound(@draft.results, @published.results, @outcomes)
   claim every at, outcome in @outcomes {
@@ -171,9 +175,12 @@ pub fn compare(take draft: Paper, take published: Paper) -> Comparison {
 
   references = draft.references()
   conflicts = List.filled_by(outcomes.size, at => conflicts_of(references, renamings, at))
-  undermine(draft, published, conflicts, edit outcomes)
+  clashes = List.filled_by(outcomes.size, at => clashes_of(draft, references, renamings, at))
+  is_agreed =
+    List.filled_by(outcomes.size, at => conflicts[at].is_empty() and clashes[at].is_empty())
+  undermine(draft, published, is_agreed, edit outcomes)
   proof unchanged_throughout(references, outcomes)
-  Comparison { draft, published, outcomes, renamings, conflicts }
+  Comparison { draft, published, outcomes, renamings, conflicts, clashes }
 }
 
 // The outcomes name the same published results, whatever they say about a pair's statements.
@@ -260,12 +267,55 @@ fn conflicts_of(references: [List<Size>], renamings: [List<Rename>], at: Size) -
 
   var conflicts = List<Size>()
   for other, is_behind in chains.reached(references, at) {
-    if is_behind and renamings[at].any(rename => rename.disagrees_with(renamings[other])) {
-      conflicts.push(other)
-    }
+    if is_behind and are_at_odds(renamings[at], renamings[other]) { conflicts.push(other) }
   }
 
   conflicts
+}
+
+// "In Setup 1.1 and under Assumption 1.2" joins the letters of the two, even those that it doesn't
+// use itself.
+fn clashes_of(
+  draft: Paper,
+  references: [List<Size>],
+  renamings: [List<Rename>],
+  at: Size,
+) -> List<Clash> {
+  require at < references.size and references.size == renamings.size == draft.results.size
+  claim every first, ours in renamings {
+    every second, theirs in renamings {
+      if result.is_empty()
+          and draft.results[first].name.kind.family == "assumption"
+          and draft.results[second].name.kind.family == "assumption"
+          and (any steps: Int { leads_to(references, at, first, steps) })
+          and (any steps: Int { leads_to(references, at, second, steps) }) {
+        every rename in ours { not rename.disagrees_with(theirs) }
+      }
+    }
+  }
+
+  is_behind = chains.reached(references, at)
+  standing = List.filled_by(is_behind.size, other => other).filter(other => {
+    is_behind[other] and draft.results[other].name.kind.family == "assumption"
+  })
+
+  var clashes = List<Clash>()
+  for done, first in standing {
+    invariant if clashes.is_empty() {
+      every ours in standing[..done] {
+        every theirs in standing { not are_at_odds(renamings[ours], renamings[theirs]) }
+      }
+    }
+
+    rivals = standing.filter(second => are_at_odds(renamings[first], renamings[second]))
+    clashes.append(rivals.map(second => Clash { first, second }))
+  }
+
+  clashes
+}
+
+fn are_at_odds(ours: [Rename], theirs: [Rename]) -> Bool {
+  ours.any(rename => rename.disagrees_with(theirs))
 }
 
 // Whether the statement at `at` may now take other assumptions from the results that it refers to.
@@ -283,7 +333,7 @@ pub fn Comparison.has_doubtful_references(self, at: Size) -> Bool {
   match @outcomes[at] {
     :undermined(_) => true
     :altered(_) | :split(_) | :merged(_) =>
-      not (@conflicts[at].is_empty() and @keeps_references(at))
+      not (@conflicts[at].is_empty() and @clashes[at].is_empty() and @keeps_references(at))
     :unchanged(_) | :unclear(_) | :removed => false
   }
 }
@@ -338,12 +388,21 @@ fn have_same_items(ours: [(Size, Size?)], theirs: [(Size, Size?)]) -> Bool {
   Set.of(ours) == Set.of(theirs)
 }
 
-// Returns each unchanged result that the statement at `at` disagrees with, in the draft's order,
-// and the statement's symbols that disagree.
-pub fn Comparison.disagreements(self, at: Size) -> List<(Size, List<Rename>)> {
-  @conflicts[at].filter(other => @outcomes[other] is :unchanged(_)).map(other => {
-    (other, @renamings[at].filter(rename => rename.disagrees_with(@renamings[other])))
-  })
+// The result at `ours` has these symbols renamed otherwise than the unchanged one at `theirs`.
+pub data Disagreement { ours: Size, theirs: Size, renames: List<Rename> }
+
+// Returns those of the statement at `at`, in the draft's order, and then those of its assumptions.
+pub fn Comparison.disagreements(self, at: Size) -> List<Disagreement> {
+  own = @conflicts[at].map(other => (at, other))
+  behind = @clashes[at]
+    .filter(clash => clash.first < clash.second and @outcomes[clash.second] is :unchanged(_))
+    .map(clash => (clash.second, clash.first))
+  (own + behind)
+    .filter(((_, theirs)) => @outcomes[theirs] is :unchanged(_))
+    .map(((ours, theirs)) => {
+      renames = @renamings[ours].filter(rename => rename.disagrees_with(@renamings[theirs]))
+      Disagreement { ours, theirs, renames }
+    })
 }
 
 fn says_the_same(before: Result, after: Result) -> Bool {
@@ -407,12 +466,7 @@ fn unpaired(before: [Token], published: [List<Token>], doubts: [pairing.Link]) -
 
 // "Under the assumptions of Lemma 2.1" only means what it did if it now refers to the same lemma,
 // and that lemma is unchanged too, and their symbols agree.
-fn undermine(
-  draft: Paper,
-  published: Paper,
-  conflicts: [List<Size>],
-  edit outcomes: List<Outcome>,
-) {
+fn undermine(draft: Paper, published: Paper, is_agreed: [Bool], edit outcomes: List<Outcome>) {
   proved require is_sound(draft.results, published.results, outcomes)
   claim is_sound(draft.results, published.results, outcomes)
   claim every at, outcome in outcomes {
@@ -422,7 +476,7 @@ fn undermine(
   }
 
   claim every at, outcome in outcomes {
-    if outcome is :unchanged(_) { outcome == (old outcomes)[at] and conflicts[at].is_empty() }
+    if outcome is :unchanged(_) { outcome == (old outcomes)[at] and is_agreed[at] }
   }
 
   claim every at, outcome in outcomes {
@@ -436,15 +490,14 @@ fn undermine(
       invariant if is_settled {
         every done in 0..at {
           if outcomes[done] is :unchanged(partner) {
-            conflicts[done].is_empty()
+            is_agreed[done]
               and refers_to_pairs(draft.results[done], published.results[partner], outcomes)
           }
         }
       }
 
       if outcomes[at] is :unchanged(partner)
-          and not (conflicts[at].is_empty()
-            and references_hold(draft, published, outcomes, at, partner)) {
+          and not (is_agreed[at] and references_hold(draft, published, outcomes, at, partner)) {
         outcomes[at] = :undermined(partner)
         is_settled = false
       }

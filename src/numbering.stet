@@ -222,9 +222,16 @@ fn details(compared: Comparison, at: Size) -> Text {
   if compared.has_doubtful_references(at) {
     for target in before.targets() { text.add("  the draft refers to {fate(compared, target)}\n") }
 
-    for (other, renames) in compared.disagreements(at) {
-      symbols = renames.map(rename => "{rename.name} as {rename.new_name}").join(", ")
-      text.add("  unlike {compared.draft.results[other].name.title()}, it has {symbols}\n")
+    for difference in compared.disagreements(at) {
+      subject = if difference.ours == at {
+        "it"
+      } else {
+        compared.draft.results[difference.ours].name.title()
+      }
+
+      other = compared.draft.results[difference.theirs].name.title()
+      symbols = difference.renames.map(rename => "{rename.name} as {rename.new_name}").join(", ")
+      text.add("  unlike {other}, {subject} has {symbols}\n")
     }
   }
 

@@ -154,3 +154,17 @@ test "a result's number in parentheses is followed, and the report says so" {
   expect compared(before, renumbered.replace("Under (2.1.2)", "Under (2.1.1)")).outcomes
     == [:unchanged(0), :unchanged(1), :undermined(2)]
 }
+
+test "two assumptions that disagree with each other get a line" {
+  before = `
+    ## Setup 1 Let $f$ be a finite morphism from $X$ onto $Y$.
+    ## Assumption 2 The variety $Y$ is smooth.
+    ## Lemma 3 Take Setup 1 and Assumption 2. Then the map $f$ is flat.
+    `
+  after = before.replace("$Y$ is", "$X$ is")
+  for conclusion in ["flat", "open"] {
+    both = compared(before, after.replace("flat", conclusion))
+    expect status(both, 2).ends_with("ASSUMPTIONS MAY HAVE CHANGED")
+    expect details(both, 2).ends_with("\n  unlike Setup 1, Assumption 2 has Y as X\n")
+  }
+}
