@@ -64,3 +64,20 @@ test "each entry is under its own heading, which counts it" (files: [List<Case>;
   texts = files.map(cases => cases.map(case => "\\cite[{case.note}]\{AB}\n").join(""))
   expect report_on(texts) == expected
 }
+
+// Of five lemmas, the one with this number gains an assumption.
+fn report_with_change(changed: Int, text: Str) -> Text {
+  var draft = ""
+  for at, wording in ["Tori split", "Flips end", "Conics lift", "Nodes smooth", "Pencils exist"] {
+    draft.add("## Lemma 1.{at + 1} {wording} if $p > {at + 1}$.\n")
+  }
+
+  compared = comparison.compare(paper.read(draft), paper.read(draft.replace("> {changed}", "> 9")))
+  of_citations([review.chapter("thesis", text, "AB", compared)], compared, "AB")
+}
+
+test "a citation of a range is warned of a lemma inside it" {
+  text = report_with_change(2, `\cite[Lemmas 1.1--1.3]{AB}`)
+  expect text.contains("split, altered or removed (1)")
+  expect text.contains("  Lemma 1.2 → Lemma 1.2: ALTERED, ASSUMPTIONS CHANGED\n")
+}
