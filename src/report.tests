@@ -81,3 +81,24 @@ test "a citation of a range is warned of a lemma inside it" {
   expect text.contains("split, altered or removed (1)")
   expect text.contains("  Lemma 1.2 → Lemma 1.2: ALTERED, ASSUMPTIONS CHANGED\n")
 }
+
+const range_forms: List<Text> = [
+  `\cite[Lemmas @]{AB}`,
+  `\cite[Lemma~@]{AB}`,
+  `\citep[see][Lemmas @, p.~3]{AB,C}`,
+  `Lemmas @ of \cite{AB}`,
+]
+
+test "a range is reported like each of the lemmas in it, once" {
+  form = each(range_forms)
+  dash = each("--", "—", " through ", " to Lemma ")
+  for (first, last) in [(1, 2), (2, 4), (1, 5)] {
+    for changed in 1..=5 {
+      text = report_with_change(changed, form.replace("@", "1.{first}{dash}1.{last}"))
+      expect text.contains("split, altered or removed (1)") == (first <= changed <= last)
+      for number in 1..=5 {
+        expect text.count("Lemma 1.{number} →") == if first <= number <= last { 1 } else { 0 }
+      }
+    }
+  }
+}
