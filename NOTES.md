@@ -74,6 +74,7 @@ Citations
 - Each use of the key is one citation, even in a comment, and its place is the key's line and
   column. A `\bibitem` isn't one. A thesis with no use of the key is an error.
 - A citation of several results is updated whole or not at all.
+- A cited range takes in the draft's results between its ends, of their kind if they have the same.
 - A new name gets a `~` where it would run into the word before it, so `Lemma1` may become
   `Lemma~A`.
 - A cited result has to match a draft result in both kind and number.

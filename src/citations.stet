@@ -2,6 +2,7 @@
 // \cite, so a citation in a form that isn't understood is still found.
 import scan
 import ./names { Mention, Name, Span, numbers_in }
+import ./numerals
 import ./tokens { word_set }
 
 // Why a citation can't be rewritten safely, whatever became of its results.
@@ -20,7 +21,8 @@ pub data Citation {
   column: Int,
   mentions: List<Mention> = [],
   results: List<Name> = [],
-  bare_numbers: List<Text> = [],  // Those in its note with no kind, such as a page or a section.
+  ranges: List<(Name, Name)> = [],  // The first and the last result of each.
+  bare_numbers: List<Text> = [],    // Those that aren't in a mention, such as a page or a section.
   obstacle: Obstacle? = none,
 }
 
@@ -237,13 +239,13 @@ fn Citation.read(edit self, text: Str, command: Command) {
     }
 
     rest.add("{text[at..note.end]} ")
+    @add_numerals(text, numerals.find(text[..note.end], note.start))
   }
 
   words = rest.split_in(separators).map(word => word.trim_chars(".")).filter(word => {
     not word.is_empty() and not filler_words.has(word.lower_ascii())
   })
 
-  @bare_numbers = words.filter_map(word => bare_number(word))
   if @results.is_empty() and words.is_empty() {
     @read_surroundings(text)
     if not @results.is_empty() { @obstacle = :outside_note }
@@ -259,16 +261,31 @@ fn Citation.read(edit self, text: Str, command: Command) {
 const separators = ascii_set(" \t\r\n~,;&\{}()\\")
 const filler_words = word_set("see also and or cf e.g e g")
 
-fn bare_number(word: Str) -> Text? {
-  if word[0].is_digit() and names.is_number(word) { Text(word) } else { none }
-}
-
 fn Citation.add(edit self, text: Str, mention: Mention) {
   proved require is_as_written(self, text)
   claim is_as_written(self, text)
 
   @results.append(mention.names(text))
   @mentions.push(mention)
+}
+
+// Adds the ranges among some numerals, and the numbers that no mention has.
+fn Citation.add_numerals(edit self, text: Str, found: [numerals.Numeral]) {
+  var previous: Name? = none
+  for numeral in found {
+    number = numeral.span.of(text)
+    name = numeral.kind.map(kind => Name { kind, number })
+    if numeral.ends_range and previous is some(first) and name is some(last) {
+      @ranges.push((first, last))
+    }
+
+    is_mentioned = @mentions.any(mention => mention.numbers.has(numeral.span))
+    if not is_mentioned and (name is not none or number[0].is_digit()) {
+      @bare_numbers.push(number)
+    }
+
+    previous = name
+  }
 }
 
 // How far from a citation, in bytes, a result's name may belong to it, as in "Theorem 2 of
@@ -297,11 +314,12 @@ fn Citation.read_surroundings(edit self, text: Str) {
   }
 
   after = after.cut_text("cite").0
-  for mention in names.mentions_in(text[..@command.start], @command.start - before.size) {
-    @add(text, mention)
-  }
-
-  for mention in names.mentions_in(text[..@command.end + after.size], @command.end) {
-    @add(text, mention)
+  for side in [
+    Span { start: @command.start - before.size, end: @command.start },
+    Span { start: @command.end, end: @command.end + after.size },
+  ] {
+    for mention in names.mentions_in(text[..side.end], side.start) { @add(text, mention) }
+    found = numerals.find(text[..side.end], side.start)
+    @add_numerals(text, found.filter(numeral => numeral.kind is not none))
   }
 }

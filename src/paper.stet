@@ -143,5 +143,17 @@ pub fn Paper.find(self, name: Name) -> Size? {
   @results.find_where(entry => entry.name == name)
 }
 
+// Returns the results in a range, with its ends. "Lemmas 2.1--2.4" only takes in lemmas.
+pub fn Paper.in_range(self, first: Name, last: Name) -> List<Size> {
+  start = @find(first) else return []
+  end = @find(last) else return []
+  var found = List<Size>()
+  for at in start..=end {
+    if first.kind != last.kind or @results[at].name.kind == first.kind { found.push(at) }
+  }
+
+  found
+}
+
 // Returns the results that each statement refers to.
 pub fn Paper.references(self) -> List<List<Size>> { @results.map(entry => entry.targets()) }

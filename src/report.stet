@@ -134,12 +134,15 @@ fn fates(citation: Citation, compared: Comparison) -> Text {
     }
   }
 
-  var hints = ""
+  ranged = Set.of(review.in_ranges(citation, compared))
+  var others = ""
   for at, other in compared.draft.results {
-    if numbers.has(other.name.number) {
-      hints.add("  if it means {numbering.fate(compared, at)}\n")
+    if ranged.has(at) and not citation.results.has(other.name) {
+      others.add("  {numbering.fate(compared, at)}\n")
+    } else if numbers.has(other.name.number) {
+      others.add("  if it means {numbering.fate(compared, at)}\n")
     }
   }
 
-  text + hints
+  text + others
 }

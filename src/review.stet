@@ -17,6 +17,17 @@ spec fn may_replace(cited: Name, replacement: Name, compared: Comparison) -> Boo
     and comparison.is_unchanged(compared.draft.results[at], compared.published.results[partner])
 }
 
+// Returns the draft's results that are in the citation's ranges.
+pub fn in_ranges(citation: Citation, compared: Comparison) -> List<Size> {
+  citation.ranges.flat_map(((first, last)) => compared.draft.in_range(first, last))
+}
+
+// A citation with a range always has an obstacle.
+fn has_change_in_range(citation: Citation, compared: Comparison) -> Bool {
+  citation.obstacle is not none
+    and in_ranges(citation, compared).any(at => compared.outcomes[at] is not :unchanged(_))
+}
+
 // A citation is updated whole or not at all, so that it never mixes the two numberings.
 pub fn judge(citation: Citation, compared: Comparison) -> Verdict {
   // An updated citation points only to statements that are the same as those it pointed to.
@@ -32,9 +43,12 @@ pub fn judge(citation: Citation, compared: Comparison) -> Verdict {
     })
 
   // And one changed result is enough to put it on the list of those that changed.
-  claim (result is :changed) == any name in citation.results {
-    compared.draft.find(name) is some(at) and compared.outcomes[at] is not :unchanged(_)
-  }
+  claim (result is :changed)
+    == (has_change_in_range(citation, compared) or any name in citation.results {
+      compared.draft.find(name) is some(at) and compared.outcomes[at] is not :unchanged(_)
+    })
+
+  if has_change_in_range(citation, compared) { return :changed }
 
   var published = List<Name>()
   for index, name in citation.results {
