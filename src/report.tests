@@ -102,3 +102,9 @@ test "a range is reported like each of the lemmas in it, once" {
     }
   }
 }
+
+test "a result that's named after a citation isn't taken for the paper as a whole" {
+  citing = each(`\cite{AB}, 1.2.`, `\cite{AB}, Lemma~$1.2$.`, `\cite{AB} (the cited Lemma 1.2).`)
+  text = report_with_change(2, citing)
+  expect text.contains("as a whole (0)") and text.contains("Lemma 1.2: ALTERED")
+}
