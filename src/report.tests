@@ -108,3 +108,21 @@ test "a result that's named after a citation isn't taken for the paper as a whol
   text = report_with_change(2, citing)
   expect text.contains("as a whole (0)") and text.contains("Lemma 1.2: ALTERED")
 }
+
+test "however a result is named beside a citation, the entry says what became of it" {
+  form = each(`\cite{AB}, @.`, `\cite{AB}~@ and \cite{C}`, `By @ of \cite{AB}`, `@ in~\cite{AB}`)
+  name = each("Lemma 1.2", "lemma~$1.2$", `\emph{Lemma} 1.2`, "the cited Lemma 1.2", "1.2", "(1.2)")
+  text = report_with_change(2, form.replace("@", name))
+  expect text.contains("as a whole (0)") and text.count("Lemma 1.2: ALTERED") == 1
+}
+
+test "a number that's only near a citation isn't one of its results" {
+  citing = each(
+    `We use \cite{AB} in Section 1.2.`,
+    `Section 1.2 follows \cite{AB}.`,
+    `In \cite{AB}, 2 cases are open.`,
+    `\cite{AB} and \textcite[Lemma 1.2]{C}`,
+    `\cite{AB} and \Citet[Lemma 1.2]{C}`,
+  )
+  expect report_with_change(2, citing).contains("as a whole (1)")
+}
