@@ -78,7 +78,9 @@ Citations
 - A new name gets a `~` where it would run into the word before it, so `Lemma1` may become
   `Lemma~A`.
 - A cited result has to match a draft result in both kind and number.
-- A citation of the paper as a whole is listed and left alone, even with `--new-key`.
+- A citation with no note is of the paper as a whole, unless a result is named within about 60
+  characters in its paragraph, or a number is joined to it, as in `\cite{key}, 2.4`. It's listed and
+  left alone, even with `--new-key`.
 
 Files
 - A copy keeps its path below the working folder. A file from elsewhere keeps just its name.

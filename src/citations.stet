@@ -248,7 +248,7 @@ fn Citation.read(edit self, text: Str, command: Command) {
 
   if @results.is_empty() and words.is_empty() {
     @read_surroundings(text)
-    if not @results.is_empty() { @obstacle = :outside_note }
+    if not (@results.is_empty() and @bare_numbers.is_empty()) { @obstacle = :outside_note }
   } else if command.keys.of(text).trim() != @key.of(text) {
     @obstacle = :several_keys
   } else if @mentions.any(mention => mention.is_range) {
@@ -292,7 +292,7 @@ fn Citation.add_numerals(edit self, text: Str, found: [numerals.Numeral]) {
 // \cite{a}".
 const reach = 60
 
-// Looks for mentions in the same paragraph, short of any other citation's note.
+// Looks for results in the same paragraph, short of any other citation's note.
 fn Citation.read_surroundings(edit self, text: Str) {
   proved require is_as_written(self, text)
   claim is_as_written(self, text)
@@ -313,13 +313,40 @@ fn Citation.read_surroundings(edit self, text: Str) {
     before = before[earlier.size..]
   }
 
-  after = after.cut_text("cite").0
+  after = until_citation(after)
   for side in [
     Span { start: @command.start - before.size, end: @command.start },
     Span { start: @command.end, end: @command.end + after.size },
   ] {
     for mention in names.mentions_in(text[..side.end], side.start) { @add(text, mention) }
     found = numerals.find(text[..side.end], side.start)
-    @add_numerals(text, found.filter(numeral => numeral.kind is not none))
+    @add_numerals(
+      text,
+      found.filter(numeral => numeral.kind is not none or @is_joined_to(text, numeral.span)),
+    )
   }
 }
+
+// Returns the text before the next command that cites something.
+fn until_citation(text: Str) -> Str {
+  for at, byte in text.bytes {
+    if byte != '\\' { continue }
+    name = text[at + 1..text.bytes.skip(at + 1, names.letters)]
+    if name.lower_ascii().contains("cite") { return text[..at] }
+  }
+
+  text
+}
+
+// Whether a number with no kind belongs to the citation, as in "\cite{a}, 2.4" or "(2.4) of
+// \cite{a}".
+fn Citation.is_joined_to(self, text: Str, number: Span) -> Bool {
+  if not number.of(text).has('.') { return false }
+  if number.start >= @command.end {
+    text[@command.end..number.start].trim_chars(padding).is_empty()
+  } else {
+    text[number.end..@command.start].trim_chars(padding) is "of" | "in"
+  }
+}
+
+const padding = ascii_set(" \t\r\n~,()$")
