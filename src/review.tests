@@ -117,3 +117,8 @@ test "however citations are nested, just the updated ones change" (picks: List<u
   expect edited.replace("New", "AB").replace("Lemma A", "Lemma 1").replace("Claim 1", "Lemma 2")
     == text
 }
+
+test "an author's macro for a kind isn't turned into another macro" {
+  expect reviewed(`\cite[\lem~1.3]{AB}`).rewritten("AB") == `\cite[Prop.~1.2]{AB}`
+  expect reviewed(`\cite[\lem~1.2]{AB}`).rewritten("AB") == `\cite[\lem~1.3]{AB}`
+}
