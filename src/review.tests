@@ -122,3 +122,26 @@ test "an author's macro for a kind isn't turned into another macro" {
   expect reviewed(`\cite[\lem~1.3]{AB}`).rewritten("AB") == `\cite[Prop.~1.2]{AB}`
   expect reviewed(`\cite[\lem~1.2]{AB}`).rewritten("AB") == `\cite[\lem~1.3]{AB}`
 }
+
+// Returns the commands in some LaTeX, such as `\lem` or `\\`.
+fn commands(text: Str) -> Set<Text> {
+  var found = Set<Text>(), at: Size = 0
+  while text.bytes[at..].find('\\') is some(offset) {
+    start = at + offset
+    at = max(text.bytes.skip(start + 1, names.letters), start + 2)
+    found.add(text[start..at])
+  }
+
+  found
+}
+
+test "an update never makes a command that the citation didn't have" {
+  start = each("", "see", "see ", `\\`, `\ `, `{`)
+  for word in ["Lemma", `\Lemma`, `\lem`, `\lemmas`] {
+    for number in ["1", "~1", `\ 2`, " 3", `~1 and\lem2`] {
+      text = "\\cite[{start}{word}{number}]\{AB}"
+      edited = chapter("thesis.tex", text, "AB", rearranged()).rewritten("AB")
+      expect commands(text).has_all(commands(edited))
+    }
+  }
+}
