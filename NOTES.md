@@ -76,7 +76,7 @@ Citations
 - A citation of several results is updated whole or not at all.
 - A cited range takes in the draft's results between its ends, of their kind if they have the same.
 - A new name gets a `~` where it would run into the word before it, so `Lemma1` may become
-  `Lemma~A`.
+  `Lemma~A`. A macro for a kind, such as `\lem`, becomes a plain word if the kind changes.
 - A cited result has to match a draft result in both kind and number.
 - A citation with no note is of the paper as a whole, unless a result is named within about 60
   characters in its paragraph, or a number is joined to it, as in `\cite{key}, 2.4`. It's listed and

@@ -36,7 +36,7 @@ pub data Spelling { kind: Kind, is_short: Bool, is_plural: Bool }
 // A kind and the numbers that follow it, such as "Lemmas 2.1(a) and 2.3".
 pub data Mention {
   spelling: Spelling,
-  word: Span,  // This includes an abbreviation's period.
+  word: Span,  // This includes an abbreviation's period, and the backslash of a macro like \thm.
   numbers: List<Span>,
   is_range: Bool,  // It takes in results whose numbers aren't written, as "Lemmas 2--4" does.
   end: Size,
@@ -176,7 +176,12 @@ pub fn mention_at(text: Str, at: Size) -> Mention? {
 pub fn mentions_in(text: Str, from: Size = 0) -> List<Mention> {
   var found = List<Mention>(), at = from
   while at < text.size {
-    if not text[at].is_letter() {
+    if has_at(text, at, `\\`) {
+      at += 2
+    } else if text[at] == '\\' and mention_at(text, at + 1) is some(mention) {
+      found.push(Mention { ..mention, word: Span { start: at, end: mention.word.end } })
+      at = mention.end
+    } else if not text[at].is_letter() {
       at += 1
     } else if mention_at(text, at) is some(mention) {
       at = mention.end
