@@ -52,8 +52,8 @@ Statements
   have to change one-to-one. A plain `(2)` has to stay, as it may be a part of the statement, and so
   does a number inside a formula. The rest of a note on another work has to stay too, even a page.
 - Any other number with a period is taken for the result that has it, unless it follows a sign such
-  as `=` or `<`, or ends a bracket as in `[KM, 2.34]`. So is a plain number in a list after a kind's
-  word, so "by Lemma 2, 3 divides n" refers to Lemma 3 too, if there's one.
+  as `=`, `<` or `\S`, or ends a bracket as in `[KM, 2.34]`. So is a plain number in a list after a
+  kind's word, so "by Lemma 2, 3 divides n" refers to Lemma 3 too, if there's one.
 - A reference to something that isn't marked doesn't hold a citation back.
 - A reference to an equation is one to the whole statement that has it, so any change there holds
   the citation back. So does referring to another equation of that statement.

@@ -141,7 +141,8 @@ pub fn Index.named_in(self, text: [Token]) -> List<Size> {
 // Follows the references in the statement of the result at `at`.
 pub fn Index.referents(self, at: Size, text: Str, statement: [Token]) -> Referents {
   numerals_at = numerals_by_token(text, statement)
-  var pointers = List<Pointer>(), guesses = List<Guess>(), unmarked = Set<Text>(), done: Size = 0
+  var pointers = List<Pointer>(), guesses = List<Guess>(), unmarked = Set<Text>()
+  var done: Size = 0  // The end of the last name such as `$(1.4)$`, whose number isn't read again.
   for start, token in statement {
     numeral = numerals_at.get(start)
     ends_range = numeral?.ends_range else false
@@ -149,7 +150,7 @@ pub fn Index.referents(self, at: Size, text: Str, statement: [Token]) -> Referen
       for name in found {
         places = @places(name, at)
         if places.is_empty() and token.role == :reference { unmarked.add(name) }
-        if name.has('.') or not places.is_empty() { done = end }
+        if not places.is_empty() or is_equation_number(name) { done = end }
         for place in places {
           pointers.push(Pointer { start, end, place, is_named: @has(name), ends_range })
           if not (@has(name) or @parts.has(name)) {
@@ -209,6 +210,10 @@ fn Index.places(self, name: Str, at: Size) -> List<Place> {
   places.filter(place => place.target != at and (name.has('.') or place.part is not none))
 }
 
+fn is_equation_number(name: Str) -> Bool {
+  name.has('.') and names.is_number(name.trim_prefix("(").trim_suffix(")"))
+}
+
 // A numeral in a comment has no token, and is left out.
 fn numerals_by_token(text: Str, statement: [Token]) -> Map<Size, Numeral> {
   var found = Map<Size, Numeral>()
@@ -222,10 +227,12 @@ fn numerals_by_token(text: Str, statement: [Token]) -> Map<Size, Numeral> {
   found
 }
 
-const before_decimals = word_set(`= < > + ^ _ \le \leq \ge \geq \approx \cdot \times`)
+const before_other_numbers =
+  word_set(`= < > + ^ _ \le \leq \ge \geq \approx \cdot \times \S section sections Sections`)
 
 // Returns what a number may mean in a form such as "theorem $2$" or "Situation 1.4". With no kind,
-// it needs a period, and mustn't look like a quantity or the "[KM, 1.4]" of another work.
+// it needs a period, and mustn't look like a quantity, a section or the "[KM, 1.4]" of another
+// work.
 fn Index.places_of_numeral(
   self,
   numeral: Numeral,
@@ -239,8 +246,8 @@ fn Index.places_of_numeral(
   }
 
   before = statement.get(at - 1)?.text else ""
-  is_foreign = before is "," | "[" and names.has_at(text, numeral.span.end, "]")
-  if not number.has('.') or before_decimals.has(before) or is_foreign { return [] }
+  is_foreign = names.has_at(text, names.skip_parts(text, numeral.span.end), "]")
+  if not number.has('.') or before_other_numbers.has(before) or is_foreign { return [] }
   @numbered.get("({number})") else []
 }
 

@@ -104,7 +104,9 @@ test "a number with no kind is followed, unless it's a quantity or another work'
     ("In Situation 1.1, and by 1.4, flips end.", "1.1 1.4"),
     ("Assume 1.2.2.", "1.2"),
     ("Assume Setup 1.1 to Example 2.4.", "1.1 1.2 2.4"),
+    ("Flips end (in Situation 1.1).", "1.1"),
     ("Assume $(1.3)$.", ""),
+    (`As in \S 1.1 and section 1.2, it's klt [KM, 1.4(a)].`, ""),
     ("Assume $x < 1.1$.\n% Not 1.2.", ""),
     ("It's klt [KM, 1.1].", ""),
     (`It's klt \cite[Setup 1.1(a)]{KM}.`, `\cite[Setup 1.1(a)]{KM}`),
