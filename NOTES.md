@@ -1,6 +1,21 @@
 # Notes
 
 ## Open questions about the spec
+- **Should a standing assumption hold back results that don't refer to it?** If the published paper
+  adds "Convention 1: throughout, the characteristic is zero", it's only a row marked "new". Every
+  citation is updated, and the exit code is 0. The alternative is to hold them all back.
+- **Should "not compared" hold a citation back?** It doesn't, and what isn't compared may be
+  renumbered. So "Assume Conjecture B" may become "Conjecture D", or "Lemma 2.1a" "Lemma 2.1b", and
+  the exit code is 0. The alternative sends every statement that cites another work to you.
+- **Should every renaming be confirmed by hand?** `A_n` into `D_n`, `S_2` into `R_2`, `\mu_p` into
+  `\alpha_p` and `\ar[r]` into `\ar[l]` look like renamed variables. The citation is updated, and the
+  report shows the renaming.
+- **Which results behind a statement have to agree with each other?** Only its setups, assumptions,
+  hypotheses and conventions do. So a definition may go from its setup's `X` to its `Y` unnoticed, if
+  it doesn't refer to that setup. Comparing them all would hold back a statement whenever two
+  lemmas that it names rename `X` differently.
+- **Is a `%` in the middle of a line a comment?** It isn't, in case it's "100% of curves". So dropping
+  such a comment alters a statement, and a line that begins with "% of curves" isn't compared.
 - **How are statements and proofs marked, and how are citations supplied?** The spec doesn't say.
   A paper is a text with LaTeX formulas and lines such as `## Theorem 2.3`, which give the number
   as it's printed. The citations are the `\cite` commands in the thesis's own LaTeX files.
@@ -83,5 +98,6 @@ Citations
   left alone, even with `--new-key`.
 
 Files
-- A copy keeps its path below the working folder. A file from elsewhere keeps just its name.
+- A copy keeps its path below the working folder. A file that's given by an absolute path, or one
+  with `..`, keeps just its name.
 - If `--out` already has a different file by one of those names, nothing is written.
