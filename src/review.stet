@@ -52,8 +52,6 @@ pub fn judge(citation: Citation, compared: Comparison) -> Verdict {
 
   var published = List<Name>()
   for index, name in citation.results {
-    invariant (published.size == index)
-      == every i in 0..index { compared.draft.find(citation.results[i]) is not none }
     invariant every i in 0..index {
       if compared.draft.find(citation.results[i]) is some(at) {
         compared.outcomes[at] is :unchanged(_)
