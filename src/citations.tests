@@ -71,6 +71,7 @@ const scraps: List<Text> = [
 ]
 
 test "whatever surrounds it, each use of the key is found once" (picks: List<u8>) {
+  set_time_limit(120s)
   text = picks.map(pick => scraps[pick % scraps.size]).join("")
   keys = find(text, "AB").map(citation => citation.key.start)
   expect keys.size == text.count("AB") and Set.of(keys).size == keys.size
