@@ -46,6 +46,11 @@ pub type Comparison {
   }
   claim symbols_agree(@draft, @published, @outcomes, @draft.references())
   claim assumptions_agree(@draft, @published, @outcomes, @draft.references())
+  claim every at, outcome in @outcomes {
+    if outcome is :unchanged(partner) {
+      keeps_its_setting(@draft.results, @published.results, @outcomes, at, partner)
+    }
+  }
   // Something of a result has changed if it's called altered.
   claim every at, outcome in @outcomes {
     if outcome is :altered(partner) {
@@ -142,6 +147,50 @@ spec fn assumptions_agree(
       }
     }
   }
+}
+
+// The statement at `from` is in force for the one at `to`, whether or not that refers to it.
+spec fn is_in_force(results: [Result], from: Int, to: Int) -> Bool {
+  0 <= from < results.size and match results[from].name.kind {
+    :convention => from != to
+    :assumption | :hypothesis | :setup => from < to
+    else => false
+  }
+}
+
+// The two results are a pair, and their own statements are the same.
+spec fn is_kept(
+  draft: [Result],
+  published: [Result],
+  outcomes: [Outcome],
+  ours: Int,
+  theirs: Int,
+) -> Bool {
+  0 <= ours < min(draft.size, outcomes.size)
+    and 0 <= theirs < published.size
+    and outcomes[ours] is :unchanged(partner) | :undermined(partner)
+    and partner == theirs
+    and is_unchanged(draft[ours], published[theirs])
+}
+
+// Whatever is in force for a result in either version, the other version says it too.
+spec fn keeps_its_setting(
+  draft: [Result],
+  published: [Result],
+  outcomes: [Outcome],
+  at: Int,
+  partner: Int,
+) -> Bool {
+  (every ours in 0..draft.size {
+    if is_in_force(draft, ours, at) {
+      any theirs in 0..published.size { is_kept(draft, published, outcomes, ours, theirs) }
+    }
+  })
+    and every theirs in 0..published.size {
+      if is_in_force(published, theirs, partner) {
+        any ours in 0..draft.size { is_kept(draft, published, outcomes, ours, theirs) }
+      }
+    }
 }
 
 pub spec fn is_unchanged(before: Result, after: Result) -> Bool {
