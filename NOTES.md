@@ -1,9 +1,6 @@
 # Notes
 
 ## Open questions about the spec
-- **Should a standing assumption hold back results that don't refer to it?** If the published paper
-  adds "Convention 1: throughout, the characteristic is zero", it's only a row marked "new". Every
-  citation is updated, and the exit code is 0. The alternative is to hold them all back.
 - **Should "not compared" hold a citation back?** It doesn't, and what isn't compared may be
   renumbered. So "Assume Conjecture B" may become "Conjecture D", or "Lemma 2.1a" "Lemma 2.1b", and
   the exit code is 0. The alternative sends every statement that cites another work to you.
@@ -49,6 +46,8 @@
    result that it refers to, directly or through others.
 8. A statement that was altered, split or merged is never shown without a word about its assumptions,
    unless only its kind changed.
+9. My citation is never updated automatically if, in either version, a changed convention,
+   assumption, hypothesis or setup reaches its result.
 
 ## Other rules
 Statements
@@ -78,6 +77,16 @@ Statements
   follows. So may a definition, construction or notation, and an assumption, hypothesis, convention
   or setup. Any other change of kind is an alteration.
 - A changed proof doesn't alter a result.
+
+Standing assumptions
+- One reaches by the kind that it has in each version. So a remark that becomes a convention counts
+  as changed, and reaches every published result.
+- One that was split, merged or left unclear counts as changed, and reaches from each of its pieces
+  or candidates. A split result is under whatever reaches any of its pieces.
+- One that's only held back by another doesn't count as changed, and gets no "under" line.
+- A result that names itself isn't thereby "ALTERED through a result that it refers to".
+- The "under" lines end an entry: the draft's in order, then the new ones in order, but for those
+  that a "the draft refers to" line gives. A removed or unclear result has none.
 
 Pairing
 - Two results are paired only if their statements are alike, and the pair clearly beats every rival

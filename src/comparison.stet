@@ -6,6 +6,7 @@ import ./pairing
 import ./paper { Paper, Result }
 import ./pieces
 import ./sameness { Rename }
+import ./standing { is_in_force }
 import ./tokens { Token }
 
 // The numbers are positions in the published paper.
@@ -13,6 +14,7 @@ pub type Outcome =
   | unchanged(Size)
   | altered(Size)
   | undermined(Size)  // It reads the same, but what it refers to changed, or was renamed otherwise.
+  | overruled(Size)   // Nothing alters it but a changed standing assumption that it's under.
   | split(List<Size>)
   | merged(Size)
   | unclear(List<Size>)  // It could be any of these.
@@ -20,7 +22,7 @@ pub type Outcome =
 
 pub fn Outcome.successors(self) -> List<Size> {
   match self {
-    :unchanged(at) | :altered(at) | :undermined(at) | :merged(at) => [at]
+    :unchanged(at) | :altered(at) | :undermined(at) | :overruled(at) | :merged(at) => [at]
     :split(all) | :unclear(all) => all
     :removed => []
   }
@@ -37,20 +39,22 @@ pub type Comparison {
   renamings: List<List<Rename>>,  // Empty unless the statement reads the same.
   conflicts: List<List<Size>>,    // The results behind it whose renamings disagree with its own.
   clashes: List<List<Clash>>,
+  pub readonly under: List<List<standing.Change>>,
+  pub readonly on_their_own: List<Outcome>,  // The outcomes if no result were under anything.
 }
-  claim is_sound(@draft.results, @published.results, @outcomes)
-  claim every at, outcome in @outcomes {
-    if outcome is :unchanged(partner) {
-      refers_to_pairs(@draft.results[at], @published.results[partner], @outcomes)
-    }
-  }
-  claim symbols_agree(@draft, @published, @outcomes, @draft.references())
-  claim assumptions_agree(@draft, @published, @outcomes, @draft.references())
+  claim holds_up(@draft, @published, @outcomes, @draft.references())
   claim every at, outcome in @outcomes {
     if outcome is :unchanged(partner) {
       keeps_its_setting(@draft.results, @published.results, @outcomes, at, partner)
     }
   }
+  // An unchanged result is under nothing. And whatever is under nothing is only reached by standing
+  // assumptions that are unchanged on their own.
+  claim @under.size == @outcomes.size and every at, outcome in @outcomes {
+    if outcome is :unchanged(_) { @under[at].is_empty() and @on_their_own.get(at) == outcome }
+  }
+  claim standing.misses_none(@under, @draft.results, @published.results, @on_their_own)
+  claim holds_up(@draft, @published, @on_their_own, @draft.references())
   // Something of a result has changed if it's called altered.
   claim every at, outcome in @outcomes {
     if outcome is :altered(partner) {
@@ -58,6 +62,19 @@ pub type Comparison {
         and not is_unchanged(@draft.results[at], @published.results[partner])
     }
   }
+
+// Each unchanged result meets all the rules about its own statement and what that refers to.
+spec fn holds_up(
+  draft: Paper,
+  published: Paper,
+  outcomes: [Outcome],
+  references: [List<Size>],
+) -> Bool {
+  is_sound(draft.results, published.results, outcomes)
+    and references_follow(draft.results, published.results, outcomes)
+    and symbols_agree(draft, published, outcomes, references)
+    and assumptions_agree(draft, published, outcomes, references)
+}
 
 // The new reference is to the same equation or item of the old one's pair, which is unchanged.
 pub spec fn follows(before: Reference, after: Reference, outcomes: [Outcome]) -> Bool {
@@ -73,6 +90,13 @@ spec fn refers_to_pairs(before: Result, after: Result, outcomes: [Outcome]) -> B
   theirs = after.referents.marked
   ours.size == theirs.size and every i in 0..ours.size {
     ours[i].token == theirs[i].token and follows(ours[i], theirs[i], outcomes)
+  }
+}
+
+// So it is with each unchanged statement.
+spec fn references_follow(draft: [Result], published: [Result], outcomes: [Outcome]) -> Bool {
+  is_sound(draft, published, outcomes) and every at, outcome in outcomes {
+    if outcome is :unchanged(partner) { refers_to_pairs(draft[at], published[partner], outcomes) }
   }
 }
 
@@ -149,15 +173,6 @@ spec fn assumptions_agree(
   }
 }
 
-// The statement at `from` is in force for the one at `to`, whether or not that refers to it.
-spec fn is_in_force(results: [Result], from: Int, to: Int) -> Bool {
-  0 <= from < results.size and match results[from].name.kind {
-    :convention => from != to
-    :assumption | :hypothesis | :setup => from < to
-    else => false
-  }
-}
-
 // The two results are a pair, and their own statements are the same.
 spec fn is_kept(
   draft: [Result],
@@ -168,7 +183,7 @@ spec fn is_kept(
 ) -> Bool {
   0 <= ours < min(draft.size, outcomes.size)
     and 0 <= theirs < published.size
-    and outcomes[ours] is :unchanged(partner) | :undermined(partner)
+    and outcomes[ours] is :unchanged(partner) | :undermined(partner) | :overruled(partner)
     and partner == theirs
     and is_unchanged(draft[ours], published[theirs])
 }
@@ -229,14 +244,21 @@ pub fn compare(take draft: Paper, take published: Paper) -> Comparison {
     List.filled_by(outcomes.size, at => conflicts[at].is_empty() and clashes[at].is_empty())
   undermine(draft, published, is_agreed, edit outcomes)
   proof unchanged_throughout(references, outcomes)
-  Comparison { draft, published, outcomes, renamings, conflicts, clashes }
+  prove holds_up(draft, published, outcomes, references)
+
+  on_their_own = outcomes
+  under = standing.under(draft.results, published.results, on_their_own)
+  overrule(draft, published, under, edit outcomes)
+  proof still_holds_up(draft, published, on_their_own, outcomes, references)
+  Comparison { draft, published, outcomes, renamings, conflicts, clashes, under, on_their_own }
 }
 
 // The outcomes name the same published results, whatever they say about a pair's statements.
 spec fn has_same_pairs(first: Outcome, second: Outcome) -> Bool {
   match first {
-    :unchanged(ours) | :altered(ours) | :undermined(ours) =>
-      second is :unchanged(theirs) | :altered(theirs) | :undermined(theirs) and ours == theirs
+    :unchanged(ours) | :altered(ours) | :undermined(ours) | :overruled(ours) =>
+      second is :unchanged(theirs) | :altered(theirs) | :undermined(theirs) | :overruled(theirs)
+        and ours == theirs
     :split(_) | :merged(_) | :unclear(_) | :removed => first == second
   }
 }
@@ -291,6 +313,25 @@ proof fn unchanged_throughout(references: [List<Size>], outcomes: [Outcome]) {
       )
     }
   }
+}
+
+// Holding more results back does no harm, so long as what refers to them is held back too.
+proof fn still_holds_up(
+  draft: Paper,
+  published: Paper,
+  before: [Outcome],
+  after: [Outcome],
+  references: [List<Size>],
+) {
+  require references == draft.references(), holds_up(draft, published, before, references)
+  require references_follow(draft.results, published.results, after)
+  require every at, outcome in after {
+    if outcome is :unchanged(_) { outcome == before[at] }
+  }
+
+  claim holds_up(draft, published, after, references)
+
+  unchanged_throughout(references, after)
 }
 
 // A statement that's altered only in its kind has a renaming too.
@@ -383,7 +424,7 @@ pub fn Comparison.has_doubtful_references(self, at: Size) -> Bool {
     :undermined(_) => true
     :altered(_) | :split(_) | :merged(_) =>
       not (@conflicts[at].is_empty() and @clashes[at].is_empty() and @keeps_references(at))
-    :unchanged(_) | :unclear(_) | :removed => false
+    :unchanged(_) | :overruled(_) | :unclear(_) | :removed => false
   }
 }
 
@@ -469,7 +510,7 @@ fn confirm(before: Result, published: [Result], proposed: Outcome) -> Outcome {
 }
 
 fn propose(draft: Content, published: Content) -> List<Outcome> {
-  claim every outcome in result { outcome is not :altered(_) | :undermined(_) }
+  claim every outcome in result { outcome is not :altered(_) | :undermined(_) | :overruled(_) }
 
   (ours, theirs) = pairing.profiles(draft, published)
   found = pairing.pair(ours, theirs)
@@ -518,12 +559,7 @@ fn unpaired(before: [Token], published: [List<Token>], doubts: [pairing.Link]) -
 fn undermine(draft: Paper, published: Paper, is_agreed: [Bool], edit outcomes: List<Outcome>) {
   proved require is_sound(draft.results, published.results, outcomes)
   claim is_sound(draft.results, published.results, outcomes)
-  claim every at, outcome in outcomes {
-    if outcome is :unchanged(partner) {
-      refers_to_pairs(draft.results[at], published.results[partner], outcomes)
-    }
-  }
-
+  claim references_follow(draft.results, published.results, outcomes)
   claim every at, outcome in outcomes {
     if outcome is :unchanged(_) { outcome == (old outcomes)[at] and is_agreed[at] }
   }
@@ -553,6 +589,37 @@ fn undermine(draft: Paper, published: Paper, is_agreed: [Bool], edit outcomes: L
     }
 
     if is_settled { return }
+  }
+}
+
+// A result that's under a changed standing assumption isn't unchanged, and nor is what refers to
+// it.
+fn overrule(
+  draft: Paper,
+  published: Paper,
+  under: [List<standing.Change>],
+  edit outcomes: List<Outcome>,
+) {
+  proved require is_sound(draft.results, published.results, outcomes)
+  claim references_follow(draft.results, published.results, outcomes)
+  claim every at, outcome in outcomes {
+    if outcome is :unchanged(_) { outcome == (old outcomes)[at] and under[at].is_empty() }
+  }
+
+  claim every at, outcome in outcomes {
+    outcome == (old outcomes)[at]
+      or (outcome is :undermined(partner) | :overruled(partner)
+        and (old outcomes)[at] == :unchanged(partner))
+  }
+
+  before = outcomes
+  undermine(draft, published, under.map(changes => changes.is_empty()), edit outcomes)
+  for at, entry in draft.results {
+    if before[at] is :unchanged(partner)
+        and not under[at].is_empty()
+        and entry.targets().all(target => target == at or outcomes[target] is :unchanged(_)) {
+      outcomes[at] = :overruled(partner)
+    }
   }
 }
 

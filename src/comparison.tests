@@ -293,8 +293,12 @@ test "however a list is written, a lemma is held back exactly if one of its assu
     draft.add("\n## Assumption {section}{at + 1} {wording} $p > 1{at + 1}$")
   }
 
-  expect outcomes(draft, draft.replace("> 1{changed}", "> 0"))[0]
-    == if is_affected { :undermined(0) } else { :unchanged(0) }
+  compared = compare(paper.read(draft), paper.read(draft.replace("> 1{changed}", "> 0")))
+  expect compared.on_their_own[0] == if is_affected { :undermined(0) } else { :unchanged(0) }
+
+  // The assumptions after the changed one are under it.
+  is_held = listing.any(listed => changed <= max(listed.first, listed.last))
+  expect compared.outcomes[0] == if is_held { :undermined(0) } else { :unchanged(0) }
 }
 
 test "any command that refers to a label is followed" {

@@ -42,7 +42,7 @@ spec fn has_other_references(compared: Comparison, at: Size) -> Bool {
       places,
       compared.outcomes,
     )
-    :unchanged(_) | :unclear(_) | :removed => false
+    :unchanged(_) | :overruled(_) | :unclear(_) | :removed => false
   }
 }
 
@@ -50,6 +50,10 @@ spec fn has_other_references(compared: Comparison, at: Size) -> Bool {
 pub spec fn covers_assumptions(text: [u8], compared: Comparison, at: Size) -> Bool {
   at < compared.outcomes.size
     and (if has_other_references(compared, at) { warns(text) })
+    and (if compared.outcomes[at] is :overruled(_) { warns(text) })
+    and (if compared.outcomes[at] is :altered(_) | :split(_) | :merged(_) {
+      if not compared.under[at].is_empty() { warns(text) }
+    })
     and if compared.outcomes[at] is :altered(_) | :split(_) | :merged(_) {
       mentions_assumptions(text) or only_changed_kind(compared, at)
     }
@@ -112,6 +116,7 @@ fn status(compared: Comparison, at: Size) -> Text {
     }
     :altered(_) => "ALTERED{warning(compared, at)}"
     :undermined(_) => "ALTERED through a result that it refers to, ASSUMPTIONS MAY HAVE CHANGED"
+    :overruled(_) => "ALTERED through a standing assumption, ASSUMPTIONS MAY HAVE CHANGED"
     :split(_) => "SPLIT{warning(compared, at)}"
     :merged(_) => "MERGED with another{warning(compared, at)}"
     :unclear(_) => "UNCLEAR, no pair stands out"
@@ -120,7 +125,9 @@ fn status(compared: Comparison, at: Size) -> Text {
 }
 
 fn warning(compared: Comparison, at: Size) -> Text {
-  claim if compared.outcomes[at] is not :undermined(_) { covers_assumptions(result, compared, at) }
+  claim if compared.outcomes[at] is not :undermined(_) | :overruled(_) {
+    covers_assumptions(result, compared, at)
+  }
 
   before = compared.draft.results[at]
   after = successors(compared, at)
@@ -136,7 +143,9 @@ fn warning(compared: Comparison, at: Size) -> Text {
 
 // No list of phrases finds every assumption, so finding none is no reason to say nothing.
 fn about_assumptions(compared: Comparison, at: Size) -> Str {
-  claim if compared.outcomes[at] is not :undermined(_) { covers_assumptions(result, compared, at) }
+  claim if compared.outcomes[at] is not :undermined(_) | :overruled(_) {
+    covers_assumptions(result, compared, at)
+  }
 
   // It's only silent about a statement that's the same, so that what changed is its kind.
   claim if result.is_empty() {
@@ -152,7 +161,7 @@ fn about_assumptions(compared: Comparison, at: Size) -> Str {
   if before.name.kind.family == "assumption"
       or changes.touches_assumptions(before.statement, after) {
     ", ASSUMPTIONS CHANGED"
-  } else if compared.has_doubtful_references(at) {
+  } else if compared.has_doubtful_references(at) or not compared.under[at].is_empty() {
     ", ASSUMPTIONS MAY HAVE CHANGED"
   } else if compared.outcomes[at] is :altered(partner)
       and sameness.is_same(before.statement, compared.published.results[partner].statement) {
@@ -219,8 +228,10 @@ fn details(compared: Comparison, at: Size) -> Text {
     text.add("  published {entry.name.title()}: {one_line(marked)}\n")
   }
 
+  var listed = List<Size>()
   if compared.has_doubtful_references(at) {
-    for target in before.targets() { text.add("  the draft refers to {fate(compared, target)}\n") }
+    listed = before.targets()
+    for target in listed { text.add("  the draft refers to {fate(compared, target)}\n") }
 
     for difference in compared.disagreements(at) {
       subject = if difference.ours == at {
@@ -232,6 +243,14 @@ fn details(compared: Comparison, at: Size) -> Text {
       other = compared.draft.results[difference.theirs].name.title()
       symbols = difference.renames.map(rename => "{rename.name} as {rename.new_name}").join(", ")
       text.add("  unlike {other}, {subject} has {symbols}\n")
+    }
+  }
+
+  for change in compared.under[at] {
+    match change {
+      :drafted(other) => if not listed.has(other) { text.add("  under {fate(compared, other)}\n") }
+      :added(place) =>
+        text.add("  under published {compared.published.results[place].name.title()}: new\n")
     }
   }
 

@@ -291,3 +291,42 @@ test "however a paper is rearranged, a result is under just the changed assumpti
     if not is_in_doubt { expect not entry.contains("the draft refers to") }
   }
 }
+
+const noetherian = "All schemes will be noetherian."
+
+test "a revised result is warned of a new assumption that reaches any statement that it became" {
+  revision = each(Revision.all)
+  (before, after) = revised(revision, "", ("", ""))
+  added = "## Assumption 9 {noetherian}\n"
+  last = after.cut_last_text("## ").0.size
+  both = compared(before, "{after[..last]}{added}{after[last..]}")
+  expect status(both, 0).starts_with(revision.name.upper_ascii())
+  expect status(both, 0).ends_with(", ASSUMPTIONS MAY HAVE CHANGED")
+  expect details(both, 0).ends_with("\n  under published Assumption 9: new\n")
+  expect status(compared(before, "{after}\n{added}"), 0).ends_with(", check its assumptions")
+}
+
+test "a split or merged convention reaches the other results, and never itself" {
+  (whole, halves) = revised(:split, "", ("", ""))
+  one = whole.replace("Theorem", "Convention") + "\n## Lemma 9 Tori are affine."
+  two = halves.replace("Theorem", "Convention") + "\n## Lemma 9 Tori are affine."
+  split = compared(one, two)
+  expect split.outcomes == [:split([0, 1]), :overruled(2)]
+  expect split.under == [[], [:drafted(0)]]
+  merged = compared(two, one)
+  expect merged.outcomes == [:merged(0), :merged(0), :overruled(1)]
+  expect merged.under == [[:drafted(1)], [:drafted(0)], [:drafted(0), :drafted(1)]]
+}
+
+test "an unclear assumption reaches from each candidate, and is itself shown as before" {
+  both = compared(
+    "## Lemma 1 Tori are affine.\n## Setup 2 {noetherian}",
+    "## Setup 1 {noetherian}\n## Lemma 2 Tori are affine.\n## Setup 3 {noetherian}\n"
+      + "## Convention 4 Flips end.",
+  )
+  expect details(both, 0).ends_with(
+    "  under Setup 2 → Setup 1 or Setup 3: UNCLEAR, no pair stands out\n"
+      + "  under published Convention 4: new\n"
+  )
+  expect not details(both, 1).contains("under")
+}

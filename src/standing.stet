@@ -1,0 +1,127 @@
+// Finds the changed conventions, assumptions, hypotheses and setups that each result is under. The
+// outcomes here are what the results would be without this rule.
+import ./comparison { Outcome }
+import ./paper { Result }
+
+// A changed standing assumption, by its row in the table.
+pub type Change =
+  | drafted(Size)  // This is a position in the draft. It may be an assumption in just one version.
+  | added(Size)    // This is a position in the published paper.
+
+// The statement at `from` is in force for the one at `to`, whether or not that refers to it.
+pub spec fn is_in_force(results: [Result], from: Int, to: Int) -> Bool {
+  0 <= from < results.size and match results[from].name.kind {
+    :convention => from != to
+    :assumption | :hypothesis | :setup => from < to
+    else => false
+  }
+}
+
+// All that's in force for the result at `at` is unchanged, in the draft and in each statement that
+// it became, apart from its own pieces.
+spec fn is_clear(draft: [Result], published: [Result], outcomes: [Outcome], at: Int) -> Bool {
+  0 <= at < outcomes.size
+    and (every ours, outcome in outcomes {
+      if is_in_force(draft, ours, at) { outcome is :unchanged(_) }
+    })
+    and every place in outcomes[at].successors() {
+      every theirs in 0..published.size {
+        if is_in_force(published, theirs, place) {
+          outcomes[at].successors().has(theirs)
+            or any outcome in outcomes { outcome is :unchanged(partner) and partner == theirs }
+        }
+      }
+    }
+}
+
+pub spec fn misses_none(
+  found: [List<Change>],
+  draft: [Result],
+  published: [Result],
+  outcomes: [Outcome],
+) -> Bool {
+  found.size == outcomes.size and every at, changes in found {
+    if changes.is_empty() and outcomes[at] is not :unclear(_) | :removed {
+      is_clear(draft, published, outcomes, at)
+    }
+  }
+}
+
+// Returns what each of the draft's results is under: the draft's in order, and then the new ones.
+// One that's removed or unclear is under none.
+pub fn under(draft: [Result], published: [Result], outcomes: [Outcome]) -> List<List<Change>> {
+  require draft.size == outcomes.size
+  claim misses_none(result, draft, published, outcomes)
+
+  places = outcomes.map(outcome => outcome.successors())
+  changes = changes_in(draft, published, outcomes)
+  List.filled_by(outcomes.size, at => {
+    if outcomes[at] is :unclear(_) | :removed { return List<Change>() }
+    changes.filter(change => match change {
+      :drafted(other) => other != at
+        and (reaches(draft, other, [at])
+          or places[other].any(place => reaches(published, place, places[at])))
+      :added(place) => reaches(published, place, places[at])
+    })
+  })
+}
+
+// Each row that isn't unchanged is listed, if it has a standing assumption in either version.
+spec fn has_rows(
+  changes: [Change],
+  draft: [Result],
+  published: [Result],
+  outcomes: [Outcome],
+) -> Bool {
+  outcomes.size <= draft.size and every at, outcome in outcomes {
+    if outcome is not :unchanged(_) and not changes.has(:drafted(at)) {
+      not is_standing(draft[at]) and every place in outcome.successors() {
+        place < published.size and not is_standing(published[place])
+      }
+    }
+  }
+}
+
+fn changes_in(draft: [Result], published: [Result], outcomes: [Outcome]) -> List<Change> {
+  require draft.size == outcomes.size
+  claim has_rows(result, draft, published, outcomes)
+  claim every place, entry in published {
+    if is_standing(entry) and not result.has(:added(place)) {
+      any outcome in outcomes { outcome.successors().has(place) }
+    }
+  }
+
+  var changes = List<Change>()
+  for at, outcome in outcomes {
+    invariant has_rows(changes, draft, published, outcomes[..at])
+
+    if outcome is not :unchanged(_)
+        and (is_standing(draft[at])
+          or outcome.successors().any(place => is_standing(published[place]))) {
+      changes.push(:drafted(at))
+    }
+  }
+
+  for place, entry in published {
+    invariant has_rows(changes, draft, published, outcomes)
+    invariant every done in 0..place {
+      if is_standing(published[done]) and not changes.has(:added(done)) {
+        any outcome in outcomes { outcome.successors().has(done) }
+      }
+    }
+
+    if is_standing(entry) and not outcomes.any(outcome => outcome.successors().has(place)) {
+      changes.push(:added(place))
+    }
+  }
+
+  changes
+}
+
+fn is_standing(entry: Result) -> Bool { entry.name.kind.family == "assumption" }
+
+// Whether the statement at `from` reaches any of some results in its version.
+fn reaches(results: [Result], from: Size, targets: [Size]) -> Bool {
+  is_standing(results[from])
+    and targets.any(to => from < to or (from != to and results[from].name.kind == :convention))
+}
