@@ -1,10 +1,16 @@
+import scan
+import ./names { Span }
 import ./paper
 
-fn report_on(texts: [Text]) -> Text {
-  compared = comparison.compare(
+fn two_lemmas() -> Comparison {
+  comparison.compare(
     paper.read("## Lemma 1 Tori are affine.\n## Lemma 2 Conics are rational."),
     paper.read("## Lemma 2 Tori are affine."),
   )
+}
+
+fn report_on(texts: [Text]) -> Text {
+  compared = two_lemmas()
   chapters = List.filled_by(texts.size, at => review.chapter("file{at}", texts[at], "AB", compared))
   of_citations(chapters, compared, "AB")
 }
@@ -125,4 +131,99 @@ test "a number that's only near a citation isn't one of its results" {
     `\cite{AB} and \Citet[Lemma 1.2]{C}`,
   )
   expect report_with_change(2, citing).contains("as a whole (1)")
+}
+
+// A piece of a thesis. If it's a citing command, `has_key` says whether it has my key.
+table Piece   | text: Str                           | has_key: Bool? {
+  mine        | `\cite[Lemma 1]{AB}`                | true
+  shared      | `\Citep*[see][p.~3] {C, AB}`        | true
+  second_key  | `\cites(ibid.)()[1]{C} [ibid.]{AB}` | true
+  with_volume | `\volcite{2}[ibid.]{AB}`            | true
+  with_angles | `\cite<ibid.>{AB}`                  | true
+  with_ibid   | `\cite[{[}ibid.{]}]{AB}`            | true
+  other       | `\textcite[loc. cit.]{C}`           | false
+  longer_key  | `\cite{ABC}`                        | false
+  label       | `\label{AB}`                        | none
+  bibitem     | `\bibitem{C}`                       | none
+  macros      | `\ibid. \loccit \op. cit.`          | none
+  near_misses | "stop. Cit. ibidem, loc. citato"    | none
+  lemma       | "Lemma~2 of"                        | none
+  number      | ", 1.2"                             | none
+  prose       | "a recited line of some length, é"  | none
+  paragraph   | "\n\n"                              | none
+}
+
+// Words that point back, with what stands on each side of them.
+type Phrase { words: u8, gap: u8, is_upper: Bool, wrapper: u8 }
+type Passage = piece(Piece) | phrase(Phrase)
+
+const phrases: List<Text> = ["loc.@cit.", "Op.@Cit.", "ibid.", `loc.}@\emph{cit.`, `ibid\/}.`]
+const phrase_gaps: List<Text> = ["", " ", "~", `\ `, `\,`, "\n", "\r\n  ", "%\n", "\u{a0}", `\@ `]
+const phrase_wrappers: List<Text> = ["@", "(@)", `\emph{@}`, `{\it @}`, `\\@`, "“@”", "% @"]
+
+fn Phrase.written(self) -> Text {
+  text = phrases[@words % phrases.size].replace("@", phrase_gaps[@gap % phrase_gaps.size])
+  if @is_upper { text.upper_ascii() } else { text }
+}
+
+test "a loc. cit. is a citation exactly if my key was cited last, and disturbs no other" (
+  passages: List<Passage>,
+) {
+  set_time_limit(120s)
+
+  // In `without`, other letters stand for the words, so that all else keeps its place.
+  var text = "", without = "", is_mine = false, expected = List<Span>()
+  for passage in passages {
+    match passage {
+      :piece(piece) => {
+        is_mine = piece.has_key else is_mine
+        text.add("{piece.text} ")
+        without.add("{piece.text} ")
+      }
+      :phrase(phrase) => {
+        wrapper = phrase_wrappers[phrase.wrapper % phrase_wrappers.size]
+        words = phrase.written()
+        start = text.size + wrapper.cut('@').0.size
+        if is_mine { expected.push(Span { start, end: start + words.size }) }
+        text.add(wrapper.replace("@", words) + " ")
+        without.add(wrapper.replace("@", words.replace("i", "z").replace("I", "Z")) + " ")
+      }
+    }
+  }
+
+  compared = two_lemmas()
+  chapter = review.chapter("file0", text, "AB", compared)
+  pointing = chapter.items.filter(item => expected.has(item.citation.command))
+  others = chapter.items.filter(item => not expected.has(item.citation.command))
+  expect pointing.map(item => item.citation.command) == expected
+  expect pointing.all(item => item.verdict is not :updated(_))
+  expect others == review.chapter("file0", without, "AB", compared).items
+  expect chapter.items.map(item => item.citation.key.start).is_sorted()
+
+  lines = of_citations([chapter], compared, "AB").lines()
+  for span in expected {
+    place = scan.position(text, span.start)
+    shown = "file0:{place.line}:{place.column}: {one_line(span.of(text))}"
+    expect lines.count(line => line == shown) == 1
+  }
+}
+
+test "a loc. cit. is reported as a citation with no note would be there" {
+  before = each("", "Lemma~1.2 of ", "(1.2) in ", "Lemma 1.2\n\n", `\cite[Lemma 1.2]{AB}, `)
+  after = each("", ", Lemmas 1.1--1.3", ", 1.2", " (Lemma 1.3)", ` and \cite[Lemma 1.2]{C}`)
+  text = "\\cite[Lemma 1.1]\{AB}\n\n{before}@{after}"
+
+  // The key of "\cite{AB}" is six columns in.
+  column = before.cut_last('\n').1?.size else before.size
+  expect report_with_change(2, text.replace("@", "loc.~cit."))
+    == report_with_change(2, text.replace("@", `\cite{AB}`))
+      .replace(":{column + 7}: \\cite\{AB}", ":{column + 1}: loc.~cit.")
+      .replace(
+        "a result is named beside it, outside its brackets",
+        "it points back to an earlier citation",
+      )
+}
+
+test "a loc. cit. doesn't point back into another file" {
+  expect not report_on([`\cite{AB}`, "Lemma 2 of loc. cit."]).contains("file1")
 }
