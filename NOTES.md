@@ -38,7 +38,7 @@
 1. My citation is updated only if the statement is unchanged, apart from spacing, reference numbers
    and a one-to-one renaming of symbols.
 2. Two results are never paired just because they share a number.
-3. Every citation of mine appears exactly once in the report.
+3. Every citation of mine, a "loc. cit." included, appears exactly once in the report.
 4. I'm warned wherever a statement's assumptions changed, even those it takes from another result.
 5. When the program can't tell which result is mine, it says so and doesn't guess.
 6. Nothing in my thesis changes but the updated citations, and my own files are never overwritten.
@@ -105,6 +105,13 @@ Citations
 - A citation with no note is of the paper as a whole, unless a result is named within about 60
   characters in its paragraph, or a number is joined to it, as in `\cite{key}, 2.4`. It's listed and
   left alone, even with `--new-key`.
+- The place of a "loc. cit." is that of its first letter, and it's shown as written, on one line,
+  through its last period. It changes no other entry, even one that names the same result.
+- Braces, a comment or a change of font may stand inside it, as in `\emph{ibid}.`. Without its
+  periods it isn't one, and nor is "ibidem".
+- For a "loc. cit.", a citing command is any that has "cite" in its name, balanced notes and an
+  argument in braces, even `\nocite` or one in a comment. It has my key if any of its keys is mine,
+  as in `\cite{other,key}` or `\cites{other}{key}`. `\myref{key}` isn't one, and nor is a `\bibitem`.
 
 Files
 - A copy keeps its path below the working folder. A file that's given by an absolute path, or one

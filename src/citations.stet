@@ -1,6 +1,8 @@
 // Finds the citations of one paper in a LaTeX file. The search is for the paper's key and not for
-// \cite, so a citation in a form that isn't understood is still found.
+// \cite, so a citation in a form that isn't understood is still found. A "loc. cit." is a citation
+// too, if it points back to a command that has the key.
 import scan
+import ./back_references { BackReference }
 import ./names { Mention, Name, Span, numbers_in }
 import ./numerals
 import ./tokens { word_set }
@@ -12,6 +14,7 @@ pub table Obstacle | message: Str {
   range            | "it cites a range, and the results inside it may have moved"
   other_text       | "its note holds more than the names of results"
   outside_note     | "a result is named beside it, outside its brackets"
+  points_back      | "it points back to an earlier citation"
 }
 
 pub data Citation {
@@ -19,6 +22,7 @@ pub data Citation {
   command: Span,
   line: Int,
   column: Int,
+  points_back: Bool = false,  // It's a "loc. cit.", whose words are both its key and its command.
   mentions: List<Mention> = [],
   results: List<Name> = [],
   ranges: List<(Name, Name)> = [],  // The first and the last result of each.
@@ -74,21 +78,48 @@ spec fn is_in_bibitem(text: [u8], at: Int) -> Bool {
   any start in 0..at { is_argument(text, at, "bibitem", start) }
 }
 
-// The citations are uses of the key, in order, and none is left out but for a `\bibitem`'s.
-pub spec fn are_all_uses(found: [Citation], text: [u8], key: [u8], until: Int) -> Bool {
+// A "loc. cit." begins at `at`, and the command that it points back to has the key.
+spec fn is_back_reference(
+  text: [u8],
+  key: [u8],
+  pointers: Map<Size, BackReference>,
+  at: Size,
+) -> Bool {
+  pointers.get(at) is some(pointer)
+    and any use in pointer.command.start..pointer.command.end { is_use(text, key, use) }
+}
+
+// The citations are uses of the key and what points back to them, in order, and none is left out
+// but for a `\bibitem`'s.
+pub spec fn are_all_citations(
+  found: [Citation],
+  text: [u8],
+  key: [u8],
+  pointers: Map<Size, BackReference>,
+  until: Size,
+) -> Bool {
   (every citation in found {
     citation.key.start < until
-      and citation.key.end == citation.key.start + key.size
-      and is_use(text, key, citation.key.start)
+      and if citation.points_back {
+        is_back_reference(text, key, pointers, citation.key.start)
+      } else {
+        citation.key.end == citation.key.start + key.size and is_use(text, key, citation.key.start)
+      }
   })
     and (every i in 0..found.size {
       every j in 0..i { found[j].key.start < found[i].key.start }
     })
     and every at in 0..until {
-      if is_use(text, key, at) and not is_in_bibitem(text, at) {
+      if (is_use(text, key, at) and not is_in_bibitem(text, at))
+          or is_back_reference(text, key, pointers, at) {
         any citation in found { citation.key.start == at }
       }
     }
+}
+
+// A "loc. cit." has no note, so there's nothing in it to update.
+pub spec fn is_left_alone(citation: Citation) -> Bool {
+  citation.results.is_empty() or citation.obstacle is not none
 }
 
 // Its results are what its mentions say in the text, one for each number and in the same order.
@@ -106,27 +137,66 @@ pub spec fn is_as_written(citation: Citation, text: [u8]) -> Bool {
 
 pub fn find(text: Str, key: Str) -> List<Citation> {
   require not key.is_empty()
-  claim are_all_uses(result, text, key, text.size)
-  claim every citation in result { is_as_written(citation, text) }
+  claim are_all_citations(result, text, key, back_references.find(text), text.size)
+  claim every citation in result {
+    is_as_written(citation, text) and if citation.points_back { is_left_alone(citation) }
+  }
 
   lines = scan.LineIndex.new(text)
-  var found = List<Citation>(), at: Size = 0
-  while text.bytes[at..].find_bytes(key) is some(offset) {
-    invariant at <= text.size and are_all_uses(found, text, key, at)
+  pointers = back_references.find(text)
+  var found = List<Citation>()
+  for at in 0..text.size {
+    invariant are_all_citations(found, text, key, pointers, at)
 
-    span = Span { start: at + offset, end: at + offset + key.size }
-    at = span.start + 1
-    if is_listed(text, span) and citation_at(text, span, lines) is some(citation) {
+    if is_use_at(text, key, at)
+        and citation_at(text, Span { start: at, end: at + key.size }, lines) is some(citation) {
       found.push(citation)
+    } else if pointers.get(at) is some(pointer) and has_use(text, key, pointer.command) {
+      found.push(pointing_back(text, Span { start: at, end: pointer.end }, lines))
     }
   }
 
   found
 }
 
+fn is_use_at(text: Str, key: Str, at: Size) -> Bool {
+  claim result == is_use(text, key, at)
+
+  names.has_at(text, at, key) and is_listed(text, Span { start: at, end: at + key.size })
+}
+
+fn has_use(text: Str, key: Str, part: Span) -> Bool {
+  claim result == any at in part.start..part.end { is_use(text, key, at) }
+
+  for at in part.start..part.end {
+    if is_use_at(text, key, at) { return true }
+  }
+
+  false
+}
+
+// Reads a "loc. cit." as if it were a citing command with no note.
+fn pointing_back(text: Str, words: Span, lines: scan.LineIndex) -> Citation {
+  claim result.key == words and result.points_back
+  claim is_as_written(result, text) and is_left_alone(result)
+
+  position = lines.position(words.start)
+  var citation = Citation {
+    key: words,
+    command: words,
+    line: position.line,
+    column: position.column,
+    points_back: true,
+  }
+
+  citation.read_surroundings(text)
+  if citation.names_a_result() { citation.obstacle = :points_back }
+  citation
+}
+
 fn citation_at(text: Str, key: Span, lines: scan.LineIndex) -> Citation? {
   claim if result is some(citation) {
-    citation.key == key and is_as_written(citation, text)
+    citation.key == key and not citation.points_back and is_as_written(citation, text)
   } else {
     is_in_bibitem(text, key.start)
   }
@@ -248,7 +318,7 @@ fn Citation.read(edit self, text: Str, command: Command) {
 
   if @results.is_empty() and words.is_empty() {
     @read_surroundings(text)
-    if not (@results.is_empty() and @bare_numbers.is_empty()) { @obstacle = :outside_note }
+    if @names_a_result() { @obstacle = :outside_note }
   } else if command.keys.of(text).trim() != @key.of(text) {
     @obstacle = :several_keys
   } else if @mentions.any(mention => mention.is_range) {
@@ -257,6 +327,8 @@ fn Citation.read(edit self, text: Str, command: Command) {
     @obstacle = :other_text
   }
 }
+
+fn Citation.names_a_result(self) -> Bool { not (@results.is_empty() and @bare_numbers.is_empty()) }
 
 const separators = ascii_set(" \t\r\n~,;&\{}()\\")
 const filler_words = word_set("see also and or cf e.g e g")

@@ -82,3 +82,43 @@ test "a bibitem hides only its own key" {
   expect found("\\bibitem[X]\{C}\n\n\\cite[Lemma 1]\{AB}") == ["Lemma 1"]
   expect found("\\bibitem[see \\cite\{AB}]\{C}") == [""]
 }
+
+test "a loc. cit. may have a comment, a thin space or a change of font in it" {
+  words = each("loc.% sic\n  cit.", "op.\u{2009}cit.", `loc.$\,$cit.`, `{\it op.\/} {\it cit}.`)
+  expect found("\\cite[Lemma 1]\{AB}, and Lemma 2 of {words}")
+    == ["Lemma 1", "Lemma 2 (points_back)"]
+}
+
+test "a citing command doesn't take in the text after it" {
+  text = each(
+    `\cite{AB} {ibid.}`,
+    `\cite{AB}[ibid.]`,
+    `\cites{AB}{C} {\em ibid.}`,
+    `\cite{AB} \cite ibid.`,
+  )
+  expect found(text) == ["", ""]
+}
+
+const pointing_scraps: List<Text> = [
+  "loc",
+  "op",
+  "cit",
+  "ibid",
+  ".",
+  "~",
+  "(",
+  "<",
+  "*",
+  "s",
+  "\u{a0}",
+]
+
+test "whatever surrounds it, a loc. cit. runs from a first letter to a period" (picks: List<u8>) {
+  set_time_limit(120s)
+  all = scraps + pointing_scraps + ["ibid.", "loc.", "cit."]
+  text = `\cite{AB}` + picks.map(pick => all[pick % all.size]).join("")
+  for citation in find(text, "AB").filter(each => each.points_back) {
+    words = citation.command.of(text)
+    expect words.ends_with(".") and ["loc", "op", "ibid"].any(word => words.starts_with(word))
+  }
+}

@@ -1,4 +1,5 @@
 // Decides what's done about each citation, and rewrites those that are safe to update.
+import ./back_references
 import ./citations { Citation }
 import ./comparison { Comparison }
 import ./names { Mention, Name, Span, numbers_in }
@@ -80,17 +81,19 @@ pub type Chapter {
   pub readonly items: List<Item>,
 }
 
-// The chapter has each use of the key in its text, as it's written, with the verdict on it.
+// The chapter has each citation in its text, as it's written, with the verdict on it.
 pub spec fn is_reviewed(chapter: Chapter, key: Str, compared: Comparison) -> Bool {
-  citations.are_all_uses(
+  citations.are_all_citations(
     chapter.items.map(item => item.citation),
     chapter.text,
     key,
+    back_references.find(chapter.text),
     chapter.text.size,
   )
     and every item in chapter.items {
       citations.is_as_written(item.citation, chapter.text)
         and item.verdict == judge(item.citation, compared)
+        and if item.citation.points_back { item.verdict is not :updated(_) }
     }
 }
 
