@@ -1,38 +1,14 @@
 # Notes
 
 ## Open questions about the spec
-- **Should "not compared" hold a citation back?** It doesn't, and what isn't compared may be
-  renumbered. So "Assume Conjecture B" may become "Conjecture D", or "Lemma 2.1a" "Lemma 2.1b", and
-  the exit code is 0. The alternative sends every statement that cites another work to you.
-- **Should every renaming be confirmed by hand?** `A_n` into `D_n`, `S_2` into `R_2`, `\mu_p` into
-  `\alpha_p` and `\ar[r]` into `\ar[l]` look like renamed variables. The citation is updated, and the
-  report shows the renaming.
-- **Which results behind a statement have to agree with each other?** Only its setups, assumptions,
-  hypotheses and conventions do. So a definition may go from its setup's `X` to its `Y` unnoticed, if
-  it doesn't refer to that setup. Comparing them all would hold back a statement whenever two
-  lemmas that it names rename `X` differently.
-- **Is a `%` in the middle of a line a comment?** It isn't, in case it's "100% of curves". So dropping
-  such a comment alters a statement, and a line that begins with "% of curves" isn't compared.
-- **How are statements and proofs marked, and how are citations supplied?** The spec doesn't say.
-  A paper is a text with LaTeX formulas and lines such as `## Theorem 2.3`, which give the number
-  as it's printed. The citations are the `\cite` commands in the thesis's own LaTeX files.
-- **What is a symbol?** Turning `\mathbb{Q}` into `\mathbb{C}`, or `GL_n` into `SL_n`, is one-to-one,
-  but it makes another theorem. So only variables can be renamed, and standard notation can't.
-- **Is an unchanged statement always updated?** The spec says "only when". "Under the assumptions of
-  Lemma 2.1" can keep its words while Lemma 2.1 gains an assumption, so such a citation is held back.
-- **Is a letter that can't be renamed one of "the symbols that keep their names"?** The `H` of `H^2`
-  may be the setup's divisor, and so may an `H` outside a formula, so they count. The price is that
-  `K_X` holds a citation back if its setup renames a field `K`.
-- **What if a statement's kind changed, and its symbols disagree with its setup's?** Then more than
-  its kind changed. It gets "ASSUMPTIONS MAY HAVE CHANGED" and the "unlike" lines, and the report
-  still names the new kind.
-- **What does "(1.1)" mean if no equation has that tag?** It may be Setup 1.1, or an equation that
-  isn't marked. It's taken for the result, and the report says so. The price is that an unmarked
-  equation may hold a citation back if an unrelated result has its number, in either version.
-- **Is "(2)" a statement's own part, or an equation?** If another marked statement has `\tag{2}`, it
-  counts as a reference to that, since a needless warning costs less than a missing one.
-- **Does rule 4 cover an equation in a proof?** A changed proof doesn't alter a result, so it doesn't.
-  A statement that assumes one is updated, and the report names the equation as "not compared".
+- **Should an "unlike" line stay when the setup is only held back by a standing assumption?** Those
+  lines are about unchanged results, and one that's under a changed convention isn't unchanged. So a
+  lemma that swapped its setup's `X` and `Y` is still held back, but the swap isn't pointed out.
+- **Should a `\nocite{other}`, or a `\cite{other}` in a comment, end what "loc. cit." means?** They
+  count as citing commands, like any other. They print nothing, so a "loc. cit." after one may still
+  be mine, and it's missed.
+- **Is the number in `\emph{ibid.}, 2.4` joined to it?** It isn't, just as for `\emph{\cite{key}}, 2.4`,
+  so that's listed as the paper as a whole. `ibid., 2.4` and `\emph{ibid.}, Lemma 2.4` are read.
 
 ## Rules that must always hold
 1. My citation is updated only if the statement is unchanged, apart from spacing, reference numbers
@@ -51,6 +27,10 @@
 
 ## Other rules
 Statements
+- A paper is a text with LaTeX formulas and marks such as `## Theorem 2.3`, and the citations are
+  read from the thesis's own LaTeX files.
+- Only variables can be renamed, and standard notation can't: `\mathbb{Q}` into `\mathbb{C}`, or
+  `GL_n` into `SL_n`, is a change. A renaming needs no confirming.
 - A symbol is a Latin or Greek letter in a formula, perhaps in a font such as `\mathcal`. `X'` is the
   symbol `X` and a prime, so turning it into `Y` is a change.
 - These can't be renamed: a letter in `\mathbb`, `\mathbf` or `\mathrm`; a macro; `\mathcal{O}`;
@@ -59,6 +39,13 @@ Statements
   src/notation.stet has the lists.
 - Nor can a word in a formula, such as `lct` or the `red` of `X_{red}`. That's three letters in a row,
   or a script of two, if two of them never stand alone. Lists such as `ij` and `xyz` aren't words.
+- A letter that can't be renamed, or that's outside a formula, is one of "the symbols that keep
+  their names".
+- Of the results behind a statement, only its setups, assumptions, hypotheses and conventions have to
+  agree with each other.
+- If a statement's kind changed and its symbols disagree with its setup's, more than its kind
+  changed. It gets "ASSUMPTIONS MAY HAVE CHANGED" and the "unlike" lines, and its new kind is named.
+- A statement that keeps its words is held back if a result that it refers to isn't unchanged.
 - Spacing includes line breaks, LaTeX's spacing commands, inline against displayed formulas, and
   braces around one symbol. Punctuation, capitals, a title, and `\le` against `\leq` are changes.
 - In a paper, `%` begins a comment only at the start or the end of a line.
@@ -68,7 +55,10 @@ Statements
 - Any other number with a period is taken for the result that has it, unless it follows a sign such
   as `=`, `<` or `\S`, or ends a bracket as in `[KM, 2.34]`. So is a plain number in a list after a
   kind's word, so "by Lemma 2, 3 divides n" refers to Lemma 3 too, if there's one.
-- A reference to something that isn't marked doesn't hold a citation back.
+- "Not compared" holds nothing back, and what isn't compared may be renumbered. That goes for anything
+  that isn't marked, and for an equation in a proof, which rule 4 doesn't cover.
+- If no equation has the tag, "(1.1)" is taken for the result with that number. A plain "(2)" refers
+  to another marked statement that has `\tag{2}`, even if it may be the statement's own part.
 - A reference to an equation is one to the whole statement that has it, so any change there holds
   the citation back. So does referring to another equation of that statement.
 - A statement's own tag comes first. A tag that several others have refers to them all, and a range
