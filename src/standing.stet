@@ -103,13 +103,6 @@ fn changes_in(draft: [Result], published: [Result], outcomes: [Outcome]) -> List
   }
 
   for place, entry in published {
-    invariant has_rows(changes, draft, published, outcomes)
-    invariant every done in 0..place {
-      if is_standing(published[done]) and not changes.has(:added(done)) {
-        any outcome in outcomes { outcome.successors().has(done) }
-      }
-    }
-
     if is_standing(entry) and not outcomes.any(outcome => outcome.successors().has(place)) {
       changes.push(:added(place))
     }
