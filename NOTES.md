@@ -7,8 +7,9 @@
 - **Should a `\nocite{other}`, or a `\cite{other}` in a comment, end what "loc. cit." means?** They
   count as citing commands, like any other. They print nothing, so a "loc. cit." after one may still
   be mine, and it's missed.
-- **Is the number in `\emph{ibid.}, 2.4` joined to it?** It isn't, just as for `\emph{\cite{key}}, 2.4`,
-  so that's listed as the paper as a whole. `ibid., 2.4` and `\emph{ibid.}, Lemma 2.4` are read.
+- **Is the number in `\emph{ibid.}, 2.4` joined to it?** It isn't, just as for `\emph{\cite{key}},
+  2.4`, so that's listed as the paper as a whole. `ibid., 2.4` and `\emph{ibid.}, Lemma 2.4` are
+  read.
 
 ## Rules that must always hold
 1. My citation is updated only if the statement is unchanged, apart from spacing, reference numbers
@@ -20,8 +21,8 @@
 6. Nothing in my thesis changes but the updated citations, and my own files are never overwritten.
 7. My citation is updated only if its statement's symbols are renamed in agreement with every marked
    result that it refers to, directly or through others.
-8. A statement that was altered, split or merged is never shown without a word about its assumptions,
-   unless only its kind changed.
+8. A statement that was altered, split or merged is never shown without a word about its
+assumptions, unless only its kind changed.
 9. My citation is never updated automatically if, in either version, a changed convention,
    assumption, hypothesis or setup reaches its result.
 
@@ -31,18 +32,19 @@ Statements
   read from the thesis's own LaTeX files.
 - Only variables can be renamed, and standard notation can't: `\mathbb{Q}` into `\mathbb{C}`, or
   `GL_n` into `SL_n`, is a change. A renaming needs no confirming.
-- A symbol is a Latin or Greek letter in a formula, perhaps in a font such as `\mathcal`. `X'` is the
-  symbol `X` and a prime, so turning it into `Y` is a change.
+- A symbol is a Latin or Greek letter in a formula, perhaps in a font such as `\mathcal`. `X'` is
+  the symbol `X` and a prime, so turning it into `Y` is a change.
 - These can't be renamed: a letter in `\mathbb`, `\mathbf` or `\mathrm`; a macro; `\mathcal{O}`;
   standard notation such as `H^i`, `K_X`, `\pi_1`, `p_g`, `c_2(X)` or `GL`; and a letter that the
   statement also uses outside a formula, unless it reads as an article, a label, "i.e." or "e.g.".
   src/notation.stet has the lists.
-- Nor can a word in a formula, such as `lct` or the `red` of `X_{red}`. That's three letters in a row,
-  or a script of two, if two of them never stand alone. Lists such as `ij` and `xyz` aren't words.
+- Nor can a word in a formula, such as `lct` or the `red` of `X_{red}`. That's three letters in a
+  row, or a script of two, if two of them never stand alone. Lists such as `ij` and `xyz` aren't
+  words.
 - A letter that can't be renamed, or that's outside a formula, is one of "the symbols that keep
   their names".
-- Of the results behind a statement, only its setups, assumptions, hypotheses and conventions have to
-  agree with each other.
+- Of the results behind a statement, only its setups, assumptions, hypotheses and conventions have
+  to agree with each other.
 - If a statement's kind changed and its symbols disagree with its setup's, more than its kind
   changed. It gets "ASSUMPTIONS MAY HAVE CHANGED" and the "unlike" lines, and its new kind is named.
 - A statement that keeps its words is held back if a result that it refers to isn't unchanged.
@@ -55,8 +57,8 @@ Statements
 - Any other number with a period is taken for the result that has it, unless it follows a sign such
   as `=`, `<` or `\S`, or ends a bracket as in `[KM, 2.34]`. So is a plain number in a list after a
   kind's word, so "by Lemma 2, 3 divides n" refers to Lemma 3 too, if there's one.
-- "Not compared" holds nothing back, and what isn't compared may be renumbered. That goes for anything
-  that isn't marked, and for an equation in a proof, which rule 4 doesn't cover.
+- "Not compared" holds nothing back, and what isn't compared may be renumbered. That goes for
+  anything that isn't marked, and for an equation in a proof, which rule 4 doesn't cover.
 - If no equation has the tag, "(1.1)" is taken for the result with that number. A plain "(2)" refers
   to another marked statement that has `\tag{2}`, even if it may be the statement's own part.
 - A reference to an equation is one to the whole statement that has it, so any change there holds
@@ -101,7 +103,8 @@ Citations
   periods it isn't one, and nor is "ibidem".
 - For a "loc. cit.", a citing command is any that has "cite" in its name, balanced notes and an
   argument in braces, even `\nocite` or one in a comment. It has my key if any of its keys is mine,
-  as in `\cite{other,key}` or `\cites{other}{key}`. `\myref{key}` isn't one, and nor is a `\bibitem`.
+  as in `\cite{other,key}` or `\cites{other}{key}`. `\myref{key}` isn't one, and nor is a
+  `\bibitem`.
 
 Files
 - A copy keeps its path below the working folder. A file that's given by an absolute path, or one
