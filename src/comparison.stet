@@ -51,7 +51,8 @@ pub type Comparison {
   // An unchanged result is under nothing. And whatever is under nothing is only reached by standing
   // assumptions that are unchanged on their own.
   claim @under.size == @outcomes.size and every at, outcome in @outcomes {
-    if outcome is :unchanged(_) { @under[at].is_empty() and @on_their_own.get(at) == outcome }
+    (if outcome is :unchanged(_) { @under[at].is_empty() })
+      and (outcome is :undermined(_) | :overruled(_) or @on_their_own.get(at) == outcome)
   }
   claim standing.misses_none(@under, @draft.results, @published.results, @on_their_own)
   claim holds_up(@draft, @published, @on_their_own, @draft.references())
