@@ -1,30 +1,32 @@
 # Notes
 
 ## Open questions about the spec
-- **Should an "unlike" line stay when the setup is only held back by a standing assumption?** Those
-  lines are about unchanged results, and one that's under a changed convention isn't unchanged. So a
-  lemma that swapped its setup's `X` and `Y` is still held back, but the swap isn't pointed out.
-- **Should a `\nocite{other}`, or a `\cite{other}` in a comment, end what "loc. cit." means?** They
-  count as citing commands, like any other. They print nothing, so a "loc. cit." after one may still
-  be mine, and it's missed.
-- **Is the number in `\emph{ibid.}, 2.4` joined to it?** It isn't, just as for `\emph{\cite{key}},
-  2.4`, so that's listed as the paper as a whole. `ibid., 2.4` and `\emph{ibid.}, Lemma 2.4` are
-  read.
+- **Should an entry wait for what only its published statement refers to?** It waits for what the
+  draft refers to, as the ticket says. So if "by Lemma 5" was added, accepting that wording updates
+  the citation, even if Lemma 5 is new, or changed and has no entry. A new assumption that refers to
+  a changed definition doesn't wait for it either.
+- **Should an entry lapse when it gains an "unlike" line?** Only its "draft" and "published" lines
+  count. So it stays accepted if a later version swaps the letters of a setup that it refers to,
+  since that setup is still unchanged.
 
 ## Rules that must always hold
 1. My citation is updated only if the statement is unchanged, apart from spacing, reference numbers
-   and a one-to-one renaming of symbols.
+   and a one-to-one renaming of symbols, or I accepted it.
 2. Two results are never paired just because they share a number.
 3. Every citation of mine, a "loc. cit." included, appears exactly once in the report.
 4. I'm warned wherever a statement's assumptions changed, even those it takes from another result.
+   Once I accept a standing assumption, only its own row and what refers to it warn of it.
 5. When the program can't tell which result is mine, it says so and doesn't guess.
 6. Nothing in my thesis changes but the updated citations, and my own files are never overwritten.
 7. My citation is updated only if its statement's symbols are renamed in agreement with every marked
-   result that it refers to, directly or through others.
+   result that it refers to, directly or through others, or I accepted it.
 8. A statement that was altered, split or merged is never shown without a word about its
-assumptions, unless only its kind changed.
+   assumptions, unless only its kind changed.
 9. My citation is never updated automatically if, in either version, a changed convention,
-   assumption, hypothesis or setup reaches its result.
+   assumption, hypothesis or setup that I haven't accepted reaches its result.
+10. My citation is updated only if its result, and all that it refers to or is under, is unchanged
+    or was accepted by me as it now reads.
+11. An acceptance never changes which results are paired.
 
 ## Other rules
 Statements
@@ -79,6 +81,21 @@ Standing assumptions
 - A result that names itself isn't thereby "ALTERED through a result that it refers to".
 - The "under" lines end an entry: the draft's in order, then the new ones in order, but for those
   that a "the draft refers to" line gives. A removed or unclear result has none.
+- The "unlike" lines are those that there would be without the standing rule.
+
+Acceptances
+- A heading's arrow is `→`, and a comma or "or" stands between the names after it. A kind and a part
+  are read as in a citation, so `Thm. 2.3 (ii)` repeats `Theorem 2.3(ii)`. The report shows the
+  heading as I wrote it.
+- A heading that begins with "published" has no arrow, and covers no citation. It's `not needed` if
+  that result is now the pair of an unchanged one.
+- A "draft" line begins with `draft:`, and a "published" line with that word, a name and a colon.
+  They have to be in the report's order. Only the spaces at their ends may differ.
+- A row that has a standing assumption in either version counts as one. Choosing one of its pieces
+  or candidates accepts them all, but each of two that were merged needs its own entry.
+- A part from my right side is written with no spaces, as in `Lemma~1.1(b)`.
+- No entry covers a citation with a loose `e` or `g` in its note, as in `Lemma 1.2(d) and (e)`. That
+  may be a part, though it's otherwise read as half of "e.g.".
 
 Pairing
 - Two results are paired only if their statements are alike, and the pair clearly beats every rival
@@ -102,9 +119,11 @@ Citations
 - Braces, a comment or a change of font may stand inside it, as in `\emph{ibid}.`. Without its
   periods it isn't one, and nor is "ibidem".
 - For a "loc. cit.", a citing command is any that has "cite" in its name, balanced notes and an
-  argument in braces, even `\nocite` or one in a comment. It has my key if any of its keys is mine,
-  as in `\cite{other,key}` or `\cites{other}{key}`. `\myref{key}` isn't one, and nor is a
-  `\bibitem`.
+  argument in braces. It has my key if any of its keys is mine, as in `\cite{other,key}` or
+  `\cites{other}{key}`. `\myref{key}` isn't one, and nor is a `\bibitem`.
+- A "loc. cit." looks back past a `\nocite` or a commented-out command, unless that has my key. A
+  command is commented out if a `%`, other than `\%`, comes before it on its line.
+- The number in `\emph{ibid.}, 2.4` isn't joined to it, so that's of the paper as a whole.
 
 Files
 - A copy keeps its path below the working folder. A file that's given by an absolute path, or one
