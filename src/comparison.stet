@@ -483,13 +483,14 @@ fn have_same_items(ours: [(Size, Size?)], theirs: [(Size, Size?)]) -> Bool {
 pub data Disagreement { ours: Size, theirs: Size, renames: List<Rename> }
 
 // Returns those of the statement at `at`, in the draft's order, and then those of its assumptions.
+// What a result is under makes no difference here.
 pub fn Comparison.disagreements(self, at: Size) -> List<Disagreement> {
   own = @conflicts[at].map(other => (at, other))
   behind = @clashes[at]
-    .filter(clash => clash.first < clash.second and @outcomes[clash.second] is :unchanged(_))
+    .filter(clash => clash.first < clash.second and @on_their_own[clash.second] is :unchanged(_))
     .map(clash => (clash.second, clash.first))
   (own + behind)
-    .filter(((_, theirs)) => @outcomes[theirs] is :unchanged(_))
+    .filter(((_, theirs)) => @on_their_own[theirs] is :unchanged(_))
     .map(((ours, theirs)) => {
       renames = @renamings[ours].filter(rename => rename.disagrees_with(@renamings[theirs]))
       Disagreement { ours, theirs, renames }

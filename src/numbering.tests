@@ -171,6 +171,20 @@ test "two assumptions that disagree with each other get a line" {
   }
 }
 
+test "a changed convention hides no line about symbols that disagree" {
+  before = `
+    ## Setup 1 Let $f$ be a finite morphism from $X$ onto $Y$.
+    ## Assumption 2 The variety $Y$ is smooth.
+    ## Lemma 3 Take Setup 1 and Assumption 2. Then the map $g$ is flat.
+    `
+  after = before.replace("$Y$ is", "$X$ is").replace("$g$", "$f$")
+  expect details(compared(before, "{after}\n## Convention 4 Flips end."), 2).ends_with(
+    "  unlike Setup 1, it has g as f\n"
+      + "  unlike Setup 1, Assumption 2 has Y as X\n"
+      + "  under published Convention 4: new\n"
+  )
+}
+
 // One of five statements. The draft has them in order, and the published paper in order of `rank`.
 type Plan { kind: Kind, new_kind: Kind?, career: Career, rank: u8, refers_to: Slot? }
 type Career = kept | also_kept | reworded | dropped | added
