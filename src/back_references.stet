@@ -1,16 +1,21 @@
 // Finds each "loc. cit.", "op. cit." and "ibid." in a LaTeX file, and the command that it points
 // back to, whichever work that cites.
+import ./citations
 import ./names { Span, letters }
 
 // `end` is just after its last period.
 pub data BackReference { end: Size, command: Span }
 
-// Returns those that are outside every citing command and after one, by where they begin.
-pub fn find(text: [u8]) -> Map<Size, BackReference> {
+// Returns those that are outside every citing command and after one, by where they begin. They look
+// back past a command that prints nothing, unless it has the key.
+pub fn find(text: Str, key: Str) -> Map<Size, BackReference> {
+  is_commented = comment_flags(text)
   var found = Map<Size, BackReference>(), last: Span? = none, at: Size = 0
   while at < text.size {
     if citing_command_end(text, at) is some(end) {
-      last = Span { start: at, end }
+      command = Span { start: at, end }
+      is_silent = is_commented[at] or names.has_at(text, at, `\nocite`)
+      if not is_silent or citations.has_use(text, key, command) { last = command }
       at = end
     } else if last is some(command) and words_end(text, at) is some(end) {
       found[at] = BackReference { end, command }
@@ -21,6 +26,18 @@ pub fn find(text: [u8]) -> Map<Size, BackReference> {
   }
 
   found
+}
+
+// Returns whether each byte is in a comment.
+fn comment_flags(text: [u8]) -> List<Bool> {
+  var flags = List<Bool>(), is_comment = false, is_escaped = false
+  for byte in text {
+    is_comment = byte != '\n' and (is_comment or (byte == '%' and not is_escaped))
+    is_escaped = byte == '\\' and not is_escaped
+    flags.push(is_comment)
+  }
+
+  flags
 }
 
 // Returns the end of the word, the command's name or the byte at `at`. Stepping by these passes

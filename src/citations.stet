@@ -137,13 +137,13 @@ pub spec fn is_as_written(citation: Citation, text: [u8]) -> Bool {
 
 pub fn find(text: Str, key: Str) -> List<Citation> {
   require not key.is_empty()
-  claim are_all_citations(result, text, key, back_references.find(text), text.size)
+  claim are_all_citations(result, text, key, back_references.find(text, key), text.size)
   claim every citation in result {
     is_as_written(citation, text) and if citation.points_back { is_left_alone(citation) }
   }
 
   lines = scan.LineIndex.new(text)
-  pointers = back_references.find(text)
+  pointers = back_references.find(text, key)
   var found = List<Citation>()
   for at in 0..text.size {
     invariant are_all_citations(found, text, key, pointers, at)
@@ -165,7 +165,7 @@ fn is_use_at(text: Str, key: Str, at: Size) -> Bool {
   names.has_at(text, at, key) and is_listed(text, Span { start: at, end: at + key.size })
 }
 
-fn has_use(text: Str, key: Str, part: Span) -> Bool {
+pub fn has_use(text: Str, key: Str, part: Span) -> Bool {
   claim result == any at in part.start..part.end { is_use(text, key, at) }
 
   for at in part.start..part.end {

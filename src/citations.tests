@@ -99,6 +99,26 @@ test "a citing command doesn't take in the text after it" {
   expect found(text) == ["", ""]
 }
 
+test "a loc. cit. looks back past a command that prints nothing" {
+  silent = each(
+    `\nocite{C}`,
+    `\nocite{*}`,
+    `% \cite{C} and \cite{D}`,
+    `\\% \cite{C}`,
+    "% \\cite\{C,\n% D} \\cite\{E}",
+  )
+  expect found("\\cite\{AB} {silent}\n\nLemma 2 of loc. cit.") == ["", "Lemma 2 (points_back)"]
+  expect found("\\cite\{F} {silent}\n\nLemma 2 of loc. cit.") == []
+}
+
+test "it doesn't look past one that has my key, or one that's only near a comment" {
+  mine = each(`\nocite{C,AB}`, `% \cite{AB}`)
+  expect found("\\cite\{C} {mine}\n\nLemma 2 of loc. cit.") == ["", "Lemma 2 (points_back)"]
+  for printed in [`100\% \cite{C}`, "% sic\r\n\\cite\{C}", `\cite{C} % sic`, `\notecite{C}`] {
+    expect found("\\cite\{AB} {printed}\n\nLemma 2 of loc. cit.") == [""]
+  }
+}
+
 const pointing_scraps: List<Text> = [
   "loc",
   "op",

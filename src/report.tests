@@ -143,6 +143,9 @@ table Piece   | text: Str                           | has_key: Bool? {
   with_ibid   | `\cite[{[}ibid.{]}]{AB}`            | true
   other       | `\textcite[loc. cit.]{C}`           | false
   longer_key  | `\cite{ABC}`                        | false
+  unprinted   | `\nocite{C}`                        | none
+  my_nocite   | `\nocite{AB}`                       | true
+  comment     | "%"                                 | none
   label       | `\label{AB}`                        | none
   bibitem     | `\bibitem{C}`                       | none
   macros      | `\ibid. \loccit \op. cit.`          | none
@@ -176,7 +179,8 @@ test "a loc. cit. is a citation exactly if my key was cited last, and disturbs n
   for passage in passages {
     match passage {
       :piece(piece) => {
-        is_mine = piece.has_key else is_mine
+        is_commented = (text.cut_last('\n').1 else text).has('%')
+        if piece.has_key is some(has_key) and (has_key or not is_commented) { is_mine = has_key }
         text.add("{piece.text} ")
         without.add("{piece.text} ")
       }

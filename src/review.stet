@@ -87,7 +87,7 @@ pub spec fn is_reviewed(chapter: Chapter, key: Str, compared: Comparison) -> Boo
     chapter.items.map(item => item.citation),
     chapter.text,
     key,
-    back_references.find(chapter.text),
+    back_references.find(chapter.text, key),
     chapter.text.size,
   )
     and every item in chapter.items {
