@@ -610,6 +610,9 @@ test "a new assumption holds back just the results after it" with scenarios {
       published Lemma 2.2: Let $S$ be a del Pezzo surface. Then the irregularity of $S$ vanishes.
       under published Assumption 2.1: new
 
+    published Assumption 2.1: new
+      published Assumption 2.1: From now on, the characteristic is odd.
+
     Citations of results that were split, altered or removed (1)
     ============================================================
     thesis.tex:2:22: \cite[Lemma~1.2]{old}
@@ -669,6 +672,9 @@ test "an altered result is warned of a removed hypothesis and a new convention" 
 
     Lemma 1.3: REMOVED, or rewritten past recognition
       draft: Every pencil has finitely many reducible members.
+
+    published Convention 1.2: new
+      published Convention 1.2: All schemes will be noetherian.
     `
   expect_report(before, after, printed)
 }

@@ -5,6 +5,7 @@ import ./changes
 import ./comparison { Comparison }
 import ./paper { Paper, Result }
 import ./sameness
+import ./standing
 
 // The text has one of the three words about assumptions.
 spec fn mentions_assumptions(text: [u8]) -> Bool {
@@ -193,7 +194,8 @@ fn unmarked_references(entry: Result) -> Text {
 
 pub fn one_line(text: Str) -> Text { printf.replace_control_chars(text.words().list().join(" ")) }
 
-// Shows every statement that isn't unchanged, whether or not it's cited.
+// Shows every statement that isn't unchanged, whether or not it's cited, and then each new standing
+// assumption.
 pub fn changed_statements(compared: Comparison) -> Text {
   claim every at, outcome in compared.outcomes {
     if outcome is not :unchanged(_) { result.contains(fate(compared, at)) }
@@ -211,8 +213,18 @@ pub fn changed_statements(compared: Comparison) -> Text {
     }
   }
 
+  for place, entry in compared.published.results {
+    if standing.is_new(compared.published.results, compared.outcomes, place) {
+      if not shown.is_empty() { shown.add("\n") }
+      name = published_name(entry)
+      shown.add("{name}: new\n  {name}: {one_line(entry.text)}\n")
+    }
+  }
+
   heading("Changed statements") + if shown.is_empty() { "None.\n" } else { shown }
 }
+
+pub fn published_name(entry: Result) -> Text { "published {entry.name.title()}" }
 
 fn details(compared: Comparison, at: Size) -> Text {
   before = compared.draft.results[at]
@@ -225,7 +237,7 @@ fn details(compared: Comparison, at: Size) -> Text {
   var text = "  draft: {one_line(changes.marked(before.text, before.statement, is_lost))}\n"
   for index, entry in after {
     marked = changes.marked(entry.text, entry.statement, found[index].added)
-    text.add("  published {entry.name.title()}: {one_line(marked)}\n")
+    text.add("  {published_name(entry)}: {one_line(marked)}\n")
   }
 
   var listed = List<Size>()
@@ -250,7 +262,7 @@ fn details(compared: Comparison, at: Size) -> Text {
     match change {
       :drafted(other) => if not listed.has(other) { text.add("  under {fate(compared, other)}\n") }
       :added(place) =>
-        text.add("  under published {compared.published.results[place].name.title()}: new\n")
+        text.add("  under {published_name(compared.published.results[place])}: new\n")
     }
   }
 

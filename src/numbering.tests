@@ -344,3 +344,13 @@ test "an unclear assumption reaches from each candidate, and is itself shown as 
   )
   expect not details(both, 1).contains("under")
 }
+
+test "each new standing assumption is shown in order, even if it reaches nothing" {
+  lemma = "## Lemma 1 Tori are affine."
+  added =
+    "## Setup 3 \\label\{s} Flips\n  end.\n## Remark 4 Conics split.\n## Hypothesis 2 {noetherian}"
+  expect changed_statements(compared(lemma, "{lemma}\n{added}"))
+    == heading("Changed statements")
+      + "published Setup 3: new\n  published Setup 3: Flips end.\n\n"
+      + "published Hypothesis 2: new\n  published Hypothesis 2: {noetherian}\n"
+}

@@ -102,13 +102,16 @@ fn changes_in(draft: [Result], published: [Result], outcomes: [Outcome]) -> List
     }
   }
 
-  for place, entry in published {
-    if is_standing(entry) and not outcomes.any(outcome => outcome.successors().has(place)) {
-      changes.push(:added(place))
-    }
+  for place in 0..published.size {
+    if is_new(published, outcomes, place) { changes.push(:added(place)) }
   }
 
   changes
+}
+
+// Whether the published result at `place` is a standing assumption that comes from no draft result.
+pub fn is_new(published: [Result], outcomes: [Outcome], place: Size) -> Bool {
+  is_standing(published[place]) and not outcomes.any(outcome => outcome.successors().has(place))
 }
 
 fn is_standing(entry: Result) -> Bool { entry.name.kind.family == "assumption" }
