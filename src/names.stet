@@ -25,6 +25,9 @@ pub data Name { kind: Kind, number: Text }
 
 pub fn Name.title(self) -> Text { "{@kind.title} {@number}" }
 
+// A result, or a part of one. The part is written like "(a)(2)", and is empty for the whole.
+pub data Locator { name: Name, part: Text = "" }
+
 // A range of bytes in some text.
 pub data Span { start: Size, end: Size }
 
@@ -124,6 +127,19 @@ pub fn skip_parts(text: Str, at: Size) -> Size {
     if not is_part or not has_at(text, close, ")") { return end }
     end = close + 1
   }
+}
+
+// Returns the parts that follow a number at `at`, without their spacing.
+pub fn part_at(text: Str, at: Size) -> Text {
+  var part = "", done = at
+  end = skip_parts(text, at)
+  while done < end {
+    open = skip_spaces(text, done)
+    done = open + text.bytes[open..].find_or_end(')') + 1
+    part.add(text[open..done])
+  }
+
+  part
 }
 
 const part_digits = ascii_set("ivx0123456789")
