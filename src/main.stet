@@ -1,8 +1,10 @@
 import cli
 import io
 import system
+import ./acceptances
 import ./comparison { Comparison }
 import ./copies
+import ./entries { Entry }
 import ./numbering
 import ./paper { Paper }
 import ./report
@@ -14,9 +16,10 @@ data Options {
   draft: cli.File,
   published: cli.File,
   thesis: List<cli.File>,
-  key: BibKey?,      // the key by which the thesis cites the draft
-  new_key: BibKey?,  // give the updated citations this key
-  out: cli.File?,    // write the updated thesis into this folder
+  key: BibKey?,       // the key by which the thesis cites the draft
+  new_key: BibKey?,   // give the updated citations this key
+  out: cli.File?,     // write the updated thesis into this folder
+  accept: cli.File?,  // accept the entries of "Changed statements" that are pasted into this file
 }
   where thesis.is_empty() == (key is none), "give both the thesis's files and --key, or neither",
     key is not none or (out is none and new_key is none), "--out and --new-key need a thesis"
@@ -27,7 +30,8 @@ Options is cli.Cli {
   thesis as "THESIS",
   key as "--key KEY",
   new_key as "--new-key KEY",
-  out as "--out DIR"
+  out as "--out DIR",
+  accept as "--accept FILE"
 }
 
 type BibKey = Text where is_key(it), "expected one bibliography key"
@@ -47,6 +51,11 @@ fn read_text(file: cli.File) -> Text {
 fn read_paper(file: cli.File) -> Paper {
   text = read_text(file)
   paper.read(text) catch e { fail Failure { message: "{file}:{e.line}: {e.message}" } }
+}
+
+fn read_entries(file: cli.File) -> List<Entry> {
+  text = read_text(file)
+  entries.read(text) catch e { fail Failure { message: "{file}:{e.line}: {e.message}" } }
 }
 
 fn read_thesis(files: [cli.File], key: Str, compared: Comparison) -> List<Chapter> {
@@ -97,7 +106,7 @@ fn write_copies(out: cli.File, chapters: [Chapter], key: Str) {
   }
 }
 
-// Returns whether any citation needs the author's attention.
+// Returns whether any citation or acceptance needs the author's attention.
 fn run(options: Options) -> Bool {
   claim if succeeds { io.write_stdout.calls.size == 1 }
 
@@ -127,6 +136,12 @@ fn run(options: Options) -> Bool {
   compared = comparison.compare(read_paper(options.draft), read_paper(options.published))
   var text = "{numbering.table_of(compared)}\n{numbering.changed_statements(compared)}"
   var needs_attention = false
+  if options.accept is some(file) {
+    decisions = acceptances.decide(read_entries(file), compared)
+    text.add(acceptances.section("{file}", decisions, compared))
+    needs_attention = decisions.any(decision => decision.needs_attention())
+  }
+
   if options.key is some(key) {
     chapters = read_thesis(options.thesis, key, compared)
     new_key = options.new_key else key
@@ -138,8 +153,8 @@ fn run(options: Options) -> Bool {
       text.add("\nThis is a preview. To write the updated thesis, give --out DIR.\n")
     }
 
-    needs_attention =
-      chapters.any(chapter => chapter.items.any(item => report.needs_attention(item)))
+    needs_attention = needs_attention
+      or chapters.any(chapter => chapter.items.any(item => report.needs_attention(item)))
   }
 
   io.write_stdout(text) catch e { fail Failure { message: "the report is incomplete: {e}" } }

@@ -258,6 +258,7 @@ fn details(compared: Comparison, at: Size) -> Text {
     }
   }
 
+  if compared.outcomes[at] is :unclear(_) | :removed { return text }
   for change in compared.under[at] {
     match change {
       :drafted(other) => if not listed.has(other) { text.add("  under {fate(compared, other)}\n") }

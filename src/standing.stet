@@ -41,14 +41,12 @@ pub spec fn misses_none(
   outcomes: [Outcome],
 ) -> Bool {
   found.size == outcomes.size and every at, changes in found {
-    if changes.is_empty() and outcomes[at] is not :unclear(_) | :removed {
-      is_clear(draft, published, outcomes, at)
-    }
+    if changes.is_empty() { is_clear(draft, published, outcomes, at) }
   }
 }
 
 // Returns what each of the draft's results is under: the draft's in order, and then the new ones.
-// One that's removed or unclear is under none.
+// One that's removed or unclear is under whatever reaches it or any candidate.
 pub fn under(draft: [Result], published: [Result], outcomes: [Outcome]) -> List<List<Change>> {
   require draft.size == outcomes.size
   claim misses_none(result, draft, published, outcomes)
@@ -56,7 +54,6 @@ pub fn under(draft: [Result], published: [Result], outcomes: [Outcome]) -> List<
   places = outcomes.map(outcome => outcome.successors())
   changes = changes_in(draft, published, outcomes)
   List.filled_by(outcomes.size, at => {
-    if outcomes[at] is :unclear(_) | :removed { return List<Change>() }
     changes.filter(change => match change {
       :drafted(other) => other != at
         and (reaches(draft, other, [at])

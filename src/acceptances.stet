@@ -1,0 +1,130 @@
+// Decides which of the author's entries are accepted.
+import ./chains
+import ./comparison { Comparison }
+import ./entries { Entry, without_marks }
+import ./numbering { one_line, published_name }
+import ./paper { Result }
+import ./standing { Change }
+
+pub type State = not_needed | lapsed | waits(List<Change>) | accepted
+
+pub data Decision { entry: Entry, state: State }
+
+pub fn Decision.needs_attention(self) -> Bool { @state is :lapsed | :waits(_) }
+
+pub fn decide(pasted: [Entry], compared: Comparison) -> List<Decision> {
+  rows = pasted.map(entry => current_row(entry, compared))
+  var is_open = List.filled_by(row_count(compared), row => is_changed(compared, row))
+  for at, entry in pasted {
+    if rows[at] is some(row) and entry.left.part.is_empty() { is_open[row] = false }
+  }
+
+  links = dependencies(compared)
+  List.filled_by(pasted.size, at => {
+    entry = pasted[at]
+    if is_unchanged(entry, compared) { return Decision { entry, state: :not_needed } }
+    row = rows[at] else return Decision { entry, state: :lapsed }
+    awaited = open_behind(links, is_open, row).map(other => change_in(compared, other))
+    Decision { entry, state: if awaited.is_empty() { :accepted } else { :waits(awaited) } }
+  })
+}
+
+// The rows here are the draft's results, and then the published ones. Of those, only a new standing
+// assumption can have an entry or be waited for.
+fn row_count(compared: Comparison) -> Size {
+  compared.draft.results.size + compared.published.results.size
+}
+
+fn row_of(compared: Comparison, change: Change) -> Size {
+  match change {
+    :drafted(at) => at
+    :added(place) => compared.draft.results.size + place
+  }
+}
+
+fn change_in(compared: Comparison, row: Size) -> Change {
+  drafted = compared.draft.results.size
+  if row < drafted { :drafted(row) } else { :added(row - drafted) }
+}
+
+fn is_changed(compared: Comparison, row: Size) -> Bool {
+  compared.on_their_own.get(row) is not some(:unchanged(_))
+}
+
+// Returns what each row refers to in the draft, or is under.
+fn dependencies(compared: Comparison) -> List<List<Size>> {
+  List.filled_by(row_count(compared), row => {
+    entry = compared.draft.results.get(row) else return List<Size>()
+    entry.targets() + compared.under[row].map(change => row_of(compared, change))
+  })
+}
+
+// Returns the other open rows that a row leads to, in order.
+fn open_behind(links: [List<Size>], is_open: [Bool], row: Size) -> List<Size> {
+  var found = List<Size>()
+  for other, is_behind in chains.reached(links, row) {
+    if is_behind and is_open[other] and other != row { found.push(other) }
+  }
+
+  found
+}
+
+// Whether the table's row for the entry's result says "unchanged".
+fn is_unchanged(entry: Entry, compared: Comparison) -> Bool {
+  if entry.is_published {
+    compared.published.find(entry.left.name) is some(place)
+      and compared.outcomes.has(:unchanged(place))
+  } else {
+    compared.draft.find(entry.left.name) is some(at) and compared.outcomes[at] is :unchanged(_)
+  }
+}
+
+// Returns the entry's row, if its statements read as they were pasted, and have all the names after
+// its arrow.
+fn current_row(entry: Entry, compared: Comparison) -> Size? {
+  published = compared.published.results
+  if entry.is_published {
+    place = try compared.published.find(entry.left.name)
+    is_current = standing.is_new(published, compared.on_their_own, place)
+      and entry.wording == [published_line(published[place])]
+    return if is_current { row_of(compared, :added(place)) } else { none }
+  }
+
+  at = try compared.draft.find(entry.left.name)
+  places = compared.on_their_own[at].successors()
+  is_current = entry.wording
+      == [draft_line(compared.draft.results[at])]
+        + places.map(place => published_line(published[place]))
+    and entry.right.all(chosen => places.any(place => published[place].name == chosen.name))
+  if is_current { at } else { none }
+}
+
+fn draft_line(statement: Result) -> Text { without_marks("draft: {one_line(statement.text)}") }
+
+fn published_line(statement: Result) -> Text {
+  without_marks("{published_name(statement)}: {one_line(statement.text)}")
+}
+
+// Returns the report's section, with a line for each entry of the file.
+pub fn section(file: Str, decisions: [Decision], compared: Comparison) -> Text {
+  var text = "\n" + numbering.heading("Acceptances ({decisions.size})")
+  for decision in decisions {
+    state = match decision.state {
+      :not_needed => "not needed"
+      :lapsed => "LAPSED"
+      :waits(awaited) => "WAITS for {awaited.map(change => title(compared, change)).join(", ")}"
+      :accepted => "accepted"
+    }
+
+    text.add("{one_line("{file}:{decision.entry.line}: {decision.entry.heading}")}: {state}\n")
+  }
+
+  text
+}
+
+fn title(compared: Comparison, change: Change) -> Text {
+  match change {
+    :drafted(at) => compared.draft.results[at].name.title()
+    :added(place) => published_name(compared.published.results[place])
+  }
+}
