@@ -1,4 +1,5 @@
-// Decides which of the author's entries are accepted.
+// Decides which of the author's entries are accepted, and lifts the standing assumptions among
+// those.
 import ./chains
 import ./comparison { Comparison }
 import ./entries { Entry, without_marks }
@@ -12,7 +13,10 @@ pub data Decision { entry: Entry, state: State }
 
 pub fn Decision.needs_attention(self) -> Bool { @state is :lapsed | :waits(_) }
 
-pub fn decide(pasted: [Entry], compared: Comparison) -> List<Decision> {
+// The comparison as the entries leave it, with a decision on each entry, in order.
+pub type Settlement { pub readonly compared: Comparison, pub readonly decisions: List<Decision> }
+
+pub fn settle(take compared: Comparison, pasted: [Entry]) -> Settlement {
   rows = pasted.map(entry => current_row(entry, compared))
   var is_open = List.filled_by(row_count(compared), row => is_changed(compared, row))
   for at, entry in pasted {
@@ -20,13 +24,35 @@ pub fn decide(pasted: [Entry], compared: Comparison) -> List<Decision> {
   }
 
   links = dependencies(compared)
-  List.filled_by(pasted.size, at => {
-    entry = pasted[at]
-    if is_unchanged(entry, compared) { return Decision { entry, state: :not_needed } }
-    row = rows[at] else return Decision { entry, state: :lapsed }
-    awaited = open_behind(links, is_open, row).map(other => change_in(compared, other))
-    Decision { entry, state: if awaited.is_empty() { :accepted } else { :waits(awaited) } }
+  states = rows.map(row => state_of(row, links, is_open, compared))
+
+  // Lifting a row that has no standing assumption does nothing, since no result is under it.
+  var lifted = Set<Change>()
+  for at, entry in pasted {
+    if states[at] is :accepted and rows[at] is some(row) and entry.left.part.is_empty() {
+      lifted.add(change_in(compared, row))
+    }
+  }
+
+  // It's the lifting that makes some entries needless.
+  compared.lift(lifted)
+  decisions = List.filled_by(pasted.size, at => Decision {
+    entry: pasted[at],
+    state: if is_unchanged(pasted[at], compared) { :not_needed } else { states[at] },
   })
+
+  Settlement { compared, decisions }
+}
+
+// A row is open if it's changed, and has no entry that's both whole and current.
+fn state_of(current: Size?, links: [List<Size>], is_open: [Bool], compared: Comparison) -> State {
+  row = current else return :lapsed
+  var awaited = List<Change>()
+  for other, is_behind in chains.reached(links, row) {
+    if is_behind and is_open[other] and other != row { awaited.push(change_in(compared, other)) }
+  }
+
+  if awaited.is_empty() { :accepted } else { :waits(awaited) }
 }
 
 // The rows here are the draft's results, and then the published ones. Of those, only a new standing
@@ -57,16 +83,6 @@ fn dependencies(compared: Comparison) -> List<List<Size>> {
     entry = compared.draft.results.get(row) else return List<Size>()
     entry.targets() + compared.under[row].map(change => row_of(compared, change))
   })
-}
-
-// Returns the other open rows that a row leads to, in order.
-fn open_behind(links: [List<Size>], is_open: [Bool], row: Size) -> List<Size> {
-  var found = List<Size>()
-  for other, is_behind in chains.reached(links, row) {
-    if is_behind and is_open[other] and other != row { found.push(other) }
-  }
-
-  found
 }
 
 // Whether the table's row for the entry's result says "unchanged".

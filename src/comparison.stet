@@ -6,7 +6,7 @@ import ./pairing
 import ./paper { Paper, Result }
 import ./pieces
 import ./sameness { Rename }
-import ./standing { is_in_force }
+import ./standing { Change, is_in_force }
 import ./tokens { Token }
 
 // The numbers are positions in the published paper.
@@ -39,20 +39,22 @@ pub type Comparison {
   renamings: List<List<Rename>>,  // Empty unless the statement reads the same.
   conflicts: List<List<Size>>,    // The results behind it whose renamings disagree with its own.
   clashes: List<List<Clash>>,
-  pub readonly under: List<List<standing.Change>>,
+  pub readonly under: List<List<Change>>,
   pub readonly on_their_own: List<Outcome>,  // The outcomes if no result were under anything.
+  pub readonly lifted: Set<Change> = Set(),  // These were accepted. `under` still lists them.
 }
   claim holds_up(@draft, @published, @outcomes, @draft.references())
   claim every at, outcome in @outcomes {
     if outcome is :unchanged(partner) {
-      keeps_its_setting(@draft.results, @published.results, @outcomes, at, partner)
+      keeps_its_setting(@draft.results, @published.results, @outcomes, @lifted, at, partner)
     }
   }
-  // An unchanged result is under nothing. And whatever is under nothing is only reached by standing
-  // assumptions that are unchanged on their own.
+  // An unchanged result is only under what was lifted. And a standing assumption that reaches a
+  // result is among those that it's under, or else is unchanged on its own.
   claim @under.size == @outcomes.size and every at, outcome in @outcomes {
-    (if outcome is :unchanged(_) { @under[at].is_empty() })
-      and (outcome is :undermined(_) | :overruled(_) or @on_their_own.get(at) == outcome)
+    (if outcome is :unchanged(_) {
+      every change in @under[at] { @lifted.has(change) }
+    }) and (outcome is :undermined(_) | :overruled(_) or @on_their_own.get(at) == outcome)
   }
   claim standing.misses_none(@under, @draft.results, @published.results, @on_their_own)
   claim holds_up(@draft, @published, @on_their_own, @draft.references())
@@ -189,22 +191,28 @@ spec fn is_kept(
     and is_unchanged(draft[ours], published[theirs])
 }
 
-// Whatever is in force for a result in either version, the other version says it too.
+// Whatever is in force for a result in either version, the other version says it too, unless its
+// change was lifted.
 spec fn keeps_its_setting(
   draft: [Result],
   published: [Result],
   outcomes: [Outcome],
+  lifted: Set<Change>,
   at: Int,
   partner: Int,
 ) -> Bool {
   (every ours in 0..draft.size {
     if is_in_force(draft, ours, at) {
-      any theirs in 0..published.size { is_kept(draft, published, outcomes, ours, theirs) }
+      lifted.has(:drafted(ours))
+        or any theirs in 0..published.size { is_kept(draft, published, outcomes, ours, theirs) }
     }
   })
     and every theirs in 0..published.size {
       if is_in_force(published, theirs, partner) {
-        any ours in 0..draft.size { is_kept(draft, published, outcomes, ours, theirs) }
+        lifted.has(:added(theirs)) or any ours, outcome in outcomes {
+          is_kept(draft, published, outcomes, ours, theirs)
+            or (lifted.has(:drafted(ours)) and outcome.successors().has(theirs))
+        }
       }
     }
 }
@@ -225,6 +233,7 @@ pub spec fn is_sound(draft: [Result], published: [Result], outcomes: [Outcome]) 
 
 pub fn compare(take draft: Paper, take published: Paper) -> Comparison {
   claim identical(result.draft, old draft) and identical(result.published, old published)
+  claim result.lifted.is_empty()
   claim every at, outcome in result.outcomes {
     has_same_pairs(outcome, propose(content.of(old draft), content.of(old published))[at])
   }
@@ -249,9 +258,24 @@ pub fn compare(take draft: Paper, take published: Paper) -> Comparison {
 
   on_their_own = outcomes
   under = standing.under(draft.results, published.results, on_their_own)
-  overrule(draft, published, under, edit outcomes)
+  overrule(draft, published, under.map(changes => changes.is_empty()), edit outcomes)
   proof still_holds_up(draft, published, on_their_own, outcomes, references)
   Comparison { draft, published, outcomes, renamings, conflicts, clashes, under, on_their_own }
+}
+
+// Leaves no result under these changes. Their own rows stay, and still undermine what refers to
+// them.
+pub fn Comparison.lift(edit self, take lifted: Set<Change>) {
+  is_free = @under.map(changes => changes.all(change => lifted.has(change)))
+  var outcomes = @on_their_own
+  overrule(@draft, @published, is_free, edit outcomes)
+  @outcomes = outcomes
+  @lifted = lifted
+}
+
+// Whether the result at `at` is under a change that wasn't lifted.
+pub fn Comparison.is_under_any(self, at: Size) -> Bool {
+  @under[at].any(change => not @lifted.has(change))
 }
 
 // The outcomes name the same published results, whatever they say about a pair's statements.
@@ -595,17 +619,12 @@ fn undermine(draft: Paper, published: Paper, is_agreed: [Bool], edit outcomes: L
 }
 
 // A result that's under a changed standing assumption isn't unchanged, and nor is what refers to
-// it.
-fn overrule(
-  draft: Paper,
-  published: Paper,
-  under: [List<standing.Change>],
-  edit outcomes: List<Outcome>,
-) {
+// it. `is_free` says which are under none.
+fn overrule(draft: Paper, published: Paper, is_free: [Bool], edit outcomes: List<Outcome>) {
   proved require is_sound(draft.results, published.results, outcomes)
   claim references_follow(draft.results, published.results, outcomes)
   claim every at, outcome in outcomes {
-    if outcome is :unchanged(_) { outcome == (old outcomes)[at] and under[at].is_empty() }
+    if outcome is :unchanged(_) { outcome == (old outcomes)[at] and is_free[at] }
   }
 
   claim every at, outcome in outcomes {
@@ -615,10 +634,10 @@ fn overrule(
   }
 
   before = outcomes
-  undermine(draft, published, under.map(changes => changes.is_empty()), edit outcomes)
+  undermine(draft, published, is_free, edit outcomes)
   for at, entry in draft.results {
     if before[at] is :unchanged(partner)
-        and not under[at].is_empty()
+        and not is_free[at]
         and entry.targets().all(target => target == at or outcomes[target] is :unchanged(_)) {
       outcomes[at] = :overruled(partner)
     }

@@ -121,27 +121,30 @@ fn run(options: Options) -> Bool {
   }
 
   claim before io.write_stdout(printed) {
-    last comparison.compare(_, _) returned found
-      and printed.contains(numbering.table_of(found))
-      and printed.contains(numbering.changed_statements(found))
+    last acceptances.settle(_, _) returned found
+      and printed.contains(numbering.table_of(found.compared))
+      and printed.contains(numbering.changed_statements(found.compared))
       and if options.key is some(key) {
         last read_thesis(files, sought, used) returned thesis
           and files == options.thesis
           and sought == key
-          and identical(used, found)
-          and printed.contains(report.of_citations(thesis, found, options.new_key else key))
+          and identical(used, found.compared)
+          and printed.contains(
+            report.of_citations(thesis, found.compared, options.new_key else key)
+          )
       }
   }
 
-  compared = comparison.compare(read_paper(options.draft), read_paper(options.published))
+  first = comparison.compare(read_paper(options.draft), read_paper(options.published))
+  pasted = if options.accept is some(file) { read_entries(file) } else { [] }
+  settled = acceptances.settle(first, pasted)
+  compared = settled.compared
   var text = "{numbering.table_of(compared)}\n{numbering.changed_statements(compared)}"
-  var needs_attention = false
   if options.accept is some(file) {
-    decisions = acceptances.decide(read_entries(file), compared)
-    text.add(acceptances.section("{file}", decisions, compared))
-    needs_attention = decisions.any(decision => decision.needs_attention())
+    text.add(acceptances.section("{file}", settled.decisions, compared))
   }
 
+  var needs_attention = settled.decisions.any(decision => decision.needs_attention())
   if options.key is some(key) {
     chapters = read_thesis(options.thesis, key, compared)
     new_key = options.new_key else key

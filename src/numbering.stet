@@ -53,7 +53,7 @@ pub spec fn covers_assumptions(text: [u8], compared: Comparison, at: Size) -> Bo
     and (if has_other_references(compared, at) { warns(text) })
     and (if compared.outcomes[at] is :overruled(_) { warns(text) })
     and (if compared.outcomes[at] is :altered(_) | :split(_) | :merged(_) {
-      if not compared.under[at].is_empty() { warns(text) }
+      if any change in compared.under[at] { not compared.lifted.has(change) } { warns(text) }
     })
     and if compared.outcomes[at] is :altered(_) | :split(_) | :merged(_) {
       mentions_assumptions(text) or only_changed_kind(compared, at)
@@ -162,7 +162,7 @@ fn about_assumptions(compared: Comparison, at: Size) -> Str {
   if before.name.kind.family == "assumption"
       or changes.touches_assumptions(before.statement, after) {
     ", ASSUMPTIONS CHANGED"
-  } else if compared.has_doubtful_references(at) or not compared.under[at].is_empty() {
+  } else if compared.has_doubtful_references(at) or compared.is_under_any(at) {
     ", ASSUMPTIONS MAY HAVE CHANGED"
   } else if compared.outcomes[at] is :altered(partner)
       and sameness.is_same(before.statement, compared.published.results[partner].statement) {
@@ -260,6 +260,7 @@ fn details(compared: Comparison, at: Size) -> Text {
 
   if compared.outcomes[at] is :unclear(_) | :removed { return text }
   for change in compared.under[at] {
+    if compared.lifted.has(change) { continue }
     match change {
       :drafted(other) => if not listed.has(other) { text.add("  under {fate(compared, other)}\n") }
       :added(place) =>
