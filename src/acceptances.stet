@@ -3,6 +3,7 @@
 import ./chains
 import ./comparison { Comparison }
 import ./entries { Entry, without_marks }
+import ./names { Locator }
 import ./numbering { one_line, published_name }
 import ./paper { Result }
 import ./standing { Change }
@@ -12,6 +13,21 @@ pub type State = not_needed | lapsed | waits(List<Change>) | accepted
 pub data Decision { entry: Entry, state: State }
 
 pub fn Decision.needs_attention(self) -> Bool { @state is :lapsed | :waits(_) }
+
+// Returns the right side of the accepted entry that covers citations of exactly `cited`.
+pub fn choice_for(cited: Locator, decisions: [Decision]) -> Locator? {
+  for decision in decisions {
+    entry = decision.entry
+    if decision.state is :accepted
+        and not entry.is_published
+        and entry.left == cited
+        and entry.right is [chosen] {
+      return chosen
+    }
+  }
+
+  none
+}
 
 // The comparison as the entries leave it, with a decision on each entry, in order.
 pub type Settlement { pub readonly compared: Comparison, pub readonly decisions: List<Decision> }

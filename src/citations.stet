@@ -25,6 +25,9 @@ pub data Citation {
   points_back: Bool = false,  // It's a "loc. cit.", whose words are both its key and its command.
   mentions: List<Mention> = [],
   results: List<Name> = [],
+  parts: List<Text> = [],  // The part that's cited of each result, if any.
+  // The "(e)" of "Lemma 1(d) and (e)" is no obstacle, but may be a part.
+  has_loose_part: Bool = false,
   ranges: List<(Name, Name)> = [],  // The first and the last result of each.
   bare_numbers: List<Text> = [],    // Those that aren't in a mention, such as a page or a section.
   obstacle: Obstacle? = none,
@@ -122,15 +125,19 @@ pub spec fn is_left_alone(citation: Citation) -> Bool {
   citation.results.is_empty() or citation.obstacle is not none
 }
 
-// Its results are what its mentions say in the text, one for each number and in the same order.
-pub spec fn is_as_written(citation: Citation, text: [u8]) -> Bool {
+// Its results and their parts are what its mentions say in the text, one for each number and in the
+// same order.
+pub spec fn is_as_written(citation: Citation, text: Str) -> Bool {
   citation.results.size == numbers_in(citation.mentions)
+    and citation.parts.size == citation.results.size
     and every at, mention in citation.mentions {
       every index, span in mention.numbers {
         citation.results.get(numbers_in(citation.mentions[..at]) + index) is some(name)
           and name.kind == mention.spelling.kind
           and span.start <= span.end <= text.size
-          and name.number.bytes == text[span.start..span.end]
+          and name.number.bytes == text.bytes[span.start..span.end]
+          and citation.parts[numbers_in(citation.mentions[..at]) + index]
+            == names.part_at(text, span.end)
       }
     }
 }
@@ -316,6 +323,7 @@ fn Citation.read(edit self, text: Str, command: Command) {
     not word.is_empty() and not filler_words.has(word.lower_ascii())
   })
 
+  @has_loose_part = has_loose_letter(rest)
   if @results.is_empty() and words.is_empty() {
     @read_surroundings(text)
     if @names_a_result() { @obstacle = :outside_note }
@@ -333,11 +341,18 @@ fn Citation.names_a_result(self) -> Bool { not (@results.is_empty() and @bare_nu
 const separators = ascii_set(" \t\r\n~,;&\{}()\\")
 const filler_words = word_set("see also and or cf e.g e g")
 
+// Whether an "e" or a "g" stands alone, and isn't half of "e. g.".
+fn has_loose_letter(text: Str) -> Bool {
+  spaced = text.lower_ascii().split_in(separators).filter(word => not word.is_empty()).join(" ")
+  spaced.replace("e. g", "e.g").words().any(word => word.trim_chars(".") is "e" | "g")
+}
+
 fn Citation.add(edit self, text: Str, mention: Mention) {
   proved require is_as_written(self, text)
   claim is_as_written(self, text)
 
   @results.append(mention.names(text))
+  @parts.append(mention.numbers.map(number => names.part_at(text, number.end)))
   @mentions.push(mention)
 }
 

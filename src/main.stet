@@ -1,8 +1,8 @@
 import cli
 import io
 import system
-import ./acceptances
-import ./comparison { Comparison }
+import ./acceptances { Settlement }
+import ./comparison
 import ./copies
 import ./entries { Entry }
 import ./numbering
@@ -58,17 +58,19 @@ fn read_entries(file: cli.File) -> List<Entry> {
   entries.read(text) catch e { fail Failure { message: "{file}:{e.line}: {e.message}" } }
 }
 
-fn read_thesis(files: [cli.File], key: Str, compared: Comparison) -> List<Chapter> {
+fn read_thesis(files: [cli.File], key: Str, settled: Settlement) -> List<Chapter> {
   claim if succeeds {
     result.size == files.size and every at, chapter in result {
-      review.is_reviewed(chapter, key, compared)
+      review.is_reviewed(chapter, key, settled.compared, settled.decisions)
         and any read_text(file) returned text { file == files[at] and text == chapter.text }
     }
   }
 
   var chapters = List<Chapter>()
   for at, file in files {
-    chapters.push(review.chapter("{file}", read_text(file), key, compared))
+    chapters.push(
+      review.chapter("{file}", read_text(file), key, settled.compared, settled.decisions)
+    )
     is_repeated = files[..at].any(earlier => io.is_same_file(earlier.path(), file.path())) catch e {
       fail Failure { message: "{e.unquoted()}" }
     }
@@ -128,7 +130,7 @@ fn run(options: Options) -> Bool {
         last read_thesis(files, sought, used) returned thesis
           and files == options.thesis
           and sought == key
-          and identical(used, found.compared)
+          and identical(used, found)
           and printed.contains(
             report.of_citations(thesis, found.compared, options.new_key else key)
           )
@@ -146,7 +148,7 @@ fn run(options: Options) -> Bool {
 
   var needs_attention = settled.decisions.any(decision => decision.needs_attention())
   if options.key is some(key) {
-    chapters = read_thesis(options.thesis, key, compared)
+    chapters = read_thesis(options.thesis, key, settled)
     new_key = options.new_key else key
     text.add(report.of_citations(chapters, compared, new_key))
     if options.out is some(out) {

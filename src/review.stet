@@ -1,11 +1,15 @@
 // Decides what's done about each citation, and rewrites those that are safe to update.
+import ./acceptances { Decision }
 import ./back_references
 import ./citations { Citation }
 import ./comparison { Comparison }
-import ./names { Mention, Name, Span, numbers_in }
+import ./names { Locator, Mention, Name, Span, numbers_in }
+
+// What's written for a cited result. If `part` is none, the cited part stays as it's written.
+pub data NewName { name: Name, part: Text? = none }
 
 pub type Verdict =
-  | updated(List<Name>)  // The published name of each result that it cites.
+  | updated(List<NewName>)  // There's one for each result that it cites.
   | changed  // A result that it cites was split, altered or removed, or has no clear pair.
   | by_hand  // It can't be read safely, or it names a result that the draft doesn't have.
   | whole_paper
@@ -16,6 +20,48 @@ spec fn may_replace(cited: Name, replacement: Name, compared: Comparison) -> Boo
     and compared.outcomes[at] is :unchanged(partner)
     and compared.published.results[partner].name == replacement
     and comparison.is_unchanged(compared.draft.results[at], compared.published.results[partner])
+}
+
+// The entry is accepted, has just what's cited at `index` on its left, and one name on its right.
+spec fn covers(decision: Decision, citation: Citation, index: Int) -> Bool {
+  decision.state is :accepted
+    and not decision.entry.is_published
+    and decision.entry.right.size == 1
+    and citation.results.get(index) == decision.entry.left.name
+    and citation.parts.get(index) == decision.entry.left.part
+    and not citation.has_loose_part
+}
+
+// It's the pair of an unchanged result, or else the right side of an entry that covers what's
+// cited.
+spec fn may_write(
+  new_name: NewName,
+  citation: Citation,
+  index: Int,
+  compared: Comparison,
+  decisions: [Decision],
+) -> Bool {
+  if new_name.part is some(part) {
+    any decision in decisions {
+      covers(decision, citation, index)
+        and decision.entry.right[0].name == new_name.name
+        and decision.entry.right[0].part == part
+    }
+  } else {
+    citation.results.get(index) is some(cited) and may_replace(cited, new_name.name, compared)
+  }
+}
+
+spec fn can_update(
+  citation: Citation,
+  index: Int,
+  compared: Comparison,
+  decisions: [Decision],
+) -> Bool {
+  citation.results.get(index) is some(name)
+    and compared.draft.find(name) is some(at)
+    and (compared.outcomes[at] is :unchanged(_)
+      or any decision in decisions { covers(decision, citation, index) })
 }
 
 // Returns the draft's results that are in the citation's ranges.
@@ -30,46 +76,53 @@ fn has_change_in_range(citation: Citation, compared: Comparison) -> Bool {
 }
 
 // A citation is updated whole or not at all, so that it never mixes the two numberings.
-pub fn judge(citation: Citation, compared: Comparison) -> Verdict {
-  // An updated citation points only to statements that are the same as those it pointed to.
+pub fn judge(citation: Citation, compared: Comparison, decisions: [Decision]) -> Verdict {
+  // An updated citation points only to statements that are the same as those it pointed to, or that
+  // the author chose.
   claim if result is :updated(names) {
     names.size == citation.results.size
-      and every i in 0..names.size { may_replace(citation.results[i], names[i], compared) }
+      and every i in 0..names.size { may_write(names[i], citation, i, compared, decisions) }
   }
 
-  // It's updated whenever it can be read and all of its results are unchanged.
+  // It's updated whenever it can be read and each of its results is unchanged or covered.
   claim (result is :updated(_))
-    == (citation.obstacle is none and citation.results.size > 0 and every name in citation.results {
-      compared.draft.find(name) is some(at) and compared.outcomes[at] is :unchanged(_)
-    })
+    == (citation.obstacle is none
+      and citation.results.size > 0
+      and every i in 0..citation.results.size { can_update(citation, i, compared, decisions) })
 
-  // And one changed result is enough to put it on the list of those that changed.
+  // Otherwise, one changed result is enough to put it on the list of those that changed.
   claim (result is :changed)
-    == (has_change_in_range(citation, compared) or any name in citation.results {
-      compared.draft.find(name) is some(at) and compared.outcomes[at] is not :unchanged(_)
-    })
+    == (result is not :updated(_)
+      and (has_change_in_range(citation, compared) or any name in citation.results {
+        compared.draft.find(name) is some(at) and compared.outcomes[at] is not :unchanged(_)
+      }))
 
-  if has_change_in_range(citation, compared) { return :changed }
-
-  var published = List<Name>()
-  for index, name in citation.results {
-    invariant every i in 0..index {
-      if compared.draft.find(citation.results[i]) is some(at) {
-        compared.outcomes[at] is :unchanged(_)
-      }
-    }
-
-    invariant if published.size == index {
-      every i in 0..index { may_replace(citation.results[i], published[i], compared) }
-    }
-
-    at = compared.draft.find(name) else continue
-    :unchanged(partner) = compared.outcomes[at] else return :changed
-    published.push(compared.published.results[partner].name)
+  if citation.obstacle is none {
+    if citation.results.is_empty() { return :whole_paper }
+    if new_names(citation, compared, decisions) is some(published) { return :updated(published) }
   }
 
-  if citation.obstacle is not none or published.size < citation.results.size { return :by_hand }
-  if published.is_empty() { :whole_paper } else { :updated(published) }
+  has_change = has_change_in_range(citation, compared) or citation.results.any(name => {
+    compared.draft.find(name) is some(at) and compared.outcomes[at] is not :unchanged(_)
+  })
+
+  if has_change { :changed } else { :by_hand }
+}
+
+fn new_names(citation: Citation, compared: Comparison, decisions: [Decision]) -> List<NewName>? {
+  var found = List<NewName>()
+  for index, name in citation.results {
+    at = try compared.draft.find(name)
+    if compared.outcomes[at] is :unchanged(partner) {
+      found.push(NewName { name: compared.published.results[partner].name })
+    } else {
+      if citation.has_loose_part { return none }
+      chosen = try acceptances.choice_for(Locator { name, part: citation.parts[index] }, decisions)
+      found.push(NewName { name: chosen.name, part: chosen.part })
+    }
+  }
+
+  found
 }
 
 pub data Item { citation: Citation, verdict: Verdict }
@@ -82,7 +135,12 @@ pub type Chapter {
 }
 
 // The chapter has each citation in its text, as it's written, with the verdict on it.
-pub spec fn is_reviewed(chapter: Chapter, key: Str, compared: Comparison) -> Bool {
+pub spec fn is_reviewed(
+  chapter: Chapter,
+  key: Str,
+  compared: Comparison,
+  decisions: [Decision],
+) -> Bool {
   citations.are_all_citations(
     chapter.items.map(item => item.citation),
     chapter.text,
@@ -92,18 +150,26 @@ pub spec fn is_reviewed(chapter: Chapter, key: Str, compared: Comparison) -> Boo
   )
     and every item in chapter.items {
       citations.is_as_written(item.citation, chapter.text)
-        and item.verdict == judge(item.citation, compared)
+        and item.verdict == judge(item.citation, compared, decisions)
         and if item.citation.points_back { item.verdict is not :updated(_) }
     }
 }
 
-pub fn chapter(take name: Text, take text: Text, key: Str, compared: Comparison) -> Chapter {
-  claim result.name == old name and result.text == old text and is_reviewed(result, key, compared)
+pub fn chapter(
+  take name: Text,
+  take text: Text,
+  key: Str,
+  compared: Comparison,
+  decisions: [Decision] = [],
+) -> Chapter {
+  claim result.name == old name
+    and result.text == old text
+    and is_reviewed(result, key, compared, decisions)
 
   found = citations.find(text, key)
   items = List.filled_by(found.size, at => Item {
     citation: found[at],
-    verdict: judge(found[at], compared),
+    verdict: judge(found[at], compared, decisions),
   })
 
   Chapter { name, text, items }
@@ -182,7 +248,7 @@ fn Item.edits(self, text: Str, key: Str) -> List<Edit> {
   edits + [Edit { span: @citation.key, text: key }]
 }
 
-spec fn renumbers_all(edits: [Edit], mentions: [Mention], text: [u8], published: [Name]) -> Bool {
+spec fn renumbers_all(edits: [Edit], mentions: [Mention], text: Str, published: [NewName]) -> Bool {
   every at, mention in mentions {
     start = numbers_in(mentions[..at])
     end = start + mention.numbers.size
@@ -195,36 +261,59 @@ spec fn renumbers_all(edits: [Edit], mentions: [Mention], text: [u8], published:
 
 // Either the mention's word is right for all the names, and just its numbers are replaced, or that
 // word goes and each name is written whole.
-spec fn renumbers(edits: [Edit], mention: Mention, text: [u8], published: [Name]) -> Bool {
+spec fn renumbers(edits: [Edit], mention: Mention, text: Str, published: [NewName]) -> Bool {
   edits.size == published.size
     and published.size <= mention.numbers.size
-    and if every name in published { name.kind == mention.spelling.kind } {
+    and if every each in published { each.name.kind == mention.spelling.kind } {
       every at, change in edits {
-        change.span == mention.numbers[at] and is_written(change, text, published[at].number)
+        writes_number(change, mention.numbers[at], text, published[at])
       }
     } else {
       every at, change in edits { writes_whole(change, mention, at, text, published[at]) }
     }
 }
 
+spec fn writes_number(change: Edit, number: Span, text: Str, new_name: NewName) -> Bool {
+  change.span.start == number.start
+    and ends_after(change, number, text, new_name)
+    and is_written(change, text, number_and_part(new_name))
+}
+
+// The cited part is replaced too, exactly if the author chose the new one.
+spec fn ends_after(change: Edit, number: Span, text: Str, new_name: NewName) -> Bool {
+  change.span.end
+    == if new_name.part is none { number.end } else { names.skip_parts(text, number.end) }
+}
+
+spec fn number_and_part(new_name: NewName) -> [u8] {
+  new_name.name.number.bytes + if new_name.part is some(part) { part.bytes } else { [] }
+}
+
 // The first name takes the place of the word too, and keeps the space after it.
-spec fn writes_whole(change: Edit, mention: Mention, at: Int, text: [u8], name: Name) -> Bool {
+spec fn writes_whole(
+  change: Edit,
+  mention: Mention,
+  at: Int,
+  text: Str,
+  new_name: NewName,
+) -> Bool {
   number = mention.numbers.get(at) else return false
   has_gap = at == 0 and mention.word.end < number.start
   change.span.start == (if at == 0 { mention.word.start } else { number.start })
-    and change.span.end == number.end
+    and ends_after(change, number, text, new_name)
     and spells(
       change,
       text,
-      name,
+      new_name,
       if has_gap { between(text, mention.word.end, number.start) } else { ['~'] },
     )
 }
 
-spec fn spells(change: Edit, text: [u8], name: Name, gap: [u8]) -> Bool {
-  is_written(change, text, name.kind.title.bytes + gap + name.number.bytes)
-    or (not name.kind.short.is_empty()
-      and is_written(change, text, name.kind.short.bytes + "." + gap + name.number.bytes))
+spec fn spells(change: Edit, text: [u8], new_name: NewName, gap: [u8]) -> Bool {
+  kind = new_name.name.kind
+  is_written(change, text, kind.title.bytes + gap + number_and_part(new_name))
+    or (not kind.short.is_empty()
+      and is_written(change, text, kind.short.bytes + "." + gap + number_and_part(new_name)))
 }
 
 // The edit writes these words, after a tie if two letters would meet.
@@ -238,40 +327,45 @@ spec fn is_written(change: Edit, text: [u8], words: [u8]) -> Bool {
 
 // Where the kinds are the same, only the numbers change. Otherwise each number gets its own kind,
 // so "Lemmas 1 and 2" may become "Lemma~3 and Theorem~4".
-fn renumber(mention: Mention, text: Str, published: [Name]) -> List<Edit> {
+fn renumber(mention: Mention, text: Str, published: [NewName]) -> List<Edit> {
   claim renumbers(result, mention, text, published)
 
-  is_same_kind = published.all(name => name.kind == mention.spelling.kind)
+  is_same_kind = published.all(each => each.name.kind == mention.spelling.kind)
   var edits = List<Edit>()
-  for at, name in published {
+  for at, new_name in published {
     invariant edits.size == at and at <= mention.numbers.size and every i, change in edits {
       if is_same_kind {
-        change.span == mention.numbers[i] and is_written(change, text, published[i].number)
+        writes_number(change, mention.numbers[i], text, published[i])
       } else {
         writes_whole(change, mention, i, text, published[i])
       }
     }
 
-    span = mention.numbers[at]
+    (span, number) = new_name.in_place_of(mention.numbers[at], text)
     if is_same_kind {
-      edits.push(replacement(text, span, name.number))
+      edits.push(replacement(text, span, number))
       continue
     }
 
-    is_short = mention.spelling.is_short and not name.kind.short.is_empty()
-    word = if is_short { "{name.kind.short}." } else { Text(name.kind.title) }
+    kind = new_name.name.kind
+    is_short = mention.spelling.is_short and not kind.short.is_empty()
+    word = if is_short { "{kind.short}." } else { Text(kind.title) }
     if at == 0 {
       gap = text[mention.word.end..span.start]
       whole = Span { start: mention.word.start, end: span.end }
-      edits.push(
-        replacement(text, whole, "{word}{if gap.is_empty() { "~" } else { gap }}{name.number}")
-      )
+      edits.push(replacement(text, whole, "{word}{if gap.is_empty() { "~" } else { gap }}{number}"))
     } else {
-      edits.push(replacement(text, span, "{word}~{name.number}"))
+      edits.push(replacement(text, span, "{word}~{number}"))
     }
   }
 
   edits
+}
+
+// Returns what it replaces from a cited number on, and what's written there.
+fn NewName.in_place_of(self, number: Span, text: Str) -> (Span, Text) {
+  part = @part else return (number, @name.number)
+  (Span { start: number.start, end: names.skip_parts(text, number.end) }, @name.number + part)
 }
 
 // "Lemma1" mustn't turn into "LemmaA".

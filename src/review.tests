@@ -1,3 +1,4 @@
+import ./entries
 import ./paper
 
 fn example() -> Comparison {
@@ -93,7 +94,8 @@ test "an updated citation reads back as the names that were chosen" (first: Name
   found = chapter("thesis.tex", "\\cite[{note.join("; ")}]\{AB}", "AB", rearranged())
   [item] = found.items else panic("there's one citation")
   [again] = citations.find(found.rewritten("New"), "New") else panic("it has the new key")
-  expect item.verdict == :updated(again.results) and again.obstacle is none
+  expect item.verdict == :updated(again.results.map(name => NewName { name }))
+    and again.obstacle is none
 }
 
 const loose_scraps: List<Text> = [
@@ -144,4 +146,51 @@ test "an update never makes a command that the citation didn't have" {
       expect commands(text).has_all(commands(edited))
     }
   }
+}
+
+// Returns a citation's note as it's rewritten if all of `headings` are accepted.
+fn accepted(note: Str) -> Text {
+  decisions = entries.read(headings.join("\n")).map(entry => Decision { entry, state: :accepted })
+  found = chapter("thesis.tex", "\\cite[{note}]\{AB}", "AB", example(), decisions)
+  found.rewritten("AB").trim_prefix(`\cite[`).trim_suffix(`]{AB}`)
+}
+
+const headings: List<Str> = [
+  "Theorem 2.4 → Theorem 2.1(b)",
+  "Theorem 2.3(i) → Theorem 4.1",
+  "Theorem 2.3(ii)(a) → Lemma 4.2(1)",
+  "Theorem 2.3 → Theorem 4.1, Theorem 4.2",
+  "Lemma 1.4",
+]
+
+test "an entry's right side replaces the cited name and part" {
+  (before, after) = each(
+    (`see Thm.\ 2.4`, `see Thm.\ 2.1(b)`),
+    (`Theorem 2.3\,(i)`, "Theorem 4.1"),
+    ("Thm. 2.3 (ii)~(a), e.~g.", "Lem. 4.2(1), e.~g."),
+    ("Theorems 2.3(i) and 2.4", "Theorems 4.1 and 2.1(b)"),
+    ("Theorems 2.3(i), 2.3(ii)(a)", "Theorem 4.1, Lemma~4.2(1)"),
+    ("Lemma 1.2 (c); Theorem 2.3 (i)", "Lemma 1.3 (c); Theorem 4.1"),
+  )
+  expect accepted(before) == after
+}
+
+test "a citation that isn't covered whole is left as it is" {
+  note = each(
+    "Theorem 2.3",
+    "Theorem 2.3(ii)",
+    "Theorem 2.3(i)(a)",
+    "Theorem 2.4(a)",
+    "Lemma 1.4",
+    "Lemma 2.4",
+    "Theorems 2.4 and 2.3",
+    "Theorems 2.4 and 9.9",
+    "Theorem 2.4, p.~7",
+    "Theorems 2.3(i)--2.4",
+    "Theorem 2.3(i) and (ii)",
+    "Theorem 2.3(i) and (e)",
+    `Theorem 2.4\;(g)`,
+    "Theorem 2.4.e",
+  )
+  expect accepted(note) == note
 }
