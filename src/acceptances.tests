@@ -1,4 +1,6 @@
 import ./paper
+import ./planned { Plan, chain_from, changed_over, versions }
+import ./review
 
 fn compare(before: Str, after: Str) -> Comparison {
   comparison.compare(paper.read(before), paper.read(after))
@@ -82,4 +84,96 @@ test "a statement's own guillemets and line breaks don't make its entry lapse" {
     "## Lemma 1 \\label\{a} Tori are « affine »,\n% and\n  \\[ x \\le y \\] holds for «all» «"
   compared = compare(before, before.replace("affine", "smooth").replace(`\le`, `\leq`))
   expect states(settled_by(compared, pasted(compared, "Lemma 1"))) == ["accepted"]
+}
+
+// What the author does with a statement's entry in the report, if it has one.
+type Choice = whole | also_whole | in_part | stale | skipped
+
+fn has_changed(plans: [Plan], slot: Size) -> Bool {
+  chain_from(plans, slot).any(behind => not plans[behind].reads_the_same())
+}
+
+// Returns a statement and all that it refers to in the draft or is under, directly or not.
+fn all_behind(plans: [Plan], start: Size) -> Set<Size> {
+  var found = Set.of([start])
+  for _ in plans {
+    for slot in found.keys().filter(each => plans[each].career != :added) {
+      found.extend(changed_over(plans, slot))
+      if plans[slot].refers_to is some(target) and plans[target].career != :added {
+        found.add(target)
+      }
+    }
+  }
+
+  found
+}
+
+test "whatever is pasted, the states and the updated citations are those of a plain model" (
+  plans: [Plan; 5],
+  choices: [Choice; 5],
+) {
+  set_time_limit(120s)
+  (before, after) = versions(plans)
+  compared = compare(before.written(plans, ""), after.written(plans, " today"))
+  slots = before.slots + after.slots.filter(slot => plans[slot].career == :added)
+  titles = List.filled_by(plans.size, slot => {
+    if plans[slot].career == :added { "published {after.title(slot)}" } else { before.title(slot) }
+  })
+
+  // The entries are pasted in reverse.
+  listed = numbering.changed_statements(compared).lines().filter(line => not line.starts_with(" "))
+  chosen = slots.reversed().filter(slot => {
+    choices[slot] != :skipped and listed.any(line => line.starts_with(titles[slot]))
+  })
+
+  file = chosen.map(slot => {
+    entry = pasted(compared, titles[slot])
+    match choices[slot] {
+      :in_part => titles[slot] + "(a)" + entry[titles[slot].size..]
+      :stale => entry.replace(planned.wordings[slot], "Nothing holds")
+      else => entry
+    }
+  })
+
+  read = chosen.filter(slot => choices[slot] is :whole | :also_whole)
+  awaited = List.filled_by(plans.size, slot => {
+    behind = all_behind(plans, slot)
+    slots.filter(other => {
+      other != slot and behind.has(other) and has_changed(plans, other) and not read.has(other)
+    })
+  })
+
+  is_free = List.filled_by(plans.size, slot => {
+    not has_changed(plans, slot) and chain_from(plans, slot).all(behind => {
+      changed_over(plans, behind).all(other => read.has(other) and awaited[other].is_empty())
+    })
+  })
+
+  settled = settled_by(compared, file.join("\n"))
+  expect states(settled) == chosen.map(slot => {
+    if is_free[slot] { return "not needed" }
+    if choices[slot] == :stale { return "LAPSED" }
+    if awaited[slot].is_empty() { return "accepted" }
+    "WAITS for {awaited[slot].map(other => titles[other]).join(", ")}"
+  })
+
+  for at, slot in before.slots {
+    expect settled.compared.outcomes[at].successors() == compared.outcomes[at].successors()
+    expect (settled.compared.outcomes[at] is :unchanged(_)) == is_free[slot]
+
+    for part in ["", "(a)"] {
+      is_covered = chosen.has(slot)
+        and plans[slot].career != :dropped
+        and awaited[slot].is_empty()
+        and (if part.is_empty() { read.has(slot) } else { choices[slot] == :in_part })
+      citing = "\\cite[{titles[slot]}{part}]\{old}"
+      found = review.chapter("thesis", citing, "old", settled.compared, settled.decisions)
+      expect found.rewritten("new")
+        == if is_free[slot] or is_covered {
+          "\\cite[{after.title(slot)}{if is_free[slot] { part } else { "" }}]\{new}"
+        } else {
+          citing
+        }
+    }
+  }
 }
