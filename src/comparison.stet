@@ -52,9 +52,9 @@ pub type Comparison {
   // An unchanged result is only under what was lifted. And a standing assumption that reaches a
   // result is among those that it's under, or else is unchanged on its own.
   claim @under.size == @outcomes.size and every at, outcome in @outcomes {
-    (if outcome is :unchanged(_) {
+    if outcome is :unchanged(_) {
       every change in @under[at] { @lifted.has(change) }
-    }) and (outcome is :undermined(_) | :overruled(_) or @on_their_own.get(at) == outcome)
+    }
   }
   claim standing.misses_none(@under, @draft.results, @published.results, @on_their_own)
   claim holds_up(@draft, @published, @on_their_own, @draft.references())
@@ -64,6 +64,12 @@ pub type Comparison {
       partner < @published.results.size
         and not is_unchanged(@draft.results[at], @published.results[partner])
     }
+  }
+  // The standing rule only holds back what would be unchanged, and it keeps its pair.
+  claim @on_their_own.size == @outcomes.size and every at, outcome in @outcomes {
+    outcome == @on_their_own[at]
+      or (outcome is :undermined(partner) | :overruled(partner)
+        and @on_their_own[at] == :unchanged(partner))
   }
 
 // Each unchanged result meets all the rules about its own statement and what that refers to.
@@ -266,9 +272,13 @@ pub fn compare(take draft: Paper, take published: Paper) -> Comparison {
 // Leaves no result under these changes. Their own rows stay, and still undermine what refers to
 // them.
 pub fn Comparison.lift(edit self, take lifted: Set<Change>) {
+  claim identical(self, Comparison { ..old self, outcomes: @outcomes, lifted: old lifted })
+  claim every at, outcome in @outcomes { has_same_pairs(outcome, (old @outcomes)[at]) }
+
   is_free = @under.map(changes => changes.all(change => lifted.has(change)))
   var outcomes = @on_their_own
   overrule(@draft, @published, is_free, edit outcomes)
+  proof still_holds_up(@draft, @published, @on_their_own, outcomes, @draft.references())
   @outcomes = outcomes
   @lifted = lifted
 }
@@ -279,7 +289,7 @@ pub fn Comparison.is_under_any(self, at: Size) -> Bool {
 }
 
 // The outcomes name the same published results, whatever they say about a pair's statements.
-spec fn has_same_pairs(first: Outcome, second: Outcome) -> Bool {
+pub spec fn has_same_pairs(first: Outcome, second: Outcome) -> Bool {
   match first {
     :unchanged(ours) | :altered(ours) | :undermined(ours) | :overruled(ours) =>
       second is :unchanged(theirs) | :altered(theirs) | :undermined(theirs) | :overruled(theirs)

@@ -108,6 +108,17 @@ fn write_copies(out: cli.File, chapters: [Chapter], key: Str) {
   }
 }
 
+// Returns the part of the report that needs no thesis.
+fn about_papers(settled: Settlement, accept: cli.File?) -> Text {
+  claim result.contains(numbering.table_of(settled.compared))
+  claim result.contains(numbering.changed_statements(settled.compared))
+
+  compared = settled.compared
+  text = "{numbering.table_of(compared)}\n{numbering.changed_statements(compared)}"
+  file = accept else return text
+  text + acceptances.section("{file}", settled.decisions, compared)
+}
+
 // Returns whether any citation or acceptance needs the author's attention.
 fn run(options: Options) -> Bool {
   claim if succeeds { io.write_stdout.calls.size == 1 }
@@ -120,6 +131,17 @@ fn run(options: Options) -> Bool {
       and files == options.thesis
       and sought == key
       and identical(written, found)
+  }
+
+  // Nothing is accepted but what's in the author's file.
+  claim before acceptances.settle(plain, given) {
+    last comparison.compare(_, _) returned found
+      and identical(plain, found)
+      and if options.accept is some(file) {
+        last read_entries(source) returned read and source == file and given == read
+      } else {
+        given.is_empty()
+      }
   }
 
   claim before io.write_stdout(printed) {
@@ -140,17 +162,12 @@ fn run(options: Options) -> Bool {
   first = comparison.compare(read_paper(options.draft), read_paper(options.published))
   pasted = if options.accept is some(file) { read_entries(file) } else { [] }
   settled = acceptances.settle(first, pasted)
-  compared = settled.compared
-  var text = "{numbering.table_of(compared)}\n{numbering.changed_statements(compared)}"
-  if options.accept is some(file) {
-    text.add(acceptances.section("{file}", settled.decisions, compared))
-  }
-
+  var text = about_papers(settled, options.accept)
   var needs_attention = settled.decisions.any(decision => decision.needs_attention())
   if options.key is some(key) {
     chapters = read_thesis(options.thesis, key, settled)
     new_key = options.new_key else key
-    text.add(report.of_citations(chapters, compared, new_key))
+    text.add(report.of_citations(chapters, settled.compared, new_key))
     if options.out is some(out) {
       write_copies(out, chapters, new_key)
       text.add("\nThe updated thesis is in {out}.\n")

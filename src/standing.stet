@@ -17,18 +17,28 @@ pub spec fn is_in_force(results: [Result], from: Int, to: Int) -> Bool {
   }
 }
 
-// All that's in force for the result at `at` is unchanged, in the draft and in each statement that
-// it became, apart from its own pieces.
-spec fn is_clear(draft: [Result], published: [Result], outcomes: [Outcome], at: Int) -> Bool {
+// All that's in force for the result at `at` is unchanged or among the changes, in the draft and in
+// each statement that it became, apart from its own pieces.
+spec fn lists_all(
+  changes: [Change],
+  draft: [Result],
+  published: [Result],
+  outcomes: [Outcome],
+  at: Int,
+) -> Bool {
   0 <= at < outcomes.size
     and (every ours, outcome in outcomes {
-      if is_in_force(draft, ours, at) { outcome is :unchanged(_) }
+      if is_in_force(draft, ours, at) { outcome is :unchanged(_) or changes.has(:drafted(ours)) }
     })
     and every place in outcomes[at].successors() {
       every theirs in 0..published.size {
         if is_in_force(published, theirs, place) {
           outcomes[at].successors().has(theirs)
-            or any outcome in outcomes { outcome is :unchanged(partner) and partner == theirs }
+            or changes.has(:added(theirs))
+            or any ours, outcome in outcomes {
+              outcome.successors().has(theirs)
+                and (outcome is :unchanged(_) or changes.has(:drafted(ours)))
+            }
         }
       }
     }
@@ -40,9 +50,8 @@ pub spec fn misses_none(
   published: [Result],
   outcomes: [Outcome],
 ) -> Bool {
-  found.size == outcomes.size and every at, changes in found {
-    if changes.is_empty() { is_clear(draft, published, outcomes, at) }
-  }
+  found.size == outcomes.size
+    and every at, changes in found { lists_all(changes, draft, published, outcomes, at) }
 }
 
 // Returns what each of the draft's results is under: the draft's in order, and then the new ones.
