@@ -6,6 +6,7 @@ import server/scenarios {
 const draft: [u8] = embed "../example/draft.txt"
 const published: [u8] = embed "../example/published.txt"
 const thesis: [u8] = embed "../example/thesis.tex"
+const accepted: [u8] = embed "../example/accepted.txt"
 const expected_report: [u8] = embed "../example/report.txt"
 
 fn with_tool(scene: fn()) {
@@ -13,6 +14,7 @@ fn with_tool(scene: fn()) {
     ("draft.txt", draft),
     ("published.txt", published),
     ("thesis.tex", thesis),
+    ("accepted.txt", accepted),
     ("parts/fine.tex", `\cite[Lemma 1.2]{AB-draft}`),
     ("bad.txt", "## Lemma 1\nLet $x be."),
     ("binary", [0xff]),
@@ -33,6 +35,40 @@ test "the example's report" with scenarios {
         .replace(`[Definition~1.1]{AB-draft}`, `[Definition~1.1]{AB}`)
         .replace(`[Lemma~1.2]{AB-draft}`, `[Lemma~1.3]{AB}`)
         .replace(`[Lem.~1.3]{AB-draft}`, `[Prop.~1.2]{AB}`)
+  })
+}
+
+test "the example's acceptances update three more citations" with scenarios {
+  with_tool(() => {
+    _ = run_command("{papers} thesis.tex {keys} --out updated")
+    ran = run_command("{papers} thesis.tex {keys} --accept accepted.txt --out final")
+    expect ran.exit_code == 1
+      and ran.stdout.contains(
+        "\nAcceptances (3)\n===============\n"
+          + "accepted.txt:2: Proposition 2.1 → Theorem 3.1: accepted\n"
+          + "accepted.txt:6: Corollary 2.2 → Corollary 3.2: accepted\n"
+          + "accepted.txt:12: Theorem 2.3(i) → Theorem 4.1: accepted\n\n"
+      )
+    expect read_file("final/thesis.tex")
+      == read_file("updated/thesis.tex")
+        ?.replace(`[Proposition~2.1]{AB-draft}`, `[Theorem~3.1]{AB}`)
+        .replace(`[Corollary~2.2]{AB-draft}`, `[Corollary~3.2]{AB}`)
+        .replace(`[Theorem~2.3(i)]{AB-draft}`, `[Theorem~4.1]{AB}`)
+  })
+}
+
+test "with no thesis, the exit code says whether an entry has lapsed or waits" with scenarios {
+  (file, exit_code) = each(
+    (Text(""), u8(0)),
+    (accepted.utf8_lossy(), 0),
+    ("Lemma 1.2 → Lemma 1.3", 0),
+    ("Lemma 1.4", 1),
+    (accepted.utf8_lossy().cut_text("\n\n").1 else "", 1),
+  )
+  with_tool(() => {
+    write_file("accepted.txt", file)
+    ran = run_command("{papers} --accept accepted.txt")
+    expect ran.exit_code == exit_code and ran.stdout.contains("\nAcceptances (")
   })
 }
 

@@ -1,6 +1,6 @@
 #!/bin/sh
-# Runs the built program on a chain of 2,000 altered results, of which every tenth is a setup, and on
-# a thesis with 10,000 citations. All of "Changed statements" is accepted, and then all but one entry.
+# Runs the built program on a chain of 2,000 altered results, of which every tenth is a setup, and
+# on a thesis with 10,000 citations. Every changed statement is accepted, and then all but one.
 set -eu
 
 awk -v count=2000 '
