@@ -1,13 +1,12 @@
 # Notes
 
 ## Open questions about the spec
-- **Should an entry wait for what only its published statement refers to?** It waits for what the
-  draft refers to, as the ticket says. So if "by Lemma 5" was added, accepting that wording updates
-  the citation, even if Lemma 5 is new, or changed and has no entry. A new assumption that refers to
-  a changed definition doesn't wait for it either.
-- **Should an entry lapse when it gains an "unlike" line?** Only its "draft" and "published" lines
-  count. So it stays accepted if a later version swaps the letters of a setup that it refers to,
-  since that setup is still unchanged.
+- **Should a range be updated by its ends alone?** The ticket speaks only of the ends, but a range
+  cites the results between them too, so rules 1, 9 and 10 hold for those. It's left as it is if one
+  of them changed and no entry covers it. It's also left if the new range would lose one of them, or
+  gain a result that I didn't cite, since it would then cite other statements.
+- **Is `Lemmas 1.1, 1.3--1.5` a range to update?** It's taken for another way of writing one, since
+  its plural has three numbers, and so it stays. `Lemma 1.1 and Lemmas 1.3--1.5` is updated.
 
 ## Rules that must always hold
 1. My citation is updated only if the statement is unchanged, apart from spacing, reference numbers
@@ -27,6 +26,7 @@
 10. My citation is updated only if its result, and all that it refers to or is under, is unchanged
     or was accepted by me as it now reads.
 11. An acceptance never changes which results are paired.
+12. An updated range keeps its dash and its spacing as I wrote them.
 
 ## Other rules
 Statements
@@ -93,6 +93,9 @@ Acceptances
   They have to be in the report's order. Only the spaces at their ends may differ.
 - A row that has a standing assumption in either version counts as one. Choosing one of its pieces
   or candidates accepts them all, but each of two that were merged needs its own entry.
+- An entry waits only for what the draft refers to or is under, and not for what just its published
+  statement refers to.
+- An entry doesn't lapse when it gains an "unlike" line.
 - A part from my right side is written with no spaces, as in `Lemma~1.1(b)`.
 - No entry covers a citation with a loose `e` or `g` in its note, as in `Lemma 1.2(d) and (e)`. That
   may be a part, though it's otherwise read as half of "e.g.".
@@ -108,6 +111,14 @@ Citations
   column. A `\bibitem` isn't one. A thesis with no use of the key is an error.
 - A citation of several results is updated whole or not at all.
 - A cited range takes in the draft's results between its ends, of their kind if they have the same.
+  "Between" goes by the order of the marks, and a published range is read in the same way.
+- A range in a note is updated if it's a kind's plural and two numbers joined by `--`, `-`, `–` or
+  "to", and neither end gets another kind. The plural may be short or a macro, as in `Thms.`.
+- Each result between its ends has to be unchanged, or covered as if it were named with no part. So
+  an entry for a removed one, or with two names after its arrow, doesn't free the range.
+- The new range has to take in the new name of each of its results, and nothing else but the other
+  pieces of one that was split. Their order between the ends doesn't matter.
+- A range that runs backward, in either version, is left as it is.
 - A new name gets a `~` where it would run into the word before it, so `Lemma1` may become
   `Lemma~A`. A macro for a kind, such as `\lem`, becomes a plain word if the kind changes.
 - A cited result has to match a draft result in both kind and number.
