@@ -329,11 +329,19 @@ fn Citation.read(edit self, text: Str, command: Command) {
     if @names_a_result() { @obstacle = :outside_note }
   } else if command.keys.of(text).trim() != @key.of(text) {
     @obstacle = :several_keys
-  } else if @mentions.any(mention => mention.is_range) {
-    @obstacle = :range
   } else if not words.is_empty() {
-    @obstacle = :other_text
+    @obstacle = if @has_range() { :range } else { :other_text }
+  } else if @mentions.any(mention => mention.is_range and mention.numbers.size > 2) {
+    @obstacle = :range  // It ends a list, as in "Lemmas 1, 3--5".
   }
+}
+
+// Whether it has a kind's plural with a range, as in "Lemmas 2--4".
+pub fn Citation.has_range(self) -> Bool { @mentions.any(mention => mention.is_range) }
+
+// What the report says if it isn't updated. A range with no obstacle may still fail to carry over.
+pub fn Citation.reason_to_leave(self) -> Obstacle? {
+  if @obstacle is none and @has_range() { :range } else { @obstacle }
 }
 
 fn Citation.names_a_result(self) -> Bool { not (@results.is_empty() and @bare_numbers.is_empty()) }

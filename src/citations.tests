@@ -16,6 +16,7 @@ test "the usual forms are read" {
   )
   expect found(text) == ["Theorem 2.3"]
   expect found(`\cite[Lemmas 1 and 2; Cor.~3]{AB}`) == ["Lemma 1, Lemma 2, Corollary 3"]
+  expect found(`\cite[Lemmas 1--3]{AB}`) == ["Lemma 1, Lemma 3"]
 }
 
 test "other works, the bibliography and plain text aren't citations" {
@@ -31,7 +32,9 @@ test "what can't be rewritten safely is still found" {
   (text, shown) = each(
     (`\cite[Lemma 1]{C,AB}`, "Lemma 1 (several_keys)"),
     ("\\cite[Lemma 1]\{C, % Also:\n  AB}", "Lemma 1 (several_keys)"),
-    (`\cite[Lemmas 1--3]{AB}`, "Lemma 1, Lemma 3 (range)"),
+    (`\cite[Lemmas 1--3, p.~5]{AB}`, "Lemma 1, Lemma 3 (range)"),
+    (`\cite[Lemmas 1--3 and 5]{AB}`, "Lemma 1, Lemma 3 (range)"),
+    (`\cite[Lemmas 1, 3--5]{AB}`, "Lemma 1, Lemma 3, Lemma 5 (range)"),
     (`\cite[Lemma 1--3]{AB}`, "Lemma 1 (other_text)"),
     (`\cite[Lemma 1, 2]{AB}`, "Lemma 1 (other_text)"),
     (`\cite[Lemma 1, p.~5]{AB}`, "Lemma 1 (other_text)"),

@@ -100,8 +100,12 @@ fn entry(chapter: Chapter, item: Item, compared: Comparison, key: Str) -> Text {
 
   citation = item.citation
   var text = first_line(chapter, citation)
-  if item.verdict is :updated(_) { text.add(update_line(chapter, item, key)) }
-  if citation.obstacle is some(obstacle) { text.add("  left as it is, since {obstacle.message}\n") }
+  if item.verdict is :updated(_) {
+    text.add(update_line(chapter, item, key))
+  } else if citation.reason_to_leave() is some(reason) {
+    text.add("  left as it is, since {reason.message}\n")
+  }
+
   text + fates(citation, compared)
 }
 

@@ -11,7 +11,7 @@ pub data NewName { name: Name, part: Text? = none }
 pub type Verdict =
   | updated(List<NewName>)  // There's one for each result that it cites.
   | changed  // A result that it cites was split, altered or removed, or has no clear pair.
-  | by_hand  // It can't be read safely, or it names a result that the draft doesn't have.
+  | by_hand  // It can't be rewritten safely, or it names a result that the draft doesn't have.
   | whole_paper
 
 spec fn may_replace(cited: Name, replacement: Name, compared: Comparison) -> Bool {
@@ -69,9 +69,9 @@ pub fn in_ranges(citation: Citation, compared: Comparison) -> List<Size> {
   citation.ranges.flat_map(((first, last)) => compared.draft.in_range(first, last))
 }
 
-// A citation with a range always has an obstacle.
+// A citation with a range always has a reason to be left.
 fn has_change_in_range(citation: Citation, compared: Comparison) -> Bool {
-  citation.obstacle is not none
+  citation.reason_to_leave() is not none
     and in_ranges(citation, compared).any(at => compared.outcomes[at] is not :unchanged(_))
 }
 
@@ -99,7 +99,10 @@ pub fn judge(citation: Citation, compared: Comparison, decisions: [Decision]) ->
 
   if citation.obstacle is none {
     if citation.results.is_empty() { return :whole_paper }
-    if new_names(citation, compared, decisions) is some(published) { return :updated(published) }
+    if new_names(citation, compared, decisions) is some(published)
+        and ranges_carry_over(citation, published, compared, decisions) {
+      return :updated(published)
+    }
   }
 
   has_change = has_change_in_range(citation, compared) or citation.results.any(name => {
@@ -113,16 +116,85 @@ fn new_names(citation: Citation, compared: Comparison, decisions: [Decision]) ->
   var found = List<NewName>()
   for index, name in citation.results {
     at = try compared.draft.find(name)
-    if compared.outcomes[at] is :unchanged(partner) {
-      found.push(NewName { name: compared.published.results[partner].name })
-    } else {
-      if citation.has_loose_part { return none }
-      chosen = try acceptances.choice_for(Locator { name, part: citation.parts[index] }, decisions)
-      found.push(NewName { name: chosen.name, part: chosen.part })
-    }
+    found.push(try new_name_of(at, citation.parts[index], citation, compared, decisions))
   }
 
   found
+}
+
+// Returns what the citation may write for a part of the draft's result at `at`.
+fn new_name_of(
+  at: Size,
+  part: Str,
+  citation: Citation,
+  compared: Comparison,
+  decisions: [Decision],
+) -> NewName? {
+  if compared.outcomes[at] is :unchanged(partner) {
+    return NewName { name: compared.published.results[partner].name }
+  }
+
+  if citation.has_loose_part { return none }
+  cited = Locator { name: compared.draft.results[at].name, part }
+  chosen = try acceptances.choice_for(cited, decisions)
+  NewName { name: chosen.name, part: chosen.part }
+}
+
+fn ranges_carry_over(
+  citation: Citation,
+  published: [NewName],
+  compared: Comparison,
+  decisions: [Decision],
+) -> Bool {
+  var index: Size = 0
+  for mention in citation.mentions {
+    if mention.is_range {
+      before = Ends { first: citation.results[index], last: citation.results[index + 1] }
+      after = Ends { first: published[index].name, last: published[index + 1].name }
+      if not carries_over(before, after, citation, compared, decisions) { return false }
+    }
+
+    index += mention.numbers.size
+  }
+
+  true
+}
+
+type Ends { first: Name, last: Name }
+
+// Whether a range cites the same results once its ends are replaced. Those between the ends aren't
+// written, so they may have changed or moved out, and others may have moved in.
+fn carries_over(
+  before: Ends,
+  after: Ends,
+  citation: Citation,
+  compared: Comparison,
+  decisions: [Decision],
+) -> Bool {
+  if after.first.kind != before.first.kind or after.last.kind != before.last.kind { return false }
+
+  published = compared.published
+  cited = compared.draft.in_range(before.first, before.last)
+  taken_in = published.in_range(after.first, after.last).map(place => published.results[place].name)
+  if cited.is_empty() or taken_in.is_empty() { return false }  // It runs backward.
+
+  inside = Set.of(taken_in)
+  var expected = Set.of([after.first, after.last])
+  for at in cited {
+    name = compared.draft.results[at].name
+    if name != before.first and name != before.last {
+      now = new_name_of(at, "", citation, compared, decisions) else return false
+      if not inside.has(now.name) { return false }
+      expected.add(now.name)
+    }
+
+    // "Lemmas 1--2(b)" takes in the piece that 2(a) became.
+    if compared.outcomes[at] is :split(pieces) {
+      for piece in pieces { expected.add(published.results[piece].name) }
+    }
+  }
+
+  taken_in.all(name => expected.has(name))
 }
 
 pub data Item { citation: Citation, verdict: Verdict }

@@ -194,3 +194,113 @@ test "a citation that isn't covered whole is left as it is" {
   )
   expect accepted(note) == note
 }
+
+const ranged_draft = `
+  ## Lemma 1 Tori are affine.
+  ## Lemma 2 Blowups along closed subschemes remain proper if $p > 2$.
+  ## Remark 3 Nothing else is known.
+  ## Lemma 4 Conics split.
+  ## Lemma 5 Flips end.
+  `
+
+// What a published paper may have, by letter. Each is numbered by its place there, from 11 on.
+const statements: Map<Char, Text> = Map.of_pairs([
+  ('1', "Lemma @ Tori are affine."),
+  ('2', "Lemma @ Blowups along closed subschemes remain proper if $p > 2$."),
+  ('3', "Remark @ Nothing else is known."),
+  ('4', "Lemma @ Conics split."),
+  ('5', "Lemma @ Flips end."),
+  ('a', "Lemma @ Blowups along closed subschemes remain proper if $p > 3$."),    // 2, altered
+  ('t', "Theorem @ Blowups along closed subschemes remain proper if $p > 2$."),  // 2, as a theorem
+  ('n', "Lemma @ Pencils exist."),                                               // It's new.
+])
+
+// Returns a note as it's updated, if it is, when the entries with these headings are accepted.
+fn updated_note(note: Str, compared: Comparison, accepting: Str = "") -> Text? {
+  decisions = entries.read(accepting).map(entry => Decision { entry, state: :accepted })
+  found = chapter("thesis.tex", "\\cite[{note}]\{AB}", "AB", compared, decisions)
+  try found.rewritten("New").trim_prefix(`\cite[`).strip_suffix(`]{New}`)
+}
+
+fn published_as(order: Str) -> Comparison {
+  var text = ""
+  for at, letter in order.char_list() {
+    statement = statements.get(letter) else panic("there's no such statement")
+    text.add("## {statement.replace("@", "{at + 11}")}\n")
+  }
+
+  comparison.compare(paper.read(ranged_draft), paper.read(text))
+}
+
+test "a range is updated if it still takes in the same results" {
+  (order, before, after) = each(
+    ("12345", `lems.\ 1~--~4`, `lems.\ 11~--~14`),
+    ("12345", `\lemmas~1--4`, `\lemmas~11--14`),
+    ("12345", "Lemmas 1\n  to 4", "Lemmas 11\n  to 14"),
+    ("12345", "Lemmas 2(a)--2(c)", "Lemmas 12(a)--12(c)"),
+    ("45312", "Remark 3; Lemmas 1--2, Lemmas 4-5", "Remark 13; Lemmas 14--15, Lemmas 11-12"),
+    ("1245", "Lemmas 1--4", "Lemmas 11--13"),
+    ("14325", "Lemmas 1--5", "Lemmas 11--15"),
+    ("1a4t5", "Lemmas 4--5", "Lemmas 13--15"),
+  )
+  expect updated_note(before, published_as(order)) == after
+}
+
+test "a range is left if a result inside it changed, left it, or is new to it" {
+  order = each("1a345", "1345", "13452", "1t345", "12n45", "12534", "42315")
+  for note in ["Lemmas 1--4", `\lemmas~1--4`, "Lemmas 5--5; Lemmas 1--4"] {
+    expect updated_note(note, published_as(order)) is none
+  }
+}
+
+test "a range that runs backward is left as it is" {
+  (order, note) = each(("21345", "Lemmas 1--2"), ("21345", "Lemmas 2--1"), ("1a345", "Lemmas 4--1"))
+  expect updated_note(note, published_as(order)) is none
+}
+
+test "other ways of writing a range stay as they are" {
+  note = each(
+    "Lemma 1--2",
+    "Lemmas 1---2",
+    "Lemmas 1—2",
+    "Lemmas 1 through 2",
+    "Lemma 1 to Lemma 2",
+    "Lemmas $1$--$2$",
+    "Lemmas 1--2--4",
+    "Lemmas 1, 2--4",
+    "Lemmas 1--2 and 4",
+    "Lemmas 1--2; Lemma 4--5",
+  )
+  expect updated_note(note, published_as("12345")) is none
+}
+
+test "an entry covers a result inside a range as if it were named whole" {
+  compared = published_as("1a345")
+  expect updated_note("Lemmas 1--4", compared, "Lemma 2 → Lemma 12") == "Lemmas 11--14"
+  expect updated_note("Lemmas 1--4", compared, "Lemma 2(a) → Lemma 12") is none
+  expect updated_note("Lemmas 1--4(d) and (e)", compared, "Lemma 2 → Lemma 12") is none
+  expect updated_note("Lemmas 1--4", published_as("1345a"), "Lemma 2 → Lemma 15") is none
+  expect updated_note("Lemmas 1--4", published_as("1345"), "Lemma 2") is none
+}
+
+test "an entry may give an end another part or piece, but not another kind" {
+  expect updated_note("Theorems 2.3(i) -- 2.3(ii)", example(), "Theorem 2.3(i) → Theorem 4.1")
+    is none
+  pieces = "Theorem 2.3(i) → Theorem 4.1\nTheorem 2.3(ii) → Theorem 4.2(a)"
+  expect updated_note("Theorems 2.3(i) -- 2.3(ii)", example(), pieces) == "Theorems 4.1 -- 4.2(a)"
+  expect updated_note("Propositions 2.1--2.1", example(), "Proposition 2.1 → Theorem 3.1") is none
+}
+
+test "a range may take in another piece of a result that was split" {
+  halves = [
+    "Let $C$ be a general curve of genus $g$. Then its automorphism group is trivial.",
+    "Let $C$ be a general curve of genus $g$. Then its Jacobian is a simple abelian variety.",
+  ]
+  whole = "{halves[0]} Also its Jacobian is a simple abelian variety."
+  compared = comparison.compare(
+    paper.read("## Lemma 1 Tori are affine.\n## Lemma 2 {whole}"),
+    paper.read("## Lemma 5 Tori are affine.\n## Lemma 6 {halves[0]}\n## Lemma 7 {halves[1]}"),
+  )
+  expect compared.outcomes[1] == :split([1, 2])
+  expect updated_note("Lemmas 1--2(b)", compared, "Lemma 2(b) → Lemma 7") == "Lemmas 5--7"
+}
