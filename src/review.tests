@@ -1,5 +1,6 @@
 import ./entries
 import ./paper
+import ./planned
 
 fn example() -> Comparison {
   comparison.compare(paper.read(draft.utf8_lossy()), paper.read(published.utf8_lossy()))
@@ -303,4 +304,67 @@ test "a range may take in another piece of a result that was split" {
   )
   expect compared.outcomes[1] == :split([1, 2])
   expect updated_note("Lemmas 1--2(b)", compared, "Lemma 2(b) → Lemma 7") == "Lemmas 5--7"
+}
+
+// A statement of the draft and what becomes of it. Most keep their kind, words and place, so that
+// many ranges carry over.
+type Fate =
+  | kept
+  | also_kept
+  | still_kept
+  | remark
+  | moved
+  | promoted
+  | reworded
+  | read
+  | dropped
+  | added
+
+const dashes: List<Text> = ["--", "-", "–", " to ", " -- ", "~-\n"]
+
+test "a range is updated exactly if it would cite the same statements" (
+  fates: [Fate; 5],
+  dash: u8,
+) {
+  set_time_limit(120s)
+  slots: List<Size> = List.filled_by(fates.size, slot => slot)
+  before = slots.filter(slot => fates[slot] != :added)
+  after = slots.filter(slot => fates[slot] != :dropped).sorted_by(slot => fates[slot] == :moved)
+
+  var early = "## Remark 9 Nothing else is known.", final = copy early, accepting = ""
+  for slot in before {
+    kind = if fates[slot] == :remark { "Remark" } else { "Lemma" }
+    early.add("\n## {kind} 1.{slot} {planned.wordings[slot]}")
+  }
+
+  for place, slot in after {
+    kind = match fates[slot] {
+      :remark => "Remark"
+      :promoted => "Theorem"
+      else => "Lemma"
+    }
+
+    final.add("\n## {kind} 2.{place} {planned.wordings[slot]}")
+    if fates[slot] is :reworded | :read { final.add(" today") }
+    if fates[slot] == :read { accepting.add("Lemma 1.{slot} → Lemma 2.{place}\n") }
+  }
+
+  compared = comparison.compare(paper.read(early), paper.read(final))
+  joint = dashes[dash % dashes.size]
+  for first in slots {
+    for last in slots {
+      cited = before.filter(slot => first <= slot <= last and fates[slot] != :remark)
+      var expected: Text? = none
+      if cited.has(first)
+          and cited.has(last)
+          and cited.all(slot => fates[slot] is not :reworded | :promoted)
+          and (after.find(first), after.find(last)) is (some(start), some(end))
+          and start <= end {
+        now = after[start..end + 1].filter(slot => fates[slot] is not :remark | :promoted)
+        if now.sorted() == cited { expected = "Lemmas~2.{start}{joint}2.{end}" }
+      }
+
+      expect updated_note("Lemmas~1.{first}{joint}1.{last}", compared, accepting) == expected
+    }
+  }
 }
