@@ -143,8 +143,20 @@ pub fn Paper.find(self, name: Name) -> Size? {
   @results.find_where(entry => entry.name == name)
 }
 
+pub spec fn Paper.takes_in(self, first: Name, last: Name, at: Int) -> Bool {
+  @find(first) is some(start)
+    and @find(last) is some(end)
+    and start <= at <= end
+    and (first.kind != last.kind or @results[at].name.kind == first.kind)
+}
+
 // Returns the results in a range, with its ends. "Lemmas 2.1--2.4" only takes in lemmas.
 pub fn Paper.in_range(self, first: Name, last: Name) -> List<Size> {
+  claim every at in result { @takes_in(first, last, at) }
+  claim every at in 0..@results.size {
+    if @takes_in(first, last, at) { result.has(at) }
+  }
+
   start = @find(first) else return []
   end = @find(last) else return []
   var found = List<Size>()

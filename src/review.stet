@@ -4,6 +4,7 @@ import ./back_references
 import ./citations { Citation }
 import ./comparison { Comparison }
 import ./names { Locator, Mention, Name, Span, numbers_in }
+import ./paper { Paper }
 
 // What's written for a cited result. If `part` is none, the cited part stays as it's written.
 pub data NewName { name: Name, part: Text? = none }
@@ -64,14 +65,118 @@ spec fn can_update(
       or any decision in decisions { covers(decision, citation, index) })
 }
 
+type Ends { first: Name, last: Name }
+
+// The draft's result at `at` is unchanged and now has this name, or an accepted entry for the whole
+// of it chooses this name.
+spec fn becomes(at: Int, name: Name, compared: Comparison, decisions: [Decision]) -> Bool {
+  cited = compared.draft.results.get(at) else return false
+  (compared.outcomes[at] is :unchanged(partner)
+      and compared.published.results[partner].name == name)
+    or any decision in decisions {
+      decision.state is :accepted
+        and not decision.entry.is_published
+        and decision.entry.left.name == cited.name
+        and decision.entry.left.part.is_empty()
+        and decision.entry.right.size == 1
+        and decision.entry.right[0].name == name
+    }
+}
+
+spec fn has_piece(at: Int, name: Name, compared: Comparison) -> Bool {
+  compared.outcomes.get(at) is some(:split(pieces))
+    and any piece in pieces { compared.published.results.get(piece)?.name == name }
+}
+
+// The draft's result at `at` is an old end, or becomes one that's in the new range.
+spec fn stays_inside(
+  at: Int,
+  before: Ends,
+  after: Ends,
+  compared: Comparison,
+  decisions: [Decision],
+) -> Bool {
+  cited = compared.draft.results.get(at) else return false
+  cited.name == before.first
+    or cited.name == before.last
+    or any place, now in compared.published.results {
+      compared.published.takes_in(after.first, after.last, place)
+        and becomes(at, now.name, compared, decisions)
+    }
+}
+
+spec fn runs_forward(ends: Ends, version: Paper) -> Bool {
+  version.find(ends.first) is some(start) and version.find(ends.last) is some(end) and start <= end
+}
+
+// The name is a new end, or what a result in the old range becomes, or a piece of one.
+spec fn was_cited(
+  name: Name,
+  before: Ends,
+  after: Ends,
+  compared: Comparison,
+  decisions: [Decision],
+) -> Bool {
+  name == after.first or name == after.last or any at in 0..compared.draft.results.size {
+    compared.draft.takes_in(before.first, before.last, at)
+      and (becomes(at, name, compared, decisions) or has_piece(at, name, compared))
+  }
+}
+
+// The ends keep their kind, and the new range neither loses a result nor gains one.
+spec fn cites_the_same(
+  before: Ends,
+  after: Ends,
+  compared: Comparison,
+  decisions: [Decision],
+) -> Bool {
+  after.first.kind == before.first.kind
+    and after.last.kind == before.last.kind
+    and runs_forward(before, compared.draft)
+    and runs_forward(after, compared.published)
+    and (every at in 0..compared.draft.results.size {
+      if compared.draft.takes_in(before.first, before.last, at) {
+        stays_inside(at, before, after, compared, decisions)
+      }
+    })
+    and every place, now in compared.published.results {
+      if compared.published.takes_in(after.first, after.last, place) {
+        was_cited(now.name, before, after, compared, decisions)
+      }
+    }
+}
+
+// So it is with each range in the citation's first `count` mentions.
+spec fn keeps_ranges(
+  citation: Citation,
+  count: Int,
+  published: [NewName],
+  compared: Comparison,
+  decisions: [Decision],
+) -> Bool {
+  every at, mention in citation.mentions {
+    index = numbers_in(citation.mentions[..at])
+    if at < count and mention.is_range {
+      0 <= index
+        and index + 1 < min(citation.results.size, published.size)
+        and cites_the_same(
+          Ends { first: citation.results[index], last: citation.results[index + 1] },
+          Ends { first: published[index].name, last: published[index + 1].name },
+          compared,
+          decisions,
+        )
+    }
+  }
+}
+
 // Returns the draft's results that are in the citation's ranges.
 pub fn in_ranges(citation: Citation, compared: Comparison) -> List<Size> {
   citation.ranges.flat_map(((first, last)) => compared.draft.in_range(first, last))
 }
 
-// A citation with a range always has a reason to be left.
+// A citation with a range always has an obstacle or names a result.
 fn has_change_in_range(citation: Citation, compared: Comparison) -> Bool {
-  citation.reason_to_leave() is not none
+  (citation.obstacle is not none or not citation.results.is_empty())
     and in_ranges(citation, compared).any(at => compared.outcomes[at] is not :unchanged(_))
 }
 
@@ -84,11 +189,20 @@ pub fn judge(citation: Citation, compared: Comparison, decisions: [Decision]) ->
       and every i in 0..names.size { may_write(names[i], citation, i, compared, decisions) }
   }
 
-  // It's updated whenever it can be read and each of its results is unchanged or covered.
-  claim (result is :updated(_))
-    == (citation.obstacle is none
-      and citation.results.size > 0
-      and every i in 0..citation.results.size { can_update(citation, i, compared, decisions) })
+  // That goes for the statements inside its ranges too, though their numbers aren't written.
+  claim if result is :updated(names) {
+    keeps_ranges(citation, citation.mentions.size, names, compared, decisions)
+  }
+
+  // It's only updated if it can be read and each of its results is unchanged or covered. With no
+  // range, that's enough.
+  spec is_ready = citation.obstacle is none
+    and citation.results.size > 0
+    and every i in 0..citation.results.size { can_update(citation, i, compared, decisions) }
+  claim if result is :updated(_) { is_ready }
+  claim if is_ready and every mention in citation.mentions { not mention.is_range } {
+    result is :updated(_)
+  }
 
   // Otherwise, one changed result is enough to put it on the list of those that changed.
   claim (result is :changed)
@@ -113,8 +227,21 @@ pub fn judge(citation: Citation, compared: Comparison, decisions: [Decision]) ->
 }
 
 fn new_names(citation: Citation, compared: Comparison, decisions: [Decision]) -> List<NewName>? {
+  claim if result is some(names) {
+    names.size == citation.results.size
+      and every i in 0..names.size { may_write(names[i], citation, i, compared, decisions) }
+  }
+
+  claim (result is not none)
+    == every i in 0..citation.results.size { can_update(citation, i, compared, decisions) }
+
   var found = List<NewName>()
   for index, name in citation.results {
+    invariant found.size == index and every i in 0..index {
+      may_write(found[i], citation, i, compared, decisions)
+        and can_update(citation, i, compared, decisions)
+    }
+
     at = try compared.draft.find(name)
     found.push(try new_name_of(at, citation.parts[index], citation, compared, decisions))
   }
@@ -130,6 +257,16 @@ fn new_name_of(
   compared: Comparison,
   decisions: [Decision],
 ) -> NewName? {
+  claim if part.is_empty() and result is some(now) { becomes(at, now.name, compared, decisions) }
+  claim every index, name in citation.results {
+    if compared.draft.find(name) == at
+        and citation.parts.get(index) is some(cited)
+        and cited == part {
+      (result is not none) == can_update(citation, index, compared, decisions)
+        and if result is some(now) { may_write(now, citation, index, compared, decisions) }
+    }
+  }
+
   if compared.outcomes[at] is :unchanged(partner) {
     return NewName { name: compared.published.results[partner].name }
   }
@@ -146,8 +283,17 @@ fn ranges_carry_over(
   compared: Comparison,
   decisions: [Decision],
 ) -> Bool {
+  claim if result {
+    keeps_ranges(citation, citation.mentions.size, published, compared, decisions)
+  }
+
+  claim if every mention in citation.mentions { not mention.is_range } { result }
+
   var index: Size = 0
-  for mention in citation.mentions {
+  for at, mention in citation.mentions {
+    invariant index == numbers_in(citation.mentions[..at])
+      and keeps_ranges(citation, at, published, compared, decisions)
+
     if mention.is_range {
       before = Ends { first: citation.results[index], last: citation.results[index + 1] }
       after = Ends { first: published[index].name, last: published[index + 1].name }
@@ -160,8 +306,6 @@ fn ranges_carry_over(
   true
 }
 
-type Ends { first: Name, last: Name }
-
 // Whether a range cites the same results once its ends are replaced. Those between the ends aren't
 // written, so they may have changed or moved out, and others may have moved in.
 fn carries_over(
@@ -171,6 +315,8 @@ fn carries_over(
   compared: Comparison,
   decisions: [Decision],
 ) -> Bool {
+  claim if result { cites_the_same(before, after, compared, decisions) }
+
   if after.first.kind != before.first.kind or after.last.kind != before.last.kind { return false }
 
   published = compared.published
@@ -180,7 +326,10 @@ fn carries_over(
 
   inside = Set.of(taken_in)
   var expected = Set.of([after.first, after.last])
-  for at in cited {
+  for done, at in cited {
+    invariant every name in expected { was_cited(name, before, after, compared, decisions) }
+    invariant every each in cited[..done] { stays_inside(each, before, after, compared, decisions) }
+
     name = compared.draft.results[at].name
     if name != before.first and name != before.last {
       now = new_name_of(at, "", citation, compared, decisions) else return false
@@ -190,7 +339,11 @@ fn carries_over(
 
     // "Lemmas 1--2(b)" takes in the piece that 2(a) became.
     if compared.outcomes[at] is :split(pieces) {
-      for piece in pieces { expected.add(published.results[piece].name) }
+      for piece in pieces {
+        invariant every each in expected { was_cited(each, before, after, compared, decisions) }
+
+        expected.add(published.results[piece].name)
+      }
     }
   }
 
