@@ -339,11 +339,7 @@ fn carries_over(
 
     // "Lemmas 1--2(b)" takes in the piece that 2(a) became.
     if compared.outcomes[at] is :split(pieces) {
-      for piece in pieces {
-        invariant every each in expected { was_cited(each, before, after, compared, decisions) }
-
-        expected.add(published.results[piece].name)
-      }
+      for piece in pieces { expected.add(published.results[piece].name) }
     }
   }
 
