@@ -1,12 +1,7 @@
 # Notes
 
 ## Open questions about the spec
-- **Should a range be updated by its ends alone?** The ticket speaks only of the ends, but a range
-  cites the results between them too, so rules 1, 9 and 10 hold for those. It's left as it is if one
-  of them changed and no entry covers it. It's also left if the new range would lose one of them, or
-  gain a result that I didn't cite, since it would then cite other statements.
-- **Is `Lemmas 1.1, 1.3--1.5` a range to update?** It's taken for another way of writing one, since
-  its plural has three numbers, and so it stays. `Lemma 1.1 and Lemmas 1.3--1.5` is updated.
+None.
 
 ## Rules that must always hold
 1. My citation is updated only if the statement is unchanged, apart from spacing, reference numbers
@@ -114,8 +109,11 @@ Citations
   "Between" goes by the order of the marks, and a published range is read in the same way.
 - A range in a note is updated if it's a kind's plural and two numbers joined by `--`, `-`, `–` or
   "to", and neither end gets another kind. The plural may be short or a macro, as in `Thms.`.
-- Each result between its ends has to be unchanged, or covered as if it were named with no part. So
-  an entry for a removed one, or with two names after its arrow, doesn't free the range.
+- A range at the end of a list, as in `Lemmas 1.1, 1.3--1.5`, is left as it is. `Lemma 1.1 and
+  Lemmas 1.3--1.5` is updated.
+- A range isn't updated by its ends alone. Each result between them has to be unchanged, or covered
+  as if it were named with no part. So an entry for a removed one, or with two names after its
+  arrow, doesn't free the range.
 - The new range has to take in the new name of each of its results, and nothing else but the other
   pieces of one that was split. Their order between the ends doesn't matter.
 - A range that runs backward, in either version, is left as it is.
