@@ -2,7 +2,7 @@
 import ./chains { leads_to }
 import ./content { Content }
 import ./cross_references { Reference }
-import ./pairing
+import ./pairing { Profile }
 import ./paper { Paper, Result }
 import ./pieces
 import ./sameness { Rename }
@@ -545,8 +545,42 @@ fn confirm(before: Result, published: [Result], proposed: Outcome) -> Outcome {
   proposed
 }
 
+// The two results have the same proof. A missing one matches none.
+spec fn share_a_proof(draft: Content, published: Content, ours: Int, theirs: Int) -> Bool {
+  0 <= ours < draft.proofs.size
+    and 0 <= theirs < published.proofs.size
+    and draft.proofs[ours].size > 0
+    and sameness.is_unchanged(draft.proofs[ours], published.proofs[theirs])
+}
+
+// If a result's pair has its statement but not its proof, then each like statement that has its
+// proof is the pair of another result with that proof.
+spec fn heeds_proofs(
+  draft: Content,
+  published: Content,
+  profiles: (List<Profile>, List<Profile>),
+  outcomes: [Outcome],
+) -> Bool {
+  outcomes.size == profiles.0.size and every at, outcome in outcomes {
+    if outcome is :unchanged(partner)
+        and draft.statements.get(at) is some(before)
+        and published.statements.get(partner) is some(after)
+        and sameness.is_unchanged(before, after)
+        and not share_a_proof(draft, published, at, partner) {
+      every other, rival in profiles.1 {
+        if share_a_proof(draft, published, at, other) and pairing.are_alike(profiles.0[at], rival) {
+          any owner, owned in outcomes {
+            owned == :unchanged(other) and share_a_proof(draft, published, owner, other)
+          }
+        }
+      }
+    }
+  }
+}
+
 fn propose(draft: Content, published: Content) -> List<Outcome> {
   claim every outcome in result { outcome is not :altered(_) | :undermined(_) | :overruled(_) }
+  claim heeds_proofs(draft, published, pairing.profiles(draft, published), result)
 
   (ours, theirs) = pairing.profiles(draft, published)
   found = pairing.pair(ours, theirs)

@@ -335,3 +335,63 @@ test "a lemma is held back if its assumption moves from one of its setup's lette
   expect outcomes(draft, draft.replace("$Y$ is smooth", "$X$ is smooth"))
     == [:unchanged(0), :unchanged(1), :undermined(2)]
 }
+
+// One of several results that mostly say the same of some letter. Its proof may be missing.
+type Lookalike { letter: Letter, wording: Wording, argument: Argument? }
+type Lookalikes = List<Lookalike> where 1 <= it.size <= 3
+type Wording = plain | also_plain | restricted | unrelated
+
+table Argument | text: Str {
+  miracle      | "Apply miracle flatness to $@$, as in (#.1)."
+  dedekind     | "The base of $@$ is a Dedekind scheme."
+}
+
+fn Lookalike.statement(self) -> Str {
+  match @wording {
+    :plain | :also_plain => "The morphism $@$ is flat."
+    :restricted => "Generically, the morphism $@$ is flat."
+    :unrelated => "Every conic $@$ splits."
+  }
+}
+
+fn Lookalike.has_proof_of(self, other: Lookalike) -> Bool {
+  @argument is not none and @argument == other.argument
+}
+
+fn lookalike_paper(results: [Lookalike], section: Int) -> Paper {
+  var text = ""
+  for at, each in results {
+    proof_text = if each.argument is some(argument) { "## Proof. {argument.text}\n" } else { "" }
+    text.add("## Lemma {at} {each.statement()}\n{proof_text}".replace("@", "{each.letter}"))
+  }
+
+  paper.read(text.replace("(#", "({section}"))
+}
+
+test "a pair is unclear exactly if it has the statement, and a free lookalike has the proof" (
+  before: Lookalikes,
+  after: Lookalikes,
+) {
+  compared = compare(lookalike_paper(before, 1), lookalike_paper(after, 2))
+  (ours, theirs) = pairing.profiles(content.of(compared.draft), content.of(compared.published))
+  for link in pairing.pair(ours, theirs).pairs {
+    mine = before[link.draft]
+    if mine.statement() != after[link.published].statement() { continue }
+
+    var candidates = [link.published].map(place => place)
+    for place, other in after {
+      is_like = (other.wording == :unrelated) == (mine.wording == :unrelated)
+      is_owned = List.filled_by(before.size, at => at).any(at => {
+        compared.outcomes[at] is :unchanged(pair) | :altered(pair)
+          and pair == place
+          and before[at].has_proof_of(other)
+      })
+
+      if other.has_proof_of(mine) and is_like and not is_owned { candidates.push(place) }
+    }
+
+    is_clear = candidates.size == 1 or after[link.published].has_proof_of(mine)
+    expect compared.outcomes[link.draft]
+      == if is_clear { :unchanged(link.published) } else { :unclear(candidates.sorted()) }
+  }
+}

@@ -75,6 +75,12 @@ pub fn pair(draft: [Profile], published: [Profile]) -> Pairing {
   pairing
 }
 
+// Whether two statements share enough for their results to be paired.
+pub fn are_alike(before: Profile, after: Profile) -> Bool {
+  sameness.is_same(before.tokens, after.tokens)
+    or before.statement.likeness(after.statement) >= min_statement_likeness
+}
+
 fn weigh_texts(draft: [Profile], published: [Profile], ours: Size, theirs: Size) -> Evidence? {
   before = draft[ours]
   after = published[theirs]
