@@ -22,6 +22,8 @@ None.
     or was accepted by me as it now reads.
 11. An acceptance never changes which results are paired.
 12. An updated range keeps its dash and its spacing as I wrote them.
+13. If my result's pair would have its statement but not its proof, while a like published result
+    has its proof and isn't the pair of a draft result with that proof, I'm told and it isn't guessed.
 
 ## Other rules
 Statements
@@ -65,7 +67,7 @@ Statements
 - A lemma, proposition, theorem, corollary or claim may become any other of those, and the citation
   follows. So may a definition, construction or notation, and an assumption, hypothesis, convention
   or setup. Any other change of kind is an alteration.
-- A changed proof doesn't alter a result.
+- A changed proof doesn't alter a result, though rule 13 may leave it unclear.
 
 Standing assumptions
 - One reaches by the kind that it has in each version. So a remark that becomes a convention counts
@@ -98,6 +100,10 @@ Acceptances
 Pairing
 - Two results are paired only if their statements are alike, and the pair clearly beats every rival
   on both sides. Otherwise the result is "unclear", with its candidates, or "removed".
+- In rule 13, a statement is "like" mine if it shares enough to be paired with it. Every such result
+  with my proof is a candidate, and no other result's pair changes. A piece of a split result, or
+  one that others were merged into, isn't anyone's pair there.
+- Two proofs are the same by their own text, wherever their references lead.
 - Results that were merged count as altered.
 - A proof "uses" the results that it names. The equations that it names don't affect the pairing.
 

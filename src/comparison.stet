@@ -553,6 +553,13 @@ spec fn share_a_proof(draft: Content, published: Content, ours: Int, theirs: Int
     and sameness.is_unchanged(draft.proofs[ours], published.proofs[theirs])
 }
 
+spec fn has_only_the_statement(draft: Content, published: Content, ours: Int, theirs: Int) -> Bool {
+  draft.statements.get(ours) is some(before)
+    and published.statements.get(theirs) is some(after)
+    and sameness.is_unchanged(before, after)
+    and not share_a_proof(draft, published, ours, theirs)
+}
+
 // If a result's pair has its statement but not its proof, then each like statement that has its
 // proof is the pair of another result with that proof.
 spec fn heeds_proofs(
@@ -562,11 +569,7 @@ spec fn heeds_proofs(
   outcomes: [Outcome],
 ) -> Bool {
   outcomes.size == profiles.0.size and every at, outcome in outcomes {
-    if outcome is :unchanged(partner)
-        and draft.statements.get(at) is some(before)
-        and published.statements.get(partner) is some(after)
-        and sameness.is_unchanged(before, after)
-        and not share_a_proof(draft, published, at, partner) {
+    if outcome is :unchanged(partner) and has_only_the_statement(draft, published, at, partner) {
       every other, rival in profiles.1 {
         if share_a_proof(draft, published, at, other) and pairing.are_alike(profiles.0[at], rival) {
           any owner, owned in outcomes {
@@ -582,7 +585,22 @@ fn propose(draft: Content, published: Content) -> List<Outcome> {
   claim every outcome in result { outcome is not :altered(_) | :undermined(_) | :overruled(_) }
   claim heeds_proofs(draft, published, pairing.profiles(draft, published), result)
 
-  (ours, theirs) = pairing.profiles(draft, published)
+  profiles = pairing.profiles(draft, published)
+  var outcomes = by_likeness(draft, published, profiles.0, profiles.1)
+
+  // This comes last, so that a result that's left unclear isn't then taken for split or merged.
+  doubt_lookalikes(draft, published, profiles, edit outcomes)
+  outcomes
+}
+
+fn by_likeness(
+  draft: Content,
+  published: Content,
+  ours: [Profile],
+  theirs: [Profile],
+) -> List<Outcome> {
+  claim every outcome in result { outcome is not :altered(_) | :undermined(_) | :overruled(_) }
+
   found = pairing.pair(ours, theirs)
   partners = Map.of(found.pairs, link => (link.draft, link.published))
   origins = Map.of(found.pairs, link => (link.published, link.draft))
@@ -610,6 +628,82 @@ fn propose(draft: Content, published: Content) -> List<Outcome> {
   }
 
   outcomes
+}
+
+// Lemmas that say the same of different letters all have each other's statement. So a pair that has
+// only the statement is unclear if a like result has the proof, unless that has it from its own
+// pair.
+fn doubt_lookalikes(
+  draft: Content,
+  published: Content,
+  profiles: (List<Profile>, List<Profile>),
+  edit outcomes: List<Outcome>,
+) {
+  require outcomes.size == profiles.0.size
+  claim heeds_proofs(draft, published, profiles, outcomes)
+  claim every at, outcome in outcomes { outcome == (old outcomes)[at] or outcome is :unclear(_) }
+
+  settled = paired_by_proof(draft, published, outcomes)
+  for at in 0..outcomes.size {
+    invariant every i, outcome in outcomes {
+      outcome == (old outcomes)[i]
+        or (outcome is :unclear(_)
+          and (old outcomes)[i] is :unchanged(pair)
+          and not share_a_proof(draft, published, i, pair))
+    }
+
+    invariant every i in 0..at {
+      if outcomes[i] is :unchanged(pair) and has_only_the_statement(draft, published, i, pair) {
+        every other, rival in profiles.1 {
+          if share_a_proof(draft, published, i, other) and pairing.are_alike(profiles.0[i], rival) {
+            settled.has(other)
+          }
+        }
+      }
+    }
+
+    :unchanged(partner) = outcomes[at] else continue
+    if has_same_proof(draft, published, at, partner)
+        or not sameness.is_same(draft.statements[at], published.statements[partner]) {
+      continue
+    }
+
+    var candidates: List<Size> = [partner]
+    for other, rival in profiles.1 {
+      if not settled.has(other)
+          and has_same_proof(draft, published, at, other)
+          and pairing.are_alike(profiles.0[at], rival) {
+        candidates.push(other)
+      }
+    }
+
+    if candidates.size > 1 { outcomes[at] = :unclear(candidates.sorted()) }
+  }
+}
+
+// Returns the published results that have the same proof as their pairs.
+fn paired_by_proof(draft: Content, published: Content, outcomes: [Outcome]) -> Set<Size> {
+  claim every place in result {
+    any at, outcome in outcomes {
+      outcome == :unchanged(place) and share_a_proof(draft, published, at, place)
+    }
+  }
+
+  var found = Set<Size>()
+  for at, outcome in outcomes {
+    if outcome is :unchanged(partner) and has_same_proof(draft, published, at, partner) {
+      found.add(partner)
+    }
+  }
+
+  found
+}
+
+fn has_same_proof(draft: Content, published: Content, ours: Size, theirs: Size) -> Bool {
+  claim result == share_a_proof(draft, published, ours, theirs)
+
+  not draft.proofs[ours].is_empty()
+    and sameness.is_same(draft.proofs[ours], published.proofs[theirs])
 }
 
 // A result that the draft states twice isn't removed, though only one of the two can have a pair.
