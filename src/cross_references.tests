@@ -131,3 +131,82 @@ test "a variable in parentheses isn't a label" {
   text = "## Setup 1 Let $\\dim (X) = 2$.\n## Lemma 2 Then $\\Pic (X) = 0$."
   expect paper.read(text).results[1].targets().is_empty()
 }
+
+// The ways to set a label's letters, and then its mark. An @ stands for those.
+const letter_settings: List<Text> = [
+  "(@)",
+  "$(@)$",
+  "($@$)",
+  `\((@)\)`,
+  `(\textbf{@})`,
+  `(\emph{@})`,
+  `({\bf @})`,
+  `\textup{(@)}`,
+  `$(\mathrm{@})$`,
+  `$(\text{@})$`,
+  `$\mathbf{(@)}$`,
+]
+
+const mark_settings: List<Text> = ["(@)", "$(@)$", "($@$)", `\[ (@) \]`, `\textbf{($@$)}`]
+const label_letters: List<Text> = ["P", "Q", "H1", "H2", "AB", "ACC", "III", "P'"]
+const label_marks: List<Text> = ["*", "***", `\star`, `\star\star`, "†", `\ddagger`, `\Phi`]
+
+type Label { is_mark: Bool, name: u8 }
+
+fn Label.spelling(self) -> Text {
+  all = if @is_mark { label_marks } else { label_letters }
+  all[@name % all.size]
+}
+
+fn Label.written(self, setting: u8) -> Text {
+  all = if @is_mark { mark_settings } else { letter_settings }
+  all[setting % all.size].replace("@", @spelling())
+}
+
+fn leads_to_definition(defined: Str, used: Str) -> Bool {
+  text =
+    "## Definition 1 We say that $X$ has {defined} if it's klt.\n## Lemma 2 Let $Y$ {used} hold."
+  paper.read(text).results[1].targets() == [0]
+}
+
+test "however each is set, a label leads to the definitions that have it, and to no other" (
+  label: Label,
+  other: Label,
+  defined_as: u8,
+  used_as: u8,
+) {
+  expect leads_to_definition(label.written(defined_as), label.written(used_as))
+  expect leads_to_definition(other.written(defined_as), label.written(used_as))
+    == (other.spelling() == label.spelling())
+}
+
+test "what's only a part of a formula isn't a label, where it's defined or where it's used" {
+  name = each("P", "ACC", `\star`, `\mathrm{H1}`)
+  for formula in [`$\dim (@)$`, `$\text{rank} (@)$`, "$(@)^2$", "$(@) + D$", `$x^{(@)}$`] {
+    expect not leads_to_definition("(${name}$)", formula.replace("@", name))
+    expect not leads_to_definition(formula.replace("@", name), "(${name}$)")
+  }
+
+  expect not leads_to_definition("(P)", `$\dim (P)$`)
+}
+
+test "a label that can't be a variable there is followed inside a formula" {
+  (defined, used) = each(
+    (`\[ x > 0 \qquad (*) \]`, "(*)"),
+    (`\[ x > 0 \qquad (\text{A}) \]`, "(A)"),
+    ("(H1)", "$(H1) + (H2)$"),
+    ("(B)", `$(A) \Rightarrow (B)$`),
+    ("(A)", "$(A), (B).$"),
+  )
+  expect leads_to_definition(defined, used)
+}
+
+test "a label is the same however it's spelled, even in a tag" {
+  (defined, used) = each(
+    (`$(\dagger)$`, "(†)"),
+    (`$x > 0 \tag{$\dagger$}$`, "(†)"),
+    (`$x > 0 \tag{H1}$`, `$(\mathrm{H1})$`),
+    (`$x > 0 \tag{\textbf{Q}}$`, "(Q)"),
+  )
+  expect leads_to_definition(defined, used)
+}
