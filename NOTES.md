@@ -1,7 +1,10 @@
 # Notes
 
 ## Open questions about the spec
-None.
+- **Has `$(A) \Rightarrow (B)$` any labels?** By the ticket, a label is outside any formula or is the
+  whole of one. But a theorem like that takes its assumptions from (A) and (B), so rule 4 holds: a
+  label also counts if just punctuation or an implication parts it from the rest of its formula. And
+  a plain `(*)`, `(**)`, `(\dagger)`, `(H1)` or `(\text{A})` counts anywhere, as it's no variable.
 
 ## Rules that must always hold
 1. My citation is updated only if the statement is unchanged, apart from spacing, reference numbers
@@ -60,6 +63,9 @@ Statements
   anything that isn't marked, and for an equation in a proof, which rule 4 doesn't cover.
 - If no equation has the tag, "(1.1)" is taken for the result with that number. A plain "(2)" refers
   to another marked statement that has `\tag{2}`, even if it may be the statement's own part.
+- A label has Latin or Greek capitals, or marks such as `\star`, and perhaps a number or a prime.
+  src/labels.stet has the list. Its font makes no difference, and `†` is `\dagger`, even in a tag.
+  Renaming `$(P)$` as `$(p)$`, which is no label, holds back what refers to it.
 - A reference to an equation is one to the whole statement that has it, so any change there holds
   the citation back. So does referring to another equation of that statement.
 - A statement's own tag comes first. A tag that several others have refers to them all, and a range

@@ -57,6 +57,7 @@ spec fn stands_for(plain: Token, text: [Token], at: Int) -> Bool {
     and plain.span.start == 0
     and plain.span.end == 0
     and not plain.is_fixed_letter
+    and plain.formula is none
     and if plain.role == :reference {
       any first in 0..text.size {
         is_first_use(text, text[at].text, first) and plain.text.bytes == signed_decimal(first)

@@ -1,4 +1,5 @@
 // Works out which of a paper's marked results a statement or a proof refers to.
+import ./labels
 import ./names { Kind, Name }
 import ./numerals { Numeral }
 import ./tokens { Token, word_set }
@@ -30,6 +31,7 @@ pub type Index {
   named: Map<Text, Size> = Map(),  // By a title, or by the label that a statement begins with.
   parts: Map<Text, List<Place>> = Map(),  // By a tag or a label, which several statements may use.
   numbered: Map<Text, List<Place>> = Map(),  // By a result's or an item's number, in parentheses.
+  labeled: Map<Text, List<Place>> = Map(),  // By a condition's label, however that's set.
   in_proofs: Set<Text> = Set(),  // The tags in proofs, which aren't compared.
 }
 
@@ -50,31 +52,26 @@ pub fn Index.add(edit self, name: Name, titles: [Text], text: Str, statement: [T
     if is_anchor(text, token) {
       @parts.get_or_insert(token.text, []).push(Place { target, part })
     } else if plain_tag(statement, part) is some(tag) {
-      @parts.get_or_insert(tag, []).push(Place { target, part })
+      @parts.get_or_insert(in_parentheses(tag), []).push(Place { target, part })
+      if labels.spelled_by(tag) is some(label) {
+        @labeled.get_or_insert(label, []).push(Place { target, part })
+      }
     } else if token.role == :reference
         and token.text.starts_with("({name.number}.")
         and items.add(token.text) {
       @numbered.get_or_insert(token.text, []).push(Place { target, part })
     } else if name.kind.family is "assumption" | "definition"
-        and plain_name(text, statement, part) is some((label, _))
-        and is_condition(label, statement[part + 1])
+        and label_at(text, statement, part) is some(label)
         and items.add(label) {
-      @numbered.get_or_insert(label, []).push(Place { target, part })
+      @labeled.get_or_insert(label, []).push(Place { target, part })
     }
   }
 }
 
-// Whether a name that begins with this token is like "(H1)", "(A)" or "(*)". Any statement may have
-// a "(2)", an "(ii)" or a `$\dim (X)$`.
-fn is_condition(name: Str, first: Token) -> Bool {
-  stem = name[1..].trim_end_chars(after_conditions)
-  if stem is "*" | "**" | `\dagger` { return true }
-  1 <= stem.size <= 2
-    and stem.bytes.all(byte => byte is 'A'..='Z')
-    and (first.role == :word or name.bytes.any(byte => byte.is_digit()))
+fn label_at(text: Str, statement: [Token], at: Size) -> Text? {
+  (_, end) = try plain_name(text, statement, at)
+  labels.between(statement, at, end)
 }
-
-const after_conditions = ascii_set("0123456789_')")
 
 pub fn Index.add_proof(edit self, text: Str, proof: [Token]) {
   for token in proof {
@@ -88,15 +85,14 @@ fn is_anchor(text: Str, token: Token) -> Bool {
   token.role == :reference and (written.starts_with(`\tag`) or written.starts_with(`\label`))
 }
 
-// Returns the name that a tag such as `\tag{4}` or `\tag{$*$}` gives. These aren't reference
-// tokens, so they can't be renumbered, but they can be followed.
-fn plain_tag(statement: [Token], at: Size) -> Text? {
+// Returns what's in a tag such as `\tag{4}` or `\tag{$*$}`. These aren't reference tokens, so they
+// can't be renumbered, but they can be followed.
+fn plain_tag(statement: [Token], at: Size) -> [Token]? {
   if statement[at].text != `\tag` { return none }
   match statement[at + 1..] {
-    [star, open, ..] if star.text == "*" and open.text == `{` =>
-      spelled(statement[at + 3..], `}`)?.0
-    [open, ..] if open.text == `{` => spelled(statement[at + 2..], `}`)?.0
-    [only, ..] => Text(in_parentheses([only]))
+    [star, open, ..] if star.text == "*" and open.text == `{` => until(statement[at + 3..], `}`)
+    [open, ..] if open.text == `{` => until(statement[at + 2..], `}`)
+    [_, ..] => statement[at + 1..at + 2]
     [] => none
   }
 }
@@ -111,14 +107,13 @@ fn plain_name(text: Str, statement: [Token], at: Size) -> (Text, Size)? {
     return none
   }
 
-  (name, size) = try spelled(statement[at + 1..], ")")
-  (name, at + size + 2)
+  inside = try until(statement[at + 1..], ")")
+  (in_parentheses(inside), at + inside.size + 2)
 }
 
-// Returns the name that's spelled before the first `closer`, and how many tokens it takes.
-fn spelled(text: [Token], closer: Str) -> (Text, Size)? {
-  size = try text.find_where(token => token.text == closer)
-  (in_parentheses(text[..size]), size)
+// Returns the tokens before the first `closer`.
+fn until(text: [Token], closer: Str) -> [Token]? {
+  text[..try text.find_where(token => token.text == closer)]
 }
 
 fn in_parentheses(text: [Token]) -> Text {
@@ -148,7 +143,8 @@ pub fn Index.referents(self, at: Size, text: Str, statement: [Token]) -> Referen
     ends_range = numeral?.ends_range else false
     if @names_at(text, statement, start) is some((found, end)) {
       for name in found {
-        places = @places(name, at)
+        var places = @places(name, at)
+        if places.is_empty() { places = @places_of_label(text, statement, start, at) }
         if places.is_empty() and token.role == :reference { unmarked.add(name) }
         if not places.is_empty() or is_equation_number(name) { done = end }
         for place in places {
@@ -206,8 +202,20 @@ fn Index.places(self, name: Str, at: Size) -> List<Place> {
   if @in_proofs.has(name) { return [] }
   places = @numbered.get(name) else return []
 
-  // A plain "(2)" is no result's number, but an "(A)" may be an item's label.
-  places.filter(place => place.target != at and (name.has('.') or place.part is not none))
+  // A plain "(2)" is no result's number.
+  places.filter(place => place.target != at and name.has('.'))
+}
+
+// Returns where the label that opens at `start` stands, outside the statement at `at`.
+fn Index.places_of_label(
+  self,
+  text: Str,
+  statement: [Token],
+  start: Size,
+  at: Size,
+) -> List<Place> {
+  label = label_at(text, statement, start) else return []
+  (@labeled.get(label) else []).filter(place => place.target != at)
 }
 
 fn is_equation_number(name: Str) -> Bool {

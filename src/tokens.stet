@@ -12,6 +12,7 @@ pub data Token {
   text: Text,
   span: Span,
   is_fixed_letter: Bool = false,  // It's a word or a sign, but may be another statement's symbol.
+  formula: Size? = none,  // The offset of the formula that it's in, unless it's in text there.
 }
 
 // A formula or a brace that is opened at `offset` and never closed.
@@ -34,6 +35,14 @@ const name_fonts = word_set(
 
 const name_switches = word_set(`\rm \bf \sf \it \tt`)
 const variable_fonts = word_set(`\mathcal \mathscr \mathfrak \cal \frak \bm \boldsymbol`)
+const text_fonts = word_set(`\emph \textsc \texttt \em \sc`)
+
+pub fn is_font(command: Str) -> Bool {
+  name_fonts.has(command)
+    or name_switches.has(command)
+    or variable_fonts.has(command)
+    or text_fonts.has(command)
+}
 
 const greek_letters = word_set(
   `\alpha \beta \gamma \delta \epsilon \varepsilon \zeta \eta \theta \vartheta \iota \kappa `
@@ -64,13 +73,17 @@ pub fn split(text: Str) -> List<Token> {
 
 fn Lexer.is_in_formula(self) -> Bool { @groups.last() is some(group) and group.is_formula }
 
+fn Lexer.formula_start(self) -> Size? {
+  if @is_in_formula() { @groups.last_where(group => group.is_silent)?.start } else { none }
+}
+
 fn Lexer.sees(self, part: Str) -> Bool { has_at(@text, @at, part) }
 
 // Adds a token for the text up to `end`, and moves past it.
 fn Lexer.add(edit self, role: Role, take text: Text, end: Size) {
   // A number in a note is the other work's, and is a part of the reference to that work.
   if not (role == :reference and @groups.any(group => group.is_note)) {
-    @tokens.push(Token { role, text, span: Span { start: @at, end } })
+    @tokens.push(Token { role, text, span: Span { start: @at, end }, formula: @formula_start() })
   }
 
   @at = end
