@@ -2379,3 +2379,84 @@ test "a label's letter may be renamed, and the report says what the label means"
     `
   expect_report(before, after, printed, citing)
 }
+
+test "a command that refers to a label may have options and capitals" with scenarios {
+  before = `
+    ## Lemma 1.1
+    \label{b} Let $X$ be a Fano variety. Then $X$ is rationally connected.
+    ## Theorem 1.2
+    Under the hypotheses of \zcref[S]{b}, the adjoint system is free.
+    ## Theorem 1.3
+    In the situation of \LemRef{b}, the fundamental group is trivial.
+    ## Theorem 1.4
+    For varieties as in \hyperref[b]{that lemma}, the Albanese map is constant.
+    `
+  after = `
+    ## Lemma 2.1
+    \label{b} Let $X$ be a Fano variety of characteristic zero. Then $X$ is rationally connected.
+    ## Theorem 2.2
+    Under the hypotheses of \zcref[S]{b}, the adjoint system is free.
+    ## Theorem 2.3
+    In the situation of \LemRef{b}, the fundamental group is trivial.
+    ## Theorem 2.4
+    For varieties as in \hyperref[b]{that lemma}, the Albanese map is constant.
+    `
+  citing = `
+    See \cite[Theorem~1.2]{old}.
+
+    See \cite[Theorem~1.3]{old}.
+
+    See \cite[Theorem~1.4]{old}.
+    `
+  printed = `
+    Numbering
+    =========
+    Draft        Published    Statement
+    Lemma 1.1    Lemma 2.1    ALTERED, ASSUMPTIONS CHANGED
+    Theorem 1.2  Theorem 2.2  ALTERED through a result that it refers to, ASSUMPTIONS MAY HAVE CHANGED
+    Theorem 1.3  Theorem 2.3  ALTERED through a result that it refers to, ASSUMPTIONS MAY HAVE CHANGED
+    Theorem 1.4  Theorem 2.4  ALTERED through a result that it refers to, ASSUMPTIONS MAY HAVE CHANGED
+
+    Changed statements
+    ==================
+    Lemma 1.1 → Lemma 2.1: ALTERED, ASSUMPTIONS CHANGED
+      draft: Let $X$ be a Fano variety. Then $X$ is rationally connected.
+      published Lemma 2.1: Let $X$ be a Fano variety «of characteristic zero». Then $X$ is rationally connected.
+
+    Theorem 1.2 → Theorem 2.2: ALTERED through a result that it refers to, ASSUMPTIONS MAY HAVE CHANGED
+      draft: Under the hypotheses of \zcref[S]{b}, the adjoint system is free.
+      published Theorem 2.2: Under the hypotheses of \zcref[S]{b}, the adjoint system is free.
+      the draft refers to Lemma 1.1 → Lemma 2.1: ALTERED, ASSUMPTIONS CHANGED
+
+    Theorem 1.3 → Theorem 2.3: ALTERED through a result that it refers to, ASSUMPTIONS MAY HAVE CHANGED
+      draft: In the situation of \LemRef{b}, the fundamental group is trivial.
+      published Theorem 2.3: In the situation of \LemRef{b}, the fundamental group is trivial.
+      the draft refers to Lemma 1.1 → Lemma 2.1: ALTERED, ASSUMPTIONS CHANGED
+
+    Theorem 1.4 → Theorem 2.4: ALTERED through a result that it refers to, ASSUMPTIONS MAY HAVE CHANGED
+      draft: For varieties as in \hyperref[b]{that lemma}, the Albanese map is constant.
+      published Theorem 2.4: For varieties as in \hyperref[b]{that lemma}, the Albanese map is constant.
+      the draft refers to Lemma 1.1 → Lemma 2.1: ALTERED, ASSUMPTIONS CHANGED
+
+    Citations of results that were split, altered or removed (3)
+    ============================================================
+    thesis.tex:1:24: \cite[Theorem~1.2]{old}
+      Theorem 1.2 → Theorem 2.2: ALTERED through a result that it refers to, ASSUMPTIONS MAY HAVE CHANGED
+    thesis.tex:3:24: \cite[Theorem~1.3]{old}
+      Theorem 1.3 → Theorem 2.3: ALTERED through a result that it refers to, ASSUMPTIONS MAY HAVE CHANGED
+    thesis.tex:5:24: \cite[Theorem~1.4]{old}
+      Theorem 1.4 → Theorem 2.4: ALTERED through a result that it refers to, ASSUMPTIONS MAY HAVE CHANGED
+
+    Citations to update by hand (0)
+    ===============================
+
+    Citations updated (0)
+    =====================
+
+    Citations of the paper as a whole (0)
+    =====================================
+
+    This is a preview. To write the updated thesis, give --out DIR.
+    `
+  expect_report(before, after, printed, citing, exit_code: 1)
+}
