@@ -210,3 +210,32 @@ test "a label is the same however it's spelled, even in a tag" {
   )
   expect leads_to_definition(defined, used)
 }
+
+// Shows which of the lemmas labeled S, a, b and c a command leads to.
+fn reached_by(command: Str) -> Text {
+  labeled = ["S", "a", "b", "c"]
+  lemmas = labeled.map(label => "## Lemma {label.upper_ascii()} \\label\{{label}} Flips end.\n")
+  results = paper.read("{lemmas.join("")}## Theorem 1 Assume {command}.").results
+  results[4].targets().sorted().map(at => labeled[at]).join(" ")
+}
+
+const command_names: List<Text> = ["ref", "Ref", "REF", "zcref", "LemRef", "RefThm", "Cref", "vref"]
+const command_options: List<Text> = ["", "[S]", "[]", " [S, noname] ", "[above][a]", `[sep={,}]`]
+
+test "whatever a command's name and options, it leads to just the labels in its braces" (
+  name: u8,
+  is_starred: Bool,
+  options: u8,
+) {
+  stem = command_names[name % command_names.size]
+  rest = (if is_starred { "*" } else { "" }) + command_options[options % command_options.size]
+  expect reached_by("\\{stem}{rest}\{b}") == "b"
+  expect reached_by("\\{stem}{rest}\{a, c}") == "a c"
+  expect reached_by("\\{stem}Range{rest}\{a}\{c}") == "a b c"
+}
+
+test "a command that has its label in square brackets may have any text in its braces" {
+  command =
+    each(`\hyperref[b]{c}`, `\hyperref[b]{that lemma}`, `\myref[b]{that lemma}`, `\myref[b]`)
+  expect reached_by(command) == "b"
+}
