@@ -66,6 +66,8 @@ Statements
 - A label has Latin or Greek capitals, or marks such as `\star`, and perhaps a number or a prime.
   src/labels.stet has the list. Its font makes no difference, and `†` is `\dagger`, even in a tag.
   Renaming `$(P)$` as `$(p)$`, which is no label, holds back what refers to it.
+- A command with `ref` in its name has its labels in its braces. If those lead to nothing, or it's
+  `\hyperref`, its square brackets are read instead.
 - A reference to an equation is one to the whole statement that has it, so any change there holds
   the citation back. So does referring to another equation of that statement.
 - A statement's own tag comes first. A tag that several others have refers to them all, and a range

@@ -259,25 +259,46 @@ fn Index.places_of_numeral(
   @numbered.get("({number})") else []
 }
 
-// Returns what a command such as `\ref*{a}`, `\hyperref[a]`, `\crefrange{a}{c}` or an author's own
-// `\lemref{a}` refers to, in the statement at `at`.
+// Returns what a command such as `\ref*{a}`, `\zcref[S]{a}`, `\crefrange{a}{c}` or an author's own
+// `\LemRef{a}` refers to, in the statement at `at`.
 fn Index.places_of_command(self, text: Str, token: Token, at: Size) -> List<Place> {
-  if token.role != :sign or not token.text.starts_with(`\`) or not token.text.contains("ref") {
-    return []
-  }
+  if token.role != :sign or not token.text.starts_with(`\`) { return [] }
+  command = token.text.lower_ascii()
+  if not command.contains("ref") { return [] }
 
-  is_range = token.text.ends_with("range")
-  var rest = text[token.span.end..].trim_prefix("*"), places = List<Place>()
-  for _ in 0..if is_range { 2 } else { 1 } {
-    rest = rest.trim_start()
-    if rest.bytes.first() is not some('{' | '[') { break }
-    (labels, some(after)) = rest[1..].cut(if rest[0] == '{' { '}' } else { ']' }) else break
-    for label in labels.split(',') { places.append(@places("\\ref\{{label.trim()}}", at)) }
-    rest = after
+  is_range = command.ends_with("range")
+  count = if is_range { 2 } else { 1 }
+  (options, rest) = arguments(text[token.span.end..].trim_prefix("*"), '[', ']')
+  var places = @places_of_arguments(arguments(rest, '{', '}').0.first_items(count), at)
+
+  // `\hyperref[a]{that lemma}` has its label in square brackets, and so may an author's own
+  // command.
+  if places.is_empty() or command == `\hyperref` {
+    places = @places_of_arguments(options.first_items(count), at)
   }
 
   if is_range and places is [first, .., last] {
     for target in first.target + 1..last.target { places.push(Place { target }) }
+  }
+
+  places
+}
+
+// Returns what's in each of the brackets that the text begins with, and the text after them.
+fn arguments(text: Str, opener: u8, closer: u8) -> (List<Str>, Str) {
+  var found = List<Str>(), rest = text.trim_start()
+  while rest.get(0) == opener and rest[1..].cut(closer) is (inside, some(after)) {
+    found.push(inside)
+    rest = after.trim_start()
+  }
+
+  (found, rest)
+}
+
+fn Index.places_of_arguments(self, lists: [Str], at: Size) -> List<Place> {
+  var places = List<Place>()
+  for list in lists {
+    for label in list.split(',') { places.append(@places("\\ref\{{label.trim()}}", at)) }
   }
 
   places
