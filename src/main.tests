@@ -2460,3 +2460,86 @@ test "a command that refers to a label may have options and capitals" with scena
     `
   expect_report(before, after, printed, citing, exit_code: 1)
 }
+
+test "a Theorem E or G isn't left behind in an updated citation" with scenarios {
+  before = `
+    ## Theorem A
+    Every smooth cubic surface contains 27 lines.
+    ## Theorem B
+    The moduli space of stable curves is irreducible.
+    ## Theorem E
+    Let $X$ be a Fano variety. Then $X$ is rationally connected.
+    ## Theorem G
+    Any sequence of flips of terminal threefolds stops.
+    `
+  after = `
+    ## Theorem 1.1
+    Every smooth cubic surface contains 27 lines.
+    ## Theorem 1.2
+    The moduli space of stable curves is irreducible.
+    ## Theorem 1.3
+    Let $X$ be a Fano variety of characteristic zero. Then $X$ is rationally connected.
+    ## Theorem 1.4
+    Any sequence of flips of terminal threefolds stops.
+    `
+  citing = `
+    See \cite[Theorems~A--B and~E]{old}.
+
+    See \cite[Theorem~A and~E]{old}.
+
+    See \cite[Theorem~A, G]{old}.
+
+    See \cite[E.g., Theorem~A]{old}.
+
+    See \cite[see, e.\,g., Theorem~B]{old}.
+    `
+  printed = `
+    Numbering
+    =========
+    Draft      Published    Statement
+    Theorem A  Theorem 1.1  unchanged
+    Theorem B  Theorem 1.2  unchanged
+    Theorem E  Theorem 1.3  ALTERED, ASSUMPTIONS CHANGED
+    Theorem G  Theorem 1.4  unchanged
+
+    Changed statements
+    ==================
+    Theorem E → Theorem 1.3: ALTERED, ASSUMPTIONS CHANGED
+      draft: Let $X$ be a Fano variety. Then $X$ is rationally connected.
+      published Theorem 1.3: Let $X$ be a Fano variety «of characteristic zero». Then $X$ is rationally connected.
+
+    Citations of results that were split, altered or removed (0)
+    ============================================================
+
+    Citations to update by hand (3)
+    ===============================
+    thesis.tex:1:32: \cite[Theorems~A--B and~E]{old}
+      left as it is, since it cites a range, and the results inside it may have moved
+      Theorem A → Theorem 1.1: unchanged
+      Theorem B → Theorem 1.2: unchanged
+      if it means Theorem E → Theorem 1.3: ALTERED, ASSUMPTIONS CHANGED
+    thesis.tex:3:28: \cite[Theorem~A and~E]{old}
+      left as it is, since its note holds more than the names of results
+      Theorem A → Theorem 1.1: unchanged
+      if it means Theorem E → Theorem 1.3: ALTERED, ASSUMPTIONS CHANGED
+    thesis.tex:5:25: \cite[Theorem~A, G]{old}
+      left as it is, since its note holds more than the names of results
+      Theorem A → Theorem 1.1: unchanged
+      if it means Theorem G → Theorem 1.4: unchanged
+
+    Citations updated (2)
+    =====================
+    thesis.tex:7:28: \cite[E.g., Theorem~A]{old}
+      now \cite[E.g., Theorem~1.1]{new}
+      Theorem A → Theorem 1.1: unchanged
+    thesis.tex:9:35: \cite[see, e.\,g., Theorem~B]{old}
+      now \cite[see, e.\,g., Theorem~1.2]{new}
+      Theorem B → Theorem 1.2: unchanged
+
+    Citations of the paper as a whole (0)
+    =====================================
+
+    This is a preview. To write the updated thesis, give --out DIR.
+    `
+  expect_report(before, after, printed, citing, exit_code: 1)
+}
