@@ -368,3 +368,44 @@ test "a range is updated exactly if it would cite the same statements" (
     }
   }
 }
+
+// Two results are numbered by any letters, and published as Theorems 1 and 2.
+fn lettered(first: Char, second: Char) -> Comparison {
+  comparison.compare(
+    paper.read("## Theorem {first} Tori are affine.\n## Theorem {second} Flips end."),
+    paper.read("## Theorem 1 Tori are affine.\n## Theorem 2 Flips end."),
+  )
+}
+
+type Capital = u8 where 'A' <= it <= 'Z'
+
+const lead_ins: List<Text> = ["", "see ", "E.g., ", `e.\,g.~`, "E.~G. ", "Cf. ", "see, e.g., "]
+
+const second_names: List<Text> = [
+  " and~@",
+  ", @",
+  " or @.",
+  ` \& {@}`,
+  "; also @",
+  "(a) and (@)",
+  " @",
+]
+
+test "whatever its results' letters, a citation is updated whole or not at all" (
+  first: Capital,
+  lead_in: u8,
+  second_name: u8,
+) {
+  set_time_limit(120s)
+  start = lead_ins[lead_in % lead_ins.size]
+  for second in "ABCDEFGHIJKLMNOPQRSTUVWXYZ".chars {
+    if second == Char(first) { continue }
+    compared = lettered(Char(first), second)
+    expect updated_note("{start}Theorems {Char(first)} and {second}", compared)
+      == "{start}Theorems 1 and 2"
+
+    // Here the second has no kind of its own, so it can't be rewritten.
+    rest = second_names[second_name % second_names.size].replace("@", "{second}")
+    expect updated_note("{start}Theorem {Char(first)}{rest}", compared) is none
+  }
+}
