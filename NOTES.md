@@ -27,6 +27,7 @@
 12. An updated range keeps its dash and its spacing as I wrote them.
 13. If my result's pair would have its statement but not its proof, while a like published result
     has its proof and isn't the pair of a draft result with that proof, I'm told and it isn't guessed.
+14. A citation of several results is updated whole or not at all.
 
 ## Other rules
 Statements
@@ -118,7 +119,7 @@ Pairing
 Citations
 - Each use of the key is one citation, even in a comment, and its place is the key's line and
   column. A `\bibitem` isn't one. A thesis with no use of the key is an error.
-- A citation of several results is updated whole or not at all.
+- A capital E or G in a note is read as a D is, unless it's half of "E.g.", however that's spaced.
 - A cited range takes in the draft's results between its ends, of their kind if they have the same.
   "Between" goes by the order of the marks, and a published range is read in the same way.
 - A range in a note is updated if it's a kind's plural and two numbers joined by `--`, `-`, `–` or

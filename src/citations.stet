@@ -319,11 +319,9 @@ fn Citation.read(edit self, text: Str, command: Command) {
     @add_numerals(text, numerals.find(text[..note.end], note.start))
   }
 
-  words = rest.split_in(separators).map(word => word.trim_chars(".")).filter(word => {
-    not word.is_empty() and not filler_words.has(word.lower_ascii())
-  })
-
-  @has_loose_part = has_loose_letter(rest)
+  all = words_of(rest)
+  words = all.filter(word => not filler_words.has(word.lower_ascii()) and not is_loose_part(word))
+  @has_loose_part = all.any(is_loose_part)
   if @results.is_empty() and words.is_empty() {
     @read_surroundings(text)
     if @names_a_result() { @obstacle = :outside_note }
@@ -347,13 +345,20 @@ pub fn Citation.reason_to_leave(self) -> Obstacle? {
 fn Citation.names_a_result(self) -> Bool { not (@results.is_empty() and @bare_numbers.is_empty()) }
 
 const separators = ascii_set(" \t\r\n~,;&\{}()\\")
-const filler_words = word_set("see also and or cf e.g e g")
+const filler_words = word_set("see also and or cf e.g")
 
-// Whether an "e" or a "g" stands alone, and isn't half of "e. g.".
-fn has_loose_letter(text: Str) -> Bool {
-  spaced = text.lower_ascii().split_in(separators).filter(word => not word.is_empty()).join(" ")
-  spaced.replace("e. g", "e.g").words().any(word => word.trim_chars(".") is "e" | "g")
+// Splits a note into words, without the periods around them. The halves of "e. g." are one word.
+fn words_of(text: Str) -> List<Text> {
+  var spaced = text.split_in(separators).filter(word => not word.is_empty()).join(" ")
+  for halves in ["e. g", "E. g", "e. G", "E. G"] {
+    spaced = spaced.replace(halves, halves.replace(" ", ""))
+  }
+
+  spaced.words().map(word => Text(word.trim_chars("."))).filter(word => not word.is_empty())
 }
+
+// A capital "E" or "G" isn't one, since it may be a result's number.
+fn is_loose_part(word: Str) -> Bool { word is "e" | "g" }
 
 fn Citation.add(edit self, text: Str, mention: Mention) {
   proved require is_as_written(self, text)
