@@ -2543,3 +2543,97 @@ test "a Theorem E or G isn't left behind in an updated citation" with scenarios 
     `
   expect_report(before, after, printed, citing, exit_code: 1)
 }
+
+test "a citation that's left has a line for the result that changed" with scenarios {
+  before = `
+    ## Lemma 1.1
+    Every smooth cubic surface contains 27 lines.
+    ## Lemma 1.2
+    Let $X$ be a Fano variety. Then $X$ is rationally connected.
+    ## Lemma 1.3
+    The moduli space of stable curves is irreducible.
+    `
+  after = `
+    ## Lemma 3.4
+    Every smooth cubic surface contains 27 lines.
+    ## Lemma 3.5
+    Let $X$ be a Fano variety of characteristic zero. Then $X$ is rationally connected.
+    ## Lemma 3.6
+    The moduli space of stable curves is irreducible.
+    `
+  citing = `
+    See \cite[\lemmas~1.1--1.3]{old}.
+
+    See \cite[Lemmas 1.1\textendash 1.3]{old}.
+
+    See \cite[Lemmas 1.1--3]{old}.
+
+    See \cite[Lemma 1.2ff.]{old}.
+
+    See \cite[1.1--1.3]{old}.
+
+    See \cite{old}, 1.1 and 1.2.
+
+    See 1.2 and 1.3 of \cite{old}.
+    `
+  printed = `
+    Numbering
+    =========
+    Draft      Published  Statement
+    Lemma 1.1  Lemma 3.4  unchanged
+    Lemma 1.2  Lemma 3.5  ALTERED, ASSUMPTIONS CHANGED
+    Lemma 1.3  Lemma 3.6  unchanged
+
+    Changed statements
+    ==================
+    Lemma 1.2 → Lemma 3.5: ALTERED, ASSUMPTIONS CHANGED
+      draft: Let $X$ be a Fano variety. Then $X$ is rationally connected.
+      published Lemma 3.5: Let $X$ be a Fano variety «of characteristic zero». Then $X$ is rationally connected.
+
+    Citations of results that were split, altered or removed (4)
+    ============================================================
+    thesis.tex:1:29: \cite[\lemmas~1.1--1.3]{old}
+      left as it is, since it cites a range, and the results inside it may have moved
+      Lemma 1.1 → Lemma 3.4: unchanged
+      Lemma 1.3 → Lemma 3.6: unchanged
+      Lemma 1.2 → Lemma 3.5: ALTERED, ASSUMPTIONS CHANGED
+    thesis.tex:3:38: \cite[Lemmas 1.1\textendash 1.3]{old}
+      left as it is, since its note holds more than the names of results
+      Lemma 1.1 → Lemma 3.4: unchanged
+      Lemma 1.2 → Lemma 3.5: ALTERED, ASSUMPTIONS CHANGED
+      Lemma 1.3 → Lemma 3.6: unchanged
+    thesis.tex:5:26: \cite[Lemmas 1.1--3]{old}
+      left as it is, since its note holds more than the names of results
+      Lemma 1.1 → Lemma 3.4: unchanged
+      Lemma 1.2 → Lemma 3.5: ALTERED, ASSUMPTIONS CHANGED
+      Lemma 1.3 → Lemma 3.6: unchanged
+    thesis.tex:7:25: \cite[Lemma 1.2ff.]{old}
+      left as it is, since its note holds more than the names of results
+      Lemma 1.2 → Lemma 3.5: ALTERED, ASSUMPTIONS CHANGED
+
+    Citations to update by hand (3)
+    ===============================
+    thesis.tex:9:21: \cite[1.1--1.3]{old}
+      left as it is, since its note holds more than the names of results
+      if it means Lemma 1.1 → Lemma 3.4: unchanged
+      if it means Lemma 1.2 → Lemma 3.5: ALTERED, ASSUMPTIONS CHANGED
+      if it means Lemma 1.3 → Lemma 3.6: unchanged
+    thesis.tex:11:11: \cite{old}
+      left as it is, since a result is named beside it, outside its brackets
+      if it means Lemma 1.1 → Lemma 3.4: unchanged
+      if it means Lemma 1.2 → Lemma 3.5: ALTERED, ASSUMPTIONS CHANGED
+    thesis.tex:13:26: \cite{old}
+      left as it is, since a result is named beside it, outside its brackets
+      if it means Lemma 1.2 → Lemma 3.5: ALTERED, ASSUMPTIONS CHANGED
+      if it means Lemma 1.3 → Lemma 3.6: unchanged
+
+    Citations updated (0)
+    =====================
+
+    Citations of the paper as a whole (0)
+    =====================================
+
+    This is a preview. To write the updated thesis, give --out DIR.
+    `
+  expect_report(before, after, printed, citing, exit_code: 1)
+}
