@@ -231,3 +231,126 @@ test "a loc. cit. is reported as a citation with no note would be there" {
 test "a loc. cit. doesn't point back into another file" {
   expect not report_on([`\cite{AB}`, "Lemma 2 of loc. cit."]).contains("file1")
 }
+
+// Returns the lemmas that an entry has a line for, by the last level of their numbers.
+fn listed(citing: Str) -> List<Int> {
+  report_with_change(2, citing).lines().filter_map(line => {
+    number = try line.trim_prefix("  if it means").trim().strip_prefix("Lemma 1.")
+    number.cut(' ').0.to_int()
+  })
+}
+
+// An @ stands for the kind and the numbers, or for one number.
+const placings: List<Text> = [
+  `\cite[@]{AB}`,
+  `\citep[see][@, p.~7]{AB,C}`,
+  `\cite{AB}, @.`,
+  `By @ of \cite{AB}`,
+  "\\cite\{AB}\n\nSee @ in loc. cit.",
+]
+
+const kind_words: List<Text> = ["", "Lemmas ", "Lem.~", `\lemmas~`, `\lem `, "Theorems "]
+const number_forms: List<Text> = ["@", "$@$", "@(a)"]
+const list_joints: List<Text> = [", ", " and ", ", or~", ` \& `]
+
+const range_joints: List<Text> = [
+  "--",
+  "-",
+  "—",
+  "−",
+  " to ",
+  `\textendash `,
+  `\textemdash{}`,
+  `\nobreakdash--`,
+  `, \dots, `,
+  ", ..., ",
+]
+
+type Level = Int where 1 <= it <= 5
+type Cited { placing: u8, word: u8, form: u8, joint: u8 }
+
+fn one_of(choices: [Text], pick: u8) -> Text { choices[pick % choices.size] }
+
+fn Cited.written(self, numbers: [Text], joints: [Text]) -> Text {
+  set = numbers.map(number => one_of(number_forms, @form).replace("@", number))
+  one_of(placings, @placing)
+    .replace("@", one_of(kind_words, @word) + set.join(one_of(joints, @joint)))
+}
+
+test "however a range is cited, its entry has a line for each result in it, and no other" (
+  cited: Cited,
+  ends: [Level; 2],
+  is_shortened: Bool,
+) {
+  set_time_limit(120s)
+  (first, last) = (min(ends[0], ends[1]), max(ends[0], ends[1]))
+  if first == last { return }
+
+  citing =
+    cited.written(["1.{first}", if is_shortened { "{last}" } else { "1.{last}" }], range_joints)
+  expect listed(citing).sorted() == List.filled_by(last - first + 1, at => first + at)
+}
+
+test "however a list is cited, its entry has a line for each number, and no other" (
+  cited: Cited,
+  levels: [Level; 3],
+) {
+  set_time_limit(120s)
+  distinct = Set.of(levels).keys()
+  citing = cited.written(distinct.map(level => "1.{level}"), list_joints)
+  expect listed(citing).sorted() == distinct.sorted().map(level => Int(level))
+}
+
+// Returns the report on a note, without the line that shows the note.
+fn report_on_note(note: Str, compared: Comparison) -> Text {
+  chapter = review.chapter("thesis", "\\cite[{note}]\{AB}", "AB", compared)
+  of_citations([chapter], compared, "AB")
+    .lines()
+    .filter(line => not line.starts_with("thesis"))
+    .join("\n")
+}
+
+fn numbered_twice() -> Comparison {
+  text = `
+    ## Lemma 1.1 Tori split.
+    ## Lemma 1.2 Flips end if $p > 2$.
+    ## Lemma 1.3 Conics lift.
+    ## Theorem 3 Nodes smooth.
+    ## Remark 1.3 Pencils exist.
+    ## Lemma 2 Blowups are proper.
+    ## Lemma A.1 Curves are projective.
+    ## Lemma A.2 Cubics have lines.
+    ## Lemma A.3 Quadrics are rational.
+    `
+  comparison.compare(paper.read(text), paper.read(text.replace("> 2", "> 9")))
+}
+
+test "a note is listed as its plain form is" {
+  (note, plain) = each(
+    (`\lemmas~1.1--1.3`, "Lemmas 1.1--1.3"),
+    (`Lemmas 1.1\textendash 1.3`, "Lemma 1.1--1.3"),
+    ("Lemmas 1.1--3", "Lemma 1.1--1.3"),
+    ("Lemmas A.1--3", "Lemma A.1--A.3"),
+    ("Lemma 1.2ff.", "Lemma 1.2 ff."),
+    ("Lemma 2ff.", "Lemma 2 ff."),
+    ("1.2sqq.", "1.2 sqq."),
+    ("Lemma 1.2ii", "Lemma 1.2 ii"),
+  )
+  expect report_on_note(note, numbered_twice()) == report_on_note(plain, numbered_twice())
+}
+
+test "an end isn't shortened if a result of its kind has that number, or it's a part" {
+  expect report_on_note("Lemmas 1.3--2", numbered_twice()).contains("\n  Lemma 2 → ")
+  expect listed(`\cite[Lemma 1.1(1)--(3)]{AB}`) == [1]
+}
+
+test "a range of bare numbers is listed in order, with each result that has an end's number" {
+  (note, titles) = each(
+    ("1.2--1.3", "Lemma 1.2, Lemma 1.3, Theorem 3, Remark 1.3"),
+    ("A.1--A.3", "Lemma A.1, Lemma A.2, Lemma A.3"),
+  )
+  hints = report_on_note(note, numbered_twice())
+    .lines()
+    .filter_map(line => line.strip_prefix("  if it means "))
+  expect hints.map(line => line.cut_text(" →").0).join(", ") == titles
+}
