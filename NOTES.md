@@ -28,6 +28,7 @@
 13. If my result's pair would have its statement but not its proof, while a like published result
     has its proof and isn't the pair of a draft result with that proof, I'm told and it isn't guessed.
 14. A citation of several results is updated whole or not at all.
+15. A cited range that's left for me has a line for each marked result that it takes in.
 
 ## Other rules
 Statements
@@ -122,6 +123,16 @@ Citations
 - A capital E or G in a note is read as a D is, unless it's half of "E.g.", however that's spaced.
 - A cited range takes in the draft's results between its ends, of their kind if they have the same.
   "Between" goes by the order of the marks, and a published range is read in the same way.
+- A range with an end that no draft result has takes in nothing, and its entry has just its ends.
+- For the entry's lines, any dash, "to", "through" or dots make a range, and a macro such as
+  `\lemmas` is a kind. That goes for a statement's references too, but for a shortened end.
+- A shortened end takes its missing levels from the first end, if a draft result has that number.
+  The `(3)` of `Lemma 1.1(1)--(3)` isn't one. With no kind, any end with fewer levels may be one.
+- A range with no kind, or with an end of the wrong kind, gets an "if it means" line for each result
+  from the first that has one number to the last that has the other. It may be of pages or sections,
+  so it's one to update by hand, whatever those lines say.
+- A number ends before `ff`, `sq`, `sqq`, or a small Roman numeral of several letters. `Lemma 1.2ff.`
+  has a line for Lemma 1.2 alone, and `1.2f` is another number.
 - A range in a note is updated if it's a kind's plural and two numbers joined by `--`, `-`, `–` or
   "to", and neither end gets another kind. The plural may be short or a macro, as in `Thms.`.
 - A range at the end of a list, as in `Lemmas 1.1, 1.3--1.5`, is left as it is. `Lemma 1.1 and
@@ -138,6 +149,7 @@ Citations
 - A citation with no note is of the paper as a whole, unless a result is named within about 60
   characters in its paragraph, or a number is joined to it, as in `\cite{key}, 2.4`. It's listed and
   left alone, even with `--new-key`.
+- A list or a range is joined to a citation as a whole, if its first or nearest number has a period.
 - The place of a "loc. cit." is that of its first letter, and it's shown as written, on one line,
   through its last period. It changes no other entry, even one that names the same result.
 - Braces, a comment or a change of font may stand inside it, as in `\emph{ibid}.`. Without its

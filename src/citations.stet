@@ -4,7 +4,8 @@
 import scan
 import ./back_references { BackReference }
 import ./names { Mention, Name, Span, numbers_in }
-import ./numerals
+import ./numerals { Numeral }
+import ./ranges { End, Range }
 import ./tokens { word_set }
 
 // Why a citation can't be rewritten safely, whatever became of its results.
@@ -28,8 +29,8 @@ pub data Citation {
   parts: List<Text> = [],  // The part that's cited of each result, if any.
   // The "(e)" of "Lemma 1(d) and (e)" is no obstacle, but may be a part.
   has_loose_part: Bool = false,
-  ranges: List<(Name, Name)> = [],  // The first and the last result of each.
-  bare_numbers: List<Text> = [],    // Those that aren't in a mention, such as a page or a section.
+  ranges: List<Range> = [],
+  bare_numbers: List<Text> = [],  // Those that aren't in a mention, such as a page or a section.
   obstacle: Obstacle? = none,
 }
 
@@ -316,7 +317,7 @@ fn Citation.read(edit self, text: Str, command: Command) {
     }
 
     rest.add("{text[at..note.end]} ")
-    @add_numerals(text, numerals.find(text[..note.end], note.start))
+    for list in numerals.lists(text[..note.end], note.start) { @add_numerals(text, list) }
   }
 
   all = words_of(rest)
@@ -369,24 +370,29 @@ fn Citation.add(edit self, text: Str, mention: Mention) {
   @mentions.push(mention)
 }
 
-// Adds the ranges among some numerals, and the numbers that no mention has.
-fn Citation.add_numerals(edit self, text: Str, found: [numerals.Numeral]) {
-  var previous: Name? = none
-  for numeral in found {
-    number = numeral.span.of(text)
-    name = numeral.kind.map(kind => Name { kind, number })
-    if numeral.ends_range and previous is some(first) and name is some(last) {
-      @ranges.push((first, last))
+// Adds the ranges in a list of numerals, and the numbers that no mention has.
+fn Citation.add_numerals(edit self, text: Str, list: [Numeral]) {
+  var previous: End? = none
+  for numeral in list {
+    end = End { kind: numeral.kind, number: numeral.span.of(text) }
+    if numeral.ends_range and previous is some(first) {
+      @ranges.push(Range {
+        first,
+        last: end,
+        may_be_shortened: text[numeral.span.start - 1] != '(',
+      })
     }
 
     is_mentioned = @mentions.any(mention => mention.numbers.has(numeral.span))
-    if not is_mentioned and (name is not none or number[0].is_digit()) {
-      @bare_numbers.push(number)
+    if not is_mentioned and (end.kind is not none or has_digit(end.number)) {
+      @bare_numbers.push(end.number)
     }
 
-    previous = name
+    previous = end
   }
 }
+
+fn has_digit(number: Str) -> Bool { number.bytes.any(byte => byte.is_digit()) }
 
 // How far from a citation, in bytes, a result's name may belong to it, as in "Theorem 2 of
 // \cite{a}".
@@ -419,11 +425,10 @@ fn Citation.read_surroundings(edit self, text: Str) {
     Span { start: @command.end, end: @command.end + after.size },
   ] {
     for mention in names.mentions_in(text[..side.end], side.start) { @add(text, mention) }
-    found = numerals.find(text[..side.end], side.start)
-    @add_numerals(
-      text,
-      found.filter(numeral => numeral.kind is not none or @is_joined_to(text, numeral.span)),
-    )
+    for list in numerals.lists(text[..side.end], side.start) {
+      is_joined = @is_joined_to(text, list)
+      @add_numerals(text, list.filter(numeral => is_joined or numeral.kind is not none))
+    }
   }
 }
 
@@ -438,15 +443,21 @@ fn until_citation(text: Str) -> Str {
   text
 }
 
-// Whether a number with no kind belongs to the citation, as in "\cite{a}, 2.4" or "(2.4) of
-// \cite{a}".
-fn Citation.is_joined_to(self, text: Str, number: Span) -> Bool {
-  if not number.of(text).has('.') { return false }
-  if number.start >= @command.end {
-    text[@command.end..number.start].trim_chars(padding).is_empty()
+// Whether a list with no kind belongs to the citation, as in "\cite{a}, 2.4 and 2.5" or "(2.4) of
+// \cite{a}". Its first number or its nearest needs a period.
+fn Citation.is_joined_to(self, text: Str, list: [Numeral]) -> Bool {
+  first = list[0].span
+  last = list[list.size - 1].span
+  if first.start >= @command.end {
+    has_levels(first.of(text)) and text[@command.end..first.start].trim_chars(padding).is_empty()
   } else {
-    text[number.end..@command.start].trim_chars(padding) is "of" | "in"
+    before = text[..@command.start]
+    (has_levels(first.of(text)) or has_levels(last.of(text)))
+      and before[names.skip_parts(before, last.end)..].trim_chars(padding) is "of" | "in"
   }
 }
+
+// Initials such as "J.H" don't count.
+fn has_levels(number: Str) -> Bool { number.has('.') and has_digit(number) }
 
 const padding = ascii_set(" \t\r\n~,()$")

@@ -105,6 +105,8 @@ test "a number with no kind is followed, unless it's a quantity or another work'
     ("Assume 1.2.2.", "1.2"),
     ("Assume Setup 1.1 to Example 2.4.", "1.1 1.2 2.4"),
     ("Flips end (in Situation 1.1).", "1.1"),
+    (`Assume Setups 1.1\textendash 1.4.`, "1.1 1.3 1.4"),
+    (`Assume \setups~1.1, \dots, 1.4.`, "1.1 1.3 1.4"),
     ("Assume $(1.3)$.", ""),
     (`As in \S 1.1 and section 1.2, it's klt [KM, 1.4(a)].`, ""),
     ("Assume $x < 1.1$.\n% Not 1.2.", ""),

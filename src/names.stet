@@ -92,6 +92,10 @@ pub fn skip_spaces(text: Str, at: Size) -> Size {
 fn level_end(text: Str, at: Size) -> Size? {
   end = text.bytes.skip(at, alphanumerics)
   first = try text.bytes[at..end].first()
+  if first.is_digit() and is_after_number(text[text.bytes.skip(at, digits)..end]) {
+    return text.bytes.skip(at, digits)
+  }
+
   is_level = if first.is_digit() {
     end - text.bytes.skip(at, digits) <= 1
   } else {
@@ -100,6 +104,12 @@ fn level_end(text: Str, at: Size) -> Size? {
   }
 
   if is_level { end } else { none }
+}
+
+// Whether a number may run into this word, as in "1.2ff." or "1.2iii". That isn't so of every word,
+// or "2nd" and "1.2cm" would be numbers.
+fn is_after_number(word: Str) -> Bool {
+  word is "ff" | "sq" | "sqq" or (word.size > 1 and word.bytes.all(byte => byte is 'i' | 'v' | 'x'))
 }
 
 // Returns the end of the number at `at`, such as "2.3", "A.1" or "4'".

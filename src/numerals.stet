@@ -4,15 +4,16 @@ import ./names { Kind, Span }
 import ./tokens { word_set }
 
 // `kind` is the one that its list begins with, as in "theorem~$2$ or 3".
-pub data Numeral { span: Span, kind: Kind?, ends_range: Bool }
+pub data Numeral { span: Span, kind: Kind?, continues_list: Bool, ends_range: Bool }
 
 // How far a list of numbers has been read.
-type Stage = empty | number | joint | dash
+type Stage = empty | number | joint | dash | dots
 
 const joints = word_set(`, & \& and or also resp`)
-const dashes = word_set("- – — to through")
+const dashes = word_set(`- ‐ ‑ ‒ – — − \textendash \textemdash to through`)
+const ellipses = word_set(`... … \dots \ldots \cdots \dotsc \textellipsis`)
 
-// These set a number off or change its font, and so does any command.
+// These set a number off or change its font, and so does any other command.
 const wrappers = word_set(`~ % $ { } ( )`)
 
 pub fn find(text: Str, from: Size = 0) -> List<Numeral> {
@@ -23,18 +24,26 @@ pub fn find(text: Str, from: Size = 0) -> List<Numeral> {
 
     piece = piece_at(text, at)
     if names.number_end(text, at) is some(end) and not is_variable(text, at, stage) {
-      found.push(Numeral { span: Span { start: at, end }, kind, ends_range: stage == :dash })
+      found.push(Numeral {
+        span: Span { start: at, end },
+        kind,
+        continues_list: stage is :joint | :dash | :dots,
+        ends_range: stage is :dash | :dots,
+      })
+
       stage = :number
       at = end
-    } else if names.kind_word_at(text, at) is some((spelling, word)) {
+    } else if kind_at(text, at, piece) is some((spelling, word)) {
       kind = spelling.kind
-      if stage != :dash { stage = :empty }
+      if stage is not :dash | :dots { stage = :empty }
       at = word.end
     } else {
-      if joints.has(piece) or dashes.has(piece) {
-        if stage != :empty {
-          stage = if dashes.has(piece) { :dash } else { :joint }
-        }
+      if ellipses.has(piece) {
+        if stage != :empty { stage = :dots }
+      } else if dashes.has(piece) {
+        if stage != :empty { stage = :dash }
+      } else if joints.has(piece) {
+        if stage is not :empty | :dots { stage = :joint }
       } else if not is_wrapper(piece) {
         kind = none
         stage = :empty
@@ -47,8 +56,28 @@ pub fn find(text: Str, from: Size = 0) -> List<Numeral> {
   found
 }
 
-// Returns the word, the command or the character at `at`.
+// Returns the numerals in their lists. The ends of a range are in the same one.
+pub fn lists(text: Str, from: Size) -> List<List<Numeral>> {
+  var found = List<List<Numeral>>()
+  for numeral in find(text, from) {
+    if numeral.continues_list and edit found.last() is some(list) {
+      list.push(numeral)
+    } else {
+      found.push([numeral])
+    }
+  }
+
+  found
+}
+
+// Reads a kind's word, or an author's macro for it such as `\lemmas`. `\def` is TeX's own.
+fn kind_at(text: Str, at: Size, piece: Str) -> (names.Spelling, Span)? {
+  names.kind_word_at(text, if piece.starts_with(`\`) and piece != `\def` { at + 1 } else { at })
+}
+
+// Returns the word, the command, the "..." or the character at `at`.
 fn piece_at(text: Str, at: Size) -> Str {
+  if names.has_at(text, at, "...") { return text[at..at + 3] }
   start = if text[at] == '\\' { at + 1 } else { at }
   text[at..max(text.bytes.skip(start, names.letters), start + text[start..].first_chars(1).size)]
 }

@@ -124,7 +124,7 @@ fn fates(citation: Citation, compared: Comparison) -> Text {
     if compared.draft.find(name) is some(at) { result.contains(numbering.fate(compared, at)) }
   }
 
-  var text = "", numbers = copy citation.bare_numbers
+  var text = "", numbers = bare_numbers(citation, compared)
   for done, name in citation.results {
     invariant every each in citation.results[..done] {
       if compared.draft.find(each) is some(at) { text.contains(numbering.fate(compared, at)) }
@@ -139,14 +139,28 @@ fn fates(citation: Citation, compared: Comparison) -> Text {
   }
 
   ranged = Set.of(review.in_ranges(citation, compared))
+  candidates = Set.of(citation.ranges.flat_map(range => range.candidates(compared.draft)))
   var others = ""
   for at, other in compared.draft.results {
     if ranged.has(at) and not citation.results.has(other.name) {
       others.add("  {numbering.fate(compared, at)}\n")
-    } else if numbers.has(other.name.number) {
+    } else if numbers.has(other.name.number)
+        or (candidates.has(at) and not citation.results.has(other.name)) {
       others.add("  if it means {numbering.fate(compared, at)}\n")
     }
   }
 
   text + others
+}
+
+// Returns the numbers that no mention has, with the 3 of "Lemmas 1.1--3" written in full.
+fn bare_numbers(citation: Citation, compared: Comparison) -> List<Text> {
+  var numbers = copy citation.bare_numbers
+  for range in citation.ranges {
+    if range.last.kind is not none and numbers.find(range.last.number) is some(at) {
+      numbers[at] = range.full_end(compared.draft).number
+    }
+  }
+
+  numbers
 }

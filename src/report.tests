@@ -127,6 +127,9 @@ test "a number that's only near a citation isn't one of its results" {
     `We use \cite{AB} in Section 1.2.`,
     `Section 1.2 follows \cite{AB}.`,
     `In \cite{AB}, 2 cases are open.`,
+    `In \cite{AB}, 2 or 1.2 is enough.`,
+    `\cite{AB}, J.H. Silverman's book`,
+    `\def\arraystretch{1.2} Data from \cite{AB}`,
     `\cite{AB} and \textcite[Lemma 1.2]{C}`,
     `\cite{AB} and \Citet[Lemma 1.2]{C}`,
   )

@@ -171,7 +171,7 @@ spec fn keeps_ranges(
 
 // Returns the draft's results that are in the citation's ranges.
 pub fn in_ranges(citation: Citation, compared: Comparison) -> List<Size> {
-  citation.ranges.flat_map(((first, last)) => compared.draft.in_range(first, last))
+  citation.ranges.flat_map(range => range.results(compared.draft))
 }
 
 // A citation with a range always has an obstacle or names a result.
