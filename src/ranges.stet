@@ -30,8 +30,13 @@ pub fn Range.ends(self, draft: Paper) -> (Name, Name)? {
   (try @first.marked_in(draft), try @full_end(draft).marked_in(draft))
 }
 
-// Returns the results that it takes in.
+pub spec fn Range.takes_in(self, draft: Paper, at: Int) -> Bool {
+  @ends(draft) is some((first, last)) and draft.takes_in(first, last, at)
+}
+
 pub fn Range.results(self, draft: Paper) -> List<Size> {
+  claim every at in 0..draft.results.size { result.has(at) == @takes_in(draft, at) }
+
   (first, last) = @ends(draft) else return []
   draft.in_range(first, last)
 }

@@ -98,6 +98,10 @@ fn entry(chapter: Chapter, item: Item, compared: Comparison, key: Str) -> Text {
     if compared.draft.find(name) is some(at) { result.contains(numbering.fate(compared, at)) }
   }
 
+  claim every at in review.in_ranges(item.citation, compared) {
+    if at < compared.draft.results.size { result.contains(numbering.fate(compared, at)) }
+  }
+
   citation = item.citation
   var text = first_line(chapter, citation)
   if item.verdict is :updated(_) {
@@ -118,39 +122,66 @@ fn update_line(chapter: Chapter, item: Item, key: Str) -> Text {
   "  now {one_line(item.rewritten(chapter.text, key))}\n"
 }
 
-// Says what became of each cited result. A number with no kind, or the wrong one, is only a hint.
+// Says what became of each cited result.
 fn fates(citation: Citation, compared: Comparison) -> Text {
   claim every name in citation.results {
     if compared.draft.find(name) is some(at) { result.contains(numbering.fate(compared, at)) }
   }
 
-  var text = "", numbers = bare_numbers(citation, compared)
+  claim every at in review.in_ranges(citation, compared) {
+    if at < compared.draft.results.size { result.contains(numbering.fate(compared, at)) }
+  }
+
+  var text = "", named = Set<Size>(), numbers = bare_numbers(citation, compared)
   for done, name in citation.results {
     invariant every each in citation.results[..done] {
       if compared.draft.find(each) is some(at) { text.contains(numbering.fate(compared, at)) }
     }
 
+    invariant every at in named { text.contains(numbering.fate(compared, at)) }
+
     if compared.draft.find(name) is some(at) {
       text.add("  {numbering.fate(compared, at)}\n")
+      named.add(at)
     } else {
       text.add("  {name.title()}: NOT MARKED in the draft\n")
       numbers.push_unique(name.number)
     }
   }
 
-  ranged = Set.of(review.in_ranges(citation, compared))
-  candidates = Set.of(citation.ranges.flat_map(range => range.candidates(compared.draft)))
-  var others = ""
-  for at, other in compared.draft.results {
-    if ranged.has(at) and not citation.results.has(other.name) {
-      others.add("  {numbering.fate(compared, at)}\n")
-    } else if numbers.has(other.name.number)
-        or (candidates.has(at) and not citation.results.has(other.name)) {
-      others.add("  if it means {numbering.fate(compared, at)}\n")
+  text + other_fates(citation, compared, named, numbers)
+}
+
+// Says what became of the results that aren't among those `named`, in the draft's order. A number
+// with no kind, or the wrong one, is only a hint.
+fn other_fates(
+  citation: Citation,
+  compared: Comparison,
+  named: Set<Size>,
+  numbers: [Text],
+) -> Text {
+  claim every at in review.in_ranges(citation, compared) {
+    if at < compared.draft.results.size and not named.has(at) {
+      result.contains(numbering.fate(compared, at))
     }
   }
 
-  text + others
+  ranged = Set.of(review.in_ranges(citation, compared))
+  candidates = Set.of(citation.ranges.flat_map(range => range.candidates(compared.draft)))
+  var text = ""
+  for at, other in compared.draft.results {
+    invariant every done in 0..at {
+      if ranged.has(done) and not named.has(done) { text.contains(numbering.fate(compared, done)) }
+    }
+
+    if ranged.has(at) and not named.has(at) {
+      text.add("  {numbering.fate(compared, at)}\n")
+    } else if numbers.has(other.name.number) or (candidates.has(at) and not named.has(at)) {
+      text.add("  if it means {numbering.fate(compared, at)}\n")
+    }
+  }
+
+  text
 }
 
 // Returns the numbers that no mention has, with the 3 of "Lemmas 1.1--3" written in full.

@@ -171,6 +171,12 @@ spec fn keeps_ranges(
 
 // Returns the draft's results that are in the citation's ranges.
 pub fn in_ranges(citation: Citation, compared: Comparison) -> List<Size> {
+  claim every range in citation.ranges {
+    every at in 0..compared.draft.results.size {
+      if range.takes_in(compared.draft, at) { result.has(at) }
+    }
+  }
+
   citation.ranges.flat_map(range => range.results(compared.draft))
 }
 
