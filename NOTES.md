@@ -124,8 +124,8 @@ Citations
 - A cited range takes in the draft's results between its ends, of their kind if they have the same.
   "Between" goes by the order of the marks, and a published range is read in the same way.
 - A range with an end that no draft result has takes in nothing, and its entry has just its ends.
-- For the entry's lines, any dash, "to", "through" or dots make a range, and a macro such as
-  `\lemmas` is a kind. That goes for a statement's references too, but for a shortened end.
+- For the entry's lines, any dash, dots, or a word such as "through" or "up to" makes a range, and a
+  macro such as `\lemmas` is a kind. That goes for a statement's references too.
 - A shortened end takes its missing levels from the first end, if a draft result has that number.
   The `(3)` of `Lemma 1.1(1)--(3)` isn't one. With no kind, any end with fewer levels may be one.
 - A range with no kind, or with an end of the wrong kind, gets an "if it means" line for each result

@@ -10,11 +10,11 @@ pub data Numeral { span: Span, kind: Kind?, continues_list: Bool, ends_range: Bo
 type Stage = empty | number | joint | dash | dots
 
 const joints = word_set(`, & \& and or also resp`)
-const dashes = word_set(`- ‐ ‑ ‒ – — − \textendash \textemdash to through`)
+const dashes = word_set(`- ‐ ‑ ‒ – — − \textendash \textemdash to through thru until`)
 const ellipses = word_set(`... … \dots \ldots \cdots \dotsc \textellipsis`)
 
-// These set a number off or change its font, and so does any other command.
-const wrappers = word_set(`~ % $ { } ( )`)
+// These set a number off or change its font, and so does any other command. "Up to" reads as "to".
+const wrappers = word_set(`~ % $ { } ( ) up`)
 
 pub fn find(text: Str, from: Size = 0) -> List<Numeral> {
   var found = List<Numeral>(), at = from, kind: Kind? = none, stage = Stage.empty

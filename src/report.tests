@@ -262,6 +262,8 @@ const range_joints: List<Text> = [
   "—",
   "−",
   " to ",
+  " up to ",
+  " until ",
   `\textendash `,
   `\textemdash{}`,
   `\nobreakdash--`,
