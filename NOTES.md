@@ -1,10 +1,11 @@
 # Notes
 
 ## Open questions about the spec
-- **Has `$(A) \Rightarrow (B)$` any labels?** By the ticket, a label is outside any formula or is the
-  whole of one. But a theorem like that takes its assumptions from (A) and (B), so rule 4 holds: a
-  label also counts if just punctuation or an implication parts it from the rest of its formula. And
-  a plain `(*)`, `(**)`, `(\dagger)`, `(H1)` or `(\text{A})` counts anywhere, as it's no variable.
+- **Has `$(A) \Rightarrow (B)$` any labels?** By the ticket, a label is outside any formula or is
+  the whole of one. But a theorem like that takes its assumptions from (A) and (B), so rule 4 holds:
+  a label also counts if just punctuation or an implication parts it from the rest of its formula.
+  And a plain `(*)`, `(**)`, `(\dagger)`, `(H1)` or `(\text{A})` counts anywhere, as it's no
+  variable.
 
 ## Rules that must always hold
 1. My citation is updated only if the statement is unchanged, apart from spacing, reference numbers
@@ -26,7 +27,8 @@
 11. An acceptance never changes which results are paired.
 12. An updated range keeps its dash and its spacing as I wrote them.
 13. If my result's pair would have its statement but not its proof, while a like published result
-    has its proof and isn't the pair of a draft result with that proof, I'm told and it isn't guessed.
+    has its proof and isn't the pair of a draft result with that proof, I'm told and it isn't
+    guessed.
 14. A citation of several results is updated whole or not at all.
 15. A cited range that's left for me has a line for each marked result that it takes in.
 
@@ -131,8 +133,8 @@ Citations
 - A range with no kind, or with an end of the wrong kind, gets an "if it means" line for each result
   from the first that has one number to the last that has the other. It may be of pages or sections,
   so it's one to update by hand, whatever those lines say.
-- A number ends before `ff`, `sq`, `sqq`, or a small Roman numeral of several letters. `Lemma 1.2ff.`
-  has a line for Lemma 1.2 alone, and `1.2f` is another number.
+- A number ends before `ff`, `sq`, `sqq`, or a small Roman numeral of several letters. `Lemma
+  1.2ff.` has a line for Lemma 1.2 alone, and `1.2f` is another number.
 - A range in a note is updated if it's a kind's plural and two numbers joined by `--`, `-`, `–` or
   "to", and neither end gets another kind. The plural may be short or a macro, as in `Thms.`.
 - A range at the end of a list, as in `Lemmas 1.1, 1.3--1.5`, is left as it is. `Lemma 1.1 and

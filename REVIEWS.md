@@ -1,5 +1,7 @@
 # Reviews
 
+Each describes the program at its own commit. README.md's "Known limits" has the bugs that remain.
+
 ## 2027-01-07, at 9377154
 
 I read the code and ran the built program on some 60 forms of citation, 50 small changes to a
