@@ -1,10 +1,6 @@
-import ./paper
+import ./helpers { compare_texts }
 import ./planned { Plan, chain_from, changed_over, versions }
 import ./review
-
-fn compare(before: Str, after: Str) -> Comparison {
-  comparison.compare(paper.read(before), paper.read(after))
-}
 
 // Returns the report's entry whose heading begins with `left`, under another heading if there's
 // one.
@@ -32,7 +28,9 @@ const draft = `
   ## Lemma 3 By Convention 1, blowups remain proper morphisms.
   `
 
-fn reworded() -> Comparison { compare(draft, draft.replace("will be", "will always be")) }
+fn reworded() -> Comparison {
+  compare_texts(draft, draft.replace("will be", "will always be"))
+}
 
 test "an accepted convention only holds back what refers to it" {
   compared = reworded()
@@ -72,17 +70,18 @@ test "an entry lapses if its lines aren't exactly the report's" {
 
 test "a new assumption's entry lapses if it's reworded, and is needless once the draft has it" {
   published = "{draft}\n## Setup 4 Flips terminate."
-  file = pasted(compare(draft, published), "published Setup 4")
-  expect states(settled_by(compare(draft, published), file)) == ["accepted"]
-  expect states(settled_by(compare(draft, published.replace("Flips", "Flops")), file)) == ["LAPSED"]
-  expect states(settled_by(compare(draft, draft), file)) == ["LAPSED"]
-  expect states(settled_by(compare(published, published), file)) == ["not needed"]
+  file = pasted(compare_texts(draft, published), "published Setup 4")
+  expect states(settled_by(compare_texts(draft, published), file)) == ["accepted"]
+  expect states(settled_by(compare_texts(draft, published.replace("Flips", "Flops")), file))
+    == ["LAPSED"]
+  expect states(settled_by(compare_texts(draft, draft), file)) == ["LAPSED"]
+  expect states(settled_by(compare_texts(published, published), file)) == ["not needed"]
 }
 
 test "a statement's own guillemets and line breaks don't make its entry lapse" {
   before =
     "## Lemma 1 \\label\{a} Tori are « affine »,\n% and\n  \\[ x \\le y \\] holds for «all» «"
-  compared = compare(before, before.replace("affine", "smooth").replace(`\le`, `\leq`))
+  compared = compare_texts(before, before.replace("affine", "smooth").replace(`\le`, `\leq`))
   expect states(settled_by(compared, pasted(compared, "Lemma 1"))) == ["accepted"]
 }
 
@@ -114,7 +113,7 @@ test "whatever is pasted, the states and the updated citations are those of a pl
 ) {
   set_time_limit(120s)
   (before, after) = versions(plans)
-  compared = compare(before.written(plans, ""), after.written(plans, " today"))
+  compared = compare_texts(before.written(plans, ""), after.written(plans, " today"))
   slots = before.slots + after.slots.filter(slot => plans[slot].career == :added)
   titles = List.filled_by(plans.size, slot => {
     if plans[slot].career == :added { "published {after.title(slot)}" } else { before.title(slot) }

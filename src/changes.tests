@@ -1,3 +1,4 @@
+import ./helpers { made_of }
 import ./notation
 
 fn shown(before: Str, after: Str) -> (Text, Text) {
@@ -67,9 +68,7 @@ test "a split warns only if an assumption is new or is in no piece" {
 
 const scraps: List<Text> = ["$x$", "$y$", "$z$", "flat", "(1.1)", "(1.2)"]
 
-fn from_scraps(picks: [u8]) -> List<Token> {
-  notation.read(picks.map(pick => scraps[pick % scraps.size]).join(" "))
-}
+fn from_scraps(picks: [u8]) -> List<Token> { notation.read(made_of(scraps, picks, " ")) }
 
 test "something is marked exactly when the statement has changed" (
   before: List<u8>,

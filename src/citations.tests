@@ -1,3 +1,5 @@
+import ./helpers { made_of }
+
 // Shows each citation's results and its obstacle.
 fn found(text: Str) -> List<Text> {
   find(text, "AB").map(citation => {
@@ -75,7 +77,7 @@ const scraps: List<Text> = [
 
 test "whatever surrounds it, each use of the key is found once" (picks: List<u8>) {
   set_time_limit(120s)
-  text = picks.map(pick => scraps[pick % scraps.size]).join("")
+  text = made_of(scraps, picks)
   keys = find(text, "AB").map(citation => citation.key.start)
   expect keys.size == text.count("AB") and Set.of(keys).size == keys.size
 }
@@ -139,7 +141,7 @@ const pointing_scraps: List<Text> = [
 test "whatever surrounds it, a loc. cit. runs from a first letter to a period" (picks: List<u8>) {
   set_time_limit(120s)
   all = scraps + pointing_scraps + ["ibid.", "loc.", "cit."]
-  text = `\cite{AB}` + picks.map(pick => all[pick % all.size]).join("")
+  text = `\cite{AB}` + made_of(all, picks)
   for citation in find(text, "AB").filter(each => each.points_back) {
     words = citation.command.of(text)
     expect words.ends_with(".") and ["loc", "op", "ibid"].any(word => words.starts_with(word))

@@ -1,5 +1,7 @@
+import ./helpers { compare_texts, one_of }
+
 fn outcomes(draft: Str, published: Str) -> List<Outcome> {
-  compare(paper.read(draft), paper.read(published)).outcomes
+  compare_texts(draft, published).outcomes
 }
 
 const conic = "Every smooth conic with a point is rational."
@@ -187,9 +189,9 @@ test "an assumed equation has to be the same one, in a statement that's unchange
 
 test "an altered lemma is in doubt if it assumes another of its setup's equations" {
   (assumed, is_in_doubt) = each(("(2.4)", false), ("(2.5)", true))
-  compared = compare(
-    paper.read(with_equations(0, 1, "(1.4)")),
-    paper.read(with_equations(0, 2, assumed).replace("connected", "irreducible")),
+  compared = compare_texts(
+    with_equations(0, 1, "(1.4)"),
+    with_equations(0, 2, assumed).replace("connected", "irreducible"),
   )
   expect compared.outcomes == [:unchanged(0), :altered(1)]
   expect compared.has_doubtful_references(1) == is_in_doubt
@@ -264,8 +266,6 @@ type Numbered = Int where 1 <= it <= 6
 type Listed { first: Numbered, last: Numbered, wrapper: u8, joint: u8, dash: u8 }
 type Listing = List<Listed> where 1 <= it.size <= 3
 
-fn one_of(choices: [Text], pick: u8) -> Text { choices[pick % choices.size] }
-
 test "however a list is written, a lemma is held back exactly if one of its assumptions changed" (
   listing: Listing,
   word: u8,
@@ -293,7 +293,7 @@ test "however a list is written, a lemma is held back exactly if one of its assu
     draft.add("\n## Assumption {section}{at + 1} {wording} $p > 1{at + 1}$")
   }
 
-  compared = compare(paper.read(draft), paper.read(draft.replace("> 1{changed}", "> 0")))
+  compared = compare_texts(draft, draft.replace("> 1{changed}", "> 0"))
   expect compared.on_their_own[0] == if is_affected { :undermined(0) } else { :unchanged(0) }
 
   // The assumptions after the changed one are under it.
@@ -358,21 +358,21 @@ fn Lookalike.has_proof_of(self, other: Lookalike) -> Bool {
   @argument is not none and @argument == other.argument
 }
 
-fn lookalike_paper(results: [Lookalike], section: Int) -> Paper {
+fn lookalike_paper(results: [Lookalike], section: Int) -> Text {
   var text = ""
   for at, each in results {
     proof_text = if each.argument is some(argument) { "## Proof. {argument.text}\n" } else { "" }
     text.add("## Lemma {at} {each.statement()}\n{proof_text}".replace("@", "{each.letter}"))
   }
 
-  paper.read(text.replace("(#", "({section}"))
+  text.replace("(#", "({section}")
 }
 
 test "a pair is unclear exactly if it has the statement, and a free lookalike has the proof" (
   before: Lookalikes,
   after: Lookalikes,
 ) {
-  compared = compare(lookalike_paper(before, 1), lookalike_paper(after, 2))
+  compared = compare_texts(lookalike_paper(before, 1), lookalike_paper(after, 2))
   (ours, theirs) = pairing.profiles(content.of(compared.draft), content.of(compared.published))
   for link in pairing.pair(ours, theirs).pairs {
     mine = before[link.draft]

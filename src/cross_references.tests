@@ -1,3 +1,4 @@
+import ./helpers { made_of, one_of }
 import ./paper
 
 const setups = `
@@ -89,7 +90,7 @@ const scraps: List<Text> = [
 test "whatever is written, a reference leads from a token to a result of the paper" (
   picks: List<u8>,
 ) {
-  text = "## Setup 2.1 Let " + picks.map(pick => scraps[pick % scraps.size]).join("")
+  text = "## Setup 2.1 Let " + made_of(scraps, picks)
   found = paper.read(text) catch _ { return }
   for entry in found.results {
     for reference in entry.referents.marked {
@@ -157,12 +158,12 @@ type Label { is_mark: Bool, name: u8 }
 
 fn Label.spelling(self) -> Text {
   all = if @is_mark { label_marks } else { label_letters }
-  all[@name % all.size]
+  one_of(all, @name)
 }
 
 fn Label.written(self, setting: u8) -> Text {
   all = if @is_mark { mark_settings } else { letter_settings }
-  all[setting % all.size].replace("@", @spelling())
+  one_of(all, setting).replace("@", @spelling())
 }
 
 fn leads_to_definition(defined: Str, used: Str) -> Bool {
@@ -229,8 +230,8 @@ test "whatever a command's name and options, it leads to just the labels in its 
   is_starred: Bool,
   options: u8,
 ) {
-  stem = command_names[name % command_names.size]
-  rest = (if is_starred { "*" } else { "" }) + command_options[options % command_options.size]
+  stem = one_of(command_names, name)
+  rest = (if is_starred { "*" } else { "" }) + one_of(command_options, options)
   expect reached_by("\\{stem}{rest}\{b}") == "b"
   expect reached_by("\\{stem}{rest}\{a, c}") == "a c"
   expect reached_by("\\{stem}Range{rest}\{a}\{c}") == "a b c"

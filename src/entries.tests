@@ -1,3 +1,5 @@
+import ./helpers { made_of }
+
 fn shown(each: Locator) -> Text { each.name.title() + each.part }
 
 test "a heading has a left side, and any number of names after its arrow" {
@@ -88,7 +90,7 @@ const scraps: List<Text> = [
 ]
 
 test "any text is read, or refused at one of its lines" (picks: List<u8>) {
-  text = picks.map(pick => scraps[pick % scraps.size]).join("")
+  text = made_of(scraps, picks)
   found = read(text) catch e {
     expect 1 <= e.line <= text.lines().size
     return

@@ -1,11 +1,8 @@
+import ./helpers { compare_texts }
 import ./planned { Plan, chain_from, changed_over, versions }
 
-fn compared(draft: Str, published: Str) -> Comparison {
-  comparison.compare(paper.read(draft), paper.read(published))
-}
-
 test "what isn't marked is named as not compared" {
-  both = compared(
+  both = compare_texts(
     `## Lemma 1 If (1.4) holds, $x>0 \tag{1.5}$, and (1.5) is sharp.`,
     `## Lemma 2 If (2.4) holds, $y>0 \tag{2.5}$, and (2.5) is sharp.`,
   )
@@ -14,17 +11,18 @@ test "what isn't marked is named as not compared" {
 }
 
 test "a change of standing is spelled out" {
-  both = compared("## Theorem 1 Tori are affine.", "## Conjecture 2 Tori are affine.")
+  both = compare_texts("## Theorem 1 Tori are affine.", "## Conjecture 2 Tori are affine.")
   expect fate(both, 0) == "Theorem 1 → Conjecture 2: ALTERED, THEOREM BECAME CONJECTURE"
 }
 
 test "all of a standing assumption is an assumption" {
-  both = compared("## Setup 1 The base field is perfect.", "## Setup 1 The base field is finite.")
+  both =
+    compare_texts("## Setup 1 The base field is perfect.", "## Setup 1 The base field is finite.")
   expect fate(both, 0) == "Setup 1 → Setup 1: ALTERED, ASSUMPTIONS CHANGED"
 }
 
 test "a tie lists its candidates" {
-  both = compared(
+  both = compare_texts(
     "## Lemma 1 Tori are affine.",
     "## Lemma 1 Tori are affine.\n## Lemma 2 Tori are affine.",
   )
@@ -39,7 +37,7 @@ test "each unchanged result that disagrees gets a line, in the draft's order" {
     ## Lemma 4 With Lemmas 3 and 2, we have $Y + n < X + f + Y$.
     `
   after = before.replace("Y + n < X + f + Y", "Z + m < Y + g + Z")
-  expect changed_statements(compared(before, after.replace("smooth", "reduced"))).ends_with(
+  expect changed_statements(compare_texts(before, after.replace("smooth", "reduced"))).ends_with(
     "  the draft refers to Lemma 2 → Lemma 2: unchanged\n"
       + "  unlike Setup 1, it has X as Y, f as g\n"
       + "  unlike Lemma 2, it has Y as Z, X as Y\n"
@@ -83,7 +81,7 @@ test "a revised result is warned of its references exactly if they aren't what t
     mention(used_conics, 7) + mention(used_tori, 8),
     (mention(uses_tori, 7), mention(uses_conics, 8)),
   )
-  both = compared(
+  both = compare_texts(
     "{before}\n## Lemma 7 Every smooth conic is rational.\n## Lemma 8 Tori are affine.",
     "{after}\n## Lemma 7 Tori are affine.\n## Lemma 8 {conics}",
   )
@@ -97,7 +95,7 @@ test "a revised result is warned of its references exactly if they aren't what t
 
 test "an assumption in unusual words isn't passed over" {
   (before, after) = each(("", " in dimension three"), (" in case $p > 3$", " in case $p > 5$"))
-  both = compared(
+  both = compare_texts(
     "## Theorem 1 The pair has a minimal model{before}.",
     "## Theorem 1 The pair has a minimal model{after}.",
   )
@@ -106,7 +104,7 @@ test "an assumption in unusual words isn't passed over" {
 
 test "a converse isn't just a change of kind" {
   setup = "## Setup 1 Let $X$ be a finite cover of $Y$."
-  both = compared(
+  both = compare_texts(
     "{setup}\n## Lemma 2 In Setup 1, if $X$ is klt, so is $Y$.",
     "{setup}\n## Conjecture 2 In Setup 1, if $Y$ is klt, so is $X$.",
   )
@@ -131,7 +129,7 @@ test "whatever is added or dropped, a changed result has just one word about its
   gap = gaps[place % gaps.size]
   edited = "{text[..gap]} {word}{text[gap..]}"
   kind = if is_demoted { "Conjecture" } else { "Theorem" }
-  both = compared(
+  both = compare_texts(
     if is_dropped { edited } else { before },
     (if is_dropped { after } else { edited }).replace("Theorem", kind),
   )
@@ -149,11 +147,11 @@ test "a result's number in parentheses is followed, and the report says so" {
     ## Lemma 1.3 Under (1.1.2), flips terminate.
     `
   renumbered = before.replace("1.1", "2.1")
-  expect status(compared(before, renumbered), 1) == "unchanged; (1.1) taken to mean Setup 1.1"
-  expect compared(before, renumbered).outcomes == [:unchanged(0), :unchanged(1), :unchanged(2)]
-  expect compared(before, renumbered.replace("smooth", "normal")).outcomes
+  expect status(compare_texts(before, renumbered), 1) == "unchanged; (1.1) taken to mean Setup 1.1"
+  expect compare_texts(before, renumbered).outcomes == [:unchanged(0), :unchanged(1), :unchanged(2)]
+  expect compare_texts(before, renumbered.replace("smooth", "normal")).outcomes
     == [:altered(0), :undermined(1), :undermined(2)]
-  expect compared(before, renumbered.replace("Under (2.1.2)", "Under (2.1.1)")).outcomes
+  expect compare_texts(before, renumbered.replace("Under (2.1.2)", "Under (2.1.1)")).outcomes
     == [:unchanged(0), :unchanged(1), :undermined(2)]
 }
 
@@ -165,7 +163,7 @@ test "two assumptions that disagree with each other get a line" {
     `
   after = before.replace("$Y$ is", "$X$ is")
   for conclusion in ["flat", "open"] {
-    both = compared(before, after.replace("flat", conclusion))
+    both = compare_texts(before, after.replace("flat", conclusion))
     expect status(both, 2).ends_with("ASSUMPTIONS MAY HAVE CHANGED")
     expect details(both, 2).ends_with("\n  unlike Setup 1, Assumption 2 has Y as X\n")
   }
@@ -178,7 +176,7 @@ test "a changed convention hides no line about symbols that disagree" {
     ## Lemma 3 Take Setup 1 and Assumption 2. Then the map $g$ is flat.
     `
   after = before.replace("$Y$ is", "$X$ is").replace("$g$", "$f$")
-  expect details(compared(before, "{after}\n## Convention 4 Flips end."), 2).ends_with(
+  expect details(compare_texts(before, "{after}\n## Convention 4 Flips end."), 2).ends_with(
     "  unlike Setup 1, it has g as f\n"
       + "  unlike Setup 1, Assumption 2 has Y as X\n"
       + "  under published Convention 4: new\n"
@@ -196,7 +194,7 @@ test "however a paper is rearranged, a result is under just the changed assumpti
 ) {
   set_time_limit(120s)
   (before, after) = versions(plans)
-  both = compared(before.written(plans, ""), after.written(plans, " today"))
+  both = compare_texts(before.written(plans, ""), after.written(plans, " today"))
   for at, slot in before.slots {
     plan = plans[slot]
     over = if plan.career == :dropped { [] } else { changed_over(plans, slot) }
@@ -241,27 +239,27 @@ test "a revised result is warned of a new assumption that reaches any statement 
   (before, after) = revised(revision, "", ("", ""))
   added = "## Assumption 9 {noetherian}\n"
   last = after.cut_last_text("## ").0.size
-  both = compared(before, "{after[..last]}{added}{after[last..]}")
+  both = compare_texts(before, "{after[..last]}{added}{after[last..]}")
   expect status(both, 0).starts_with(revision.name.upper_ascii())
   expect status(both, 0).ends_with(", ASSUMPTIONS MAY HAVE CHANGED")
   expect details(both, 0).ends_with("\n  under published Assumption 9: new\n")
-  expect status(compared(before, "{after}\n{added}"), 0).ends_with(", check its assumptions")
+  expect status(compare_texts(before, "{after}\n{added}"), 0).ends_with(", check its assumptions")
 }
 
 test "a split or merged convention reaches the other results, and never itself" {
   (whole, halves) = revised(:split, "", ("", ""))
   one = whole.replace("Theorem", "Convention") + "\n## Lemma 9 Tori are affine."
   two = halves.replace("Theorem", "Convention") + "\n## Lemma 9 Tori are affine."
-  split = compared(one, two)
+  split = compare_texts(one, two)
   expect split.outcomes == [:split([0, 1]), :overruled(2)]
   expect split.under == [[], [:drafted(0)]]
-  merged = compared(two, one)
+  merged = compare_texts(two, one)
   expect merged.outcomes == [:merged(0), :merged(0), :overruled(1)]
   expect merged.under == [[:drafted(1)], [:drafted(0)], [:drafted(0), :drafted(1)]]
 }
 
 test "an unclear assumption reaches from each candidate, and is itself shown as before" {
-  both = compared(
+  both = compare_texts(
     "## Lemma 1 Tori are affine.\n## Setup 2 {noetherian}",
     "## Setup 1 {noetherian}\n## Lemma 2 Tori are affine.\n## Setup 3 {noetherian}\n"
       + "## Convention 4 Flips end.",
@@ -277,7 +275,7 @@ test "each new standing assumption is shown in order, even if it reaches nothing
   lemma = "## Lemma 1 Tori are affine."
   added =
     "## Setup 3 \\label\{s} Flips\n  end.\n## Remark 4 Conics split.\n## Hypothesis 2 {noetherian}"
-  expect changed_statements(compared(lemma, "{lemma}\n{added}"))
+  expect changed_statements(compare_texts(lemma, "{lemma}\n{added}"))
     == heading("Changed statements")
       + "published Setup 3: new\n  published Setup 3: Flips end.\n\n"
       + "published Hypothesis 2: new\n  published Hypothesis 2: {noetherian}\n"

@@ -1,11 +1,11 @@
 import scan
+import ./helpers { compare_texts, one_of }
 import ./names { Span }
-import ./paper
 
 fn two_lemmas() -> Comparison {
-  comparison.compare(
-    paper.read("## Lemma 1 Tori are affine.\n## Lemma 2 Conics are rational."),
-    paper.read("## Lemma 2 Tori are affine."),
+  compare_texts(
+    "## Lemma 1 Tori are affine.\n## Lemma 2 Conics are rational.",
+    "## Lemma 2 Tori are affine.",
   )
 }
 
@@ -31,7 +31,7 @@ test "every citation appears exactly once, even if it's repeated on a line" (fil
   for file, picks in files {
     var text = ""
     for pick in picks {
-      text.add("\\cite[{notes[pick % notes.size]}]\{")
+      text.add("\\cite[{one_of(notes, pick)}]\{")
       places.push("file{file}:1:{text.size + 1}")
       text.add(`AB}`)
     }
@@ -78,7 +78,7 @@ fn report_with_change(changed: Int, text: Str) -> Text {
     draft.add("## Lemma 1.{at + 1} {wording} if $p > {at + 1}$.\n")
   }
 
-  compared = comparison.compare(paper.read(draft), paper.read(draft.replace("> {changed}", "> 9")))
+  compared = compare_texts(draft, draft.replace("> {changed}", "> 9"))
   of_citations([review.chapter("thesis", text, "AB", compared)], compared, "AB")
 }
 
@@ -168,7 +168,7 @@ const phrase_gaps: List<Text> = ["", " ", "~", `\ `, `\,`, "\n", "\r\n  ", "%\n"
 const phrase_wrappers: List<Text> = ["@", "(@)", `\emph{@}`, `{\it @}`, `\\@`, "“@”", "% @"]
 
 fn Phrase.written(self) -> Text {
-  text = phrases[@words % phrases.size].replace("@", phrase_gaps[@gap % phrase_gaps.size])
+  text = one_of(phrases, @words).replace("@", one_of(phrase_gaps, @gap))
   if @is_upper { text.upper_ascii() } else { text }
 }
 
@@ -188,7 +188,7 @@ test "a loc. cit. is a citation exactly if my key was cited last, and disturbs n
         without.add("{piece.text} ")
       }
       :phrase(phrase) => {
-        wrapper = phrase_wrappers[phrase.wrapper % phrase_wrappers.size]
+        wrapper = one_of(phrase_wrappers, phrase.wrapper)
         words = phrase.written()
         start = text.size + wrapper.cut('@').0.size
         if is_mine { expected.push(Span { start, end: start + words.size }) }
@@ -274,8 +274,6 @@ const range_joints: List<Text> = [
 type Level = Int where 1 <= it <= 5
 type Cited { placing: u8, word: u8, form: u8, joint: u8 }
 
-fn one_of(choices: [Text], pick: u8) -> Text { choices[pick % choices.size] }
-
 fn Cited.written(self, numbers: [Text], joints: [Text]) -> Text {
   set = numbers.map(number => one_of(number_forms, @form).replace("@", number))
   one_of(placings, @placing)
@@ -327,7 +325,7 @@ fn numbered_twice() -> Comparison {
     ## Lemma A.2 Cubics have lines.
     ## Lemma A.3 Quadrics are rational.
     `
-  comparison.compare(paper.read(text), paper.read(text.replace("> 2", "> 9")))
+  compare_texts(text, text.replace("> 2", "> 9"))
 }
 
 test "a note is listed as its plain form is" {

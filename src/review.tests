@@ -1,10 +1,8 @@
 import ./entries
-import ./paper
+import ./helpers { compare_texts, made_of, one_of }
 import ./planned
 
-fn example() -> Comparison {
-  comparison.compare(paper.read(draft.utf8_lossy()), paper.read(published.utf8_lossy()))
-}
+fn example() -> Comparison { compare_texts(draft.utf8_lossy(), published.utf8_lossy()) }
 
 const draft: [u8] = embed "../example/draft.txt"
 const published: [u8] = embed "../example/published.txt"
@@ -62,9 +60,9 @@ test "nothing changes but the updated citations" (scraps: List<Scrap>) {
 
 // Lemma 1 keeps its kind, and the others don't.
 fn rearranged() -> Comparison {
-  comparison.compare(
-    paper.read("## Lemma 1 Tori are affine.\n## Lemma 2 Flips end.\n## Lemma 3 Conics split."),
-    paper.read("## Lemma A Tori are affine.\n## Claim 1 Flips end.\n## Theorem 12 Conics split."),
+  compare_texts(
+    "## Lemma 1 Tori are affine.\n## Lemma 2 Flips end.\n## Lemma 3 Conics split.",
+    "## Lemma A Tori are affine.\n## Claim 1 Flips end.\n## Theorem 12 Conics split.",
   )
 }
 
@@ -87,7 +85,7 @@ const gaps: List<Text> = ["", " ", "~", `\ `, "\n"]
 
 test "an updated citation reads back as the names that were chosen" (first: Named, more: Named?) {
   note = (if more is some(second) { [first, second] } else { [first, first] }).map(named => {
-    "{named.word.text}{gaps[named.gap % gaps.size]}{named.numbers[0]}"
+    "{named.word.text}{one_of(gaps, named.gap)}{named.numbers[0]}"
       + (if named.has_part { "(ii)" } else { "" })
       + (if named.word.is_plural { " and {named.numbers[1]}" } else { "" })
   })
@@ -113,7 +111,7 @@ const loose_scraps: List<Text> = [
 ]
 
 test "however citations are nested, just the updated ones change" (picks: List<u8>) {
-  text = picks.map(pick => loose_scraps[pick % loose_scraps.size]).join("")
+  text = made_of(loose_scraps, picks)
   found = chapter("thesis.tex", text, "AB", rearranged())
   edited = found.rewritten("New")
   expect edited.count("New") == found.items.count(item => item.verdict is :updated(_))
@@ -149,11 +147,13 @@ test "an update never makes a command that the citation didn't have" {
   }
 }
 
-// Returns a citation's note as it's rewritten if all of `headings` are accepted.
-fn accepted(note: Str) -> Text {
-  decisions = entries.read(headings.join("\n")).map(entry => Decision { entry, state: :accepted })
-  found = chapter("thesis.tex", "\\cite[{note}]\{AB}", "AB", example(), decisions)
-  found.rewritten("AB").trim_prefix(`\cite[`).trim_suffix(`]{AB}`)
+// Returns a note as it's updated, if it is, when the entries with these headings are accepted.
+fn updated_note(note: Str, compared: Comparison, accepting: Str = "") -> Text? {
+  decisions = entries.read(accepting).map(entry => Decision { entry, state: :accepted })
+  text = "\\cite[{note}]\{AB}"
+  edited = chapter("thesis.tex", text, "AB", compared, decisions).rewritten("New")
+  if edited == text { return none }
+  edited.trim_prefix(`\cite[`).strip_suffix(`]{New}`) else panic("it changed, and kept its key")
 }
 
 const headings: List<Str> = [
@@ -173,7 +173,7 @@ test "an entry's right side replaces the cited name and part" {
     ("Theorems 2.3(i), 2.3(ii)(a)", "Theorem 4.1, Lemma~4.2(1)"),
     ("Lemma 1.2 (c); Theorem 2.3 (i)", "Lemma 1.3 (c); Theorem 4.1"),
   )
-  expect accepted(before) == after
+  expect updated_note(before, example(), headings.join("\n")) == after
 }
 
 test "a citation that isn't covered whole is left as it is" {
@@ -193,7 +193,7 @@ test "a citation that isn't covered whole is left as it is" {
     `Theorem 2.4\;(g)`,
     "Theorem 2.4.e",
   )
-  expect accepted(note) == note
+  expect updated_note(note, example(), headings.join("\n")) is none
 }
 
 const ranged_draft = `
@@ -216,13 +216,6 @@ const statements: Map<Char, Text> = Map.of_pairs([
   ('n', "Lemma @ Pencils exist."),                                               // It's new.
 ])
 
-// Returns a note as it's updated, if it is, when the entries with these headings are accepted.
-fn updated_note(note: Str, compared: Comparison, accepting: Str = "") -> Text? {
-  decisions = entries.read(accepting).map(entry => Decision { entry, state: :accepted })
-  found = chapter("thesis.tex", "\\cite[{note}]\{AB}", "AB", compared, decisions)
-  try found.rewritten("New").trim_prefix(`\cite[`).strip_suffix(`]{New}`)
-}
-
 fn published_as(order: Str) -> Comparison {
   var text = ""
   for at, letter in order.char_list() {
@@ -230,7 +223,7 @@ fn published_as(order: Str) -> Comparison {
     text.add("## {statement.replace("@", "{at + 11}")}\n")
   }
 
-  comparison.compare(paper.read(ranged_draft), paper.read(text))
+  compare_texts(ranged_draft, text)
 }
 
 test "a range is updated if it still takes in the same results" {
@@ -298,9 +291,9 @@ test "a range may take in another piece of a result that was split" {
     "Let $C$ be a general curve of genus $g$. Then its Jacobian is a simple abelian variety.",
   ]
   whole = "{halves[0]} Also its Jacobian is a simple abelian variety."
-  compared = comparison.compare(
-    paper.read("## Lemma 1 Tori are affine.\n## Lemma 2 {whole}"),
-    paper.read("## Lemma 5 Tori are affine.\n## Lemma 6 {halves[0]}\n## Lemma 7 {halves[1]}"),
+  compared = compare_texts(
+    "## Lemma 1 Tori are affine.\n## Lemma 2 {whole}",
+    "## Lemma 5 Tori are affine.\n## Lemma 6 {halves[0]}\n## Lemma 7 {halves[1]}",
   )
   expect compared.outcomes[1] == :split([1, 2])
   expect updated_note("Lemmas 1--2(b)", compared, "Lemma 2(b) → Lemma 7") == "Lemmas 5--7"
@@ -349,8 +342,8 @@ test "a range is updated exactly if it would cite the same statements" (
     if fates[slot] == :read { accepting.add("Lemma 1.{slot} → Lemma 2.{place}\n") }
   }
 
-  compared = comparison.compare(paper.read(early), paper.read(final))
-  joint = dashes[dash % dashes.size]
+  compared = compare_texts(early, final)
+  joint = one_of(dashes, dash)
   for first in slots {
     for last in slots {
       cited = before.filter(slot => first <= slot <= last and fates[slot] != :remark)
@@ -371,9 +364,9 @@ test "a range is updated exactly if it would cite the same statements" (
 
 // Two results are numbered by any letters, and published as Theorems 1 and 2.
 fn lettered(first: Char, second: Char) -> Comparison {
-  comparison.compare(
-    paper.read("## Theorem {first} Tori are affine.\n## Theorem {second} Flips end."),
-    paper.read("## Theorem 1 Tori are affine.\n## Theorem 2 Flips end."),
+  compare_texts(
+    "## Theorem {first} Tori are affine.\n## Theorem {second} Flips end.",
+    "## Theorem 1 Tori are affine.\n## Theorem 2 Flips end.",
   )
 }
 
@@ -397,7 +390,7 @@ test "whatever its results' letters, a citation is updated whole or not at all" 
   second_name: u8,
 ) {
   set_time_limit(120s)
-  start = lead_ins[lead_in % lead_ins.size]
+  start = one_of(lead_ins, lead_in)
   for second in "ABCDEFGHIJKLMNOPQRSTUVWXYZ".chars {
     if second == Char(first) { continue }
     compared = lettered(Char(first), second)
@@ -405,7 +398,7 @@ test "whatever its results' letters, a citation is updated whole or not at all" 
       == "{start}Theorems 1 and 2"
 
     // Here the second has no kind of its own, so it can't be rewritten.
-    rest = second_names[second_name % second_names.size].replace("@", "{second}")
+    rest = one_of(second_names, second_name).replace("@", "{second}")
     expect updated_note("{start}Theorem {Char(first)}{rest}", compared) is none
   }
 }

@@ -1,3 +1,5 @@
+import ./helpers { made_of }
+
 // Shows a symbol as ?x, and a reference as <Lemma 1>.
 fn shown(text: Str) -> Text {
   split(text)
@@ -94,7 +96,7 @@ const scraps: List<Text> = [
 ]
 
 test "any text gives tokens in order, or is refused" (picks: List<u8>) {
-  text = picks.map(pick => scraps[pick % scraps.size]).join("")
+  text = made_of(scraps, picks)
   found = split(text) catch _ { return }
   for index in 1..found.size { expect found[index - 1].span.end <= found[index].span.start }
   expect found.all(token => not token.span.of(text).is_empty())
