@@ -3,15 +3,7 @@
 # on a thesis with 10,000 citations. Every changed statement is accepted, and then all but one.
 set -eu
 
-awk -v count=2000 '
-function words(n,    text, word, id) {
-  for (text = ""; n > 0; n--) {
-    word = "w"
-    for (id = 1 + int(1500 * rand()); id > 0; id = int(id / 10)) word = word substr("abcdefghij", id % 10 + 1, 1)
-    text = text " " word
-  }
-  return text
-}
+awk -v count=2000 "$(cat "$(dirname "$0")/words.awk")"'
 function kind(i) { return i % 10 == 0 ? "Setup" : "Lemma" }
 BEGIN {
   srand(1)

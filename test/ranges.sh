@@ -3,15 +3,7 @@
 # each and two of nearly the whole book. Every hundredth lemma gains a word, and is then accepted.
 set -eu
 
-awk -v count=2000 '
-function words(n,    text, word, id) {
-  for (text = ""; n > 0; n--) {
-    word = "w"
-    for (id = 1 + int(1500 * rand()); id > 0; id = int(id / 10)) word = word substr("abcdefghij", id % 10 + 1, 1)
-    text = text " " word
-  }
-  return text
-}
+awk -v count=2000 "$(cat "$(dirname "$0")/words.awk")"'
 function cite(first, last,    before, after) {
   before = "See \\cite[Lemmas~1." first "--1." last "]{old}."
   after = "See \\cite[Lemmas~2." (first + 7) "--2." (last + 7) "]{new}."

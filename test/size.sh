@@ -4,15 +4,7 @@
 # tenth is removed.
 set -eu
 
-awk -v count=2000 '
-function words(n,    text, word, id) {
-  for (text = ""; n > 0; n--) {
-    word = "w"
-    for (id = int(1500 * rand() * rand()); id > 0; id = int(id / 10)) word = word substr("abcdefghij", id % 10 + 1, 1)
-    text = text " " word
-  }
-  return text
-}
+awk -v count=2000 -v is_skewed=1 "$(cat "$(dirname "$0")/words.awk")"'
 BEGIN {
   srand(1)
   for (i = 1; i <= count; i++) {

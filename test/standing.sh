@@ -3,15 +3,7 @@
 # thesis in which 5,000 citations are each followed by a "loc. cit.".
 set -eu
 
-awk -v count=2000 '
-function words(n,    text, word, id) {
-  for (text = ""; n > 0; n--) {
-    word = "w"
-    for (id = 1 + int(1500 * rand()); id > 0; id = int(id / 10)) word = word substr("abcdefghij", id % 10 + 1, 1)
-    text = text " " word
-  }
-  return text
-}
+awk -v count=2000 "$(cat "$(dirname "$0")/words.awk")"'
 BEGIN {
   srand(1)
   for (i = 1; i <= count; i++) {
