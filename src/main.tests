@@ -1,4 +1,5 @@
-// These tests run the real main on a simulated machine.
+// These tests run the real main on a simulated machine, and are about its options and its files.
+// Those in runs/ are about what it reports.
 import server/scenarios {
   CommandResult, check_all_or_nothing, check_concurrent, read_file, run_command, write_file,
 }
@@ -8,6 +9,10 @@ const published: [u8] = embed "../example/published.txt"
 const thesis: [u8] = embed "../example/thesis.tex"
 const accepted: [u8] = embed "../example/accepted.txt"
 const expected_report: [u8] = embed "../example/report.txt"
+
+pub fn with_files(files: [(Str, [u8])], scene: fn()) {
+  scenarios.run(main, autostart: false, files: files, scene)
+}
 
 fn with_tool(scene: fn()) {
   files: [(Str, [u8])] = [
@@ -19,7 +24,7 @@ fn with_tool(scene: fn()) {
     ("bad.txt", "## Lemma 1\nLet $x be."),
     ("binary", [0xff]),
   ]
-  scenarios.run(main, autostart: false, files: files, scene)
+  with_files(files, scene)
 }
 
 const papers = "draft.txt published.txt"
@@ -180,174 +185,6 @@ fn expect_report(
       + (if accepting.is_empty() { "" } else { " --accept accepted.txt" })
     expect run_command("{papers}{options}") == CommandResult { exit_code, stdout: "{printed}\n" }
   })
-}
-
-test "a lemma's converse isn't unchanged" with scenarios {
-  before = `
-    ## Setup 1.1
-    Let $f\colon X \to Y$ be a finite morphism of normal varieties.
-    ## Lemma 1.2
-    In Setup 1.1, if $X$ is klt, then $Y$ is klt.
-    `
-  after = `
-    ## Setup 1.1
-    Let $f\colon X \to Y$ be a finite morphism of normal varieties.
-    ## Lemma 1.3
-    In Setup 1.1, if $Y$ is klt, then $X$ is klt.
-    `
-  printed = `
-    Numbering
-    =========
-    Draft      Published  Statement
-    Setup 1.1  Setup 1.1  unchanged
-    Lemma 1.2  Lemma 1.3  ALTERED through a result that it refers to, ASSUMPTIONS MAY HAVE CHANGED
-
-    Changed statements
-    ==================
-    Lemma 1.2 → Lemma 1.3: ALTERED through a result that it refers to, ASSUMPTIONS MAY HAVE CHANGED
-      draft: In Setup 1.1, if $X$ is klt, then $Y$ is klt.
-      published Lemma 1.3: In Setup 1.1, if $Y$ is klt, then $X$ is klt.
-      the draft refers to Setup 1.1 → Setup 1.1: unchanged
-      unlike Setup 1.1, it has X as Y, Y as X
-
-    Citations of results that were split, altered or removed (1)
-    ============================================================
-    thesis.tex:1:22: \cite[Lemma~1.2]{old}
-      Lemma 1.2 → Lemma 1.3: ALTERED through a result that it refers to, ASSUMPTIONS MAY HAVE CHANGED
-
-    Citations to update by hand (0)
-    ===============================
-
-    Citations updated (0)
-    =====================
-
-    Citations of the paper as a whole (0)
-    =====================================
-
-    This is a preview. To write the updated thesis, give --out DIR.
-    `
-  expect_report(before, after, printed, citing: `See \cite[Lemma~1.2]{old}.`, exit_code: 1)
-}
-
-test "a lemma that keeps its letters while its setup swaps them isn't unchanged" with scenarios {
-  before = `
-    ## Setup 1.1
-    Let $f\colon X \to Y$ be a finite morphism of normal varieties.
-    ## Lemma 1.2
-    In Setup 1.1, the variety $X$ has rational singularities.
-    `
-  after = `
-    ## Setup 1.1
-    Let $f\colon Y \to X$ be a finite morphism of normal varieties.
-    ## Lemma 1.3
-    In Setup 1.1, the variety $X$ has rational singularities.
-    `
-  printed = `
-    Numbering
-    =========
-    Draft      Published  Statement
-    Setup 1.1  Setup 1.1  unchanged, with X as Y, Y as X
-    Lemma 1.2  Lemma 1.3  ALTERED through a result that it refers to, ASSUMPTIONS MAY HAVE CHANGED
-
-    Changed statements
-    ==================
-    Lemma 1.2 → Lemma 1.3: ALTERED through a result that it refers to, ASSUMPTIONS MAY HAVE CHANGED
-      draft: In Setup 1.1, the variety $X$ has rational singularities.
-      published Lemma 1.3: In Setup 1.1, the variety $X$ has rational singularities.
-      the draft refers to Setup 1.1 → Setup 1.1: unchanged, with X as Y, Y as X
-      unlike Setup 1.1, it has X as X
-    `
-  expect_report(before, after, printed)
-}
-
-test "a lemma may be renamed along with its setup" with scenarios {
-  before = `
-    ## Setup 1.1
-    Let $f\colon X \to Y$ be a finite morphism of normal varieties.
-    ## Lemma 1.2
-    In Setup 1.1, if $D$ is ample on $Y$, then $f^*D$ is ample on $X$.
-    `
-  after = `
-    ## Setup 1.1
-    Let $f\colon Y \to X$ be a finite morphism of normal varieties.
-    ## Lemma 1.3
-    In Setup 1.1, if $E$ is ample on $X$, then $f^*E$ is ample on $Y$.
-    `
-  printed = `
-    Numbering
-    =========
-    Draft      Published  Statement
-    Setup 1.1  Setup 1.1  unchanged, with X as Y, Y as X
-    Lemma 1.2  Lemma 1.3  unchanged, with D as E, Y as X, X as Y
-
-    Changed statements
-    ==================
-    None.
-
-    Citations of results that were split, altered or removed (0)
-    ============================================================
-
-    Citations to update by hand (0)
-    ===============================
-
-    Citations updated (1)
-    =====================
-    thesis.tex:1:22: \cite[Lemma~1.2]{old}
-      now \cite[Lemma~1.3]{new}
-      Lemma 1.2 → Lemma 1.3: unchanged, with D as E, Y as X, X as Y
-
-    Citations of the paper as a whole (0)
-    =====================================
-
-    This is a preview. To write the updated thesis, give --out DIR.
-    `
-  expect_report(before, after, printed, citing: `See \cite[Lemma~1.2]{old}.`)
-}
-
-test "a setup's letters count through other statements" with scenarios {
-  before = `
-    ## Setup 1.1
-    Let $f\colon X \to Y$ be a finite morphism of normal varieties.
-    ## Lemma 1.2
-    In Setup 1.1, the trace map splits.
-    ## Lemma 1.3
-    In the situation of Lemma 1.2, every curve $Z$ has a dominant preimage.
-    ## Corollary 1.4
-    With the notation of Lemma 1.3, the ramification locus is pure.
-    `
-  after = `
-    ## Setup 1.1
-    Let $f\colon X \to Y$ be a finite morphism of normal varieties.
-    ## Lemma 1.2
-    In Setup 1.1, the trace map splits.
-    ## Lemma 1.3
-    In the situation of Lemma 1.2, every curve $Y$ has a dominant preimage.
-    ## Corollary 1.4
-    With the notation of Lemma 1.3, the ramification locus is pure.
-    `
-  printed = `
-    Numbering
-    =========
-    Draft          Published      Statement
-    Setup 1.1      Setup 1.1      unchanged
-    Lemma 1.2      Lemma 1.2      unchanged
-    Lemma 1.3      Lemma 1.3      ALTERED through a result that it refers to, ASSUMPTIONS MAY HAVE CHANGED
-    Corollary 1.4  Corollary 1.4  ALTERED through a result that it refers to, ASSUMPTIONS MAY HAVE CHANGED
-
-    Changed statements
-    ==================
-    Lemma 1.3 → Lemma 1.3: ALTERED through a result that it refers to, ASSUMPTIONS MAY HAVE CHANGED
-      draft: In the situation of Lemma 1.2, every curve $Z$ has a dominant preimage.
-      published Lemma 1.3: In the situation of Lemma 1.2, every curve $Y$ has a dominant preimage.
-      the draft refers to Lemma 1.2 → Lemma 1.2: unchanged
-      unlike Setup 1.1, it has Z as Y
-
-    Corollary 1.4 → Corollary 1.4: ALTERED through a result that it refers to, ASSUMPTIONS MAY HAVE CHANGED
-      draft: With the notation of Lemma 1.3, the ramification locus is pure.
-      published Corollary 1.4: With the notation of Lemma 1.3, the ramification locus is pure.
-      the draft refers to Lemma 1.3 → Lemma 1.3: ALTERED through a result that it refers to, ASSUMPTIONS MAY HAVE CHANGED
-    `
-  expect_report(before, after, printed)
 }
 
 test "an altered corollary is warned of its altered proposition" with scenarios {
