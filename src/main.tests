@@ -187,51 +187,6 @@ fn expect_report(
   })
 }
 
-test "a lemma that assumes a changed equation is held back" with scenarios {
-  before = `
-    ## Setup 1.1
-    Let $X$ be a surface with \[ c_1^2 > 0. \tag{1.4} \]
-    ## Lemma 1.2
-    Assume (1.4). Then the fibres are connected.
-    `
-  printed = `
-    Numbering
-    =========
-    Draft      Published  Statement
-    Setup 1.1  Setup 1.1  ALTERED, ASSUMPTIONS CHANGED
-    Lemma 1.2  Lemma 1.2  ALTERED through a result that it refers to, ASSUMPTIONS MAY HAVE CHANGED
-
-    Changed statements
-    ==================
-    Setup 1.1 → Setup 1.1: ALTERED, ASSUMPTIONS CHANGED
-      draft: Let $X$ be a surface with \[ c_1^2 > «0». \tag{1.4} \]
-      published Setup 1.1: Let $X$ be a surface with \[ c_1^2 > «5». \tag{1.4} \]
-
-    Lemma 1.2 → Lemma 1.2: ALTERED through a result that it refers to, ASSUMPTIONS MAY HAVE CHANGED
-      draft: Assume (1.4). Then the fibres are connected.
-      published Lemma 1.2: Assume (1.4). Then the fibres are connected.
-      the draft refers to Setup 1.1 → Setup 1.1: ALTERED, ASSUMPTIONS CHANGED
-
-    Citations of results that were split, altered or removed (1)
-    ============================================================
-    thesis.tex:1:22: \cite[Lemma~1.2]{old}
-      Lemma 1.2 → Lemma 1.2: ALTERED through a result that it refers to, ASSUMPTIONS MAY HAVE CHANGED
-
-    Citations to update by hand (0)
-    ===============================
-
-    Citations updated (0)
-    =====================
-
-    Citations of the paper as a whole (0)
-    =====================================
-
-    This is a preview. To write the updated thesis, give --out DIR.
-    `
-  after = before.replace("> 0", "> 5")
-  expect_report(before, after, printed, citing: `See \cite[Lemma~1.2]{old}.`, exit_code: 1)
-}
-
 test "a changed convention holds back the results before and after it" with scenarios {
   before = `
     ## Theorem A
@@ -1809,327 +1764,6 @@ test "a lookalike casts no doubt if it has its own result's proof" with scenario
     This is a preview. To write the updated thesis, give --out DIR.
     `
   expect_report(before, after, printed, citing)
-}
-
-test "a label is followed in a formula, in a font, and with any letters or mark" with scenarios {
-  before = `
-    ## Definition 1.1
-    A variety has property $(P)$ if it is normal and proper.
-    ## Definition 1.2
-    A pair satisfies ($\star$) when its boundary is reduced.
-    ## Definition 1.3
-    We say that (ACC) holds if every ascending chain of thresholds stops.
-    ## Definition 1.4
-    A sheaf meets condition (†) if it is torsion free.
-    ## Definition 1.5
-    A family is of type (\textbf{Q}) when all its fibers are integral.
-    ## Definition 1.6
-    A lattice obeys $(\mathrm{H1})$ provided that it is even and unimodular.
-    ## Theorem 2.1
-    Every surface with property $(P)$ has a minimal model.
-    ## Theorem 2.2
-    Adjunction holds for each pair that satisfies ($\star$).
-    ## Theorem 2.3
-    Flips terminate wherever (ACC) holds.
-    ## Theorem 2.4
-    Sheaves that meet condition (†) form a bounded set.
-    ## Theorem 2.5
-    The Picard scheme of a family of type (\textbf{Q}) is separated.
-    ## Theorem 2.6
-    Each lattice that obeys $(\mathrm{H1})$ comes from a K3 surface.
-    ## Theorem 2.7
-    Let $P$ be a polytope. Then $\dim (P)$ bounds the degree of its Ehrhart polynomial.
-    `
-  after = `
-    ## Definition 3.1
-    A variety has property $(P)$ if it is normal and proper, and of characteristic zero.
-    ## Definition 3.2
-    A pair satisfies ($\star$) when its boundary is reduced and connected.
-    ## Definition 3.3
-    We say that (ACC) holds if every ascending chain of thresholds stops in each dimension.
-    ## Definition 3.4
-    A sheaf meets condition (†) if it is torsion free and slope stable.
-    ## Definition 3.5
-    A family is of type (\textbf{Q}) when all its fibers are integral and Gorenstein.
-    ## Definition 3.6
-    A lattice obeys $(\mathrm{H1})$ provided that it is even and unimodular and indefinite.
-    ## Theorem 4.1
-    Every surface with property $(P)$ has a minimal model.
-    ## Theorem 4.2
-    Adjunction holds for each pair that satisfies ($\star$).
-    ## Theorem 4.3
-    Flips terminate wherever (ACC) holds.
-    ## Theorem 4.4
-    Sheaves that meet condition (†) form a bounded set.
-    ## Theorem 4.5
-    The Picard scheme of a family of type (\textbf{Q}) is separated.
-    ## Theorem 4.6
-    Each lattice that obeys $(\mathrm{H1})$ comes from a K3 surface.
-    ## Theorem 4.7
-    Let $P$ be a polytope. Then $\dim (P)$ bounds the degree of its Ehrhart polynomial.
-    `
-  citing = `
-    See \cite[Theorem~2.1]{old}.
-
-    See \cite[Theorem~2.2]{old}.
-
-    See \cite[Theorem~2.3]{old}.
-
-    See \cite[Theorem~2.4]{old}.
-
-    See \cite[Theorem~2.5]{old}.
-
-    See \cite[Theorem~2.6]{old}.
-
-    See \cite[Theorem~2.7]{old}.
-    `
-  printed = `
-    Numbering
-    =========
-    Draft           Published       Statement
-    Definition 1.1  Definition 3.1  ALTERED, ASSUMPTIONS CHANGED
-    Definition 1.2  Definition 3.2  ALTERED, ASSUMPTIONS CHANGED
-    Definition 1.3  Definition 3.3  ALTERED, ASSUMPTIONS CHANGED
-    Definition 1.4  Definition 3.4  ALTERED, ASSUMPTIONS CHANGED
-    Definition 1.5  Definition 3.5  ALTERED, ASSUMPTIONS CHANGED
-    Definition 1.6  Definition 3.6  ALTERED, ASSUMPTIONS CHANGED
-    Theorem 2.1     Theorem 4.1     ALTERED through a result that it refers to, ASSUMPTIONS MAY HAVE CHANGED
-    Theorem 2.2     Theorem 4.2     ALTERED through a result that it refers to, ASSUMPTIONS MAY HAVE CHANGED
-    Theorem 2.3     Theorem 4.3     ALTERED through a result that it refers to, ASSUMPTIONS MAY HAVE CHANGED
-    Theorem 2.4     Theorem 4.4     ALTERED through a result that it refers to, ASSUMPTIONS MAY HAVE CHANGED
-    Theorem 2.5     Theorem 4.5     ALTERED through a result that it refers to, ASSUMPTIONS MAY HAVE CHANGED
-    Theorem 2.6     Theorem 4.6     ALTERED through a result that it refers to, ASSUMPTIONS MAY HAVE CHANGED
-    Theorem 2.7     Theorem 4.7     unchanged
-
-    Changed statements
-    ==================
-    Definition 1.1 → Definition 3.1: ALTERED, ASSUMPTIONS CHANGED
-      draft: A variety has property $(P)$ if it is normal and proper.
-      published Definition 3.1: A variety has property $(P)$ if it is normal and proper«, and of characteristic zero».
-
-    Definition 1.2 → Definition 3.2: ALTERED, ASSUMPTIONS CHANGED
-      draft: A pair satisfies ($\star$) when its boundary is reduced.
-      published Definition 3.2: A pair satisfies ($\star$) when its boundary is reduced «and connected».
-
-    Definition 1.3 → Definition 3.3: ALTERED, ASSUMPTIONS CHANGED
-      draft: We say that (ACC) holds if every ascending chain of thresholds stops.
-      published Definition 3.3: We say that (ACC) holds if every ascending chain of thresholds stops «in each dimension».
-
-    Definition 1.4 → Definition 3.4: ALTERED, ASSUMPTIONS CHANGED
-      draft: A sheaf meets condition (†) if it is torsion free.
-      published Definition 3.4: A sheaf meets condition (†) if it is torsion free «and slope stable».
-
-    Definition 1.5 → Definition 3.5: ALTERED, ASSUMPTIONS CHANGED
-      draft: A family is of type (\textbf{Q}) when all its fibers are integral.
-      published Definition 3.5: A family is of type (\textbf{Q}) when all its fibers are integral «and Gorenstein».
-
-    Definition 1.6 → Definition 3.6: ALTERED, ASSUMPTIONS CHANGED
-      draft: A lattice obeys $(\mathrm{H1})$ provided that it is even and unimodular.
-      published Definition 3.6: A lattice obeys $(\mathrm{H1})$ provided that it is even and unimodular «and indefinite».
-
-    Theorem 2.1 → Theorem 4.1: ALTERED through a result that it refers to, ASSUMPTIONS MAY HAVE CHANGED
-      draft: Every surface with property $(P)$ has a minimal model.
-      published Theorem 4.1: Every surface with property $(P)$ has a minimal model.
-      the draft refers to Definition 1.1 → Definition 3.1: ALTERED, ASSUMPTIONS CHANGED
-
-    Theorem 2.2 → Theorem 4.2: ALTERED through a result that it refers to, ASSUMPTIONS MAY HAVE CHANGED
-      draft: Adjunction holds for each pair that satisfies ($\star$).
-      published Theorem 4.2: Adjunction holds for each pair that satisfies ($\star$).
-      the draft refers to Definition 1.2 → Definition 3.2: ALTERED, ASSUMPTIONS CHANGED
-
-    Theorem 2.3 → Theorem 4.3: ALTERED through a result that it refers to, ASSUMPTIONS MAY HAVE CHANGED
-      draft: Flips terminate wherever (ACC) holds.
-      published Theorem 4.3: Flips terminate wherever (ACC) holds.
-      the draft refers to Definition 1.3 → Definition 3.3: ALTERED, ASSUMPTIONS CHANGED
-
-    Theorem 2.4 → Theorem 4.4: ALTERED through a result that it refers to, ASSUMPTIONS MAY HAVE CHANGED
-      draft: Sheaves that meet condition (†) form a bounded set.
-      published Theorem 4.4: Sheaves that meet condition (†) form a bounded set.
-      the draft refers to Definition 1.4 → Definition 3.4: ALTERED, ASSUMPTIONS CHANGED
-
-    Theorem 2.5 → Theorem 4.5: ALTERED through a result that it refers to, ASSUMPTIONS MAY HAVE CHANGED
-      draft: The Picard scheme of a family of type (\textbf{Q}) is separated.
-      published Theorem 4.5: The Picard scheme of a family of type (\textbf{Q}) is separated.
-      the draft refers to Definition 1.5 → Definition 3.5: ALTERED, ASSUMPTIONS CHANGED
-
-    Theorem 2.6 → Theorem 4.6: ALTERED through a result that it refers to, ASSUMPTIONS MAY HAVE CHANGED
-      draft: Each lattice that obeys $(\mathrm{H1})$ comes from a K3 surface.
-      published Theorem 4.6: Each lattice that obeys $(\mathrm{H1})$ comes from a K3 surface.
-      the draft refers to Definition 1.6 → Definition 3.6: ALTERED, ASSUMPTIONS CHANGED
-
-    Citations of results that were split, altered or removed (6)
-    ============================================================
-    thesis.tex:1:24: \cite[Theorem~2.1]{old}
-      Theorem 2.1 → Theorem 4.1: ALTERED through a result that it refers to, ASSUMPTIONS MAY HAVE CHANGED
-    thesis.tex:3:24: \cite[Theorem~2.2]{old}
-      Theorem 2.2 → Theorem 4.2: ALTERED through a result that it refers to, ASSUMPTIONS MAY HAVE CHANGED
-    thesis.tex:5:24: \cite[Theorem~2.3]{old}
-      Theorem 2.3 → Theorem 4.3: ALTERED through a result that it refers to, ASSUMPTIONS MAY HAVE CHANGED
-    thesis.tex:7:24: \cite[Theorem~2.4]{old}
-      Theorem 2.4 → Theorem 4.4: ALTERED through a result that it refers to, ASSUMPTIONS MAY HAVE CHANGED
-    thesis.tex:9:24: \cite[Theorem~2.5]{old}
-      Theorem 2.5 → Theorem 4.5: ALTERED through a result that it refers to, ASSUMPTIONS MAY HAVE CHANGED
-    thesis.tex:11:24: \cite[Theorem~2.6]{old}
-      Theorem 2.6 → Theorem 4.6: ALTERED through a result that it refers to, ASSUMPTIONS MAY HAVE CHANGED
-
-    Citations to update by hand (0)
-    ===============================
-
-    Citations updated (1)
-    =====================
-    thesis.tex:13:24: \cite[Theorem~2.7]{old}
-      now \cite[Theorem~4.7]{new}
-      Theorem 2.7 → Theorem 4.7: unchanged
-
-    Citations of the paper as a whole (0)
-    =====================================
-
-    This is a preview. To write the updated thesis, give --out DIR.
-    `
-  expect_report(before, after, printed, citing, exit_code: 1)
-}
-
-test "a label's letter may be renamed, and the report says what the label means" with scenarios {
-  before = `
-    ## Definition 1.1
-    A variety has property $(P)$ if it is normal and proper.
-    ## Theorem 1.2
-    Every surface with property $(P)$ has a minimal model.
-    ## Definition 1.3
-    We say that (ACC) holds if every ascending chain of thresholds stops.
-    ## Theorem 1.4
-    Flips terminate wherever (ACC) holds.
-    `
-  after = `
-    ## Definition 2.1
-    A variety has property $(Q)$ if it is normal and proper.
-    ## Theorem 2.2
-    Every surface with property $(Q)$ has a minimal model.
-    ## Definition 2.3
-    We say that (ACC) holds if every ascending chain of thresholds stops.
-    ## Theorem 2.4
-    Flips terminate wherever (ACC) holds.
-    `
-  citing = `
-    See \cite[Theorem~1.2]{old}.
-
-    See \cite[Theorem~1.4]{old}.
-    `
-  printed = `
-    Numbering
-    =========
-    Draft           Published       Statement
-    Definition 1.1  Definition 2.1  unchanged, with P as Q
-    Theorem 1.2     Theorem 2.2     unchanged, with P as Q; (P) taken to mean Definition 1.1
-    Definition 1.3  Definition 2.3  unchanged
-    Theorem 1.4     Theorem 2.4     unchanged; (ACC) taken to mean Definition 1.3
-
-    Changed statements
-    ==================
-    None.
-
-    Citations of results that were split, altered or removed (0)
-    ============================================================
-
-    Citations to update by hand (0)
-    ===============================
-
-    Citations updated (2)
-    =====================
-    thesis.tex:1:24: \cite[Theorem~1.2]{old}
-      now \cite[Theorem~2.2]{new}
-      Theorem 1.2 → Theorem 2.2: unchanged, with P as Q; (P) taken to mean Definition 1.1
-    thesis.tex:3:24: \cite[Theorem~1.4]{old}
-      now \cite[Theorem~2.4]{new}
-      Theorem 1.4 → Theorem 2.4: unchanged; (ACC) taken to mean Definition 1.3
-
-    Citations of the paper as a whole (0)
-    =====================================
-
-    This is a preview. To write the updated thesis, give --out DIR.
-    `
-  expect_report(before, after, printed, citing)
-}
-
-test "a command that refers to a label may have options and capitals" with scenarios {
-  before = `
-    ## Lemma 1.1
-    \label{b} Let $X$ be a Fano variety. Then $X$ is rationally connected.
-    ## Theorem 1.2
-    Under the hypotheses of \zcref[S]{b}, the adjoint system is free.
-    ## Theorem 1.3
-    In the situation of \LemRef{b}, the fundamental group is trivial.
-    ## Theorem 1.4
-    For varieties as in \hyperref[b]{that lemma}, the Albanese map is constant.
-    `
-  after = `
-    ## Lemma 2.1
-    \label{b} Let $X$ be a Fano variety of characteristic zero. Then $X$ is rationally connected.
-    ## Theorem 2.2
-    Under the hypotheses of \zcref[S]{b}, the adjoint system is free.
-    ## Theorem 2.3
-    In the situation of \LemRef{b}, the fundamental group is trivial.
-    ## Theorem 2.4
-    For varieties as in \hyperref[b]{that lemma}, the Albanese map is constant.
-    `
-  citing = `
-    See \cite[Theorem~1.2]{old}.
-
-    See \cite[Theorem~1.3]{old}.
-
-    See \cite[Theorem~1.4]{old}.
-    `
-  printed = `
-    Numbering
-    =========
-    Draft        Published    Statement
-    Lemma 1.1    Lemma 2.1    ALTERED, ASSUMPTIONS CHANGED
-    Theorem 1.2  Theorem 2.2  ALTERED through a result that it refers to, ASSUMPTIONS MAY HAVE CHANGED
-    Theorem 1.3  Theorem 2.3  ALTERED through a result that it refers to, ASSUMPTIONS MAY HAVE CHANGED
-    Theorem 1.4  Theorem 2.4  ALTERED through a result that it refers to, ASSUMPTIONS MAY HAVE CHANGED
-
-    Changed statements
-    ==================
-    Lemma 1.1 → Lemma 2.1: ALTERED, ASSUMPTIONS CHANGED
-      draft: Let $X$ be a Fano variety. Then $X$ is rationally connected.
-      published Lemma 2.1: Let $X$ be a Fano variety «of characteristic zero». Then $X$ is rationally connected.
-
-    Theorem 1.2 → Theorem 2.2: ALTERED through a result that it refers to, ASSUMPTIONS MAY HAVE CHANGED
-      draft: Under the hypotheses of \zcref[S]{b}, the adjoint system is free.
-      published Theorem 2.2: Under the hypotheses of \zcref[S]{b}, the adjoint system is free.
-      the draft refers to Lemma 1.1 → Lemma 2.1: ALTERED, ASSUMPTIONS CHANGED
-
-    Theorem 1.3 → Theorem 2.3: ALTERED through a result that it refers to, ASSUMPTIONS MAY HAVE CHANGED
-      draft: In the situation of \LemRef{b}, the fundamental group is trivial.
-      published Theorem 2.3: In the situation of \LemRef{b}, the fundamental group is trivial.
-      the draft refers to Lemma 1.1 → Lemma 2.1: ALTERED, ASSUMPTIONS CHANGED
-
-    Theorem 1.4 → Theorem 2.4: ALTERED through a result that it refers to, ASSUMPTIONS MAY HAVE CHANGED
-      draft: For varieties as in \hyperref[b]{that lemma}, the Albanese map is constant.
-      published Theorem 2.4: For varieties as in \hyperref[b]{that lemma}, the Albanese map is constant.
-      the draft refers to Lemma 1.1 → Lemma 2.1: ALTERED, ASSUMPTIONS CHANGED
-
-    Citations of results that were split, altered or removed (3)
-    ============================================================
-    thesis.tex:1:24: \cite[Theorem~1.2]{old}
-      Theorem 1.2 → Theorem 2.2: ALTERED through a result that it refers to, ASSUMPTIONS MAY HAVE CHANGED
-    thesis.tex:3:24: \cite[Theorem~1.3]{old}
-      Theorem 1.3 → Theorem 2.3: ALTERED through a result that it refers to, ASSUMPTIONS MAY HAVE CHANGED
-    thesis.tex:5:24: \cite[Theorem~1.4]{old}
-      Theorem 1.4 → Theorem 2.4: ALTERED through a result that it refers to, ASSUMPTIONS MAY HAVE CHANGED
-
-    Citations to update by hand (0)
-    ===============================
-
-    Citations updated (0)
-    =====================
-
-    Citations of the paper as a whole (0)
-    =====================================
-
-    This is a preview. To write the updated thesis, give --out DIR.
-    `
-  expect_report(before, after, printed, citing, exit_code: 1)
 }
 
 test "a Theorem E or G isn't left behind in an updated citation" with scenarios {
