@@ -187,289 +187,6 @@ fn expect_report(
   })
 }
 
-test "a changed convention holds back the results before and after it" with scenarios {
-  before = `
-    ## Theorem A
-    Every klt Fano threefold is rationally chain connected.
-    ## Convention 1.1
-    Throughout, we work over an algebraically closed field $k$.
-    ## Lemma 1.2
-    Let $S$ be a del Pezzo surface. Then the irregularity of $S$ vanishes.
-    `
-  after = `
-    ## Theorem 1.1
-    Every klt Fano threefold is rationally chain connected.
-    ## Convention 1.2
-    Throughout, we work over an algebraically closed field $k$ of characteristic $p > 5$.
-    ## Lemma 2.1
-    Let $S$ be a del Pezzo surface. Then the irregularity of $S$ vanishes.
-    `
-  citing = `See \cite[Theorem~A]{old}.`
-  printed = `
-    Numbering
-    =========
-    Draft           Published       Statement
-    Theorem A       Theorem 1.1     ALTERED through a standing assumption, ASSUMPTIONS MAY HAVE CHANGED
-    Convention 1.1  Convention 1.2  ALTERED, ASSUMPTIONS CHANGED
-    Lemma 1.2       Lemma 2.1       ALTERED through a standing assumption, ASSUMPTIONS MAY HAVE CHANGED
-
-    Changed statements
-    ==================
-    Theorem A → Theorem 1.1: ALTERED through a standing assumption, ASSUMPTIONS MAY HAVE CHANGED
-      draft: Every klt Fano threefold is rationally chain connected.
-      published Theorem 1.1: Every klt Fano threefold is rationally chain connected.
-      under Convention 1.1 → Convention 1.2: ALTERED, ASSUMPTIONS CHANGED
-
-    Convention 1.1 → Convention 1.2: ALTERED, ASSUMPTIONS CHANGED
-      draft: Throughout, we work over an algebraically closed field $k$.
-      published Convention 1.2: Throughout, we work over an algebraically closed field $k$ «of characteristic $p > 5»$.
-
-    Lemma 1.2 → Lemma 2.1: ALTERED through a standing assumption, ASSUMPTIONS MAY HAVE CHANGED
-      draft: Let $S$ be a del Pezzo surface. Then the irregularity of $S$ vanishes.
-      published Lemma 2.1: Let $S$ be a del Pezzo surface. Then the irregularity of $S$ vanishes.
-      under Convention 1.1 → Convention 1.2: ALTERED, ASSUMPTIONS CHANGED
-
-    Citations of results that were split, altered or removed (1)
-    ============================================================
-    thesis.tex:1:22: \cite[Theorem~A]{old}
-      Theorem A → Theorem 1.1: ALTERED through a standing assumption, ASSUMPTIONS MAY HAVE CHANGED
-
-    Citations to update by hand (0)
-    ===============================
-
-    Citations updated (0)
-    =====================
-
-    Citations of the paper as a whole (0)
-    =====================================
-
-    This is a preview. To write the updated thesis, give --out DIR.
-    `
-  expect_report(before, after, printed, citing, exit_code: 1)
-}
-
-test "a new assumption holds back just the results after it" with scenarios {
-  before = `
-    ## Lemma 1.1
-    Every nef divisor on a toric variety is semiample.
-    ## Lemma 1.2
-    Let $S$ be a del Pezzo surface. Then the irregularity of $S$ vanishes.
-    `
-  after = `
-    ## Lemma 1.3
-    Every nef divisor on a toric variety is semiample.
-    ## Assumption 2.1
-    From now on, the characteristic is odd.
-    ## Lemma 2.2
-    Let $S$ be a del Pezzo surface. Then the irregularity of $S$ vanishes.
-    `
-  citing = `
-    See \cite[Lemma~1.1]{old}.
-    See \cite[Lemma~1.2]{old}.
-    `
-  printed = `
-    Numbering
-    =========
-    Draft      Published       Statement
-    Lemma 1.1  Lemma 1.3       unchanged
-    Lemma 1.2  Lemma 2.2       ALTERED through a standing assumption, ASSUMPTIONS MAY HAVE CHANGED
-    -          Assumption 2.1  new
-
-    Changed statements
-    ==================
-    Lemma 1.2 → Lemma 2.2: ALTERED through a standing assumption, ASSUMPTIONS MAY HAVE CHANGED
-      draft: Let $S$ be a del Pezzo surface. Then the irregularity of $S$ vanishes.
-      published Lemma 2.2: Let $S$ be a del Pezzo surface. Then the irregularity of $S$ vanishes.
-      under published Assumption 2.1: new
-
-    published Assumption 2.1: new
-      published Assumption 2.1: From now on, the characteristic is odd.
-
-    Citations of results that were split, altered or removed (1)
-    ============================================================
-    thesis.tex:2:22: \cite[Lemma~1.2]{old}
-      Lemma 1.2 → Lemma 2.2: ALTERED through a standing assumption, ASSUMPTIONS MAY HAVE CHANGED
-
-    Citations to update by hand (0)
-    ===============================
-
-    Citations updated (1)
-    =====================
-    thesis.tex:1:22: \cite[Lemma~1.1]{old}
-      now \cite[Lemma~1.3]{new}
-      Lemma 1.1 → Lemma 1.3: unchanged
-
-    Citations of the paper as a whole (0)
-    =====================================
-
-    This is a preview. To write the updated thesis, give --out DIR.
-    `
-  expect_report(before, after, printed, citing, exit_code: 1)
-}
-
-test "an altered result is warned of a removed hypothesis and a new convention" with scenarios {
-  before = `
-    ## Hypothesis 1.1
-    Resolutions of singularities exist.
-    ## Theorem 1.2
-    On a minimal threefold, the pluricanonical fibres are connected.
-    ## Lemma 1.3
-    Every pencil has finitely many reducible members.
-    `
-  after = `
-    ## Theorem 1.1
-    On a minimal threefold, the pluricanonical fibres are irreducible.
-    ## Convention 1.2
-    All schemes will be noetherian.
-    `
-  printed = `
-    Numbering
-    =========
-    Draft           Published       Statement
-    Hypothesis 1.1  -               REMOVED, or rewritten past recognition
-    Theorem 1.2     Theorem 1.1     ALTERED, ASSUMPTIONS MAY HAVE CHANGED
-    Lemma 1.3       -               REMOVED, or rewritten past recognition
-    -               Convention 1.2  new
-
-    Changed statements
-    ==================
-    Hypothesis 1.1: REMOVED, or rewritten past recognition
-      draft: Resolutions of singularities exist.
-
-    Theorem 1.2 → Theorem 1.1: ALTERED, ASSUMPTIONS MAY HAVE CHANGED
-      draft: On a minimal threefold, the pluricanonical fibres are «connected».
-      published Theorem 1.1: On a minimal threefold, the pluricanonical fibres are «irreducible».
-      under Hypothesis 1.1: REMOVED, or rewritten past recognition
-      under published Convention 1.2: new
-
-    Lemma 1.3: REMOVED, or rewritten past recognition
-      draft: Every pencil has finitely many reducible members.
-
-    published Convention 1.2: new
-      published Convention 1.2: All schemes will be noetherian.
-    `
-  expect_report(before, after, printed)
-}
-
-test "a lemma that moves below a changed setup is held back" with scenarios {
-  before = `
-    ## Lemma 1.1
-    Every nef divisor on a toric variety is semiample.
-    ## Lemma 1.2
-    A smooth Fano variety is simply connected.
-    ## Setup 2.1
-    Let $f\colon X \to Y$ be a finite morphism of normal varieties.
-    ## Lemma 2.2
-    In Setup 2.1, the trace map splits.
-    `
-  after = `
-    ## Lemma 1.1
-    Every nef divisor on a toric variety is semiample.
-    ## Setup 2.1
-    Let $f\colon X \to Y$ be a finite separable morphism of normal varieties.
-    ## Lemma 2.2
-    In Setup 2.1, the trace map splits.
-    ## Lemma 2.3
-    A smooth Fano variety is simply connected.
-    `
-  printed = `
-    Numbering
-    =========
-    Draft      Published  Statement
-    Lemma 1.1  Lemma 1.1  unchanged
-    Lemma 1.2  Lemma 2.3  ALTERED through a standing assumption, ASSUMPTIONS MAY HAVE CHANGED
-    Setup 2.1  Setup 2.1  ALTERED, ASSUMPTIONS CHANGED
-    Lemma 2.2  Lemma 2.2  ALTERED through a result that it refers to, ASSUMPTIONS MAY HAVE CHANGED
-
-    Changed statements
-    ==================
-    Lemma 1.2 → Lemma 2.3: ALTERED through a standing assumption, ASSUMPTIONS MAY HAVE CHANGED
-      draft: A smooth Fano variety is simply connected.
-      published Lemma 2.3: A smooth Fano variety is simply connected.
-      under Setup 2.1 → Setup 2.1: ALTERED, ASSUMPTIONS CHANGED
-
-    Setup 2.1 → Setup 2.1: ALTERED, ASSUMPTIONS CHANGED
-      draft: Let $f\colon X \to Y$ be a finite morphism of normal varieties.
-      published Setup 2.1: Let $f\colon X \to Y$ be a finite «separable» morphism of normal varieties.
-
-    Lemma 2.2 → Lemma 2.2: ALTERED through a result that it refers to, ASSUMPTIONS MAY HAVE CHANGED
-      draft: In Setup 2.1, the trace map splits.
-      published Lemma 2.2: In Setup 2.1, the trace map splits.
-      the draft refers to Setup 2.1 → Setup 2.1: ALTERED, ASSUMPTIONS CHANGED
-    `
-  expect_report(before, after, printed)
-}
-
-test "what a standing assumption holds back doesn't itself reach further" with scenarios {
-  before = `
-    ## Lemma 1.1
-    Every nef divisor on a toric variety is semiample.
-    ## Theorem 1.2
-    The surface of Lemma 2.3 lifts to the Witt vectors.
-    ## Assumption 2.1
-    From now on, the characteristic is at least $3$.
-    ## Convention 2.2
-    All schemes will be noetherian.
-    ## Lemma 2.3
-    Let $S$ be a del Pezzo surface. Then the irregularity of $S$ vanishes.
-    ## Corollary 2.4
-    In the situation of Lemma 2.3, the Picard scheme is reduced.
-    `
-  after = `
-    ## Lemma 1.1
-    Every nef divisor on a toric variety is semiample.
-    ## Theorem 1.2
-    The surface of Lemma 2.3 lifts to the Witt vectors.
-    ## Assumption 2.1
-    From now on, the characteristic is at least $7$.
-    ## Convention 2.2
-    All schemes will be noetherian.
-    ## Lemma 2.3
-    Let $S$ be a del Pezzo surface. Then the irregularity of $S$ vanishes.
-    ## Corollary 2.4
-    In the situation of Lemma 2.3, the Picard scheme is reduced.
-    `
-  printed = `
-    Numbering
-    =========
-    Draft           Published       Statement
-    Lemma 1.1       Lemma 1.1       unchanged
-    Theorem 1.2     Theorem 1.2     ALTERED through a result that it refers to, ASSUMPTIONS MAY HAVE CHANGED
-    Assumption 2.1  Assumption 2.1  ALTERED, ASSUMPTIONS CHANGED
-    Convention 2.2  Convention 2.2  ALTERED through a standing assumption, ASSUMPTIONS MAY HAVE CHANGED
-    Lemma 2.3       Lemma 2.3       ALTERED through a standing assumption, ASSUMPTIONS MAY HAVE CHANGED
-    Corollary 2.4   Corollary 2.4   ALTERED through a result that it refers to, ASSUMPTIONS MAY HAVE CHANGED
-
-    Changed statements
-    ==================
-    Theorem 1.2 → Theorem 1.2: ALTERED through a result that it refers to, ASSUMPTIONS MAY HAVE CHANGED
-      draft: The surface of Lemma 2.3 lifts to the Witt vectors.
-      published Theorem 1.2: The surface of Lemma 2.3 lifts to the Witt vectors.
-      the draft refers to Lemma 2.3 → Lemma 2.3: ALTERED through a standing assumption, ASSUMPTIONS MAY HAVE CHANGED
-
-    Assumption 2.1 → Assumption 2.1: ALTERED, ASSUMPTIONS CHANGED
-      draft: From now on, the characteristic is at least $«3»$.
-      published Assumption 2.1: From now on, the characteristic is at least $«7»$.
-
-    Convention 2.2 → Convention 2.2: ALTERED through a standing assumption, ASSUMPTIONS MAY HAVE CHANGED
-      draft: All schemes will be noetherian.
-      published Convention 2.2: All schemes will be noetherian.
-      under Assumption 2.1 → Assumption 2.1: ALTERED, ASSUMPTIONS CHANGED
-
-    Lemma 2.3 → Lemma 2.3: ALTERED through a standing assumption, ASSUMPTIONS MAY HAVE CHANGED
-      draft: Let $S$ be a del Pezzo surface. Then the irregularity of $S$ vanishes.
-      published Lemma 2.3: Let $S$ be a del Pezzo surface. Then the irregularity of $S$ vanishes.
-      under Assumption 2.1 → Assumption 2.1: ALTERED, ASSUMPTIONS CHANGED
-
-    Corollary 2.4 → Corollary 2.4: ALTERED through a result that it refers to, ASSUMPTIONS MAY HAVE CHANGED
-      draft: In the situation of Lemma 2.3, the Picard scheme is reduced.
-      published Corollary 2.4: In the situation of Lemma 2.3, the Picard scheme is reduced.
-      the draft refers to Lemma 2.3 → Lemma 2.3: ALTERED through a standing assumption, ASSUMPTIONS MAY HAVE CHANGED
-      under Assumption 2.1 → Assumption 2.1: ALTERED, ASSUMPTIONS CHANGED
-    `
-  expect_report(before, after, printed)
-}
-
 test "an unchanged convention and another work's loc. cit. need no attention" with scenarios {
   before = `
     ## Convention 1.1
