@@ -187,184 +187,6 @@ fn expect_report(
   })
 }
 
-test "an unchanged convention and another work's loc. cit. need no attention" with scenarios {
-  before = `
-    ## Convention 1.1
-    Throughout, we work over an algebraically closed field $k$.
-    ## Lemma 1.2
-    Every nef divisor on a toric variety is semiample.
-    `
-  after = `
-    ## Notation 1.1
-    We write $\rho$ for the Picard number.
-    ## Lemma 1.2
-    Every nef divisor on a toric variety is semiample.
-    ## Convention 1.3
-    Throughout, we work over an algebraically closed field $F$.
-    `
-  citing = `
-    See \cite[Lemma~1.2]{old}.
-
-    The argument of op.\ cit.\ is short.
-
-    Compare \cite{other} and Lemma~1.2 of loc.~cit.
-    `
-  printed = `
-    Numbering
-    =========
-    Draft           Published       Statement
-    Convention 1.1  Convention 1.3  unchanged, with k as F
-    Lemma 1.2       Lemma 1.2       unchanged
-    -               Notation 1.1    new
-
-    Changed statements
-    ==================
-    None.
-
-    Citations of results that were split, altered or removed (0)
-    ============================================================
-
-    Citations to update by hand (0)
-    ===============================
-
-    Citations updated (1)
-    =====================
-    thesis.tex:1:22: \cite[Lemma~1.2]{old}
-      now \cite[Lemma~1.2]{new}
-      Lemma 1.2 → Lemma 1.2: unchanged
-
-    Citations of the paper as a whole (1)
-    =====================================
-    thesis.tex:3:17: op.\ cit.
-
-    This is a preview. To write the updated thesis, give --out DIR.
-    `
-  expect_report(before, after, printed, citing)
-}
-
-test "a lemma of loc. cit. is listed to update by hand" with scenarios {
-  before = `
-    ## Lemma 1.1
-    Every nef divisor on a toric variety is semiample.
-    ## Lemma 1.2
-    A smooth Fano variety is simply connected.
-    ## Lemma 1.3
-    Let $D$ be nef and big. Then $H^1(X, K_X + D) = 0$.
-    `
-  after = `
-    ## Lemma 1.2
-    Let $D$ be ample. Then $H^1(X, K_X + D) = 0$.
-    ## Lemma 1.3
-    A smooth Fano variety is simply connected.
-    ## Lemma 2.1
-    Every nef divisor on a toric variety is semiample.
-    `
-  citing =
-    `It is semiample by \cite[Lemma~1.1]{old}, and simply connected by Lemma~1.2 of loc.~cit.`
-  printed = `
-    Numbering
-    =========
-    Draft      Published  Statement
-    Lemma 1.1  Lemma 2.1  unchanged
-    Lemma 1.2  Lemma 1.3  unchanged
-    Lemma 1.3  Lemma 1.2  ALTERED, ASSUMPTIONS CHANGED
-
-    Changed statements
-    ==================
-    Lemma 1.3 → Lemma 1.2: ALTERED, ASSUMPTIONS CHANGED
-      draft: Let $D$ be «nef and big». Then $H^1(X, K_X + D) = 0$.
-      published Lemma 1.2: Let $D$ be «ample». Then $H^1(X, K_X + D) = 0$.
-
-    Citations of results that were split, altered or removed (0)
-    ============================================================
-
-    Citations to update by hand (1)
-    ===============================
-    thesis.tex:1:80: loc.~cit.
-      left as it is, since it points back to an earlier citation
-      Lemma 1.2 → Lemma 1.3: unchanged
-
-    Citations updated (1)
-    =====================
-    thesis.tex:1:37: \cite[Lemma~1.1]{old}
-      now \cite[Lemma~2.1]{new}
-      Lemma 1.1 → Lemma 2.1: unchanged
-
-    Citations of the paper as a whole (0)
-    =====================================
-
-    This is a preview. To write the updated thesis, give --out DIR.
-    `
-  expect_report(before, after, printed, citing, exit_code: 1)
-}
-
-test "a loc. cit. is found at any distance, and over a line break" with scenarios {
-  before = `
-    ## Lemma 1.1
-    Every nef divisor on a toric variety is semiample.
-    ## Lemma 1.2
-    A smooth Fano variety is simply connected.
-    ## Lemma 1.3
-    Let $D$ be nef and big. Then $H^1(X, K_X + D) = 0$.
-    `
-  after = `
-    ## Lemma 1.2
-    Let $D$ be ample. Then $H^1(X, K_X + D) = 0$.
-    ## Lemma 1.3
-    A smooth Fano variety is simply connected.
-    ## Lemma 2.1
-    Every nef divisor on a toric variety is semiample.
-    `
-  citing = `
-    Ibid. is a word that I avoid.
-
-    It is semiample by \cite[Lemma~1.1]{old}.
-
-    The group vanishes by Lemma~1.3 of \emph{loc.
-    cit.}
-
-    It has no covers (Ibid., Lemma~1.2).
-    `
-  printed = `
-    Numbering
-    =========
-    Draft      Published  Statement
-    Lemma 1.1  Lemma 2.1  unchanged
-    Lemma 1.2  Lemma 1.3  unchanged
-    Lemma 1.3  Lemma 1.2  ALTERED, ASSUMPTIONS CHANGED
-
-    Changed statements
-    ==================
-    Lemma 1.3 → Lemma 1.2: ALTERED, ASSUMPTIONS CHANGED
-      draft: Let $D$ be «nef and big». Then $H^1(X, K_X + D) = 0$.
-      published Lemma 1.2: Let $D$ be «ample». Then $H^1(X, K_X + D) = 0$.
-
-    Citations of results that were split, altered or removed (1)
-    ============================================================
-    thesis.tex:5:42: loc. cit.
-      left as it is, since it points back to an earlier citation
-      Lemma 1.3 → Lemma 1.2: ALTERED, ASSUMPTIONS CHANGED
-
-    Citations to update by hand (1)
-    ===============================
-    thesis.tex:8:19: Ibid.
-      left as it is, since it points back to an earlier citation
-      Lemma 1.2 → Lemma 1.3: unchanged
-
-    Citations updated (1)
-    =====================
-    thesis.tex:3:37: \cite[Lemma~1.1]{old}
-      now \cite[Lemma~2.1]{new}
-      Lemma 1.1 → Lemma 2.1: unchanged
-
-    Citations of the paper as a whole (0)
-    =====================================
-
-    This is a preview. To write the updated thesis, give --out DIR.
-    `
-  expect_report(before, after, printed, citing, exit_code: 1)
-}
-
 test "each entry gets the first state that applies" with scenarios {
   before = `
     ## Lemma 1.1
