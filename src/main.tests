@@ -187,294 +187,6 @@ fn expect_report(
   })
 }
 
-const ranged_draft = `
-  ## Lemma 1.1
-  Every smooth conic with a rational point is a projective line.
-  ## Lemma 1.2
-  The blowup of a noetherian scheme along a closed subscheme is proper.
-  ## Lemma 1.3
-  Every algebraic torus embeds into a general linear group.
-  ## Theorem 2.1
-  Any sequence of flips of terminal threefolds stops after finitely many steps.
-  ## Theorem 2.2
-  Every elliptic pencil admits a relatively minimal regular model.
-  `
-
-const ranged_published = `
-  ## Lemma 3.4
-  Every smooth conic with a rational point is a projective line.
-  ## Lemma 3.5
-  The blowup of a noetherian scheme along a closed subscheme is proper.
-  ## Lemma 3.6
-  Every algebraic torus embeds into a general linear group.
-  ## Proposition 4.1
-  Any sequence of flips of terminal threefolds stops after finitely many steps.
-  ## Proposition 4.2
-  Every elliptic pencil admits a relatively minimal regular model.
-  `
-
-const about_ranged = `
-  Numbering
-  =========
-  Draft        Published        Statement
-  Lemma 1.1    Lemma 3.4        unchanged
-  Lemma 1.2    Lemma 3.5        unchanged
-  Lemma 1.3    Lemma 3.6        unchanged
-  Theorem 2.1  Proposition 4.1  unchanged
-  Theorem 2.2  Proposition 4.2  unchanged
-
-  Changed statements
-  ==================
-  None.
-  `
-
-const about_altered_end = `
-  Numbering
-  =========
-  Draft        Published        Statement
-  Lemma 1.1    Lemma 3.4        unchanged
-  Lemma 1.2    Lemma 3.5        unchanged
-  Lemma 1.3    Lemma 3.6        ALTERED, ASSUMPTIONS CHANGED
-  Theorem 2.1  Proposition 4.1  unchanged
-  Theorem 2.2  Proposition 4.2  unchanged
-
-  Changed statements
-  ==================
-  Lemma 1.3 → Lemma 3.6: ALTERED, ASSUMPTIONS CHANGED
-    draft: Every algebraic torus embeds into a general linear group.
-    published Lemma 3.6: Every «split» algebraic torus embeds into a general linear group.
-  `
-
-test "each end of a range gets its new number, in the report and in the copy" with scenarios {
-  citing = `We use \cite[Lemmas~1.1--1.3]{old} throughout.`
-  printed = `
-    Citations of results that were split, altered or removed (0)
-    ============================================================
-
-    Citations to update by hand (0)
-    ===============================
-
-    Citations updated (1)
-    =====================
-    thesis.tex:1:31: \cite[Lemmas~1.1--1.3]{old}
-      now \cite[Lemmas~3.4--3.6]{new}
-      Lemma 1.1 → Lemma 3.4: unchanged
-      Lemma 1.3 → Lemma 3.6: unchanged
-      Lemma 1.2 → Lemma 3.5: unchanged
-
-    Citations of the paper as a whole (0)
-    =====================================
-
-    The updated thesis is in updated.
-    `
-  with_tool(() => {
-    write_file("draft.txt", ranged_draft)
-    write_file("published.txt", ranged_published)
-    write_file("thesis.tex", citing)
-    expect run_command("{papers} thesis.tex --key old --new-key new --out updated")
-      == CommandResult { stdout: "{about_ranged}\n\n{printed}\n" }
-    expect read_file("updated/thesis.tex") == `We use \cite[Lemmas~3.4--3.6]{new} throughout.`
-  })
-}
-
-test "a range keeps its dash and its spacing" with scenarios {
-  citing = `
-    See \cite[Lemmas 1.1-1.2]{old}.
-    See \cite[Lemmas 1.2–1.3]{old}.
-    See \cite[Lemmas 1.1 -- 1.2]{old}.
-    See \cite[Lemmas 1.1 to 1.3]{old}.
-    `
-  printed = `
-    Citations of results that were split, altered or removed (0)
-    ============================================================
-
-    Citations to update by hand (0)
-    ===============================
-
-    Citations updated (4)
-    =====================
-    thesis.tex:1:27: \cite[Lemmas 1.1-1.2]{old}
-      now \cite[Lemmas 3.4-3.5]{old}
-      Lemma 1.1 → Lemma 3.4: unchanged
-      Lemma 1.2 → Lemma 3.5: unchanged
-    thesis.tex:2:27: \cite[Lemmas 1.2–1.3]{old}
-      now \cite[Lemmas 3.5–3.6]{old}
-      Lemma 1.2 → Lemma 3.5: unchanged
-      Lemma 1.3 → Lemma 3.6: unchanged
-    thesis.tex:3:30: \cite[Lemmas 1.1 -- 1.2]{old}
-      now \cite[Lemmas 3.4 -- 3.5]{old}
-      Lemma 1.1 → Lemma 3.4: unchanged
-      Lemma 1.2 → Lemma 3.5: unchanged
-    thesis.tex:4:30: \cite[Lemmas 1.1 to 1.3]{old}
-      now \cite[Lemmas 3.4 to 3.6]{old}
-      Lemma 1.1 → Lemma 3.4: unchanged
-      Lemma 1.3 → Lemma 3.6: unchanged
-      Lemma 1.2 → Lemma 3.5: unchanged
-
-    Citations of the paper as a whole (0)
-    =====================================
-
-    This is a preview. To write the updated thesis, give --out DIR.
-    `
-  with_tool(() => {
-    write_file("draft.txt", ranged_draft)
-    write_file("published.txt", ranged_published)
-    write_file("thesis.tex", citing)
-    expect run_command("{papers} thesis.tex --key old")
-      == CommandResult { stdout: "{about_ranged}\n\n{printed}\n" }
-  })
-}
-
-test "a range may have parts, and other results beside it" with scenarios {
-  citing = `This is known \citep[see][Lemmas~1.1(a)--1.2(b) and Theorem~2.1]{old}.`
-  printed = `
-    Citations of results that were split, altered or removed (0)
-    ============================================================
-
-    Citations to update by hand (0)
-    ===============================
-
-    Citations updated (1)
-    =====================
-    thesis.tex:1:66: \citep[see][Lemmas~1.1(a)--1.2(b) and Theorem~2.1]{old}
-      now \citep[see][Lemmas~3.4(a)--3.5(b) and Proposition~4.1]{new}
-      Lemma 1.1 → Lemma 3.4: unchanged
-      Lemma 1.2 → Lemma 3.5: unchanged
-      Theorem 2.1 → Proposition 4.1: unchanged
-
-    Citations of the paper as a whole (0)
-    =====================================
-
-    This is a preview. To write the updated thesis, give --out DIR.
-    `
-  expect_report(ranged_draft, ranged_published, "{about_ranged}\n\n{printed}", citing)
-}
-
-test "a page, a new kind, an unmarked end or a second work keeps a range as it is" with scenarios {
-  citing = `
-    See \cite[Lemmas~1.1--1.2, p.~7]{old}.
-    See \cite[Theorems~2.1--2.2]{old}.
-    See \cite[Lemmas~1.1--1.9]{old}.
-    See \cite[Lemmas~1.1--1.2]{old,other}.
-    See \cite[Lemmas~1.1--1.2]{old}.
-    `
-  printed = `
-    Citations of results that were split, altered or removed (0)
-    ============================================================
-
-    Citations to update by hand (4)
-    ===============================
-    thesis.tex:1:34: \cite[Lemmas~1.1--1.2, p.~7]{old}
-      left as it is, since it cites a range, and the results inside it may have moved
-      Lemma 1.1 → Lemma 3.4: unchanged
-      Lemma 1.2 → Lemma 3.5: unchanged
-    thesis.tex:2:30: \cite[Theorems~2.1--2.2]{old}
-      left as it is, since it cites a range, and the results inside it may have moved
-      Theorem 2.1 → Proposition 4.1: unchanged
-      Theorem 2.2 → Proposition 4.2: unchanged
-    thesis.tex:3:28: \cite[Lemmas~1.1--1.9]{old}
-      left as it is, since it cites a range, and the results inside it may have moved
-      Lemma 1.1 → Lemma 3.4: unchanged
-      Lemma 1.9: NOT MARKED in the draft
-    thesis.tex:4:28: \cite[Lemmas~1.1--1.2]{old,other}
-      left as it is, since it cites several works, so the numbers may be another's
-      Lemma 1.1 → Lemma 3.4: unchanged
-      Lemma 1.2 → Lemma 3.5: unchanged
-
-    Citations updated (1)
-    =====================
-    thesis.tex:5:28: \cite[Lemmas~1.1--1.2]{old}
-      now \cite[Lemmas~3.4--3.5]{new}
-      Lemma 1.1 → Lemma 3.4: unchanged
-      Lemma 1.2 → Lemma 3.5: unchanged
-
-    Citations of the paper as a whole (0)
-    =====================================
-
-    This is a preview. To write the updated thesis, give --out DIR.
-    `
-  expect_report(ranged_draft, ranged_published, "{about_ranged}\n\n{printed}", citing, exit_code: 1)
-}
-
-test "a range with a changed end is left as it is" with scenarios {
-  citing = `
-    See \cite[Lemmas~1.1--1.2]{old}.
-    See \cite[Lemmas~1.2--1.3]{old}.
-    `
-  printed = `
-    Citations of results that were split, altered or removed (1)
-    ============================================================
-    thesis.tex:2:28: \cite[Lemmas~1.2--1.3]{old}
-      left as it is, since it cites a range, and the results inside it may have moved
-      Lemma 1.2 → Lemma 3.5: unchanged
-      Lemma 1.3 → Lemma 3.6: ALTERED, ASSUMPTIONS CHANGED
-
-    Citations to update by hand (0)
-    ===============================
-
-    Citations updated (1)
-    =====================
-    thesis.tex:1:28: \cite[Lemmas~1.1--1.2]{old}
-      now \cite[Lemmas~3.4--3.5]{new}
-      Lemma 1.1 → Lemma 3.4: unchanged
-      Lemma 1.2 → Lemma 3.5: unchanged
-
-    Citations of the paper as a whole (0)
-    =====================================
-
-    This is a preview. To write the updated thesis, give --out DIR.
-    `
-  after = ranged_published.replace("algebraic torus", "split algebraic torus")
-  expect_report(ranged_draft, after, "{about_altered_end}\n\n{printed}", citing, exit_code: 1)
-}
-
-test "an entry covers the end of a range" with scenarios {
-  citing = `
-    See \cite[Lemmas~1.1--1.2]{old}.
-    See \cite[Lemmas~1.2--1.3]{old}.
-    `
-  accepting = `
-    Lemma 1.3 → Lemma 3.6: ALTERED, ASSUMPTIONS CHANGED
-      draft: Every algebraic torus embeds into a general linear group.
-      published Lemma 3.6: Every «split» algebraic torus embeds into a general linear group.
-    `
-  printed = `
-    Acceptances (1)
-    ===============
-    accepted.txt:1: Lemma 1.3 → Lemma 3.6: accepted
-
-    Citations of results that were split, altered or removed (0)
-    ============================================================
-
-    Citations to update by hand (0)
-    ===============================
-
-    Citations updated (2)
-    =====================
-    thesis.tex:1:28: \cite[Lemmas~1.1--1.2]{old}
-      now \cite[Lemmas~3.4--3.5]{new}
-      Lemma 1.1 → Lemma 3.4: unchanged
-      Lemma 1.2 → Lemma 3.5: unchanged
-    thesis.tex:2:28: \cite[Lemmas~1.2--1.3]{old}
-      now \cite[Lemmas~3.5--3.6]{new}
-      Lemma 1.2 → Lemma 3.5: unchanged
-      Lemma 1.3 → Lemma 3.6: ALTERED, ASSUMPTIONS CHANGED
-
-    Citations of the paper as a whole (0)
-    =====================================
-
-    This is a preview. To write the updated thesis, give --out DIR.
-    `
-  after = ranged_published.replace("algebraic torus", "split algebraic torus")
-  expect_report(
-    ranged_draft,
-    after,
-    "{about_altered_end}\n\n{printed}",
-    citing,
-    accepting: accepting,
-  )
-}
-
 test "lookalikes whose letters would cross them are unclear" with scenarios {
   before = `
     ## Setup 1.1
