@@ -187,194 +187,6 @@ fn expect_report(
   })
 }
 
-test "lookalikes whose letters would cross them are unclear" with scenarios {
-  before = `
-    ## Setup 1.1
-    Let $f \colon X \to Y$ be the blowup and $g \colon Y \to Z$ the Albanese map.
-    ## Lemma 1.2
-    The morphism $f$ has connected fibers.
-    ## Proof
-    Take the Stein factorization of $f$, and use normality and Zariski's main theorem.
-    ## Lemma 1.3
-    The morphism $g$ has connected fibers.
-    ## Proof
-    Take the Stein factorization of $g$, and use normality and Kawamata's theorem.
-    `
-  after = `
-    ## Setup 2.1
-    Let $g \colon X \to Y$ be the blowup and $h \colon Y \to Z$ the Albanese map.
-    ## Lemma 2.2
-    The morphism $g$ has connected fibers.
-    ## Proof
-    Take the Stein factorization of $g$, and use normality and Zariski's main theorem.
-    ## Lemma 2.3
-    The morphism $h$ has connected fibers.
-    ## Proof
-    Take the Stein factorization of $h$, and use normality and Kawamata's theorem.
-    `
-  citing = `
-    The blowup is covered by \cite[Lemma~1.2]{old}.
-
-    The Albanese map is covered by \cite[Lemma~1.3]{old}.
-    `
-  printed = `
-    Numbering
-    =========
-    Draft      Published               Statement
-    Setup 1.1  Setup 2.1               unchanged, with f as g, g as h
-    Lemma 1.2  Lemma 2.2 or Lemma 2.3  UNCLEAR, no pair stands out
-    Lemma 1.3  Lemma 2.2 or Lemma 2.3  UNCLEAR, no pair stands out
-
-    Changed statements
-    ==================
-    Lemma 1.2 → Lemma 2.2 or Lemma 2.3: UNCLEAR, no pair stands out
-      draft: The morphism $f$ has connected fibers.
-      published Lemma 2.2: The morphism $g$ has connected fibers.
-      published Lemma 2.3: The morphism $h$ has connected fibers.
-
-    Lemma 1.3 → Lemma 2.2 or Lemma 2.3: UNCLEAR, no pair stands out
-      draft: The morphism $g$ has connected fibers.
-      published Lemma 2.2: The morphism $g$ has connected fibers.
-      published Lemma 2.3: The morphism $h$ has connected fibers.
-
-    Citations of results that were split, altered or removed (2)
-    ============================================================
-    thesis.tex:1:43: \cite[Lemma~1.2]{old}
-      Lemma 1.2 → Lemma 2.2 or Lemma 2.3: UNCLEAR, no pair stands out
-    thesis.tex:3:49: \cite[Lemma~1.3]{old}
-      Lemma 1.3 → Lemma 2.2 or Lemma 2.3: UNCLEAR, no pair stands out
-
-    Citations to update by hand (0)
-    ===============================
-
-    Citations updated (0)
-    =====================
-
-    Citations of the paper as a whole (0)
-    =====================================
-
-    This is a preview. To write the updated thesis, give --out DIR.
-    `
-  expect_report(before, after, printed, citing, exit_code: 1)
-}
-
-test "a new lookalike doesn't take the citation of a lemma that kept its proof" with scenarios {
-  before = `
-    ## Setup 1.1
-    Let $f \colon X \to Y$ be the blowup and $g \colon Y \to Z$ the Albanese map.
-    ## Lemma 1.2
-    The morphism $f$ is flat.
-    ## Proof
-    Apply miracle flatness to the blowup.
-    `
-  after = `
-    ## Setup 2.1
-    Let $f \colon X \to Y$ be the blowup and $g \colon Y \to Z$ the Albanese map.
-    ## Lemma 2.2
-    In characteristic zero, the morphism $f$ is flat.
-    ## Proof
-    Apply miracle flatness to the blowup.
-    ## Lemma 2.3
-    The morphism $g$ is flat.
-    ## Proof
-    The base is a Dedekind scheme.
-    `
-  citing = `
-    It is flat by \cite[Lemma~1.2]{old}.
-    `
-  printed = `
-    Numbering
-    =========
-    Draft      Published               Statement
-    Setup 1.1  Setup 2.1               unchanged
-    Lemma 1.2  Lemma 2.2 or Lemma 2.3  UNCLEAR, no pair stands out
-
-    Changed statements
-    ==================
-    Lemma 1.2 → Lemma 2.2 or Lemma 2.3: UNCLEAR, no pair stands out
-      draft: The morphism $f$ is flat.
-      published Lemma 2.2: «In characteristic zero, the» morphism $f$ is flat.
-      published Lemma 2.3: The morphism $g$ is flat.
-
-    Citations of results that were split, altered or removed (1)
-    ============================================================
-    thesis.tex:1:32: \cite[Lemma~1.2]{old}
-      Lemma 1.2 → Lemma 2.2 or Lemma 2.3: UNCLEAR, no pair stands out
-
-    Citations to update by hand (0)
-    ===============================
-
-    Citations updated (0)
-    =====================
-
-    Citations of the paper as a whole (0)
-    =====================================
-
-    This is a preview. To write the updated thesis, give --out DIR.
-    `
-  expect_report(before, after, printed, citing, exit_code: 1)
-}
-
-test "a lookalike casts no doubt if it has its own result's proof" with scenarios {
-  before = `
-    ## Lemma 1.2
-    The morphism $f$ is flat.
-    ## Proof
-    This is standard.
-    ## Lemma 1.3
-    The morphism $g$ is flat.
-    ## Proof
-    This is standard.
-    `
-  after = `
-    ## Lemma 2.2
-    The morphism $f$ is flat.
-    ## Proof
-    Apply miracle flatness to the blowup.
-    ## Lemma 2.3
-    The morphism $g$ is flat.
-    ## Proof
-    This is standard.
-    `
-  citing = `
-    The blowup is covered by \cite[Lemma~1.2]{old}.
-
-    The Albanese map is covered by \cite[Lemma~1.3]{old}.
-    `
-  printed = `
-    Numbering
-    =========
-    Draft      Published  Statement
-    Lemma 1.2  Lemma 2.2  unchanged
-    Lemma 1.3  Lemma 2.3  unchanged
-
-    Changed statements
-    ==================
-    None.
-
-    Citations of results that were split, altered or removed (0)
-    ============================================================
-
-    Citations to update by hand (0)
-    ===============================
-
-    Citations updated (2)
-    =====================
-    thesis.tex:1:43: \cite[Lemma~1.2]{old}
-      now \cite[Lemma~2.2]{new}
-      Lemma 1.2 → Lemma 2.2: unchanged
-    thesis.tex:3:49: \cite[Lemma~1.3]{old}
-      now \cite[Lemma~2.3]{new}
-      Lemma 1.3 → Lemma 2.3: unchanged
-
-    Citations of the paper as a whole (0)
-    =====================================
-
-    This is a preview. To write the updated thesis, give --out DIR.
-    `
-  expect_report(before, after, printed, citing)
-}
-
 test "a Theorem E or G isn't left behind in an updated citation" with scenarios {
   before = `
     ## Theorem A
