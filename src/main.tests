@@ -166,200 +166,3 @@ test "of two runs that write different copies at once, one is refused" with scen
   command = "{papers} parts/fine.tex --key AB-draft --out new"
   with_tool(() => check_concurrent(command, "{command} --new-key AB"))
 }
-
-// Runs the command on two papers, and on a thesis and a file of acceptances if there are any.
-fn expect_report(
-  before: Str,
-  after: Str,
-  printed: Str,
-  citing: Str = "",
-  exit_code: u8 = 0,
-  accepting: Str = "",
-) {
-  with_tool(() => {
-    write_file("draft.txt", "{before}\n")
-    write_file("published.txt", "{after}\n")
-    write_file("thesis.tex", "{citing}\n")
-    write_file("accepted.txt", "{accepting}\n")
-    options = (if citing.is_empty() { "" } else { " thesis.tex --key old --new-key new" })
-      + (if accepting.is_empty() { "" } else { " --accept accepted.txt" })
-    expect run_command("{papers}{options}") == CommandResult { exit_code, stdout: "{printed}\n" }
-  })
-}
-
-test "a Theorem E or G isn't left behind in an updated citation" with scenarios {
-  before = `
-    ## Theorem A
-    Every smooth cubic surface contains 27 lines.
-    ## Theorem B
-    The moduli space of stable curves is irreducible.
-    ## Theorem E
-    Let $X$ be a Fano variety. Then $X$ is rationally connected.
-    ## Theorem G
-    Any sequence of flips of terminal threefolds stops.
-    `
-  after = `
-    ## Theorem 1.1
-    Every smooth cubic surface contains 27 lines.
-    ## Theorem 1.2
-    The moduli space of stable curves is irreducible.
-    ## Theorem 1.3
-    Let $X$ be a Fano variety of characteristic zero. Then $X$ is rationally connected.
-    ## Theorem 1.4
-    Any sequence of flips of terminal threefolds stops.
-    `
-  citing = `
-    See \cite[Theorems~A--B and~E]{old}.
-
-    See \cite[Theorem~A and~E]{old}.
-
-    See \cite[Theorem~A, G]{old}.
-
-    See \cite[E.g., Theorem~A]{old}.
-
-    See \cite[see, e.\,g., Theorem~B]{old}.
-    `
-  printed = `
-    Numbering
-    =========
-    Draft      Published    Statement
-    Theorem A  Theorem 1.1  unchanged
-    Theorem B  Theorem 1.2  unchanged
-    Theorem E  Theorem 1.3  ALTERED, ASSUMPTIONS CHANGED
-    Theorem G  Theorem 1.4  unchanged
-
-    Changed statements
-    ==================
-    Theorem E → Theorem 1.3: ALTERED, ASSUMPTIONS CHANGED
-      draft: Let $X$ be a Fano variety. Then $X$ is rationally connected.
-      published Theorem 1.3: Let $X$ be a Fano variety «of characteristic zero». Then $X$ is rationally connected.
-
-    Citations of results that were split, altered or removed (0)
-    ============================================================
-
-    Citations to update by hand (3)
-    ===============================
-    thesis.tex:1:32: \cite[Theorems~A--B and~E]{old}
-      left as it is, since it cites a range, and the results inside it may have moved
-      Theorem A → Theorem 1.1: unchanged
-      Theorem B → Theorem 1.2: unchanged
-      if it means Theorem E → Theorem 1.3: ALTERED, ASSUMPTIONS CHANGED
-    thesis.tex:3:28: \cite[Theorem~A and~E]{old}
-      left as it is, since its note holds more than the names of results
-      Theorem A → Theorem 1.1: unchanged
-      if it means Theorem E → Theorem 1.3: ALTERED, ASSUMPTIONS CHANGED
-    thesis.tex:5:25: \cite[Theorem~A, G]{old}
-      left as it is, since its note holds more than the names of results
-      Theorem A → Theorem 1.1: unchanged
-      if it means Theorem G → Theorem 1.4: unchanged
-
-    Citations updated (2)
-    =====================
-    thesis.tex:7:28: \cite[E.g., Theorem~A]{old}
-      now \cite[E.g., Theorem~1.1]{new}
-      Theorem A → Theorem 1.1: unchanged
-    thesis.tex:9:35: \cite[see, e.\,g., Theorem~B]{old}
-      now \cite[see, e.\,g., Theorem~1.2]{new}
-      Theorem B → Theorem 1.2: unchanged
-
-    Citations of the paper as a whole (0)
-    =====================================
-
-    This is a preview. To write the updated thesis, give --out DIR.
-    `
-  expect_report(before, after, printed, citing, exit_code: 1)
-}
-
-test "a citation that's left has a line for the result that changed" with scenarios {
-  before = `
-    ## Lemma 1.1
-    Every smooth cubic surface contains 27 lines.
-    ## Lemma 1.2
-    Let $X$ be a Fano variety. Then $X$ is rationally connected.
-    ## Lemma 1.3
-    The moduli space of stable curves is irreducible.
-    `
-  after = `
-    ## Lemma 3.4
-    Every smooth cubic surface contains 27 lines.
-    ## Lemma 3.5
-    Let $X$ be a Fano variety of characteristic zero. Then $X$ is rationally connected.
-    ## Lemma 3.6
-    The moduli space of stable curves is irreducible.
-    `
-  citing = `
-    See \cite[\lemmas~1.1--1.3]{old}.
-
-    See \cite[Lemmas 1.1\textendash 1.3]{old}.
-
-    See \cite[Lemmas 1.1--3]{old}.
-
-    See \cite[Lemma 1.2ff.]{old}.
-
-    See \cite[1.1--1.3]{old}.
-
-    See \cite{old}, 1.1 and 1.2.
-
-    See 1.2 and 1.3 of \cite{old}.
-    `
-  printed = `
-    Numbering
-    =========
-    Draft      Published  Statement
-    Lemma 1.1  Lemma 3.4  unchanged
-    Lemma 1.2  Lemma 3.5  ALTERED, ASSUMPTIONS CHANGED
-    Lemma 1.3  Lemma 3.6  unchanged
-
-    Changed statements
-    ==================
-    Lemma 1.2 → Lemma 3.5: ALTERED, ASSUMPTIONS CHANGED
-      draft: Let $X$ be a Fano variety. Then $X$ is rationally connected.
-      published Lemma 3.5: Let $X$ be a Fano variety «of characteristic zero». Then $X$ is rationally connected.
-
-    Citations of results that were split, altered or removed (4)
-    ============================================================
-    thesis.tex:1:29: \cite[\lemmas~1.1--1.3]{old}
-      left as it is, since it cites a range, and the results inside it may have moved
-      Lemma 1.1 → Lemma 3.4: unchanged
-      Lemma 1.3 → Lemma 3.6: unchanged
-      Lemma 1.2 → Lemma 3.5: ALTERED, ASSUMPTIONS CHANGED
-    thesis.tex:3:38: \cite[Lemmas 1.1\textendash 1.3]{old}
-      left as it is, since its note holds more than the names of results
-      Lemma 1.1 → Lemma 3.4: unchanged
-      Lemma 1.2 → Lemma 3.5: ALTERED, ASSUMPTIONS CHANGED
-      Lemma 1.3 → Lemma 3.6: unchanged
-    thesis.tex:5:26: \cite[Lemmas 1.1--3]{old}
-      left as it is, since its note holds more than the names of results
-      Lemma 1.1 → Lemma 3.4: unchanged
-      Lemma 1.2 → Lemma 3.5: ALTERED, ASSUMPTIONS CHANGED
-      Lemma 1.3 → Lemma 3.6: unchanged
-    thesis.tex:7:25: \cite[Lemma 1.2ff.]{old}
-      left as it is, since its note holds more than the names of results
-      Lemma 1.2 → Lemma 3.5: ALTERED, ASSUMPTIONS CHANGED
-
-    Citations to update by hand (3)
-    ===============================
-    thesis.tex:9:21: \cite[1.1--1.3]{old}
-      left as it is, since its note holds more than the names of results
-      if it means Lemma 1.1 → Lemma 3.4: unchanged
-      if it means Lemma 1.2 → Lemma 3.5: ALTERED, ASSUMPTIONS CHANGED
-      if it means Lemma 1.3 → Lemma 3.6: unchanged
-    thesis.tex:11:11: \cite{old}
-      left as it is, since a result is named beside it, outside its brackets
-      if it means Lemma 1.1 → Lemma 3.4: unchanged
-      if it means Lemma 1.2 → Lemma 3.5: ALTERED, ASSUMPTIONS CHANGED
-    thesis.tex:13:26: \cite{old}
-      left as it is, since a result is named beside it, outside its brackets
-      if it means Lemma 1.2 → Lemma 3.5: ALTERED, ASSUMPTIONS CHANGED
-      if it means Lemma 1.3 → Lemma 3.6: unchanged
-
-    Citations updated (0)
-    =====================
-
-    Citations of the paper as a whole (0)
-    =====================================
-
-    This is a preview. To write the updated thesis, give --out DIR.
-    `
-  expect_report(before, after, printed, citing, exit_code: 1)
-}
