@@ -121,6 +121,21 @@ test "input that can't be read is named" with scenarios {
   })
 }
 
+test "an unclosed formula is named by its own line, in a later statement" with scenarios {
+  first = "## Lemma 2.1\nEvery smooth cubic surface contains 27 lines.\n"
+  with_tool(() => {
+    write_file("draft.txt", first.replace("2.1", "1.1"))
+    write_file(
+      "published.txt",
+      "{first}## Lemma 2.2\nLet $X$ be a curve.\nThen $X is projective.\n",
+    )
+    expect run_command(papers) == CommandResult {
+      exit_code: 2,
+      stderr: "renumber: published.txt:5: a formula or a brace is opened here and never closed\n",
+    }
+  })
+}
+
 test "without --out, the report says that it's a preview" with scenarios {
   with_tool(() => {
     expect run_command("{papers} thesis.tex {keys}").stdout.contains("a preview")

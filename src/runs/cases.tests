@@ -20,6 +20,16 @@ pub data Case {
   exit_code: u8 = 0,
 }
 
+// A draft that several cases begin with.
+pub const three_lemmas = `
+  ## Lemma 1.1
+  Every smooth cubic surface contains 27 lines.
+  ## Lemma 1.2
+  Let $X$ be a Fano variety. Then $X$ is rationally connected.
+  ## Lemma 1.3
+  The moduli space of stable curves is irreducible.
+  `
+
 pub fn expect_report(case: Case) {
   case.with_files(() => {
     expect case.run("--new-key new")

@@ -1,6 +1,6 @@
 // Runs of the command on citations that can't be updated as they're written.
 import server/scenarios
-import ./cases { Case, expect_report }
+import ./cases { Case, expect_report, three_lemmas }
 
 test "a Theorem E or G isn't left behind in an updated citation" with scenarios {
   expect_report(Case {
@@ -76,14 +76,7 @@ test "a Theorem E or G isn't left behind in an updated citation" with scenarios 
 
 test "a citation that's left has a line for the result that changed" with scenarios {
   expect_report(Case {
-    draft: `
-      ## Lemma 1.1
-      Every smooth cubic surface contains 27 lines.
-      ## Lemma 1.2
-      Let $X$ be a Fano variety. Then $X$ is rationally connected.
-      ## Lemma 1.3
-      The moduli space of stable curves is irreducible.
-      `,
+    draft: three_lemmas,
     published: `
       ## Lemma 3.4
       Every smooth cubic surface contains 27 lines.
@@ -152,6 +145,88 @@ test "a citation that's left has a line for the result that changed" with scenar
         left as it is, since a result is named beside it, outside its brackets
         if it means Lemma 1.2 → Lemma 3.5: ALTERED, ASSUMPTIONS CHANGED
         if it means Lemma 1.3 → Lemma 3.6: unchanged
+      `,
+    exit_code: 1,
+  })
+}
+
+test "a citation is found in any command, and is only updated in one that can be read"
+    with scenarios {
+  expect_report(Case {
+    draft: three_lemmas + "\n" + `
+      ## Lemma A.1
+      Any sequence of flips of terminal threefolds stops.
+      `,
+    published: `
+      ## Lemma 2.1
+      Every smooth cubic surface contains 27 lines.
+      ## Lemma 2.2
+      Let $X$ be a Fano variety of characteristic zero. Then $X$ is rationally connected.
+      ## Lemma 2.3
+      The moduli space of stable curves is irreducible.
+      ## Lemma 2.4
+      Any sequence of flips of terminal threefolds stops.
+      `,
+    thesis: `
+      \myref{Lemma 1.1}{old}
+
+      \cites[Lemma 1.1]{other}[Lemma 1.3]{old}
+
+      \nocite{other} See Lemma 1.2 of ibid.
+
+      \cite[Theorem 1.1]{old}
+
+      \cite[Lemmas 1.1 up to 1.3]{old}
+
+      By 1.2(a) of \cite{old}
+
+      \cite{old}, A.1
+
+      % \cite[\lem~1.3]{old}
+      `,
+    numbering: `
+      Draft      Published  Statement
+      Lemma 1.1  Lemma 2.1  unchanged
+      Lemma 1.2  Lemma 2.2  ALTERED, ASSUMPTIONS CHANGED
+      Lemma 1.3  Lemma 2.3  unchanged
+      Lemma A.1  Lemma 2.4  unchanged
+      `,
+    statements: `
+      Lemma 1.2 → Lemma 2.2: ALTERED, ASSUMPTIONS CHANGED
+        draft: Let $X$ be a Fano variety. Then $X$ is rationally connected.
+        published Lemma 2.2: Let $X$ be a Fano variety «of characteristic zero». Then $X$ is rationally connected.
+      `,
+    changed: `
+      thesis.tex:5:33: ibid.
+        left as it is, since it points back to an earlier citation
+        Lemma 1.2 → Lemma 2.2: ALTERED, ASSUMPTIONS CHANGED
+      thesis.tex:9:29: \cite[Lemmas 1.1 up to 1.3]{old}
+        left as it is, since its note holds more than the names of results
+        Lemma 1.1 → Lemma 2.1: unchanged
+        Lemma 1.2 → Lemma 2.2: ALTERED, ASSUMPTIONS CHANGED
+        Lemma 1.3 → Lemma 2.3: unchanged
+      `,
+    by_hand: `
+      thesis.tex:1:19: old
+        left as it is, since the key isn't in a \cite command that can be read
+        Lemma 1.1 → Lemma 2.1: unchanged
+      thesis.tex:3:37: old
+        left as it is, since the key isn't in a \cite command that can be read
+        Lemma 1.3 → Lemma 2.3: unchanged
+      thesis.tex:7:20: \cite[Theorem 1.1]{old}
+        Theorem 1.1: NOT MARKED in the draft
+        if it means Lemma 1.1 → Lemma 2.1: unchanged
+      thesis.tex:11:20: \cite{old}
+        left as it is, since a result is named beside it, outside its brackets
+        if it means Lemma 1.2 → Lemma 2.2: ALTERED, ASSUMPTIONS CHANGED
+      thesis.tex:13:7: \cite{old}
+        left as it is, since a result is named beside it, outside its brackets
+        if it means Lemma A.1 → Lemma 2.4: unchanged
+      `,
+    updated: `
+      thesis.tex:15:19: \cite[\lem~1.3]{old}
+        now \cite[\lem~2.3]{new}
+        Lemma 1.3 → Lemma 2.3: unchanged
       `,
     exit_code: 1,
   })

@@ -1,6 +1,6 @@
 // Runs of the command on a thesis that cites ranges.
 import server/scenarios { CommandResult, read_file }
-import ./cases { Case, expect_report }
+import ./cases { Case, expect_report, three_lemmas }
 
 const renumbered = Case {
   draft: `
@@ -208,5 +208,101 @@ test "an entry covers the end of a range" with scenarios {
         Lemma 1.2 → Lemma 3.5: unchanged
         Lemma 1.3 → Lemma 3.6: ALTERED, ASSUMPTIONS CHANGED
       `,
+  })
+}
+
+test "a range is left if it ends a list, gains a result or runs backward" with scenarios {
+  expect_report(Case {
+    draft: three_lemmas + "\n" + `
+      ## Lemma 1.4
+      Any sequence of flips of terminal threefolds stops.
+      ## Lemma 1.5
+      Every elliptic pencil admits a relatively minimal regular model.
+      ## Lemma 1.6
+      Every algebraic torus embeds into a general linear group.
+      `,
+    published: `
+      ## Lemma 2.1
+      Every smooth cubic surface contains 27 lines.
+      ## Lemma 2.2
+      Let $X$ be a Fano variety of characteristic zero. Then $X$ is rationally connected.
+      ## Lemma 2.3
+      The moduli space of stable curves is irreducible.
+      ## Lemma 2.4
+      The blowup of a noetherian scheme is proper.
+      ## Lemma 2.5
+      Any sequence of flips of terminal threefolds stops.
+      ## Lemma 2.6
+      Every algebraic torus embeds into a general linear group.
+      ## Lemma 2.7
+      Every elliptic pencil admits a relatively minimal regular model.
+      `,
+    thesis: `
+      See \cite[Lemmas~1.1--1.3]{old}.
+      See \cite[Lemmas~1.3--1.4]{old}.
+      See \cite[Lemmas~1.5--1.6]{old}.
+      See \cite[Lemmas 1.6, 1.1--1.3]{old}.
+      See \cite[Lemma~1.6 and Lemmas~1.1--1.3]{old}.
+      See \cite[Lemma~1.2(d) and (e)]{old}.
+      See \cite[Lemma~1.1(d) and (e)]{old}.
+      `,
+    accepted: `
+      Lemma 1.2 → Lemma 2.2
+        draft: Let $X$ be a Fano variety. Then $X$ is rationally connected.
+        published Lemma 2.2: Let $X$ be a Fano variety of characteristic zero. Then $X$ is rationally connected.
+      `,
+    numbering: `
+      Draft      Published  Statement
+      Lemma 1.1  Lemma 2.1  unchanged
+      Lemma 1.2  Lemma 2.2  ALTERED, ASSUMPTIONS CHANGED
+      Lemma 1.3  Lemma 2.3  unchanged
+      Lemma 1.4  Lemma 2.5  unchanged
+      Lemma 1.5  Lemma 2.7  unchanged
+      Lemma 1.6  Lemma 2.6  unchanged
+      -          Lemma 2.4  new
+      `,
+    statements: `
+      Lemma 1.2 → Lemma 2.2: ALTERED, ASSUMPTIONS CHANGED
+        draft: Let $X$ be a Fano variety. Then $X$ is rationally connected.
+        published Lemma 2.2: Let $X$ be a Fano variety «of characteristic zero». Then $X$ is rationally connected.
+      `,
+    acceptances: `accepted.txt:1: Lemma 1.2 → Lemma 2.2: accepted`,
+    changed: `
+      thesis.tex:4:33: \cite[Lemmas 1.6, 1.1--1.3]{old}
+        left as it is, since it cites a range, and the results inside it may have moved
+        Lemma 1.6 → Lemma 2.6: unchanged
+        Lemma 1.1 → Lemma 2.1: unchanged
+        Lemma 1.3 → Lemma 2.3: unchanged
+        Lemma 1.2 → Lemma 2.2: ALTERED, ASSUMPTIONS CHANGED
+      thesis.tex:6:33: \cite[Lemma~1.2(d) and (e)]{old}
+        Lemma 1.2 → Lemma 2.2: ALTERED, ASSUMPTIONS CHANGED
+      `,
+    by_hand: `
+      thesis.tex:2:28: \cite[Lemmas~1.3--1.4]{old}
+        left as it is, since it cites a range, and the results inside it may have moved
+        Lemma 1.3 → Lemma 2.3: unchanged
+        Lemma 1.4 → Lemma 2.5: unchanged
+      thesis.tex:3:28: \cite[Lemmas~1.5--1.6]{old}
+        left as it is, since it cites a range, and the results inside it may have moved
+        Lemma 1.5 → Lemma 2.7: unchanged
+        Lemma 1.6 → Lemma 2.6: unchanged
+      `,
+    updated: `
+      thesis.tex:1:28: \cite[Lemmas~1.1--1.3]{old}
+        now \cite[Lemmas~2.1--2.3]{new}
+        Lemma 1.1 → Lemma 2.1: unchanged
+        Lemma 1.3 → Lemma 2.3: unchanged
+        Lemma 1.2 → Lemma 2.2: ALTERED, ASSUMPTIONS CHANGED
+      thesis.tex:5:42: \cite[Lemma~1.6 and Lemmas~1.1--1.3]{old}
+        now \cite[Lemma~2.6 and Lemmas~2.1--2.3]{new}
+        Lemma 1.6 → Lemma 2.6: unchanged
+        Lemma 1.1 → Lemma 2.1: unchanged
+        Lemma 1.3 → Lemma 2.3: unchanged
+        Lemma 1.2 → Lemma 2.2: ALTERED, ASSUMPTIONS CHANGED
+      thesis.tex:7:33: \cite[Lemma~1.1(d) and (e)]{old}
+        now \cite[Lemma~2.1(d) and (e)]{new}
+        Lemma 1.1 → Lemma 2.1: unchanged
+      `,
+    exit_code: 1,
   })
 }

@@ -315,3 +315,80 @@ test "a command that refers to a label may have options and capitals" with scena
     exit_code: 1,
   })
 }
+
+test "an implication's labels are followed, and a sum's aren't" with scenarios {
+  expect_report(Case {
+    draft: `
+      An introduction, which isn't marked.
+      ## Definition 1.1
+      A surface is big if \[ c_1^2 > 0 \tag{1.7} \]
+      ## Definition 1.2
+      \label{nef} A divisor has property (A) when it is nef.
+      ## Definition 1.3
+      We call a pair of type (B) provided that its boundary is reduced.
+      ## Theorem 1.4
+      Assume (1.7). Then the canonical map is birational.
+      ## Theorem 1.5
+      On toric threefolds, $(A) \Rightarrow (B)$.
+      ## Theorem 1.6
+      The cycle $(A) + (B)$ is effective.
+      ## Theorem 1.8
+      Divisors as in \cref{nef} are semiample by (1.2) and (1.20).
+      ## End
+      Some remarks, with a stray $.
+      ## Proof of Theorem 1.4
+      Use Reider's method.
+      `,
+    published: `
+      An introduction, which isn't marked.
+      ## Definition 3.1
+      A surface is big if \[ c_1^2 > 5 \tag{3.7} \]
+      ## Definition 3.2
+      \label{nef} A divisor has property (A) when it is nef.
+      ## Definition 3.3
+      We call a pair of type (B) provided that its boundary is reduced and connected.
+      ## Theorem 3.4
+      Assume (3.7). Then the canonical map is birational.
+      ## Theorem 3.5
+      On toric threefolds, $(A) \Rightarrow (B)$.
+      ## Theorem 3.6
+      The cycle $(A) + (B)$ is effective.
+      ## Theorem 3.8
+      Divisors as in \cref{nef} are semiample by (3.2) and (3.20).
+      ## End
+      Some remarks, with a stray $.
+      ## Proof of Theorem 3.4
+      Use Reider's method.
+      `,
+    numbering: `
+      Draft           Published       Statement
+      Definition 1.1  Definition 3.1  ALTERED, ASSUMPTIONS CHANGED
+      Definition 1.2  Definition 3.2  unchanged
+      Definition 1.3  Definition 3.3  ALTERED, ASSUMPTIONS CHANGED
+      Theorem 1.4     Theorem 3.4     ALTERED through a result that it refers to, ASSUMPTIONS MAY HAVE CHANGED
+      Theorem 1.5     Theorem 3.5     ALTERED through a result that it refers to, ASSUMPTIONS MAY HAVE CHANGED
+      Theorem 1.6     Theorem 3.6     unchanged
+      Theorem 1.8     Theorem 3.8     unchanged; (1.2) taken to mean Definition 1.2; not compared: (1.20)
+      `,
+    statements: `
+      Definition 1.1 → Definition 3.1: ALTERED, ASSUMPTIONS CHANGED
+        draft: A surface is big if \[ c_1^2 > «0» \tag{1.7} \]
+        published Definition 3.1: A surface is big if \[ c_1^2 > «5» \tag{3.7} \]
+
+      Definition 1.3 → Definition 3.3: ALTERED, ASSUMPTIONS CHANGED
+        draft: We call a pair of type (B) provided that its boundary is reduced.
+        published Definition 3.3: We call a pair of type (B) provided that its boundary is reduced «and connected».
+
+      Theorem 1.4 → Theorem 3.4: ALTERED through a result that it refers to, ASSUMPTIONS MAY HAVE CHANGED
+        draft: Assume (1.7). Then the canonical map is birational.
+        published Theorem 3.4: Assume (3.7). Then the canonical map is birational.
+        the draft refers to Definition 1.1 → Definition 3.1: ALTERED, ASSUMPTIONS CHANGED
+
+      Theorem 1.5 → Theorem 3.5: ALTERED through a result that it refers to, ASSUMPTIONS MAY HAVE CHANGED
+        draft: On toric threefolds, $(A) \Rightarrow (B)$.
+        published Theorem 3.5: On toric threefolds, $(A) \Rightarrow (B)$.
+        the draft refers to Definition 1.2 → Definition 3.2: unchanged
+        the draft refers to Definition 1.3 → Definition 3.3: ALTERED, ASSUMPTIONS CHANGED
+      `,
+  })
+}

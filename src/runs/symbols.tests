@@ -127,3 +127,52 @@ test "a setup's letters count through other statements" with scenarios {
       `,
   })
 }
+
+test "standard notation can't be renamed, and two assumptions have to agree" with scenarios {
+  expect_report(Case {
+    draft: `
+      ## Lemma 1.1
+      Every conic over $\mathbb{Q}$ with a point is rational.
+      ## Lemma 1.2
+      If $S$ is a K3 surface, then $H^1(S, \mathcal{O}_S) = 0$.
+      ## Setup 1.3
+      Let $f \colon X \to Y$ be a finite morphism.
+      ## Assumption 1.4
+      The variety $Y$ is smooth.
+      ## Lemma 1.5
+      In Setup 1.3 and under Assumption 1.4, the map $f$ is flat.
+      `,
+    published: `
+      ## Lemma 2.1
+      Every conic over $\mathbb{C}$ with a point is rational.
+      ## Lemma 2.2
+      If $T$ is a K3 surface, then $H^1(T, \mathcal{O}_T) = 0$.
+      ## Setup 2.3
+      Let $f \colon X \to Y$ be a finite morphism.
+      ## Assumption 2.4
+      The variety $X$ is smooth.
+      ## Lemma 2.5
+      In Setup 2.3 and under Assumption 2.4, the map $f$ is flat.
+      `,
+    numbering: `
+      Draft           Published       Statement
+      Lemma 1.1       Lemma 2.1       ALTERED, ASSUMPTIONS CHANGED
+      Lemma 1.2       Lemma 2.2       unchanged, with S as T
+      Setup 1.3       Setup 2.3       unchanged
+      Assumption 1.4  Assumption 2.4  unchanged, with Y as X
+      Lemma 1.5       Lemma 2.5       ALTERED through a result that it refers to, ASSUMPTIONS MAY HAVE CHANGED
+      `,
+    statements: `
+      Lemma 1.1 → Lemma 2.1: ALTERED, ASSUMPTIONS CHANGED
+        draft: Every conic over $«\mathbb{Q}»$ with a point is rational.
+        published Lemma 2.1: Every conic over $«\mathbb{C}»$ with a point is rational.
+
+      Lemma 1.5 → Lemma 2.5: ALTERED through a result that it refers to, ASSUMPTIONS MAY HAVE CHANGED
+        draft: In Setup 1.3 and under Assumption 1.4, the map $f$ is flat.
+        published Lemma 2.5: In Setup 2.3 and under Assumption 2.4, the map $f$ is flat.
+        the draft refers to Setup 1.3 → Setup 2.3: unchanged
+        the draft refers to Assumption 1.4 → Assumption 2.4: unchanged, with Y as X
+        unlike Setup 1.3, Assumption 1.4 has Y as X
+      `,
+  })
+}
