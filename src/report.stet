@@ -2,7 +2,8 @@
 import ./citations { Citation }
 import ./comparison { Comparison }
 import ./numbering { heading, one_line }
-import ./review { Chapter, Item, Verdict }
+import ./review { Chapter, Item }
+import ./verdicts { Verdict }
 
 table Section | title: Str {
   changed     | "Citations of results that were split, altered or removed"
@@ -98,7 +99,7 @@ fn entry(chapter: Chapter, item: Item, compared: Comparison, key: Str) -> Text {
     if compared.draft.find(name) is some(at) { result.contains(numbering.fate(compared, at)) }
   }
 
-  claim every at in review.in_ranges(item.citation, compared) {
+  claim every at in verdicts.in_ranges(item.citation, compared) {
     if at < compared.draft.results.size { result.contains(numbering.fate(compared, at)) }
   }
 
@@ -128,7 +129,7 @@ fn fates(citation: Citation, compared: Comparison) -> Text {
     if compared.draft.find(name) is some(at) { result.contains(numbering.fate(compared, at)) }
   }
 
-  claim every at in review.in_ranges(citation, compared) {
+  claim every at in verdicts.in_ranges(citation, compared) {
     if at < compared.draft.results.size { result.contains(numbering.fate(compared, at)) }
   }
 
@@ -160,13 +161,13 @@ fn other_fates(
   named: Set<Size>,
   numbers: [Text],
 ) -> Text {
-  claim every at in review.in_ranges(citation, compared) {
+  claim every at in verdicts.in_ranges(citation, compared) {
     if at < compared.draft.results.size and not named.has(at) {
       result.contains(numbering.fate(compared, at))
     }
   }
 
-  ranged = Set.of(review.in_ranges(citation, compared))
+  ranged = Set.of(verdicts.in_ranges(citation, compared))
   candidates = Set.of(citation.ranges.flat_map(range => range.candidates(compared.draft)))
   var text = ""
   for at, other in compared.draft.results {

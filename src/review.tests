@@ -1,5 +1,6 @@
 import ./entries
 import ./helpers { compare_texts, made_of, one_of }
+import ./new_names { NewName }
 import ./planned
 
 fn example() -> Comparison { compare_texts(draft.utf8_lossy(), published.utf8_lossy()) }
