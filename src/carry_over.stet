@@ -2,8 +2,8 @@
 import ./acceptances { Decision }
 import ./citations { Citation }
 import ./comparison { Comparison }
-import ./names { Name, numbers_in }
-import ./new_names { NewName, becomes }
+import ./names { Name }
+import ./new_names { Renumbering, becomes }
 import ./paper { Paper }
 
 type Ends { first: Name, last: Name }
@@ -111,54 +111,42 @@ fn carries_over(
   taken_in.all(name => expected.has(name))
 }
 
-// So it is with each range in the citation's first `count` mentions.
-pub spec fn keeps_ranges(
-  citation: Citation,
-  count: Int,
-  published: [NewName],
+// So it is with the mention's range, if it has one.
+pub spec fn keeps_range(
+  renumbering: Renumbering,
   compared: Comparison,
   decisions: [Decision],
 ) -> Bool {
-  every at, mention in citation.mentions {
-    index = numbers_in(citation.mentions[..at])
-    if at < count and mention.is_range {
-      0 <= index
-        and index + 1 < min(citation.results.size, published.size)
-        and cites_the_same(
-          Ends { first: citation.results[index], last: citation.results[index + 1] },
-          Ends { first: published[index].name, last: published[index + 1].name },
-          compared,
-          decisions,
-        )
-    }
+  if renumbering.mention.is_range {
+    renumbering.mention.numbers is [.., first, last]
+      and renumbering.names is [.., new_first, new_last]
+      and cites_the_same(
+        Ends { first: first.locator.name, last: last.locator.name },
+        Ends { first: new_first.name, last: new_last.name },
+        compared,
+        decisions,
+      )
   }
 }
 
-pub fn ranges_carry_over(
+pub fn is_safe(
+  renumbering: Renumbering,
   citation: Citation,
-  published: [NewName],
   compared: Comparison,
   decisions: [Decision],
 ) -> Bool {
-  claim if result {
-    keeps_ranges(citation, citation.mentions.size, published, compared, decisions)
-  }
+  claim if result { keeps_range(renumbering, compared, decisions) }
+  claim if not renumbering.mention.is_range { result }
 
-  claim if every mention in citation.mentions { not mention.is_range } { result }
-
-  var index: Size = 0
-  for at, mention in citation.mentions {
-    invariant index == numbers_in(citation.mentions[..at])
-      and keeps_ranges(citation, at, published, compared, decisions)
-
-    if mention.is_range {
-      before = Ends { first: citation.results[index], last: citation.results[index + 1] }
-      after = Ends { first: published[index].name, last: published[index + 1].name }
-      if not carries_over(before, after, citation, compared, decisions) { return false }
-    }
-
-    index += mention.numbers.size
-  }
-
-  true
+  if not renumbering.mention.is_range { return true }
+  [.., first, last] = renumbering.mention.numbers else panic("a range has two ends")
+  [.., new_first, new_last] = renumbering.names else panic("a range has two ends")
+  before = Ends { first: first.locator.name, last: last.locator.name }
+  carries_over(
+    before,
+    Ends { first: new_first.name, last: new_last.name },
+    citation,
+    compared,
+    decisions,
+  )
 }

@@ -3,7 +3,7 @@
 // too, if it points back to a command that has the key.
 import scan
 import ./back_references { BackReference }
-import ./names { Mention, Name, Span, numbers_in }
+import ./names { Mention, Name, Span }
 import ./numerals { Numeral }
 import ./ranges { End, Range }
 import ./tokens { word_set }
@@ -24,14 +24,27 @@ pub data Citation {
   line: Int,
   column: Int,
   points_back: Bool = false,  // It's a "loc. cit.", whose words are both its key and its command.
-  mentions: List<Mention> = [],
-  results: List<Name> = [],
-  parts: List<Text> = [],  // The part that's cited of each result, if any.
+  mentions: List<Mention> = [],  // These name the results that it cites, and their parts.
   // The "(e)" of "Lemma 1(d) and (e)" is no obstacle, but may be a part.
   has_loose_part: Bool = false,
   ranges: List<Range> = [],
   bare_numbers: List<Text> = [],  // Those that aren't in a mention, such as a page or a section.
   obstacle: Obstacle? = none,
+}
+
+// Returns the results that it names, in order.
+pub fn Citation.results(self) -> List<Name> {
+  claim every mention in @mentions {
+    every number in mention.numbers { result.has(number.locator.name) }
+  }
+
+  claim every name in result {
+    any mention in @mentions {
+      any number in mention.numbers { number.locator.name == name }
+    }
+  }
+
+  @mentions.flat_map(mention => mention.numbers.map(number => number.locator.name))
 }
 
 const spaces = ascii_set(" \t\r\n")
@@ -123,24 +136,11 @@ pub spec fn are_all_citations(
 
 // A "loc. cit." has no note, so there's nothing in it to update.
 pub spec fn is_left_alone(citation: Citation) -> Bool {
-  citation.results.is_empty() or citation.obstacle is not none
+  citation.mentions.is_empty() or citation.obstacle is not none
 }
 
-// Its results and their parts are what its mentions say in the text, one for each number and in the
-// same order.
 pub spec fn is_as_written(citation: Citation, text: Str) -> Bool {
-  citation.results.size == numbers_in(citation.mentions)
-    and citation.parts.size == citation.results.size
-    and every at, mention in citation.mentions {
-      every index, span in mention.numbers {
-        citation.results.get(numbers_in(citation.mentions[..at]) + index) is some(name)
-          and name.kind == mention.spelling.kind
-          and span.start <= span.end <= text.size
-          and name.number.bytes == text.bytes[span.start..span.end]
-          and citation.parts[numbers_in(citation.mentions[..at]) + index]
-            == names.part_at(text, span.end)
-      }
-    }
+  every mention in citation.mentions { mention.is_as_written(text) }
 }
 
 pub fn find(text: Str, key: Str) -> List<Citation> {
@@ -313,7 +313,7 @@ fn Citation.read(edit self, text: Str, command: Command) {
     for mention in names.mentions_in(text[..note.end], note.start) {
       rest.add("{text[at..mention.word.start]} ")
       at = mention.end
-      @add(text, mention)
+      @mentions.push(mention)
     }
 
     rest.add("{text[at..note.end]} ")
@@ -323,7 +323,7 @@ fn Citation.read(edit self, text: Str, command: Command) {
   all = words_of(rest)
   words = all.filter(word => not filler_words.has(word.lower_ascii()) and not is_loose_part(word))
   @has_loose_part = all.any(is_loose_part)
-  if @results.is_empty() and words.is_empty() {
+  if @mentions.is_empty() and words.is_empty() {
     @read_surroundings(text)
     if @names_a_result() { @obstacle = :outside_note }
   } else if command.keys.of(text).trim() != @key.of(text) {
@@ -343,7 +343,7 @@ pub fn Citation.reason_to_leave(self) -> Obstacle? {
   if @obstacle is none and @has_range() { :range } else { @obstacle }
 }
 
-fn Citation.names_a_result(self) -> Bool { not (@results.is_empty() and @bare_numbers.is_empty()) }
+fn Citation.names_a_result(self) -> Bool { not (@mentions.is_empty() and @bare_numbers.is_empty()) }
 
 const separators = ascii_set(" \t\r\n~,;&\{}()\\")
 const filler_words = word_set("see also and or cf e.g")
@@ -361,15 +361,6 @@ fn words_of(text: Str) -> List<Text> {
 // A capital "E" or "G" isn't one, since it may be a result's number.
 fn is_loose_part(word: Str) -> Bool { word is "e" | "g" }
 
-fn Citation.add(edit self, text: Str, mention: Mention) {
-  proved require is_as_written(self, text)
-  claim is_as_written(self, text)
-
-  @results.append(mention.names(text))
-  @parts.append(mention.numbers.map(number => names.part_at(text, number.end)))
-  @mentions.push(mention)
-}
-
 // Adds the ranges in a list of numerals, and the numbers that no mention has.
 fn Citation.add_numerals(edit self, text: Str, list: [Numeral]) {
   var previous: End? = none
@@ -383,7 +374,8 @@ fn Citation.add_numerals(edit self, text: Str, list: [Numeral]) {
       })
     }
 
-    is_mentioned = @mentions.any(mention => mention.numbers.has(numeral.span))
+    is_mentioned =
+      @mentions.any(mention => mention.numbers.any(number => number.span == numeral.span))
     if not is_mentioned and (end.kind is not none or has_digit(end.number)) {
       @bare_numbers.push(end.number)
     }
@@ -424,7 +416,7 @@ fn Citation.read_surroundings(edit self, text: Str) {
     Span { start: @command.start - before.size, end: @command.start },
     Span { start: @command.end, end: @command.end + after.size },
   ] {
-    for mention in names.mentions_in(text[..side.end], side.start) { @add(text, mention) }
+    for mention in names.mentions_in(text[..side.end], side.start) { @mentions.push(mention) }
     for list in numerals.lists(text[..side.end], side.start) {
       is_joined = @is_joined_to(text, list)
       @add_numerals(text, list.filter(numeral => is_joined or numeral.kind is not none))

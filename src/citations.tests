@@ -3,7 +3,7 @@ import ./helpers { made_of }
 // Shows each citation's results and its obstacle.
 fn found(text: Str) -> List<Text> {
   find(text, "AB").map(citation => {
-    titles = citation.results.map(name => name.title()).join(", ")
+    titles = citation.results().map(name => name.title()).join(", ")
     if citation.obstacle is some(obstacle) { "{titles} ({obstacle.name})" } else { titles }
   })
 }

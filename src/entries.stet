@@ -65,7 +65,6 @@ fn read_heading(heading: Str, line: Int) -> Entry? {
 fn locator(padded: Str) -> Locator? {
   text = padded.trim()
   mention = try names.mention_at(text, 0)
-  [name] = mention.names(text) else return none
-  if mention.end < text.size { return none }
-  Locator { name, part: names.part_at(text, mention.numbers[0].end) }
+  [number] = mention.numbers else return none
+  if mention.end < text.size { none } else { number.locator }
 }

@@ -36,20 +36,27 @@ pub fn Span.of(self, text: Str) -> Str { text[@start..@end] }
 // One way to write a kind, such as "Thms".
 pub data Spelling { kind: Kind, is_short: Bool, is_plural: Bool }
 
+// One number of a mention: where it stands, and the result or the part of one that it names.
+pub data Number { span: Span, locator: Locator }
+
 // A kind and the numbers that follow it, such as "Lemmas 2.1(a) and 2.3".
 pub data Mention {
   spelling: Spelling,
   word: Span,  // This includes an abbreviation's period, and the backslash of a macro like \thm.
-  numbers: List<Span>,
+  numbers: List<Number>,
   is_range: Bool,  // It takes in results whose numbers aren't written, as "Lemmas 2--4" does.
   end: Size,
 }
 
-pub fn Mention.names(self, text: Str) -> List<Name> {
-  @numbers.map(number => Name { kind: @spelling.kind, number: number.of(text) })
+// It has at least one number, and each names the result and the part that are written there.
+pub spec fn Mention.is_as_written(self, text: Str) -> Bool {
+  @numbers.size > 0 and every number in @numbers {
+    number.locator.name.kind == @spelling.kind
+      and number.span.start <= number.span.end <= text.size
+      and number.locator.name.number.bytes == text.bytes[number.span.start..number.span.end]
+      and number.locator.part == part_at(text, number.span.end)
+  }
 }
-
-pub spec fn numbers_in(mentions: [Mention]) -> Int { mentions.sum(mention => mention.numbers.size) }
 
 pub const letters = ascii_set_where(c => c is 'a'..='z' | 'A'..='Z')
 pub const digits = ascii_set("0123456789")
@@ -178,10 +185,12 @@ pub fn kind_word_at(text: Str, at: Size) -> (Spelling, Span)? {
 // Reads the mention that begins at `at`. Only a plural takes a list, and all of its numbers have
 // to look alike, so that the 3 in "by Lemma 2.1, 3 divides n" isn't taken for a reference.
 pub fn mention_at(text: Str, at: Size) -> Mention? {
+  claim if result is some(mention) { mention.is_as_written(text) }
+
   (spelling, word) = try kind_word_at(text, at)
   start = skip_spaces(text, word.end)
   first = Span { start, end: try number_end(text, start) }
-  var numbers: List<Span> = [first], end = skip_parts(text, first.end), is_range = false
+  var spans: List<Span> = [first], end = skip_parts(text, first.end), is_range = false
   while spelling.is_plural {
     joint_start = skip_spaces(text, end)
     joint = Joint.all.first_where(each => has_at(text, joint_start, each.text)) else break
@@ -189,17 +198,24 @@ pub fn mention_at(text: Str, at: Size) -> Mention? {
     next = Span { start: next_start, end: number_end(text, next_start) else break }
     if next.of(text).has('.') != first.of(text).has('.') { break }
 
-    numbers.push(next)
+    spans.push(next)
     end = skip_parts(text, next.end)
     is_range = joint.is_range
     if joint.is_last { break }
   }
+
+  numbers = spans.map(span => {
+    name = Name { kind: spelling.kind, number: span.of(text) }
+    Number { span, locator: Locator { name, part: part_at(text, span.end) } }
+  })
 
   Mention { spelling, word, numbers, is_range, end }
 }
 
 // Finds every mention in a text that begins at `from` or later, in order.
 pub fn mentions_in(text: Str, from: Size = 0) -> List<Mention> {
+  claim every mention in result { mention.is_as_written(text) }
+
   var found = List<Mention>(), at = from
   while at < text.size {
     if has_at(text, at, `\\`) {

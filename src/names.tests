@@ -1,5 +1,8 @@
 fn titles(text: Str) -> Text {
-  mentions_in(text).flat_map(mention => mention.names(text)).map(name => name.title()).join("; ")
+  mentions_in(text)
+    .flat_map(mention => mention.numbers)
+    .map(number => number.locator.name.title())
+    .join("; ")
 }
 
 test "a kind is known by its name, its plural or its abbreviation" {

@@ -2,10 +2,13 @@
 import ./acceptances { Decision }
 import ./citations { Citation }
 import ./comparison { Comparison }
-import ./names { Locator, Name, Span }
+import ./names { Locator, Mention, Name, Span }
 
 // What's written for a cited result. If `part` is none, the cited part stays as it's written.
 pub data NewName { name: Name, part: Text? = none }
+
+// A mention, with a new name for each of its numbers.
+pub data Renumbering { mention: Mention, names: List<NewName> }
 
 spec fn may_replace(cited: Name, replacement: Name, compared: Comparison) -> Bool {
   compared.draft.find(cited) is some(at)
@@ -15,46 +18,58 @@ spec fn may_replace(cited: Name, replacement: Name, compared: Comparison) -> Boo
     and comparison.is_unchanged(compared.draft.results[at], compared.published.results[partner])
 }
 
-// The entry is accepted, has just what's cited at `index` on its left, and one name on its right.
-spec fn covers(decision: Decision, citation: Citation, index: Int) -> Bool {
+// The entry is accepted, has just what's cited on its left, and one name on its right.
+spec fn covers(decision: Decision, cited: Locator, citation: Citation) -> Bool {
   decision.state is :accepted
     and not decision.entry.is_published
     and decision.entry.right.size == 1
-    and citation.results.get(index) == decision.entry.left.name
-    and citation.parts.get(index) == decision.entry.left.part
+    and decision.entry.left == cited
     and not citation.has_loose_part
 }
 
 // It's the pair of an unchanged result, or else the right side of an entry that covers what's
 // cited.
-pub spec fn may_write(
+spec fn may_write(
   new_name: NewName,
+  cited: Locator,
   citation: Citation,
-  index: Int,
   compared: Comparison,
   decisions: [Decision],
 ) -> Bool {
   if new_name.part is some(part) {
     any decision in decisions {
-      covers(decision, citation, index)
+      covers(decision, cited, citation)
         and decision.entry.right[0].name == new_name.name
         and decision.entry.right[0].part == part
     }
   } else {
-    citation.results.get(index) is some(cited) and may_replace(cited, new_name.name, compared)
+    may_replace(cited.name, new_name.name, compared)
   }
 }
 
-pub spec fn can_update(
+// So it is with the new name of each number.
+pub spec fn may_write_all(
+  renumbering: Renumbering,
   citation: Citation,
-  index: Int,
   compared: Comparison,
   decisions: [Decision],
 ) -> Bool {
-  citation.results.get(index) is some(name)
-    and compared.draft.find(name) is some(at)
+  numbers = renumbering.mention.numbers
+  renumbering.names.size == numbers.size and every at, new_name in renumbering.names {
+    may_write(new_name, numbers[at].locator, citation, compared, decisions)
+  }
+}
+
+// What's cited is unchanged, or is covered.
+pub spec fn can_update(
+  cited: Locator,
+  citation: Citation,
+  compared: Comparison,
+  decisions: [Decision],
+) -> Bool {
+  compared.draft.find(cited.name) is some(at)
     and (compared.outcomes[at] is :unchanged(_)
-      or any decision in decisions { covers(decision, citation, index) })
+      or any decision in decisions { covers(decision, cited, citation) })
 }
 
 // The draft's result at `at` is unchanged and now has this name, or an accepted entry for the whole
@@ -73,31 +88,31 @@ pub spec fn becomes(at: Int, name: Name, compared: Comparison, decisions: [Decis
     }
 }
 
-pub fn of_citation(
+pub fn of_mention(
+  mention: Mention,
   citation: Citation,
   compared: Comparison,
   decisions: [Decision],
-) -> List<NewName>? {
-  claim if result is some(names) {
-    names.size == citation.results.size
-      and every i in 0..names.size { may_write(names[i], citation, i, compared, decisions) }
+) -> Renumbering? {
+  claim if result is some(found) {
+    found.mention == mention and may_write_all(found, citation, compared, decisions)
   }
 
   claim (result is not none)
-    == every i in 0..citation.results.size { can_update(citation, i, compared, decisions) }
+    == every number in mention.numbers { can_update(number.locator, citation, compared, decisions) }
 
   var found = List<NewName>()
-  for index, name in citation.results {
-    invariant found.size == index and every i in 0..index {
-      may_write(found[i], citation, i, compared, decisions)
-        and can_update(citation, i, compared, decisions)
+  for done, number in mention.numbers {
+    invariant found.size == done and every i in 0..done {
+      may_write(found[i], mention.numbers[i].locator, citation, compared, decisions)
+        and can_update(mention.numbers[i].locator, citation, compared, decisions)
     }
 
-    at = try compared.draft.find(name)
-    found.push(try of_result(at, citation.parts[index], citation, compared, decisions))
+    at = try compared.draft.find(number.locator.name)
+    found.push(try of_result(at, number.locator.part, citation, compared, decisions))
   }
 
-  found
+  Renumbering { mention, names: found }
 }
 
 // Returns what the citation may write for a part of the draft's result at `at`.
@@ -109,12 +124,10 @@ pub fn of_result(
   decisions: [Decision],
 ) -> NewName? {
   claim if part.is_empty() and result is some(now) { becomes(at, now.name, compared, decisions) }
-  claim every index, name in citation.results {
-    if compared.draft.find(name) == at
-        and citation.parts.get(index) is some(cited)
-        and cited == part {
-      (result is not none) == can_update(citation, index, compared, decisions)
-        and if result is some(now) { may_write(now, citation, index, compared, decisions) }
+  claim every cited: Locator {
+    if compared.draft.find(cited.name) == at and cited.part == part {
+      (result is not none) == can_update(cited, citation, compared, decisions)
+        and if result is some(now) { may_write(now, cited, citation, compared, decisions) }
     }
   }
 

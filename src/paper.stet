@@ -82,8 +82,9 @@ fn read_mark(heading: Str) -> (Mark, Str)? {
 
   is_proof = lower.starts_with("proof of ")
   mention = try names.mention_at(heading, if is_proof { "proof of ".size } else { 0 })
-  [name] = mention.names(heading) else return none
-  rest = heading[mention.numbers[0].end..].trim_prefix(".")
+  [number] = mention.numbers else return none
+  name = number.locator.name
+  rest = heading[number.span.end..].trim_prefix(".")
   (if is_proof { :proof(name) } else { :statement(name) }, rest)
 }
 

@@ -95,7 +95,7 @@ fn entry(chapter: Chapter, item: Item, compared: Comparison, key: Str) -> Text {
     result.starts_with(first_line(chapter, item.citation) + update_line(chapter, item, key))
   }
 
-  claim every name in item.citation.results {
+  claim every name in item.citation.results() {
     if compared.draft.find(name) is some(at) { result.contains(numbering.fate(compared, at)) }
   }
 
@@ -125,7 +125,7 @@ fn update_line(chapter: Chapter, item: Item, key: Str) -> Text {
 
 // Says what became of each cited result.
 fn fates(citation: Citation, compared: Comparison) -> Text {
-  claim every name in citation.results {
+  claim every name in citation.results() {
     if compared.draft.find(name) is some(at) { result.contains(numbering.fate(compared, at)) }
   }
 
@@ -134,8 +134,9 @@ fn fates(citation: Citation, compared: Comparison) -> Text {
   }
 
   var text = "", named = Set<Size>(), numbers = bare_numbers(citation, compared)
-  for done, name in citation.results {
-    invariant every each in citation.results[..done] {
+  results = citation.results()
+  for done, name in results {
+    invariant every each in results[..done] {
       if compared.draft.find(each) is some(at) { text.contains(numbering.fate(compared, at)) }
     }
 

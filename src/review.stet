@@ -4,8 +4,8 @@ import ./acceptances { Decision }
 import ./back_references
 import ./citations { Citation }
 import ./comparison { Comparison }
-import ./names { Span, numbers_in }
-import ./rewriting { Edit, apply, is_edited, renumber, renumbers_all }
+import ./names { Span }
+import ./rewriting { Edit, apply, is_edited, renumber }
 import ./verdicts { Verdict, judge }
 
 pub data Item { citation: Citation, verdict: Verdict }
@@ -87,20 +87,16 @@ pub fn Item.rewritten(self, text: Str, key: Str) -> Text {
 
 fn Item.edits(self, text: Str, key: Str) -> List<Edit> {
   // There's an edit for each number, which writes the name chosen for it, and then one for the key.
-  claim if @verdict is :updated(published) {
-    result.size == numbers_in(@citation.mentions) + 1
-      and renumbers_all(result, @citation.mentions, text, published)
-      and result[result.size - 1].span == @citation.key
-      and result[result.size - 1].text == key
+  claim if @verdict is :updated(renumberings) {
+    result
+      == renumberings.flat_map(each => renumber(each.mention, text, each.names))
+        + [Edit { span: @citation.key, text: key }]
   } else {
     result.is_empty()
   }
 
-  :updated(published) = @verdict else return []
+  :updated(renumberings) = @verdict else return []
   var edits = List<Edit>()
-  for mention in @citation.mentions {
-    edits.append(renumber(mention, text, published[edits.size..edits.size + mention.numbers.size]))
-  }
-
+  for each in renumberings { edits.append(renumber(each.mention, text, each.names)) }
   edits + [Edit { span: @citation.key, text: key }]
 }

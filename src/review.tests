@@ -94,7 +94,8 @@ test "an updated citation reads back as the names that were chosen" (first: Name
   found = chapter("thesis.tex", "\\cite[{note.join("; ")}]\{AB}", "AB", rearranged())
   [item] = found.items else panic("there's one citation")
   [again] = citations.find(found.rewritten("New"), "New") else panic("it has the new key")
-  expect item.verdict == :updated(again.results.map(name => NewName { name }))
+  :updated(renumberings) = item.verdict else panic("it's updated")
+  expect renumberings.flat_map(each => each.names) == again.results().map(name => NewName { name })
     and again.obstacle is none
 }
 

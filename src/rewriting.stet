@@ -1,5 +1,5 @@
 // Writes new names in place of a mention's, and changes nothing else in the text.
-import ./names { Mention, Span, numbers_in }
+import ./names { Mention, Span }
 import ./new_names { NewName }
 
 pub data Edit { span: Span, text: Text }
@@ -45,22 +45,6 @@ pub fn apply(text: Str, part: Span, edits: [Edit]) -> Text {
   edited + text[done..part.end]
 }
 
-pub spec fn renumbers_all(
-  edits: [Edit],
-  mentions: [Mention],
-  text: Str,
-  published: [NewName],
-) -> Bool {
-  every at, mention in mentions {
-    start = numbers_in(mentions[..at])
-    end = start + mention.numbers.size
-    0 <= start
-      and end <= edits.size
-      and end <= published.size
-      and renumbers(edits[start..end], mention, text, published[start..end])
-  }
-}
-
 // Either the mention's word is right for all the names, and just its numbers are replaced, or that
 // word goes and each name is written whole.
 spec fn renumbers(edits: [Edit], mention: Mention, text: Str, published: [NewName]) -> Bool {
@@ -68,7 +52,7 @@ spec fn renumbers(edits: [Edit], mention: Mention, text: Str, published: [NewNam
     and published.size <= mention.numbers.size
     and if every each in published { each.name.kind == mention.spelling.kind } {
       every at, change in edits {
-        writes_number(change, mention.numbers[at], text, published[at])
+        writes_number(change, mention.numbers[at].span, text, published[at])
       }
     } else {
       every at, change in edits { writes_whole(change, mention, at, text, published[at]) }
@@ -99,7 +83,7 @@ spec fn writes_whole(
   text: Str,
   new_name: NewName,
 ) -> Bool {
-  number = mention.numbers.get(at) else return false
+  number = mention.numbers.get(at)?.span else return false
   has_gap = at == 0 and mention.word.end < number.start
   change.span.start == (if at == 0 { mention.word.start } else { number.start })
     and ends_after(change, number, text, new_name)
@@ -137,13 +121,13 @@ pub fn renumber(mention: Mention, text: Str, published: [NewName]) -> List<Edit>
   for at, new_name in published {
     invariant edits.size == at and at <= mention.numbers.size and every i, change in edits {
       if is_same_kind {
-        writes_number(change, mention.numbers[i], text, published[i])
+        writes_number(change, mention.numbers[i].span, text, published[i])
       } else {
         writes_whole(change, mention, i, text, published[i])
       }
     }
 
-    (span, number) = new_name.in_place_of(mention.numbers[at], text)
+    (span, number) = new_name.in_place_of(mention.numbers[at].span, text)
     if is_same_kind {
       edits.push(replacement(text, span, number))
       continue

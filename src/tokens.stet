@@ -287,11 +287,8 @@ fn Lexer.read_word(edit self, end: Size) {
   word = Text(@text[@at..end])
   if names.mention_at(@text, @at) is some(mention)
       // This leaves out "we claim 3 is prime".
-      and (word[0] is 'A'..='Z' or mention.numbers[0].of(@text).has('.')) {
-    for index, name in mention.names(@text) {
-      @expect_reference(name.title(), mention.numbers[index])
-    }
-
+      and (word[0] is 'A'..='Z' or mention.numbers[0].span.of(@text).has('.')) {
+    for number in mention.numbers { @expect_reference(number.locator.name.title(), number.span) }
     @add(:word, mention.spelling.kind.family, mention.word.end)
   } else if names.kind_word_at(@text, @at) is some((spelling, span))
       and has_at(@text, names.skip_spaces(@text, span.end), `\ref{`) {

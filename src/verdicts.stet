@@ -1,12 +1,13 @@
 // Decides what's done about a citation.
 import ./acceptances { Decision }
-import ./carry_over { keeps_ranges, ranges_carry_over }
+import ./carry_over { keeps_range }
 import ./citations { Citation }
 import ./comparison { Comparison }
-import ./new_names { NewName, can_update, may_write }
+import ./names { Mention }
+import ./new_names { Renumbering, can_update, may_write_all }
 
 pub type Verdict =
-  | updated(List<NewName>)  // There's one for each result that it cites.
+  | updated(List<Renumbering>)  // There's one for each of its mentions.
   | changed  // A result that it cites was split, altered or removed, or has no clear pair.
   | by_hand  // It can't be rewritten safely, or it names a result that the draft doesn't have.
   | whole_paper
@@ -24,29 +25,49 @@ pub fn in_ranges(citation: Citation, compared: Comparison) -> List<Size> {
 
 // A citation with a range always has an obstacle or names a result.
 fn has_change_in_range(citation: Citation, compared: Comparison) -> Bool {
-  (citation.obstacle is not none or not citation.results.is_empty())
+  (citation.obstacle is not none or not citation.mentions.is_empty())
     and in_ranges(citation, compared).any(at => compared.outcomes[at] is not :unchanged(_))
 }
 
-// A citation is updated whole or not at all, so that it never mixes the two numberings.
-pub fn judge(citation: Citation, compared: Comparison, decisions: [Decision]) -> Verdict {
-  // An updated citation points only to statements that are the same as those it pointed to, or that
-  // the author chose.
-  claim if result is :updated(names) {
-    names.size == citation.results.size
-      and every i in 0..names.size { may_write(names[i], citation, i, compared, decisions) }
+// Each mention now points only to statements that are the same as those it pointed to, or that the
+// author chose. That goes for the statements inside a range too, though their numbers aren't
+// written.
+spec fn is_true_update(
+  renumberings: [Renumbering],
+  mentions: [Mention],
+  citation: Citation,
+  compared: Comparison,
+  decisions: [Decision],
+) -> Bool {
+  renumberings.size == mentions.size and every at, each in renumberings {
+    each.mention == mentions[at]
+      and may_write_all(each, citation, compared, decisions)
+      and keeps_range(each, compared, decisions)
   }
+}
 
-  // That goes for the statements inside its ranges too, though their numbers aren't written.
-  claim if result is :updated(names) {
-    keeps_ranges(citation, citation.mentions.size, names, compared, decisions)
+// Each result that these mentions name is unchanged or covered.
+spec fn can_update_all(
+  mentions: [Mention],
+  citation: Citation,
+  compared: Comparison,
+  decisions: [Decision],
+) -> Bool {
+  every mention in mentions {
+    every number in mention.numbers { can_update(number.locator, citation, compared, decisions) }
+  }
+}
+
+pub fn judge(citation: Citation, compared: Comparison, decisions: [Decision]) -> Verdict {
+  claim if result is :updated(renumberings) {
+    is_true_update(renumberings, citation.mentions, citation, compared, decisions)
   }
 
   // It's only updated if it can be read and each of its results is unchanged or covered. With no
   // range, that's enough.
   spec is_ready = citation.obstacle is none
-    and citation.results.size > 0
-    and every i in 0..citation.results.size { can_update(citation, i, compared, decisions) }
+    and citation.mentions.size > 0
+    and can_update_all(citation.mentions, citation, compared, decisions)
   claim if result is :updated(_) { is_ready }
   claim if is_ready and every mention in citation.mentions { not mention.is_range } {
     result is :updated(_)
@@ -55,21 +76,46 @@ pub fn judge(citation: Citation, compared: Comparison, decisions: [Decision]) ->
   // Otherwise, one changed result is enough to put it on the list of those that changed.
   claim (result is :changed)
     == (result is not :updated(_)
-      and (has_change_in_range(citation, compared) or any name in citation.results {
+      and (has_change_in_range(citation, compared) or any name in citation.results() {
         compared.draft.find(name) is some(at) and compared.outcomes[at] is not :unchanged(_)
       }))
 
   if citation.obstacle is none {
-    if citation.results.is_empty() { return :whole_paper }
-    if new_names.of_citation(citation, compared, decisions) is some(published)
-        and ranges_carry_over(citation, published, compared, decisions) {
-      return :updated(published)
-    }
+    if citation.mentions.is_empty() { return :whole_paper }
+    if renumbered(citation, compared, decisions) is some(all) { return :updated(all) }
   }
 
-  has_change = has_change_in_range(citation, compared) or citation.results.any(name => {
+  has_change = has_change_in_range(citation, compared) or citation.results().any(name => {
     compared.draft.find(name) is some(at) and compared.outcomes[at] is not :unchanged(_)
   })
 
   if has_change { :changed } else { :by_hand }
+}
+
+// A citation is updated whole or not at all, so that it never mixes the two numberings.
+fn renumbered(
+  citation: Citation,
+  compared: Comparison,
+  decisions: [Decision],
+) -> List<Renumbering>? {
+  spec is_ready = can_update_all(citation.mentions, citation, compared, decisions)
+  claim if result is some(all) {
+    is_ready and is_true_update(all, citation.mentions, citation, compared, decisions)
+  }
+
+  claim if is_ready and every mention in citation.mentions { not mention.is_range } {
+    result is not none
+  }
+
+  var found = List<Renumbering>()
+  for done, mention in citation.mentions {
+    invariant is_true_update(found, citation.mentions[..done], citation, compared, decisions)
+    invariant can_update_all(citation.mentions[..done], citation, compared, decisions)
+
+    renumbering = try new_names.of_mention(mention, citation, compared, decisions)
+    if not carry_over.is_safe(renumbering, citation, compared, decisions) { return none }
+    found.push(renumbering)
+  }
+
+  found
 }
