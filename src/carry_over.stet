@@ -2,11 +2,9 @@
 import ./acceptances { Decision }
 import ./citations { Citation }
 import ./comparison { Comparison }
-import ./names { Name }
+import ./names { Name, Range }
 import ./new_names { Renumbering, becomes }
 import ./paper { Paper }
-
-type Ends { first: Name, last: Name }
 
 spec fn has_piece(at: Int, name: Name, compared: Comparison) -> Bool {
   compared.outcomes.get(at) is some(:split(pieces))
@@ -16,8 +14,8 @@ spec fn has_piece(at: Int, name: Name, compared: Comparison) -> Bool {
 // The draft's result at `at` is an old end, or becomes one that's in the new range.
 spec fn stays_inside(
   at: Int,
-  before: Ends,
-  after: Ends,
+  before: Range,
+  after: Range,
   compared: Comparison,
   decisions: [Decision],
 ) -> Bool {
@@ -25,33 +23,34 @@ spec fn stays_inside(
   cited.name == before.first
     or cited.name == before.last
     or any place, now in compared.published.results {
-      compared.published.takes_in(after.first, after.last, place)
-        and becomes(at, now.name, compared, decisions)
+      compared.published.takes_in(after, place) and becomes(at, now.name, compared, decisions)
     }
 }
 
-spec fn runs_forward(ends: Ends, version: Paper) -> Bool {
-  version.find(ends.first) is some(start) and version.find(ends.last) is some(end) and start <= end
+spec fn runs_forward(range: Range, version: Paper) -> Bool {
+  version.find(range.first) is some(start)
+    and version.find(range.last) is some(end)
+    and start <= end
 }
 
 // The name is a new end, or what a result in the old range becomes, or a piece of one.
 spec fn was_cited(
   name: Name,
-  before: Ends,
-  after: Ends,
+  before: Range,
+  after: Range,
   compared: Comparison,
   decisions: [Decision],
 ) -> Bool {
   name == after.first or name == after.last or any at in 0..compared.draft.results.size {
-    compared.draft.takes_in(before.first, before.last, at)
+    compared.draft.takes_in(before, at)
       and (becomes(at, name, compared, decisions) or has_piece(at, name, compared))
   }
 }
 
 // The ends keep their kind, and the new range neither loses a result nor gains one.
 spec fn cites_the_same(
-  before: Ends,
-  after: Ends,
+  before: Range,
+  after: Range,
   compared: Comparison,
   decisions: [Decision],
 ) -> Bool {
@@ -60,12 +59,12 @@ spec fn cites_the_same(
     and runs_forward(before, compared.draft)
     and runs_forward(after, compared.published)
     and (every at in 0..compared.draft.results.size {
-      if compared.draft.takes_in(before.first, before.last, at) {
+      if compared.draft.takes_in(before, at) {
         stays_inside(at, before, after, compared, decisions)
       }
     })
     and every place, now in compared.published.results {
-      if compared.published.takes_in(after.first, after.last, place) {
+      if compared.published.takes_in(after, place) {
         was_cited(now.name, before, after, compared, decisions)
       }
     }
@@ -74,8 +73,8 @@ spec fn cites_the_same(
 // Whether a range cites the same results once its ends are replaced. Those between the ends aren't
 // written, so they may have changed or moved out, and others may have moved in.
 fn carries_over(
-  before: Ends,
-  after: Ends,
+  before: Range,
+  after: Range,
   citation: Citation,
   compared: Comparison,
   decisions: [Decision],
@@ -85,8 +84,8 @@ fn carries_over(
   if after.first.kind != before.first.kind or after.last.kind != before.last.kind { return false }
 
   published = compared.published
-  cited = compared.draft.in_range(before.first, before.last)
-  taken_in = published.in_range(after.first, after.last).map(place => published.results[place].name)
+  cited = compared.draft.in_range(before)
+  taken_in = published.in_range(after).map(place => published.results[place].name)
   if cited.is_empty() or taken_in.is_empty() { return false }  // It runs backward.
 
   inside = Set.of(taken_in)
@@ -117,15 +116,9 @@ pub spec fn keeps_range(
   compared: Comparison,
   decisions: [Decision],
 ) -> Bool {
-  if renumbering.mention.is_range {
-    renumbering.mention.numbers is [.., first, last]
-      and renumbering.names is [.., new_first, new_last]
-      and cites_the_same(
-        Ends { first: first.locator.name, last: last.locator.name },
-        Ends { first: new_first.name, last: new_last.name },
-        compared,
-        decisions,
-      )
+  if renumbering.mention.range is some(before) {
+    renumbering.names is [.., first, last]
+      and cites_the_same(before, Range { first: first.name, last: last.name }, compared, decisions)
   }
 }
 
@@ -136,17 +129,9 @@ pub fn is_safe(
   decisions: [Decision],
 ) -> Bool {
   claim if result { keeps_range(renumbering, compared, decisions) }
-  claim if not renumbering.mention.is_range { result }
+  claim if renumbering.mention.range is none { result }
 
-  if not renumbering.mention.is_range { return true }
-  [.., first, last] = renumbering.mention.numbers else panic("a range has two ends")
-  [.., new_first, new_last] = renumbering.names else panic("a range has two ends")
-  before = Ends { first: first.locator.name, last: last.locator.name }
-  carries_over(
-    before,
-    Ends { first: new_first.name, last: new_last.name },
-    citation,
-    compared,
-    decisions,
-  )
+  before = renumbering.mention.range else return true
+  [.., first, last] = renumbering.names else panic("each end of a range has a new name")
+  carries_over(before, Range { first: first.name, last: last.name }, citation, compared, decisions)
 }

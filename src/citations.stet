@@ -5,7 +5,7 @@ import scan
 import ./back_references { BackReference }
 import ./names { Mention, Name, Span }
 import ./numerals { Numeral }
-import ./ranges { End, Range }
+import ./ranges { Hint }
 import ./tokens { word_set }
 
 // Why a citation can't be rewritten safely, whatever became of its results.
@@ -27,8 +27,7 @@ pub data Citation {
   mentions: List<Mention> = [],  // These name the results that it cites, and their parts.
   // The "(e)" of "Lemma 1(d) and (e)" is no obstacle, but may be a part.
   has_loose_part: Bool = false,
-  ranges: List<Range> = [],
-  bare_numbers: List<Text> = [],  // Those that aren't in a mention, such as a page or a section.
+  hints: List<Hint> = [],  // All its numbers, read loosely. They're only used to warn.
   obstacle: Obstacle? = none,
 }
 
@@ -317,7 +316,7 @@ fn Citation.read(edit self, text: Str, command: Command) {
     }
 
     rest.add("{text[at..note.end]} ")
-    for list in numerals.lists(text[..note.end], note.start) { @add_numerals(text, list) }
+    for list in numerals.lists(text[..note.end], note.start) { @add_hints(text, list) }
   }
 
   all = words_of(rest)
@@ -329,21 +328,24 @@ fn Citation.read(edit self, text: Str, command: Command) {
   } else if command.keys.of(text).trim() != @key.of(text) {
     @obstacle = :several_keys
   } else if not words.is_empty() {
-    @obstacle = if @has_range() { :range } else { :other_text }
-  } else if @mentions.any(mention => mention.is_range and mention.numbers.size > 2) {
+    @obstacle = if @mentions_a_range() { :range } else { :other_text }
+  } else if @mentions.any(mention => mention.range is not none and mention.numbers.size > 2) {
     @obstacle = :range  // It ends a list, as in "Lemmas 1, 3--5".
   }
 }
 
-// Whether it has a kind's plural with a range, as in "Lemmas 2--4".
-pub fn Citation.has_range(self) -> Bool { @mentions.any(mention => mention.is_range) }
+pub fn Citation.mentions_a_range(self) -> Bool {
+  @mentions.any(mention => mention.range is not none)
+}
 
 // What the report says if it isn't updated. A range with no obstacle may still fail to carry over.
 pub fn Citation.reason_to_leave(self) -> Obstacle? {
-  if @obstacle is none and @has_range() { :range } else { @obstacle }
+  if @obstacle is none and @mentions_a_range() { :range } else { @obstacle }
 }
 
-fn Citation.names_a_result(self) -> Bool { not (@mentions.is_empty() and @bare_numbers.is_empty()) }
+fn Citation.names_a_result(self) -> Bool {
+  not @mentions.is_empty() or @hints.any(hint => hint.is_bare)
+}
 
 const separators = ascii_set(" \t\r\n~,;&\{}()\\")
 const filler_words = word_set("see also and or cf e.g")
@@ -361,26 +363,18 @@ fn words_of(text: Str) -> List<Text> {
 // A capital "E" or "G" isn't one, since it may be a result's number.
 fn is_loose_part(word: Str) -> Bool { word is "e" | "g" }
 
-// Adds the ranges in a list of numerals, and the numbers that no mention has.
-fn Citation.add_numerals(edit self, text: Str, list: [Numeral]) {
-  var previous: End? = none
-  for numeral in list {
-    end = End { kind: numeral.kind, number: numeral.span.of(text) }
-    if numeral.ends_range and previous is some(first) {
-      @ranges.push(Range {
-        first,
-        last: end,
-        may_be_shortened: text[numeral.span.start - 1] != '(',
-      })
-    }
-
-    is_mentioned =
-      @mentions.any(mention => mention.numbers.any(number => number.span == numeral.span))
-    if not is_mentioned and (end.kind is not none or has_digit(end.number)) {
-      @bare_numbers.push(end.number)
-    }
-
-    previous = end
+// Adds a list of numerals. A capital with no kind, such as an initial, is no bare number.
+fn Citation.add_hints(edit self, text: Str, list: [Numeral]) {
+  for at, numeral in list {
+    number = numeral.span.of(text)
+    is_mentioned = @mentions.any(mention => mention.numbers.any(each => each.span == numeral.span))
+    @hints.push(Hint {
+      kind: numeral.kind,
+      number,
+      is_bare: not is_mentioned and (numeral.kind is not none or has_digit(number)),
+      ends_range: numeral.ends_range and at > 0,
+      is_like_part: text.get(numeral.span.start - 1) == '(',
+    })
   }
 }
 
@@ -419,7 +413,7 @@ fn Citation.read_surroundings(edit self, text: Str) {
     for mention in names.mentions_in(text[..side.end], side.start) { @mentions.push(mention) }
     for list in numerals.lists(text[..side.end], side.start) {
       is_joined = @is_joined_to(text, list)
-      @add_numerals(text, list.filter(numeral => is_joined or numeral.kind is not none))
+      @add_hints(text, list.filter(numeral => is_joined or numeral.kind is not none))
     }
   }
 }

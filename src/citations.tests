@@ -53,7 +53,7 @@ test "what can't be rewritten safely is still found" {
 test "a citation has its place and its bare numbers" {
   [_, second] = find("\\cite\{AB}\né \\cite[(2.3), p.~5]\{AB}", "AB") else panic("there are two")
   expect (second.line, second.column) == (2, 22)
-  expect second.bare_numbers == ["2.3", "5"]
+  expect second.hints.filter(hint => hint.is_bare).map(hint => hint.number) == ["2.3", "5"]
 }
 
 const scraps: List<Text> = [

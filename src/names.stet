@@ -28,6 +28,9 @@ pub fn Name.title(self) -> Text { "{@kind.title} {@number}" }
 // A result, or a part of one. The part is written like "(a)(2)", and is empty for the whole.
 pub data Locator { name: Name, part: Text = "" }
 
+// The results from one to another, as in "Lemmas 2--4". A paper says which those are.
+pub data Range { first: Name, last: Name }
+
 // A range of bytes in some text.
 pub data Span { start: Size, end: Size }
 
@@ -44,18 +47,24 @@ pub data Mention {
   spelling: Spelling,
   word: Span,  // This includes an abbreviation's period, and the backslash of a macro like \thm.
   numbers: List<Number>,
-  is_range: Bool,  // It takes in results whose numbers aren't written, as "Lemmas 2--4" does.
+  range: Range?,  // Its last two numbers may be the ends of one.
   end: Size,
 }
 
 // It has at least one number, and each names the result and the part that are written there.
 pub spec fn Mention.is_as_written(self, text: Str) -> Bool {
-  @numbers.size > 0 and every number in @numbers {
-    number.locator.name.kind == @spelling.kind
-      and number.span.start <= number.span.end <= text.size
-      and number.locator.name.number.bytes == text.bytes[number.span.start..number.span.end]
-      and number.locator.part == part_at(text, number.span.end)
-  }
+  @numbers.size > 0
+    and (every number in @numbers {
+      number.locator.name.kind == @spelling.kind
+        and number.span.start <= number.span.end <= text.size
+        and number.locator.name.number.bytes == text.bytes[number.span.start..number.span.end]
+        and number.locator.part == part_at(text, number.span.end)
+    })
+    and if @range is some(range) {
+      @numbers is [.., first, last]
+        and range.first == first.locator.name
+        and range.last == last.locator.name
+    }
 }
 
 pub const letters = ascii_set_where(c => c is 'a'..='z' | 'A'..='Z')
@@ -209,7 +218,13 @@ pub fn mention_at(text: Str, at: Size) -> Mention? {
     Number { span, locator: Locator { name, part: part_at(text, span.end) } }
   })
 
-  Mention { spelling, word, numbers, is_range, end }
+  range: Range? = if is_range and numbers is [.., from, to] {
+    Range { first: from.locator.name, last: to.locator.name }
+  } else {
+    none
+  }
+
+  Mention { spelling, word, numbers, range, end }
 }
 
 // Finds every mention in a text that begins at `from` or later, in order.

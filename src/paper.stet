@@ -2,7 +2,7 @@
 // statement, "## Proof" or "## Proof of Theorem 2.3" a proof, and "## End" text that's ignored.
 import scan
 import ./cross_references { Index, Referents }
-import ./names { Name }
+import ./names { Name, Range }
 import ./notation
 import ./tokens { Token }
 
@@ -144,25 +144,26 @@ pub fn Paper.find(self, name: Name) -> Size? {
   @results.find_where(entry => entry.name == name)
 }
 
-pub spec fn Paper.takes_in(self, first: Name, last: Name, at: Int) -> Bool {
-  @find(first) is some(start)
-    and @find(last) is some(end)
+pub spec fn Paper.takes_in(self, range: Range, at: Int) -> Bool {
+  @find(range.first) is some(start)
+    and @find(range.last) is some(end)
     and start <= at <= end
-    and (first.kind != last.kind or @results[at].name.kind == first.kind)
+    and (range.first.kind != range.last.kind or @results[at].name.kind == range.first.kind)
 }
 
 // Returns the results in a range, with its ends. "Lemmas 2.1--2.4" only takes in lemmas.
-pub fn Paper.in_range(self, first: Name, last: Name) -> List<Size> {
-  claim every at in result { @takes_in(first, last, at) }
+pub fn Paper.in_range(self, range: Range) -> List<Size> {
+  claim every at in result { @takes_in(range, at) }
   claim every at in 0..@results.size {
-    if @takes_in(first, last, at) { result.has(at) }
+    if @takes_in(range, at) { result.has(at) }
   }
 
-  start = @find(first) else return []
-  end = @find(last) else return []
+  start = @find(range.first) else return []
+  end = @find(range.last) else return []
+  kind = range.first.kind
   var found = List<Size>()
   for at in start..=end {
-    if first.kind != last.kind or @results[at].name.kind == first.kind { found.push(at) }
+    if kind != range.last.kind or @results[at].name.kind == kind { found.push(at) }
   }
 
   found

@@ -1,51 +1,92 @@
-// A range of results as a citation writes it, and which of the draft's results it takes in.
-import ./names { Kind, Name }
+// Works out what the numbers in and beside a citation may mean in the draft, so that its entry in
+// the report leaves out no result. A range is found here however it's written, but it can only be
+// renumbered if it's a mention's too.
+import ./names { Kind, Name, Range }
 import ./paper { Paper }
 
-// The ends of a bare "1.1--1.3" have no kind.
-pub data End { kind: Kind?, number: Text }
+// A number that may be a result's, or else a page's or a section's.
+pub data Hint {
+  kind: Kind?,  // The numbers of a bare "1.1--1.3" have none.
+  number: Text,
+  is_bare: Bool,       // No mention has it.
+  ends_range: Bool,    // The range begins at the hint before it.
+  is_like_part: Bool,  // As the 3 of "1.1(1)--(3)" is.
+}
 
-// The last end may be shortened, as in "1.1--3", unless it's like a part, as in "1.1(1)--(3)".
-pub data Range { first: End, last: End, may_be_shortened: Bool }
+// Returns the ranges whose ends the draft has, under the kinds that are cited.
+pub fn marked(hints: [Hint], draft: Paper) -> List<Range> {
+  range_ends(hints).filter_map(at => between(hints[at - 1], hints[at], draft))
+}
 
-// Returns its name, if the draft has a result of that kind and number.
-fn End.marked_in(self, draft: Paper) -> Name? {
-  name = Name { kind: try @kind, number: @number }
+// Returns the draft's results that are in those ranges.
+pub fn taken_in(hints: [Hint], draft: Paper) -> List<Size> {
+  claim every range in marked(hints, draft) {
+    every at in 0..draft.results.size {
+      if draft.takes_in(range, at) { result.has(at) }
+    }
+  }
+
+  marked(hints, draft).flat_map(range => draft.in_range(range))
+}
+
+// Returns all that the other ranges may take in, as they have no kind or the wrong one.
+pub fn candidates(hints: [Hint], draft: Paper) -> Set<Size> {
+  var found = Set<Size>()
+  for at in range_ends(hints) {
+    first = hints[at - 1]
+    if between(first, hints[at], draft) is not none { continue }
+    last = in_full(first, hints[at], draft)
+    start = draft.results.find_where(each => each.name.number == first.number) else continue
+    end = draft.results.find_last_where(each => each.name.number == last) else continue
+    for inside in start..=end { found.add(inside) }
+  }
+
+  found
+}
+
+// Returns the numbers that no mention has, with the 3 of "Lemmas 1.1--3" written in full.
+pub fn bare_numbers(hints: [Hint], draft: Paper) -> List<Text> {
+  var numbers = hints.filter(hint => hint.is_bare).map(hint => hint.number)
+  for at in range_ends(hints) {
+    last = hints[at]
+    if last.kind is not none and numbers.find(last.number) is some(place) {
+      numbers[place] = in_full(hints[at - 1], last, draft)
+    }
+  }
+
+  numbers
+}
+
+// Returns the position of each range's last end.
+fn range_ends(hints: [Hint]) -> List<Size> {
+  var found = List<Size>()
+  for at, hint in hints {
+    if hint.ends_range { found.push(at) }
+  }
+
+  found
+}
+
+fn between(first: Hint, last: Hint, draft: Paper) -> Range? {
+  Range {
+    first: try marked_name(first.kind, first.number, draft),
+    last: try marked_name(last.kind, in_full(first, last, draft), draft),
+  }
+}
+
+fn marked_name(kind: Kind?, number: Str, draft: Paper) -> Name? {
+  name = Name { kind: try kind, number }
   if draft.find(name) is none { none } else { name }
 }
 
-// Returns the last end with the levels that it leaves out, if it's shortened.
-pub fn Range.full_end(self, draft: Paper) -> End {
-  levels = @first.number.split('.').list()
-  missing = levels.size - @last.number.split('.').count()
-  if missing <= 0 or not @may_be_shortened or @last.marked_in(draft) is not none { return @last }
+// Returns the last end's number, with the levels that it leaves out if it's shortened.
+fn in_full(first: Hint, last: Hint, draft: Paper) -> Text {
+  levels = first.number.split('.').list()
+  missing = levels.size - last.number.split('.').count()
+  if missing <= 0 or last.is_like_part or marked_name(last.kind, last.number, draft) is not none {
+    return last.number
+  }
 
-  number = "{levels[..missing].join(".")}.{@last.number}"
-  is_marked = draft.results.any(entry => entry.name.number == number)
-  if is_marked { End { ..@last, number } } else { @last }
-}
-
-// Returns the results at its ends, if the draft has both under the kinds that are cited.
-pub fn Range.ends(self, draft: Paper) -> (Name, Name)? {
-  (try @first.marked_in(draft), try @full_end(draft).marked_in(draft))
-}
-
-pub spec fn Range.takes_in(self, draft: Paper, at: Int) -> Bool {
-  @ends(draft) is some((first, last)) and draft.takes_in(first, last, at)
-}
-
-pub fn Range.results(self, draft: Paper) -> List<Size> {
-  claim every at in 0..draft.results.size { result.has(at) == @takes_in(draft, at) }
-
-  (first, last) = @ends(draft) else return []
-  draft.in_range(first, last)
-}
-
-// Returns all that it may take in if it has no kind, or the wrong one.
-pub fn Range.candidates(self, draft: Paper) -> List<Size> {
-  if @ends(draft) is not none { return [] }
-  last = @full_end(draft)
-  start = draft.results.find_where(entry => entry.name.number == @first.number) else return []
-  end = draft.results.find_last_where(entry => entry.name.number == last.number) else return []
-  if start <= end { List.filled_by(end - start + 1, at => start + at) } else { [] }
+  number = "{levels[..missing].join(".")}.{last.number}"
+  if draft.results.any(each => each.name.number == number) { number } else { last.number }
 }

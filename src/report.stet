@@ -2,6 +2,7 @@
 import ./citations { Citation }
 import ./comparison { Comparison }
 import ./numbering { heading, one_line }
+import ./ranges
 import ./review { Chapter, Item }
 import ./verdicts { Verdict }
 
@@ -99,7 +100,7 @@ fn entry(chapter: Chapter, item: Item, compared: Comparison, key: Str) -> Text {
     if compared.draft.find(name) is some(at) { result.contains(numbering.fate(compared, at)) }
   }
 
-  claim every at in verdicts.in_ranges(item.citation, compared) {
+  claim every at in ranges.taken_in(item.citation.hints, compared.draft) {
     if at < compared.draft.results.size { result.contains(numbering.fate(compared, at)) }
   }
 
@@ -129,11 +130,12 @@ fn fates(citation: Citation, compared: Comparison) -> Text {
     if compared.draft.find(name) is some(at) { result.contains(numbering.fate(compared, at)) }
   }
 
-  claim every at in verdicts.in_ranges(citation, compared) {
+  claim every at in ranges.taken_in(citation.hints, compared.draft) {
     if at < compared.draft.results.size { result.contains(numbering.fate(compared, at)) }
   }
 
-  var text = "", named = Set<Size>(), numbers = bare_numbers(citation, compared)
+  var text = "", named = Set<Size>()
+  var numbers = ranges.bare_numbers(citation.hints, compared.draft)
   results = citation.results()
   for done, name in results {
     invariant every each in results[..done] {
@@ -162,14 +164,14 @@ fn other_fates(
   named: Set<Size>,
   numbers: [Text],
 ) -> Text {
-  claim every at in verdicts.in_ranges(citation, compared) {
+  claim every at in ranges.taken_in(citation.hints, compared.draft) {
     if at < compared.draft.results.size and not named.has(at) {
       result.contains(numbering.fate(compared, at))
     }
   }
 
-  ranged = Set.of(verdicts.in_ranges(citation, compared))
-  candidates = Set.of(citation.ranges.flat_map(range => range.candidates(compared.draft)))
+  ranged = Set.of(ranges.taken_in(citation.hints, compared.draft))
+  candidates = ranges.candidates(citation.hints, compared.draft)
   var text = ""
   for at, other in compared.draft.results {
     invariant every done in 0..at {
@@ -184,16 +186,4 @@ fn other_fates(
   }
 
   text
-}
-
-// Returns the numbers that no mention has, with the 3 of "Lemmas 1.1--3" written in full.
-fn bare_numbers(citation: Citation, compared: Comparison) -> List<Text> {
-  var numbers = copy citation.bare_numbers
-  for range in citation.ranges {
-    if range.last.kind is not none and numbers.find(range.last.number) is some(at) {
-      numbers[at] = range.full_end(compared.draft).number
-    }
-  }
-
-  numbers
 }

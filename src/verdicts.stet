@@ -5,6 +5,7 @@ import ./citations { Citation }
 import ./comparison { Comparison }
 import ./names { Mention }
 import ./new_names { Renumbering, can_update, may_write_all }
+import ./ranges
 
 pub type Verdict =
   | updated(List<Renumbering>)  // There's one for each of its mentions.
@@ -12,21 +13,11 @@ pub type Verdict =
   | by_hand  // It can't be rewritten safely, or it names a result that the draft doesn't have.
   | whole_paper
 
-// Returns the draft's results that are in the citation's ranges.
-pub fn in_ranges(citation: Citation, compared: Comparison) -> List<Size> {
-  claim every range in citation.ranges {
-    every at in 0..compared.draft.results.size {
-      if range.takes_in(compared.draft, at) { result.has(at) }
-    }
-  }
-
-  citation.ranges.flat_map(range => range.results(compared.draft))
-}
-
 // A citation with a range always has an obstacle or names a result.
 fn has_change_in_range(citation: Citation, compared: Comparison) -> Bool {
   (citation.obstacle is not none or not citation.mentions.is_empty())
-    and in_ranges(citation, compared).any(at => compared.outcomes[at] is not :unchanged(_))
+    and ranges.taken_in(citation.hints, compared.draft)
+      .any(at => compared.outcomes[at] is not :unchanged(_))
 }
 
 // Each mention now points only to statements that are the same as those it pointed to, or that the
@@ -69,7 +60,7 @@ pub fn judge(citation: Citation, compared: Comparison, decisions: [Decision]) ->
     and citation.mentions.size > 0
     and can_update_all(citation.mentions, citation, compared, decisions)
   claim if result is :updated(_) { is_ready }
-  claim if is_ready and every mention in citation.mentions { not mention.is_range } {
+  claim if is_ready and every mention in citation.mentions { mention.range is none } {
     result is :updated(_)
   }
 
@@ -103,7 +94,7 @@ fn renumbered(
     is_ready and is_true_update(all, citation.mentions, citation, compared, decisions)
   }
 
-  claim if is_ready and every mention in citation.mentions { not mention.is_range } {
+  claim if is_ready and every mention in citation.mentions { mention.range is none } {
     result is not none
   }
 
