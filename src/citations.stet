@@ -338,11 +338,6 @@ pub fn Citation.mentions_a_range(self) -> Bool {
   @mentions.any(mention => mention.range is not none)
 }
 
-// What the report says if it isn't updated. A range with no obstacle may still fail to carry over.
-pub fn Citation.reason_to_leave(self) -> Obstacle? {
-  if @obstacle is none and @mentions_a_range() { :range } else { @obstacle }
-}
-
 fn Citation.names_a_result(self) -> Bool {
   not @mentions.is_empty() or @hints.any(hint => hint.is_bare)
 }

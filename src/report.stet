@@ -14,13 +14,13 @@ table Section | title: Str {
 }
 
 table section_of(verdict: Verdict) -> Section {
-  :changed     => :changed
-  :by_hand     => :by_hand
+  :changed(_)  => :changed
+  :by_hand(_)  => :by_hand
   :updated(_)  => :updated
   :whole_paper => :whole_paper
 }
 
-pub fn needs_attention(item: Item) -> Bool { item.verdict is :changed | :by_hand }
+pub fn needs_attention(item: Item) -> Bool { item.verdict is :changed(_) | :by_hand(_) }
 
 // A place in the report, which holds a section's heading, or a chapter's citation by their indexes.
 type Place = heading(Section) | citation(Size, Size)
@@ -108,8 +108,8 @@ fn entry(chapter: Chapter, item: Item, compared: Comparison, key: Str) -> Text {
   var text = first_line(chapter, citation)
   if item.verdict is :updated(_) {
     text.add(update_line(chapter, item, key))
-  } else if citation.reason_to_leave() is some(reason) {
-    text.add("  left as it is, since {reason.message}\n")
+  } else if item.verdict is :changed(some(obstacle)) | :by_hand(some(obstacle)) {
+    text.add("  left as it is, since {obstacle.message}\n")
   }
 
   text + fates(citation, compared)

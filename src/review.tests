@@ -24,16 +24,18 @@ test "an update keeps the citation's own style" {
 
 test "any other citation is left as it is" {
   (note, verdict) = each(
-    ("Lemma 1.4", Verdict.changed),
-    ("Proposition 2.1", Verdict.changed),
-    ("Corollary 2.2", Verdict.changed),
-    ("Theorem 2.3(i)", Verdict.changed),
-    ("Lemmas 1.2 and 1.4", Verdict.changed),
-    ("Theorem 2.4, p.~7", Verdict.changed),
-    ("Lemma 1.2, p.~7", Verdict.by_hand),
-    ("Theorem 1.2", Verdict.by_hand),
-    ("Lemmas 1.2 and 9.9", Verdict.by_hand),
-    ("1.2", Verdict.by_hand),
+    ("Lemma 1.4", Verdict.changed(none)),
+    ("Proposition 2.1", Verdict.changed(none)),
+    ("Corollary 2.2", Verdict.changed(none)),
+    ("Theorem 2.3(i)", Verdict.changed(none)),
+    ("Lemmas 1.2 and 1.4", Verdict.changed(none)),
+    ("Theorem 2.4, p.~7", Verdict.changed(:other_text)),
+    ("Lemma 1.2, p.~7", Verdict.by_hand(:other_text)),
+    ("Theorem 1.2", Verdict.by_hand(none)),
+    ("Lemmas 1.2 and 9.9", Verdict.by_hand(none)),
+    ("1.2", Verdict.by_hand(:other_text)),
+    ("Lemmas 1.2--1.3", Verdict.by_hand(:range)),
+    ("Lemmas 1.2--1.4", Verdict.changed(:range)),
     ("", Verdict.whole_paper),
   )
   text = "\\cite[{note}]\{AB}"

@@ -1,24 +1,20 @@
 // Decides what's done about a citation.
 import ./acceptances { Decision }
 import ./carry_over { keeps_range }
-import ./citations { Citation }
+import ./citations { Citation, Obstacle }
 import ./comparison { Comparison }
 import ./names { Mention }
 import ./new_names { Renumbering, can_update, may_write_all }
 import ./ranges
 
+// A citation that's left has the obstacle that the report names. It has none if what became of its
+// results says it all.
 pub type Verdict =
   | updated(List<Renumbering>)  // There's one for each of its mentions.
-  | changed  // A result that it cites was split, altered or removed, or has no clear pair.
-  | by_hand  // It can't be rewritten safely, or it names a result that the draft doesn't have.
+  // A result that it cites was split, altered or removed, or has no clear pair.
+  | changed(Obstacle?)
+  | by_hand(Obstacle?)  // It can't be rewritten safely, or it names a result that the draft lacks.
   | whole_paper
-
-// A citation with a range always has an obstacle or names a result.
-fn has_change_in_range(citation: Citation, compared: Comparison) -> Bool {
-  (citation.obstacle is not none or not citation.mentions.is_empty())
-    and ranges.taken_in(citation.hints, compared.draft)
-      .any(at => compared.outcomes[at] is not :unchanged(_))
-}
 
 // Each mention now points only to statements that are the same as those it pointed to, or that the
 // author chose. That goes for the statements inside a range too, though their numbers aren't
@@ -65,22 +61,39 @@ pub fn judge(citation: Citation, compared: Comparison, decisions: [Decision]) ->
   }
 
   // Otherwise, one changed result is enough to put it on the list of those that changed.
-  claim (result is :changed)
-    == (result is not :updated(_)
-      and (has_change_in_range(citation, compared) or any name in citation.results() {
-        compared.draft.find(name) is some(at) and compared.outcomes[at] is not :unchanged(_)
-      }))
+  claim (result is :changed(_))
+    == (result is not :updated(_) and names_a_change(citation, compared))
 
-  if citation.obstacle is none {
-    if citation.mentions.is_empty() { return :whole_paper }
+  var obstacle = citation.obstacle
+  if obstacle is none and not citation.mentions.is_empty() {
     if renumbered(citation, compared, decisions) is some(all) { return :updated(all) }
+
+    // Whatever held it back, the author has to check the inside of a range before renumbering it.
+    if citation.mentions_a_range() { obstacle = :range }
   }
 
-  has_change = has_change_in_range(citation, compared) or citation.results().any(name => {
-    compared.draft.find(name) is some(at) and compared.outcomes[at] is not :unchanged(_)
-  })
+  if cites_a_change(citation, compared) { return :changed(obstacle) }
+  if obstacle is none and citation.mentions.is_empty() { :whole_paper } else { :by_hand(obstacle) }
+}
 
-  if has_change { :changed } else { :by_hand }
+// A result that it names, or that's inside one of its ranges, isn't unchanged.
+spec fn names_a_change(citation: Citation, compared: Comparison) -> Bool {
+  (any at in ranges.taken_in(citation.hints, compared.draft) {
+    at < compared.outcomes.size and compared.outcomes[at] is not :unchanged(_)
+  })
+    or any name in citation.results() {
+      compared.draft.find(name) is some(at) and compared.outcomes[at] is not :unchanged(_)
+    }
+}
+
+fn cites_a_change(citation: Citation, compared: Comparison) -> Bool {
+  claim result == names_a_change(citation, compared)
+
+  ranges.taken_in(citation.hints, compared.draft)
+      .any(at => compared.outcomes[at] is not :unchanged(_))
+    or citation.results().any(name => {
+      compared.draft.find(name) is some(at) and compared.outcomes[at] is not :unchanged(_)
+    })
 }
 
 // A citation is updated whole or not at all, so that it never mixes the two numberings.
