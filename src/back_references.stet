@@ -1,6 +1,7 @@
 // Finds each "loc. cit.", "op. cit." and "ibid." in a LaTeX file, and the command that it points
 // back to, whichever work that cites.
-import ./citations
+import ./commands { space_end }
+import ./key_uses
 import ./names { Span, letters }
 
 // `end` is just after its last period.
@@ -12,10 +13,10 @@ pub fn find(text: Str, key: Str) -> Map<Size, BackReference> {
   is_commented = comment_flags(text)
   var found = Map<Size, BackReference>(), last: Span? = none, at: Size = 0
   while at < text.size {
-    if citing_command_end(text, at) is some(end) {
+    if commands.citing_end(text, at) is some(end) {
       command = Span { start: at, end }
       is_silent = is_commented[at] or names.has_at(text, at, `\nocite`)
-      if not is_silent or citations.has_use(text, key, command) { last = command }
+      if not is_silent or key_uses.has_use(text, key, command) { last = command }
       at = end
     } else if last is some(command) and words_end(text, at) is some(end) {
       found[at] = BackReference { end, command }
@@ -47,61 +48,10 @@ fn piece_end(text: [u8], at: Size) -> Size {
   max(text.skip(start, letters), start + 1)
 }
 
-// Returns the end of the command at `at`, if it has "cite" in its name and an argument in braces.
-fn citing_command_end(text: [u8], at: Size) -> Size? {
-  if text[at] != '\\' { return none }
-  name = text[at..piece_end(text, at)].lower_ascii()
-  if not name.contains("cite") { return none }
-
-  // These go on, as in `\cites[1]{a}[2]{b}` or `\volcite{1}{a}`, but `{\em ibid.}` is no key.
-  takes_several = name.ends_with("cites") or name.contains("volcite")
-  var end = (try next_braces(text, at + name.size)).end
-  while takes_several
-      and next_braces(text, end) is some(keys)
-      and not text[keys.start..keys.end].has('\\') {
-    end = keys.end
-  }
-
-  end
-}
-
-// Returns the braces at `from`, if there's nothing but spaces, a star and notes before them.
-fn next_braces(text: [u8], from: Size) -> Span? {
-  var at = from
-  loop {
-    at = match try text.get(at) {
-      '{' => return Span { start: at, end: try group_end(text, at, '}') }
-      '[' => try group_end(text, at, ']')
-      '(' => try group_end(text, at, ')')
-      '<' => try group_end(text, at, '>')
-      '*' => at + 1
-      else => try space_end(text, at)
-    }
-  }
-}
-
-fn group_end(text: [u8], open: Size, closer: u8) -> Size? {
-  var depth = 0
-  for at in open..text.size {
-    if text[at] == text[open] { depth += 1 }
-    if text[at] == closer { depth -= 1 }
-    if depth == 0 { return at + 1 }
-  }
-
-  none
-}
-
-// Returns the end of the space or the comment at `at`.
-fn space_end(text: [u8], at: Size) -> Size? {
-  if text[at] == '%' { return at + text[at..].find_or_end('\n') }
-  (char, size) = try text.decode_char(at)
-  if char.is_space() { at + size } else { none }
-}
-
 // Returns the end of the last period of the words that begin at `at`.
-fn words_end(text: [u8], at: Size) -> Size? {
+fn words_end(text: Str, at: Size) -> Size? {
   var end = piece_end(text, at)
-  word = text[at..end]
+  word = text.bytes[at..end]
   if word.equals_no_case_ascii("loc") or word.equals_no_case_ascii("op") {
     end = try end_of_next(text, try end_of_next(text, end, "."), "cit")
   } else if not word.equals_no_case_ascii("ibid") {
@@ -112,11 +62,11 @@ fn words_end(text: [u8], at: Size) -> Size? {
 }
 
 // Returns the end of `expected`, if there's only spacing or a change of font before it.
-fn end_of_next(text: [u8], from: Size, expected: Str) -> Size? {
+fn end_of_next(text: Str, from: Size, expected: Str) -> Size? {
   var at = from
-  while at < text.size and citing_command_end(text, at) is none {
+  while at < text.size and commands.citing_end(text, at) is none {
     end = piece_end(text, at)
-    if text[at..end].equals_no_case_ascii(expected) { return end }
+    if text.bytes[at..end].equals_no_case_ascii(expected) { return end }
     at = if text[at] is '\\' | '~' | '{' | '}' | '$' { end } else { try space_end(text, at) }
   }
 

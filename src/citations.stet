@@ -3,6 +3,8 @@
 // too, if it points back to a command that has the key.
 import scan
 import ./back_references { BackReference }
+import ./commands { Command, is_argument }
+import ./key_uses { has_use, is_use, is_use_at }
 import ./names { Mention, Name, Span }
 import ./numerals { Numeral }
 import ./ranges { Hint }
@@ -25,8 +27,7 @@ pub data Citation {
   column: Int,
   points_back: Bool = false,  // It's a "loc. cit.", whose words are both its key and its command.
   mentions: List<Mention> = [],  // These name the results that it cites, and their parts.
-  // The "(e)" of "Lemma 1(d) and (e)" is no obstacle, but may be a part.
-  has_loose_part: Bool = false,
+  has_loose_part: Bool = false,  // As in "Lemma 1(d) and (e)", where the "(e)" is in no mention.
   hints: List<Hint> = [],  // All its numbers, read loosely. They're only used to warn.
   obstacle: Obstacle? = none,
 }
@@ -47,48 +48,6 @@ pub fn Citation.results(self) -> List<Name> {
 }
 
 const spaces = ascii_set(" \t\r\n")
-
-// The key stands at `at`, between the braces or commas of a list of keys, or at the start of a line
-// or before a comment in one.
-spec fn is_use(text: [u8], key: [u8], at: Int) -> Bool {
-  appears_at(text, key, at) and opens_before(text, at) and closes_after(text, at + key.size)
-}
-
-spec fn opens_before(text: [u8], at: Int) -> Bool {
-  at <= text.size and any open in 0..at {
-    text[open] is '{' | ',' | '\n' and every i in open + 1..at { text[i] is ' ' | '\t' }
-  }
-}
-
-spec fn closes_after(text: [u8], at: Int) -> Bool {
-  at >= 0 and any close in at..text.size {
-    text[close] is '}' | ',' | '%' and every i in at..close { text[i].is_space() }
-  }
-}
-
-// How many square brackets are closed in the text without being opened in it.
-spec fn depth(text: [u8]) -> Int {
-  text.count(byte => byte == ']') - text.count(byte => byte == '[')
-}
-
-// From `start` up to `end` there's nothing but spaces, a star and what's in square brackets.
-spec fn only_notes(text: [u8], start: Int, end: Int) -> Bool {
-  0 <= start <= end <= text.size and every i in start..end {
-    text[i].is_space() or text[i] is '*' | ']' or depth(text[i + 1..end]) > 0
-  }
-}
-
-// The place is in the braces of a command with this name, which begins at `start`.
-spec fn is_argument(text: [u8], at: Int, name: [u8], start: Int) -> Bool {
-  0 <= start < at <= text.size
-    and text[start] == '\\'
-    and appears_at(text, name, start + 1)
-    and any open in 0..at {
-      text[open] == '{'
-        and only_notes(text, start + 1 + name.size, open)
-        and every i in open + 1..at { text[i] is not '{' | '}' }
-    }
-}
 
 spec fn is_in_bibitem(text: [u8], at: Int) -> Bool {
   any start in 0..at { is_argument(text, at, "bibitem", start) }
@@ -166,22 +125,6 @@ pub fn find(text: Str, key: Str) -> List<Citation> {
   found
 }
 
-fn is_use_at(text: Str, key: Str, at: Size) -> Bool {
-  claim result == is_use(text, key, at)
-
-  names.has_at(text, at, key) and is_listed(text, Span { start: at, end: at + key.size })
-}
-
-pub fn has_use(text: Str, key: Str, part: Span) -> Bool {
-  claim result == any at in part.start..part.end { is_use(text, key, at) }
-
-  for at in part.start..part.end {
-    if is_use_at(text, key, at) { return true }
-  }
-
-  false
-}
-
 // Reads a "loc. cit." as if it were a citing command with no note.
 fn pointing_back(text: Str, words: Span, lines: scan.LineIndex) -> Citation {
   claim result.key == words and result.points_back
@@ -208,12 +151,12 @@ fn citation_at(text: Str, key: Span, lines: scan.LineIndex) -> Citation? {
     is_in_bibitem(text, key.start)
   }
 
-  command = command_around(text, key)
+  command = commands.around(text, key)
   if command is some(known) and known.name == "bibitem" { return none }
 
   position = lines.position(key.start)
   var citation = Citation { key, command: key, line: position.line, column: position.column }
-  if command is some(known) and known.name.lower_ascii().contains("cite") {
+  if command is some(known) and commands.is_citing(known.name) {
     citation.read(text, known)
   } else {
     citation.obstacle = :unknown_command
@@ -221,84 +164,6 @@ fn citation_at(text: Str, key: Span, lines: scan.LineIndex) -> Citation? {
   }
 
   citation
-}
-
-// Whether this is a whole key in a list of keys, which may have comments at the ends of its lines.
-fn is_listed(text: Str, key: Span) -> Bool {
-  claim result == (opens_before(text, key.start) and closes_after(text, key.end))
-
-  text[..key.start].trim_end_chars(blanks).bytes.last() is some('{' | ',' | '\n')
-    and text[key.end..].trim_start().bytes.first() is some('}' | ',' | '%')
-}
-
-const blanks = ascii_set(" \t")
-
-// A command such as \citep[see][Lemma 2]{a,b}. The notes are what's inside its square brackets.
-type Command { name: Str, notes: List<Span>, keys: Span, span: Span }
-
-fn command_around(text: Str, key: Span) -> Command? {
-  claim if result is some(command) {
-    is_argument(text, key.start, command.name, command.span.start)
-  }
-
-  open = try text.bytes[..key.start].find_last_where(byte => byte is '{' | '}')
-  close = key.end + try text.bytes[key.end..].find('}')
-  if text[open] != '{' { return none }
-
-  var before = text[..open].trim_end(), notes = List<Span>()
-  while before.ends_with("]") {
-    invariant before.size <= open and before.bytes == text.bytes[..before.size]
-    invariant only_notes(text, before.size, open) and depth(text.bytes[before.size..open]) == 0
-
-    start = try matching_bracket(before)
-    notes.insert(0, Span { start: start + 1, end: before.size - 1 })
-    spec end = before.size
-    before = text[..start].trim_end()
-    proof one_more_note(text, before.size, start, end, open)
-  }
-
-  before = before.trim_suffix("*")
-  stem = before.trim_end_chars(names.letters)
-  if not stem.ends_with(`\`) { return none }
-  Command {
-    name: before[stem.size..],
-    notes,
-    keys: Span { start: open + 1, end: close },
-    span: Span { start: stem.size - 1, end: close + 1 },
-  }
-}
-
-// There are spaces from `from`, a note from `start`, and only notes from `end` up to `open`.
-proof fn one_more_note(text: [u8], from: Int, start: Int, end: Int, open: Int) {
-  require 0 <= from <= start < end <= open <= text.size
-  require every i in from..start { text[i].is_space() }
-  require text[end - 1] == ']',
-    depth(text[start..end]) == 0,
-    every i in start + 1..end { depth(text[i..end]) > 0 }
-  require only_notes(text, end, open), depth(text[end..open]) == 0
-  claim only_notes(text, from, open) and depth(text[from..open]) == 0
-}
-
-// Returns the offset of the [ that the text's last byte closes.
-fn matching_bracket(text: Str) -> Size? {
-  proved require text.ends_with("]")
-  claim if result is some(start) {
-    start < text.size
-      and depth(text.bytes[start..]) == 0
-      and every i in start + 1..text.size { depth(text.bytes[i..]) > 0 }
-  }
-
-  var open = 0
-  for at, byte in reverse text.bytes {
-    invariant open == depth(text.bytes[at..])
-      and every i in at..text.size { depth(text.bytes[i..]) > 0 }
-
-    if byte == ']' { open += 1 }
-    if byte == '[' { open -= 1 }
-    if open == 0 { return at }
-  }
-
-  none
 }
 
 fn Citation.read(edit self, text: Str, command: Command) {
@@ -355,7 +220,10 @@ fn words_of(text: Str) -> List<Text> {
   spaced.words().map(word => Text(word.trim_chars("."))).filter(word => not word.is_empty())
 }
 
-// A capital "E" or "G" isn't one, since it may be a result's number.
+// Any other letter that's left over in a note is an obstacle, so its citation is never updated. A
+// small "e" or "g" is let through, since it's usually half of an "e.g." that's spaced or punctuated
+// in some odd way. But it may be a part, which an acceptance wouldn't cover, so it's remembered. A
+// capital isn't let through, since it may be a result's number.
 fn is_loose_part(word: Str) -> Bool { word is "e" | "g" }
 
 // Adds a list of numerals. A capital with no kind, such as an initial, is no bare number.
@@ -400,7 +268,7 @@ fn Citation.read_surroundings(edit self, text: Str) {
     before = before[earlier.size..]
   }
 
-  after = until_citation(after)
+  after = commands.before_citing(after)
   for side in [
     Span { start: @command.start - before.size, end: @command.start },
     Span { start: @command.end, end: @command.end + after.size },
@@ -411,17 +279,6 @@ fn Citation.read_surroundings(edit self, text: Str) {
       @add_hints(text, list.filter(numeral => is_joined or numeral.kind is not none))
     }
   }
-}
-
-// Returns the text before the next command that cites something.
-fn until_citation(text: Str) -> Str {
-  for at, byte in text.bytes {
-    if byte != '\\' { continue }
-    name = text[at + 1..text.bytes.skip(at + 1, names.letters)]
-    if name.lower_ascii().contains("cite") { return text[..at] }
-  }
-
-  text
 }
 
 // Whether a list with no kind belongs to the citation, as in "\cite{a}, 2.4 and 2.5" or "(2.4) of
