@@ -5,6 +5,7 @@ import ./comparison { Comparison }
 import ./entries { Entry, without_marks }
 import ./names { Locator }
 import ./numbering { one_line, published_name }
+import ./outcomes { has_same_pairs }
 import ./paper { Result }
 import ./standing { Change }
 
@@ -86,7 +87,7 @@ pub fn settle(take compared: Comparison, pasted: [Entry]) -> Settlement {
   claim identical(result.compared.draft, old compared.draft)
     and identical(result.compared.published, old compared.published)
     and every at, outcome in result.compared.outcomes {
-      comparison.has_same_pairs(outcome, (old compared.outcomes)[at])
+      has_same_pairs(outcome, (old compared.outcomes)[at])
     }
 
   // Nothing is accepted or lifted unless the author has read it, and all that's changed behind it.

@@ -1,32 +1,12 @@
 // Works out what became of each of the draft's results.
 import ./chains { leads_to }
-import ./content { Content }
+import ./content
 import ./cross_references { Reference }
-import ./pairing { Profile }
+import ./outcomes { Outcome, confirm, has_same_pairs, is_as_proposed, is_sound, is_unchanged }
 import ./paper { Paper, Result }
-import ./pieces
+import ./proposals { propose }
 import ./sameness { Rename }
 import ./standing { Change, is_in_force }
-import ./tokens { Token }
-
-// The numbers are positions in the published paper.
-pub type Outcome =
-  | unchanged(Size)
-  | altered(Size)
-  | undermined(Size)  // It reads the same, but what it refers to changed, or was renamed otherwise.
-  | overruled(Size)   // Nothing alters it but a changed standing assumption that it's under.
-  | split(List<Size>)
-  | merged(Size)
-  | unclear(List<Size>)  // It could be any of these.
-  | removed
-
-pub fn Outcome.successors(self) -> List<Size> {
-  match self {
-    :unchanged(at) | :altered(at) | :undermined(at) | :overruled(at) | :merged(at) => [at]
-    :split(all) | :unclear(all) => all
-    :removed => []
-  }
-}
 
 // Two standing assumptions behind one statement, whose renamings disagree with each other.
 type Clash { first: Size, second: Size }
@@ -223,25 +203,11 @@ spec fn keeps_its_setting(
     }
 }
 
-pub spec fn is_unchanged(before: Result, after: Result) -> Bool {
-  before.name.kind.family == after.name.kind.family
-    and sameness.is_unchanged(before.statement, after.statement)
-}
-
-// A result is only called unchanged if it is.
-pub spec fn is_sound(draft: [Result], published: [Result], outcomes: [Outcome]) -> Bool {
-  outcomes.size == draft.size and every at, outcome in outcomes {
-    if outcome is :unchanged(partner) {
-      partner < published.size and is_unchanged(draft[at], published[partner])
-    }
-  }
-}
-
 pub fn compare(take draft: Paper, take published: Paper) -> Comparison {
   claim identical(result.draft, old draft) and identical(result.published, old published)
   claim result.lifted.is_empty()
   claim every at, outcome in result.outcomes {
-    has_same_pairs(outcome, propose(content.of(old draft), content.of(old published))[at])
+    is_as_proposed(outcome, propose(content.of(old draft), content.of(old published))[at])
   }
 
   proposed = propose(content.of(draft), content.of(published))
@@ -286,16 +252,6 @@ pub fn Comparison.lift(edit self, take lifted: Set<Change>) {
 // Whether the result at `at` is under a change that wasn't lifted.
 pub fn Comparison.is_under_any(self, at: Size) -> Bool {
   @under[at].any(change => not @lifted.has(change))
-}
-
-// The outcomes name the same published results, whatever they say about a pair's statements.
-pub spec fn has_same_pairs(first: Outcome, second: Outcome) -> Bool {
-  match first {
-    :unchanged(ours) | :altered(ours) | :undermined(ours) | :overruled(ours) =>
-      second is :unchanged(theirs) | :altered(theirs) | :undermined(theirs) | :overruled(theirs)
-        and ours == theirs
-    :split(_) | :merged(_) | :unclear(_) | :removed => first == second
-  }
 }
 
 // However either paper's results are numbered, each has the same pair, pieces or candidates.
@@ -529,193 +485,6 @@ pub fn Comparison.disagreements(self, at: Size) -> List<Disagreement> {
       renames = @renamings[ours].filter(rename => rename.disagrees_with(@renamings[theirs]))
       Disagreement { ours, theirs, renames }
     })
-}
-
-fn says_the_same(before: Result, after: Result) -> Bool {
-  claim result == is_unchanged(before, after)
-
-  before.name.kind.family == after.name.kind.family
-    and sameness.is_same(before.statement, after.statement)
-}
-
-// The pairing is a matter of judgment, so it only proposes that a result is unchanged.
-fn confirm(before: Result, published: [Result], proposed: Outcome) -> Outcome {
-  if proposed is :unchanged(at) and not says_the_same(before, published[at]) { return :altered(at) }
-
-  proposed
-}
-
-// The two results have the same proof. A missing one matches none.
-spec fn share_a_proof(draft: Content, published: Content, ours: Int, theirs: Int) -> Bool {
-  0 <= ours < draft.proofs.size
-    and 0 <= theirs < published.proofs.size
-    and draft.proofs[ours].size > 0
-    and sameness.is_unchanged(draft.proofs[ours], published.proofs[theirs])
-}
-
-spec fn has_only_the_statement(draft: Content, published: Content, ours: Int, theirs: Int) -> Bool {
-  draft.statements.get(ours) is some(before)
-    and published.statements.get(theirs) is some(after)
-    and sameness.is_unchanged(before, after)
-    and not share_a_proof(draft, published, ours, theirs)
-}
-
-// If a result's pair has its statement but not its proof, then each like statement that has its
-// proof is the pair of another result with that proof.
-spec fn heeds_proofs(
-  draft: Content,
-  published: Content,
-  profiles: (List<Profile>, List<Profile>),
-  outcomes: [Outcome],
-) -> Bool {
-  outcomes.size == profiles.0.size and every at, outcome in outcomes {
-    if outcome is :unchanged(partner) and has_only_the_statement(draft, published, at, partner) {
-      every other, rival in profiles.1 {
-        if share_a_proof(draft, published, at, other) and pairing.are_alike(profiles.0[at], rival) {
-          any owner, owned in outcomes {
-            owned == :unchanged(other) and share_a_proof(draft, published, owner, other)
-          }
-        }
-      }
-    }
-  }
-}
-
-fn propose(draft: Content, published: Content) -> List<Outcome> {
-  claim every outcome in result { outcome is not :altered(_) | :undermined(_) | :overruled(_) }
-  claim heeds_proofs(draft, published, pairing.profiles(draft, published), result)
-
-  profiles = pairing.profiles(draft, published)
-  var outcomes = by_likeness(draft, published, profiles.0, profiles.1)
-
-  // This comes last, so that a result that's left unclear isn't then taken for split or merged.
-  doubt_lookalikes(draft, published, profiles, edit outcomes)
-  outcomes
-}
-
-fn by_likeness(
-  draft: Content,
-  published: Content,
-  ours: [Profile],
-  theirs: [Profile],
-) -> List<Outcome> {
-  claim every outcome in result { outcome is not :altered(_) | :undermined(_) | :overruled(_) }
-
-  found = pairing.pair(ours, theirs)
-  partners = Map.of(found.pairs, link => (link.draft, link.published))
-  origins = Map.of(found.pairs, link => (link.published, link.draft))
-  var outcomes = List.filled_by(ours.size, at => {
-    if partners.get(at) is some(partner) { return Outcome.unchanged(partner) }
-    unpaired(
-      draft.statements[at],
-      published.statements,
-      found.doubts.filter(link => link.draft == at),
-    )
-  })
-
-  for at, whole in ours {
-    if pieces.of(whole, theirs, partners.get(at), piece => not origins.has(piece)) is some(parts) {
-      outcomes[at] = :split(parts)
-    }
-  }
-
-  // A merge is a split seen from the other side.
-  for at, whole in theirs {
-    origin = origins.get(at)
-    if outcomes.any(outcome => outcome is :split(parts) and parts.has(at)) { continue }
-    parts = pieces.of(whole, ours, origin, piece => outcomes[piece] is :removed | :unclear(_))
-    for part in parts else [] { outcomes[part] = :merged(at) }
-  }
-
-  outcomes
-}
-
-// Lemmas that say the same of different letters all have each other's statement. So a pair that has
-// only the statement is unclear if a like result has the proof, unless that has it from its own
-// pair.
-fn doubt_lookalikes(
-  draft: Content,
-  published: Content,
-  profiles: (List<Profile>, List<Profile>),
-  edit outcomes: List<Outcome>,
-) {
-  require outcomes.size == profiles.0.size
-  claim heeds_proofs(draft, published, profiles, outcomes)
-  claim every at, outcome in outcomes { outcome == (old outcomes)[at] or outcome is :unclear(_) }
-
-  settled = paired_by_proof(draft, published, outcomes)
-  for at in 0..outcomes.size {
-    invariant every i, outcome in outcomes {
-      outcome == (old outcomes)[i]
-        or (outcome is :unclear(_)
-          and (old outcomes)[i] is :unchanged(pair)
-          and not share_a_proof(draft, published, i, pair))
-    }
-
-    invariant every i in 0..at {
-      if outcomes[i] is :unchanged(pair) and has_only_the_statement(draft, published, i, pair) {
-        every other, rival in profiles.1 {
-          if share_a_proof(draft, published, i, other) and pairing.are_alike(profiles.0[i], rival) {
-            settled.has(other)
-          }
-        }
-      }
-    }
-
-    :unchanged(partner) = outcomes[at] else continue
-    if has_same_proof(draft, published, at, partner)
-        or not sameness.is_same(draft.statements[at], published.statements[partner]) {
-      continue
-    }
-
-    var candidates: List<Size> = [partner]
-    for other, rival in profiles.1 {
-      if not settled.has(other)
-          and has_same_proof(draft, published, at, other)
-          and pairing.are_alike(profiles.0[at], rival) {
-        candidates.push(other)
-      }
-    }
-
-    if candidates.size > 1 { outcomes[at] = :unclear(candidates.sorted()) }
-  }
-}
-
-// Returns the published results that have the same proof as their pairs.
-fn paired_by_proof(draft: Content, published: Content, outcomes: [Outcome]) -> Set<Size> {
-  claim every place in result {
-    any at, outcome in outcomes {
-      outcome == :unchanged(place) and share_a_proof(draft, published, at, place)
-    }
-  }
-
-  var found = Set<Size>()
-  for at, outcome in outcomes {
-    if outcome is :unchanged(partner) and has_same_proof(draft, published, at, partner) {
-      found.add(partner)
-    }
-  }
-
-  found
-}
-
-fn has_same_proof(draft: Content, published: Content, ours: Size, theirs: Size) -> Bool {
-  claim result == share_a_proof(draft, published, ours, theirs)
-
-  not draft.proofs[ours].is_empty()
-    and sameness.is_same(draft.proofs[ours], published.proofs[theirs])
-}
-
-// A result that the draft states twice isn't removed, though only one of the two can have a pair.
-fn unpaired(before: [Token], published: [List<Token>], doubts: [pairing.Link]) -> Outcome {
-  var candidates = doubts.map(link => link.published)
-  for at, after in published {
-    if sameness.is_same(before, after) and sameness.renamed_symbols(before, after).is_empty() {
-      candidates.push_unique(at)
-    }
-  }
-
-  if candidates.is_empty() { :removed } else { :unclear(candidates.sorted()) }
 }
 
 // "Under the assumptions of Lemma 2.1" only means what it did if it now refers to the same lemma,

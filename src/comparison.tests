@@ -1,4 +1,5 @@
 import ./helpers { compare_texts, one_of }
+import ./pairing
 
 fn outcomes(draft: Str, published: Str) -> List<Outcome> {
   compare_texts(draft, published).outcomes

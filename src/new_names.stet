@@ -3,6 +3,7 @@ import ./acceptances { Decision }
 import ./citations { Citation }
 import ./comparison { Comparison }
 import ./names { Locator, Mention, Name, Span }
+import ./outcomes
 
 // What's written for a cited result. If `part` is none, the cited part stays as it's written.
 pub data NewName { name: Name, part: Text? = none }
@@ -15,7 +16,7 @@ spec fn may_replace(cited: Name, replacement: Name, compared: Comparison) -> Boo
     and compared.draft.results[at].name == cited
     and compared.outcomes[at] is :unchanged(partner)
     and compared.published.results[partner].name == replacement
-    and comparison.is_unchanged(compared.draft.results[at], compared.published.results[partner])
+    and outcomes.is_unchanged(compared.draft.results[at], compared.published.results[partner])
 }
 
 // The entry is accepted, has just what's cited on its left, and one name on its right.

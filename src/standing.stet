@@ -1,6 +1,6 @@
 // Finds the changed conventions, assumptions, hypotheses and setups that each result is under. The
 // outcomes here are what the results would be without this rule.
-import ./comparison { Outcome }
+import ./outcomes { Outcome }
 import ./paper { Result }
 
 // A changed standing assumption, by its row in the table.
