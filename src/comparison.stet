@@ -1,24 +1,19 @@
 // Works out what became of each of the draft's results.
+import ./agreement { Agreement, Disagreement, assumptions_agree, symbols_agree }
 import ./chains { leads_to }
 import ./content
 import ./cross_references { Reference }
 import ./outcomes { Outcome, confirm, has_same_pairs, is_as_proposed, is_sound, is_unchanged }
 import ./paper { Paper, Result }
 import ./proposals { propose }
-import ./sameness { Rename }
 import ./standing { Change, is_in_force }
-
-// Two standing assumptions behind one statement, whose renamings disagree with each other.
-type Clash { first: Size, second: Size }
 
 pub type Comparison {
   pub readonly draft: Paper,
   pub readonly published: Paper,
+  agreement: Agreement,
   // These have an item for each of the draft's results.
   pub readonly outcomes: List<Outcome>,
-  renamings: List<List<Rename>>,  // Empty unless the statement reads the same.
-  conflicts: List<List<Size>>,    // The results behind it whose renamings disagree with its own.
-  clashes: List<List<Clash>>,
   pub readonly under: List<List<Change>>,
   pub readonly on_their_own: List<Outcome>,  // The outcomes if no result were under anything.
   pub readonly lifted: Set<Change> = Set(),  // These were accepted. `under` still lists them.
@@ -110,58 +105,6 @@ pub spec fn shares_out_references(
     }
 }
 
-// An unchanged statement is renamed in agreement with all that it refers to, however indirectly.
-spec fn symbols_agree(
-  draft: Paper,
-  published: Paper,
-  outcomes: [Outcome],
-  references: [List<Size>],
-) -> Bool {
-  is_sound(draft.results, published.results, outcomes) and every at, outcome in outcomes {
-    every other, other_outcome in outcomes {
-      if outcome is :unchanged(partner)
-          and any steps: Int { leads_to(references, at, other, steps) } {
-        other_outcome is :unchanged(other_partner)
-          and sameness.renamings_agree(
-            draft.results[at].statement,
-            published.results[partner].statement,
-            draft.results[other].statement,
-            published.results[other_partner].statement,
-          )
-      }
-    }
-  }
-}
-
-// The standing assumptions behind an unchanged statement are renamed in agreement with each other.
-spec fn assumptions_agree(
-  draft: Paper,
-  published: Paper,
-  outcomes: [Outcome],
-  references: [List<Size>],
-) -> Bool {
-  is_sound(draft.results, published.results, outcomes) and every at, outcome in outcomes {
-    every first, first_outcome in outcomes {
-      every second, second_outcome in outcomes {
-        if outcome is :unchanged(_)
-            and draft.results[first].name.kind.family == "assumption"
-            and draft.results[second].name.kind.family == "assumption"
-            and (any steps: Int { leads_to(references, at, first, steps) })
-            and (any steps: Int { leads_to(references, at, second, steps) }) {
-          first_outcome is :unchanged(first_partner)
-            and second_outcome is :unchanged(second_partner)
-            and sameness.renamings_agree(
-              draft.results[first].statement,
-              published.results[first_partner].statement,
-              draft.results[second].statement,
-              published.results[second_partner].statement,
-            )
-        }
-      }
-    }
-  }
-}
-
 // The two results are a pair, and their own statements are the same.
 spec fn is_kept(
   draft: [Result],
@@ -215,15 +158,9 @@ pub fn compare(take draft: Paper, take published: Paper) -> Comparison {
     confirm(draft.results[at], published.results, proposed[at])
   })
 
-  renamings = List.filled_by(outcomes.size, at => {
-    renaming_of(draft.results[at], published.results, outcomes[at])
-  })
-
-  references = draft.references()
-  conflicts = List.filled_by(outcomes.size, at => conflicts_of(references, renamings, at))
-  clashes = List.filled_by(outcomes.size, at => clashes_of(draft, references, renamings, at))
-  is_agreed =
-    List.filled_by(outcomes.size, at => conflicts[at].is_empty() and clashes[at].is_empty())
+  symbols = agreement.check(draft, published, outcomes)
+  is_agreed = List.filled_by(outcomes.size, at => symbols.holds_for(at))
+  spec references = draft.references()
   undermine(draft, published, is_agreed, edit outcomes)
   proof unchanged_throughout(references, outcomes)
   prove holds_up(draft, published, outcomes, references)
@@ -232,7 +169,7 @@ pub fn compare(take draft: Paper, take published: Paper) -> Comparison {
   under = standing.under(draft.results, published.results, on_their_own)
   overrule(draft, published, under.map(changes => changes.is_empty()), edit outcomes)
   proof still_holds_up(draft, published, on_their_own, outcomes, references)
-  Comparison { draft, published, outcomes, renamings, conflicts, clashes, under, on_their_own }
+  Comparison { draft, published, agreement: symbols, outcomes, under, on_their_own }
 }
 
 // Leaves no result under these changes. Their own rows stay, and still undermine what refers to
@@ -325,80 +262,6 @@ proof fn still_holds_up(
   unchanged_throughout(references, after)
 }
 
-// A statement that's altered only in its kind has a renaming too.
-fn renaming_of(before: Result, published: [Result], outcome: Outcome) -> List<Rename> {
-  claim if outcome is :unchanged(at) and is_unchanged(before, published[at]) {
-    sameness.has_every_symbol(result, before.statement, published[at].statement)
-  }
-
-  :unchanged(at) | :altered(at) = outcome else return []
-  if not sameness.is_same(before.statement, published[at].statement) { return [] }
-  sameness.renaming(before.statement, published[at].statement)
-}
-
-// "In Setup 1.1, $X$ is klt" takes its X from the setup, so the two have to be renamed together.
-// The text can't tell whose letter it is, so this goes for every symbol and every result behind it.
-fn conflicts_of(references: [List<Size>], renamings: [List<Rename>], at: Size) -> List<Size> {
-  require at < references.size and references.size == renamings.size
-  claim every other, theirs in renamings {
-    if result.is_empty() and any steps: Int { leads_to(references, at, other, steps) } {
-      every rename in renamings[at] { not rename.disagrees_with(theirs) }
-    }
-  }
-
-  var conflicts = List<Size>()
-  for other, is_behind in chains.reached(references, at) {
-    if is_behind and are_at_odds(renamings[at], renamings[other]) { conflicts.push(other) }
-  }
-
-  conflicts
-}
-
-// "In Setup 1.1 and under Assumption 1.2" joins the letters of the two, even those that it doesn't
-// use itself.
-fn clashes_of(
-  draft: Paper,
-  references: [List<Size>],
-  renamings: [List<Rename>],
-  at: Size,
-) -> List<Clash> {
-  require at < references.size and references.size == renamings.size == draft.results.size
-  claim every first, ours in renamings {
-    every second, theirs in renamings {
-      if result.is_empty()
-          and draft.results[first].name.kind.family == "assumption"
-          and draft.results[second].name.kind.family == "assumption"
-          and (any steps: Int { leads_to(references, at, first, steps) })
-          and (any steps: Int { leads_to(references, at, second, steps) }) {
-        every rename in ours { not rename.disagrees_with(theirs) }
-      }
-    }
-  }
-
-  is_behind = chains.reached(references, at)
-  standing = List.filled_by(is_behind.size, other => other).filter(other => {
-    is_behind[other] and draft.results[other].name.kind.family == "assumption"
-  })
-
-  var clashes = List<Clash>()
-  for done, first in standing {
-    invariant if clashes.is_empty() {
-      every ours in standing[..done] {
-        every theirs in standing { not are_at_odds(renamings[ours], renamings[theirs]) }
-      }
-    }
-
-    rivals = standing.filter(second => are_at_odds(renamings[first], renamings[second]))
-    clashes.append(rivals.map(second => Clash { first, second }))
-  }
-
-  clashes
-}
-
-fn are_at_odds(ours: [Rename], theirs: [Rename]) -> Bool {
-  ours.any(rename => rename.disagrees_with(theirs))
-}
-
 // Whether the statement at `at` may now take other assumptions from the results that it refers to.
 pub fn Comparison.has_doubtful_references(self, at: Size) -> Bool {
   claim if @outcomes[at] is :undermined(_) { result }
@@ -413,10 +276,14 @@ pub fn Comparison.has_doubtful_references(self, at: Size) -> Bool {
 
   match @outcomes[at] {
     :undermined(_) => true
-    :altered(_) | :split(_) | :merged(_) =>
-      not (@conflicts[at].is_empty() and @clashes[at].is_empty() and @keeps_references(at))
+    :altered(_) | :split(_) | :merged(_) => not (@agreement.holds_for(at) and @keeps_references(at))
     :unchanged(_) | :overruled(_) | :unclear(_) | :removed => false
   }
+}
+
+// What a result is under makes no difference to these.
+pub fn Comparison.disagreements(self, at: Size) -> List<Disagreement> {
+  @agreement.disagreements(at, @on_their_own)
 }
 
 // A rewritten statement may move or repeat a reference, or share them out among its pieces.
@@ -467,24 +334,6 @@ fn have_same_items(ours: [(Size, Size?)], theirs: [(Size, Size?)]) -> Bool {
     == ((every each in ours { theirs.has(each) }) and every each in theirs { ours.has(each) })
 
   Set.of(ours) == Set.of(theirs)
-}
-
-// The result at `ours` has these symbols renamed otherwise than the unchanged one at `theirs`.
-pub data Disagreement { ours: Size, theirs: Size, renames: List<Rename> }
-
-// Returns those of the statement at `at`, in the draft's order, and then those of its assumptions.
-// What a result is under makes no difference here.
-pub fn Comparison.disagreements(self, at: Size) -> List<Disagreement> {
-  own = @conflicts[at].map(other => (at, other))
-  behind = @clashes[at]
-    .filter(clash => clash.first < clash.second and @on_their_own[clash.second] is :unchanged(_))
-    .map(clash => (clash.second, clash.first))
-  (own + behind)
-    .filter(((_, theirs)) => @on_their_own[theirs] is :unchanged(_))
-    .map(((ours, theirs)) => {
-      renames = @renamings[ours].filter(rename => rename.disagrees_with(@renamings[theirs]))
-      Disagreement { ours, theirs, renames }
-    })
 }
 
 // "Under the assumptions of Lemma 2.1" only means what it did if it now refers to the same lemma,

@@ -159,8 +159,7 @@ fn about_assumptions(compared: Comparison, at: Size) -> Str {
 
   before = compared.draft.results[at]
   after = successors(compared, at).map(entry => entry.statement)
-  if before.name.kind.family == "assumption"
-      or changes.touches_assumptions(before.statement, after) {
+  if standing.is_standing(before) or changes.touches_assumptions(before.statement, after) {
     ", ASSUMPTIONS CHANGED"
   } else if compared.has_doubtful_references(at) or compared.is_under_any(at) {
     ", ASSUMPTIONS MAY HAVE CHANGED"

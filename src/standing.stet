@@ -120,7 +120,11 @@ pub fn is_new(published: [Result], outcomes: [Outcome], place: Size) -> Bool {
   is_standing(published[place]) and not outcomes.any(outcome => outcome.successors().has(place))
 }
 
-fn is_standing(entry: Result) -> Bool { entry.name.kind.family == "assumption" }
+pub fn is_standing(stated: Result) -> Bool {
+  claim result == (stated.name.kind is :convention | :assumption | :hypothesis | :setup)
+
+  stated.name.kind.family == "assumption"
+}
 
 // Whether the statement at `from` reaches any of some results in its version.
 fn reaches(results: [Result], from: Size, targets: [Size]) -> Bool {
