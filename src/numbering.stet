@@ -3,6 +3,7 @@ import printf
 import unicode
 import ./changes
 import ./comparison { Comparison }
+import ./kept_references
 import ./paper { Paper, Result }
 import ./sameness
 import ./standing
@@ -31,13 +32,13 @@ spec fn only_changed_kind(compared: Comparison, at: Size) -> Bool {
 spec fn has_other_references(compared: Comparison, at: Size) -> Bool {
   at < compared.outcomes.size and match compared.outcomes[at] {
     :undermined(_) => true
-    :altered(place) | :merged(place) => not comparison.shares_out_references(
+    :altered(place) | :merged(place) => not kept_references.shares_out_references(
       compared.draft.results[at],
       compared.published.results,
       [place],
       compared.outcomes,
     )
-    :split(places) => not comparison.shares_out_references(
+    :split(places) => not kept_references.shares_out_references(
       compared.draft.results[at],
       compared.published.results,
       places,

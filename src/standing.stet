@@ -1,6 +1,6 @@
 // Finds the changed conventions, assumptions, hypotheses and setups that each result is under. The
 // outcomes here are what the results would be without this rule.
-import ./outcomes { Outcome }
+import ./outcomes { Outcome, is_unchanged }
 import ./paper { Result }
 
 // A changed standing assumption, by its row in the table.
@@ -9,12 +9,53 @@ pub type Change =
   | added(Size)    // This is a position in the published paper.
 
 // The statement at `from` is in force for the one at `to`, whether or not that refers to it.
-pub spec fn is_in_force(results: [Result], from: Int, to: Int) -> Bool {
+spec fn is_in_force(results: [Result], from: Int, to: Int) -> Bool {
   0 <= from < results.size and match results[from].name.kind {
     :convention => from != to
     :assumption | :hypothesis | :setup => from < to
     else => false
   }
+}
+
+// The two results are a pair, and their own statements are the same.
+spec fn is_kept(
+  draft: [Result],
+  published: [Result],
+  outcomes: [Outcome],
+  ours: Int,
+  theirs: Int,
+) -> Bool {
+  0 <= ours < min(draft.size, outcomes.size)
+    and 0 <= theirs < published.size
+    and outcomes[ours] is :unchanged(partner) | :undermined(partner) | :overruled(partner)
+    and partner == theirs
+    and is_unchanged(draft[ours], published[theirs])
+}
+
+// Whatever is in force for a result in either version, the other version says it too, unless its
+// change was lifted.
+pub spec fn keeps_its_setting(
+  draft: [Result],
+  published: [Result],
+  outcomes: [Outcome],
+  lifted: Set<Change>,
+  at: Int,
+  partner: Int,
+) -> Bool {
+  (every ours in 0..draft.size {
+    if is_in_force(draft, ours, at) {
+      lifted.has(:drafted(ours))
+        or any theirs in 0..published.size { is_kept(draft, published, outcomes, ours, theirs) }
+    }
+  })
+    and every theirs in 0..published.size {
+      if is_in_force(published, theirs, partner) {
+        lifted.has(:added(theirs)) or any ours, outcome in outcomes {
+          is_kept(draft, published, outcomes, ours, theirs)
+            or (lifted.has(:drafted(ours)) and outcome.successors().has(theirs))
+        }
+      }
+    }
 }
 
 // All that's in force for the result at `at` is unchanged or among the changes, in the draft and in
