@@ -1,15 +1,15 @@
 // Decides which of the author's entries are accepted, and lifts the standing assumptions among
 // those.
-import ./chains { leads_to }
 import ./comparison { Comparison }
+import ./dependencies { Dependencies }
 import ./entries { Entry, without_marks }
 import ./names { Locator }
 import ./numbering { one_line, published_name }
-import ./outcomes { has_same_pairs }
+import ./outcomes { Row, has_same_pairs }
 import ./paper { Result }
-import ./standing { Change }
+import ./standing
 
-pub type State = not_needed | lapsed | waits(List<Change>) | accepted
+pub type State = not_needed | lapsed | waits(List<Row>) | accepted
 
 pub data Decision { entry: Entry, state: State }
 
@@ -35,18 +35,20 @@ pub type Settlement { pub readonly compared: Comparison, pub readonly decisions:
 
 // The entry is about this row, and has its statements as they now read. Each name after its arrow
 // is one of those.
-spec fn reads_as(entry: Entry, compared: Comparison, row: Int) -> Bool {
+spec fn reads_as(entry: Entry, compared: Comparison, row: Row) -> Bool {
   draft = compared.draft.results
   published = compared.published.results
   if entry.is_published {
-    statement = published.get(row - draft.size) else return false
+    :added(place) = row else return false
+    statement = published.get(place) else return false
     return statement.name == entry.left.name
       and entry.wording is [line]
       and line == published_line(statement)
   }
 
+  :drafted(ours) = row else return false
   (some(statement), some(outcome)) =
-    (draft.get(row), compared.on_their_own.get(row)) else return false
+    (draft.get(ours), compared.on_their_own.get(ours)) else return false
   places = outcome.successors()
   statement.name == entry.left.name
     and entry.wording.size == places.size + 1
@@ -61,22 +63,22 @@ spec fn reads_as(entry: Entry, compared: Comparison, row: Int) -> Bool {
     }
 }
 
-spec fn has_whole_entry(pasted: [Entry], compared: Comparison, row: Int) -> Bool {
+spec fn has_whole_entry(pasted: [Entry], compared: Comparison, row: Row) -> Bool {
   any entry in pasted {
     entry.left.part.is_empty() and reads_as(entry, compared, row)
   }
 }
 
-// Every other row that this one leads to is unchanged on its own, or was read whole as it is now.
+// Every row behind this one is unchanged on its own, or was read whole as it is now.
 spec fn has_read_behind(
   pasted: [Entry],
   compared: Comparison,
-  links: [List<Size>],
-  row: Int,
+  links: Dependencies,
+  row: Row,
 ) -> Bool {
-  every other in 0..links.size {
-    if other != row and any steps: Int { leads_to(links, row, other, steps) } {
-      compared.on_their_own.get(other) is some(:unchanged(_))
+  every other: Row {
+    if links.is_behind(row, other) {
+      (other is :drafted(at) and compared.on_their_own.get(at) is some(:unchanged(_)))
         or has_whole_entry(pasted, compared, other)
     }
   }
@@ -94,36 +96,31 @@ pub fn settle(take compared: Comparison, pasted: [Entry]) -> Settlement {
   claim result.decisions.size == pasted.size and every at, decision in result.decisions {
     decision.entry == pasted[at]
       and if decision.state is :accepted {
-        any row in 0..row_count(old compared) {
+        any row: Row {
           reads_as(decision.entry, old compared, row)
-            and has_read_behind(pasted, old compared, dependencies(old compared), row)
+            and has_read_behind(pasted, old compared, dependencies.of(old compared), row)
         }
       }
   }
 
-  claim every change in result.compared.lifted {
-    has_whole_entry(pasted, old compared, row_of(old compared, change))
-      and has_read_behind(
-        pasted,
-        old compared,
-        dependencies(old compared),
-        row_of(old compared, change),
-      )
+  claim every row in result.compared.lifted {
+    has_whole_entry(pasted, old compared, row)
+      and has_read_behind(pasted, old compared, dependencies.of(old compared), row)
   }
 
   rows = pasted.map(entry => current_row(entry, compared))
   states = states_of(pasted, rows, compared)
 
   // Lifting a row that has no standing assumption does nothing, since no result is under it.
-  var lifted = Set<Change>()
+  var lifted = Set<Row>()
   for at, entry in pasted {
-    invariant every change in lifted {
-      has_whole_entry(pasted, compared, row_of(compared, change))
-        and has_read_behind(pasted, compared, dependencies(compared), row_of(compared, change))
+    invariant every row in lifted {
+      has_whole_entry(pasted, compared, row)
+        and has_read_behind(pasted, compared, dependencies.of(compared), row)
     }
 
     if states[at] is :accepted and rows[at] is some(row) and entry.left.part.is_empty() {
-      lifted.add(change_in(compared, row))
+      lifted.add(row)
     }
   }
 
@@ -138,87 +135,50 @@ pub fn settle(take compared: Comparison, pasted: [Entry]) -> Settlement {
 }
 
 // `rows` has each entry's row, or none if it has lapsed.
-fn states_of(pasted: [Entry], rows: [Size?], compared: Comparison) -> List<State> {
+fn states_of(pasted: [Entry], rows: [Row?], compared: Comparison) -> List<State> {
   proved require rows.size == pasted.size and every at, current in rows {
     if current is some(row) { reads_as(pasted[at], compared, row) }
   }
 
   claim result.size == rows.size and every at, state in result {
     if state is :accepted {
-      rows[at] is some(row) and has_read_behind(pasted, compared, dependencies(compared), row)
+      rows[at] is some(row) and has_read_behind(pasted, compared, dependencies.of(compared), row)
     }
   }
 
-  // A row is open if it's changed, and has no unlapsed entry for the whole of it.
-  var is_open = List.filled_by(row_count(compared), row => is_changed(compared, row))
+  var read = Set<Row>()
   for at, entry in pasted {
-    invariant every row, is_still_open in is_open {
-      is_still_open or not is_changed(compared, row) or has_whole_entry(pasted, compared, row)
-    }
+    invariant every row in read { has_whole_entry(pasted, compared, row) }
 
-    if rows[at] is some(row) and entry.left.part.is_empty() { is_open[row] = false }
+    if rows[at] is some(row) and entry.left.part.is_empty() { read.add(row) }
   }
 
-  links = dependencies(compared)
-  List.filled_by(rows.size, at => state_of(rows[at], links, is_open, compared))
-}
-
-// An entry waits for each other open row that its own leads to.
-fn state_of(current: Size?, links: [List<Size>], is_open: [Bool], compared: Comparison) -> State {
-  require links.size == is_open.size
-  claim if result is :accepted {
-    current is some(row) and every other in 0..links.size {
-      if other != row and any steps: Int { leads_to(links, row, other, steps) } {
-        not is_open[other]
-      }
-    }
-  }
-
-  row = current else return :lapsed
-  var awaited = List<Change>()
-  for other, is_behind in chains.reached(links, row) {
-    if is_behind and is_open[other] and other != row { awaited.push(change_in(compared, other)) }
-  }
-
-  if awaited.is_empty() { :accepted } else { :waits(awaited) }
-}
-
-// The rows here are the draft's results, and then the published ones. Of those, only a new standing
-// assumption can have an entry or be waited for.
-fn row_count(compared: Comparison) -> Size {
-  compared.draft.results.size + compared.published.results.size
-}
-
-fn row_of(compared: Comparison, change: Change) -> Size {
-  claim if change is :drafted(at) { result == at }
-  claim if change is :added(place) { result - compared.draft.results.size == place }
-
-  match change {
-    :drafted(at) => at
-    :added(place) => compared.draft.results.size + place
-  }
-}
-
-fn change_in(compared: Comparison, row: Size) -> Change {
-  drafted = compared.draft.results.size
-  if row < drafted { :drafted(row) } else { :added(row - drafted) }
-}
-
-fn is_changed(compared: Comparison, row: Size) -> Bool {
-  compared.on_their_own.get(row) is not some(:unchanged(_))
-}
-
-// Returns what each row refers to in the draft, or is under.
-fn dependencies(compared: Comparison) -> List<List<Size>> {
-  claim result.size == row_count(compared) and every at, entry in compared.draft.results {
-    (every reference in entry.referents.marked { result[at].has(reference.target) })
-      and every change in compared.under[at] { result[at].has(row_of(compared, change)) }
-  }
-
-  List.filled_by(row_count(compared), row => {
-    entry = compared.draft.results.get(row) else return List<Size>()
-    entry.targets() + compared.under[row].map(change => row_of(compared, change))
+  // An entry waits for each changed row behind its own that wasn't read whole.
+  unread = changed_rows(compared).filter(row => not read.has(row))
+  links = dependencies.of(compared)
+  List.filled_by(rows.size, at => {
+    row = rows[at] else return State.lapsed
+    awaited = links.behind(row, unread)
+    if awaited.is_empty() { :accepted } else { :waits(awaited) }
   })
+}
+
+// Returns the draft's rows that aren't unchanged on their own, and then one for each published
+// result. Of those, only a new standing assumption is ever behind another row.
+fn changed_rows(compared: Comparison) -> List<Row> {
+  claim every at, outcome in compared.on_their_own {
+    outcome is :unchanged(_) or result.has(:drafted(at))
+  }
+
+  claim every place in 0..compared.published.results.size { result.has(:added(place)) }
+
+  var rows = List<Row>()
+  for at, outcome in compared.on_their_own {
+    if outcome is not :unchanged(_) { rows.push(:drafted(at)) }
+  }
+
+  for place in 0..compared.published.results.size { rows.push(:added(place)) }
+  rows
 }
 
 // Whether the table's row for the entry's result says "unchanged".
@@ -233,15 +193,15 @@ fn is_unchanged(entry: Entry, compared: Comparison) -> Bool {
 
 // Returns the entry's row, if its statements read as they were pasted, and have all the names after
 // its arrow.
-fn current_row(entry: Entry, compared: Comparison) -> Size? {
-  claim if result is some(row) { row < row_count(compared) and reads_as(entry, compared, row) }
+fn current_row(entry: Entry, compared: Comparison) -> Row? {
+  claim if result is some(row) { reads_as(entry, compared, row) }
 
   published = compared.published.results
   if entry.is_published {
     place = try compared.published.find(entry.left.name)
     is_current = standing.is_new(published, compared.on_their_own, place)
       and entry.wording == [published_line(published[place])]
-    return if is_current { row_of(compared, :added(place)) } else { none }
+    return if is_current { :added(place) } else { none }
   }
 
   at = try compared.draft.find(entry.left.name)
@@ -250,7 +210,7 @@ fn current_row(entry: Entry, compared: Comparison) -> Size? {
       == [draft_line(compared.draft.results[at])]
         + places.map(place => published_line(published[place]))
     and entry.right.all(chosen => places.any(place => published[place].name == chosen.name))
-  if is_current { at } else { none }
+  if is_current { :drafted(at) } else { none }
 }
 
 fn draft_line(statement: Result) -> Text { without_marks("draft: {one_line(statement.text)}") }
@@ -266,7 +226,7 @@ pub fn section(file: Str, decisions: [Decision], compared: Comparison) -> Text {
     state = match decision.state {
       :not_needed => "not needed"
       :lapsed => "LAPSED"
-      :waits(awaited) => "WAITS for {awaited.map(change => title(compared, change)).join(", ")}"
+      :waits(awaited) => "WAITS for {awaited.map(row => title(compared, row)).join(", ")}"
       :accepted => "accepted"
     }
 
@@ -276,8 +236,8 @@ pub fn section(file: Str, decisions: [Decision], compared: Comparison) -> Text {
   text
 }
 
-fn title(compared: Comparison, change: Change) -> Text {
-  match change {
+fn title(compared: Comparison, row: Row) -> Text {
+  match row {
     :drafted(at) => compared.draft.results[at].name.title()
     :added(place) => published_name(compared.published.results[place])
   }

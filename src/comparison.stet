@@ -3,10 +3,10 @@ import ./agreement { Agreement, Disagreement, assumptions_agree, symbols_agree }
 import ./content
 import ./holding_back { overrule, references_follow, unchanged_throughout, undermine }
 import ./kept_references { are_shared_out, shares_out_references }
-import ./outcomes { Outcome, confirm, has_same_pairs, is_as_proposed, is_sound, is_unchanged }
+import ./outcomes { Outcome, Row, confirm, has_same_pairs, is_as_proposed, is_sound, is_unchanged }
 import ./paper { Paper }
 import ./proposals { propose }
-import ./standing { Change, keeps_its_setting }
+import ./standing { keeps_its_setting }
 
 pub type Comparison {
   pub readonly draft: Paper,
@@ -14,9 +14,9 @@ pub type Comparison {
   agreement: Agreement,
   // These have an item for each of the draft's results.
   pub readonly outcomes: List<Outcome>,
-  pub readonly under: List<List<Change>>,
+  pub readonly under: List<List<Row>>,
   pub readonly on_their_own: List<Outcome>,  // The outcomes if no result were under anything.
-  pub readonly lifted: Set<Change> = Set(),  // These were accepted. `under` still lists them.
+  pub readonly lifted: Set<Row> = Set(),     // These were accepted. `under` still lists them.
 }
   claim holds_up(@draft, @published, @outcomes, @draft.references())
   claim every at, outcome in @outcomes {
@@ -28,7 +28,7 @@ pub type Comparison {
   // result is among those that it's under, or else is unchanged on its own.
   claim @under.size == @outcomes.size and every at, outcome in @outcomes {
     if outcome is :unchanged(_) {
-      every change in @under[at] { @lifted.has(change) }
+      every row in @under[at] { @lifted.has(row) }
     }
   }
   claim standing.misses_none(@under, @draft.results, @published.results, @on_their_own)
@@ -81,18 +81,18 @@ pub fn compare(take draft: Paper, take published: Paper) -> Comparison {
 
   on_their_own = outcomes
   under = standing.under(draft.results, published.results, on_their_own)
-  overrule(draft, published, under.map(changes => changes.is_empty()), edit outcomes)
+  overrule(draft, published, under.map(rows => rows.is_empty()), edit outcomes)
   proof still_holds_up(draft, published, on_their_own, outcomes, references)
   Comparison { draft, published, agreement: symbols, outcomes, under, on_their_own }
 }
 
-// Leaves no result under these changes. Their own rows stay, and still undermine what refers to
-// them.
-pub fn Comparison.lift(edit self, take lifted: Set<Change>) {
+// Leaves no result under these rows. They keep their own outcomes, and still undermine what refers
+// to them.
+pub fn Comparison.lift(edit self, take lifted: Set<Row>) {
   claim identical(self, Comparison { ..old self, outcomes: @outcomes, lifted: old lifted })
   claim every at, outcome in @outcomes { has_same_pairs(outcome, (old @outcomes)[at]) }
 
-  is_free = @under.map(changes => changes.all(change => lifted.has(change)))
+  is_free = @under.map(rows => rows.all(row => lifted.has(row)))
   var outcomes = @on_their_own
   overrule(@draft, @published, is_free, edit outcomes)
   proof still_holds_up(@draft, @published, @on_their_own, outcomes, @draft.references())
@@ -102,7 +102,7 @@ pub fn Comparison.lift(edit self, take lifted: Set<Change>) {
 
 // Whether the result at `at` is under a change that wasn't lifted.
 pub fn Comparison.is_under_any(self, at: Size) -> Bool {
-  @under[at].any(change => not @lifted.has(change))
+  @under[at].any(row => not @lifted.has(row))
 }
 
 // However either paper's results are numbered, each has the same pair, pieces or candidates.

@@ -54,7 +54,7 @@ pub spec fn covers_assumptions(text: [u8], compared: Comparison, at: Size) -> Bo
     and (if has_other_references(compared, at) { warns(text) })
     and (if compared.outcomes[at] is :overruled(_) { warns(text) })
     and (if compared.outcomes[at] is :altered(_) | :split(_) | :merged(_) {
-      if any change in compared.under[at] { not compared.lifted.has(change) } { warns(text) }
+      if any row in compared.under[at] { not compared.lifted.has(row) } { warns(text) }
     })
     and if compared.outcomes[at] is :altered(_) | :split(_) | :merged(_) {
       mentions_assumptions(text) or only_changed_kind(compared, at)
@@ -259,9 +259,9 @@ fn details(compared: Comparison, at: Size) -> Text {
   }
 
   if compared.outcomes[at] is :unclear(_) | :removed { return text }
-  for change in compared.under[at] {
-    if compared.lifted.has(change) { continue }
-    match change {
+  for row in compared.under[at] {
+    if compared.lifted.has(row) { continue }
+    match row {
       :drafted(other) => if not listed.has(other) { text.add("  under {fate(compared, other)}\n") }
       :added(place) =>
         text.add("  under {published_name(compared.published.results[place])}: new\n")

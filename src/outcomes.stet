@@ -2,6 +2,19 @@
 import ./paper { Result }
 import ./sameness
 
+// A row of the numbering table.
+pub type Row =
+  | drafted(Size)  // This is a position in the draft.
+  | added(Size)    // This is a position in the published paper, of a result that's new.
+
+pub fn Row.drafted_at(self) -> Size? {
+  if self is :drafted(at) { at } else { none }
+}
+
+pub fn Row.added_at(self) -> Size? {
+  if self is :added(place) { place } else { none }
+}
+
 // What the pairing makes of a result, before a pair's statements are compared. The numbers are
 // positions in the published paper.
 pub type Proposal =

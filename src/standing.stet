@@ -1,12 +1,7 @@
 // Finds the changed conventions, assumptions, hypotheses and setups that each result is under. The
 // outcomes here are what the results would be without this rule.
-import ./outcomes { Outcome, is_unchanged }
+import ./outcomes { Outcome, Row, is_unchanged }
 import ./paper { Result }
-
-// A changed standing assumption, by its row in the table.
-pub type Change =
-  | drafted(Size)  // This is a position in the draft. It may be an assumption in just one version.
-  | added(Size)    // This is a position in the published paper.
 
 // The statement at `from` is in force for the one at `to`, whether or not that refers to it.
 spec fn is_in_force(results: [Result], from: Int, to: Int) -> Bool {
@@ -38,7 +33,7 @@ pub spec fn keeps_its_setting(
   draft: [Result],
   published: [Result],
   outcomes: [Outcome],
-  lifted: Set<Change>,
+  lifted: Set<Row>,
   at: Int,
   partner: Int,
 ) -> Bool {
@@ -58,10 +53,10 @@ pub spec fn keeps_its_setting(
     }
 }
 
-// All that's in force for the result at `at` is unchanged or among the changes, in the draft and in
-// each statement that it became, apart from its own pieces.
+// All that's in force for the result at `at` is unchanged or among the changed rows, in the draft
+// and in each statement that it became, apart from its own pieces.
 spec fn lists_all(
-  changes: [Change],
+  changed: [Row],
   draft: [Result],
   published: [Result],
   outcomes: [Outcome],
@@ -69,16 +64,16 @@ spec fn lists_all(
 ) -> Bool {
   0 <= at < outcomes.size
     and (every ours, outcome in outcomes {
-      if is_in_force(draft, ours, at) { outcome is :unchanged(_) or changes.has(:drafted(ours)) }
+      if is_in_force(draft, ours, at) { outcome is :unchanged(_) or changed.has(:drafted(ours)) }
     })
     and every place in outcomes[at].successors() {
       every theirs in 0..published.size {
         if is_in_force(published, theirs, place) {
           outcomes[at].successors().has(theirs)
-            or changes.has(:added(theirs))
+            or changed.has(:added(theirs))
             or any ours, outcome in outcomes {
               outcome.successors().has(theirs)
-                and (outcome is :unchanged(_) or changes.has(:drafted(ours)))
+                and (outcome is :unchanged(_) or changed.has(:drafted(ours)))
             }
         }
       }
@@ -86,25 +81,26 @@ spec fn lists_all(
 }
 
 pub spec fn misses_none(
-  found: [List<Change>],
+  found: [List<Row>],
   draft: [Result],
   published: [Result],
   outcomes: [Outcome],
 ) -> Bool {
   found.size == outcomes.size
-    and every at, changes in found { lists_all(changes, draft, published, outcomes, at) }
+    and every at, changed in found { lists_all(changed, draft, published, outcomes, at) }
 }
 
 // Returns what each of the draft's results is under: the draft's in order, and then the new ones.
-// One that's removed or unclear is under whatever reaches it or any candidate.
-pub fn under(draft: [Result], published: [Result], outcomes: [Outcome]) -> List<List<Change>> {
+// A row may be an assumption in just one version. A result that's removed or unclear is under
+// whatever reaches it or any candidate.
+pub fn under(draft: [Result], published: [Result], outcomes: [Outcome]) -> List<List<Row>> {
   require draft.size == outcomes.size
   claim misses_none(result, draft, published, outcomes)
 
   places = outcomes.map(outcome => outcome.successors())
-  changes = changes_in(draft, published, outcomes)
+  changed = changed_rows(draft, published, outcomes)
   List.filled_by(outcomes.size, at => {
-    changes.filter(change => match change {
+    changed.filter(row => match row {
       :drafted(other) => other != at
         and (reaches(draft, other, [at])
           or places[other].any(place => reaches(published, place, places[at])))
@@ -115,13 +111,13 @@ pub fn under(draft: [Result], published: [Result], outcomes: [Outcome]) -> List<
 
 // Each row that isn't unchanged is listed, if it has a standing assumption in either version.
 spec fn has_rows(
-  changes: [Change],
+  changed: [Row],
   draft: [Result],
   published: [Result],
   outcomes: [Outcome],
 ) -> Bool {
   outcomes.size <= draft.size and every at, outcome in outcomes {
-    if outcome is not :unchanged(_) and not changes.has(:drafted(at)) {
+    if outcome is not :unchanged(_) and not changed.has(:drafted(at)) {
       not is_standing(draft[at]) and every place in outcome.successors() {
         place < published.size and not is_standing(published[place])
       }
@@ -129,7 +125,7 @@ spec fn has_rows(
   }
 }
 
-fn changes_in(draft: [Result], published: [Result], outcomes: [Outcome]) -> List<Change> {
+fn changed_rows(draft: [Result], published: [Result], outcomes: [Outcome]) -> List<Row> {
   require draft.size == outcomes.size
   claim has_rows(result, draft, published, outcomes)
   claim every place, entry in published {
@@ -138,22 +134,22 @@ fn changes_in(draft: [Result], published: [Result], outcomes: [Outcome]) -> List
     }
   }
 
-  var changes = List<Change>()
+  var changed = List<Row>()
   for at, outcome in outcomes {
-    invariant has_rows(changes, draft, published, outcomes[..at])
+    invariant has_rows(changed, draft, published, outcomes[..at])
 
     if outcome is not :unchanged(_)
         and (is_standing(draft[at])
           or outcome.successors().any(place => is_standing(published[place]))) {
-      changes.push(:drafted(at))
+      changed.push(:drafted(at))
     }
   }
 
   for place in 0..published.size {
-    if is_new(published, outcomes, place) { changes.push(:added(place)) }
+    if is_new(published, outcomes, place) { changed.push(:added(place)) }
   }
 
-  changes
+  changed
 }
 
 // Whether the published result at `place` is a standing assumption that comes from no draft result.
