@@ -1,8 +1,8 @@
-// Decides which of the author's entries are accepted, and lifts the standing assumptions among
+// Decides which of the author's acceptances are accepted, and lifts the standing assumptions among
 // those.
 import ./comparison { Comparison }
 import ./dependencies { Dependencies }
-import ./entries { Entry, without_marks }
+import ./acceptance_file { Acceptance, without_marks }
 import ./names { Locator }
 import ./numbering { one_line, published_name }
 import ./outcomes { Row, has_same_pairs }
@@ -11,18 +11,18 @@ import ./standing
 
 pub type State = not_needed | lapsed | waits(List<Row>) | accepted
 
-pub data Decision { entry: Entry, state: State }
+pub data Decision { acceptance: Acceptance, state: State }
 
 pub fn Decision.needs_attention(self) -> Bool { @state is :lapsed | :waits(_) }
 
-// Returns the right side of the accepted entry that covers citations of exactly `cited`.
+// Returns the right side of the accepted acceptance that covers citations of exactly `cited`.
 pub fn choice_for(cited: Locator, decisions: [Decision]) -> Locator? {
   for decision in decisions {
-    entry = decision.entry
+    acceptance = decision.acceptance
     if decision.state is :accepted
-        and not entry.is_published
-        and entry.left == cited
-        and entry.right is [chosen] {
+        and not acceptance.is_published
+        and acceptance.left == cited
+        and acceptance.right is [chosen] {
       return chosen
     }
   }
@@ -30,19 +30,19 @@ pub fn choice_for(cited: Locator, decisions: [Decision]) -> Locator? {
   none
 }
 
-// The comparison as the entries leave it, with a decision on each entry, in order.
+// The comparison as the acceptances leave it, with a decision on each acceptance, in order.
 pub type Settlement { pub readonly compared: Comparison, pub readonly decisions: List<Decision> }
 
-// The entry is about this row, and has its statements as they now read. Each name after its arrow
-// is one of those.
-spec fn reads_as(entry: Entry, compared: Comparison, row: Row) -> Bool {
+// The acceptance is about this row, and has its statements as they now read. Each name after its
+// arrow is one of those.
+spec fn reads_as(acceptance: Acceptance, compared: Comparison, row: Row) -> Bool {
   draft = compared.draft.results
   published = compared.published.results
-  if entry.is_published {
+  if acceptance.is_published {
     :added(place) = row else return false
     statement = published.get(place) else return false
-    return statement.name == entry.left.name
-      and entry.wording is [line]
+    return statement.name == acceptance.left.name
+      and acceptance.wording is [line]
       and line == published_line(statement)
   }
 
@@ -50,28 +50,28 @@ spec fn reads_as(entry: Entry, compared: Comparison, row: Row) -> Bool {
   (some(statement), some(outcome)) =
     (draft.get(ours), compared.on_their_own.get(ours)) else return false
   places = outcome.successors()
-  statement.name == entry.left.name
-    and entry.wording.size == places.size + 1
-    and entry.wording[0] == draft_line(statement)
+  statement.name == acceptance.left.name
+    and acceptance.wording.size == places.size + 1
+    and acceptance.wording[0] == draft_line(statement)
     and (every at, place in places {
-      place < published.size and entry.wording[at + 1] == published_line(published[place])
+      place < published.size and acceptance.wording[at + 1] == published_line(published[place])
     })
-    and every chosen in entry.right {
+    and every chosen in acceptance.right {
       any place in places {
         place < published.size and published[place].name == chosen.name
       }
     }
 }
 
-spec fn has_whole_entry(pasted: [Entry], compared: Comparison, row: Row) -> Bool {
-  any entry in pasted {
-    entry.left.part.is_empty() and reads_as(entry, compared, row)
+spec fn has_whole_entry(pasted: [Acceptance], compared: Comparison, row: Row) -> Bool {
+  any acceptance in pasted {
+    acceptance.left.part.is_empty() and reads_as(acceptance, compared, row)
   }
 }
 
 // Every row behind this one is unchanged on its own, or was read whole as it is now.
 spec fn has_read_behind(
-  pasted: [Entry],
+  pasted: [Acceptance],
   compared: Comparison,
   links: Dependencies,
   row: Row,
@@ -84,8 +84,8 @@ spec fn has_read_behind(
   }
 }
 
-pub fn settle(take compared: Comparison, pasted: [Entry]) -> Settlement {
-  // No entry changes which results are paired.
+pub fn settle(take compared: Comparison, pasted: [Acceptance]) -> Settlement {
+  // No acceptance changes which results are paired.
   claim identical(result.compared.draft, old compared.draft)
     and identical(result.compared.published, old compared.published)
     and every at, outcome in result.compared.outcomes {
@@ -94,10 +94,10 @@ pub fn settle(take compared: Comparison, pasted: [Entry]) -> Settlement {
 
   // Nothing is accepted or lifted unless the author has read it, and all that's changed behind it.
   claim result.decisions.size == pasted.size and every at, decision in result.decisions {
-    decision.entry == pasted[at]
+    decision.acceptance == pasted[at]
       and if decision.state is :accepted {
         any row: Row {
-          reads_as(decision.entry, old compared, row)
+          reads_as(decision.acceptance, old compared, row)
             and has_read_behind(pasted, old compared, dependencies.of(old compared), row)
         }
       }
@@ -108,34 +108,34 @@ pub fn settle(take compared: Comparison, pasted: [Entry]) -> Settlement {
       and has_read_behind(pasted, old compared, dependencies.of(old compared), row)
   }
 
-  rows = pasted.map(entry => current_row(entry, compared))
+  rows = pasted.map(acceptance => current_row(acceptance, compared))
   states = states_of(pasted, rows, compared)
 
   // Lifting a row that has no standing assumption does nothing, since no result is under it.
   var lifted = Set<Row>()
-  for at, entry in pasted {
+  for at, acceptance in pasted {
     invariant every row in lifted {
       has_whole_entry(pasted, compared, row)
         and has_read_behind(pasted, compared, dependencies.of(compared), row)
     }
 
-    if states[at] is :accepted and rows[at] is some(row) and entry.left.part.is_empty() {
+    if states[at] is :accepted and rows[at] is some(row) and acceptance.left.part.is_empty() {
       lifted.add(row)
     }
   }
 
-  // It's the lifting that makes some entries needless.
+  // It's the lifting that makes some acceptances needless.
   compared.lift(lifted)
   decisions = List.filled_by(pasted.size, at => Decision {
-    entry: pasted[at],
+    acceptance: pasted[at],
     state: if is_unchanged(pasted[at], compared) { :not_needed } else { states[at] },
   })
 
   Settlement { compared, decisions }
 }
 
-// `rows` has each entry's row, or none if it has lapsed.
-fn states_of(pasted: [Entry], rows: [Row?], compared: Comparison) -> List<State> {
+// `rows` has each acceptance's row, or none if it has lapsed.
+fn states_of(pasted: [Acceptance], rows: [Row?], compared: Comparison) -> List<State> {
   proved require rows.size == pasted.size and every at, current in rows {
     if current is some(row) { reads_as(pasted[at], compared, row) }
   }
@@ -147,13 +147,13 @@ fn states_of(pasted: [Entry], rows: [Row?], compared: Comparison) -> List<State>
   }
 
   var read = Set<Row>()
-  for at, entry in pasted {
+  for at, acceptance in pasted {
     invariant every row in read { has_whole_entry(pasted, compared, row) }
 
-    if rows[at] is some(row) and entry.left.part.is_empty() { read.add(row) }
+    if rows[at] is some(row) and acceptance.left.part.is_empty() { read.add(row) }
   }
 
-  // An entry waits for each changed row behind its own that wasn't read whole.
+  // An acceptance waits for each changed row behind its own that wasn't read whole.
   unread = changed_rows(compared).filter(row => not read.has(row))
   links = dependencies.of(compared)
   List.filled_by(rows.size, at => {
@@ -181,35 +181,35 @@ fn changed_rows(compared: Comparison) -> List<Row> {
   rows
 }
 
-// Whether the table's row for the entry's result says "unchanged".
-fn is_unchanged(entry: Entry, compared: Comparison) -> Bool {
-  if entry.is_published {
-    compared.published.find(entry.left.name) is some(place)
+// Whether the table's row for the acceptance's result says "unchanged".
+fn is_unchanged(acceptance: Acceptance, compared: Comparison) -> Bool {
+  if acceptance.is_published {
+    compared.published.find(acceptance.left.name) is some(place)
       and compared.outcomes.has(:unchanged(place))
   } else {
-    compared.draft.find(entry.left.name) is some(at) and compared.outcomes[at] is :unchanged(_)
+    compared.draft.find(acceptance.left.name) is some(at) and compared.outcomes[at] is :unchanged(_)
   }
 }
 
-// Returns the entry's row, if its statements read as they were pasted, and have all the names after
-// its arrow.
-fn current_row(entry: Entry, compared: Comparison) -> Row? {
-  claim if result is some(row) { reads_as(entry, compared, row) }
+// Returns the acceptance's row, if its statements read as they were pasted, and have all the names
+// after its arrow.
+fn current_row(acceptance: Acceptance, compared: Comparison) -> Row? {
+  claim if result is some(row) { reads_as(acceptance, compared, row) }
 
   published = compared.published.results
-  if entry.is_published {
-    place = try compared.published.find(entry.left.name)
+  if acceptance.is_published {
+    place = try compared.published.find(acceptance.left.name)
     is_current = standing.is_new(published, compared.on_their_own, place)
-      and entry.wording == [published_line(published[place])]
+      and acceptance.wording == [published_line(published[place])]
     return if is_current { :added(place) } else { none }
   }
 
-  at = try compared.draft.find(entry.left.name)
+  at = try compared.draft.find(acceptance.left.name)
   places = compared.on_their_own[at].successors()
-  is_current = entry.wording
+  is_current = acceptance.wording
       == [draft_line(compared.draft.results[at])]
         + places.map(place => published_line(published[place]))
-    and entry.right.all(chosen => places.any(place => published[place].name == chosen.name))
+    and acceptance.right.all(chosen => places.any(place => published[place].name == chosen.name))
   if is_current { :drafted(at) } else { none }
 }
 
@@ -219,7 +219,7 @@ fn published_line(statement: Result) -> Text {
   without_marks("{published_name(statement)}: {one_line(statement.text)}")
 }
 
-// Returns the report's section, with a line for each entry of the file.
+// Returns the report's section, with a line for each acceptance of the file.
 pub fn section(file: Str, decisions: [Decision], compared: Comparison) -> Text {
   var text = "\n" + numbering.heading("Acceptances ({decisions.size})")
   for decision in decisions {
@@ -230,7 +230,9 @@ pub fn section(file: Str, decisions: [Decision], compared: Comparison) -> Text {
       :accepted => "accepted"
     }
 
-    text.add("{one_line("{file}:{decision.entry.line}: {decision.entry.heading}")}: {state}\n")
+    text.add(
+      "{one_line("{file}:{decision.acceptance.line}: {decision.acceptance.heading}")}: {state}\n"
+    )
   }
 
   text

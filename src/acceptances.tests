@@ -19,7 +19,7 @@ fn states(settled: Settlement) -> List<Text> {
 }
 
 fn settled_by(compared: Comparison, file: Str) -> Settlement {
-  settle(compared, entries.read(file))
+  settle(compared, acceptance_file.read(file))
 }
 
 const draft = `
@@ -51,7 +51,7 @@ test "accepting a part of a convention lifts nothing, and choosing a part on the
   expect states(settled_by(compared, lemma + right)) == ["not needed", "accepted"]
 }
 
-test "an entry lapses if its lines aren't exactly the report's" {
+test "an acceptance lapses if its lines aren't exactly the report's" {
   compared = reworded()
   (from, to) = each(
     ("always", "never"),
@@ -68,7 +68,7 @@ test "an entry lapses if its lines aren't exactly the report's" {
   expect states(settled) == ["LAPSED"] and settled.compared.outcomes == compared.outcomes
 }
 
-test "a new assumption's entry lapses if it's reworded, and is needless once the draft has it" {
+test "a new assumption's acceptance lapses if it's reworded, and is needless once the draft has it" {
   published = "{draft}\n## Setup 4 Flips terminate."
   file = pasted(compare_texts(draft, published), "published Setup 4")
   expect states(settled_by(compare_texts(draft, published), file)) == ["accepted"]
@@ -78,7 +78,7 @@ test "a new assumption's entry lapses if it's reworded, and is needless once the
   expect states(settled_by(compare_texts(published, published), file)) == ["not needed"]
 }
 
-test "a statement's own guillemets and line breaks don't make its entry lapse" {
+test "a statement's own guillemets and line breaks don't make its acceptance lapse" {
   before =
     "## Lemma 1 \\label\{a} Tori are « affine »,\n% and\n  \\[ x \\le y \\] holds for «all» «"
   compared = compare_texts(before, before.replace("affine", "smooth").replace(`\le`, `\leq`))

@@ -28,10 +28,10 @@ spec fn is_renumbered_text(before: [Token], after: [Token]) -> Bool {
 
 // The papers have the same results, under any names, and their references lead to the same ones.
 pub spec fn is_renumbered(before: Paper, after: Paper) -> Bool {
-  before.results.size == after.results.size and every at, entry in before.results {
-    is_renumbered_text(entry.statement, after.results[at].statement)
-      and is_renumbered_text(entry.proof, after.results[at].proof)
-      and entry.uses == after.results[at].uses
+  before.results.size == after.results.size and every at, stated in before.results {
+    is_renumbered_text(stated.statement, after.results[at].statement)
+      and is_renumbered_text(stated.proof, after.results[at].proof)
+      and stated.uses == after.results[at].uses
   }
 }
 
@@ -40,7 +40,7 @@ pub fn of(paper: Paper) -> Content {
   Content {
     statements: List.filled_by(results.size, at => without_numbers(results[at].statement)),
     proofs: List.filled_by(results.size, at => without_numbers(results[at].proof)),
-    uses: results.map(entry => entry.uses),
+    uses: results.map(stated => stated.uses),
   }
 }
 

@@ -92,9 +92,9 @@ test "whatever is written, a reference leads from a token to a result of the pap
 ) {
   text = "## Setup 2.1 Let " + made_of(scraps, picks)
   found = paper.read(text) catch _ { return }
-  for entry in found.results {
-    for reference in entry.referents.marked {
-      expect reference.token < entry.statement.size and reference.target < found.results.size
+  for stated in found.results {
+    for reference in stated.referents.marked {
+      expect reference.token < stated.statement.size and reference.target < found.results.size
       expect (reference.part else 0) < found.results[reference.target].statement.size
     }
   }

@@ -68,10 +68,10 @@ pub fn overrule(draft: Paper, published: Paper, is_free: [Bool], edit outcomes: 
 
   before = outcomes
   undermine(draft, published, is_free, edit outcomes)
-  for at, entry in draft.results {
+  for at, stated in draft.results {
     if before[at] is :unchanged(partner)
         and not is_free[at]
-        and entry.targets().all(target => target == at or outcomes[target] is :unchanged(_)) {
+        and stated.targets().all(target => target == at or outcomes[target] is :unchanged(_)) {
       outcomes[at] = :overruled(partner)
     }
   }

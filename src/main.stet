@@ -4,7 +4,7 @@ import system
 import ./acceptances { Settlement }
 import ./comparison
 import ./copies
-import ./entries { Entry }
+import ./acceptance_file { Acceptance }
 import ./numbering
 import ./paper { Paper }
 import ./report
@@ -53,9 +53,9 @@ fn read_paper(file: cli.File) -> Paper {
   paper.read(text) catch e { fail Failure { message: "{file}:{e.line}: {e.message}" } }
 }
 
-fn read_entries(file: cli.File) -> List<Entry> {
+fn read_acceptances(file: cli.File) -> List<Acceptance> {
   text = read_text(file)
-  entries.read(text) catch e { fail Failure { message: "{file}:{e.line}: {e.message}" } }
+  acceptance_file.read(text) catch e { fail Failure { message: "{file}:{e.line}: {e.message}" } }
 }
 
 fn read_thesis(files: [cli.File], key: Str, settled: Settlement) -> List<Chapter> {
@@ -138,7 +138,7 @@ fn run(options: Options) -> Bool {
     last comparison.compare(_, _) returned found
       and identical(plain, found)
       and if options.accept is some(file) {
-        last read_entries(source) returned read and source == file and given == read
+        last read_acceptances(source) returned read and source == file and given == read
       } else {
         given.is_empty()
       }
@@ -160,7 +160,7 @@ fn run(options: Options) -> Bool {
   }
 
   first = comparison.compare(read_paper(options.draft), read_paper(options.published))
-  pasted = if options.accept is some(file) { read_entries(file) } else { [] }
+  pasted = if options.accept is some(file) { read_acceptances(file) } else { [] }
   settled = acceptances.settle(first, pasted)
   var text = about_papers(settled, options.accept)
   var needs_attention = settled.decisions.any(decision => decision.needs_attention())

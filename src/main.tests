@@ -62,7 +62,7 @@ test "the example's acceptances update three more citations" with scenarios {
   })
 }
 
-test "with no thesis, the exit code says whether an entry has lapsed or waits" with scenarios {
+test "with no thesis, the exit code says whether an acceptance has lapsed or waits" with scenarios {
   (file, exit_code) = each(
     (Text(""), u8(0)),
     (accepted.utf8_lossy(), 0),

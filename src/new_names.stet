@@ -19,16 +19,16 @@ spec fn may_replace(cited: Name, replacement: Name, compared: Comparison) -> Boo
     and outcomes.is_unchanged(compared.draft.results[at], compared.published.results[partner])
 }
 
-// The entry is accepted, has just what's cited on its left, and one name on its right.
+// The acceptance is accepted, has just what's cited on its left, and one name on its right.
 spec fn covers(decision: Decision, cited: Locator, citation: Citation) -> Bool {
   decision.state is :accepted
-    and not decision.entry.is_published
-    and decision.entry.right.size == 1
-    and decision.entry.left == cited
+    and not decision.acceptance.is_published
+    and decision.acceptance.right.size == 1
+    and decision.acceptance.left == cited
     and not citation.has_loose_part
 }
 
-// It's the pair of an unchanged result, or else the right side of an entry that covers what's
+// It's the pair of an unchanged result, or else the right side of an acceptance that covers what's
 // cited.
 spec fn may_write(
   new_name: NewName,
@@ -40,8 +40,8 @@ spec fn may_write(
   if new_name.part is some(part) {
     any decision in decisions {
       covers(decision, cited, citation)
-        and decision.entry.right[0].name == new_name.name
-        and decision.entry.right[0].part == part
+        and decision.acceptance.right[0].name == new_name.name
+        and decision.acceptance.right[0].part == part
     }
   } else {
     may_replace(cited.name, new_name.name, compared)
@@ -73,19 +73,19 @@ pub spec fn can_update(
       or any decision in decisions { covers(decision, cited, citation) })
 }
 
-// The draft's result at `at` is unchanged and now has this name, or an accepted entry for the whole
-// of it chooses this name.
+// The draft's result at `at` is unchanged and now has this name, or an accepted acceptance for the
+// whole of it chooses this name.
 pub spec fn becomes(at: Int, name: Name, compared: Comparison, decisions: [Decision]) -> Bool {
   cited = compared.draft.results.get(at) else return false
   (compared.outcomes[at] is :unchanged(partner)
       and compared.published.results[partner].name == name)
     or any decision in decisions {
       decision.state is :accepted
-        and not decision.entry.is_published
-        and decision.entry.left.name == cited.name
-        and decision.entry.left.part.is_empty()
-        and decision.entry.right.size == 1
-        and decision.entry.right[0].name == name
+        and not decision.acceptance.is_published
+        and decision.acceptance.left.name == cited.name
+        and decision.acceptance.left.part.is_empty()
+        and decision.acceptance.right.size == 1
+        and decision.acceptance.right[0].name == name
     }
 }
 

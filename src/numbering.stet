@@ -68,20 +68,20 @@ pub fn table_of(compared: Comparison) -> Text {
 }
 
 fn rows_of(compared: Comparison) -> List<List<Text>> {
-  claim result.size > compared.draft.results.size and every at, entry in compared.draft.results {
+  claim result.size > compared.draft.results.size and every at, stated in compared.draft.results {
     result[at + 1] is [name, _, cell]
-      and name == entry.name.title()
+      and name == stated.name.title()
       and covers_assumptions(cell, compared, at)
   }
 
   var rows: List<List<Text>> = [["Draft", "Published", "Statement"]]
-  for at, entry in compared.draft.results {
-    rows.push([entry.name.title(), new_names(compared, at) else "-", status(compared, at)])
+  for at, stated in compared.draft.results {
+    rows.push([stated.name.title(), new_names(compared, at) else "-", status(compared, at)])
   }
 
   known = Set.of(compared.outcomes.flat_map(outcome => outcome.successors()))
-  for at, entry in compared.published.results {
-    if not known.has(at) { rows.push(["-", entry.name.title(), "new"]) }
+  for at, stated in compared.published.results {
+    if not known.has(at) { rows.push(["-", stated.name.title(), "new"]) }
   }
 
   rows
@@ -101,7 +101,7 @@ fn successors(compared: Comparison, at: Size) -> List<Result> {
 }
 
 fn new_names(compared: Comparison, at: Size) -> Text? {
-  titles = successors(compared, at).map(entry => entry.name.title())
+  titles = successors(compared, at).map(stated => stated.name.title())
   if titles.is_empty() { return none }
   titles.join(if compared.outcomes[at] is :unclear(_) { " or " } else { ", " })
 }
@@ -134,7 +134,8 @@ fn warning(compared: Comparison, at: Size) -> Text {
   before = compared.draft.results[at]
   after = successors(compared, at)
   var text = Text(about_assumptions(compared, at))
-  if after.first_where(entry => entry.name.kind.family != before.name.kind.family) is some(other) {
+  if after.first_where(stated => stated.name.kind.family != before.name.kind.family)
+      is some(other) {
     text.add(
       ", {before.name.kind.title.upper_ascii()} BECAME {other.name.kind.title.upper_ascii()}"
     )
@@ -159,7 +160,7 @@ fn about_assumptions(compared: Comparison, at: Size) -> Str {
   }
 
   before = compared.draft.results[at]
-  after = successors(compared, at).map(entry => entry.statement)
+  after = successors(compared, at).map(stated => stated.statement)
   if standing.is_standing(before) or changes.touches_assumptions(before.statement, after) {
     ", ASSUMPTIONS CHANGED"
   } else if compared.has_doubtful_references(at) or compared.is_under_any(at) {
@@ -180,15 +181,15 @@ fn renaming(before: Result, after: Result) -> Text {
 }
 
 // The number may be that of an equation with no tag instead, and that wasn't compared.
-fn guesses(draft: Paper, entry: Result) -> Text {
-  entry.referents.guesses
+fn guesses(draft: Paper, stated: Result) -> Text {
+  stated.referents.guesses
     .map(guess => "; {guess.name} taken to mean {draft.results[guess.target].name.title()}")
     .join("")
 }
 
 // Names what a statement refers to outside itself that isn't marked, and so wasn't compared.
-fn unmarked_references(entry: Result) -> Text {
-  unmarked = entry.referents.unmarked
+fn unmarked_references(stated: Result) -> Text {
+  unmarked = stated.referents.unmarked
   if unmarked.is_empty() { "" } else { "; not compared: {one_line(unmarked.join(", "))}" }
 }
 
@@ -213,31 +214,31 @@ pub fn changed_statements(compared: Comparison) -> Text {
     }
   }
 
-  for place, entry in compared.published.results {
+  for place, stated in compared.published.results {
     if standing.is_new(compared.published.results, compared.outcomes, place) {
       if not shown.is_empty() { shown.add("\n") }
-      name = published_name(entry)
-      shown.add("{name}: new\n  {name}: {one_line(entry.text)}\n")
+      name = published_name(stated)
+      shown.add("{name}: new\n  {name}: {one_line(stated.text)}\n")
     }
   }
 
   heading("Changed statements") + if shown.is_empty() { "None.\n" } else { shown }
 }
 
-pub fn published_name(entry: Result) -> Text { "published {entry.name.title()}" }
+pub fn published_name(stated: Result) -> Text { "published {stated.name.title()}" }
 
 fn details(compared: Comparison, at: Size) -> Text {
   before = compared.draft.results[at]
   after = successors(compared, at)
-  found = after.map(entry => changes.between(before.statement, entry.statement))
+  found = after.map(stated => changes.between(before.statement, stated.statement))
   is_lost = List.filled_by(before.statement.size, place => {
     not found.is_empty() and found.all(change => change.removed[place])
   })
 
   var text = "  draft: {one_line(changes.marked(before.text, before.statement, is_lost))}\n"
-  for index, entry in after {
-    marked = changes.marked(entry.text, entry.statement, found[index].added)
-    text.add("  {published_name(entry)}: {one_line(marked)}\n")
+  for index, stated in after {
+    marked = changes.marked(stated.text, stated.statement, found[index].added)
+    text.add("  {published_name(stated)}: {one_line(marked)}\n")
   }
 
   var listed = List<Size>()

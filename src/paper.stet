@@ -130,18 +130,18 @@ fn Paper.add_proof(edit self, proved: Name?, block: Block, edit index: Index) {
 }
 
 fn Paper.follow_references(edit self, index: Index) {
-  for at, edit entry in @results {
-    entry.referents = index.referents(at, entry.text, entry.statement)
-    entry.uses = index.named_in(entry.statement) + index.named_in(entry.proof)
-    entry.uses.retain(used => used != at)
+  for at, edit stated in @results {
+    stated.referents = index.referents(at, stated.text, stated.statement)
+    stated.uses = index.named_in(stated.statement) + index.named_in(stated.proof)
+    stated.uses.retain(used => used != at)
   }
 }
 
 pub fn Paper.find(self, name: Name) -> Size? {
   claim if result is some(at) { at < @results.size and @results[at].name == name }
-  claim (result is none) == every entry in @results { entry.name != name }
+  claim (result is none) == every stated in @results { stated.name != name }
 
-  @results.find_where(entry => entry.name == name)
+  @results.find_where(stated => stated.name == name)
 }
 
 pub spec fn Paper.takes_in(self, range: Range, at: Int) -> Bool {
@@ -170,4 +170,4 @@ pub fn Paper.in_range(self, range: Range) -> List<Size> {
 }
 
 // Returns the results that each statement refers to.
-pub fn Paper.references(self) -> List<List<Size>> { @results.map(entry => entry.targets()) }
+pub fn Paper.references(self) -> List<List<Size>> { @results.map(stated => stated.targets()) }

@@ -1,4 +1,4 @@
-import ./entries
+import ./acceptance_file
 import ./helpers { compare_texts, made_of, one_of }
 import ./new_names { NewName }
 import ./planned
@@ -151,9 +151,10 @@ test "an update never makes a command that the citation didn't have" {
   }
 }
 
-// Returns a note as it's updated, if it is, when the entries with these headings are accepted.
+// Returns a note as it's updated, if it is, when the acceptances with these headings are accepted.
 fn updated_note(note: Str, compared: Comparison, accepting: Str = "") -> Text? {
-  decisions = entries.read(accepting).map(entry => Decision { entry, state: :accepted })
+  decisions =
+    acceptance_file.read(accepting).map(acceptance => Decision { acceptance, state: :accepted })
   text = "\\cite[{note}]\{AB}"
   edited = chapter("thesis.tex", text, "AB", compared, decisions).rewritten("New")
   if edited == text { return none }
@@ -168,7 +169,7 @@ const headings: List<Str> = [
   "Lemma 1.4",
 ]
 
-test "an entry's right side replaces the cited name and part" {
+test "an acceptance's right side replaces the cited name and part" {
   (before, after) = each(
     (`see Thm.\ 2.4`, `see Thm.\ 2.1(b)`),
     (`Theorem 2.3\,(i)`, "Theorem 4.1"),
@@ -272,7 +273,7 @@ test "other ways of writing a range stay as they are" {
   expect updated_note(note, published_as("12345")) is none
 }
 
-test "an entry covers a result inside a range as if it were named whole" {
+test "an acceptance covers a result inside a range as if it were named whole" {
   compared = published_as("1a345")
   expect updated_note("Lemmas 1--4", compared, "Lemma 2 → Lemma 12") == "Lemmas 11--14"
   expect updated_note("Lemmas 1--4", compared, "Lemma 2(a) → Lemma 12") is none
@@ -281,7 +282,7 @@ test "an entry covers a result inside a range as if it were named whole" {
   expect updated_note("Lemmas 1--4", published_as("1345"), "Lemma 2") is none
 }
 
-test "an entry may give an end another part or piece, but not another kind" {
+test "an acceptance may give an end another part or piece, but not another kind" {
   expect updated_note("Theorems 2.3(i) -- 2.3(ii)", example(), "Theorem 2.3(i) → Theorem 4.1")
     is none
   pieces = "Theorem 2.3(i) → Theorem 4.1\nTheorem 2.3(ii) → Theorem 4.2(a)"

@@ -128,8 +128,8 @@ spec fn has_rows(
 fn changed_rows(draft: [Result], published: [Result], outcomes: [Outcome]) -> List<Row> {
   require draft.size == outcomes.size
   claim has_rows(result, draft, published, outcomes)
-  claim every place, entry in published {
-    if is_standing(entry) and not result.has(:added(place)) {
+  claim every place, stated in published {
+    if is_standing(stated) and not result.has(:added(place)) {
       any outcome in outcomes { outcome.successors().has(place) }
     }
   }

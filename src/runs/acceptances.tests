@@ -2,7 +2,7 @@
 import server/scenarios { CommandResult, read_file }
 import ./cases { Case, expect_report }
 
-test "each entry gets the first state that applies" with scenarios {
+test "each acceptance gets the first state that applies" with scenarios {
   expect_report(Case {
     draft: `
       ## Lemma 1.1
@@ -264,7 +264,7 @@ const reworded = Case {
     `,
 }
 
-test "an entry waits for the convention that it's under" with scenarios {
+test "an acceptance waits for the convention that it's under" with scenarios {
   expect_report(Case {
     ..reworded,
     accepted: `
@@ -385,7 +385,7 @@ test "an accepted convention frees what's under it" with scenarios {
   })
 }
 
-test "an entry covers citations of exactly its left side" with scenarios {
+test "an acceptance covers citations of exactly its left side" with scenarios {
   expect_report(Case {
     draft: `
       ## Lemma 1.1
@@ -461,7 +461,7 @@ test "an entry covers citations of exactly its left side" with scenarios {
   })
 }
 
-test "an entry may choose a piece, or put a part on either side" with scenarios {
+test "an acceptance may choose a piece, or put a part on either side" with scenarios {
   expect_report(Case {
     draft: `
       ## Theorem 1.1

@@ -185,7 +185,7 @@ test "a range with a changed end is left as it is" with scenarios {
   })
 }
 
-test "an entry covers the end of a range" with scenarios {
+test "an acceptance covers the end of a range" with scenarios {
   expect_report(Case {
     ..altered_end,
     thesis: `

@@ -1,7 +1,8 @@
-// Reads the file of --accept, into which the author pastes entries of "Changed statements".
+// Reads the file of --accept, into which the author pastes entries of "Changed statements". Each
+// becomes an acceptance.
 import ./names { Locator }
 
-pub data Entry {
+pub data Acceptance {
   line: Int,
   heading: Text,       // As it's written, up to any colon.
   is_published: Bool,  // Its left side is a new result, as in "published Assumption 2.1".
@@ -12,28 +13,28 @@ pub data Entry {
 
 pub data Mistake { line: Int, message: Text }
 
-pub fn read(text: Str) -> List<Entry> {
-  var found = List<Entry>(), first_lines = Map<(Bool, Locator), Int>()
+pub fn read(text: Str) -> List<Acceptance> {
+  var found = List<Acceptance>(), first_lines = Map<(Bool, Locator), Int>()
   for index, content in text.trim_prefix("\u{feff}").lines() {
     line = index + 1
     if content.is_blank() or content.starts_with("#") { continue }
     if content[0].is_space() {
-      edit entry = found.last()
+      edit acceptance = found.last()
         else fail Mistake { line, message: "this line is indented, and no heading comes before it" }
 
-      if is_wording(content) { entry.wording.push(without_marks(content)) }
+      if is_wording(content) { acceptance.wording.push(without_marks(content)) }
     } else {
-      entry = read_heading(content.cut(':').0.trim(), line) else fail Mistake {
+      acceptance = read_heading(content.cut(':').0.trim(), line) else fail Mistake {
         line,
         message: `expected a heading such as "Lemma 1.2 → Lemma 2.1(a)", "Lemma 1.2" or "published Assumption 2.1"`,
       }
 
-      first = first_lines.get_or_insert((entry.is_published, entry.left), line)
+      first = first_lines.get_or_insert((acceptance.is_published, acceptance.left), line)
       if first != line {
         fail Mistake { line, message: "line {first} has the same left side" }
       }
 
-      found.push(entry)
+      found.push(acceptance)
     }
   }
 
@@ -47,9 +48,9 @@ fn is_wording(line: Str) -> Bool {
   label == "draft" or (label.strip_prefix("published ") is some(name) and locator(name) is not none)
 }
 
-fn read_heading(heading: Str, line: Int) -> Entry? {
+fn read_heading(heading: Str, line: Int) -> Acceptance? {
   if heading.strip_prefix("published ") is some(name) {
-    return Entry { line, heading, is_published: true, left: try locator(name), right: [] }
+    return Acceptance { line, heading, is_published: true, left: try locator(name), right: [] }
   }
 
   (left, rest) = heading.cut_text("→")
@@ -58,7 +59,7 @@ fn read_heading(heading: Str, line: Int) -> Entry? {
     for name in listed.replace(" or ", ",").split(',') { right.push(try locator(name)) }
   }
 
-  Entry { line, heading, is_published: false, left: try locator(left), right }
+  Acceptance { line, heading, is_published: false, left: try locator(left), right }
 }
 
 // Reads a text that holds one result's name, any parts of it, and nothing else.

@@ -11,9 +11,10 @@ test "a heading has a left side, and any number of names after its arrow" {
     (`Thm.~2.3 (ii)\,(a)→Theorem 4.2~(b) `, "Theorem 2.3(ii)(a)", "Theorem 4.2(b)"),
     ("published Assumption 2.1: new", "Assumption 2.1", ""),
   )
-  [entry] = read(heading) else panic("there's one entry")
-  expect shown(entry.left) == left and entry.right.map(name => shown(name)).join("; ") == right
-  expect entry.is_published == heading.starts_with("published")
+  [acceptance] = read(heading) else panic("there's one acceptance")
+  expect shown(acceptance.left) == left
+    and acceptance.right.map(name => shown(name)).join("; ") == right
+  expect acceptance.is_published == heading.starts_with("published")
 }
 
 test "any other heading is a mistake" {
@@ -37,7 +38,7 @@ test "any other heading is a mistake" {
   expect read("Lemma 9\n\n{heading}\n") fails Mistake { line: 3, .. }
 }
 
-test "an entry keeps just its draft and published lines, without their marks" {
+test "an acceptance keeps just its draft and published lines, without their marks" {
   lines = [
     "\u{feff}# Read in May.",
     "Lemma 1 → Lemma 2: ALTERED",
@@ -51,7 +52,7 @@ test "an entry keeps just its draft and published lines, without their marks" {
     "  ",
     "Lemma 3",
   ]
-  [first, second] = read(lines.join(each("\n", "\r\n"))) else panic("there are two entries")
+  [first, second] = read(lines.join(each("\n", "\r\n"))) else panic("there are two acceptances")
   expect (first.line, second.line) == (2, 11) and first.heading == "Lemma 1 → Lemma 2"
   expect first.wording
     == ["draft: Tori are affine: all of them.", "published Lemma 2: Tori are smooth: all of them."]
@@ -96,5 +97,5 @@ test "any text is read, or refused at one of its lines" (picks: List<u8>) {
     return
   }
 
-  expect found.all(entry => text.lines()[entry.line - 1].starts_with(entry.heading))
+  expect found.all(acceptance => text.lines()[acceptance.line - 1].starts_with(acceptance.heading))
 }
