@@ -1,10 +1,10 @@
 // Decides which of the author's acceptances are accepted, and lifts the standing assumptions among
 // those.
+import ./acceptance_file { Acceptance, without_marks }
 import ./comparison { Comparison }
 import ./dependencies { Dependencies }
-import ./acceptance_file { Acceptance, without_marks }
+import ./layout { heading, one_line, published_name }
 import ./names { Locator }
-import ./numbering { one_line, published_name }
 import ./outcomes { Row, has_same_pairs }
 import ./paper { Result }
 import ./standing
@@ -221,7 +221,7 @@ fn published_line(statement: Result) -> Text {
 
 // Returns the report's section, with a line for each acceptance of the file.
 pub fn section(file: Str, decisions: [Decision], compared: Comparison) -> Text {
-  var text = "\n" + numbering.heading("Acceptances ({decisions.size})")
+  var text = "\n" + heading("Acceptances ({decisions.size})")
   for decision in decisions {
     state = match decision.state {
       :not_needed => "not needed"

@@ -1,3 +1,4 @@
+import ./changed_statements
 import ./helpers { compare_texts }
 import ./planned { Plan, chain_from, changed_over, versions }
 import ./review
@@ -5,7 +6,7 @@ import ./review
 // Returns the report's entry whose heading begins with `left`, under another heading if there's
 // one.
 fn pasted(compared: Comparison, left: Str, heading: Str? = none) -> Text {
-  listed = numbering.changed_statements(compared).cut_text("=\n").1 else panic("it has a heading")
+  listed = changed_statements.section(compared).cut_text("=\n").1 else panic("it has a heading")
   found = listed.split_text("\n\n")
       .first_where(entry => { entry.starts_with("{left} ") or entry.starts_with("{left}:") })
     else panic("the report has no such entry")
@@ -37,7 +38,7 @@ test "an accepted convention only holds back what refers to it" {
   settled = settled_by(compared, pasted(compared, "Lemma 2") + pasted(compared, "Convention 1"))
   expect states(settled) == ["not needed", "accepted"]
   expect settled.compared.outcomes == [:altered(0), :unchanged(1), :undermined(2)]
-  expect not numbering.changed_statements(settled.compared).contains("under")
+  expect not changed_statements.section(settled.compared).contains("under")
 }
 
 test "accepting a part of a convention lifts nothing, and choosing a part on the right does" {
@@ -120,7 +121,7 @@ test "whatever is pasted, the states and the updated citations are those of a pl
   })
 
   // The entries are pasted in reverse.
-  listed = numbering.changed_statements(compared).lines().filter(line => not line.starts_with(" "))
+  listed = changed_statements.section(compared).lines().filter(line => not line.starts_with(" "))
   chosen = slots.reversed().filter(slot => {
     choices[slot] != :skipped and listed.any(line => line.starts_with(titles[slot]))
   })

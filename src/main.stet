@@ -1,10 +1,11 @@
 import cli
 import io
 import system
+import ./acceptance_file { Acceptance }
 import ./acceptances { Settlement }
+import ./changed_statements
 import ./comparison
 import ./copies
-import ./acceptance_file { Acceptance }
 import ./numbering
 import ./paper { Paper }
 import ./report
@@ -111,10 +112,10 @@ fn write_copies(out: cli.File, chapters: [Chapter], key: Str) {
 // Returns the part of the report that needs no thesis.
 fn about_papers(settled: Settlement, accept: cli.File?) -> Text {
   claim result.contains(numbering.table_of(settled.compared))
-  claim result.contains(numbering.changed_statements(settled.compared))
+  claim result.contains(changed_statements.section(settled.compared))
 
   compared = settled.compared
-  text = "{numbering.table_of(compared)}\n{numbering.changed_statements(compared)}"
+  text = "{numbering.table_of(compared)}\n{changed_statements.section(compared)}"
   file = accept else return text
   text + acceptances.section("{file}", settled.decisions, compared)
 }
@@ -147,7 +148,7 @@ fn run(options: Options) -> Bool {
   claim before io.write_stdout(printed) {
     last acceptances.settle(_, _) returned found
       and printed.contains(numbering.table_of(found.compared))
-      and printed.contains(numbering.changed_statements(found.compared))
+      and printed.contains(changed_statements.section(found.compared))
       and if options.key is some(key) {
         last read_thesis(files, sought, used) returned thesis
           and files == options.thesis

@@ -1,67 +1,8 @@
-// Writes the part of the report that's about the paper: the numbering table, and what changed.
-import printf
+// Writes the report's numbering table.
 import unicode
-import ./changes
 import ./comparison { Comparison }
-import ./kept_references
-import ./paper { Paper, Result }
-import ./sameness
-import ./standing
-
-// The text has one of the three words about assumptions.
-spec fn mentions_assumptions(text: [u8]) -> Bool {
-  warns(text) or text.contains("check its assumptions")
-}
-
-spec fn warns(text: [u8]) -> Bool {
-  text.contains("ASSUMPTIONS CHANGED") or text.contains("ASSUMPTIONS MAY HAVE CHANGED")
-}
-
-spec fn only_changed_kind(compared: Comparison, at: Size) -> Bool {
-  at < compared.outcomes.size
-    and compared.outcomes[at] is :altered(partner)
-    and compared.draft.results[at].name.kind.family
-      != compared.published.results[partner].name.kind.family
-    and sameness.is_unchanged(
-      compared.draft.results[at].statement,
-      compared.published.results[partner].statement,
-    )
-}
-
-// The result may now take other assumptions from those that it refers to.
-spec fn has_other_references(compared: Comparison, at: Size) -> Bool {
-  at < compared.outcomes.size and match compared.outcomes[at] {
-    :undermined(_) => true
-    :altered(place) | :merged(place) => not kept_references.shares_out_references(
-      compared.draft.results[at],
-      compared.published.results,
-      [place],
-      compared.outcomes,
-    )
-    :split(places) => not kept_references.shares_out_references(
-      compared.draft.results[at],
-      compared.published.results,
-      places,
-      compared.outcomes,
-    )
-    :unchanged(_) | :overruled(_) | :unclear(_) | :removed => false
-  }
-}
-
-// Some text about the result at `at` says all that it has to about its assumptions.
-pub spec fn covers_assumptions(text: [u8], compared: Comparison, at: Size) -> Bool {
-  at < compared.outcomes.size
-    and (if has_other_references(compared, at) { warns(text) })
-    and (if compared.outcomes[at] is :overruled(_) { warns(text) })
-    and (if compared.outcomes[at] is :altered(_) | :split(_) | :merged(_) {
-      if any row in compared.under[at] { not compared.lifted.has(row) } { warns(text) }
-    })
-    and if compared.outcomes[at] is :altered(_) | :split(_) | :merged(_) {
-      mentions_assumptions(text) or only_changed_kind(compared, at)
-    }
-}
-
-pub fn heading(title: Str) -> Text { "{title}\n{"=".repeat(title.size)}\n" }
+import ./fates { covers_assumptions, new_titles, status }
+import ./layout { heading }
 
 pub fn table_of(compared: Comparison) -> Text {
   heading("Numbering") + unicode.format_table(rows_of(compared), [:left, :left, :left])
@@ -76,7 +17,7 @@ fn rows_of(compared: Comparison) -> List<List<Text>> {
 
   var rows: List<List<Text>> = [["Draft", "Published", "Statement"]]
   for at, stated in compared.draft.results {
-    rows.push([stated.name.title(), new_names(compared, at) else "-", status(compared, at)])
+    rows.push([stated.name.title(), new_titles(compared, at) else "-", status(compared, at)])
   }
 
   known = Set.of(compared.outcomes.flat_map(outcome => outcome.successors()))
@@ -85,189 +26,4 @@ fn rows_of(compared: Comparison) -> List<List<Text>> {
   }
 
   rows
-}
-
-// Says in one line what became of the draft's result at `at`.
-pub fn fate(compared: Comparison, at: Size) -> Text {
-  claim covers_assumptions(result, compared, at)
-
-  name = compared.draft.results[at].name.title()
-  now = new_names(compared, at) else return "{name}: {status(compared, at)}"
-  "{name} → {now}: {status(compared, at)}"
-}
-
-fn successors(compared: Comparison, at: Size) -> List<Result> {
-  compared.outcomes[at].successors().map(place => compared.published.results[place])
-}
-
-fn new_names(compared: Comparison, at: Size) -> Text? {
-  titles = successors(compared, at).map(stated => stated.name.title())
-  if titles.is_empty() { return none }
-  titles.join(if compared.outcomes[at] is :unclear(_) { " or " } else { ", " })
-}
-
-fn status(compared: Comparison, at: Size) -> Text {
-  claim covers_assumptions(result, compared, at)
-
-  before = compared.draft.results[at]
-  match compared.outcomes[at] {
-    :unchanged(partner) => {
-      "unchanged{renaming(before, compared.published.results[partner])}"
-        + guesses(compared.draft, before)
-        + unmarked_references(before)
-    }
-    :altered(_) => "ALTERED{warning(compared, at)}"
-    :undermined(_) => "ALTERED through a result that it refers to, ASSUMPTIONS MAY HAVE CHANGED"
-    :overruled(_) => "ALTERED through a standing assumption, ASSUMPTIONS MAY HAVE CHANGED"
-    :split(_) => "SPLIT{warning(compared, at)}"
-    :merged(_) => "MERGED with another{warning(compared, at)}"
-    :unclear(_) => "UNCLEAR, no pair stands out"
-    :removed => "REMOVED, or rewritten past recognition"
-  }
-}
-
-fn warning(compared: Comparison, at: Size) -> Text {
-  claim if compared.outcomes[at] is not :undermined(_) | :overruled(_) {
-    covers_assumptions(result, compared, at)
-  }
-
-  before = compared.draft.results[at]
-  after = successors(compared, at)
-  var text = Text(about_assumptions(compared, at))
-  if after.first_where(stated => stated.name.kind.family != before.name.kind.family)
-      is some(other) {
-    text.add(
-      ", {before.name.kind.title.upper_ascii()} BECAME {other.name.kind.title.upper_ascii()}"
-    )
-  }
-
-  text
-}
-
-// No list of phrases finds every assumption, so finding none is no reason to say nothing.
-fn about_assumptions(compared: Comparison, at: Size) -> Str {
-  claim if compared.outcomes[at] is not :undermined(_) | :overruled(_) {
-    covers_assumptions(result, compared, at)
-  }
-
-  // It's only silent about a statement that's the same, so that what changed is its kind.
-  claim if result.is_empty() {
-    compared.outcomes[at] is :altered(partner)
-      and sameness.is_unchanged(
-        compared.draft.results[at].statement,
-        compared.published.results[partner].statement,
-      )
-  }
-
-  before = compared.draft.results[at]
-  after = successors(compared, at).map(stated => stated.statement)
-  if standing.is_standing(before) or changes.touches_assumptions(before.statement, after) {
-    ", ASSUMPTIONS CHANGED"
-  } else if compared.has_doubtful_references(at) or compared.is_under_any(at) {
-    ", ASSUMPTIONS MAY HAVE CHANGED"
-  } else if compared.outcomes[at] is :altered(partner)
-      and sameness.is_same(before.statement, compared.published.results[partner].statement) {
-    ""
-  } else {
-    ", check its assumptions"
-  }
-}
-
-// The reader has to see this, since her own text may use the draft's symbols.
-fn renaming(before: Result, after: Result) -> Text {
-  renamed = sameness.renamed_symbols(before.statement, after.statement)
-  if renamed.is_empty() { return "" }
-  ", with {renamed.map((name, new_name) => "{name} as {new_name}").join(", ")}"
-}
-
-// The number may be that of an equation with no tag instead, and that wasn't compared.
-fn guesses(draft: Paper, stated: Result) -> Text {
-  stated.referents.guesses
-    .map(guess => "; {guess.name} taken to mean {draft.results[guess.target].name.title()}")
-    .join("")
-}
-
-// Names what a statement refers to outside itself that isn't marked, and so wasn't compared.
-fn unmarked_references(stated: Result) -> Text {
-  unmarked = stated.referents.unmarked
-  if unmarked.is_empty() { "" } else { "; not compared: {one_line(unmarked.join(", "))}" }
-}
-
-pub fn one_line(text: Str) -> Text { printf.replace_control_chars(text.words().list().join(" ")) }
-
-// Shows every statement that isn't unchanged, whether or not it's cited, and then each new standing
-// assumption.
-pub fn changed_statements(compared: Comparison) -> Text {
-  claim every at, outcome in compared.outcomes {
-    if outcome is not :unchanged(_) { result.contains(fate(compared, at)) }
-  }
-
-  var shown = ""
-  for at, outcome in compared.outcomes {
-    invariant every done in 0..at {
-      if compared.outcomes[done] is not :unchanged(_) { shown.contains(fate(compared, done)) }
-    }
-
-    if outcome is not :unchanged(_) {
-      if not shown.is_empty() { shown.add("\n") }
-      shown.add("{fate(compared, at)}\n{details(compared, at)}")
-    }
-  }
-
-  for place, stated in compared.published.results {
-    if standing.is_new(compared.published.results, compared.outcomes, place) {
-      if not shown.is_empty() { shown.add("\n") }
-      name = published_name(stated)
-      shown.add("{name}: new\n  {name}: {one_line(stated.text)}\n")
-    }
-  }
-
-  heading("Changed statements") + if shown.is_empty() { "None.\n" } else { shown }
-}
-
-pub fn published_name(stated: Result) -> Text { "published {stated.name.title()}" }
-
-fn details(compared: Comparison, at: Size) -> Text {
-  before = compared.draft.results[at]
-  after = successors(compared, at)
-  found = after.map(stated => changes.between(before.statement, stated.statement))
-  is_lost = List.filled_by(before.statement.size, place => {
-    not found.is_empty() and found.all(change => change.removed[place])
-  })
-
-  var text = "  draft: {one_line(changes.marked(before.text, before.statement, is_lost))}\n"
-  for index, stated in after {
-    marked = changes.marked(stated.text, stated.statement, found[index].added)
-    text.add("  {published_name(stated)}: {one_line(marked)}\n")
-  }
-
-  var listed = List<Size>()
-  if compared.has_doubtful_references(at) {
-    listed = before.targets()
-    for target in listed { text.add("  the draft refers to {fate(compared, target)}\n") }
-
-    for difference in compared.disagreements(at) {
-      subject = if difference.ours == at {
-        "it"
-      } else {
-        compared.draft.results[difference.ours].name.title()
-      }
-
-      other = compared.draft.results[difference.theirs].name.title()
-      symbols = difference.renames.map(rename => "{rename.name} as {rename.new_name}").join(", ")
-      text.add("  unlike {other}, {subject} has {symbols}\n")
-    }
-  }
-
-  if compared.outcomes[at] is :unclear(_) | :removed { return text }
-  for row in compared.under[at] {
-    if compared.lifted.has(row) { continue }
-    match row {
-      :drafted(other) => if not listed.has(other) { text.add("  under {fate(compared, other)}\n") }
-      :added(place) =>
-        text.add("  under {published_name(compared.published.results[place])}: new\n")
-    }
-  }
-
-  text
 }

@@ -1,7 +1,8 @@
 // Writes the part of the report that's about the thesis, with one entry for each citation.
 import ./citations { Citation }
 import ./comparison { Comparison }
-import ./numbering { heading, one_line }
+import ./fates { fate }
+import ./layout { heading, one_line }
 import ./ranges
 import ./review { Chapter, Item }
 import ./verdicts { Verdict }
@@ -41,7 +42,7 @@ spec fn has_placed(places: [Place], chapters: [Chapter], until: (Int, Int, Int))
 }
 
 // Lays out the report.
-fn layout(chapters: [Chapter]) -> List<Place> {
+fn places_of(chapters: [Chapter]) -> List<Place> {
   claim every at, chapter in chapters {
     every index in 0..chapter.items.size {
       result.count(place => is_citation(place, at, index)) == 1
@@ -67,10 +68,10 @@ fn layout(chapters: [Chapter]) -> List<Place> {
 pub fn of_citations(chapters: [Chapter], compared: Comparison, key: Str) -> Text {
   // It's what each place prints, and nothing else.
   claim result.bytes
-    == layout(chapters).flat_map(place => printed_at(place, chapters, compared, key).bytes)
+    == places_of(chapters).flat_map(place => printed_at(place, chapters, compared, key).bytes)
 
   var text = ""
-  for place in layout(chapters) { text.add(printed_at(place, chapters, compared, key)) }
+  for place in places_of(chapters) { text.add(printed_at(place, chapters, compared, key)) }
   text
 }
 
@@ -97,11 +98,11 @@ fn entry(chapter: Chapter, item: Item, compared: Comparison, key: Str) -> Text {
   }
 
   claim every name in item.citation.results() {
-    if compared.draft.find(name) is some(at) { result.contains(numbering.fate(compared, at)) }
+    if compared.draft.find(name) is some(at) { result.contains(fate(compared, at)) }
   }
 
   claim every at in ranges.taken_in(item.citation.hints, compared.draft) {
-    if at < compared.draft.results.size { result.contains(numbering.fate(compared, at)) }
+    if at < compared.draft.results.size { result.contains(fate(compared, at)) }
   }
 
   citation = item.citation
@@ -112,7 +113,7 @@ fn entry(chapter: Chapter, item: Item, compared: Comparison, key: Str) -> Text {
     text.add("  left as it is, since {obstacle.message}\n")
   }
 
-  text + fates(citation, compared)
+  text + all_fates(citation, compared)
 }
 
 fn first_line(chapter: Chapter, citation: Citation) -> Text {
@@ -125,13 +126,13 @@ fn update_line(chapter: Chapter, item: Item, key: Str) -> Text {
 }
 
 // Says what became of each cited result.
-fn fates(citation: Citation, compared: Comparison) -> Text {
+fn all_fates(citation: Citation, compared: Comparison) -> Text {
   claim every name in citation.results() {
-    if compared.draft.find(name) is some(at) { result.contains(numbering.fate(compared, at)) }
+    if compared.draft.find(name) is some(at) { result.contains(fate(compared, at)) }
   }
 
   claim every at in ranges.taken_in(citation.hints, compared.draft) {
-    if at < compared.draft.results.size { result.contains(numbering.fate(compared, at)) }
+    if at < compared.draft.results.size { result.contains(fate(compared, at)) }
   }
 
   var text = "", named = Set<Size>()
@@ -139,13 +140,13 @@ fn fates(citation: Citation, compared: Comparison) -> Text {
   results = citation.results()
   for done, name in results {
     invariant every each in results[..done] {
-      if compared.draft.find(each) is some(at) { text.contains(numbering.fate(compared, at)) }
+      if compared.draft.find(each) is some(at) { text.contains(fate(compared, at)) }
     }
 
-    invariant every at in named { text.contains(numbering.fate(compared, at)) }
+    invariant every at in named { text.contains(fate(compared, at)) }
 
     if compared.draft.find(name) is some(at) {
-      text.add("  {numbering.fate(compared, at)}\n")
+      text.add("  {fate(compared, at)}\n")
       named.add(at)
     } else {
       text.add("  {name.title()}: NOT MARKED in the draft\n")
@@ -166,7 +167,7 @@ fn other_fates(
 ) -> Text {
   claim every at in ranges.taken_in(citation.hints, compared.draft) {
     if at < compared.draft.results.size and not named.has(at) {
-      result.contains(numbering.fate(compared, at))
+      result.contains(fate(compared, at))
     }
   }
 
@@ -175,13 +176,13 @@ fn other_fates(
   var text = ""
   for at, other in compared.draft.results {
     invariant every done in 0..at {
-      if ranged.has(done) and not named.has(done) { text.contains(numbering.fate(compared, done)) }
+      if ranged.has(done) and not named.has(done) { text.contains(fate(compared, done)) }
     }
 
     if ranged.has(at) and not named.has(at) {
-      text.add("  {numbering.fate(compared, at)}\n")
+      text.add("  {fate(compared, at)}\n")
     } else if numbers.has(other.name.number) or (candidates.has(at) and not named.has(at)) {
-      text.add("  if it means {numbering.fate(compared, at)}\n")
+      text.add("  if it means {fate(compared, at)}\n")
     }
   }
 

@@ -1,3 +1,4 @@
+import ./fates { status }
 import ./helpers { compare_texts }
 import ./planned { Plan, chain_from, changed_over, versions }
 
@@ -7,26 +8,7 @@ test "what isn't marked is named as not compared" {
     `## Lemma 2 If (2.4) holds, $y>0 \tag{2.5}$, and (2.5) is sharp.`,
   )
   expect fate(both, 0) == "Lemma 1 → Lemma 2: unchanged, with x as y; not compared: (1.4)"
-  expect changed_statements(both).ends_with("None.\n")
-}
-
-test "a change of standing is spelled out" {
-  both = compare_texts("## Theorem 1 Tori are affine.", "## Conjecture 2 Tori are affine.")
-  expect fate(both, 0) == "Theorem 1 → Conjecture 2: ALTERED, THEOREM BECAME CONJECTURE"
-}
-
-test "all of a standing assumption is an assumption" {
-  both =
-    compare_texts("## Setup 1 The base field is perfect.", "## Setup 1 The base field is finite.")
-  expect fate(both, 0) == "Setup 1 → Setup 1: ALTERED, ASSUMPTIONS CHANGED"
-}
-
-test "a tie lists its candidates" {
-  both = compare_texts(
-    "## Lemma 1 Tori are affine.",
-    "## Lemma 1 Tori are affine.\n## Lemma 2 Tori are affine.",
-  )
-  expect fate(both, 0) == "Lemma 1 → Lemma 1 or Lemma 2: UNCLEAR, no pair stands out"
+  expect section(both).ends_with("None.\n")
 }
 
 test "each unchanged result that disagrees gets a line, in the draft's order" {
@@ -37,7 +19,7 @@ test "each unchanged result that disagrees gets a line, in the draft's order" {
     ## Lemma 4 With Lemmas 3 and 2, we have $Y + n < X + f + Y$.
     `
   after = before.replace("Y + n < X + f + Y", "Z + m < Y + g + Z")
-  expect changed_statements(compare_texts(before, after.replace("smooth", "reduced"))).ends_with(
+  expect section(compare_texts(before, after.replace("smooth", "reduced"))).ends_with(
     "  the draft refers to Lemma 2 → Lemma 2: unchanged\n"
       + "  unlike Setup 1, it has X as Y, f as g\n"
       + "  unlike Lemma 2, it has Y as Z, X as Y\n"
@@ -93,15 +75,6 @@ test "a revised result is warned of its references exactly if they aren't what t
   expect details(both, 0).contains("the draft refers to Lemma 8") == (is_in_doubt and used_tori)
 }
 
-test "an assumption in unusual words isn't passed over" {
-  (before, after) = each(("", " in dimension three"), (" in case $p > 3$", " in case $p > 5$"))
-  both = compare_texts(
-    "## Theorem 1 The pair has a minimal model{before}.",
-    "## Theorem 1 The pair has a minimal model{after}.",
-  )
-  expect status(both, 0) == "ALTERED, check its assumptions"
-}
-
 test "a converse isn't just a change of kind" {
   setup = "## Setup 1 Let $X$ be a finite cover of $Y$."
   both = compare_texts(
@@ -138,21 +111,6 @@ test "whatever is added or dropped, a changed result has just one word about its
       expect status(both, at).lower_ascii().count("assumptions") == 1
     }
   }
-}
-
-test "a result's number in parentheses is followed, and the report says so" {
-  before = `
-    ## Setup 1.1 Let $X$ be (1.1.1) a smooth and (1.1.2) a projective surface.
-    ## Lemma 1.2 With notation as in (1.1), the fibres are connected.
-    ## Lemma 1.3 Under (1.1.2), flips terminate.
-    `
-  renumbered = before.replace("1.1", "2.1")
-  expect status(compare_texts(before, renumbered), 1) == "unchanged; (1.1) taken to mean Setup 1.1"
-  expect compare_texts(before, renumbered).outcomes == [:unchanged(0), :unchanged(1), :unchanged(2)]
-  expect compare_texts(before, renumbered.replace("smooth", "normal")).outcomes
-    == [:altered(0), :undermined(1), :undermined(2)]
-  expect compare_texts(before, renumbered.replace("Under (2.1.2)", "Under (2.1.1)")).outcomes
-    == [:unchanged(0), :unchanged(1), :undermined(2)]
 }
 
 test "two assumptions that disagree with each other get a line" {
@@ -275,7 +233,7 @@ test "each new standing assumption is shown in order, even if it reaches nothing
   lemma = "## Lemma 1 Tori are affine."
   added =
     "## Setup 3 \\label\{s} Flips\n  end.\n## Remark 4 Conics split.\n## Hypothesis 2 {noetherian}"
-  expect changed_statements(compare_texts(lemma, "{lemma}\n{added}"))
+  expect section(compare_texts(lemma, "{lemma}\n{added}"))
     == heading("Changed statements")
       + "published Setup 3: new\n  published Setup 3: Flips end.\n\n"
       + "published Hypothesis 2: new\n  published Hypothesis 2: {noetherian}\n"
