@@ -23,7 +23,21 @@ pub data Referents {
 type Place { target: Size, part: Size? = none }
 
 // The tokens from `start` up to `end` refer to this place.
-type Pointer { start: Size, end: Size, place: Place, is_named: Bool, ends_range: Bool = false }
+type Pointer {
+  start: Size,
+  end: Size,
+  place: Place,
+  is_named: Bool,  // It names the result as a whole, so a range from it keeps to that kind.
+  ends_range: Bool = false,
+  guessed_from: Text? = none,  // What's written, if it's only taken to mean the place.
+}
+
+// The statement whose references are being followed, which is that of the result at `at`.
+type Source { at: Size, text: Str, statement: [Token], numerals: Map<Size, Numeral> }
+
+// A name such as "Lemma 2", `\ref{a}` or "(H1)", from one token up to another, and all that it may
+// mean.
+type NameUse { start: Size, end: Size, name: Text, places: List<Place> }
 
 // All the ways to refer to a paper's results.
 pub type Index {
@@ -133,45 +147,70 @@ pub fn Index.named_in(self, text: [Token]) -> List<Size> {
   @with_ranges(text, pointers).map(reference => reference.target)
 }
 
-// Follows the references in the statement of the result at `at`.
+// Follows the references in the statement of the result at `at`. Each is a name, a loose number or
+// a command.
 pub fn Index.referents(self, at: Size, text: Str, statement: [Token]) -> Referents {
-  numerals_at = numerals_by_token(text, statement)
-  var pointers = List<Pointer>(), guesses = List<Guess>(), unmarked = Set<Text>()
-  var done: Size = 0  // The end of the last name such as `$(1.4)$`, whose number isn't read again.
-  for start, token in statement {
-    numeral = numerals_at.get(start)
-    ends_range = numeral?.ends_range else false
-    if @names_at(text, statement, start) is some((found, end)) {
-      for name in found {
-        var places = @places(name, at)
-        if places.is_empty() { places = @places_of_label(text, statement, start, at) }
-        if places.is_empty() and token.role == :reference { unmarked.add(name) }
-        if not places.is_empty() or is_equation_number(name) { done = end }
-        for place in places {
-          pointers.push(Pointer { start, end, place, is_named: @has(name), ends_range })
-          if not (@has(name) or @parts.has(name)) {
-            guesses.push_unique(Guess { name, target: place.target })
-          }
-        }
-      }
-    } else if numeral is some(number) and token.role != :reference and start >= done {
-      for place in @places_of_numeral(number, text, statement, start) {
-        if place.target == at { continue }
-        is_named = number.kind == @kinds[place.target]
-        pointers.push(Pointer { start, end: start + 1, place, is_named, ends_range })
-        guesses.push_unique(Guess { name: number.span.of(text), target: place.target })
-      }
+  source = Source { at, text, statement, numerals: numerals_by_token(text, statement) }
+  used = @names_used(source)
+  var pointers = used.flat_map(each => @pointers_of_name(each, source))
+  for start in 0..statement.size {
+    if source.loose_numeral(start, used) is some(numeral) {
+      pointers.append(@pointers_of_numeral(numeral, start, source))
     } else {
-      for place in @places_of_command(text, token, at) {
-        pointers.push(Pointer { start, end: start + 1, place, is_named: true })
-      }
+      pointers.append(@pointers_of_command(start, source))
     }
   }
+
+  pointers.sort_by(pointer => pointer.start)
 
   // Its own equations are compared along with the rest of it.
   var marked = @with_ranges(statement, pointers)
   marked.retain(reference => reference.target != at or reference.part is none)
-  Referents { marked, guesses, unmarked: unmarked.keys() }
+  Referents { marked, guesses: guesses_in(pointers), unmarked: unmarked_names(used, statement) }
+}
+
+fn guesses_in(pointers: [Pointer]) -> List<Guess> {
+  var guesses = List<Guess>()
+  for pointer in pointers {
+    name = pointer.guessed_from else continue
+    guesses.push_unique(Guess { name, target: pointer.place.target })
+  }
+
+  guesses
+}
+
+// Parentheses that lead nowhere, as in "(2)", may hold anything, so they're left out.
+fn unmarked_names(used: [NameUse], statement: [Token]) -> List<Text> {
+  unmarked =
+    used.filter(each => each.places.is_empty() and statement[each.start].role == :reference)
+  Set.of(unmarked.map(each => each.name)).keys()
+}
+
+// Returns the names in a statement, in order. What isn't a title, a tag or a number may be a label.
+fn Index.names_used(self, source: Source) -> List<NameUse> {
+  var used = List<NameUse>()
+  for start in 0..source.statement.size {
+    (found, end) = @names_at(source.text, source.statement, start) else continue
+    for name in found {
+      var places = @places(name, source.at)
+      if places.is_empty() { places = @places_of_label(start, source) }
+      used.push(NameUse { start, end, name, places })
+    }
+  }
+
+  used
+}
+
+fn Index.pointers_of_name(self, used: NameUse, source: Source) -> List<Pointer> {
+  is_named = @has(used.name)
+  used.places.map(place => Pointer {
+    start: used.start,
+    end: used.end,
+    place,
+    is_named,
+    ends_range: source.numerals.get(used.start)?.ends_range else false,
+    guessed_from: if is_named or @parts.has(used.name) { none } else { used.name },
+  })
 }
 
 // Returns the names in a reference that begins at `at`, and where it ends.
@@ -206,16 +245,22 @@ fn Index.places(self, name: Str, at: Size) -> List<Place> {
   places.filter(place => place.target != at and name.has('.'))
 }
 
-// Returns where the label that opens at `start` stands, outside the statement at `at`.
-fn Index.places_of_label(
-  self,
-  text: Str,
-  statement: [Token],
-  start: Size,
-  at: Size,
-) -> List<Place> {
-  label = label_at(text, statement, start) else return []
-  (@labeled.get(label) else []).filter(place => place.target != at)
+// Returns where the label that opens at `start` stands in other statements.
+fn Index.places_of_label(self, start: Size, source: Source) -> List<Place> {
+  label = label_at(source.text, source.statement, start) else return []
+  (@labeled.get(label) else []).filter(place => place.target != source.at)
+}
+
+// Returns the numeral at a token, unless it was read as a name or a part of one, as in `$(1.4)$`.
+fn Source.loose_numeral(self, start: Size, used: [NameUse]) -> Numeral? {
+  numeral = try @numerals.get(start)
+  if @statement[start].role == :reference { return none }
+
+  latest = used[..used.partition_point(each => each.start < start)].last_where(each => {
+    not each.places.is_empty() or is_equation_number(each.name)
+  })
+
+  if latest is some(name) and start < name.end { none } else { numeral }
 }
 
 fn is_equation_number(name: Str) -> Bool {
@@ -235,28 +280,41 @@ fn numerals_by_token(text: Str, statement: [Token]) -> Map<Size, Numeral> {
   found
 }
 
+fn Index.pointers_of_numeral(self, numeral: Numeral, start: Size, source: Source) -> List<Pointer> {
+  @places_of_numeral(numeral, start, source)
+    .filter(place => place.target != source.at)
+    .map(place => Pointer {
+      start,
+      end: start + 1,
+      place,
+      is_named: numeral.kind == @kinds[place.target],
+      ends_range: numeral.ends_range,
+      guessed_from: numeral.span.of(source.text),
+    })
+}
+
 const before_other_numbers =
   word_set(`= < > + ^ _ \le \leq \ge \geq \approx \cdot \times \S section sections Sections`)
 
 // Returns what a number may mean in a form such as "theorem $2$" or "Situation 1.4". With no kind,
 // it needs a period, and mustn't look like a quantity, a section or the "[KM, 1.4]" of another
 // work.
-fn Index.places_of_numeral(
-  self,
-  numeral: Numeral,
-  text: Str,
-  statement: [Token],
-  at: Size,
-) -> List<Place> {
+fn Index.places_of_numeral(self, numeral: Numeral, start: Size, source: Source) -> List<Place> {
+  text = source.text
   number = numeral.span.of(text)
   if numeral.kind is some(kind) and @named.get(Name { kind, number }.title()) is some(target) {
     return [Place { target }]
   }
 
-  before = statement.get(at - 1)?.text else ""
+  before = source.statement.get(start - 1)?.text else ""
   is_foreign = names.has_at(text, names.skip_parts(text, numeral.span.end), "]")
   if not number.has('.') or before_other_numbers.has(before) or is_foreign { return [] }
   @numbered.get("({number})") else []
+}
+
+fn Index.pointers_of_command(self, start: Size, source: Source) -> List<Pointer> {
+  @places_of_command(source.text, source.statement[start], source.at)
+    .map(place => Pointer { start, end: start + 1, place, is_named: true })
 }
 
 // Returns what a command such as `\ref*{a}`, `\zcref[S]{a}`, `\crefrange{a}{c}` or an author's own
