@@ -68,7 +68,7 @@ pub fn Index.add(edit self, name: Name, titles: [Text], text: Str, statement: [T
     } else if plain_tag(statement, part) is some(tag) {
       @parts.get_or_insert(in_parentheses(tag), []).push(Place { target, part })
       if labels.spelled_by(tag) is some(label) {
-        @labeled.get_or_insert(label, []).push(Place { target, part })
+        @labeled.get_or_insert(label.name, []).push(Place { target, part })
       }
     } else if token.role == :reference
         and token.text.starts_with("({name.number}.")
@@ -131,7 +131,7 @@ fn until(text: [Token], closer: Str) -> [Token]? {
 }
 
 fn in_parentheses(text: [Token]) -> Text {
-  name = text.map(token => token.text).join("").replace(`\ast`, "*")
+  name = labels.typed(text)
   if name.starts_with("(") { name } else { "({name})" }
 }
 

@@ -8,8 +8,11 @@ const marks = word_set(
     + `\heartsuit \spadesuit \Gamma \Delta \Theta \Lambda \Xi \Pi \Sigma \Upsilon \Phi \Psi \Omega`
 )
 
+// Returns some tokens as they're typed. `\ast` prints as a `*` does, in a label or in any tag.
+pub fn typed(text: [Token]) -> Text { text.map(token => token.text).join("").replace(`\ast`, "*") }
+
 table usual_spelling(sign: Str) -> Str {
-  `\ast` or "∗"            => "*"
+  "∗"                      => "*"
   `\bigstar` or "⋆" or "★" => `\star`
   `\dag` or "†"            => `\dagger`
   `\ddag` or "‡"           => `\ddagger`
@@ -19,31 +22,44 @@ table usual_spelling(sign: Str) -> Str {
 // What may follow a label's letters, as in "(H_1')".
 const suffixes = ascii_set("0123456789_'")
 
-// Returns the label that some tokens spell, in one form however they're set.
-pub fn spelled_by(inside: [Token]) -> Text? {
-  parts = inside.map(token => Text(usual_spelling(without_font(token.text))))
-  stem = parts.filter(part => not part.trim_chars(suffixes).is_empty())
-  is_label = not stem.is_empty()
-    and stem.all(part => marks.has(part) or part.bytes.all(byte => byte is 'A'..='Z'))
-    and parts.join("").starts_with(stem.join(""))
-  if is_label { parts.join("") } else { none }
+pub data Label {
+  name: Text,             // It has one form however the label is set.
+  may_be_variable: Bool,  // As the P of `$\dim (P)$` is.
 }
+
+// Returns the label that some tokens spell.
+pub fn spelled_by(inside: [Token]) -> Label? {
+  parts = inside.map(token => Text(usual_spelling(without_font(token))))
+  letters = parts.filter(part => not part.trim_chars(suffixes).is_empty())
+  name = parts.join("")
+  stem = letters.join("")
+  if stem.is_empty()
+      or not letters.all(part => marks.has(part) or is_capitals(part))
+      or not name.starts_with(stem) {
+    return none
+  }
+
+  // No variable is written as a plain "(*)", "(H1)" or `(\text{A})`.
+  is_usual_mark = stem is "*" | "**" | `\dagger`
+  is_item = stem.size <= 2
+    and is_capitals(stem)
+    and (inside[0].role == :word or name.bytes.any(byte => byte.is_digit()))
+  Label { name, may_be_variable: typed(inside) != name or not (is_usual_mark or is_item) }
+}
+
+fn is_capitals(text: Str) -> Bool { text.bytes.all(byte => byte is 'A'..='Z') }
 
 // Returns Q for `\textbf{Q}`, and nothing for a font's own command or a brace.
-fn without_font(text: Str) -> Str {
-  (command, letter) = text.cut('{')
-  if command is "" | `}` or tokens.is_font(command) {
-    (letter else "").trim_suffix(`}`)
-  } else {
-    text
-  }
+fn without_font(token: Token) -> Text {
+  if tokens.is_font(token.text) { return "" }
+  command = token.text.cut('{').0
+  if command is "" | `}` or tokens.is_font(command) { token.bare_text() } else { typed([token]) }
 }
 
-// Returns the label in the parentheses that run from `start` up to `end`, if it is one.
+// Returns the name of the label in the parentheses that run from `start` up to `end`, if it is one.
 pub fn between(statement: [Token], start: Size, end: Size) -> Text? {
-  inside = statement[start + 1..end - 1]
-  label = try spelled_by(inside)
-  if stands_apart(statement, start, end) or is_no_variable(inside) { label } else { none }
+  label = try spelled_by(statement[start + 1..end - 1])
+  if label.may_be_variable and not stands_apart(statement, start, end) { none } else { label.name }
 }
 
 // These may stand beside a label in its formula, as in `$(A) \Rightarrow (B).$`.
@@ -61,14 +77,4 @@ fn stands_apart(statement: [Token], start: Size, end: Size) -> Bool {
     and not (after is some(right)
       and right.formula == formula
       and not between_labels.has(right.text))
-}
-
-// A plain "(*)", "(H1)" or `(\text{A})` is a label even if it's typed beside its equation.
-fn is_no_variable(inside: [Token]) -> Bool {
-  name = inside.map(token => token.text).join("").replace(`\ast`, "*")
-  stem = name.trim_end_chars(suffixes)
-  if stem is "*" | "**" | `\dagger` { return true }
-  stem.size <= 2
-    and stem.bytes.all(byte => byte is 'A'..='Z')
-    and (inside[0].role == :word or name.bytes.any(byte => byte.is_digit()))
 }

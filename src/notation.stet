@@ -60,7 +60,7 @@ fn is_standard(text: Str, found: [Token], index: Size) -> Bool {
   }
 
   if found[..index] is [.., base, mark]
-      and standard_subscripts.has("{without_font(base.text)}{mark.text}{symbol.text}") {
+      and standard_subscripts.has("{base.bare_text()}{mark.text}{symbol.text}") {
     return true
   }
 
@@ -131,7 +131,7 @@ fn letters_of_bare_names(found: [Token]) -> Set<Text> {
     var spelled = ""
     for index, token in found[start..].first_items(4) {
       if token.role != :symbol { break }
-      spelled.add(without_font(token.text))
+      spelled.add(token.bare_text())
       if bare_names.has(spelled) {
         for letter in found[start..start + index + 1] { letters.add(letter.text) }
       }
@@ -184,6 +184,3 @@ fn letter_runs(found: [Token]) -> List<Run> {
 
   runs
 }
-
-// Returns E for the \mathcal{E} of \mathcal{E}xt.
-fn without_font(symbol: Str) -> Str { (symbol.cut('{').1 else symbol).trim_suffix(`}`) }

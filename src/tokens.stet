@@ -15,6 +15,9 @@ pub data Token {
   formula: Size? = none,  // The offset of the formula that it's in, unless it's in text there.
 }
 
+// Returns its text without any command or braces, as in the E of `\mathcal{E}`.
+pub fn Token.bare_text(self) -> Str { (@text.cut('{').1 else @text).trim_suffix(`}`) }
+
 // A formula or a brace that is opened at `offset` and never closed.
 pub data Unclosed { offset: Size }
 
