@@ -2,6 +2,7 @@
 import ./labels
 import ./names { Kind, Name }
 import ./numerals { Numeral }
+import ./range_words { RangeWord }
 import ./tokens { Token, word_set }
 
 // `token` is where the reference stands in its text, and `target` is a position in the paper. A
@@ -384,4 +385,6 @@ fn Index.with_ranges(self, text: [Token], pointers: [Pointer]) -> List<Reference
   found
 }
 
-fn is_dash(token: Token) -> Bool { token.text is "-" | "–" | "—" | "to" | "through" }
+fn is_dash(token: Token) -> Bool {
+  RangeWord.all.any(word => word.between_references and word.text == token.text)
+}

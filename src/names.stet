@@ -1,4 +1,5 @@
 // The names of results, such as "Theorem 2.3", and how running text refers to them.
+import ./range_words { RangeWord }
 
 // Kinds of one family make the same sort of assertion, so a lemma may become a proposition with no
 // harm to those who cite it. A theorem that becomes a conjecture has changed.
@@ -170,17 +171,20 @@ pub fn part_at(text: Str, at: Size) -> Text {
 
 const part_digits = ascii_set("ivx0123456789")
 
-// What can stand between two numbers of a list. The longer of two that begin alike comes first.
-table Joint | text: Str | is_last: Bool | is_range: Bool {
-  comma_and | ", and"   | true          | false
-  comma     | ","       | false         | false
-  word_and  | "and"     | true          | false
-  word_or   | "or"      | true          | false
-  ampersand | `\&`      | true          | false
-  word_to   | "to"      | true          | true
-  dashes    | "--"      | true          | true
-  dash      | "-"       | true          | true
-  en_dash   | "–"       | true          | true
+// What can stand between two numbers of a mention.
+type Joint { text: Text, is_last: Bool = true, is_range: Bool = false }
+
+const joints: List<Joint> = all_joints()
+
+// The longer of two that begin alike comes first.
+fn all_joints() -> List<Joint> {
+  var found: List<Joint> = [Joint { text: ", and" }, Joint { text: ",", is_last: false }]
+  for text in ["and", "or", `\&`] { found.push(Joint { text }) }
+  for word in RangeWord.all {
+    if word.in_mentions { found.push(Joint { text: word.text, is_range: true }) }
+  }
+
+  found
 }
 
 // Reads the word for a kind that begins at `at`.
@@ -202,7 +206,7 @@ pub fn mention_at(text: Str, at: Size) -> Mention? {
   var spans: List<Span> = [first], end = skip_parts(text, first.end), is_range = false
   while spelling.is_plural {
     joint_start = skip_spaces(text, end)
-    joint = Joint.all.first_where(each => has_at(text, joint_start, each.text)) else break
+    joint = joints.first_where(each => has_at(text, joint_start, each.text)) else break
     next_start = skip_spaces(text, joint_start + joint.text.size)
     next = Span { start: next_start, end: number_end(text, next_start) else break }
     if next.of(text).has('.') != first.of(text).has('.') { break }

@@ -1,6 +1,7 @@
 // Finds every number in a text that may be a result's. A mention has to be exact, since its numbers
 // may be rewritten. These are only used to warn, so in doubt they're kept.
 import ./names { Kind, Span }
+import ./range_words { RangeWord }
 import ./tokens { word_set }
 
 // `kind` is the one that its list begins with, as in "theorem~$2$ or 3".
@@ -10,7 +11,7 @@ pub data Numeral { span: Span, kind: Kind?, continues_list: Bool, ends_range: Bo
 type Stage = empty | number | joint | dash | dots
 
 const joints = word_set(`, & \& and or also resp`)
-const dashes = word_set(`- ‐ ‑ ‒ – — − \textendash \textemdash to through thru until`)
+const dashes: Set<Text> = Set.of(RangeWord.all.map(word => Text(word.text)))
 const ellipses = word_set(`... … \dots \ldots \cdots \dotsc \textellipsis`)
 
 // These set a number off or change its font, and so does any other command. "Up to" reads as "to".
