@@ -63,13 +63,18 @@ spec fn reads_as(acceptance: Acceptance, compared: Comparison, row: Row) -> Bool
     }
 }
 
-spec fn has_whole_entry(pasted: [Acceptance], compared: Comparison, row: Row) -> Bool {
+spec fn is_read_whole(pasted: [Acceptance], compared: Comparison, row: Row) -> Bool {
   any acceptance in pasted {
     acceptance.left.part.is_empty() and reads_as(acceptance, compared, row)
   }
 }
 
-// Every row behind this one is unchanged on its own, or was read whole as it is now.
+// The row is unchanged on its own, or was read whole as it is now.
+spec fn is_cleared(pasted: [Acceptance], compared: Comparison, row: Row) -> Bool {
+  (row is :drafted(at) and compared.on_their_own.get(at) is some(:unchanged(_)))
+    or is_read_whole(pasted, compared, row)
+}
+
 spec fn has_read_behind(
   pasted: [Acceptance],
   compared: Comparison,
@@ -77,10 +82,7 @@ spec fn has_read_behind(
   row: Row,
 ) -> Bool {
   every other: Row {
-    if links.is_behind(row, other) {
-      (other is :drafted(at) and compared.on_their_own.get(at) is some(:unchanged(_)))
-        or has_whole_entry(pasted, compared, other)
-    }
+    if links.is_behind(row, other) { is_cleared(pasted, compared, other) }
   }
 }
 
@@ -104,7 +106,7 @@ pub fn settle(take compared: Comparison, pasted: [Acceptance]) -> Settlement {
   }
 
   claim every row in result.compared.lifted {
-    has_whole_entry(pasted, old compared, row)
+    is_read_whole(pasted, old compared, row)
       and has_read_behind(pasted, old compared, dependencies.of(old compared), row)
   }
 
@@ -115,7 +117,7 @@ pub fn settle(take compared: Comparison, pasted: [Acceptance]) -> Settlement {
   var lifted = Set<Row>()
   for at, acceptance in pasted {
     invariant every row in lifted {
-      has_whole_entry(pasted, compared, row)
+      is_read_whole(pasted, compared, row)
         and has_read_behind(pasted, compared, dependencies.of(compared), row)
     }
 
@@ -148,36 +150,63 @@ fn states_of(pasted: [Acceptance], rows: [Row?], compared: Comparison) -> List<S
 
   var read = Set<Row>()
   for at, acceptance in pasted {
-    invariant every row in read { has_whole_entry(pasted, compared, row) }
+    invariant every row in read { is_read_whole(pasted, compared, row) }
 
     if rows[at] is some(row) and acceptance.left.part.is_empty() { read.add(row) }
   }
 
-  // An acceptance waits for each changed row behind its own that wasn't read whole.
-  unread = changed_rows(compared).filter(row => not read.has(row))
+  unread = unread_rows(compared, read)
   links = dependencies.of(compared)
-  List.filled_by(rows.size, at => {
-    row = rows[at] else return State.lapsed
-    awaited = links.behind(row, unread)
-    if awaited.is_empty() { :accepted } else { :waits(awaited) }
-  })
-}
-
-// Returns the draft's rows that aren't unchanged on their own, and then one for each published
-// result. Of those, only a new standing assumption is ever behind another row.
-fn changed_rows(compared: Comparison) -> List<Row> {
-  claim every at, outcome in compared.on_their_own {
-    outcome is :unchanged(_) or result.has(:drafted(at))
+  prove every at in 0..links.drafted.size {
+    unread.has(:drafted(at)) or is_cleared(pasted, compared, :drafted(at))
   }
 
-  claim every place in 0..compared.published.results.size { result.has(:added(place)) }
+  prove every place in 0..links.published_count {
+    unread.has(:added(place)) or is_cleared(pasted, compared, :added(place))
+  }
+
+  prove every row: Row {
+    every other: Row {
+      if links.is_behind(row, other) { unread.has(other) or is_cleared(pasted, compared, other) }
+    }
+  } by {
+    cases other
+  }
+
+  List.filled_by(rows.size, at => state_of(rows[at], links, unread))
+}
+
+// An acceptance waits for each unread row that's behind its own.
+fn state_of(current: Row?, links: Dependencies, unread: [Row]) -> State {
+  claim if result is :accepted {
+    current is some(row) and every other in unread { not links.is_behind(row, other) }
+  }
+
+  row = current else return :lapsed
+  awaited = links.behind(row, unread)
+  if awaited.is_empty() { :accepted } else { :waits(awaited) }
+}
+
+// Leaves out what was read whole, and the draft's results that are unchanged on their own. Every
+// published result gets a row, though only a new standing assumption is ever behind another.
+fn unread_rows(compared: Comparison, read: Set<Row>) -> List<Row> {
+  claim every at, outcome in compared.on_their_own {
+    outcome is :unchanged(_) or read.has(:drafted(at)) or result.has(:drafted(at))
+  }
+
+  claim every place in 0..compared.published.results.size {
+    read.has(:added(place)) or result.has(:added(place))
+  }
 
   var rows = List<Row>()
   for at, outcome in compared.on_their_own {
-    if outcome is not :unchanged(_) { rows.push(:drafted(at)) }
+    if outcome is not :unchanged(_) and not read.has(:drafted(at)) { rows.push(:drafted(at)) }
   }
 
-  for place in 0..compared.published.results.size { rows.push(:added(place)) }
+  for place in 0..compared.published.results.size {
+    if not read.has(:added(place)) { rows.push(:added(place)) }
+  }
+
   rows
 }
 

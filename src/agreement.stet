@@ -73,7 +73,56 @@ pub fn Agreement.holds_for(self, at: Size) -> Bool {
   @conflicts[at].is_empty() and @clashes[at].is_empty()
 }
 
+// The two results' renamings agree, if both are unchanged.
+spec fn agree_if_unchanged(
+  draft: Paper,
+  published: Paper,
+  outcomes: [Outcome],
+  first: Int,
+  second: Int,
+) -> Bool {
+  if not is_sound(draft.results, published.results, outcomes) { return false }
+  some(:unchanged(first_partner)) = outcomes.get(first) else return true
+  some(:unchanged(second_partner)) = outcomes.get(second) else return true
+  sameness.renamings_agree(
+    draft.results[first].statement,
+    published.results[first_partner].statement,
+    draft.results[second].statement,
+    published.results[second_partner].statement,
+  )
+}
+
+// So it is for the result at `at` and each one behind it, and for the standing assumptions there.
+pub spec fn agrees_behind(
+  draft: Paper,
+  published: Paper,
+  outcomes: [Outcome],
+  references: [List<Size>],
+  at: Int,
+) -> Bool {
+  every first, ours in draft.results {
+    if any steps: Int { leads_to(references, at, first, steps) } {
+      agree_if_unchanged(draft, published, outcomes, at, first)
+        and every second, theirs in draft.results {
+          if is_standing(ours)
+              and is_standing(theirs)
+              and any steps: Int { leads_to(references, at, second, steps) } {
+            agree_if_unchanged(draft, published, outcomes, first, second)
+          }
+        }
+    }
+  }
+}
+
 pub fn check(draft: Paper, published: Paper, outcomes: [Outcome]) -> Agreement {
+  proved require is_sound(draft.results, published.results, outcomes)
+  claim result.conflicts.size == outcomes.size and result.clashes.size == outcomes.size
+  claim every at in 0..outcomes.size {
+    if result.holds_for(at) {
+      agrees_behind(draft, published, outcomes, draft.references(), at)
+    }
+  }
+
   renamings = List.filled_by(outcomes.size, at => {
     renaming_of(draft.results[at], published.results, outcomes[at])
   })

@@ -174,7 +174,7 @@ fn Citation.read(edit self, text: Str, command: Command) {
   var rest = ""  // What the notes hold besides mentions.
   for note in command.notes {
     var at = note.start
-    for mention in names.mentions_in(text[..note.end], note.start) {
+    for mention in names.mentions_in(text, note) {
       rest.add("{text[at..mention.word.start]} ")
       at = mention.end
       @mentions.push(mention)
@@ -273,7 +273,7 @@ fn Citation.read_surroundings(edit self, text: Str) {
     Span { start: @command.start - before.size, end: @command.start },
     Span { start: @command.end, end: @command.end + after.size },
   ] {
-    for mention in names.mentions_in(text[..side.end], side.start) { @mentions.push(mention) }
+    @mentions.append(names.mentions_in(text, side))
     for list in numerals.lists(text[..side.end], side.start) {
       is_joined = @is_joined_to(text, list)
       @add_hints(text, list.filter(numeral => is_joined or numeral.kind is not none))

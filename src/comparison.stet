@@ -75,14 +75,22 @@ pub fn compare(take draft: Paper, take published: Paper) -> Comparison {
   symbols = agreement.check(draft, published, outcomes)
   is_agreed = List.filled_by(outcomes.size, at => symbols.holds_for(at))
   spec references = draft.references()
+  spec confirmed = outcomes
   undermine(draft, published, is_agreed, edit outcomes)
-  proof unchanged_throughout(references, outcomes)
-  prove holds_up(draft, published, outcomes, references)
+  proof comes_to_hold_up(draft, published, confirmed, outcomes, references)
 
   on_their_own = outcomes
   under = standing.under(draft.results, published.results, on_their_own)
   overrule(draft, published, under.map(rows => rows.is_empty()), edit outcomes)
   proof still_holds_up(draft, published, on_their_own, outcomes, references)
+  proof standing.settings_are_kept(
+    under,
+    draft.results,
+    published.results,
+    on_their_own,
+    outcomes,
+    Set(),
+  )
   Comparison { draft, published, agreement: symbols, outcomes, under, on_their_own }
 }
 
@@ -125,6 +133,27 @@ pub proof fn numbers_never_pair(
 
   // And so it is for the published paper.
   content.ignores_numbers(published, other_published)
+}
+
+// The rules hold once all that disagrees is held back, along with what refers to it.
+proof fn comes_to_hold_up(
+  draft: Paper,
+  published: Paper,
+  before: [Outcome],
+  after: [Outcome],
+  references: [List<Size>],
+) {
+  require references == draft.references(), is_sound(draft.results, published.results, before)
+  require references_follow(draft.results, published.results, after)
+  require every at, outcome in after {
+    if outcome is :unchanged(_) {
+      outcome == before[at] and agreement.agrees_behind(draft, published, before, references, at)
+    }
+  }
+
+  claim holds_up(draft, published, after, references)
+
+  unchanged_throughout(references, after)
 }
 
 // Holding more results back does no harm, so long as what refers to them is held back too.

@@ -195,11 +195,15 @@ pub fn kind_word_at(text: Str, at: Size) -> (Spelling, Span)? {
   (spelling, Span { start: at, end: if has_period { end + 1 } else { end } })
 }
 
-// Reads the mention that begins at `at`. Only a plural takes a list, and all of its numbers have
-// to look alike, so that the 3 in "by Lemma 2.1, 3 divides n" isn't taken for a reference.
-pub fn mention_at(text: Str, at: Size) -> Mention? {
-  claim if result is some(mention) { mention.is_as_written(text) }
+// Reads the mention that begins at `at`.
+pub fn mention_at(text: Str, at: Size) -> Mention? { mention_before(text, at, text.size) }
 
+// Its numbers end by `limit`. Only a plural takes a list, and all of its numbers have to look
+// alike, so that the 3 in "by Lemma 2.1, 3 divides n" isn't taken for a reference.
+fn mention_before(whole: Str, at: Size, limit: Size) -> Mention? {
+  claim if result is some(mention) { mention.is_as_written(whole) }
+
+  text = whole[..limit]
   (spelling, word) = try kind_word_at(text, at)
   start = skip_spaces(text, word.end)
   first = Span { start, end: try number_end(text, start) }
@@ -218,8 +222,8 @@ pub fn mention_at(text: Str, at: Size) -> Mention? {
   }
 
   numbers = spans.map(span => {
-    name = Name { kind: spelling.kind, number: span.of(text) }
-    Number { span, locator: Locator { name, part: part_at(text, span.end) } }
+    name = Name { kind: spelling.kind, number: span.of(whole) }
+    Number { span, locator: Locator { name, part: part_at(whole, span.end) } }
   })
 
   range: Range? = if is_range and numbers is [.., from, to] {
@@ -231,20 +235,21 @@ pub fn mention_at(text: Str, at: Size) -> Mention? {
   Mention { spelling, word, numbers, range, end }
 }
 
-// Finds every mention in a text that begins at `from` or later, in order.
-pub fn mentions_in(text: Str, from: Size = 0) -> List<Mention> {
-  claim every mention in result { mention.is_as_written(text) }
+// Finds every mention in a part of a text, in order.
+pub fn mentions_in(whole: Str, part: Span) -> List<Mention> {
+  claim every mention in result { mention.is_as_written(whole) }
 
-  var found = List<Mention>(), at = from
+  text = whole[..part.end]
+  var found = List<Mention>(), at = part.start
   while at < text.size {
     if has_at(text, at, `\\`) {
       at += 2
-    } else if text[at] == '\\' and mention_at(text, at + 1) is some(mention) {
+    } else if text[at] == '\\' and mention_before(whole, at + 1, part.end) is some(mention) {
       found.push(Mention { ..mention, word: Span { start: at, end: mention.word.end } })
       at = mention.end
     } else if not text[at].is_letter() {
       at += 1
-    } else if mention_at(text, at) is some(mention) {
+    } else if mention_before(whole, at, part.end) is some(mention) {
       at = mention.end
       found.push(mention)
     } else {

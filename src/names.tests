@@ -1,5 +1,5 @@
 fn titles(text: Str) -> Text {
-  mentions_in(text)
+  mentions_in(text, Span { start: 0, end: text.size })
     .flat_map(mention => mention.numbers)
     .map(number => number.locator.name.title())
     .join("; ")

@@ -1,6 +1,6 @@
 // Finds the changed conventions, assumptions, hypotheses and setups that each result is under. The
 // outcomes here are what the results would be without this rule.
-import ./outcomes { Outcome, Row, is_unchanged }
+import ./outcomes { Outcome, Row, is_sound, is_unchanged }
 import ./paper { Result }
 
 // The statement at `from` is in force for the one at `to`, whether or not that refers to it.
@@ -88,6 +88,29 @@ pub spec fn misses_none(
 ) -> Bool {
   found.size == outcomes.size
     and every at, changed in found { lists_all(changed, draft, published, outcomes, at) }
+}
+
+// A result keeps its setting if all that it's under was lifted, whatever else is held back.
+pub proof fn settings_are_kept(
+  found: [List<Row>],
+  draft: [Result],
+  published: [Result],
+  before: [Outcome],
+  after: [Outcome],
+  lifted: Set<Row>,
+) {
+  require is_sound(draft, published, before), misses_none(found, draft, published, before)
+  require after.size == before.size and every at, outcome in after {
+    outcome == before[at]
+      or (outcome is :undermined(partner) | :overruled(partner)
+        and before[at] == :unchanged(partner))
+  }
+
+  claim every at, outcome in after {
+    if outcome is :unchanged(partner) and every row in found[at] { lifted.has(row) } {
+      keeps_its_setting(draft, published, after, lifted, at, partner)
+    }
+  }
 }
 
 // Returns what each of the draft's results is under: the draft's in order, and then the new ones.
