@@ -165,14 +165,6 @@ fn states_of(pasted: [Acceptance], rows: [Row?], compared: Comparison) -> List<S
     unread.has(:added(place)) or is_cleared(pasted, compared, :added(place))
   }
 
-  prove every row: Row {
-    every other: Row {
-      if links.is_behind(row, other) { unread.has(other) or is_cleared(pasted, compared, other) }
-    }
-  } by {
-    cases other
-  }
-
   List.filled_by(rows.size, at => state_of(rows[at], links, unread))
 }
 

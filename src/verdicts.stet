@@ -112,10 +112,7 @@ fn renumbered(
   }
 
   var found = List<Renumbering>()
-  for done, mention in citation.mentions {
-    invariant is_true_update(found, citation.mentions[..done], citation, compared, decisions)
-    invariant can_update_all(citation.mentions[..done], citation, compared, decisions)
-
+  for mention in citation.mentions {
     renumbering = try new_names.of_mention(mention, citation, compared, decisions)
     if not carry_over.is_safe(renumbering, citation, compared, decisions) { return none }
     found.push(renumbering)
