@@ -13,7 +13,7 @@ pub fn find(text: Str, key: Str) -> Map<Size, BackReference> {
   is_commented = comment_flags(text)
   var found = Map<Size, BackReference>(), last: Span? = none, at: Size = 0
   while at < text.size {
-    if commands.citing_end(text, at) is some(end) {
+    if text[at] == '\\' and commands.citing_end(text, at) is some(end) {
       command = Span { start: at, end }
       is_silent = is_commented[at] or names.has_at(text, at, `\nocite`)
       if not is_silent or key_uses.has_use(text, key, command) { last = command }

@@ -154,10 +154,10 @@ pub fn Index.referents(self, at: Size, text: Str, statement: [Token]) -> Referen
   source = Source { at, text, statement, numerals: numerals_by_token(text, statement) }
   used = @names_used(source)
   var pointers = used.flat_map(each => @pointers_of_name(each, source))
-  for start in 0..statement.size {
+  for start, token in statement {
     if source.loose_numeral(start, used) is some(numeral) {
       pointers.append(@pointers_of_numeral(numeral, start, source))
-    } else {
+    } else if token.role == :sign and token.text.starts_with(`\`) {
       pointers.append(@pointers_of_command(start, source))
     }
   }
@@ -203,6 +203,7 @@ fn Index.names_used(self, source: Source) -> List<NameUse> {
 }
 
 fn Index.pointers_of_name(self, used: NameUse, source: Source) -> List<Pointer> {
+  if used.places.is_empty() { return [] }
   is_named = @has(used.name)
   used.places.map(place => Pointer {
     start: used.start,
@@ -254,9 +255,8 @@ fn Index.places_of_label(self, start: Size, source: Source) -> List<Place> {
 
 // Returns the numeral at a token, unless it was read as a name or a part of one, as in `$(1.4)$`.
 fn Source.loose_numeral(self, start: Size, used: [NameUse]) -> Numeral? {
-  numeral = try @numerals.get(start)
   if @statement[start].role == :reference { return none }
-
+  numeral = try @numerals.get(start)
   latest = used[..used.partition_point(each => each.start < start)].last_where(each => {
     not each.places.is_empty() or is_equation_number(each.name)
   })
@@ -321,7 +321,6 @@ fn Index.pointers_of_command(self, start: Size, source: Source) -> List<Pointer>
 // Returns what a command such as `\ref*{a}`, `\zcref[S]{a}`, `\crefrange{a}{c}` or an author's own
 // `\LemRef{a}` refers to, in the statement at `at`.
 fn Index.places_of_command(self, text: Str, token: Token, at: Size) -> List<Place> {
-  if token.role != :sign or not token.text.starts_with(`\`) { return [] }
   command = token.text.lower_ascii()
   if not command.contains("ref") { return [] }
 

@@ -8,8 +8,11 @@ const marks = word_set(
     + `\heartsuit \spadesuit \Gamma \Delta \Theta \Lambda \Xi \Pi \Sigma \Upsilon \Phi \Psi \Omega`
 )
 
-// Returns some tokens as they're typed. `\ast` prints as a `*` does, in a label or in any tag.
-pub fn typed(text: [Token]) -> Text { text.map(token => token.text).join("").replace(`\ast`, "*") }
+// `\ast` prints as a `*` does, in a label or in any tag.
+fn with_asterisks(text: Str) -> Text { text.replace(`\ast`, "*") }
+
+// Returns some tokens as they're typed, with any fonts.
+pub fn typed(text: [Token]) -> Text { with_asterisks(text.map(token => token.text).join("")) }
 
 table usual_spelling(sign: Str) -> Str {
   "∗"                      => "*"
@@ -29,7 +32,7 @@ pub data Label {
 
 // Returns the label that some tokens spell.
 pub fn spelled_by(inside: [Token]) -> Label? {
-  parts = inside.map(token => Text(usual_spelling(without_font(token))))
+  parts = inside.map(token => with_asterisks(usual_spelling(without_font(token))))
   letters = parts.filter(part => not part.trim_chars(suffixes).is_empty())
   name = parts.join("")
   stem = letters.join("")
@@ -44,16 +47,16 @@ pub fn spelled_by(inside: [Token]) -> Label? {
   is_item = stem.size <= 2
     and is_capitals(stem)
     and (inside[0].role == :word or name.bytes.any(byte => byte.is_digit()))
-  Label { name, may_be_variable: typed(inside) != name or not (is_usual_mark or is_item) }
+  Label { name, may_be_variable: not (is_usual_mark or is_item) or typed(inside) != name }
 }
 
 fn is_capitals(text: Str) -> Bool { text.bytes.all(byte => byte is 'A'..='Z') }
 
 // Returns Q for `\textbf{Q}`, and nothing for a font's own command or a brace.
-fn without_font(token: Token) -> Text {
-  if tokens.is_font(token.text) { return "" }
-  command = token.text.cut('{').0
-  if command is "" | `}` or tokens.is_font(command) { token.bare_text() } else { typed([token]) }
+fn without_font(token: Token) -> Str {
+  (command, letter) = token.text.cut('{')
+  if command is not "" | `}` and not tokens.is_font(command) { return token.text }
+  if letter is none { "" } else { token.bare_text() }
 }
 
 // Returns the name of the label in the parentheses that run from `start` up to `end`, if it is one.

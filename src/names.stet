@@ -190,6 +190,7 @@ fn all_joints() -> List<Joint> {
 // Reads the word for a kind that begins at `at`.
 pub fn kind_word_at(text: Str, at: Size) -> (Spelling, Span)? {
   end = text.bytes.skip(at, letters)
+  if end == at { return none }
   spelling = try spellings.get(text[at..end].lower_ascii())
   has_period = spelling.is_short and has_at(text, end, ".")
   (spelling, Span { start: at, end: if has_period { end + 1 } else { end } })

@@ -173,6 +173,8 @@ fn other_fates(
 
   ranged = Set.of(ranges.taken_in(citation.hints, compared.draft))
   candidates = ranges.candidates(citation.hints, compared.draft)
+  if ranged.is_empty() and candidates.is_empty() and numbers.is_empty() { return "" }
+
   var text = ""
   for at, other in compared.draft.results {
     invariant every done in 0..at {
