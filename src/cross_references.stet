@@ -153,9 +153,10 @@ pub fn Index.named_in(self, text: [Token]) -> List<Size> {
 pub fn Index.referents(self, at: Size, text: Str, statement: [Token]) -> Referents {
   source = Source { at, text, statement, numerals: numerals_by_token(text, statement) }
   used = @names_used(source)
+  taken = tokens_taken(used)
   var pointers = used.flat_map(each => @pointers_of_name(each, source))
   for start, token in statement {
-    if source.loose_numeral(start, used) is some(numeral) {
+    if source.loose_numeral(start, taken) is some(numeral) {
       pointers.append(@pointers_of_numeral(numeral, start, source))
     } else if token.role == :sign and token.text.starts_with(`\`) {
       pointers.append(@pointers_of_command(start, source))
@@ -253,14 +254,22 @@ fn Index.places_of_label(self, start: Size, source: Source) -> List<Place> {
   (@labeled.get(label) else []).filter(place => place.target != source.at)
 }
 
-// Returns the numeral at a token, unless it was read as a name or a part of one, as in `$(1.4)$`.
-fn Source.loose_numeral(self, start: Size, used: [NameUse]) -> Numeral? {
+// The tokens from `start` up to `end`.
+type Stretch { start: Size, end: Size }
+
+// Returns the tokens of each name whose numbers mustn't be read again, such as `$(1.4)$`, in order.
+fn tokens_taken(used: [NameUse]) -> List<Stretch> {
+  used.filter_map(each => {
+    if each.places.is_empty() and not is_equation_number(each.name) { return none }
+    Stretch { start: each.start, end: each.end }
+  })
+}
+
+// Returns the numeral at a token, unless it was read as a name or a part of one.
+fn Source.loose_numeral(self, start: Size, taken: [Stretch]) -> Numeral? {
   if @statement[start].role == :reference { return none }
   numeral = try @numerals.get(start)
-  latest = used[..used.partition_point(each => each.start < start)].last_where(each => {
-    not each.places.is_empty() or is_equation_number(each.name)
-  })
-
+  latest = taken[..taken.partition_point(each => each.start < start)].last()
   if latest is some(name) and start < name.end { none } else { numeral }
 }
 
