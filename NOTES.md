@@ -117,8 +117,7 @@ Citations
   `Lemma~A`. A macro for a kind, such as `\lem`, becomes a plain word if the kind changes.
 
 Cited ranges
-- A range whose ends have different kinds takes in results of every kind. One with an end that no
-  draft result has takes in nothing, and its entry has just its ends.
+- A range whose ends have different kinds takes in results of every kind.
 - For the entry's lines, any dash, dots, or a word such as "through" or "up to" makes a range, and a
   macro such as `\lemmas` is a kind. That goes for the numbers in a statement too.
 - A shortened end takes its missing levels from the first end, if a draft result has that number.
